@@ -1,0 +1,52 @@
+# Notes
+
+## Open questions
+The brief is silent on these. Each says what the app does today.
+
+1. **"The list of missed problems has changed": since when?** Since the lead last had it in view. A change between the proposal and the lead's reading doesn't block adoption, but the proposal points it out.
+2. **May a lead decide their own proposal?** Yes, or a team with one lead could never tune that lead's alerts. The record names who proposed and who decided.
+3. **Do alarms that an earlier raise has silenced count in a replay?** Yes. Every recorded alarm is replayed, and those that are already below today's threshold are marked, so that a proposal doesn't get the credit or the blame for them.
+4. **Can a threshold come back down?** Not here, since nothing below it was recorded. To start again lower, retire the alert and add it afresh.
+5. **Who may join?** Only people who are invited, because the notebook shows where a team's monitoring is blind.
+
+## Rules that must always hold
+
+### Who may do what
+| Person | May |
+|-|-|
+| A visitor, or someone who has been disabled | See and change nothing |
+| An engineer | Read the whole notebook, add an alert and log an alarm |
+| Whoever logged an alarm | Relabel, correct or delete that alarm |
+| An alert's owner | Propose a higher threshold for it, withdraw the proposal, and edit, hand over or retire the alert |
+| A lead | Adopt or reject a proposal, edit, hand over or retire any alert, see email addresses, and invite or disable engineers |
+| An admin | Do what a lead does, and give out roles |
+
+### Replays
+- An alarm survives a proposal exactly when its highest reading reaches the new threshold. A reading that equals the threshold reaches it.
+- No threshold below the alert's current one is scored.
+- A replay never leaves out a real problem, and never counts one as a false alarm saved.
+
+### Alarms
+- Nobody logs an alarm in someone else's name.
+- Only the person who logged an alarm can relabel, correct or delete it. Not even an admin can.
+- A relabelled alarm always says that it was relabelled.
+- No alarm is counted twice: an alert has at most one alarm at any one time.
+
+### Proposals
+- Only an alert's owner proposes a threshold for it, and only one that's higher than the current one.
+- An alert has at most one open proposal.
+- Only a lead adopts or rejects a proposal.
+- Adoption is refused if the list of missed problems isn't the one that the lead saw.
+- A threshold changes only when a proposal is adopted, and then to exactly what was proposed.
+- A proposal's terms never change. Once it's adopted, rejected or withdrawn, nothing about it does.
+
+## Other rules that a user would notice
+- A reading or a threshold has up to three decimal places, and may be negative.
+- An alarm can't be dated in the future (five minutes are allowed for a fast clock), or before 2000.
+- An alarm's reading has to reach the threshold that its alert was added with. It may be below today's, since an alarm can be logged late, and the pager may lag behind the notebook.
+- The list of missed problems has changed if a problem has joined it or left it, or if anything recorded about one has been edited. Other alarms can come and go without blocking adoption, and nothing blocks a rejection.
+- A decision keeps its own copy of the score and of the missed problems, whatever happens to those alarms later.
+- Adopting changes the threshold in the notebook only. Someone still has to change it in the monitoring system.
+- No two alerts in use have the same name, whatever its capitals.
+- A retired alert keeps its history, but takes no new alarms or proposals. It can't be retired while a proposal is open, and it can be brought back.
+- An alert is handed over only to someone who can sign in.
