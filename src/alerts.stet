@@ -1,0 +1,46 @@
+// The alerts that the team is tuning.
+import calls
+import unicode
+import server/backend { Tx, User }
+import ../share/readings { Reading }
+import ./account
+import ./state { State }
+
+pub type AlertDetails = state.AlertDetails
+
+pub data Alert { key id: Text, details: AlertDetails, owner: Text, threshold: Reading }
+
+pub fn shown(db: State, id: Str, saved: state.Alert) -> Alert {
+  Alert {
+    id,
+    details: saved.details,
+    owner: account.name_of(db, saved.owner_id),
+    threshold: saved.threshold,
+  }
+}
+
+// In the order of their names.
+export query list(_user: User, db: State) -> List<Alert> {
+  db.alerts.all_by(it => it.name).map(row => shown(db, row.key(), row.value()))
+}
+
+// Whoever adds an alert owns it. Returns its id.
+export mutation add(
+  user: User,
+  edit db: State,
+  edit tx: Tx,
+  details: AlertDetails,
+  threshold: Reading,
+) -> Text {
+  id = tx.new_id()
+  check_name_is_free(db, id, details.name)
+  db.alerts.insert(id, state.Alert { details, owner_id: user.id, threshold })
+  id
+}
+
+fn check_name_is_free(db: State, id: Str, name: Str) {
+  if db.alerts.find(it => it.name, unicode.name_key(name)) is some((other_id, _))
+      and other_id != id {
+    fail calls.invalid("There's already an alert with that name.", field: "name")
+  }
+}
