@@ -4,6 +4,7 @@ import unicode
 import server/members
 import server/saved_state
 import server/store
+import ../share/cases { Note }
 import ../share/readings { Reading }
 import ./roles { Role }
 import ./rules
@@ -16,7 +17,6 @@ pub type AlertName = Text
   where not it.is_blank() and it.char_count() <= 80, "Enter a name of up to 80 characters."
 
 pub type Unit = Text where it.char_count() <= 12, "Keep the unit to 12 characters."
-pub type Note = Text where it.char_count() <= 500, "Keep this to 500 characters."
 
 // ## Alerts
 
@@ -60,11 +60,18 @@ pub State is saved_state.Stored {
   keeps_jobs = true
   staff_role = Role.lead.rank()  // The lowest rank for an export that takes `Staff`.
 
+  // This runs after every change, whichever mutation made it. If a rule is broken, nothing is
+  // saved. Each `proved require` has `stet prove` show that no mutation breaks that rule.
   fn rules(before: State, after: State, edit tx: saved_state.Tx) {
     // A new table won't compile until it's listed here. Give it rules too.
     State { names: _, alerts: _ } = after
 
-    rules.for_names(before, after, edit tx)
-    rules.for_alerts(before, after, edit tx)
+    tx.guard_rule("only a lead can set someone else's name", rules.names_are_own(before, after, tx))
+
+    kept_owners = tx.keeps_rule(
+      "only its owner or a lead changes an alert",
+      rules.alerts_are_managed(before, after, tx),
+    )
+    proved require kept_owners
   }
 }

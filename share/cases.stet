@@ -1,0 +1,16 @@
+// An alarm as a replay sees it.
+import ./readings { Reading }
+
+pub type Note = Text where it.char_count() <= 500, "Keep this to 500 characters."
+
+// Whether anything really needed doing.
+pub table Label | title: Str {
+  needless      | "False alarm"
+  real          | "Real problem"
+}
+
+// What the engineer on call records. `peak` is the highest reading reached.
+pub data Report { fired_at: Moment, peak: Reading, label: Label, woke_someone: Bool, note: Note }
+
+// `logged_by` is a person's name.
+pub data Case { key id: Text, report: Report, logged_by: Text, was_relabelled: Bool }

@@ -1,0 +1,94 @@
+// Replays recorded alarms against a threshold. The page runs this as someone drags the slider, and
+// the server runs it for a proposal, so the two can't disagree.
+import ./cases { Case }
+import ./readings { Reading }
+
+pub fn survives(case: Case, threshold: Reading) -> Bool { case.report.peak >= threshold }
+
+pub type Outcome =
+  | saved   // A false alarm that would vanish.
+  | missed  // A real problem that would have gone unnoticed.
+  | caught  // A real problem that would still fire.
+  | noisy   // A false alarm that would still fire.
+
+pub fn outcome(case: Case, threshold: Reading) -> Outcome {
+  match (case.report.label, survives(case, threshold)) {
+    (:needless, false) => :saved
+    (:real, false) => :missed
+    (:real, true) => :caught
+    (:needless, true) => :noisy
+  }
+}
+
+// The alarms, by their outcome. Each list keeps the order that they were given in.
+pub data Replay { saved: List<Case>, missed: List<Case>, caught: List<Case>, noisy: List<Case> }
+
+// Returns none for a threshold below the current one. It would have fired at times when nothing was
+// recorded, so any score would flatter it.
+pub fn replay(cases: [Case], current: Reading, threshold: Reading) -> Replay? {
+  claim (result is none) == (threshold < current)
+  claim if result is some(found) {
+    found.saved == cases.filter(it => it.report.label is :needless and it.report.peak < threshold)
+      and found.missed
+        == cases.filter(it => it.report.label is :real and it.report.peak < threshold)
+      and found.caught
+        == cases.filter(it => it.report.label is :real and it.report.peak >= threshold)
+      and found.noisy
+        == cases.filter(it => it.report.label is :needless and it.report.peak >= threshold)
+  }
+
+  // No real problem drops out of sight, and none is passed off as a saving.
+  claim if result is some(found) {
+    every case in cases {
+      if case.report.label is :real {
+        (found.missed.has(case) or found.caught.has(case)) and not found.saved.has(case)
+      }
+    }
+  }
+
+  if threshold < current { return none }
+  Replay {
+    saved: with_outcome(cases, threshold, :saved),
+    missed: with_outcome(cases, threshold, :missed),
+    caught: with_outcome(cases, threshold, :caught),
+    noisy: with_outcome(cases, threshold, :noisy),
+  }
+}
+
+fn with_outcome(cases: [Case], threshold: Reading, wanted: Outcome) -> List<Case> {
+  cases.filter(case => outcome(case, threshold) == wanted)
+}
+
+// A replay in numbers. `wakings_saved` counts the saved false alarms that woke someone.
+pub data Score { saved: Size, missed: Size, caught: Size, noisy: Size, wakings_saved: Size }
+
+pub fn Replay.score(self) -> Score {
+  Score {
+    saved: @saved.size,
+    missed: @missed.size,
+    caught: @caught.size,
+    noisy: @noisy.size,
+    wakings_saved: @saved.count(case => case.report.woke_someone),
+  }
+}
+
+// The highest threshold that still catches every real problem that the current one does. It's none
+// if there's no such problem, since the record then says nothing about what's safe.
+pub fn ceiling(cases: [Case], current: Reading) -> Reading? {
+  claim (result is none)
+    == cases.all(it => it.report.label is :needless or it.report.peak < current)
+  claim if result is some(highest) {
+    highest >= current
+      and cases.any(it => it.report.label is :real and it.report.peak == highest)
+      and cases.all(it => not (it.report.label is :real and current <= it.report.peak < highest))
+  }
+
+  with_outcome(cases, current, :caught).min_by(case => case.report.peak)?.report.peak
+}
+
+// Raising a threshold never makes a missed problem look caught, or brings a false alarm back.
+pub proof fn raising_only_silences(case: Case, lower: Reading, higher: Reading) {
+  claim if lower <= higher and outcome(case, lower) is :missed | :saved {
+    outcome(case, higher) == outcome(case, lower)
+  }
+}
