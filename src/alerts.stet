@@ -3,7 +3,6 @@ import calls
 import unicode
 import server/backend { Tx, User }
 import ../share/readings { Reading }
-import ./account
 import ./state { State }
 
 pub type AlertDetails = state.AlertDetails
@@ -14,7 +13,7 @@ pub fn shown(db: State, id: Str, saved: state.Alert) -> Alert {
   Alert {
     id,
     details: saved.details,
-    owner: account.name_of(db, saved.owner_id),
+    owner: db.name_of(saved.owner_id),
     threshold: saved.threshold,
   }
 }
@@ -34,7 +33,13 @@ export mutation add(
 ) -> Text {
   id = tx.new_id()
   check_name_is_free(db, id, details.name)
-  db.alerts.insert(id, state.Alert { details, owner_id: user.id, threshold })
+  db.alerts.insert(id, state.Alert {
+    details,
+    owner_id: user.id,
+    first_threshold: threshold,
+    threshold,
+  })
+
   id
 }
 

@@ -20,3 +20,10 @@ pub fn alerts_are_managed(before: State, after: State, tx: Tx) -> Bool {
     previous.owner_id == tx.user_id or is_lead(tx)
   })
 }
+
+// ## Alarms
+
+pub fn alarms_are_own(before: State, after: State, tx: Tx) -> Bool {
+  after.alarms.all_old_rows(before.alarms, alarm => alarm.logger_id == tx.user_id)
+    and after.alarms.all_new_values(before.alarms, alarm => alarm.logger_id, id => id == tx.user_id)
+}

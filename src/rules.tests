@@ -1,16 +1,28 @@
 // These tests break each rule on purpose. The mutations never do, so nothing else would notice if a
 // rule were weakened or removed.
 import server/saved_state
-import ./state { Alert, AlertDetails }
+import ../share/cases { Label }
+import ./alarms { report_of }
+import ./state { Alarm, Alert, AlertDetails }
 
 fn alert_of(owner_id: Str, name: state.AlertName = "CPU") -> Alert {
-  Alert { details: AlertDetails { name, unit: "%", description: "" }, owner_id, threshold: 80 }
+  Alert {
+    details: AlertDetails { name, unit: "%", description: "" },
+    owner_id,
+    first_threshold: 80,
+    threshold: 80,
+  }
 }
 
-// Ann owns an alert.
+fn alarm_of(logger_id: Str, label: Label = :real, day: Int = 1) -> Alarm {
+  Alarm { alert_id: "cpu", logger_id, report: report_of(day, 85, label) }
+}
+
+// Ann owns an alert, and Bo has logged a real problem on it.
 fn notebook() -> State {
   var db = State {}
   db.alerts.insert("cpu", alert_of("ann"))
+  db.alarms.insert("leak", alarm_of("bo"))
   db
 }
 
@@ -36,4 +48,17 @@ test "only its owner or a lead changes an alert" {
   expect broken_rule("bo", db => db.alerts.put("cpu", alert_of("bo"))) == rule
   expect broken_rule("bo", db => db.alerts.put("disk", alert_of("bo", "Disk"))) is none
   expect broken_rule("bo", db => db.alerts.put("disk", alert_of("ann", "Disk"))) == rule
+}
+
+test "only the person who logs an alarm changes it" {
+  rule = "only the person who logs an alarm changes it"
+  relabelled = Alarm { ..alarm_of("bo", :needless), was_relabelled: true }
+  expect broken_rule("bo", db => db.alarms.put("leak", relabelled)) is none
+  expect broken_rule("bo", db => db.alarms.remove("leak")) is none
+
+  other = each("ann", "lee")
+  expect broken_rule(other, db => db.alarms.put("leak", relabelled)) == rule
+  expect broken_rule(other, db => db.alarms.remove("leak")) == rule
+  expect broken_rule(other, db => db.alarms.put("leak", alarm_of(other))) == rule
+  expect broken_rule(other, db => db.alarms.put("new", alarm_of("bo", day: 2))) == rule
 }

@@ -4,7 +4,7 @@ import unicode
 import server/members
 import server/saved_state
 import server/store
-import ../share/cases { Note }
+import ../share/cases { Note, Report }
 import ../share/readings { Reading }
 import ./roles { Role }
 import ./rules
@@ -22,13 +22,32 @@ pub type Unit = Text where it.char_count() <= 12, "Keep the unit to 12 character
 
 pub data AlertDetails { name: AlertName, unit: Unit, description: Note }
 
-pub data Alert { details: AlertDetails, owner_id: Text, threshold: Reading }
+// `first_threshold` is the one that it was added with.
+pub data Alert {
+  details: AlertDetails,
+  owner_id: Text,
+  first_threshold: Reading,
+  threshold: Reading,
+} where first_threshold <= threshold
 
 pub data AlertIndexes { name: store.Index<Text> }
 
 pub AlertIndexes is store.Indexes<Text, Alert> {
   fn add_keys(edit self, _id: Text, alert: Alert) {
     @name.add_unique(unicode.name_key(alert.details.name))
+  }
+}
+
+// ## Alarms
+
+pub data Alarm { alert_id: Text, logger_id: Text, report: Report, was_relabelled: Bool = false }
+
+pub data AlarmIndexes { alert: store.Index<Text>, firing: store.Index<(Text, Moment)> }
+
+pub AlarmIndexes is store.Indexes<Text, Alarm> {
+  fn add_keys(edit self, _id: Text, alarm: Alarm) {
+    @alert.add(alarm.alert_id)
+    @firing.add_unique((alarm.alert_id, alarm.report.fired_at))
   }
 }
 
@@ -39,9 +58,12 @@ pub type State {
   // Show these to others, and not email addresses.
   pub names: store.Table<Text, UserName> = store.Table(),
   pub alerts: store.Table<Text, Alert, store.InMemory, AlertIndexes> = store.Table(),
+  pub alarms: store.Table<Text, Alarm, store.InMemory, AlarmIndexes> = store.Table(),
 }
 
 pub State is store.Tables
+
+pub fn State.name_of(self, user_id: Str) -> Text { @names.get(user_id) else "" }
 
 pub const database = saved_state.Database<State>.new()
 
@@ -64,7 +86,7 @@ pub State is saved_state.Stored {
   // saved. Each `proved require` has `stet prove` show that no mutation breaks that rule.
   fn rules(before: State, after: State, edit tx: saved_state.Tx) {
     // A new table won't compile until it's listed here. Give it rules too.
-    State { names: _, alerts: _ } = after
+    State { names: _, alerts: _, alarms: _ } = after
 
     tx.guard_rule("only a lead can set someone else's name", rules.names_are_own(before, after, tx))
 
@@ -73,5 +95,11 @@ pub State is saved_state.Stored {
       rules.alerts_are_managed(before, after, tx),
     )
     proved require kept_owners
+
+    kept_loggers = tx.keeps_rule(
+      "only the person who logs an alarm changes it",
+      rules.alarms_are_own(before, after, tx),
+    )
+    proved require kept_loggers
   }
 }

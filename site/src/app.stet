@@ -4,6 +4,7 @@ import calls { CallError }
 import site
 import ./layout { Layout }
 import ./account_screen
+import ./alarm_forms
 import ./alert_forms
 import ./home_screen
 import ./people_screen

@@ -2,6 +2,7 @@
 import avatar { Avatar }
 import icons { Icon }
 import router
+import widgets/toasts
 import ../../src/account
 import ./sign_in { SignInAgain }
 
@@ -11,7 +12,10 @@ pub view Layout(children: view()) {
   if Server.session_ended { <SignInAgain/> }
 
   // An invisible screen keeps its typing and its scroll position.
-  <div class.signed-out={Server.session_ended}>children()</div>
+  <div class.signed-out={Server.session_ended}>
+    children()
+    <toasts.ToastList/>
+  </div>
 
   // The last title wins, and the screen's may be private.
   if Server.session_ended { <title>"Sign in again"</title> }
@@ -45,6 +49,9 @@ pub view Shell(children: view()) in Layout {
         }
       </nav>
       <div class="row">
+        <a class="button primary" href="/log" aria-label="Log an alarm">
+          <Icon name={icons.plus}/><span class="wide-only">"Log an alarm"</span>
+        </a>
         <a href="/account" aria-label="Your account" title={@name}><Avatar name={@name}/></a>
         // This waits for unfinished saves itself, and holds even if the tab is closed meanwhile.
         <button

@@ -1,0 +1,90 @@
+// Logging an alarm.
+import editing { Draft }
+import router
+import widgets/toasts
+import ../../share/cases { Label, Report }
+import ../../share/readings { written }
+import ../../src/alarms
+import ../../src/alerts { Alert }
+import ./layout { Field, LongField, Shell }
+
+// `alert` is the id of the alert to start with.
+view LogAlarmScreen(alert: Text = "") at "/log" in Shell {
+  live choices = await Server.alerts.list()
+
+  <title>"Log an alarm"</title>
+  <hgroup>
+    <h1>"Log an alarm"</h1>
+    <p>"Every alarm that you log, needed or not, makes the next replay more honest."</p>
+  </hgroup>
+  if @choices.is_empty() {
+    <div class="empty">
+      <p>"An alarm belongs to an alert, and there are none yet."</p>
+      <a class="button primary" href="/new-alert">"Add an alert"</a>
+    </div>
+  } else {
+    <LogAlarmForm choices={@choices} first_choice={alert}/>
+  }
+}
+
+view LogAlarmForm(choices: List<Alert>, first_choice: Text) {
+  var opened_at = this_minute()
+  var draft = Draft<Report>.blank().preset((edit new) => new.fired_at.set(@opened_at))
+  var alert_id = first_choice
+  live chosen = choices.first_where(it => it.id == @alert_id)
+
+  <form
+    class="card form-card"
+    edits={edit @draft}
+    key={first_choice}
+    on.submit={
+      _ = await Server.alarms.log(@alert_id, form)
+      toasts.show("The alarm is logged.", kind: :success)
+      router.push("/")
+    }
+  >
+    <div>
+      <label>
+        "Which alert fired?"
+        <select value={edit @alert_id} required>
+          <option value="">"Choose an alert"</option>
+          for choice in choices { <option value={choice.id}>{choice.details.name}</option> }
+        </select>
+      </label>
+      if @chosen is some(alert) {
+        <small class="muted">"It fires at {written(alert.threshold, alert.details.unit)}."</small>
+      }
+    </div>
+    <ReportFields report={edit @draft}/>
+    <footer><button class="primary">"Log alarm"</button></footer>
+  </form>
+}
+
+// The field for a time has no seconds.
+fn this_minute() -> Moment {
+  now = Clock.now()
+  Moment.checked_from_ms(now.ms() - now.ms().floor_mod(60_000)) else now
+}
+
+view ReportFields(edit report: Draft<Report>) {
+  <div class="pair">
+    <Field label="When it fired" type="datetime-local" value={edit @report.fired_at} required/>
+    <Field label="Highest reading" value={edit @report.peak} required/>
+  </div>
+  <fieldset class="pair choices">
+    <legend>"Did anything really need doing?"</legend>
+    for label in Label.all {
+      <label>
+        <input type="radio" value={label} checked={edit @report.label}/>
+        {answer_for(label)}
+      </label>
+    }
+  </fieldset>
+  <label><input type="checkbox" checked={edit @report.woke_someone}/>"It woke someone up"</label>
+  <LongField label="What happened" value={edit @report.note}/>
+}
+
+table answer_for(label: Label) -> Str {
+  :needless => "No, a false alarm"
+  :real     => "Yes, a real problem"
+}

@@ -1,0 +1,10 @@
+// Who may do what. Queries and mutations get their rows from these functions, and don't test the
+// user themselves. Everyone who is signed in may read every row.
+import calls
+import ./state { Alert, State }
+
+// ## Alerts
+
+pub fn alert(db: State, id: Str) -> Alert {
+  db.alerts.get(id) else fail calls.not_found("There's no such alert.")
+}
