@@ -15,3 +15,4 @@ fieldset[name=code] { display: contents }
 .pair { display: grid; grid-template-columns: repeat(auto-fit, minmax(12rem, 1fr)); gap: 1rem; align-items: start }
 .choices > label { padding: .75rem; border: 1px solid var(--border); border-radius: var(--radius); cursor: pointer }
 .choices > label:has(:checked) { border-color: var(--ring); background: var(--selected) }
+.woke { display: inline-flex; color: var(--primary-text) }

@@ -14,6 +14,7 @@ test "each route keeps users apart" with scenarios {
     :shared("/_calls/reset/*"),
     :shared("/_calls/alerts/list"),
     :shared("/_calls/alarms/log"),
+    :shared("/_calls/logbook/*"),
   ])
 }
 

@@ -4,7 +4,7 @@ import unicode
 import server/members
 import server/saved_state
 import server/store
-import ../share/cases { Note, Report }
+import ../share/cases { Case, Note, Report }
 import ../share/readings { Reading }
 import ./roles { Role }
 import ./rules
@@ -64,6 +64,15 @@ pub type State {
 pub State is store.Tables
 
 pub fn State.name_of(self, user_id: Str) -> Text { @names.get(user_id) else "" }
+
+pub fn State.case_of(self, id: Str, alarm: Alarm) -> Case {
+  Case {
+    id,
+    report: alarm.report,
+    logged_by: @name_of(alarm.logger_id),
+    was_relabelled: alarm.was_relabelled,
+  }
+}
 
 pub const database = saved_state.Database<State>.new()
 

@@ -40,7 +40,7 @@ view LogAlarmForm(choices: List<Alert>, first_choice: Text) {
     on.submit={
       _ = await Server.alarms.log(@alert_id, form)
       toasts.show("The alarm is logged.", kind: :success)
-      router.push("/")
+      router.push("/alarms")
     }
   >
     <div>

@@ -7,6 +7,7 @@ import ./account_screen
 import ./alarm_forms
 import ./alert_forms
 import ./home_screen
+import ./logbook_screen
 import ./people_screen
 import ./reset_screens
 import ./sign_in { SignInForm }

@@ -41,6 +41,10 @@ pub view Shell(children: view()) in Layout {
           <Icon name={icons.bell}/>
           "Alerts"
         </a>
+        <a href="/alarms" aria-current={if @section == "alarms" { "page" }}>
+          <Icon name={icons.notebook_text}/>
+          "Logbook"
+        </a>
         if @is_lead {
           <a href="/people" aria-current={if @section == "people" { "page" }}>
             <Icon name={icons.users}/>

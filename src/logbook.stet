@@ -1,0 +1,55 @@
+// Every alarm that has been logged, a page at a time.
+import fields
+import text_search
+import unicode
+import extra/data_table { Query, ServerPage }
+import server/backend { User }
+import ../share/cases { Case }
+import ./access
+import ./state { Alarm, State }
+
+pub data Entry { case: Case, alert_id: Text, alert: Text, unit: Text, may_change: Bool }
+
+pub Entry is fields.Fields
+
+fn entry(db: State, user: User, id: Str, alarm: Alarm) -> Entry {
+  alert = access.alert(db, alarm.alert_id)
+  Entry {
+    case: db.case_of(id, alarm),
+    alert_id: alarm.alert_id,
+    alert: alert.details.name,
+    unit: alert.details.unit,
+    may_change: access.may_change_alarm(user, alarm),
+  }
+}
+
+// The filters are "alert", by id, "label", and "mine". The newest alarms come first, unless the
+// query has another order.
+export query page(user: User, db: State, query: Query) -> ServerPage<Entry> {
+  var entries = List<Entry>()
+  for row in db.alarms.all() { entries.push(entry(db, user, row.key(), row.value())) }
+  apply_filters(edit entries, query)
+
+  order = query.order("-fired_at")
+  entries.sort_by(it => it.case.report.fired_at)
+  match order.field {
+    "alert" => entries.sort_by(it => unicode.name_key(it.alert))
+    "peak" => entries.sort_by(it => it.case.report.peak)
+    else => {}
+  }
+
+  if order.is_descending { entries.reverse() }
+  query.page_of(entries)
+}
+
+fn apply_filters(edit entries: List<Entry>, query: Query) {
+  (alert_ids, labels) = (query.filter_values("alert"), query.filter_values("label"))
+  if not alert_ids.is_empty() { entries.retain(it => alert_ids.has(it.alert_id)) }
+  if not labels.is_empty() { entries.retain(it => labels.has(it.case.report.label.name)) }
+  if query.filter_value("mine") != "" { entries.retain(it => it.may_change) }
+  for word in query.search_words() {
+    entries.retain(
+      it => text_search.contains("{it.alert} {it.case.logged_by} {it.case.report.note}", word)
+    )
+  }
+}
