@@ -16,3 +16,7 @@ fieldset[name=code] { display: contents }
 .choices > label { padding: .75rem; border: 1px solid var(--border); border-radius: var(--radius); cursor: pointer }
 .choices > label:has(:checked) { border-color: var(--ring); background: var(--selected) }
 .woke { display: inline-flex; color: var(--primary-text) }
+.note { white-space: pre-line; overflow-wrap: anywhere }
+.facts { display: grid; grid-template-columns: max-content 1fr; gap: .6rem 1.5rem; margin: 0 }
+.facts > dt { color: var(--muted-foreground); font-weight: normal }
+.facts > * { margin: 0 }

@@ -13,3 +13,18 @@ pub fn alert(db: State, id: Str) -> Alert {
 // ## Alarms
 
 pub fn may_change_alarm(user: User, saved: Alarm) -> Bool { saved.logger_id == user.id }
+
+pub fn alarm(db: State, id: Str) -> Alarm {
+  db.alarms.get(id) else fail calls.not_found("There's no such alarm. It may have been deleted.")
+}
+
+pub fn own_alarm(db: State, user: User, id: Str) -> Alarm {
+  claim succeeds == (db.alarms.row(id)?.logger_id == user.id)
+
+  saved = alarm(db, id)
+  if not may_change_alarm(user, saved) {
+    fail calls.forbidden("Only the person who logged an alarm can change it.")
+  }
+
+  saved
+}

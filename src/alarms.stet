@@ -1,7 +1,7 @@
 // The alarms that engineers log after being paged.
-import calls
-import server/backend { Tx, User }
-import ../share/cases { Report }
+import calls { Edit, Seen }
+import server/backend { Now, Tx, User }
+import ../share/cases { Case, Label, Report }
 import ../share/readings { written }
 import ./access
 import ./state { Alarm, Alert, State }
@@ -26,6 +26,40 @@ export mutation log(
   check_not_logged(db, id, alert_id, report.fired_at)
   db.alarms.insert(id, Alarm { alert_id, logger_id: user.id, report })
   id
+}
+
+export mutation relabel(user: User, edit db: State, seen: Seen<Case>, label: Label) {
+  id = seen.value.id
+  saved = access.own_alarm(db, user, id)
+  seen.check_unchanged(db.case_of(id, saved))
+  db.alarms.put(id, with_report(saved, Report { ..saved.report, label }))
+}
+
+export mutation correct(
+  user: User,
+  edit db: State,
+  now: Now,
+  id: Text,
+  change: Edit<Report>,
+) -> Report {
+  saved = access.own_alarm(db, user, id)
+  report = change.over(saved.report)
+  check_report(access.alert(db, saved.alert_id), report, now)
+  check_not_logged(db, id, saved.alert_id, report.fired_at)
+  db.alarms.put(id, with_report(saved, report))
+  report
+}
+
+export mutation delete(user: User, edit db: State, seen: Seen<Case>) {
+  id = seen.value.id
+  saved = access.own_alarm(db, user, id)
+  seen.check_unchanged(db.case_of(id, saved))
+  db.alarms.remove(id)
+}
+
+fn with_report(saved: Alarm, report: Report) -> Alarm {
+  was_relabelled = saved.was_relabelled or report.label != saved.report.label
+  Alarm { ..saved, report, was_relabelled }
 }
 
 fn check_report(alert: Alert, report: Report, now: Moment) {

@@ -3,9 +3,11 @@ import time
 import server/scenarios { TestClient }
 import ../share/cases { Label, Note }
 import ../share/readings { Reading }
-import ./account { joined }
+import ./account { joined, signed_in }
 import ./alerts { add_alert }
 import ./main { play }
+import ./people { invited }
+import ./logbook
 
 with scenarios
 
@@ -33,6 +35,14 @@ pub fn log_alarm(
   label: Label,
 ) -> Text {
   engineer.send(Server.alarms.log(alert_id, report_of(day, peak, label)))
+}
+
+pub fn case_seen_by(engineer: TestClient, id: Str) -> Case {
+  engineer.send(Server.logbook.one(id)).case
+}
+
+pub fn relabel_alarm(engineer: TestClient, id: Str, label: Label) {
+  engineer.send(Server.alarms.relabel(Seen.of(case_seen_by(engineer, id)), label))
 }
 
 test "an alarm's time has to be past, give or take a fast clock, and not ancient" {
@@ -96,5 +106,86 @@ test "an alarm isn't logged until the engineer says whether it was real" with te
     tab.click("Log alarm")
     expect tab.texts(css(".field-error")) == ["This is required."]
       and tab.value("Highest reading") == "85"
+  })
+}
+
+test "whoever logged an alarm relabels, corrects and deletes it" with test_tabs {
+  play(() => {
+    ann = joined("ann")
+    _ = log_alarm(ann, add_alert(ann), 9, 85, :needless)
+    tab = ann.open_tab("/alarms")
+    tab.click("Feb 9, 2027, 3:00 AM")
+    expect tab.texts(css("dd")) == ["85%", "False alarm", "No"]
+
+    tab.click("Correct")
+    tab.type("Highest reading", "95.25")
+    tab.click("It woke someone up")
+    tab.type("What happened", "A slow leak")
+    tab.click("Save")
+    expect tab.texts(css("dd")) == ["95.25%", "False alarm", "Yes", "A slow leak"]
+
+    tab.click("Relabel as a real problem")
+    expect tab.texts(css("dd"))[1] == "Real problem relabelled"
+    tab.click("Relabel as a false alarm")
+    expect tab.texts(css("dd"))[1] == "False alarm relabelled"
+
+    tab.click("Delete")
+    tab.click("Delete it")
+    expect tab.is_visible("No alarms have been logged yet.")
+  })
+}
+
+test "nobody else can change an alarm: not the alert's owner, a lead or an admin" with test_tabs {
+  play(() => {
+    (owner, bo) = (joined("ann"), joined("bo"))
+    id = log_alarm(bo, add_alert(owner), 9, 85, :real)
+    case = case_seen_by(bo, id)
+    for other in [owner, invited("lee", :lead).0, signed_in("admin")] {
+      tab = other.open_tab("/alarms/{id}")
+      expect tab.is_visible("Only bo, who logged this alarm, can relabel it.")
+      expect tab.count(css("main button")) == 0
+
+      refusal = "Only the person who logged an alarm can change it."
+      change = Edit.of(case.report, report_of(9, 99, :real))
+      expect relabel_alarm(other, id, :needless) fails e and e.message == refusal
+      expect other.send(Server.alarms.correct(id, change)) fails e and e.message == refusal
+      expect other.send(Server.alarms.delete(Seen.of(case))) fails e and e.message == refusal
+    }
+
+    expect case_seen_by(bo, id) == case
+  })
+}
+
+test "a correction is checked as a new alarm is, and a new label in it is marked" {
+  play(() => {
+    ann = joined("ann")
+    cpu = add_alert(ann)
+    (id, _) = (log_alarm(ann, cpu, 9, 85, :real), log_alarm(ann, cpu, 10, 85, :real))
+    was = report_of(9, 85, :real)
+    for slip in [
+      report_of(10, 85, :real),
+      report_of(9, 8.5, :real),
+      Report { ..was, fired_at: february(28) + 72h },
+    ] {
+      expect ann.send(Server.alarms.correct(id, Edit.of(was, slip))) fails e and e.kind is :invalid
+    }
+
+    _ = ann.send(Server.alarms.correct(id, Edit.of(was, report_of(9, 85, :needless))))
+    expect case_seen_by(ann, id).was_relabelled
+  })
+}
+
+test "a screen that's out of date can't undo a change to an alarm" {
+  play(() => {
+    ann = joined("ann")
+    id = log_alarm(ann, add_alert(ann), 9, 85, :needless)
+    stale = case_seen_by(ann, id)
+    relabel_alarm(ann, id, :real)
+
+    change = Edit.of(stale.report, report_of(9, 86, :needless))
+    expect ann.send(Server.alarms.correct(id, change)) fails e and e.code == "changed_elsewhere"
+    expect ann.send(Server.alarms.relabel(Seen.of(stale), :needless)) fails e
+      and e.code == "changed_elsewhere"
+    expect ann.send(Server.alarms.delete(Seen.of(stale))) fails e and e.code == "changed_elsewhere"
   })
 }

@@ -23,6 +23,10 @@ fn entry(db: State, user: User, id: Str, alarm: Alarm) -> Entry {
   }
 }
 
+export query one(user: User, db: State, id: Text) -> Entry {
+  entry(db, user, id, access.alarm(db, id))
+}
+
 // The filters are "alert", by id, "label", and "mine". The newest alarms come first, unless the
 // query has another order.
 export query page(user: User, db: State, query: Query) -> ServerPage<Entry> {

@@ -27,3 +27,10 @@ pub fn alarms_are_own(before: State, after: State, tx: Tx) -> Bool {
   after.alarms.all_old_rows(before.alarms, alarm => alarm.logger_id == tx.user_id)
     and after.alarms.all_new_values(before.alarms, alarm => alarm.logger_id, id => id == tx.user_id)
 }
+
+pub fn relabelling_shows(before: State, after: State) -> Bool {
+  after.alarms.all_changes(before.alarms, (_, old_alarm, new_alarm) => {
+    (some(was), some(now)) = (old_alarm, new_alarm) else return true
+    now.was_relabelled == (was.was_relabelled or now.report.label != was.report.label)
+  })
+}

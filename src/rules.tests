@@ -62,3 +62,8 @@ test "only the person who logs an alarm changes it" {
   expect broken_rule(other, db => db.alarms.put("leak", alarm_of(other))) == rule
   expect broken_rule(other, db => db.alarms.put("new", alarm_of("bo", day: 2))) == rule
 }
+
+test "a relabelled alarm says so" {
+  expect broken_rule("bo", db => db.alarms.put("leak", alarm_of("bo", :needless)))
+    == "a relabelled alarm says so"
+}

@@ -110,5 +110,8 @@ pub State is saved_state.Stored {
       rules.alarms_are_own(before, after, tx),
     )
     proved require kept_loggers
+
+    kept_marks = tx.keeps_rule("a relabelled alarm says so", rules.relabelling_shows(before, after))
+    proved require kept_marks
   }
 }

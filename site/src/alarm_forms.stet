@@ -1,8 +1,8 @@
-// Logging an alarm.
+// Logging an alarm, and correcting one.
 import editing { Draft }
 import router
 import widgets/toasts
-import ../../share/cases { Label, Report }
+import ../../share/cases { Case, Label, Report }
 import ../../share/readings { written }
 import ../../src/alarms
 import ../../src/alerts { Alert }
@@ -64,6 +64,26 @@ view LogAlarmForm(choices: List<Alert>, first_choice: Text) {
 fn this_minute() -> Moment {
   now = Clock.now()
   Moment.checked_from_ms(now.ms() - now.ms().floor_mod(60_000)) else now
+}
+
+pub view CorrectionForm(case: Case, on.close) {
+  var draft = Draft.of(case.report)
+
+  <form
+    class="card form-card"
+    edits={edit @draft}
+    key={case.id}
+    on.submit={
+      await Server.alarms.correct(case.id, form)
+      on.close()
+    }
+  >
+    <ReportFields report={edit @draft}/>
+    <footer>
+      <button type="button" on.click={on.close()}>"Cancel"</button>
+      <button class="primary">"Save"</button>
+    </footer>
+  </form>
 }
 
 view ReportFields(edit report: Draft<Report>) {

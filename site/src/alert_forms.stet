@@ -23,8 +23,8 @@ view NewAlertScreen() at "/new-alert" in Shell {
     </div>
     <LongField label="What it watches" name="description"/>
     <footer>
-      <button class="primary">"Add alert"</button>
       <button type="button" on.click={router.push("/")}>"Cancel"</button>
+      <button class="primary">"Add alert"</button>
     </footer>
   </form>
 }

@@ -5,6 +5,7 @@ import site
 import ./layout { Layout }
 import ./account_screen
 import ./alarm_forms
+import ./alarm_screen
 import ./alert_forms
 import ./home_screen
 import ./logbook_screen

@@ -89,7 +89,8 @@ view EntryCell(entry: Entry, field: Text) {
 
   match field {
     "fired_at" => <span class="row">
-      {locale.date_time(report.fired_at)}<WokeMark report={report}/>
+      <a class="row-link" href="/alarms/{entry.case.id}">{locale.date_time(report.fired_at)}</a>
+      <WokeMark report={report}/>
     </span>
     "alert" => "{entry.alert}"
     "peak" => "{written(report.peak, entry.unit)}"
