@@ -86,6 +86,11 @@ pub fn ceiling(cases: [Case], current: Reading) -> Reading? {
   with_outcome(cases, current, :caught).min_by(case => case.report.peak)?.report.peak
 }
 
+// How many false alarms fire at `current`, and wouldn't at `threshold`.
+pub fn further_savings(cases: [Case], current: Reading, threshold: Reading) -> Size {
+  cases.count(case => survives(case, current) and outcome(case, threshold) is :saved)
+}
+
 // Raising a threshold never makes a missed problem look caught, or brings a false alarm back.
 pub proof fn raising_only_silences(case: Case, lower: Reading, higher: Reading) {
   claim if lower <= higher and outcome(case, lower) is :missed | :saved {

@@ -50,6 +50,10 @@ test "the ceiling is the quietest real problem that fires today" {
   expect ceiling([], 80) is none
 }
 
+test "further savings leave out what's already silent" {
+  expect further_savings(week(), 85, 90) == 1
+}
+
 test "every alarm is counted once" (alarms: List<(i8, Label)>, threshold: i8) {
   recorded = alarms.map(((peak, label)) => case_of("", Reading(Int(peak)), label))
   score = (replay(recorded, -128, Reading(Int(threshold))) else panic("it isn't lower")).score()

@@ -15,8 +15,11 @@ fieldset[name=code] { display: contents }
 .pair { display: grid; grid-template-columns: repeat(auto-fit, minmax(12rem, 1fr)); gap: 1rem; align-items: start }
 .choices > label { padding: .75rem; border: 1px solid var(--border); border-radius: var(--radius); cursor: pointer }
 .choices > label:has(:checked) { border-color: var(--ring); background: var(--selected) }
-.woke { display: inline-flex; color: var(--primary-text) }
 .note { white-space: pre-line; overflow-wrap: anywhere }
 .facts { display: grid; grid-template-columns: max-content 1fr; gap: .6rem 1.5rem; margin: 0 }
 .facts > dt { color: var(--muted-foreground); font-weight: normal }
 .facts > * { margin: 0 }
+.dial { display: flex; flex-wrap: wrap; align-items: end; gap: .75rem 1.5rem }
+.dial > label { width: 11rem }
+.hint { display: flex; gap: .5rem; color: var(--muted-foreground) }
+.hint > svg { flex: none; margin-top: .15em; color: var(--warning) }

@@ -2,7 +2,9 @@
 import calls
 import unicode
 import server/backend { Tx, User }
+import ../share/cases { Case }
 import ../share/readings { Reading }
+import ./access
 import ./state { State }
 
 pub type AlertDetails = state.AlertDetails
@@ -21,6 +23,12 @@ pub fn shown(db: State, id: Str, saved: state.Alert) -> Alert {
 // In the order of their names.
 export query list(_user: User, db: State) -> List<Alert> {
   db.alerts.all_by(it => it.name).map(row => shown(db, row.key(), row.value()))
+}
+
+pub data AlertPage { alert: Alert, cases: List<Case> }
+
+export query one(_user: User, db: State, id: Text) -> AlertPage {
+  AlertPage { alert: shown(db, id, access.alert(db, id)), cases: db.cases(id) }
 }
 
 // Whoever adds an alert owns it. Returns its id.

@@ -40,6 +40,8 @@ test "an engineer adds an alert, but not with a name that's taken" with test_tab
 
     tab.type("Name", "Checkout latency")
     tab.click("Add alert")
+    expect tab.is_visible("Fires at 1,200.5 ms · Owned by ann")
+    tab.visit("/")
     expect tab.texts(css("main li")) == ["Checkout latency, 1,200.5 ms, ann", "Disk full, 80%, bo"]
   })
 }

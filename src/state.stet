@@ -74,6 +74,12 @@ pub fn State.case_of(self, id: Str, alarm: Alarm) -> Case {
   }
 }
 
+// An alert's alarms, newest first.
+pub fn State.cases(self, alert_id: Str) -> List<Case> {
+  logged = @alarms.all_with_key(it => it.alert, alert_id).to_list()
+  logged.map(((id, alarm)) => @case_of(id, alarm)).sorted_by(case => -case.report.fired_at.ms())
+}
+
 pub const database = saved_state.Database<State>.new()
 
 // Users sign in with an email address that they've shown is theirs. Their session is in a cookie.

@@ -17,7 +17,7 @@ view AlarmScreen(id: Text) at "/alarms/{id}" in Shell {
 
   <title>"An alarm from {@entry.alert}"</title>
   <hgroup>
-    <h1>"An alarm from {@entry.alert}"</h1>
+    <h1>"An alarm from " <a href="/alerts/{@entry.alert_id}">{@entry.alert}</a></h1>
     <p>"{locale.date_time(@entry.case.report.fired_at)}, logged by {@entry.case.logged_by}"</p>
   </hgroup>
   if @is_correcting {

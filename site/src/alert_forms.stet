@@ -12,8 +12,8 @@ view NewAlertScreen() at "/new-alert" in Shell {
   <form
     class="card form-card"
     on.submit={
-      _ = await Server.alerts.add(form)
-      router.push("/")
+      id = await Server.alerts.add(form)
+      router.push("/alerts/{id}")
     }
   >
     <Field label="Name" name="name" placeholder="Checkout latency" required autofocus/>

@@ -7,6 +7,7 @@ import ./account_screen
 import ./alarm_forms
 import ./alarm_screen
 import ./alert_forms
+import ./alert_screen
 import ./home_screen
 import ./logbook_screen
 import ./people_screen

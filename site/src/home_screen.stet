@@ -12,7 +12,11 @@ view HomeScreen() at "/" in Shell {
   </header>
   <ul class="list">
     for alert in @listed {
-      <li>"{alert.details.name}, {written(alert.threshold, alert.details.unit)}, {alert.owner}"</li>
+      <li>
+        <a href="/alerts/{alert.id}">
+          "{alert.details.name}, {written(alert.threshold, alert.details.unit)}, {alert.owner}"
+        </a>
+      </li>
     }
   </ul>
 }

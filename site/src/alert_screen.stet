@@ -1,0 +1,42 @@
+// One alert, with its alarms to replay.
+import ../../share/readings { Reading, written }
+import ../../src/alerts
+import ./layout { Shell }
+import ./workbench { Workbench }
+
+// `trying` is the threshold to try first.
+view AlertScreen(id: Text, trying: Reading? = none) at "/alerts/{id}" in Shell {
+  live page = await Server.alerts.one(id)
+  live alert = @page.alert
+
+  <title>{@alert.details.name}</title>
+  <header>
+    <hgroup>
+      <h1>{@alert.details.name}</h1>
+      <p>
+        "Fires at "
+        <strong>{written(@alert.threshold, @alert.details.unit)}</strong>
+        " · Owned by {@alert.owner}"
+      </p>
+    </hgroup>
+    <div class="row">
+      <a class="button ghost" href="/alarms?filter=alert:{id}">"Its logbook"</a>
+      <a class="button" href="/log?alert={id}">"It fired"</a>
+    </div>
+  </header>
+  if not @alert.details.description.is_blank() {
+    <p class="note">{@alert.details.description}</p>
+  }
+  if @page.cases.is_empty() {
+    <p class="empty">
+      "There's nothing to replay yet. Log each alarm as it comes, or catch up on past ones."
+    </p>
+  } else {
+    <Workbench
+      key={@alert.threshold}
+      alert={@alert}
+      cases={@page.cases}
+      first_try={max(trying else @alert.threshold, @alert.threshold)}
+    />
+  }
+}

@@ -1,0 +1,58 @@
+// Where anyone can try a threshold against an alert's alarms, and see the result at once.
+import icons { Icon }
+import ../../share/cases { Case }
+import ../../share/readings { Reading, written }
+import ../../share/replay { ceiling, further_savings, replay }
+import ../../src/alerts { Alert }
+import ./replay_view { ReplayResult, false_alarms }
+
+pub view Workbench(alert: Alert, cases: List<Case>, first_try: Reading) {
+  var tried: Reading? = first_try
+  live unit = alert.details.unit
+  live result = if @tried is some(threshold) {
+    replay(cases, alert.threshold, threshold)
+  } else {
+    none
+  }
+
+  <div class="card stack">
+    <div class="dial">
+      <label>
+        "Try a threshold"
+        <span class="input"><input aria-label="Threshold to try" value={edit @tried}/>{@unit}</span>
+      </label>
+    </div>
+    <CeilingHint alert={alert} cases={cases} on.pick={@tried = value}/>
+  </div>
+  if @result is some(result) {
+    <ReplayResult result={result} current={alert.threshold} unit={@unit}/>
+  } else if @tried is none {
+    <p class="alert" role="status">
+      "Enter a number, with up to three decimal places, to replay the alarms."
+    </p>
+  } else {
+    <p class="alert warning" role="status">
+      "A threshold below {written(alert.threshold, @unit)} isn't scored. It would have fired at times when nothing was recorded."
+    </p>
+  }
+}
+
+// Says how high the threshold can go before it loses a real problem that it catches today.
+view CeilingHint(alert: Alert, cases: List<Case>, on.pick: Reading) {
+  highest = ceiling(cases, alert.threshold) else return
+  shown = written(highest, alert.details.unit)
+  saved = further_savings(cases, alert.threshold, highest)
+
+  <p class="hint">
+    <Icon name={icons.lightbulb}/>
+    <span>
+      "The quietest real problem that fires today peaked at {shown}. "
+      if saved == 0 {
+        "No false alarm can be silenced without losing it."
+      } else {
+        "Stopping there would silence {false_alarms(saved)}, with no margin to spare. "
+        <button class="link" on.click={on.pick(highest)}>"Try {shown}"</button>
+      }
+    </span>
+  </p>
+}

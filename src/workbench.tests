@@ -1,0 +1,85 @@
+// Trying thresholds on an alert's page.
+import test_tabs { css }
+import server/scenarios { becomes_true }
+import ./account { joined }
+import ./alarms { log_alarm, relabel_alarm }
+import ./alerts { add_alert }
+import ./main { play }
+import ./team { team }
+
+with scenarios, test_tabs
+
+test "a tried threshold shows the false alarms saved beside the real problems missed" {
+  play(() => {
+    us = team()
+    tab = us.bo.open_tab("/alerts/{us.cpu}")
+    expect tab.texts(css(".outcome h3")) == ["0 false alarms saved", "0 real problems missed"]
+
+    tab.type("Threshold to try", "90")
+    expect tab.texts(css(".outcome h3")) == ["3 false alarms saved", "1 real problem missed"]
+    expect tab.texts(css(".outcome hgroup p"))
+      == ["2 would still fire. 2 of those saved woke someone up.", "2 would still be caught."]
+    expect tab.texts(css(".saved .peak")) == ["86%", "84%", "81%"]
+    expect tab.texts(css(".missed .peak")) == ["88%"]
+    expect tab.texts(css(".missed .note")) == ["A slow leak"]
+
+    tab.type("Threshold to try", "90.001")
+    expect tab.texts(css(".outcome h3")) == ["4 false alarms saved", "2 real problems missed"]
+  })
+}
+
+test "a lower threshold, or one that isn't a number, gets a reason and no score" {
+  play(() => {
+    us = team()
+    tab = us.bo.open_tab("/alerts/{us.cpu}")
+    tab.type("Threshold to try", "79.999")
+    expect tab.count(css(".outcome")) == 0
+    expect tab.has_text(css("main"), "A threshold below 80% isn't scored.")
+    tab.type("Threshold to try", "ninety")
+    expect tab.count(css(".outcome")) == 0 and tab.has_text(css("main"), "Enter a number")
+  })
+}
+
+test "the hint offers the highest threshold that loses nothing, and follows a relabelling" {
+  play(() => {
+    us = team()
+    tab = us.ann.open_tab("/alerts/{us.cpu}")
+    expect tab.has_text(css(".hint"), "peaked at 88%. Stopping there would silence 3 false alarms")
+    tab.click("Try 88%")
+    expect tab.texts(css(".outcome h3")) == ["3 false alarms saved", "0 real problems missed"]
+
+    relabel_alarm(us.bo, us.leak, :needless)
+    expect becomes_true(
+      5s,
+      () => tab.has_text(css(".hint"), "at 90%. Stopping there would silence 4 "),
+    )
+  })
+}
+
+test "a long list of savings is folded, and one of missed problems isn't" {
+  play(() => {
+    ann = joined("ann")
+    cpu = add_alert(ann)
+    for day in 1..=14 {
+      _ = log_alarm(ann, cpu, day, 85, if day <= 7 { :needless } else { :real })
+    }
+
+    tab = ann.open_tab("/alerts/{cpu}?trying=90")
+    expect tab.count(css(".saved li")) == 5 and tab.count(css(".missed li")) == 7
+    expect tab.has_text(css(".hint"), "No false alarm can be silenced without losing it.")
+    tab.click("Show all 7")
+    expect tab.count(css(".saved li")) == 7
+  })
+}
+
+test "a replay says when it has no alarms, or no real problems, to go on" {
+  play(() => {
+    ann = joined("ann")
+    cpu = add_alert(ann)
+    tab = ann.open_tab("/alerts/{cpu}")
+    expect tab.has_text(css("main"), "There's nothing to replay yet.")
+    _ = log_alarm(ann, cpu, 1, 85, :needless)
+    expect becomes_true(5s, () => tab.has_text(css("main"), "can't say what would be missed"))
+    expect tab.count(css(".hint")) == 0
+  })
+}
