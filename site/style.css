@@ -21,5 +21,6 @@ fieldset[name=code] { display: contents }
 .facts > * { margin: 0 }
 .dial { display: flex; flex-wrap: wrap; align-items: end; gap: .75rem 1.5rem }
 .dial > label { width: 11rem }
+.dial > input { flex: 1 1 14rem; margin-bottom: .4rem }
 .hint { display: flex; gap: .5rem; color: var(--muted-foreground) }
 .hint > svg { flex: none; margin-top: .15em; color: var(--warning) }

@@ -83,3 +83,20 @@ test "a replay says when it has no alarms, or no real problems, to go on" {
     expect tab.count(css(".hint")) == 0
   })
 }
+
+test "the slider moves the line, and each mark shows where its alarm falls" {
+  play(() => {
+    us = team()
+    tab = us.bo.open_tab("/alerts/{us.cpu}")
+    tab.type("Slide the threshold", "90")
+    expect tab.value("Threshold to try") == "90" and tab.texts(css(".flag")) == ["90%"]
+    expect tab.texts(css(".tick")) == ["80", "85", "90", "95", "100"]
+    expect tab.attribute(css(".band"), "style") == "bottom: 0%; height: 50%;"
+    expect tab.count(css(".plot .saved")) == 3 and tab.count(css(".plot .noisy")) == 2
+    expect tab.count(css(".plot .caught")) == 2
+
+    // The leak peaked at 88 on the 11th, in a chart of 80 to 100 from the 1st to the 25th.
+    expect tab.attribute(css(".plot .missed"), "style") == "left: 42%; bottom: 40%;"
+    expect tab.attribute(css(".plot .missed"), "data-tip") == "88%, Feb 11, 2027, 3:00 AM"
+  })
+}

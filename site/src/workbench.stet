@@ -4,11 +4,14 @@ import ../../share/cases { Case }
 import ../../share/readings { Reading, written }
 import ../../share/replay { ceiling, further_savings, replay }
 import ../../src/alerts { Alert }
+import ./chart { Chart }
+import ./scale { Scale }
 import ./replay_view { ReplayResult, false_alarms }
 
 pub view Workbench(alert: Alert, cases: List<Case>, first_try: Reading) {
   var tried: Reading? = first_try
   live unit = alert.details.unit
+  live scale = Scale.covering(cases.map(case => case.report.peak), alert.threshold, alert.threshold)
   live result = if @tried is some(threshold) {
     replay(cases, alert.threshold, threshold)
   } else {
@@ -21,7 +24,22 @@ pub view Workbench(alert: Alert, cases: List<Case>, first_try: Reading) {
         "Try a threshold"
         <span class="input"><input aria-label="Threshold to try" value={edit @tried}/>{@unit}</span>
       </label>
+      <input
+        type="range"
+        aria-label="Slide the threshold"
+        min="{alert.threshold}"
+        max="{@scale.high}"
+        step="{@scale.step}"
+        value={edit @tried}
+      />
     </div>
+    <Chart
+      cases={cases}
+      scale={@scale}
+      current={alert.threshold}
+      threshold={max(@tried else alert.threshold, alert.threshold)}
+      unit={@unit}
+    />
     <CeilingHint alert={alert} cases={cases} on.pick={@tried = value}/>
   </div>
   if @result is some(result) {
