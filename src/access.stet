@@ -2,12 +2,23 @@
 // user themselves. Everyone who is signed in may read every row.
 import calls
 import server/backend { User }
-import ./state { Alarm, Alert, State }
+import ./state { Alarm, Alert, Proposal, State }
 
 // ## Alerts
 
 pub fn alert(db: State, id: Str) -> Alert {
   db.alerts.get(id) else fail calls.not_found("There's no such alert.")
+}
+
+pub fn may_propose(user: User, saved: Alert) -> Bool { saved.owner_id == user.id }
+
+pub fn alert_to_tune(db: State, user: User, id: Str) -> Alert {
+  saved = alert(db, id)
+  if not may_propose(user, saved) {
+    fail calls.forbidden("Only an alert's owner can make or withdraw a proposal for it.")
+  }
+
+  saved
 }
 
 // ## Alarms
@@ -27,4 +38,10 @@ pub fn own_alarm(db: State, user: User, id: Str) -> Alarm {
   }
 
   saved
+}
+
+// ## Proposals
+
+pub fn proposal(db: State, id: Str) -> Proposal {
+  db.proposals.get(id) else fail calls.not_found("There's no such proposal.")
 }

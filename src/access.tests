@@ -16,6 +16,7 @@ test "each route keeps users apart" with scenarios {
     :shared("/_calls/alerts/one"),
     :shared("/_calls/alarms/log"),
     :shared("/_calls/logbook/*"),
+    :shared("/_calls/proposals/one"),
   ])
 }
 

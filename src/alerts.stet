@@ -25,10 +25,16 @@ export query list(_user: User, db: State) -> List<Alert> {
   db.alerts.all_by(it => it.name).map(row => shown(db, row.key(), row.value()))
 }
 
-pub data AlertPage { alert: Alert, cases: List<Case> }
+pub data AlertPage { alert: Alert, cases: List<Case>, open_proposal: Text?, may_propose: Bool }
 
-export query one(_user: User, db: State, id: Text) -> AlertPage {
-  AlertPage { alert: shown(db, id, access.alert(db, id)), cases: db.cases(id) }
+export query one(user: User, db: State, id: Text) -> AlertPage {
+  saved = access.alert(db, id)
+  AlertPage {
+    alert: shown(db, id, saved),
+    cases: db.cases(id),
+    open_proposal: db.open_proposal(id),
+    may_propose: access.may_propose(user, saved),
+  }
 }
 
 // Whoever adds an alert owns it. Returns its id.

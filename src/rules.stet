@@ -4,7 +4,7 @@
 // In `all_changes`, the old row is none if it's being added, and the new one if it's being removed.
 import server/saved_state { Tx }
 import ./roles { Role }
-import ./state { State }
+import ./state { Closing, State, Terms }
 
 fn is_lead(tx: Tx) -> Bool { tx.role >= Role.lead.rank() }
 
@@ -32,5 +32,54 @@ pub fn relabelling_shows(before: State, after: State) -> Bool {
   after.alarms.all_changes(before.alarms, (_, old_alarm, new_alarm) => {
     (some(was), some(now)) = (old_alarm, new_alarm) else return true
     now.was_relabelled == (was.was_relabelled or now.report.label != was.report.label)
+  })
+}
+
+// ## Proposals
+
+pub fn proposals_are_owners(before: State, after: State, tx: Tx) -> Bool {
+  after.proposals.all_new_values(
+    before.proposals,
+    proposal => proposal.terms,
+    terms => {
+      alert = before.alerts.get(terms.alert_id) else return false
+      alert.owner_id == tx.user_id
+        and terms.proposer_id == tx.user_id
+        and terms.from == alert.threshold
+    },
+  )
+}
+
+pub fn proposals_are_kept(before: State, after: State) -> Bool {
+  after.proposals.all_changes(before.proposals, (_, old_proposal, new_proposal) => {
+    now = new_proposal else return false
+    was = old_proposal else return now.closing is none
+    now == was or (was.closing is none and now.terms == was.terms)
+  })
+}
+
+pub fn closings_are_allowed(before: State, after: State, tx: Tx) -> Bool {
+  all_closings(before, after, (terms, closing) => {
+    closing.by_id == tx.user_id and match closing.verdict {
+      :adopted | :rejected => is_lead(tx)
+      :withdrawn => before.alerts.get(terms.alert_id)?.owner_id == tx.user_id
+    }
+  })
+}
+
+pub fn closings_have_true_replays(before: State, after: State) -> Bool {
+  all_closings(
+    before,
+    after,
+    (terms, closing) => before.replay(terms.alert_id, terms.to) == closing.replay,
+  )
+}
+
+// Tests each proposal that this change closes.
+fn all_closings(before: State, after: State, is_right: fn(Terms, Closing) -> Bool) -> Bool {
+  after.proposals.all_changes(before.proposals, (_, old_proposal, new_proposal) => {
+    now = new_proposal else return true
+    closing = now.closing else return true
+    old_proposal == now or is_right(now.terms, closing)
   })
 }

@@ -3,7 +3,7 @@
 import server/saved_state
 import ../share/cases { Label }
 import ./alarms { report_of }
-import ./state { Alarm, Alert, AlertDetails }
+import ./state { Alarm, Alert, Proposal, Verdict, AlertDetails }
 
 fn alert_of(owner_id: Str, name: state.AlertName = "CPU") -> Alert {
   Alert {
@@ -18,17 +18,33 @@ fn alarm_of(logger_id: Str, label: Label = :real, day: Int = 1) -> Alarm {
   Alarm { alert_id: "cpu", logger_id, report: report_of(day, 85, label) }
 }
 
-// Ann owns an alert, and Bo has logged a real problem on it.
+fn terms_of(proposer_id: Str, alert_id: Str = "cpu") -> Terms {
+  Terms { alert_id, from: 80, to: 90, proposer_id, proposed_at: Moment.epoch(), reason: "" }
+}
+
+// The open proposal, as it would be once it's closed.
+fn closed(verdict: Verdict, by_id: Str) -> Proposal {
+  replay = notebook().replay("cpu", 90) else panic("90 is higher")
+  closing = Closing { verdict, by_id, at: Moment.epoch(), note: "", replay }
+  Proposal { terms: terms_of("ann"), closing }
+}
+
+// Ann owns two alerts. She has proposed to raise one past a real problem that Bo logged.
 fn notebook() -> State {
   var db = State {}
   db.alerts.insert("cpu", alert_of("ann"))
+  db.alerts.insert("memory", alert_of("ann", "Memory"))
+  db.proposals.insert("open", Proposal { terms: terms_of("ann") })
   db.alarms.insert("leak", alarm_of("bo"))
   db
 }
 
 // Returns the name of the rule that `user_id` would break with this edit. Lee is the only lead.
 fn broken_rule(user_id: Str, make_edit: fn(edit State)) -> Text? {
-  before = notebook()
+  broken_rule_from(notebook(), user_id, make_edit)
+}
+
+fn broken_rule_from(before: State, user_id: Str, make_edit: fn(edit State)) -> Text? {
   role: Role = if user_id == "lee" { :lead } else { :engineer }
   var after = copy before, tx = saved_state.fake_tx(user_id, Moment.epoch(), role.rank())
   make_edit(edit after)
@@ -66,4 +82,51 @@ test "only the person who logs an alarm changes it" {
 test "a relabelled alarm says so" {
   expect broken_rule("bo", db => db.alarms.put("leak", alarm_of("bo", :needless)))
     == "a relabelled alarm says so"
+}
+
+test "only an alert's owner proposes, and only to raise its threshold" {
+  rule = "only an alert's owner proposes, and only to raise its threshold"
+  anns = terms_of("ann", "memory")
+  expect broken_rule("ann", db => db.proposals.put("new", Proposal { terms: anns })) is none
+  for (user_id, terms) in [
+    ("lee", copy anns),
+    ("lee", terms_of("lee", "memory")),
+    ("ann", terms_of("bo", "memory")),
+    ("ann", Terms { ..anns, from: 60, to: 70 }),
+  ] {
+    expect broken_rule(user_id, db => db.proposals.put("new", Proposal { terms })) == rule
+  }
+}
+
+test "a proposal changes only by being closed" {
+  rule = "a proposal changes only by being closed"
+  higher = Proposal { terms: Terms { ..terms_of("ann"), to: 99 } }
+  expect broken_rule("ann", db => db.proposals.put("open", higher)) == rule
+  expect broken_rule("ann", db => db.proposals.remove("open")) == rule
+
+  var decided = notebook()
+  decided.proposals.put("open", closed(:rejected, "lee"))
+  changed = each(Proposal { terms: terms_of("ann") }, closed(:withdrawn, "ann"))
+  expect broken_rule_from(decided, "ann", db => db.proposals.put("open", changed)) == rule
+}
+
+test "only a lead decides a proposal, and only the owner withdraws it" {
+  rule = "only a lead decides a proposal, and only the owner withdraws it"
+  expect broken_rule("lee", db => db.proposals.put("open", closed(:rejected, "lee"))) is none
+  expect broken_rule("ann", db => db.proposals.put("open", closed(:withdrawn, "ann"))) is none
+  for (user_id, proposal) in [
+    ("ann", closed(:adopted, "ann")),
+    ("ann", closed(:rejected, "ann")),
+    ("lee", closed(:rejected, "ann")),
+    ("lee", closed(:withdrawn, "lee")),
+  ] {
+    expect broken_rule(user_id, db => db.proposals.put("open", proposal)) == rule
+  }
+}
+
+test "a proposal closes with a true replay" {
+  var flattering = closed(:rejected, "lee")
+  if edit flattering.closing is some(closing) { closing.replay.missed.clear() }
+  expect broken_rule("lee", db => db.proposals.put("open", flattering))
+    == "a proposal closes with a true replay"
 }

@@ -6,6 +6,7 @@ import server/saved_state
 import server/store
 import ../share/cases { Case, Note, Report }
 import ../share/readings { Reading }
+import ../share/replay { Replay, replay }
 import ./roles { Role }
 import ./rules
 
@@ -51,6 +52,34 @@ pub AlarmIndexes is store.Indexes<Text, Alarm> {
   }
 }
 
+// ## Proposals
+
+pub data Terms {
+  alert_id: Text,
+  from: Reading,
+  to: Reading,
+  proposer_id: Text,
+  proposed_at: Moment,
+  reason: Note,
+} where from < to
+
+pub type Verdict = adopted | rejected | withdrawn
+
+// How a proposal ended. It has its own copy of the replay, since alarms can be changed later.
+pub data Closing { verdict: Verdict, by_id: Text, at: Moment, note: Note, replay: Replay }
+
+pub data Proposal { terms: Terms, closing: Closing? = none }
+
+// Both are by the alert's id.
+pub data ProposalIndexes { alert: store.Index<Text>, open: store.Index<Text> }
+
+pub ProposalIndexes is store.Indexes<Text, Proposal> {
+  fn add_keys(edit self, _id: Text, proposal: Proposal) {
+    @alert.add(proposal.terms.alert_id)
+    if proposal.closing is none { @open.add_unique(proposal.terms.alert_id) }
+  }
+}
+
 // ## The store
 
 // The whole team reads the whole notebook, so no table is private. Each is keyed by id.
@@ -59,6 +88,7 @@ pub type State {
   pub names: store.Table<Text, UserName> = store.Table(),
   pub alerts: store.Table<Text, Alert, store.InMemory, AlertIndexes> = store.Table(),
   pub alarms: store.Table<Text, Alarm, store.InMemory, AlarmIndexes> = store.Table(),
+  pub proposals: store.Table<Text, Proposal, store.InMemory, ProposalIndexes> = store.Table(),
 }
 
 pub State is store.Tables
@@ -78,6 +108,17 @@ pub fn State.case_of(self, id: Str, alarm: Alarm) -> Case {
 pub fn State.cases(self, alert_id: Str) -> List<Case> {
   logged = @alarms.all_with_key(it => it.alert, alert_id).to_list()
   logged.map(((id, alarm)) => @case_of(id, alarm)).sorted_by(case => -case.report.fired_at.ms())
+}
+
+// It's none if there's no such alert, or if the threshold is below its current one.
+pub fn State.replay(self, alert_id: Str, threshold: Reading) -> Replay? {
+  alert = try @alerts.get(alert_id)
+  replay(@cases(alert_id), alert.threshold, threshold)
+}
+
+// The id of an alert's open proposal.
+pub fn State.open_proposal(self, alert_id: Str) -> Text? {
+  @proposals.find(it => it.open, alert_id)?.0
 }
 
 pub const database = saved_state.Database<State>.new()
@@ -101,7 +142,7 @@ pub State is saved_state.Stored {
   // saved. Each `proved require` has `stet prove` show that no mutation breaks that rule.
   fn rules(before: State, after: State, edit tx: saved_state.Tx) {
     // A new table won't compile until it's listed here. Give it rules too.
-    State { names: _, alerts: _, alarms: _ } = after
+    State { names: _, alerts: _, alarms: _, proposals: _ } = after
 
     tx.guard_rule("only a lead can set someone else's name", rules.names_are_own(before, after, tx))
 
@@ -119,5 +160,29 @@ pub State is saved_state.Stored {
 
     kept_marks = tx.keeps_rule("a relabelled alarm says so", rules.relabelling_shows(before, after))
     proved require kept_marks
+
+    kept_proposers = tx.keeps_rule(
+      "only an alert's owner proposes, and only to raise its threshold",
+      rules.proposals_are_owners(before, after, tx),
+    )
+    proved require kept_proposers
+
+    kept_history = tx.keeps_rule(
+      "a proposal changes only by being closed",
+      rules.proposals_are_kept(before, after),
+    )
+    proved require kept_history
+
+    kept_closers = tx.keeps_rule(
+      "only a lead decides a proposal, and only the owner withdraws it",
+      rules.closings_are_allowed(before, after, tx),
+    )
+    proved require kept_closers
+
+    kept_evidence = tx.keeps_rule(
+      "a proposal closes with a true replay",
+      rules.closings_have_true_replays(before, after),
+    )
+    proved require kept_evidence
   }
 }

@@ -1,9 +1,11 @@
 // A small team with a month of alarms, which many scenes start from.
 import server/scenarios { TestClient }
+import ../share/readings { Reading }
 import ./account { joined }
 import ./alarms { log_alarm, report_of }
 import ./alerts { add_alert }
 import ./people { invited }
+import ./proposals
 
 // Ann owns the alert `cpu`, which fires at 80%. Bo was on call, and Lee is a lead. `leak` is the
 // quietest real problem.
@@ -30,4 +32,9 @@ pub fn team() -> Team {
   leak = bo.send(Server.alarms.log(cpu, report_of(11, 88, :real, woke: true, note: "A slow leak")))
   _ = log_alarm(ann, add_alert(bo, "Disk"), 2, 82, :real)
   Team { ann, bo, lee, cpu, leak }
+}
+
+// Has Ann propose a threshold for her alert, and returns the proposal's id.
+pub fn Team.propose(self, threshold: Reading) -> Text {
+  @ann.send(Server.proposals.propose(@cpu, threshold, ""))
 }

@@ -34,8 +34,7 @@ view AlertScreen(id: Text, trying: Reading? = none) at "/alerts/{id}" in Shell {
   } else {
     <Workbench
       key={@alert.threshold}
-      alert={@alert}
-      cases={@page.cases}
+      page={@page}
       first_try={max(trying else @alert.threshold, @alert.threshold)}
     />
   }

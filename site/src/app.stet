@@ -11,6 +11,7 @@ import ./alert_screen
 import ./home_screen
 import ./logbook_screen
 import ./people_screen
+import ./proposal_screen
 import ./reset_screens
 import ./sign_in { SignInForm }
 

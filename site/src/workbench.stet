@@ -3,17 +3,22 @@ import icons { Icon }
 import ../../share/cases { Case }
 import ../../share/readings { Reading, written }
 import ../../share/replay { ceiling, further_savings, replay }
-import ../../src/alerts { Alert }
+import ../../src/alerts { Alert, AlertPage }
 import ./chart { Chart }
 import ./scale { Scale }
+import ./propose_button { ProposeButton }
 import ./replay_view { ReplayResult, false_alarms }
 
-pub view Workbench(alert: Alert, cases: List<Case>, first_try: Reading) {
+pub view Workbench(page: AlertPage, first_try: Reading) {
+  live alert = page.alert
+  live cases = page.cases
   var tried: Reading? = first_try
-  live unit = alert.details.unit
-  live scale = Scale.covering(cases.map(case => case.report.peak), alert.threshold, alert.threshold)
+  live unit = @alert.details.unit
+  live scale =
+    Scale.covering(@cases.map(case => case.report.peak), @alert.threshold, @alert.threshold)
+  live line = max(@tried else @alert.threshold, @alert.threshold)
   live result = if @tried is some(threshold) {
-    replay(cases, alert.threshold, threshold)
+    replay(@cases, @alert.threshold, threshold)
   } else {
     none
   }
@@ -27,30 +32,31 @@ pub view Workbench(alert: Alert, cases: List<Case>, first_try: Reading) {
       <input
         type="range"
         aria-label="Slide the threshold"
-        min="{alert.threshold}"
+        min="{@alert.threshold}"
         max="{@scale.high}"
         step="{@scale.step}"
         value={edit @tried}
       />
+      if page.open_proposal is some(id) {
+        <a class="button" href="/proposals/{id}">"See the open proposal"</a>
+      } else if not page.may_propose {
+        <p class="muted">"Only {@alert.owner} can propose it."</p>
+      } else {
+        <ProposeButton alert={@alert} threshold={@line} score={@result?.score()}/>
+      }
     </div>
-    <Chart
-      cases={cases}
-      scale={@scale}
-      current={alert.threshold}
-      threshold={max(@tried else alert.threshold, alert.threshold)}
-      unit={@unit}
-    />
-    <CeilingHint alert={alert} cases={cases} on.pick={@tried = value}/>
+    <Chart cases={@cases} scale={@scale} current={@alert.threshold} threshold={@line} unit={@unit}/>
+    <CeilingHint alert={@alert} cases={@cases} on.pick={@tried = value}/>
   </div>
   if @result is some(result) {
-    <ReplayResult result={result} current={alert.threshold} unit={@unit}/>
+    <ReplayResult result={result} current={@alert.threshold} unit={@unit}/>
   } else if @tried is none {
     <p class="alert" role="status">
       "Enter a number, with up to three decimal places, to replay the alarms."
     </p>
   } else {
     <p class="alert warning" role="status">
-      "A threshold below {written(alert.threshold, @unit)} isn't scored. It would have fired at times when nothing was recorded."
+      "A threshold below {written(@alert.threshold, @unit)} isn't scored. It would have fired at times when nothing was recorded."
     </p>
   }
 }

@@ -1,0 +1,84 @@
+// One proposal, with the cases that a lead decides on.
+import locale
+import widgets/dialog
+import ../../share/replay { Replay }
+import ../../src/proposals { Proposal, Verdict }
+import ./chart { Chart }
+import ./layout { Shell }
+import ./proposal_views { StatusBadge, raise_of }
+import ./replay_view { ReplayResult }
+import ./scale { Scale }
+
+view ProposalScreen(id: Text) at "/proposals/{id}" in Shell {
+  live page = await Server.proposals.one(id)
+  live proposal = @page.proposal
+
+  <title>"{@proposal.alert}: {raise_of(@proposal)}"</title>
+  <header>
+    <hgroup>
+      <h1>
+        <a href="/alerts/{@proposal.alert_id}">{@proposal.alert}</a> ": {raise_of(@proposal)}"
+      </h1>
+      <p>
+        <StatusBadge ending={@proposal.ending}/>
+        " Proposed by {@proposal.proposer} on {locale.moment_date(@proposal.proposed_at)}"
+      </p>
+    </hgroup>
+    if @page.may_withdraw and @proposal.ending is none { <WithdrawButton id={id}/> }
+  </header>
+  if not @proposal.reason.is_blank() { <blockquote class="note">{@proposal.reason}</blockquote> }
+  <EndingNotice proposal={@proposal}/>
+  <ProposalChart proposal={@proposal} replay={@page.replay}/>
+  <ReplayResult result={@page.replay} current={@proposal.from} unit={@proposal.unit}/>
+}
+
+view WithdrawButton(id: Text) {
+  <button
+    on.click={
+      if await dialog.confirm(
+        "Withdraw this proposal?",
+        "It stays on record, and you can make another.",
+        accept: "Withdraw it",
+      ) {
+        await Server.proposals.withdraw(id)
+      }
+    }
+  >
+    "Withdraw"
+  </button>
+}
+
+view EndingNotice(proposal: Proposal) {
+  ending = proposal.ending else return
+
+  <div class="card stack ending" role="status">
+    <strong>
+      "{ending.by} {past_tense(ending.verdict)} this on {locale.date_time(ending.at)}."
+    </strong>
+    if not ending.note.is_blank() { <p class="note">{ending.note}</p> }
+    <p class="muted">"The replay below is kept as it stood then."</p>
+  </div>
+}
+
+table past_tense(verdict: Verdict) -> Str {
+  :adopted   => "adopted"
+  :rejected  => "rejected"
+  :withdrawn => "withdrew"
+}
+
+view ProposalChart(proposal: Proposal, replay: Replay) {
+  live cases = replay.saved + replay.noisy + replay.caught + replay.missed
+  live scale = Scale.covering(@cases.map(case => case.report.peak), proposal.from, proposal.to)
+
+  if not @cases.is_empty() {
+    <div class="card">
+      <Chart
+        cases={@cases}
+        scale={@scale}
+        current={proposal.from}
+        threshold={proposal.to}
+        unit={proposal.unit}
+      />
+    </div>
+  }
+}

@@ -1,0 +1,128 @@
+// An owner's proposals to raise a threshold.
+import calls
+import server/backend { Tx, User }
+import ../share/cases { Case, Note }
+import ../share/readings { Reading, written }
+import ../share/replay { Replay }
+import ./access
+import ./state { Closing, State, Terms }
+
+pub type Verdict = state.Verdict
+
+pub data Ending { verdict: Verdict, by: Text, at: Moment, note: Text }
+
+// `ending` is none while it's open.
+pub data Proposal {
+  key id: Text,
+  alert_id: Text,
+  alert: Text,
+  unit: Text,
+  from: Reading,
+  to: Reading,
+  proposer: Text,
+  proposed_at: Moment,
+  reason: Text,
+  ending: Ending?,
+}
+
+fn shown(db: State, id: Str, saved: state.Proposal) -> Proposal {
+  terms = saved.terms
+  alert = access.alert(db, terms.alert_id)
+  Proposal {
+    id,
+    alert_id: terms.alert_id,
+    alert: alert.details.name,
+    unit: alert.details.unit,
+    from: terms.from,
+    to: terms.to,
+    proposer: db.name_of(terms.proposer_id),
+    proposed_at: terms.proposed_at,
+    reason: terms.reason,
+    ending: saved.closing.map(it => Ending {
+      verdict: it.verdict,
+      by: db.name_of(it.by_id),
+      at: it.at,
+      note: it.note,
+    }),
+  }
+}
+
+// An open proposal is replayed afresh each time. A closed one keeps the replay that it closed with.
+fn replay_of(db: State, saved: state.Proposal) -> Replay {
+  saved.closing?.replay else replay_now(db, saved.terms)
+}
+
+pub fn replay_now(db: State, terms: Terms) -> Replay {
+  db.replay(terms.alert_id, terms.to) else panic("a threshold stays put while a proposal is open")
+}
+
+pub data ProposalPage { proposal: Proposal, replay: Replay, may_withdraw: Bool }
+
+export query one(user: User, db: State, id: Text) -> ProposalPage {
+  saved = access.proposal(db, id)
+  ProposalPage {
+    proposal: shown(db, id, saved),
+    replay: replay_of(db, saved),
+    may_withdraw: access.may_propose(user, access.alert(db, saved.terms.alert_id)),
+  }
+}
+
+// Returns the proposal's id.
+export mutation propose(
+  user: User,
+  edit db: State,
+  edit tx: Tx,
+  alert_id: Text,
+  threshold: Reading,
+  reason: Note,
+) -> Text {
+  alert = access.alert_to_tune(db, user, alert_id)
+  if threshold <= alert.threshold {
+    current = written(alert.threshold, alert.details.unit)
+    fail calls.invalid("A proposal has to be higher than the current threshold, {current}.")
+  }
+
+  if db.open_proposal(alert_id) is not none {
+    fail calls.invalid("This alert already has an open proposal. Withdraw that one first.")
+  }
+
+  terms = Terms {
+    alert_id,
+    from: alert.threshold,
+    to: threshold,
+    proposer_id: user.id,
+    proposed_at: tx.now,
+    reason,
+  }
+
+  id = tx.new_id()
+  db.proposals.insert(id, state.Proposal { terms })
+  id
+}
+
+// A proposal's terms never change, so its id says all that the owner saw.
+export mutation withdraw(user: User, edit db: State, edit tx: Tx, id: Text) {
+  saved = access.proposal(db, id)
+  _ = access.alert_to_tune(db, user, saved.terms.alert_id)
+  check_is_open(db, saved)
+  close(edit db, tx, id, saved, :withdrawn, "")
+}
+
+pub fn check_is_open(db: State, saved: state.Proposal) {
+  if saved.closing is some(closing) {
+    closer = db.name_of(closing.by_id)
+    fail calls.invalid("{closer} has already {closing.verdict.name} this proposal.")
+  }
+}
+
+pub fn close(edit db: State, tx: Tx, id: Str, saved: state.Proposal, verdict: Verdict, note: Note) {
+  closing = Closing {
+    verdict,
+    by_id: tx.user_id,
+    at: tx.now,
+    note,
+    replay: replay_now(db, saved.terms),
+  }
+
+  db.proposals.put(id, state.Proposal { ..saved, closing })
+}

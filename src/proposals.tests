@@ -1,0 +1,87 @@
+import test_tabs { css }
+import server/scenarios { TestClient }
+import ./account { signed_in }
+import ./alarms { log_alarm }
+import ./main { play }
+import ./team { team }
+
+with scenarios
+
+pub fn page_seen_by(person: TestClient, id: Str) -> ProposalPage {
+  person.send(Server.proposals.one(id))
+}
+
+test "an owner proposes the threshold that they tried, and then withdraws it" with test_tabs {
+  play(() => {
+    us = team()
+    tab = us.ann.open_tab("/alerts/{us.cpu}")
+    expect tab.is_disabled("Propose")
+    tab.type("Threshold to try", "90")
+    tab.click("Propose 90%")
+    expect tab.is_visible("It would have saved 3 false alarms, and missed 1 real problem.")
+    tab.type("Why is this the right threshold?", "Backups run hot.")
+    tab.click("Send to the leads")
+
+    expect tab.texts(css("h1, blockquote")) == ["CPU: 80% → 90%", "Backups run hot."]
+    expect tab.texts(css(".outcome h3")) == ["3 false alarms saved", "1 real problem missed"]
+    expect tab.count(css(".plot .mark")) == 8 and tab.texts(css(".flag")) == ["90%"]
+
+    tab.click("Withdraw")
+    tab.click("Withdraw it")
+    expect tab.is_visible("ann withdrew this on Mar 1, 2027, 9:00 AM.")
+    expect not tab.is_visible("Withdraw")
+    _ = us.propose(85)
+  })
+}
+
+test "only the owner proposes or withdraws, even if the other is a lead or an admin"
+    with test_tabs {
+  play(() => {
+    us = team()
+    others = [copy us.bo, copy us.lee, signed_in("admin")]
+    refusal = "Only an alert's owner can make or withdraw a proposal for it."
+    for other in others {
+      expect other.open_tab("/alerts/{us.cpu}?trying=90").is_visible("Only ann can propose it.")
+      expect other.send(Server.proposals.propose(us.cpu, 90, "")) fails e and e.message == refusal
+    }
+
+    id = us.propose(90)
+    for other in others {
+      expect not other.open_tab("/proposals/{id}").is_visible("Withdraw")
+      expect other.send(Server.proposals.withdraw(id)) fails e and e.message == refusal
+    }
+  })
+}
+
+test "a proposal has to be higher than the current threshold" {
+  play(() => {
+    us = team()
+    expect us.propose(each(79.999, 80)) fails e
+      and e.message == "A proposal has to be higher than the current threshold, 80%."
+    _ = us.propose(80.001)
+  })
+}
+
+test "an alert has one open proposal at a time" with test_tabs {
+  play(() => {
+    us = team()
+    _ = us.propose(90)
+    expect us.propose(95) fails e and e.message.contains("already has an open proposal")
+    tab = us.ann.open_tab("/alerts/{us.cpu}?trying=95")
+    expect not tab.is_visible("Propose 95%")
+    tab.click("See the open proposal")
+    expect tab.is_visible("Waiting for a lead")
+  })
+}
+
+test "an open proposal follows the logbook, and a closed one doesn't" {
+  play(() => {
+    us = team()
+    id = us.propose(90)
+    _ = log_alarm(us.bo, us.cpu, 26, 89, :real)
+    expect page_seen_by(us.bo, id).replay.missed.size == 2
+    us.ann.send(Server.proposals.withdraw(id))
+    _ = log_alarm(us.bo, us.cpu, 27, 89, :real)
+    expect page_seen_by(us.bo, id).replay.missed.size == 2
+  })
+}
