@@ -2,7 +2,10 @@
 // user themselves. Everyone who is signed in may read every row.
 import calls
 import server/backend { User }
+import ./roles { Role }
 import ./state { Alarm, Alert, Proposal, State }
+
+pub fn is_lead(user: User) -> Bool { user.role >= Role.lead.rank() }
 
 // ## Alerts
 
@@ -44,4 +47,12 @@ pub fn own_alarm(db: State, user: User, id: Str) -> Alarm {
 
 pub fn proposal(db: State, id: Str) -> Proposal {
   db.proposals.get(id) else fail calls.not_found("There's no such proposal.")
+}
+
+pub fn proposal_to_decide(db: State, user: User, id: Str) -> Proposal {
+  if not is_lead(user) {
+    fail calls.forbidden("Only a lead can adopt or reject a proposal.")
+  }
+
+  proposal(db, id)
 }

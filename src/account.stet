@@ -2,6 +2,7 @@
 import calls
 import server/backend { Password, Session, User }
 import ../share/joining { anyone_may_join }
+import ./access
 import ./account_mail
 import ./roles { Role }
 import ./state { database, State }
@@ -10,7 +11,7 @@ pub type UserName = state.UserName
 
 export query my_name(user: User, db: State) -> Text { db.name_of(user.id) }
 
-export query is_lead(user: User) -> Bool { user.role >= Role.lead.rank() }
+export query is_lead(user: User) -> Bool { access.is_lead(user) }
 export query is_admin(user: User) -> Bool { user.role >= Role.admin.rank() }
 
 // The page calls this twice: the first call mails a code, and the second brings it. Without that, a

@@ -56,7 +56,7 @@ pub fn replay_now(db: State, terms: Terms) -> Replay {
   db.replay(terms.alert_id, terms.to) else panic("a threshold stays put while a proposal is open")
 }
 
-pub data ProposalPage { proposal: Proposal, replay: Replay, may_withdraw: Bool }
+pub data ProposalPage { proposal: Proposal, replay: Replay, may_withdraw: Bool, may_decide: Bool }
 
 export query one(user: User, db: State, id: Text) -> ProposalPage {
   saved = access.proposal(db, id)
@@ -64,6 +64,7 @@ export query one(user: User, db: State, id: Text) -> ProposalPage {
     proposal: shown(db, id, saved),
     replay: replay_of(db, saved),
     may_withdraw: access.may_propose(user, access.alert(db, saved.terms.alert_id)),
+    may_decide: access.is_lead(user),
   }
 }
 

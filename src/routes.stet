@@ -5,6 +5,7 @@ import ./account
 import ./account_mail
 import ./alarms
 import ./alerts
+import ./decisions
 import ./logbook
 import ./people
 import ./proposals
@@ -23,6 +24,7 @@ pub fn add(edit router: backend.Router) {
   account.add_routes(edit router)
   alarms.add_routes(edit router)
   alerts.add_routes(edit router)
+  decisions.add_routes(edit router)
   logbook.add_routes(edit router)
   people.add_routes(edit router)
   proposals.add_routes(edit router)

@@ -83,3 +83,19 @@ fn all_closings(before: State, after: State, is_right: fn(Terms, Closing) -> Boo
     old_proposal == now or is_right(now.terms, closing)
   })
 }
+
+// A threshold that moves, moves up to what its open proposal asked for, and that's now adopted.
+pub fn thresholds_follow_adoptions(before: State, after: State) -> Bool {
+  after.alerts.all_changes(before.alerts, (id, old_alert, new_alert) => {
+    (some(was), some(now)) = (old_alert, new_alert) else return true
+    if now.threshold == was.threshold { return true }
+    proposal = after.proposals.get(before.open_proposal(id) else return false) else return false
+    proposal.closing?.verdict == :adopted and was.threshold < now.threshold == proposal.terms.to
+  })
+}
+
+pub fn adoptions_take_effect(before: State, after: State) -> Bool {
+  all_closings(before, after, (terms, closing) => {
+    closing.verdict != :adopted or after.alerts.get(terms.alert_id)?.threshold == terms.to
+  })
+}

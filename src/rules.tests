@@ -2,6 +2,7 @@
 // rule were weakened or removed.
 import server/saved_state
 import ../share/cases { Label }
+import ../share/readings { Reading }
 import ./alarms { report_of }
 import ./state { Alarm, Alert, Proposal, Verdict, AlertDetails }
 
@@ -129,4 +130,18 @@ test "a proposal closes with a true replay" {
   if edit flattering.closing is some(closing) { closing.replay.missed.clear() }
   expect broken_rule("lee", db => db.proposals.put("open", flattering))
     == "a proposal closes with a true replay"
+}
+
+// Gives the open proposal a verdict, and its alert a threshold.
+fn decide(edit db: State, verdict: Verdict?, threshold: Reading) {
+  if verdict is some(given) { db.proposals.put("open", closed(given, "lee")) }
+  db.alerts.put("cpu", Alert { ..alert_of("ann"), threshold })
+}
+
+test "a threshold changes exactly when a proposal is adopted" {
+  rule = "a threshold changes exactly when a proposal is adopted"
+  expect broken_rule("lee", db => decide(edit db, :adopted, 90)) is none
+  expect broken_rule("lee", db => decide(edit db, :adopted, each(80, 89, 91))) == rule
+  expect broken_rule("lee", db => decide(edit db, :rejected, 90)) == rule
+  expect broken_rule(each("ann", "lee"), db => decide(edit db, none, 90)) == rule
 }

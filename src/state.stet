@@ -184,5 +184,12 @@ pub State is saved_state.Stored {
       rules.closings_have_true_replays(before, after),
     )
     proved require kept_evidence
+
+    kept_thresholds = tx.keeps_rule(
+      "a threshold changes exactly when a proposal is adopted",
+      rules.thresholds_follow_adoptions(before, after)
+        and rules.adoptions_take_effect(before, after),
+    )
+    proved require kept_thresholds
   }
 }

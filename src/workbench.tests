@@ -17,8 +17,10 @@ test "a tried threshold shows the false alarms saved beside the real problems mi
 
     tab.type("Threshold to try", "90")
     expect tab.texts(css(".outcome h3")) == ["3 false alarms saved", "1 real problem missed"]
-    expect tab.texts(css(".outcome hgroup p"))
-      == ["2 would still fire. 2 of those saved woke someone up.", "2 would still be caught."]
+    expect tab.texts(css(".outcome hgroup p")) == [
+      "2 woke someone up. 2 false alarms would still fire.",
+      "2 real problems would still be caught.",
+    ]
     expect tab.texts(css(".saved .peak")) == ["86%", "84%", "81%"]
     expect tab.texts(css(".missed .peak")) == ["88%"]
     expect tab.texts(css(".missed .note")) == ["A slow leak"]

@@ -4,6 +4,7 @@ import widgets/dialog
 import ../../share/replay { Replay }
 import ../../src/proposals { Proposal, Verdict }
 import ./chart { Chart }
+import ./decision_form { DecisionForm }
 import ./layout { Shell }
 import ./proposal_views { StatusBadge, raise_of }
 import ./replay_view { ReplayResult }
@@ -30,6 +31,9 @@ view ProposalScreen(id: Text) at "/proposals/{id}" in Shell {
   <EndingNotice proposal={@proposal}/>
   <ProposalChart proposal={@proposal} replay={@page.replay}/>
   <ReplayResult result={@page.replay} current={@proposal.from} unit={@proposal.unit}/>
+  if @page.may_decide and @proposal.ending is none {
+    <DecisionForm proposal={@proposal} missed={@page.replay.missed}/>
+  }
 }
 
 view WithdrawButton(id: Text) {
@@ -56,7 +60,12 @@ view EndingNotice(proposal: Proposal) {
       "{ending.by} {past_tense(ending.verdict)} this on {locale.date_time(ending.at)}."
     </strong>
     if not ending.note.is_blank() { <p class="note">{ending.note}</p> }
-    <p class="muted">"The replay below is kept as it stood then."</p>
+    <p class="muted">
+      "The replay below is kept as it stood then."
+      if ending.verdict is :adopted {
+        " The threshold in your monitoring has to be changed by hand."
+      }
+    </p>
   </div>
 }
 

@@ -20,11 +20,9 @@ pub view ReplayResult(result: Replay, current: Reading, unit: Str) {
       <hgroup>
         <h3><Icon name={icons.bell_off}/>"{false_alarms(@score.saved)} saved"</h3>
         <p>
-          "{@score.noisy.with_commas()} would still fire."
-          if @score.wakings_saved > 0 {
-            " {@score.wakings_saved.with_commas()} of those saved woke someone up."
-          }
+          if @score.wakings_saved > 0 { "{@score.wakings_saved.with_commas()} woke someone up. " }
           <AlreadySilent cases={result.saved} current={current} unit={unit}/>
+          "{false_alarms(@score.noisy)} would still fire."
         </p>
       </hgroup>
       <CaseList cases={result.saved[..@listed]} current={current} unit={unit}/>
@@ -41,12 +39,12 @@ pub view ReplayResult(result: Replay, current: Reading, unit: Str) {
           "{real_problems(@score.missed)} missed"
         </h3>
         <p>
+          <AlreadySilent cases={result.missed} current={current} unit={unit}/>
           if @score.missed + @score.caught == 0 {
             "None is on record, so this replay can't say what would be missed."
           } else {
-            "{@score.caught.with_commas()} would still be caught."
+            "{real_problems(@score.caught)} would still be caught."
           }
-          <AlreadySilent cases={result.missed} current={current} unit={unit}/>
         </p>
       </hgroup>
       <CaseList cases={result.missed} current={current} unit={unit}/>
@@ -59,7 +57,7 @@ view AlreadySilent(cases: [Case], current: Reading, unit: Str) {
   count = cases.count(case => not survives(case, current))
 
   if count > 0 {
-    " {count.with_noun("of these is", "of these are")} already silent at {written(current, unit)}."
+    "{count.with_noun("is", "are")} already silent at {written(current, unit)}. "
   }
 }
 

@@ -1,0 +1,50 @@
+// A lead's decision on a proposal.
+import calls { Seen }
+import server/backend { Tx, User }
+import ../share/cases { Case, Note }
+import ./access
+import ./proposals
+import ./state { Alert, State }
+
+// What an adoption rests on. The page sends back the one that the lead had in view.
+pub data Review { proposal_id: Text, missed: List<Case> }
+
+const list_has_changed = "The list of missed problems has changed since you saw it, so nothing was adopted. Read it again before you decide."
+
+export mutation adopt(user: User, edit db: State, edit tx: Tx, seen: Seen<Review>, note: Note) {
+  spec terms = (old db).proposals.row(seen.value.proposal_id)?.terms
+
+  // The lead saw exactly the list that the replay gives now.
+  claim if succeeds and terms is some(proposed) {
+    (old db).replay(proposed.alert_id, proposed.to)?.missed == seen.value.missed
+  }
+
+  // No real problem on record is silenced unless the lead saw it, just as it's recorded.
+  claim if succeeds and terms is some(proposed) {
+    every id: Text {
+      if (old db).alarms.row(id) is some(alarm)
+          and alarm.alert_id == proposed.alert_id
+          and alarm.report.label is :real
+          and alarm.report.peak < proposed.to {
+        seen.value.missed.any(case => case.id == id and case.report == alarm.report)
+      }
+    }
+  }
+
+  id = seen.value.proposal_id
+  saved = access.proposal_to_decide(db, user, id)
+  proposals.check_is_open(db, saved)
+  missed = proposals.replay_now(db, saved.terms).missed
+  seen.check_unchanged(Review { proposal_id: id, missed }, list_has_changed)
+
+  proposals.close(edit db, tx, id, saved, :adopted, note)
+  alert = access.alert(db, saved.terms.alert_id)
+  db.alerts.put(saved.terms.alert_id, Alert { ..alert, threshold: saved.terms.to })
+}
+
+// Rejecting leaves the threshold alone, so it's safe whatever has been logged since.
+export mutation reject(user: User, edit db: State, edit tx: Tx, id: Text, note: Note) {
+  saved = access.proposal_to_decide(db, user, id)
+  proposals.check_is_open(db, saved)
+  proposals.close(edit db, tx, id, saved, :rejected, note)
+}

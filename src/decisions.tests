@@ -1,0 +1,170 @@
+import calls { Edit, ExportCall }
+import tasks
+import test_tabs { css }
+import server/scenarios { TestClient, becomes_true, wait }
+import ../share/cases { Report }
+import ../share/readings { Reading }
+import ./alarms { case_seen_by, log_alarm, relabel_alarm, report_of }
+import ./alerts
+import ./main { play }
+import ./proposals { page_seen_by }
+import ./team { Team, team }
+
+with scenarios
+
+// The call that adopts a proposal, with the missed problems that `lead` can see at this moment.
+pub fn adoption(lead: TestClient, id: Str) -> ExportCall<()> {
+  review = Review { proposal_id: id, missed: page_seen_by(lead, id).replay.missed }
+  Server.decisions.adopt(Seen.of(review), "")
+}
+
+fn threshold_of(us: Team) -> Reading { us.ann.send(Server.alerts.one(us.cpu)).alert.threshold }
+
+// ## Deciding
+
+test "a lead adopts a proposal, once they've accepted what it would have missed" with test_tabs {
+  play(() => {
+    us = team()
+    tab = us.lee.open_tab("/proposals/{us.propose(90)}")
+    tab.type("A note for the record", "The memory alert covers leaks.")
+    tab.click("Adopt 90%")
+    expect tab.has_text(css("dialog"), "1 real problem on record would have gone unnoticed.")
+    tab.click("Cancel")
+    expect threshold_of(us) == 80
+
+    tab.click("Adopt 90%")
+    tab.click("Adopt it anyway")
+    expect tab.has_text(css(".ending"), "lee adopted this on Mar 1, 2027")
+    expect tab.is_visible("The memory alert covers leaks.") and not tab.is_visible("Reject")
+    expect threshold_of(us) == 90
+  })
+}
+
+test "a rejection leaves the threshold alone, and the owner can try again" with test_tabs {
+  play(() => {
+    us = team()
+    tab = us.lee.open_tab("/proposals/{us.propose(90)}")
+    tab.click("Reject")
+    expect tab.is_visible("Rejected") and threshold_of(us) == 80
+
+    tab.visit("/proposals/{us.propose(88)}")
+    tab.click("Adopt 88%")
+    expect tab.is_visible("Adopted") and threshold_of(us) == 88
+  })
+}
+
+test "an engineer can't decide a proposal, even their own" with test_tabs {
+  play(() => {
+    us = team()
+    id = us.propose(90)
+    for engineer in [copy us.ann, copy us.bo] {
+      expect not engineer.open_tab("/proposals/{id}").is_visible("Reject")
+      for call in [adoption(engineer, id), Server.decisions.reject(id, "")] {
+        expect engineer.send(call) fails e
+          and e.message == "Only a lead can adopt or reject a proposal."
+      }
+    }
+  })
+}
+
+test "after an adoption, the old threshold isn't scored and the silenced alarms are marked"
+    with test_tabs {
+  play(() => {
+    us = team()
+    us.lee.send(adoption(us.lee, us.propose(90)))
+    expect us.propose(85) fails e and e.kind is :invalid
+    _ = log_alarm(us.bo, us.cpu, 26, 83, :needless)
+
+    tab = us.ann.open_tab("/alerts/{us.cpu}?trying=91")
+    expect tab.texts(css(".outcome h3")) == ["5 false alarms saved", "2 real problems missed"]
+    expect tab.has_text(css(".saved hgroup"), "4 are already silent at 90%.")
+    expect tab.has_text(css(".missed hgroup"), "1 is already silent at 90%.")
+    expect tab.count(css(".cases .badge", text: "Already silent")) == 5
+    tab.type("Threshold to try", "85")
+    expect tab.count(css(".outcome")) == 0
+  })
+}
+
+// ## A list that changes
+
+type ListChange = logged | relabelled_in | relabelled_out | corrected | reworded | deleted | swapped
+
+fn change_the_list(us: Team, change: ListChange, false_alarm: Str) {
+  leak = case_seen_by(us.bo, us.leak)
+  match change {
+    :logged => _ = log_alarm(us.bo, us.cpu, 26, 89.999, :real)
+    :relabelled_in => relabel_alarm(us.bo, false_alarm, :real)
+    :relabelled_out => relabel_alarm(us.bo, us.leak, :needless)
+    :corrected | :reworded => {
+      report = if change is :corrected {
+        Report { ..leak.report, peak: 90 }
+      } else {
+        Report { ..leak.report, note: "An outage" }
+      }
+
+      _ = us.bo.send(Server.alarms.correct(us.leak, Edit.of(leak.report, report)))
+    }
+    :deleted => us.bo.send(Server.alarms.delete(Seen.of(leak)))
+    :swapped => {
+      relabel_alarm(us.bo, false_alarm, :real)
+      relabel_alarm(us.bo, us.leak, :needless)
+    }
+  }
+}
+
+test "adoption is refused however the list of missed problems has changed" {
+  play(() => {
+    us = team()
+    false_alarm = log_alarm(us.bo, us.cpu, 27, 82, :needless)
+    id = us.propose(90)
+    stale = adoption(us.lee, id)
+    change_the_list(us, each(ListChange.all), false_alarm)
+    expect us.lee.send(stale) fails e and e.message == list_has_changed
+    expect threshold_of(us) == 80 and page_seen_by(us.lee, id).proposal.ending is none
+
+    us.lee.send(adoption(us.lee, id))
+    expect threshold_of(us) == 90
+  })
+}
+
+test "alarms that aren't missed problems don't block adoption" {
+  play(() => {
+    us = team()
+    adopting = adoption(us.lee, us.propose(90))
+    _ = log_alarm(us.bo, us.cpu, 26, 85, :needless)
+    _ = log_alarm(us.bo, us.cpu, 27, 90, :real)
+    _ = log_alarm(us.bo, alerts.add_alert(us.bo, "Memory"), 28, 85, :real)
+    us.lee.send(adopting)
+    expect threshold_of(us) == 90
+  })
+}
+
+test "a problem that's logged while the adoption is on its way stops it" with test_tabs {
+  play(() => {
+    us = team()
+    tab = us.lee.open_tab("/proposals/{us.propose(88)}")
+    tab.set_network(:late_request(2s))
+    tab.click("Adopt 88%")
+    _ = log_alarm(us.bo, us.cpu, 26, 87, :real)
+    expect becomes_true(10s, () => tab.has_text(css("body"), "missed problems has changed"))
+    expect becomes_true(10s, () => tab.texts(css(".missed .peak")) == ["87%"])
+    expect threshold_of(us) == 80
+  })
+}
+
+test "a problem that appears behind the question stops the adoption once" with test_tabs {
+  play(() => {
+    us = team()
+    tab = us.lee.open_tab("/proposals/{us.propose(90)}")
+    tab.click("Adopt 90%")
+    _ = log_alarm(us.bo, us.cpu, 26, 87, :real)
+    wait(5s)
+    tab.click("Adopt it anyway")
+    expect tab.has_text(css("body"), "has changed since") and threshold_of(us) == 80
+    expect tab.texts(css(".missed .peak")) == ["87%", "88%"]
+
+    tab.click("Adopt 90%")
+    tab.click("Adopt it anyway")
+    expect threshold_of(us) == 90
+  })
+}
