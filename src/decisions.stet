@@ -4,6 +4,7 @@ import server/backend { Tx, User }
 import ../share/cases { Case, Note }
 import ./access
 import ./proposals
+import ./roles { Role }
 import ./state { Alert, State }
 
 // What an adoption rests on. The page sends back the one that the lead had in view.
@@ -12,15 +13,17 @@ pub data Review { proposal_id: Text, missed: List<Case> }
 const list_has_changed = "The list of missed problems has changed since you saw it, so nothing was adopted. Read it again before you decide."
 
 export mutation adopt(user: User, edit db: State, edit tx: Tx, seen: Seen<Review>, note: Note) {
-  spec terms = (old db).proposals.row(seen.value.proposal_id)?.terms
+  spec target = (old db).proposals.row(seen.value.proposal_id)
 
-  // The lead saw exactly the list that the replay gives now.
-  claim if succeeds and terms is some(proposed) {
-    (old db).replay(proposed.alert_id, proposed.to)?.missed == seen.value.missed
-  }
+  // It goes through exactly when a lead has seen the list that an open proposal's replay gives now.
+  claim succeeds
+    == (user.role >= Role.lead.rank()
+      and target is some(proposal)
+      and proposal.closing is none
+      and (old db).replay(proposal.terms.alert_id, proposal.terms.to)?.missed == seen.value.missed)
 
   // No real problem on record is silenced unless the lead saw it, just as it's recorded.
-  claim if succeeds and terms is some(proposed) {
+  claim if succeeds and target?.terms is some(proposed) {
     every id: Text {
       if (old db).alarms.row(id) is some(alarm)
           and alarm.alert_id == proposed.alert_id

@@ -4,9 +4,11 @@ import test_tabs { css }
 import server/scenarios { TestClient, becomes_true, wait }
 import ../share/cases { Report }
 import ../share/readings { Reading }
+import ./account { signed_in }
 import ./alarms { case_seen_by, log_alarm, relabel_alarm, report_of }
 import ./alerts
 import ./main { play }
+import ./people { invited }
 import ./proposals { page_seen_by }
 import ./team { Team, team }
 
@@ -166,5 +168,79 @@ test "a problem that appears behind the question stops the adoption once" with t
     tab.click("Adopt 90%")
     tab.click("Adopt it anyway")
     expect threshold_of(us) == 90
+  })
+}
+
+// ## At the same time
+
+test "of two leads and the owner who close a proposal at once, exactly one succeeds" {
+  play(() => {
+    us = team()
+    (mo, id) = (invited("mo", :lead).0, us.propose(90))
+    attempts = [
+      (copy us.lee, adoption(us.lee, id)),
+      (copy mo, Server.decisions.reject(id, "")),
+      (copy us.ann, Server.proposals.withdraw(id)),
+    ]
+    simulate(only: [], () => {
+      replies = tasks.map_index(3, i => attempts[i].0.post_call(attempts[i].1))
+      winner = replies.find_where(reply => reply.status() == 200) else panic("one goes first")
+      expect replies.count(reply => reply.contains("has already")) == 2
+      expect page_seen_by(mo, id).proposal.ending?.by == ["lee", "mo", "ann"][winner]
+      expect threshold_of(us) == if winner == 0 { 90 } else { 80 }
+    })
+  })
+}
+
+test "an adoption that races a new problem is either refused or saved without it" {
+  play(() => {
+    us = team()
+    id = us.propose(90)
+    adopting = adoption(us.lee, id)
+    simulate(only: [], () => {
+      replies = tasks.map_index(2, i => {
+        if i == 0 { return us.lee.post_call(adopting) }
+        us.bo.post_call(Server.alarms.log(us.cpu, report_of(26, 87, :real)))
+      })
+
+      was_adopted = replies[0].status() == 200
+      expect replies[1].status() == 200
+      expect threshold_of(us) == if was_adopted { 90 } else { 80 }
+      expect page_seen_by(us.lee, id).replay.missed.size == if was_adopted { 1 } else { 2 }
+    })
+  })
+}
+
+test "an adoption whose reply is lost isn't reported as refused" with test_tabs {
+  play(() => {
+    us = team()
+    tab = us.lee.open_tab("/proposals/{us.propose(88)}")
+    tab.set_network(each(:lost_request(1), :lost_reply(1), :repeat(5s)))
+    tab.click("Adopt 88%")
+    wait(45s)
+    expect tab.is_visible("Adopted") and not tab.has_text(css("body"), "has already")
+    expect threshold_of(us) == 88
+  })
+}
+
+test "a proposal and its threshold change together, even if the server or its disk fails" {
+  play(() => {
+    us = team()
+    id = us.propose(90)
+    (same_call, adopting) = (us.lee.with_header("idempotency-key", "k1"), adoption(us.lee, id))
+    _ = simulate(() => same_call.post_call(adopting))
+    expect (threshold_of(us) == 90) == (page_seen_by(us.lee, id).proposal.ending is not none)
+    same_call.send(adopting)
+    expect threshold_of(us) == 90
+  })
+}
+
+test "a lead who has been demoted can't adopt from a page that's still open" {
+  play(() => {
+    us = team()
+    (mo, mo_id) = invited("mo", :lead)
+    adopting = adoption(mo, us.propose(90))
+    signed_in("admin").send(Server.people.set_role(mo_id, :engineer))
+    expect mo.send(adopting) fails e and e.kind is :forbidden
   })
 }

@@ -106,6 +106,20 @@ pub fn State.case_of(self, id: Str, alarm: Alarm) -> Case {
 
 // An alert's alarms, newest first.
 pub fn State.cases(self, alert_id: Str) -> List<Case> {
+  // None is left out, and each is as it was logged.
+  claim every id: Text {
+    if @alarms.row(id) is some(alarm) and alarm.alert_id == alert_id {
+      result.any(case => case.id == id and case.report == alarm.report)
+    }
+  }
+
+  // None is another alert's, or made up.
+  claim every case in result {
+    @alarms.row(case.id) is some(alarm)
+      and alarm.alert_id == alert_id
+      and alarm.report == case.report
+  }
+
   logged = @alarms.all_with_key(it => it.alert, alert_id).to_list()
   logged.map(((id, alarm)) => @case_of(id, alarm)).sorted_by(case => -case.report.fired_at.ms())
 }
