@@ -24,3 +24,4 @@ fieldset[name=code] { display: contents }
 .dial > input { flex: 1 1 14rem; margin-bottom: .4rem }
 .hint { display: flex; gap: .5rem; color: var(--muted-foreground) }
 .hint > svg { flex: none; margin-top: .15em; color: var(--warning) }
+.drift { background: var(--warning-soft) }

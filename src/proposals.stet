@@ -56,13 +56,34 @@ pub fn replay_now(db: State, terms: Terms) -> Replay {
   db.replay(terms.alert_id, terms.to) else panic("a threshold stays put while a proposal is open")
 }
 
-pub data ProposalPage { proposal: Proposal, replay: Replay, may_withdraw: Bool, may_decide: Bool }
+// The problems that have joined the missed list, or left it, since the proposal was made. An owner
+// may have logged the awkward cases themselves, so a lead should see any that have gone.
+pub data Drift { joined: List<Case>, left: List<Case> }
+
+fn drift(first: [Case], latest: [Case]) -> Drift {
+  Drift { joined: without(latest, first), left: without(first, latest) }
+}
+
+fn without(cases: [Case], others: [Case]) -> List<Case> {
+  other_ids = Set.of(others.map(case => case.id))
+  cases.filter(case => not other_ids.has(case.id))
+}
+
+pub data ProposalPage {
+  proposal: Proposal,
+  replay: Replay,
+  drift: Drift,
+  may_withdraw: Bool,
+  may_decide: Bool,
+}
 
 export query one(user: User, db: State, id: Text) -> ProposalPage {
   saved = access.proposal(db, id)
+  replay = replay_of(db, saved)
   ProposalPage {
     proposal: shown(db, id, saved),
-    replay: replay_of(db, saved),
+    drift: drift(saved.terms.missed, replay.missed),
+    replay,
     may_withdraw: access.may_propose(user, access.alert(db, saved.terms.alert_id)),
     may_decide: access.is_lead(user),
   }
@@ -94,6 +115,7 @@ export mutation propose(
     proposer_id: user.id,
     proposed_at: tx.now,
     reason,
+    missed: db.replay(alert_id, threshold)?.missed else panic("it's higher"),
   }
 
   id = tx.new_id()

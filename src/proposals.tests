@@ -1,7 +1,7 @@
 import test_tabs { css }
 import server/scenarios { TestClient }
 import ./account { signed_in }
-import ./alarms { log_alarm }
+import ./alarms { log_alarm, relabel_alarm }
 import ./main { play }
 import ./team { team }
 
@@ -83,5 +83,20 @@ test "an open proposal follows the logbook, and a closed one doesn't" {
     us.ann.send(Server.proposals.withdraw(id))
     _ = log_alarm(us.bo, us.cpu, 27, 89, :real)
     expect page_seen_by(us.bo, id).replay.missed.size == 2
+  })
+}
+
+test "a proposal points out the problems that have joined or left its list" with test_tabs {
+  play(() => {
+    us = team()
+    tab = us.lee.open_tab("/proposals/{us.propose(91)}")
+    expect tab.count(css(".drift")) == 0
+
+    relabel_alarm(us.bo, us.leak, :needless)
+    _ = log_alarm(us.bo, us.cpu, 26, 87, :real)
+    tab.reload()
+    expect tab.texts(css(".joined .peak")) == ["87%"] and tab.texts(css(".left .peak")) == ["88%"]
+    expect tab.texts(css(".missed .peak")) == ["87%", "90%"]
+    expect tab.texts(css(".saved .badge")) == ["Relabelled"]
   })
 }

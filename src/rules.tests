@@ -20,7 +20,15 @@ fn alarm_of(logger_id: Str, label: Label = :real, day: Int = 1) -> Alarm {
 }
 
 fn terms_of(proposer_id: Str, alert_id: Str = "cpu") -> Terms {
-  Terms { alert_id, from: 80, to: 90, proposer_id, proposed_at: Moment.epoch(), reason: "" }
+  Terms {
+    alert_id,
+    from: 80,
+    to: 90,
+    proposer_id,
+    proposed_at: Moment.epoch(),
+    reason: "",
+    missed: [],
+  }
 }
 
 // The open proposal, as it would be once it's closed.

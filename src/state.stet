@@ -54,6 +54,7 @@ pub AlarmIndexes is store.Indexes<Text, Alarm> {
 
 // ## Proposals
 
+// `missed` is the list of missed problems that the owner proposed it with.
 pub data Terms {
   alert_id: Text,
   from: Reading,
@@ -61,6 +62,7 @@ pub data Terms {
   proposer_id: Text,
   proposed_at: Moment,
   reason: Note,
+  missed: List<Case>,
 } where from < to
 
 pub type Verdict = adopted | rejected | withdrawn

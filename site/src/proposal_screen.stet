@@ -2,7 +2,8 @@
 import locale
 import widgets/dialog
 import ../../share/replay { Replay }
-import ../../src/proposals { Proposal, Verdict }
+import ../../src/proposals { Drift, Proposal, Verdict }
+import ./case_views { CaseList }
 import ./chart { Chart }
 import ./decision_form { DecisionForm }
 import ./layout { Shell }
@@ -31,6 +32,7 @@ view ProposalScreen(id: Text) at "/proposals/{id}" in Shell {
   <EndingNotice proposal={@proposal}/>
   <ProposalChart proposal={@proposal} replay={@page.replay}/>
   <ReplayResult result={@page.replay} current={@proposal.from} unit={@proposal.unit}/>
+  <DriftNotice drift={@page.drift} proposal={@proposal}/>
   if @page.may_decide and @proposal.ending is none {
     <DecisionForm proposal={@proposal} missed={@page.replay.missed}/>
   }
@@ -90,4 +92,26 @@ view ProposalChart(proposal: Proposal, replay: Replay) {
       />
     </div>
   }
+}
+
+view DriftNotice(drift: Drift, proposal: Proposal) {
+  if drift.joined.is_empty() and drift.left.is_empty() { return }
+
+  <article class="card stack drift">
+    <h2>"The missed problems changed after {proposal.proposer} proposed this"</h2>
+    <div class="columns">
+      if not drift.joined.is_empty() {
+        <div class="stack joined">
+          <h3>"Joined the list"</h3>
+          <CaseList cases={drift.joined} current={proposal.from} unit={proposal.unit}/>
+        </div>
+      }
+      if not drift.left.is_empty() {
+        <div class="stack left">
+          <h3>"Left it, by being relabelled, corrected or deleted"</h3>
+          <CaseList cases={drift.left} current={proposal.from} unit={proposal.unit}/>
+        </div>
+      }
+    </div>
+  </article>
 }
