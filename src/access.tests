@@ -17,6 +17,9 @@ test "each route keeps users apart" with scenarios {
     :shared("/_calls/alarms/log"),
     :shared("/_calls/logbook/*"),
     :shared("/_calls/proposals/one"),
+    :shared("/_calls/proposals/waiting"),
+    :shared("/_calls/proposals/waiting_count"),
+    :shared("/_calls/proposals/closed"),
   ])
 }
 

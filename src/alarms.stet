@@ -44,7 +44,7 @@ export mutation correct(
 ) -> Report {
   saved = access.own_alarm(db, user, id)
   report = change.over(saved.report)
-  check_report(access.alert(db, saved.alert_id), report, now)
+  check_report(db.alert_of(saved.alert_id), report, now)
   check_not_logged(db, id, saved.alert_id, report.fired_at)
   db.alarms.put(id, with_report(saved, report))
   report

@@ -41,7 +41,7 @@ export mutation adopt(user: User, edit db: State, edit tx: Tx, seen: Seen<Review
   seen.check_unchanged(Review { proposal_id: id, missed }, list_has_changed)
 
   proposals.close(edit db, tx, id, saved, :adopted, note)
-  alert = access.alert(db, saved.terms.alert_id)
+  alert = db.alert_of(saved.terms.alert_id)
   db.alerts.put(saved.terms.alert_id, Alert { ..alert, threshold: saved.terms.to })
 }
 

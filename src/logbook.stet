@@ -13,7 +13,7 @@ pub data Entry { case: Case, alert_id: Text, alert: Text, unit: Text, may_change
 pub Entry is fields.Fields
 
 fn entry(db: State, user: User, id: Str, alarm: Alarm) -> Entry {
-  alert = access.alert(db, alarm.alert_id)
+  alert = db.alert_of(alarm.alert_id)
   Entry {
     case: db.case_of(id, alarm),
     alert_id: alarm.alert_id,

@@ -3,7 +3,7 @@ import calls
 import server/backend { Tx, User }
 import ../share/cases { Case, Note }
 import ../share/readings { Reading, written }
-import ../share/replay { Replay }
+import ../share/replay { Replay, Score }
 import ./access
 import ./state { Closing, State, Terms }
 
@@ -27,7 +27,7 @@ pub data Proposal {
 
 fn shown(db: State, id: Str, saved: state.Proposal) -> Proposal {
   terms = saved.terms
-  alert = access.alert(db, terms.alert_id)
+  alert = db.alert_of(terms.alert_id)
   Proposal {
     id,
     alert_id: terms.alert_id,
@@ -54,6 +54,34 @@ fn replay_of(db: State, saved: state.Proposal) -> Replay {
 
 pub fn replay_now(db: State, terms: Terms) -> Replay {
   db.replay(terms.alert_id, terms.to) else panic("a threshold stays put while a proposal is open")
+}
+
+pub data Summary { proposal: Proposal, score: Score }
+
+fn summary(db: State, id: Str, saved: state.Proposal) -> Summary {
+  Summary { proposal: shown(db, id, saved), score: replay_of(db, saved).score() }
+}
+
+// The open proposals, with the one that has waited longest first.
+export query waiting(_user: User, db: State) -> List<Summary> {
+  open = db.proposals.all_by(it => it.open).map(row => summary(db, row.key(), row.value()))
+  open.sorted_by(it => it.proposal.proposed_at)
+}
+
+export query waiting_count(_user: User, db: State) -> Int {
+  db.proposals.all_by(it => it.open).count()
+}
+
+// The closed proposals of one alert, or of them all.
+export query closed(_user: User, db: State, alert_id: Text?) -> List<Summary> {
+  rows = match alert_id {
+    some(id) => db.proposals.all_with_key(it => it.alert, id).to_list()
+    none => db.proposals.all().to_list()
+  }
+
+  rows
+    .filter(((_, saved)) => saved.closing is not none)
+    .map(((id, saved)) => summary(db, id, saved))
 }
 
 // The problems that have joined the missed list, or left it, since the proposal was made. An owner
@@ -84,7 +112,7 @@ export query one(user: User, db: State, id: Text) -> ProposalPage {
     proposal: shown(db, id, saved),
     drift: drift(saved.terms.missed, replay.missed),
     replay,
-    may_withdraw: access.may_propose(user, access.alert(db, saved.terms.alert_id)),
+    may_withdraw: access.may_propose(user, db.alert_of(saved.terms.alert_id)),
     may_decide: access.is_lead(user),
   }
 }

@@ -1,7 +1,9 @@
 import test_tabs { css }
-import server/scenarios { TestClient }
+import server/scenarios { TestClient, wait }
 import ./account { signed_in }
 import ./alarms { log_alarm, relabel_alarm }
+import ./alerts { add_alert }
+import ./decisions { adoption }
 import ./main { play }
 import ./team { team }
 
@@ -98,5 +100,31 @@ test "a proposal points out the problems that have joined or left its list" with
     expect tab.texts(css(".joined .peak")) == ["87%"] and tab.texts(css(".left .peak")) == ["88%"]
     expect tab.texts(css(".missed .peak")) == ["87%", "90%"]
     expect tab.texts(css(".saved .badge")) == ["Relabelled"]
+  })
+}
+
+test "the list has the open proposals, oldest first, and the record, newest first" with test_tabs {
+  play(() => {
+    us = team()
+    tab = us.bo.open_tab("/proposals")
+    expect tab.is_visible("Nothing is waiting for a lead.") and tab.count(css("nav .count")) == 0
+
+    memory = add_alert(us.bo, "Memory")
+    us.bo.send(Server.proposals.withdraw(us.bo.send(Server.proposals.propose(memory, 99, ""))))
+    wait(1s)
+    us.lee.send(adoption(us.lee, us.propose(85)))
+    _ = us.bo.send(Server.proposals.propose(memory, 95, ""))
+    wait(1s)
+    _ = us.propose(90)
+    tab.reload()
+    expect tab.texts(css("nav .count")) == ["2"]
+    expect tab.texts(css(".raise")) == ["80% → 95%", "85% → 90%"]
+    expect tab.texts(css(".card:last-child .badge"))
+      == ["3 false alarms saved", "1 real problem missed"]
+    expect tab.texts(css("tbody tr > :nth-child(4)")) == ["Adopted", "Withdrawn"]
+
+    tab.visit("/alerts/{us.cpu}")
+    expect tab.texts(css("tbody tr > *"))
+      == ["Mar 1, 2027", "80% → 85%", "Adopted", "2", "0", "ann", "lee"]
   })
 }

@@ -97,6 +97,11 @@ pub State is store.Tables
 
 pub fn State.name_of(self, user_id: Str) -> Text { @names.get(user_id) else "" }
 
+// The alert that a saved alarm or proposal belongs to.
+pub fn State.alert_of(self, alert_id: Str) -> Alert {
+  @alerts.get(alert_id) else panic("an alert is never removed")
+}
+
 pub fn State.case_of(self, id: Str, alarm: Alarm) -> Case {
   Case {
     id,

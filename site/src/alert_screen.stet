@@ -1,12 +1,15 @@
 // One alert, with its alarms to replay.
 import ../../share/readings { Reading, written }
 import ../../src/alerts
+import ../../src/proposals
 import ./layout { Shell }
+import ./proposals_screen { ClosedTable }
 import ./workbench { Workbench }
 
 // `trying` is the threshold to try first.
 view AlertScreen(id: Text, trying: Reading? = none) at "/alerts/{id}" in Shell {
   live page = await Server.alerts.one(id)
+  live closed = await Server.proposals.closed(id)
   live alert = @page.alert
 
   <title>{@alert.details.name}</title>
@@ -37,5 +40,11 @@ view AlertScreen(id: Text, trying: Reading? = none) at "/alerts/{id}" in Shell {
       page={@page}
       first_try={max(trying else @alert.threshold, @alert.threshold)}
     />
+  }
+  if not @closed.is_empty() {
+    <section>
+      <h2>"Earlier proposals"</h2>
+      <ClosedTable summaries={@closed} is_one_alert={true}/>
+    </section>
   }
 }

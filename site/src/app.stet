@@ -12,6 +12,7 @@ import ./home_screen
 import ./logbook_screen
 import ./people_screen
 import ./proposal_screen
+import ./proposals_screen
 import ./reset_screens
 import ./sign_in { SignInForm }
 

@@ -6,6 +6,7 @@ import widgets/dialog
 import widgets/toasts
 import widgets/tooltips
 import ../../src/account
+import ../../src/proposals
 import ./sign_in { SignInAgain }
 
 // Goes around every screen.
@@ -32,6 +33,7 @@ pub view Doorway(children: view()) in Layout { <main class="flow narrow">childre
 pub view Shell(children: view()) in Layout {
   live name = await Server.account.my_name()
   live is_lead = await Server.account.is_lead()
+  live waiting = await Server.proposals.waiting_count()
   live section = router.segments().first() else "alerts"
 
   // Shows what the rest of the team does meanwhile.
@@ -48,6 +50,11 @@ pub view Shell(children: view()) in Layout {
         <a href="/alarms" aria-current={if @section == "alarms" { "page" }}>
           <Icon name={icons.notebook_text}/>
           "Logbook"
+        </a>
+        <a href="/proposals" aria-current={if @section == "proposals" { "page" }}>
+          <Icon name={icons.scale}/>
+          "Proposals"
+          if @waiting > 0 { <span class="badge primary count">{@waiting}</span> }
         </a>
         if @is_lead {
           <a href="/people" aria-current={if @section == "people" { "page" }}>

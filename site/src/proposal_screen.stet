@@ -22,7 +22,7 @@ view ProposalScreen(id: Text) at "/proposals/{id}" in Shell {
         <a href="/alerts/{@proposal.alert_id}">{@proposal.alert}</a> ": {raise_of(@proposal)}"
       </h1>
       <p>
-        <StatusBadge ending={@proposal.ending}/>
+        <StatusBadge verdict={@proposal.ending?.verdict}/>
         " Proposed by {@proposal.proposer} on {locale.moment_date(@proposal.proposed_at)}"
       </p>
     </hgroup>

@@ -1,16 +1,46 @@
 // How a proposal looks, wherever it's shown.
+import widgets/relative_time { RelativeTime }
 import ../../share/readings { written }
-import ../../src/proposals { Ending, Proposal }
+import ../../src/proposals { Proposal, Summary, Verdict }
+import ./replay_view { false_alarms, real_problems }
 
 pub fn raise_of(proposal: Proposal) -> Text {
   "{written(proposal.from, proposal.unit)} → {written(proposal.to, proposal.unit)}"
 }
 
-pub view StatusBadge(ending: Ending?) {
-  match ending?.verdict {
+pub view StatusBadge(verdict: Verdict?) {
+  match verdict {
     none => <span class="badge primary">"Waiting for a lead"</span>
     some(:adopted) => <span class="badge success">"Adopted"</span>
     some(:rejected) => <span class="badge danger">"Rejected"</span>
     some(:withdrawn) => <span class="badge">"Withdrawn"</span>
   }
+}
+
+pub view ProposalCards(summaries: [Summary]) {
+  <div class="proposal-cards">
+    for summary in summaries key summary.proposal.id {
+      Summary { proposal, score } = summary
+      <a
+        class="card"
+        href="/proposals/{proposal.id}"
+        aria-label="The proposal for {proposal.alert}"
+      >
+        <h3>{proposal.alert}</h3>
+        <p class="raise">{raise_of(proposal)}</p>
+        <p class="row">
+          <span class="badge" class.success={score.saved > 0}>
+            "{false_alarms(score.saved)} saved"
+          </span>
+          <span class="badge" class.danger={score.missed > 0}>
+            "{real_problems(score.missed)} missed"
+          </span>
+        </p>
+        <small class="muted">
+          "Proposed by {proposal.proposer}, "
+          <RelativeTime at={proposal.proposed_at} is_past={true}/>
+        </small>
+      </a>
+    }
+  </div>
 }
