@@ -13,6 +13,17 @@ pub fn alert(db: State, id: Str) -> Alert {
   db.alerts.get(id) else fail calls.not_found("There's no such alert.")
 }
 
+pub fn may_manage(user: User, saved: Alert) -> Bool { saved.owner_id == user.id or is_lead(user) }
+
+pub fn alert_to_manage(db: State, user: User, id: Str) -> Alert {
+  saved = alert(db, id)
+  if not may_manage(user, saved) {
+    fail calls.forbidden("Only an alert's owner or a lead can change it.")
+  }
+
+  saved
+}
+
 pub fn may_propose(user: User, saved: Alert) -> Bool { saved.owner_id == user.id }
 
 pub fn alert_to_tune(db: State, user: User, id: Str) -> Alert {

@@ -2,8 +2,9 @@ import server/access_test { Customer }
 import server/scenarios { anonymous }
 import server/two_worlds
 import ./account { joined, signed_in }
+import ./alerts { add_alert, alert_seen_by }
 import ./main { play }
-import ./people { invited }
+import ./people { id_of, invited }
 
 // This fails if a user can see or change what's another's, or use what's only for staff. It finds
 // each export by itself, so whatever the team is meant to share is listed here.
@@ -12,8 +13,10 @@ test "each route keeps users apart" with scenarios {
   access_test.run(play, set_up_users, [
     :shared("/_calls/account/join"),
     :shared("/_calls/reset/*"),
+    :shared("/_calls/account/teammates"),
     :shared("/_calls/alerts/list"),
     :shared("/_calls/alerts/one"),
+    :shared_input("/_calls/alerts/hand_over", "owner_id"),
     :shared("/_calls/alarms/log"),
     :shared("/_calls/logbook/*"),
     :shared("/_calls/proposals/one"),
@@ -52,6 +55,9 @@ fn set_up_users(name: Str) -> Customer {
   expect signed_out.post("/_calls/sign_out", "").status() == 204
   ((clerk, _), (leaver, leaver_id)) =
     (invited("clerk-{name}", :lead), invited("left-{name}", :lead))
+  alert = add_alert(user, "alert of {name}")
+  owner_id = id_of(admin, name)
+  user.send(Server.alerts.hand_over(alert_seen_by(user, alert), owner_id))
   Customer {
     people: [user],
     staff: [copy admin, copy clerk],  // They may see every user's data.

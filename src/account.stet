@@ -1,6 +1,8 @@
 // Joining, signing in, and a user's own account.
 import calls
+import unicode
 import server/backend { Password, Session, User }
+import server/members { Member }
 import ../share/joining { anyone_may_join }
 import ./access
 import ./account_mail
@@ -10,6 +12,18 @@ import ./state { database, State }
 pub type UserName = state.UserName
 
 export query my_name(user: User, db: State) -> Text { db.name_of(user.id) }
+
+pub data Teammate { key id: Text, name: Text }
+
+// Everyone who can sign in, by name.
+export query teammates(_user: User) -> List<Teammate> {
+  active = database.members().list().items.filter(can_sign_in)
+  named =
+    active.map(member => Teammate { id: member.id, name: database.state().name_of(member.id) })
+  named.sorted_by(it => unicode.name_key(it.name))
+}
+
+pub fn can_sign_in(member: Member) -> Bool { not member.disabled and not member.invited }
 
 export query is_lead(user: User) -> Bool { access.is_lead(user) }
 export query is_admin(user: User) -> Bool { user.role >= Role.admin.rank() }

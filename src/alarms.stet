@@ -4,6 +4,7 @@ import server/backend { Now, Tx, User }
 import ../share/cases { Case, Label, Report }
 import ../share/readings { written }
 import ./access
+import ./alerts
 import ./state { Alarm, Alert, State }
 
 // A page's clock may be a little ahead of the server's.
@@ -21,6 +22,7 @@ export mutation log(
   report: Report,
 ) -> Text {
   alert = access.alert(db, alert_id)
+  alerts.check_is_in_use(alert)
   id = tx.new_id()
   check_report(alert, report, tx.now)
   check_not_logged(db, id, alert_id, report.fired_at)

@@ -1,15 +1,22 @@
 // The alerts that the team is tuning.
-import calls
+import calls { Edit, Seen }
 import unicode
 import server/backend { Tx, User }
 import ../share/cases { Case }
 import ../share/readings { Reading }
 import ./access
+import ./account
 import ./state { State }
 
 pub type AlertDetails = state.AlertDetails
 
-pub data Alert { key id: Text, details: AlertDetails, owner: Text, threshold: Reading }
+pub data Alert {
+  key id: Text,
+  details: AlertDetails,
+  owner: Text,
+  threshold: Reading,
+  is_retired: Bool,
+}
 
 pub fn shown(db: State, id: Str, saved: state.Alert) -> Alert {
   Alert {
@@ -17,15 +24,23 @@ pub fn shown(db: State, id: Str, saved: state.Alert) -> Alert {
     details: saved.details,
     owner: db.name_of(saved.owner_id),
     threshold: saved.threshold,
+    is_retired: saved.is_retired,
   }
 }
 
-// In the order of their names.
+// In the order of their names, including those that are retired.
 export query list(_user: User, db: State) -> List<Alert> {
-  db.alerts.all_by(it => it.name).map(row => shown(db, row.key(), row.value()))
+  listed = db.alerts.all().map(row => shown(db, row.key(), row.value()))
+  listed.sorted_by(it => unicode.name_key(it.details.name))
 }
 
-pub data AlertPage { alert: Alert, cases: List<Case>, open_proposal: Text?, may_propose: Bool }
+pub data AlertPage {
+  alert: Alert,
+  cases: List<Case>,
+  open_proposal: Text?,
+  may_propose: Bool,
+  may_manage: Bool,
+}
 
 export query one(user: User, db: State, id: Text) -> AlertPage {
   saved = access.alert(db, id)
@@ -34,6 +49,7 @@ export query one(user: User, db: State, id: Text) -> AlertPage {
     cases: db.cases(id),
     open_proposal: db.open_proposal(id),
     may_propose: access.may_propose(user, saved),
+    may_manage: access.may_manage(user, saved),
   }
 }
 
@@ -57,9 +73,71 @@ export mutation add(
   id
 }
 
+// ## Settings
+
+export query to_manage(user: User, db: State, id: Text) -> Alert {
+  shown(db, id, access.alert_to_manage(db, user, id))
+}
+
+export mutation update(
+  user: User,
+  edit db: State,
+  id: Text,
+  change: Edit<AlertDetails>,
+) -> AlertDetails {
+  saved = access.alert_to_manage(db, user, id)
+  details = change.over(saved.details)
+  if not saved.is_retired { check_name_is_free(db, id, details.name) }
+  db.alerts.put(id, state.Alert { ..saved, details })
+  details
+}
+
+export mutation hand_over(
+  user: User,
+  edit db: State,
+  edit tx: Tx,
+  seen: Seen<Alert>,
+  owner_id: Text,
+) {
+  saved = unchanged(db, user, seen)
+  if tx.members.get(owner_id).map(account.can_sign_in) != true {
+    fail calls.invalid("Choose someone who can sign in.", field: "owner_id")
+  }
+
+  db.alerts.put(seen.value.id, state.Alert { ..saved, owner_id })
+}
+
+export mutation set_retired(user: User, edit db: State, seen: Seen<Alert>, is_retired: Bool) {
+  (id, saved) = (seen.value.id, unchanged(db, user, seen))
+  if is_retired and db.open_proposal(id) is not none {
+    fail calls.invalid("It has an open proposal, which has to be decided or withdrawn first.")
+  }
+
+  if not is_retired and is_name_taken(db, id, saved.details.name) {
+    fail calls.invalid("Another alert has taken its name. Rename one of them first.")
+  }
+
+  db.alerts.put(id, state.Alert { ..saved, is_retired })
+}
+
+// ## Checks
+
+fn unchanged(db: State, user: User, seen: Seen<Alert>) -> state.Alert {
+  saved = access.alert_to_manage(db, user, seen.value.id)
+  seen.check_unchanged(shown(db, seen.value.id, saved))
+  saved
+}
+
+pub fn check_is_in_use(alert: state.Alert) {
+  if alert.is_retired { fail calls.invalid("{alert.details.name} has been retired.") }
+}
+
 fn check_name_is_free(db: State, id: Str, name: Str) {
-  if db.alerts.find(it => it.name, unicode.name_key(name)) is some((other_id, _))
-      and other_id != id {
+  if is_name_taken(db, id, name) {
     fail calls.invalid("There's already an alert with that name.", field: "name")
   }
+}
+
+fn is_name_taken(db: State, id: Str, name: Str) -> Bool {
+  db.alerts.find(it => it.name, unicode.name_key(name)) is some((other_id, _)) and other_id != id
 }

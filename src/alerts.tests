@@ -1,17 +1,21 @@
 import test_tabs { css }
 import server/scenarios { TestClient, anonymous, kill, start }
-import ./account { joined }
+import ./account { joined, signed_in }
+import ./alarms { log_alarm }
 import ./main { play }
+import ./people { invited }
+import ./proposals
+import ./team { team }
 
 with scenarios
 
 // Adds an alert that's measured in percent, and returns its id.
-pub fn add_alert(
-  owner: TestClient,
-  name: state.AlertName = "CPU",
-  threshold: Reading = 80,
-) -> Text {
+pub fn add_alert(owner: TestClient, name: Str = "CPU", threshold: Reading = 80) -> Text {
   owner.send(Server.alerts.add(AlertDetails { name, unit: "%", description: "" }, threshold))
+}
+
+pub fn alert_seen_by(person: TestClient, id: Str) -> Seen<Alert> {
+  Seen.of(person.send(Server.alerts.one(id)).alert)
 }
 
 test "an alert is added once, even if it's sent again after the server is killed" {
@@ -43,5 +47,85 @@ test "an engineer adds an alert, but not with a name that's taken" with test_tab
     expect tab.is_visible("Fires at 1,200.5 ms · Owned by ann")
     tab.visit("/")
     expect tab.texts(css("main li")) == ["Checkout latency, 1,200.5 ms, ann", "Disk full, 80%, bo"]
+  })
+}
+
+test "an owner renames an alert, and hands it over with its open proposal" with test_tabs {
+  play(() => {
+    us = team()
+    id = us.propose(90)
+    tab = us.ann.open_tab("/alerts/{us.cpu}")
+    tab.click("Settings")
+    tab.type("Name", "disk")
+    tab.click("Save")
+    expect tab.is_visible("There's already an alert with that name.")
+    tab.type("Name", "Processor")
+    tab.click("Save")
+    expect tab.texts(css("h1")) == ["Processor"]
+
+    tab.click("Settings")
+    tab.type("New owner", "bo")
+    tab.click("Hand over")
+    expect tab.is_visible("Fires at 80% · Owned by bo") and not tab.is_visible("Settings")
+    expect us.ann.send(Server.proposals.withdraw(id)) fails e and e.kind is :forbidden
+    us.bo.send(Server.proposals.withdraw(id))
+  })
+}
+
+test "another engineer can't change an alert" with test_tabs {
+  play(() => {
+    us = team()
+    refusal = "Only an alert's owner or a lead can change it."
+    expect us.bo.open_tab("/alerts/{us.cpu}/settings").is_visible(refusal)
+    seen = alert_seen_by(us.bo, us.cpu)
+    change = Edit.of(seen.value.details, AlertDetails { ..seen.value.details, name: "Mine" })
+    bo_id = us.bo.send(Server.account.teammates())[2].id
+    expect us.bo.send(Server.alerts.update(us.cpu, change)) fails e and e.message == refusal
+    expect us.bo.send(Server.alerts.hand_over(seen, bo_id)) fails e and e.message == refusal
+    expect us.bo.send(Server.alerts.set_retired(seen, true)) fails e and e.message == refusal
+  })
+}
+
+test "a lead hands on a leaver's alert, but only to someone who can sign in" {
+  play(() => {
+    ((ann, ann_id), (lee, lee_id)) = (invited("ann"), invited("lee", :lead))
+    cpu = add_alert(ann)
+    lee.send(Server.people.set_disabled(ann_id, true))
+    lee.send(Server.people.invite("cy", "cy@example.com", :engineer))
+    expect lee.send(Server.account.teammates()).map(it => it.name) == ["Admin", "lee"]
+
+    seen = alert_seen_by(lee, cpu)
+    for owner_id in [copy ann_id, people.id_of(lee, "cy"), "nobody"] {
+      expect lee.send(Server.alerts.hand_over(seen, owner_id)) fails e
+        and e.message == "Choose someone who can sign in."
+    }
+
+    lee.send(Server.alerts.hand_over(seen, lee_id))
+    expect signed_in("admin").send(Server.alerts.set_retired(seen, true)) fails e
+      and e.code == "changed_elsewhere"
+  })
+}
+
+test "a retired alert keeps its alarms, takes nothing new, and can come back" with test_tabs {
+  play(() => {
+    us = team()
+    id = us.propose(90)
+    tab = us.ann.open_tab("/alerts/{us.cpu}/settings")
+    tab.click(css("button", text: "Retire it"))
+    expect tab.has_text(css("body"), "It has an open proposal")
+    us.ann.send(Server.proposals.withdraw(id))
+    tab.click(css("button", text: "Retire it"))
+    expect tab.is_visible("Retired") and tab.count(css(".plot .mark")) == 8
+    expect us.propose(90) fails e and e.message == "CPU has been retired."
+    expect log_alarm(us.bo, us.cpu, 26, 85, :real) fails e and e.message == "CPU has been retired."
+    expect us.bo.open_tab("/log").texts(css("option")) == ["Choose an alert", "Disk"]
+
+    successor = add_alert(us.ann, "CPU", 70)
+    restoring = Server.alerts.set_retired(alert_seen_by(us.ann, us.cpu), false)
+    expect us.ann.send(restoring) fails e
+      and e.message.starts_with("Another alert has taken its name.")
+    us.ann.send(Server.alerts.set_retired(alert_seen_by(us.ann, successor), true))
+    us.ann.send(restoring)
+    _ = us.propose(90)
   })
 }

@@ -5,6 +5,7 @@ import ../share/cases { Case, Note }
 import ../share/readings { Reading, written }
 import ../share/replay { Replay, Score }
 import ./access
+import ./alerts
 import ./state { Closing, State, Terms }
 
 pub type Verdict = state.Verdict
@@ -127,6 +128,7 @@ export mutation propose(
   reason: Note,
 ) -> Text {
   alert = access.alert_to_tune(db, user, alert_id)
+  alerts.check_is_in_use(alert)
   if threshold <= alert.threshold {
     current = written(alert.threshold, alert.details.unit)
     fail calls.invalid("A proposal has to be higher than the current threshold, {current}.")

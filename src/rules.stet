@@ -21,6 +21,21 @@ pub fn alerts_are_managed(before: State, after: State, tx: Tx) -> Bool {
   })
 }
 
+pub fn alerts_are_kept(before: State, after: State) -> Bool {
+  after.alerts.all_changes(before.alerts, (_, _, new_alert) => new_alert is not none)
+}
+
+pub fn additions_have_alerts(before: State, after: State) -> Bool {
+  after.alarms.all_new_values(before.alarms, it => it.alert_id, id => is_in_use(after, id))
+    and after.proposals.all_new_values(
+      before.proposals,
+      it => it.terms.alert_id,
+      id => is_in_use(after, id),
+    )
+}
+
+fn is_in_use(db: State, alert_id: Str) -> Bool { db.alerts.get(alert_id)?.is_retired == false }
+
 // ## Alarms
 
 pub fn alarms_are_own(before: State, after: State, tx: Tx) -> Bool {

@@ -75,6 +75,20 @@ test "only its owner or a lead changes an alert" {
   expect broken_rule("bo", db => db.alerts.put("disk", alert_of("ann", "Disk"))) == rule
 }
 
+test "an alert is never removed" {
+  expect broken_rule("ann", db => db.alerts.remove("memory")) == "an alert is never removed"
+}
+
+test "only an alert that's in use takes alarms and proposals" {
+  rule = "only an alert that's in use takes alarms and proposals"
+  var retired = notebook()
+  retired.alerts.put("memory", Alert { ..alert_of("ann", "Memory"), is_retired: true })
+  alarm = Alarm { ..alarm_of("ann"), alert_id: each("memory", "nothing") }
+  proposal = Proposal { terms: terms_of("ann", "memory") }
+  expect broken_rule_from(retired, "ann", db => db.alarms.put("new", alarm)) == rule
+  expect broken_rule_from(retired, "ann", db => db.proposals.put("new", proposal)) == rule
+}
+
 test "only the person who logs an alarm changes it" {
   rule = "only the person who logs an alarm changes it"
   relabelled = Alarm { ..alarm_of("bo", :needless), was_relabelled: true }

@@ -29,13 +29,14 @@ pub data Alert {
   owner_id: Text,
   first_threshold: Reading,
   threshold: Reading,
+  is_retired: Bool = false,
 } where first_threshold <= threshold
 
 pub data AlertIndexes { name: store.Index<Text> }
 
 pub AlertIndexes is store.Indexes<Text, Alert> {
   fn add_keys(edit self, _id: Text, alert: Alert) {
-    @name.add_unique(unicode.name_key(alert.details.name))
+    if not alert.is_retired { @name.add_unique(unicode.name_key(alert.details.name)) }
   }
 }
 
@@ -172,6 +173,15 @@ pub State is saved_state.Stored {
       rules.alerts_are_managed(before, after, tx),
     )
     proved require kept_owners
+
+    kept_alerts = tx.keeps_rule("an alert is never removed", rules.alerts_are_kept(before, after))
+    proved require kept_alerts
+
+    kept_retirement = tx.keeps_rule(
+      "only an alert that's in use takes alarms and proposals",
+      rules.additions_have_alerts(before, after),
+    )
+    proved require kept_retirement
 
     kept_loggers = tx.keeps_rule(
       "only the person who logs an alarm changes it",

@@ -10,7 +10,8 @@ import ./layout { Field, LongField, Shell }
 
 // `alert` is the id of the alert to start with.
 view LogAlarmScreen(alert: Text = "") at "/log" in Shell {
-  live choices = await Server.alerts.list()
+  live all_alerts = await Server.alerts.list()
+  live choices = @all_alerts.filter(it => not it.is_retired)
 
   <title>"Log an alarm"</title>
   <hgroup>

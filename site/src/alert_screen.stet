@@ -17,14 +17,23 @@ view AlertScreen(id: Text, trying: Reading? = none) at "/alerts/{id}" in Shell {
     <hgroup>
       <h1>{@alert.details.name}</h1>
       <p>
-        "Fires at "
+        if @alert.is_retired {
+          <span class="badge">"Retired"</span> " Fired at "
+        } else {
+          "Fires at "
+        }
         <strong>{written(@alert.threshold, @alert.details.unit)}</strong>
         " · Owned by {@alert.owner}"
       </p>
     </hgroup>
     <div class="row">
       <a class="button ghost" href="/alarms?filter=alert:{id}">"Its logbook"</a>
-      <a class="button" href="/log?alert={id}">"It fired"</a>
+      if @page.may_manage {
+        <a class="button ghost" href="/alerts/{id}/settings">"Settings"</a>
+      }
+      if not @alert.is_retired {
+        <a class="button" href="/log?alert={id}">"Log an alarm for it"</a>
+      }
     </div>
   </header>
   if not @alert.details.description.is_blank() {

@@ -8,6 +8,7 @@ import ./alarm_forms
 import ./alarm_screen
 import ./alert_forms
 import ./alert_screen
+import ./alert_settings
 import ./home_screen
 import ./logbook_screen
 import ./people_screen

@@ -72,7 +72,11 @@ view LogbookScreen(
 }
 
 fn columns_for(all_alerts: [alerts.Alert]) -> List<data_table.Column> {
-  alert_options = all_alerts.map(it => FilterOption { value: it.id, label: it.details.name })
+  alert_options = all_alerts.map(it => FilterOption {
+    value: it.id,
+    label: if it.is_retired { "{it.details.name} (retired)" } else { it.details.name },
+  })
+
   label_options = Label.all.map(it => FilterOption { value: it.name, label: it.title })
   [
     data_table.column("fired_at", "Fired"),

@@ -39,6 +39,8 @@ pub view Workbench(page: AlertPage, first_try: Reading) {
       />
       if page.open_proposal is some(id) {
         <a class="button" href="/proposals/{id}">"See the open proposal"</a>
+      } else if @alert.is_retired {
+        <p class="muted">"It's retired, so it takes no proposals."</p>
       } else if not page.may_propose {
         <p class="muted">"Only {@alert.owner} can propose it."</p>
       } else {
