@@ -19,6 +19,7 @@ test "each route keeps users apart" with scenarios {
     :shared_input("/_calls/alerts/hand_over", "owner_id"),
     :shared("/_calls/alarms/log"),
     :shared("/_calls/logbook/*"),
+    :shared("/_calls/overview/*"),
     :shared("/_calls/proposals/one"),
     :shared("/_calls/proposals/waiting"),
     :shared("/_calls/proposals/waiting_count"),

@@ -46,7 +46,7 @@ test "an engineer adds an alert, but not with a name that's taken" with test_tab
     tab.click("Add alert")
     expect tab.is_visible("Fires at 1,200.5 ms · Owned by ann")
     tab.visit("/")
-    expect tab.texts(css("main li")) == ["Checkout latency, 1,200.5 ms, ann", "Disk full, 80%, bo"]
+    expect tab.texts(css(".row-link")) == ["Checkout latency", "Disk full"]
   })
 }
 

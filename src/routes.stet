@@ -7,6 +7,7 @@ import ./alarms
 import ./alerts
 import ./decisions
 import ./logbook
+import ./overview
 import ./people
 import ./proposals
 import ./reset
@@ -26,6 +27,7 @@ pub fn add(edit router: backend.Router) {
   alerts.add_routes(edit router)
   decisions.add_routes(edit router)
   logbook.add_routes(edit router)
+  overview.add_routes(edit router)
   people.add_routes(edit router)
   proposals.add_routes(edit router)
   reset.add_routes(edit router)

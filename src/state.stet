@@ -44,11 +44,16 @@ pub AlertIndexes is store.Indexes<Text, Alert> {
 
 pub data Alarm { alert_id: Text, logger_id: Text, report: Report, was_relabelled: Bool = false }
 
-pub data AlarmIndexes { alert: store.Index<Text>, firing: store.Index<(Text, Moment)> }
+pub data AlarmIndexes {
+  alert: store.Index<Text>,
+  fired: store.Index<Moment>,
+  firing: store.Index<(Text, Moment)>,
+}
 
 pub AlarmIndexes is store.Indexes<Text, Alarm> {
   fn add_keys(edit self, _id: Text, alarm: Alarm) {
     @alert.add(alarm.alert_id)
+    @fired.add(alarm.report.fired_at)
     @firing.add_unique((alarm.alert_id, alarm.report.fired_at))
   }
 }

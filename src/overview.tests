@@ -1,0 +1,73 @@
+import test_tabs { BrowserTab, css }
+import server/scenarios { wait }
+import ./account { joined, signed_in }
+import ./alarms { log_alarm }
+import ./alerts { add_alert, alert_seen_by }
+import ./decisions { adoption }
+import ./main { play }
+import ./team { team }
+
+with scenarios, test_tabs
+
+fn row(tab: BrowserTab, number: Int) -> List<Text> {
+  tab.texts(css("tbody tr:nth-child({number}) > *"))
+}
+
+test "an empty notebook explains itself" {
+  play(() => {
+    expect joined("ann").open_tab("/").is_visible("Log each alarm")
+  })
+}
+
+test "the totals cover every alert, for the last 30 days" {
+  play(() => {
+    us = team()
+    earlier = us.bo.open_tab("/")
+    expect earlier.texts(css(".stats dd:first-of-type")) == ["9", "5", "3", "4"]
+    earlier.close()
+
+    // On March 4, the alarms of February 1 and 2 have just dropped out.
+    wait(72h)
+    tab = signed_in("bo").open_tab("/")
+    expect tab.texts(css(".stats dd:first-of-type")) == ["7", "4", "2", "3"]
+    expect tab.is_visible("57% of them")
+  })
+}
+
+test "the table has the noisiest alert first, with what it could save" {
+  play(() => {
+    us = team()
+    _ = log_alarm(us.bo, add_alert(us.lee, "Backlog"), 1, 85, :needless)
+    tab = us.bo.open_tab("/")
+    expect row(tab, 1) == ["CPU", "ann", "80%", "5", "3", "3 at 88%"]
+    expect row(tab, 2) == ["Backlog", "lee", "80%", "1", "0", "No real problem to go by"]
+    expect row(tab, 3) == ["Disk", "bo", "80%", "0", "1", "None"]
+    expect tab.attribute(css("tr:first-child .bar > span"), "style") == "width: 62%;"
+    tab.click("3 at 88%")
+    expect tab.value("Threshold to try") == "88"
+  })
+}
+
+test "after an adoption, the table shows the real problems that it has silenced" {
+  play(() => {
+    us = team()
+    id = us.propose(89)
+    tab = us.lee.open_tab("/")
+    expect tab.is_visible("The proposal for CPU")
+    us.lee.send(adoption(us.lee, id))
+    tab.reload()
+    expect row(tab, 1) == ["CPU", "ann", "89%", "2", "1 more now silent 2", "None"]
+    expect not tab.is_visible("The proposal for CPU")
+  })
+}
+
+test "retired alerts are listed apart" {
+  play(() => {
+    us = team()
+    us.ann.send(Server.alerts.set_retired(alert_seen_by(us.ann, us.cpu), true))
+    tab = us.ann.open_tab("/")
+    expect tab.texts(css(".row-link")) == ["Disk"]
+    tab.click("Retired")
+    expect tab.texts(css(".row-link")) == ["CPU"]
+  })
+}
