@@ -5,7 +5,7 @@ The brief is silent on these. Each says what the app does today.
 
 1. **"The list of missed problems has changed": since when?** Since the lead last had it in view. A change between the proposal and the lead's reading doesn't block adoption, but the proposal points it out.
 2. **May a lead decide their own proposal?** Yes, or a team with one lead could never tune that lead's alerts. The record names who proposed and who decided.
-3. **Do alarms that an earlier raise has silenced count in a replay?** Yes. Every recorded alarm is replayed, and those that are already below today's threshold are marked, so that a proposal doesn't get the credit or the blame for them.
+3. **Do alarms that an earlier raise has silenced count in a replay?** Yes. Every recorded alarm is replayed, and those that are already below today's threshold are marked as already silent, so that a lead can tell what the proposal itself changes.
 4. **Can a threshold come back down?** Not here, since nothing below it was recorded. To start again lower, retire the alert and add it afresh.
 5. **Who may join?** Only people who are invited, because the notebook shows where a team's monitoring is blind.
 

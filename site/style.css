@@ -11,17 +11,17 @@
 .sign-in-again::backdrop { background: var(--background) }
 fieldset[name=code] { display: contents }
 
+/* The top bar and the welcome are night in either theme. */
+.night { background: linear-gradient(110deg, #14132e, #26225c); color: var(--foreground) }
+.night nav a[aria-current], .night nav a:hover { background: rgb(255 255 255 / 12%) }
+.night .count { padding-inline: .45em; border-radius: 1em; background: var(--warning); color: #14132e; font-weight: 600 }
+
+h1 a { color: inherit }
 .form-card { max-width: 38rem }
 .pair { display: grid; grid-template-columns: repeat(auto-fit, minmax(12rem, 1fr)); gap: 1rem; align-items: start }
 .choices > label { padding: .75rem; border: 1px solid var(--border); border-radius: var(--radius); cursor: pointer }
 .choices > label:has(:checked) { border-color: var(--ring); background: var(--selected) }
 .note { white-space: pre-line; overflow-wrap: anywhere }
-.facts { display: grid; grid-template-columns: max-content 1fr; gap: .6rem 1.5rem; margin: 0 }
+.facts { display: grid; grid-template-columns: max-content 1fr; gap: .6rem 1.5rem; align-items: baseline; margin: 0 }
 .facts > dt { color: var(--muted-foreground); font-weight: normal }
 .facts > * { margin: 0 }
-.dial { display: flex; flex-wrap: wrap; align-items: end; gap: .75rem 1.5rem }
-.dial > label { width: 11rem }
-.dial > input { flex: 1 1 14rem; margin-bottom: .4rem }
-.hint { display: flex; gap: .5rem; color: var(--muted-foreground) }
-.hint > svg { flex: none; margin-top: .15em; color: var(--warning) }
-.drift { background: var(--warning-soft) }

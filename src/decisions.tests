@@ -78,7 +78,7 @@ test "after an adoption, the old threshold isn't scored and the silenced alarms 
     _ = log_alarm(us.bo, us.cpu, 26, 83, :needless)
 
     tab = us.ann.open_tab("/alerts/{us.cpu}?trying=91")
-    expect tab.texts(css(".outcome h3")) == ["5 false alarms saved", "2 real problems missed"]
+    expect tab.texts(css(".outcome h2")) == ["5 false alarms saved", "2 real problems missed"]
     expect tab.has_text(css(".saved hgroup"), "4 are already silent at 90%.")
     expect tab.has_text(css(".missed hgroup"), "1 is already silent at 90%.")
     expect tab.count(css(".cases .badge", text: "Already silent")) == 5

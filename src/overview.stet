@@ -1,4 +1,5 @@
 // How noisy the alerts are, and which would repay tuning.
+import unicode
 import server/backend { Now, User }
 import ../share/cases { Case }
 import ../share/readings { Reading }
@@ -20,9 +21,10 @@ pub data Standing { alert: Alert, score: Score, headroom: Headroom? }
 pub data Overview { totals: Totals, standings: List<Standing> }
 
 export query all(_user: User, db: State, now: Now) -> Overview {
+  standings = db.alerts.all().map(row => standing(db, row.key(), row.value()))
   Overview {
     totals: totals_since(db, now - recent),
-    standings: db.alerts.all().map(row => standing(db, row.key(), row.value())),
+    standings: standings.sorted_by(it => unicode.name_key(it.alert.details.name)),
   }
 }
 

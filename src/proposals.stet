@@ -3,7 +3,7 @@ import calls
 import server/backend { Tx, User }
 import ../share/cases { Case, Note }
 import ../share/readings { Reading, written }
-import ../share/replay { Replay, Score }
+import ../share/replay { Replay, Score, survives }
 import ./access
 import ./alerts
 import ./state { Closing, State, Terms }
@@ -57,10 +57,14 @@ pub fn replay_now(db: State, terms: Terms) -> Replay {
   db.replay(terms.alert_id, terms.to) else panic("a threshold stays put while a proposal is open")
 }
 
-pub data Summary { proposal: Proposal, score: Score }
+// `already_silent` counts the saved and missed alarms that were below the threshold anyway.
+pub data Summary { proposal: Proposal, score: Score, already_silent: Int }
 
 fn summary(db: State, id: Str, saved: state.Proposal) -> Summary {
-  Summary { proposal: shown(db, id, saved), score: replay_of(db, saved).score() }
+  replay = replay_of(db, saved)
+  already_silent =
+    (replay.saved + replay.missed).count(case => not survives(case, saved.terms.from))
+  Summary { proposal: shown(db, id, saved), score: replay.score(), already_silent }
 }
 
 // The open proposals, with the one that has waited longest first.

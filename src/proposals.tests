@@ -22,10 +22,10 @@ test "an owner proposes the threshold that they tried, and then withdraws it" wi
     tab.click("Propose 90%")
     expect tab.is_visible("It would have saved 3 false alarms, and missed 1 real problem.")
     tab.type("Why is this the right threshold?", "Backups run hot.")
-    tab.click("Send to the leads")
+    tab.click("Make the proposal")
 
     expect tab.texts(css("h1, blockquote")) == ["CPU: 80% → 90%", "Backups run hot."]
-    expect tab.texts(css(".outcome h3")) == ["3 false alarms saved", "1 real problem missed"]
+    expect tab.texts(css(".outcome h2")) == ["3 false alarms saved", "1 real problem missed"]
     expect tab.count(css(".plot .mark")) == 8 and tab.texts(css(".flag")) == ["90%"]
 
     tab.click("Withdraw")
@@ -121,6 +121,8 @@ test "the list has the open proposals, oldest first, and the record, newest firs
     expect tab.texts(css(".raise")) == ["80% → 95%", "85% → 90%"]
     expect tab.texts(css(".card:last-child .badge"))
       == ["3 false alarms saved", "1 real problem missed"]
+    expect tab.texts(css(".card small:not(.muted)"))
+      == ["There's no real problem on record to go by.", "2 of these are silent already."]
     expect tab.texts(css("tbody tr > :nth-child(4)")) == ["Adopted", "Withdrawn"]
 
     tab.visit("/alerts/{us.cpu}")

@@ -13,10 +13,10 @@ test "a tried threshold shows the false alarms saved beside the real problems mi
   play(() => {
     us = team()
     tab = us.bo.open_tab("/alerts/{us.cpu}")
-    expect tab.texts(css(".outcome h3")) == ["0 false alarms saved", "0 real problems missed"]
+    expect tab.texts(css(".outcome h2")) == ["0 false alarms saved", "0 real problems missed"]
 
     tab.type("Threshold to try", "90")
-    expect tab.texts(css(".outcome h3")) == ["3 false alarms saved", "1 real problem missed"]
+    expect tab.texts(css(".outcome h2")) == ["3 false alarms saved", "1 real problem missed"]
     expect tab.texts(css(".outcome hgroup p")) == [
       "2 woke someone up. 2 false alarms would still fire.",
       "2 real problems would still be caught.",
@@ -26,7 +26,7 @@ test "a tried threshold shows the false alarms saved beside the real problems mi
     expect tab.texts(css(".missed .note")) == ["A slow leak"]
 
     tab.type("Threshold to try", "90.001")
-    expect tab.texts(css(".outcome h3")) == ["4 false alarms saved", "2 real problems missed"]
+    expect tab.texts(css(".outcome h2")) == ["4 false alarms saved", "2 real problems missed"]
   })
 }
 
@@ -48,7 +48,7 @@ test "the hint offers the highest threshold that loses nothing, and follows a re
     tab = us.ann.open_tab("/alerts/{us.cpu}")
     expect tab.has_text(css(".hint"), "peaked at 88%. Stopping there would silence 3 false alarms")
     tab.click("Try 88%")
-    expect tab.texts(css(".outcome h3")) == ["3 false alarms saved", "0 real problems missed"]
+    expect tab.texts(css(".outcome h2")) == ["3 false alarms saved", "0 real problems missed"]
 
     relabel_alarm(us.bo, us.leak, :needless)
     expect becomes_true(

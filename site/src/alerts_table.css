@@ -1,6 +1,6 @@
 .bar { display: inline-flex; width: 5rem; height: .45rem; border-radius: 1rem; overflow: hidden; background: var(--accent); vertical-align: middle }
 .bar > span { background: var(--warning-mark) }
-.figure { display: inline-block; min-width: 2.25rem; text-align: end }
+.bar + .figure { display: inline-block; min-width: 2.25rem; text-align: end }
 
 /* This lifts it above the link that covers its row. */
 .headroom { position: relative; z-index: 1 }

@@ -46,7 +46,7 @@ pub view AlertsTable(standings: List<Standing>) {
     data_table.column("caught", "Real problems"),
     data_table.column("could_save", "Could save, and miss no more"),
   ]
-  live table = data_table.table(@rows, row => row.id, @columns, default_sort: "-noisy,name")
+  live table = data_table.table(@rows, row => row.id, @columns, default_sort: "-noisy")
 
   <section>
     <header>

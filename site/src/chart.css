@@ -1,5 +1,12 @@
 /* The gutters hold the scale on one side, and the threshold's flag on the other. */
-.chart { margin: 0; padding: .75rem 5.25rem 0 3.25rem; font-size: .8rem; color: var(--muted-foreground) }
+.chart {
+  --start: calc(var(--scale-width) + 1rem);
+  --end: calc(var(--flag-width) + 2rem);
+  margin: 0;
+  padding: .75rem var(--end) 0 var(--start);
+  font-size: .8rem;
+  color: var(--muted-foreground);
+}
 .plot { position: relative; height: 15rem }
 
 .tick { position: absolute; inset-inline: 0; border-top: 1px solid var(--border) }
@@ -9,6 +16,7 @@
   position: absolute;
   inset-inline: 0;
   box-sizing: content-box;
+  translate: 0 1.5px;
   border-top: 2px solid var(--ring);
   border-bottom: 1px dashed var(--muted-foreground);
   background: color-mix(in oklab, var(--ring) 9%, transparent);
@@ -35,13 +43,13 @@
 .mark.missed { --tone: var(--destructive); background: var(--card) }
 .plot .mark.missed { scale: 1.2; box-shadow: 0 0 0 4px color-mix(in oklab, var(--destructive) 22%, transparent) }
 
+.dashes { width: 1.25rem; border-top: 1px dashed }
 .dates { display: flex; justify-content: space-between; margin-top: .5rem }
-figcaption { display: flex; flex-wrap: wrap; justify-content: center; gap: .25rem 1.25rem; margin: .25rem -5.25rem 0 -3.25rem }
+figcaption { display: flex; flex-wrap: wrap; justify-content: center; gap: .25rem 1.25rem; margin: .25rem calc(-1 * var(--end)) 0 calc(-1 * var(--start)) }
 figcaption > span { display: inline-flex; align-items: center; gap: .45rem }
 
 @media (width < 40rem) {
-  .chart { padding-inline: 2.5rem 0 }
+  .chart { --end: 0px }
   .plot { height: 12rem }
   .flag { left: auto; right: 0; translate: 0 -100% }
-  figcaption { margin-inline: -2.5rem 0 }
 }

@@ -8,11 +8,13 @@ import ./scale { Scale }
 pub view Chart(cases: List<Case>, scale: Scale, current: Reading, threshold: Reading, unit: Str) {
   live first = cases.map(case => case.report.fired_at).min()
   live last = cases.map(case => case.report.fired_at).max()
+  live label_width = scale.ticks().map(tick => written(tick).char_count()).max() else 0
+  live flag_width = @label_width + unit.char_count()
   live has_spike = cases.any(case => case.report.peak > scale.high)
 
   (some(start), some(end)) = (@first, @last) else return
 
-  <figure class="chart">
+  <figure class="chart" style.--scale-width="{@label_width}ch" style.--flag-width="{@flag_width}ch">
     <div
       class="plot"
       role="img"
@@ -42,6 +44,9 @@ pub view Chart(cases: List<Case>, scale: Scale, current: Reading, threshold: Rea
     <figcaption>
       for kind in Outcome.all {
         <span><span class="mark {kind.name}"></span>{legend(kind)}</span>
+      }
+      if threshold > current {
+        <span><span class="dashes"></span>"Up from {written(current, unit)}"</span>
       }
     </figcaption>
   </figure>

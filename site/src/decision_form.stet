@@ -32,7 +32,7 @@ pub view DecisionForm(proposal: Proposal, missed: List<Case>) {
     )
   }
 
-  <form class="card" aria-label="Your decision" on.submit={await decide(form)}>
+  <form class="card form-card" aria-label="Your decision" on.submit={await decide(form)}>
     <h2>"Your decision"</h2>
     <LongField label="A note for the record" name="note"/>
     <footer>

@@ -40,7 +40,7 @@ pub view Shell(children: view()) in Layout {
   task live { await Server.follow_changes() }
 
   <div class="shell">
-    <header class="dark">
+    <header class="dark night">
       <a class="brand" href="/"><Icon name={icons.moon_star}/>"Would It Have Woken Us"</a>
       <nav>
         <a href="/" aria-current={if @section == "alerts" { "page" }}>

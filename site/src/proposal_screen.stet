@@ -31,11 +31,12 @@ view ProposalScreen(id: Text) at "/proposals/{id}" in Shell {
   if not @proposal.reason.is_blank() { <blockquote class="note">{@proposal.reason}</blockquote> }
   <EndingNotice proposal={@proposal}/>
   <ProposalChart proposal={@proposal} replay={@page.replay}/>
-  <ReplayResult result={@page.replay} current={@proposal.from} unit={@proposal.unit}/>
-  <DriftNotice drift={@page.drift} proposal={@proposal}/>
-  if @page.may_decide and @proposal.ending is none {
-    <DecisionForm proposal={@proposal} missed={@page.replay.missed}/>
-  }
+  <ReplayResult result={@page.replay} current={@proposal.from} unit={@proposal.unit}>
+    <DriftNotice drift={@page.drift} proposal={@proposal}/>
+    if @page.may_decide and @proposal.ending is none {
+      <DecisionForm proposal={@proposal} missed={@page.replay.missed}/>
+    }
+  </ReplayResult>
 }
 
 view WithdrawButton(id: Text) {
@@ -99,7 +100,7 @@ view DriftNotice(drift: Drift, proposal: Proposal) {
 
   <article class="card stack drift">
     <h2>"The missed problems changed after {proposal.proposer} proposed this"</h2>
-    <div class="columns">
+    <div class="stack">
       if not drift.joined.is_empty() {
         <div class="stack joined">
           <h3>"Joined the list"</h3>

@@ -20,7 +20,7 @@ pub view StatusBadge(verdict: Verdict?) {
 pub view ProposalCards(summaries: [Summary]) {
   <div class="proposal-cards">
     for summary in summaries key summary.proposal.id {
-      Summary { proposal, score } = summary
+      Summary { proposal, score, already_silent } = summary
       <a
         class="card"
         href="/proposals/{proposal.id}"
@@ -36,6 +36,12 @@ pub view ProposalCards(summaries: [Summary]) {
             "{real_problems(score.missed)} missed"
           </span>
         </p>
+        if already_silent > 0 {
+          <small>"{already_silent.with_noun("of these is", "of these are")} silent already."</small>
+        }
+        if score.missed + score.caught == 0 {
+          <small>"There's no real problem on record to go by."</small>
+        }
         <small class="muted">
           "Proposed by {proposal.proposer}, "
           <RelativeTime at={proposal.proposed_at} is_past={true}/>

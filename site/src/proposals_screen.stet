@@ -43,7 +43,7 @@ data Row {
 Row is fields.Fields
 
 fn row_of(summary: Summary) -> Row? {
-  Summary { proposal, score } = summary
+  Summary { proposal, score, .. } = summary
   ending = try proposal.ending
   Row {
     id: proposal.id,

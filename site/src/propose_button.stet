@@ -32,7 +32,7 @@ pub view ProposeButton(alert: Alert, threshold: Reading, score: Score?) {
         <LongField label="Why is this the right threshold?" name="reason" autofocus/>
         <footer>
           <button type="button" on.click={@is_asking = false}>"Cancel"</button>
-          <button class="primary">"Send to the leads"</button>
+          <button class="primary">"Make the proposal"</button>
         </footer>
       </form>
     </dialog.Dialog>

@@ -9,47 +9,65 @@ import ./case_views { CaseList }
 // A long list of savings is folded, but a missed problem is never out of view.
 const savings_shown = 5
 
-// `current` is the threshold that the replayed one would replace.
-pub view ReplayResult(result: Replay, current: Reading, unit: Str) {
+// `current` is the threshold that the replayed one would replace. The children go under the missed
+// problems.
+pub view ReplayResult(result: Replay, current: Reading, unit: Str, children: view()) {
+  <div class="outcomes">
+    <SavedCard result={result} current={current} unit={unit}/>
+    <div class="stack">
+      <MissedCard result={result} current={current} unit={unit}/>
+      children()
+    </div>
+  </div>
+}
+
+// The closest calls come first, since they're the ones that this threshold settles.
+view SavedCard(result: Replay, current: Reading, unit: Str) {
   var shows_all = false
   live score = result.score()
-  live listed = if @shows_all { result.saved.size } else { min(result.saved.size, savings_shown) }
+  live by_peak = result.saved.sorted_by(case => -case.report.peak)
+  live listed = if @shows_all { @score.saved } else { min(@score.saved, savings_shown) }
 
-  <div class="outcomes">
-    <article class="card stack outcome saved">
-      <hgroup>
-        <h3><Icon name={icons.bell_off}/>"{false_alarms(@score.saved)} saved"</h3>
-        <p>
-          if @score.wakings_saved > 0 { "{@score.wakings_saved.with_commas()} woke someone up. " }
-          <AlreadySilent cases={result.saved} current={current} unit={unit}/>
-          "{false_alarms(@score.noisy)} would still fire."
-        </p>
-      </hgroup>
-      <CaseList cases={result.saved[..@listed]} current={current} unit={unit}/>
-      if @listed < result.saved.size {
-        <button class="link" on.click={@shows_all = true}>
-          "Show all {result.saved.size.with_commas()}"
-        </button>
-      }
-    </article>
-    <article class="card stack outcome missed" class.is-clear={@score.missed == 0}>
-      <hgroup>
-        <h3>
-          <Icon name={if @score.missed == 0 { icons.shield_check } else { icons.triangle_alert }}/>
-          "{real_problems(@score.missed)} missed"
-        </h3>
-        <p>
-          <AlreadySilent cases={result.missed} current={current} unit={unit}/>
-          if @score.missed + @score.caught == 0 {
-            "None is on record, so this replay can't say what would be missed."
-          } else {
-            "{real_problems(@score.caught)} would still be caught."
-          }
-        </p>
-      </hgroup>
-      <CaseList cases={result.missed} current={current} unit={unit}/>
-    </article>
-  </div>
+  <article class="card stack outcome saved">
+    <hgroup>
+      <h2><Icon name={icons.bell_off}/>"{false_alarms(@score.saved)} saved"</h2>
+      <p>
+        if @score.wakings_saved > 0 { "{@score.wakings_saved.with_commas()} woke someone up. " }
+        <AlreadySilent cases={result.saved} current={current} unit={unit}/>
+        "{false_alarms(@score.noisy)} would still fire."
+      </p>
+    </hgroup>
+    <CaseList cases={@by_peak[..@listed]} current={current} unit={unit}/>
+    if @listed < @score.saved {
+      <button class="link" on.click={@shows_all = true}>
+        "Show all {@score.saved.with_commas()}"
+      </button>
+    }
+  </article>
+}
+
+view MissedCard(result: Replay, current: Reading, unit: Str) {
+  (missed, caught) = (result.missed.size, result.caught.size)
+
+  <article class="card stack outcome missed" class.is-clear={missed == 0}>
+    <hgroup>
+      <h2>
+        <Icon
+          name={if missed == 0 and caught > 0 { icons.shield_check } else { icons.triangle_alert }}
+        />
+        "{real_problems(missed)} missed"
+      </h2>
+      <p>
+        <AlreadySilent cases={result.missed} current={current} unit={unit}/>
+        if missed + caught == 0 {
+          "None is on record, so this replay can't say what would be missed."
+        } else {
+          "{real_problems(caught)} would still be caught."
+        }
+      </p>
+    </hgroup>
+    <CaseList cases={result.missed} current={current} unit={unit}/>
+  </article>
 }
 
 // Says how many of the cases an earlier raise silenced, which this one shouldn't answer for.

@@ -2,17 +2,17 @@
 import icons { Icon }
 import ../../share/cases { Case }
 import ../../share/readings { Reading, written }
-import ../../share/replay { ceiling, further_savings, replay }
+import ../../share/replay { Score, ceiling, further_savings, replay }
 import ../../src/alerts { Alert, AlertPage }
 import ./chart { Chart }
-import ./scale { Scale }
 import ./propose_button { ProposeButton }
 import ./replay_view { ReplayResult, false_alarms }
+import ./scale { Scale }
 
 pub view Workbench(page: AlertPage, first_try: Reading) {
+  var tried: Reading? = first_try
   live alert = page.alert
   live cases = page.cases
-  var tried: Reading? = first_try
   live unit = @alert.details.unit
   live scale =
     Scale.covering(@cases.map(case => case.report.peak), @alert.threshold, @alert.threshold)
@@ -26,8 +26,10 @@ pub view Workbench(page: AlertPage, first_try: Reading) {
   <div class="card stack">
     <div class="dial">
       <label>
-        "Try a threshold"
-        <span class="input"><input aria-label="Threshold to try" value={edit @tried}/>{@unit}</span>
+        "Threshold to try"
+        <span class="input">
+          <input aria-label="Threshold to try" value={edit @tried}/><span>{@unit}</span>
+        </span>
       </label>
       <input
         type="range"
@@ -37,15 +39,7 @@ pub view Workbench(page: AlertPage, first_try: Reading) {
         step="{@scale.step}"
         value={edit @tried}
       />
-      if page.open_proposal is some(id) {
-        <a class="button" href="/proposals/{id}">"See the open proposal"</a>
-      } else if @alert.is_retired {
-        <p class="muted">"It's retired, so it takes no proposals."</p>
-      } else if not page.may_propose {
-        <p class="muted">"Only {@alert.owner} can propose it."</p>
-      } else {
-        <ProposeButton alert={@alert} threshold={@line} score={@result?.score()}/>
-      }
+      <NextStep page={page} threshold={@line} score={@result?.score()}/>
     </div>
     <Chart cases={@cases} scale={@scale} current={@alert.threshold} threshold={@line} unit={@unit}/>
     <CeilingHint alert={@alert} cases={@cases} on.pick={@tried = value}/>
@@ -61,6 +55,20 @@ pub view Workbench(page: AlertPage, first_try: Reading) {
       "A threshold below {written(@alert.threshold, @unit)} isn't scored. It would have fired at times when nothing was recorded."
     </p>
   }
+}
+
+view NextStep(page: AlertPage, threshold: Reading, score: Score?) {
+  <div class="next-step">
+    if page.open_proposal is some(id) {
+      <a class="button" href="/proposals/{id}">"See the open proposal"</a>
+    } else if page.alert.is_retired {
+      <small class="muted">"It's retired, so it takes no proposals."</small>
+    } else if not page.may_propose {
+      <small class="muted">"Only {page.alert.owner} can propose it."</small>
+    } else {
+      <ProposeButton alert={page.alert} threshold={threshold} score={score}/>
+    }
+  </div>
 }
 
 // Says how high the threshold can go before it loses a real problem that it catches today.
