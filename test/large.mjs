@@ -1,0 +1,79 @@
+#!/usr/bin/env node
+// Tunes a very noisy alert through the built server: 5,000 alarms, each with the longest note, of
+// which the proposal would miss 1,000. Then it restarts the server and reads the decision back.
+import assert from "node:assert/strict"
+import { spawn } from "node:child_process"
+import { once } from "node:events"
+import { setTimeout as sleep } from "node:timers/promises"
+
+const alarmCount = 5000
+const admin = { email: "admin@example.com", password: "a-long-password" }
+let cookie = ""
+let server
+
+async function start() {
+  const env = { ...process.env, ADMIN_EMAIL: admin.email, ADMIN_PASSWORD: admin.password }
+  server = spawn(process.env.PROGRAM, { env, stdio: "ignore" })
+  for (let tries = 0; tries < 600; tries++) {
+    if (await fetch(`${process.env.URL}/healthz`).then(reply => reply.ok, () => false)) return
+    await sleep(100)
+  }
+  throw new Error("the server didn't start")
+}
+
+async function stop() {
+  if (server.exitCode !== null) return
+  server.kill()
+  await once(server, "exit")
+}
+
+async function call(name, args) {
+  const reply = await fetch(`${process.env.URL}/_calls/${name}`, {
+    method: "POST",
+    headers: { "content-type": "application/json", "idempotency-key": crypto.randomUUID(), cookie },
+    body: JSON.stringify(args),
+  })
+  const body = await reply.text()
+  assert.ok(reply.ok, `${name} got ${reply.status}: ${body}`)
+  if (name === "account/sign_in") {
+    cookie = reply.headers.getSetCookie().map(line => line.split(";")[0]).join("; ")
+  }
+  return JSON.parse(body)
+}
+
+// Every fifth alarm is a real problem, and they all peak below 90.
+async function logAlarms(alert_id) {
+  const report = i => ({
+    fired_at: new Date(Date.UTC(2020, 0, 1, i)).toISOString(),
+    peak: `${80 + (i % 10)}`,
+    label: i % 5 === 0 ? "real" : "needless",
+    woke_someone: true,
+    note: "警".repeat(500),
+  })
+  for (let first = 0; first < alarmCount; first += 20) {
+    const batch = Array.from({ length: 20 }, (_, i) => report(first + i))
+    await Promise.all(batch.map(report => call("alarms/log", { alert_id, report })))
+  }
+}
+
+try {
+  await start()
+  await call("account/sign_in", admin)
+  const details = { name: "CPU", unit: "%", description: "" }
+  const alert_id = await call("alerts/add", { details, threshold: "80" })
+  await logAlarms(alert_id)
+
+  const id = await call("proposals/propose", { alert_id, threshold: "90", reason: "" })
+  const { missed } = (await call("proposals/one", { id })).replay
+  assert.equal(missed.length, 1000)
+  await call("decisions/adopt", { seen: { proposal_id: id, missed }, note: "" })
+
+  await stop()
+  await start()
+  const [standing] = (await call("overview/all", {})).standings
+  assert.equal(standing.alert.threshold, "90")
+  const [decided] = await call("proposals/closed", { alert_id })
+  assert.deepEqual(decided.score, { saved: 4000, missed: 1000, caught: 0, noisy: 0, wakings_saved: 4000 })
+} finally {
+  await stop()
+}
