@@ -12,6 +12,7 @@ pub Thousandths is Shown {
 
 pub Thousandths is FromText {
   is_number = true
+  misfit = "must be a plain number, such as 1200.5, with up to three decimal places"
 
   fn read(text: Str) -> Thousandths? { Thousandths.units((try Plain.read(text.trim())).units) }
 }

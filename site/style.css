@@ -16,6 +16,7 @@ fieldset[name=code] { display: contents }
 .night nav a[aria-current], .night nav a:hover { background: rgb(255 255 255 / 12%) }
 .night .count { padding-inline: .45em; border-radius: 1em; background: var(--warning); color: #14132e; font-weight: 600 }
 
+hgroup, h1, dd { min-width: 0; overflow-wrap: anywhere }
 h1 a { color: inherit }
 .form-card { max-width: 38rem }
 .pair { display: grid; grid-template-columns: repeat(auto-fit, minmax(12rem, 1fr)); gap: 1rem; align-items: start }

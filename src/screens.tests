@@ -1,0 +1,116 @@
+// What every screen has to cope with.
+import test_tabs { css, open_blank_tab, open_tab }
+import server/scenarios
+import ../share/cases { Report }
+import ./account { joined, sign_in_by_form }
+import ./alarms { report_of }
+import ./alerts { AlertDetails, add_alert }
+import ./main { play }
+import ./team { team }
+import ./proposals
+
+with scenarios, test_tabs
+
+test "a visitor gets the sign-in form in place of each screen" {
+  play(() => {
+    us = team()
+    proposal = us.propose(90)
+    for path in [
+      "/",
+      "/log",
+      "/new-alert",
+      "/alarms",
+      "/alarms/{us.leak}",
+      "/alerts/{us.cpu}",
+      "/proposals",
+      "/proposals/{proposal}",
+    ] {
+      tab = open_tab(path, browser: "visitor")
+      expect tab.is_visible("Sign in") and not tab.has_text(css("body"), "CPU")
+    }
+  })
+}
+
+test "a link to something that isn't there says so" {
+  play(() => {
+    ann = joined("ann")
+    expect ann.open_tab("/alerts/x").is_visible("There's no such alert.")
+    expect ann.open_tab("/proposals/x").is_visible("There's no such proposal.")
+    expect ann.open_tab("/alarms/x").is_visible("There's no such alarm. It may have been deleted.")
+  })
+}
+
+test "a time that's typed in one zone is read correctly in another" {
+  play(() => {
+    ann = joined("ann")
+    tokyo = open_blank_tab(browser: "tokyo")
+    tokyo.set_time_zone("Asia/Tokyo")
+    tokyo.visit("/log?alert={add_alert(ann)}")
+    sign_in_by_form(tokyo, "ann", "a-password")
+    expect tokyo.value("When it fired") == "2027-03-01T18:00"
+    tokyo.type("When it fired", "2027-03-01T03:30")
+    tokyo.type("Highest reading", "85")
+    tokyo.click("No, a false alarm")
+    tokyo.click("Log alarm")
+    expect tokyo.is_visible("Mar 1, 2027, 3:30 AM")
+    expect ann.open_tab("/alarms").is_visible("Feb 28, 2027, 6:30 PM")
+  })
+}
+
+test "a reading is never guessed at or rounded" {
+  play(() => {
+    ann = joined("ann")
+    tab = ann.open_tab("/log?alert={add_alert(ann)}")
+    tab.type("Highest reading", each("1,200", "89.9999", "90%"))
+    tab.click("Yes, a real problem")
+    tab.click("Log alarm")
+    expect tab.texts(css(".field-error"))
+      == ["This must be a plain number, such as 1200.5, with up to three decimal places."]
+  })
+}
+
+test "the longest names and the largest numbers fit on a phone" {
+  set_time_limit(2m)
+  play(() => {
+    ann = joined("ann")
+    details = AlertDetails {
+      name: "n".repeat(80),
+      unit: "u".repeat(12),
+      description: "d".repeat(500),
+    }
+
+    alert = ann.send(Server.alerts.add(details, 900_000_000_000))
+    report = Report { ..report_of(1, 900_000_000_000.125, :real), note: "w".repeat(500) }
+    alarm = ann.send(Server.alarms.log(alert, report))
+    proposal = ann.send(Server.proposals.propose(alert, 1_000_000_000_000, "r".repeat(500)))
+
+    tab = ann.open_tab("/")
+    tab.resize(390, 800)
+    for path in [
+      "/",
+      "/log",
+      "/alarms",
+      "/alarms/{alarm}",
+      "/alerts/{alert}",
+      "/proposals",
+      "/proposals/{proposal}",
+    ] {
+      tab.visit(path)
+      expect (path, tab.overflows_horizontally(css("html"))) == (path, false)
+    }
+  })
+}
+
+test "no run of clicks and typing breaks a screen" {
+  set_time_limit(2m)
+  play(() => {
+    us = team()
+    tab = if each(true, false) {
+      us.ann.open_tab("/alerts/{us.cpu}")
+    } else {
+      us.lee.open_tab("/proposals/{us.propose(90)}")
+    }
+
+    tab.run_random_steps(60)
+  })
+}
