@@ -139,6 +139,9 @@ pub fn State.cases(self, alert_id: Str) -> List<Case> {
 
 // It's none if there's no such alert, or if the threshold is below its current one.
 pub fn State.replay(self, alert_id: Str, threshold: Reading) -> Replay? {
+  claim (result is not none)
+    == (@alerts.row(alert_id) is some(found) and found.threshold <= threshold)
+
   alert = try @alerts.get(alert_id)
   replay(@cases(alert_id), alert.threshold, threshold)
 }

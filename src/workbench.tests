@@ -81,7 +81,8 @@ test "a replay says when it has no alarms, or no real problems, to go on" {
     tab = ann.open_tab("/alerts/{cpu}")
     expect tab.has_text(css("main"), "There's nothing to replay yet.")
     _ = log_alarm(ann, cpu, 1, 85, :needless)
-    expect becomes_true(5s, () => tab.has_text(css("main"), "can't say what would be missed"))
+    expect becomes_true(5s, () => tab.count(css(".plot .noisy")) == 1)
+    expect tab.has_text(css("main"), "can't say what would be missed")
     expect tab.count(css(".hint")) == 0
   })
 }

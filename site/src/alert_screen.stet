@@ -39,17 +39,11 @@ view AlertScreen(id: Text, trying: Reading? = none) at "/alerts/{id}" in Shell {
   if not @alert.details.description.is_blank() {
     <p class="note">{@alert.details.description}</p>
   }
-  if @page.cases.is_empty() {
-    <p class="empty">
-      "There's nothing to replay yet. Log each alarm as it comes, or catch up on past ones."
-    </p>
-  } else {
-    <Workbench
-      key={@alert.threshold}
-      page={@page}
-      first_try={max(trying else @alert.threshold, @alert.threshold)}
-    />
-  }
+  <Workbench
+    key={@alert.threshold}
+    page={@page}
+    first_try={max(trying else @alert.threshold, @alert.threshold)}
+  />
   if not @closed.is_empty() {
     <section>
       <h2>"Earlier proposals"</h2>

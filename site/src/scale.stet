@@ -11,7 +11,11 @@ pub fn Scale.covering(peaks: [Reading], lower: Reading, upper: Reading) -> Scale
   sorted = (peaks.map(peak => peak.units) + [lower.units]).sorted()
   (least, most) = (sorted[0], sorted[sorted.size - 1])
   usual = sorted[sorted.size * 3 / 4]
-  top = max(upper.units, if usual > least { min(most, least + 3 * (usual - least)) } else { most })
+  var top =
+    max(upper.units, if usual > least { min(most, least + 3 * (usual - least)) } else { most })
+
+  // With no spread to go by, the slider still needs somewhere to go.
+  if top == least { top += max(least.abs() / 4, 1000) }
   (tick, step) = round_steps(max(top - least, 4) / 4)
   Scale {
     low: Thousandths.units(least.floor_div(tick) * tick),

@@ -19,3 +19,7 @@ test "any scale holds both thresholds, in a few ticks" (
   expect scale.low <= min(a, b) and max(a, b) < scale.high
   expect 2 <= scale.ticks().size <= 10
 }
+
+test "a scale with no alarms leaves room to slide" {
+  expect Scale.covering([], 80, 80) == Scale { low: 80, high: 105, tick: 5, step: 0.1 }
+}

@@ -41,6 +41,11 @@ pub view Workbench(page: AlertPage, first_try: Reading) {
       />
       <NextStep page={page} threshold={@line} score={@result?.score()}/>
     </div>
+    if @cases.is_empty() {
+      <p class="empty">
+        "There's nothing to replay yet. Log each alarm as it comes, or catch up on past ones."
+      </p>
+    }
     <Chart cases={@cases} scale={@scale} current={@alert.threshold} threshold={@line} unit={@unit}/>
     <CeilingHint alert={@alert} cases={@cases} on.pick={@tried = value}/>
   </div>
