@@ -4,6 +4,7 @@ import server/scenarios { becomes_true }
 import ./account { joined }
 import ./alarms { log_alarm, relabel_alarm }
 import ./alerts { add_alert }
+import ./decisions { adoption }
 import ./main { play }
 import ./team { team }
 
@@ -27,6 +28,12 @@ test "a tried threshold shows the false alarms saved beside the real problems mi
 
     tab.type("Threshold to try", "90.001")
     expect tab.texts(css(".outcome h2")) == ["4 false alarms saved", "2 real problems missed"]
+
+    tab.type("Threshold to try", "99")
+    expect tab.texts(css(".outcome hgroup p")) == [
+      "3 woke someone up. 0 false alarms would still fire.",
+      "1 real problem would still be caught.",
+    ]
   })
 }
 
@@ -97,9 +104,24 @@ test "the slider moves the line, and each mark shows where its alarm falls" {
     expect tab.attribute(css(".band"), "style") == "bottom: 0%; height: 50%;"
     expect tab.count(css(".plot .saved")) == 3 and tab.count(css(".plot .noisy")) == 2
     expect tab.count(css(".plot .caught")) == 2
+    expect tab.texts(css(".dates > span")) == ["Feb 1, 2027", "Feb 25, 2027"]
 
     // The leak peaked at 88 on the 11th, in a chart of 80 to 100 from the 1st to the 25th.
     expect tab.attribute(css(".plot .missed"), "style") == "left: 42%; bottom: 40%;"
     expect tab.attribute(css(".plot .missed"), "data-tip") == "88%, Feb 11, 2027, 3:00 AM"
+  })
+}
+
+test "after a raise, the band starts at the new threshold, and the closest calls come first" {
+  play(() => {
+    us = team()
+    us.lee.send(adoption(us.lee, us.propose(85)))
+    _ = log_alarm(us.bo, us.cpu, 26, 83, :needless)
+    for path in ["/alerts/{us.cpu}?trying=90", "/proposals/{us.propose(90)}"] {
+      tab = us.bo.open_tab(path)
+      expect tab.attribute(css(".band"), "style") == "bottom: 25%; height: 25%;"
+      expect tab.is_visible("Up from 85%")
+      expect tab.texts(css(".saved .peak")) == ["86%", "84%", "83%", "81%"]
+    }
   })
 }
