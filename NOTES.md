@@ -29,7 +29,7 @@ The brief is silent on these. Each says what the app does today.
 ### Alarms
 - Nobody logs an alarm in someone else's name.
 - Only the person who logged an alarm can relabel, correct or delete it. Not even an admin can.
-- A relabelled alarm always says that it was relabelled.
+- A relabelled alarm always says that it was relabelled, even if it has been changed back.
 - No alarm is counted twice: an alert has at most one alarm at any one time.
 
 ### Proposals
