@@ -17,7 +17,7 @@ Open http://127.0.0.1:8081 and sign in. People join only by invitation, so witho
 ## What's proved
 - **A replay** sorts each alarm by its label, and by whether its highest reading reaches the threshold. It's refused exactly when the threshold is below the current one. The server's replay has every alarm of that alert, as it was logged, and no other.
 - **Adoption** goes through exactly when a lead asks, the proposal is open, and the list of missed problems that they send is the one that the replay gives now. So every recorded real problem that it silences was in that list. That the page sends the list that it showed is only tested.
-- **The suggested threshold** is the highest that keeps every real problem that fires today. How many false alarms it would save is only tested.
+- **The suggested threshold** is the highest that keeps every real problem that fires today. That the screens offer that one, and how many false alarms it would save, are only tested.
 - **No mutation,** including any that's added later, can break these. They're also checked on every save.
   - An alarm is logged in the caller's own name, and only they can change or delete it. If its label changes, it's marked as relabelled.
   - Only an alert's owner proposes, only above the current threshold, and only the owner withdraws. Only a lead adopts or rejects.

@@ -141,6 +141,9 @@ pub fn State.cases(self, alert_id: Str) -> List<Case> {
 pub fn State.replay(self, alert_id: Str, threshold: Reading) -> Replay? {
   claim (result is not none)
     == (@alerts.row(alert_id) is some(found) and found.threshold <= threshold)
+  claim if @alerts.row(alert_id) is some(found) {
+    result == replay(@cases(alert_id), found.threshold, threshold)
+  }
 
   alert = try @alerts.get(alert_id)
   replay(@cases(alert_id), alert.threshold, threshold)
