@@ -63,12 +63,46 @@ fn with_outcome(cases: [Case], threshold: Reading, wanted: Outcome) -> List<Case
 pub data Score { saved: Size, missed: Size, caught: Size, noisy: Size, wakings_saved: Size }
 
 pub fn Replay.score(self) -> Score {
+  claim (result.saved, result.missed, result.caught, result.noisy)
+    == (@saved.size, @missed.size, @caught.size, @noisy.size)
+  claim result.wakings_saved == @saved.filter(it => it.report.woke_someone).size
+
   Score {
     saved: @saved.size,
     missed: @missed.size,
     caught: @caught.size,
     noisy: @noisy.size,
     wakings_saved: @saved.count(case => case.report.woke_someone),
+  }
+}
+
+// The counts that a lead reads, in terms of the alarms themselves.
+pub proof fn score_counts_the_alarms(cases: [Case], current: Reading, threshold: Reading) {
+  spec scored = replay(cases, current, threshold)?.score()
+
+  claim if scored is some(score) {
+    score.saved == cases.count(it => it.report.label is :needless and it.report.peak < threshold)
+      and score.missed == cases.count(it => it.report.label is :real and it.report.peak < threshold)
+      and score.caught
+        == cases.count(it => it.report.label is :real and it.report.peak >= threshold)
+      and score.noisy
+        == cases.count(it => it.report.label is :needless and it.report.peak >= threshold)
+      and score.wakings_saved == cases.count(
+        it => it.report.label is :needless and it.report.peak < threshold and it.report.woke_someone
+      )
+  }
+
+  // Each alarm is counted once, and each real problem as a real problem.
+  claim if scored is some(score) {
+    score.saved + score.missed + score.caught + score.noisy == cases.size
+      and score.missed + score.caught == cases.count(it => it.report.label is :real)
+  }
+
+  // "0 real problems missed" is never said of a threshold that would have missed one.
+  claim if scored?.missed == 0 {
+    every case in cases {
+      case.report.label is :needless or case.report.peak >= threshold
+    }
   }
 }
 
@@ -88,6 +122,9 @@ pub fn ceiling(cases: [Case], current: Reading) -> Reading? {
 
 // How many false alarms fire at `current`, and wouldn't at `threshold`.
 pub fn further_savings(cases: [Case], current: Reading, threshold: Reading) -> Size {
+  claim result
+    == cases.count(it => it.report.label is :needless and current <= it.report.peak < threshold)
+
   cases.count(case => survives(case, current) and outcome(case, threshold) is :saved)
 }
 

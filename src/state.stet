@@ -119,18 +119,28 @@ pub fn State.case_of(self, id: Str, alarm: Alarm) -> Case {
 
 // An alert's alarms, newest first.
 pub fn State.cases(self, alert_id: Str) -> List<Case> {
-  // None is left out, and each is as it was logged.
+  // None is left out.
   claim every id: Text {
     if @alarms.row(id) is some(alarm) and alarm.alert_id == alert_id {
       result.any(case => case.id == id and case.report == alarm.report)
     }
   }
 
-  // None is another alert's, or made up.
+  // None is another alert's, or made up, and each is as it was logged.
   claim every case in result {
     @alarms.row(case.id) is some(alarm)
       and alarm.alert_id == alert_id
-      and alarm.report == case.report
+      and case.report == alarm.report
+      and case.logged_by == (@names.row(alarm.logger_id) else "")
+      and case.was_relabelled == alarm.was_relabelled
+  }
+
+  // None is listed twice.
+  claim result.all_distinct(case => case.id)
+
+  // The newest comes first.
+  claim every i in 1..result.size {
+    result[i - 1].report.fired_at.ms() >= result[i].report.fired_at.ms()
   }
 
   logged = @alarms.all_with_key(it => it.alert, alert_id).to_list()
