@@ -25,6 +25,21 @@ pub fn alerts_are_kept(before: State, after: State) -> Bool {
   after.alerts.all_changes(before.alerts, (_, _, new_alert) => new_alert is not none)
 }
 
+// An alarm's reading is checked against the first threshold, so that has to be the real one.
+pub fn first_thresholds_are_kept(before: State, after: State) -> Bool {
+  after.alerts.all_changes(before.alerts, (_, old_alert, new_alert) => {
+    now = new_alert else return true
+    now.first_threshold == (old_alert?.first_threshold else now.threshold)
+  })
+}
+
+pub fn retirements_wait(before: State, after: State) -> Bool {
+  after.alerts.all_changes(before.alerts, (id, old_alert, new_alert) => {
+    is_retiring = old_alert?.is_retired == false and new_alert?.is_retired == true
+    not is_retiring or after.open_proposal(id) is none
+  })
+}
+
 pub fn additions_have_alerts(before: State, after: State) -> Bool {
   after.alarms.all_new_values(before.alarms, it => it.alert_id, id => is_in_use(after, id))
     and after.proposals.all_new_values(
@@ -41,6 +56,13 @@ fn is_in_use(db: State, alert_id: Str) -> Bool { db.alerts.get(alert_id)?.is_ret
 pub fn alarms_are_own(before: State, after: State, tx: Tx) -> Bool {
   after.alarms.all_old_rows(before.alarms, alarm => alarm.logger_id == tx.user_id)
     and after.alarms.all_new_values(before.alarms, alarm => alarm.logger_id, id => id == tx.user_id)
+}
+
+pub fn alarms_stay_put(before: State, after: State) -> Bool {
+  after.alarms.all_changes(before.alarms, (_, old_alarm, new_alarm) => {
+    (some(was), some(now)) = (old_alarm, new_alarm) else return true
+    now.alert_id == was.alert_id
+  })
 }
 
 pub fn relabelling_shows(before: State, after: State) -> Bool {
@@ -63,6 +85,14 @@ pub fn proposals_are_owners(before: State, after: State, tx: Tx) -> Bool {
         and terms.from == alert.threshold
     },
   )
+}
+
+// The notice of problems that have joined or left the list is worked out from `missed`.
+pub fn proposals_have_true_replays(before: State, after: State) -> Bool {
+  after.proposals.all_changes(before.proposals, (_, old_proposal, new_proposal) => {
+    (none, some(added)) = (old_proposal, new_proposal) else return true
+    before.replay(added.terms.alert_id, added.terms.to)?.missed == added.terms.missed
+  })
 }
 
 pub fn proposals_are_kept(before: State, after: State) -> Bool {

@@ -1,7 +1,7 @@
 // These tests break each rule on purpose. The mutations never do, so nothing else would notice if a
 // rule were weakened or removed.
 import server/saved_state
-import ../share/cases { Label }
+import ../share/cases { Case, Label }
 import ../share/readings { Reading }
 import ./alarms { report_of }
 import ./state { Alarm, Alert, Proposal, Verdict, AlertDetails }
@@ -48,6 +48,12 @@ fn notebook() -> State {
   db
 }
 
+fn once_rejected() -> State {
+  var db = notebook()
+  db.proposals.put("open", closed(:rejected, "lee"))
+  db
+}
+
 // Returns the name of the rule that `user_id` would break with this edit. Lee is the only lead.
 fn broken_rule(user_id: Str, make_edit: fn(edit State)) -> Text? {
   broken_rule_from(notebook(), user_id, make_edit)
@@ -79,6 +85,22 @@ test "an alert is never removed" {
   expect broken_rule("ann", db => db.alerts.remove("memory")) == "an alert is never removed"
 }
 
+test "an alert keeps the threshold that it was added with on record" {
+  rule = "an alert keeps the threshold that it was added with on record"
+  rewritten = Alert { ..alert_of("ann"), first_threshold: 70 }
+  expect broken_rule(each("ann", "lee"), db => db.alerts.put("cpu", rewritten)) == rule
+
+  raised_already = Alert { ..alert_of("ann", "Disk"), threshold: 90 }
+  expect broken_rule("ann", db => db.alerts.put("disk", raised_already)) == rule
+}
+
+test "an alert isn't retired while a proposal is open" {
+  retired = Alert { ..alert_of("ann"), is_retired: true }
+  expect broken_rule(each("ann", "lee"), db => db.alerts.put("cpu", retired))
+    == "an alert isn't retired while a proposal is open"
+  expect broken_rule_from(once_rejected(), "ann", db => db.alerts.put("cpu", retired)) is none
+}
+
 test "only an alert that's in use takes alarms and proposals" {
   rule = "only an alert that's in use takes alarms and proposals"
   var retired = notebook()
@@ -102,8 +124,18 @@ test "only the person who logs an alarm changes it" {
   expect broken_rule(other, db => db.alarms.put("new", alarm_of("bo", day: 2))) == rule
 }
 
+test "an alarm stays with its alert" {
+  moved = Alarm { ..alarm_of("bo"), alert_id: "memory" }
+  expect broken_rule("bo", db => db.alarms.put("leak", moved)) == "an alarm stays with its alert"
+}
+
 test "a relabelled alarm says so" {
   expect broken_rule("bo", db => db.alarms.put("leak", alarm_of("bo", :needless)))
+    == "a relabelled alarm says so"
+
+  var marked = notebook()
+  marked.alarms.put("leak", Alarm { ..alarm_of("bo"), was_relabelled: true })
+  expect broken_rule_from(marked, "bo", db => db.alarms.put("leak", alarm_of("bo")))
     == "a relabelled alarm says so"
 }
 
@@ -121,16 +153,31 @@ test "only an alert's owner proposes, and only to raise its threshold" {
   }
 }
 
+test "a proposal opens with a true list of missed problems" {
+  leak = notebook().case_of("leak", alarm_of("bo"))
+  honest = Proposal { terms: Terms { ..terms_of("ann"), missed: [copy leak] } }
+  expect broken_rule_from(once_rejected(), "ann", db => db.proposals.put("new", honest)) is none
+
+  for terms in [
+    Terms { ..honest.terms, missed: [] },
+    Terms { ..honest.terms, missed: [copy leak, copy leak] },
+    Terms { ..honest.terms, missed: [Case { ..leak, logged_by: "Cy" }] },
+    Terms { ..honest.terms, to: 85 },  // The leak reached 85, so that would catch it.
+  ] {
+    expect broken_rule_from(once_rejected(), "ann", db => db.proposals.put("new", Proposal {
+      terms,
+    })) == "a proposal opens with a true list of missed problems"
+  }
+}
+
 test "a proposal changes only by being closed" {
   rule = "a proposal changes only by being closed"
   higher = Proposal { terms: Terms { ..terms_of("ann"), to: 99 } }
   expect broken_rule("ann", db => db.proposals.put("open", higher)) == rule
   expect broken_rule("ann", db => db.proposals.remove("open")) == rule
 
-  var decided = notebook()
-  decided.proposals.put("open", closed(:rejected, "lee"))
   changed = each(Proposal { terms: terms_of("ann") }, closed(:withdrawn, "ann"))
-  expect broken_rule_from(decided, "ann", db => db.proposals.put("open", changed)) == rule
+  expect broken_rule_from(once_rejected(), "ann", db => db.proposals.put("open", changed)) == rule
 }
 
 test "only a lead decides a proposal, and only the owner withdraws it" {

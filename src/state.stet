@@ -187,7 +187,8 @@ pub State is saved_state.Stored {
     // A new table won't compile until it's listed here. Give it rules too.
     State { names: _, alerts: _, alarms: _, proposals: _ } = after
 
-    tx.guard_rule("only a lead can set someone else's name", rules.names_are_own(before, after, tx))
+    kept_names = tx.keeps_rule("only a lead can set someone else's name", rules.names_are_own(before, after, tx))
+    proved require kept_names
 
     kept_owners = tx.keeps_rule(
       "only its owner or a lead changes an alert",
@@ -197,6 +198,12 @@ pub State is saved_state.Stored {
 
     kept_alerts = tx.keeps_rule("an alert is never removed", rules.alerts_are_kept(before, after))
     proved require kept_alerts
+
+    kept_first_thresholds = tx.keeps_rule("an alert keeps the threshold that it was added with on record", rules.first_thresholds_are_kept(before, after))
+    proved require kept_first_thresholds
+
+    kept_in_use = tx.keeps_rule("an alert isn't retired while a proposal is open", rules.retirements_wait(before, after))
+    proved require kept_in_use
 
     kept_retirement = tx.keeps_rule(
       "only an alert that's in use takes alarms and proposals",
@@ -210,6 +217,9 @@ pub State is saved_state.Stored {
     )
     proved require kept_loggers
 
+    kept_places = tx.keeps_rule("an alarm stays with its alert", rules.alarms_stay_put(before, after))
+    proved require kept_places
+
     kept_marks = tx.keeps_rule("a relabelled alarm says so", rules.relabelling_shows(before, after))
     proved require kept_marks
 
@@ -218,6 +228,9 @@ pub State is saved_state.Stored {
       rules.proposals_are_owners(before, after, tx),
     )
     proved require kept_proposers
+
+    kept_first_lists = tx.keeps_rule("a proposal opens with a true list of missed problems", rules.proposals_have_true_replays(before, after))
+    proved require kept_first_lists
 
     kept_history = tx.keeps_rule(
       "a proposal changes only by being closed",
