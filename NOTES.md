@@ -8,6 +8,7 @@ The brief is silent on these. Each says what the app does today.
 3. **Do alarms that an earlier raise has silenced count in a replay?** Yes. Every recorded alarm is replayed, and those that are already below today's threshold are marked as already silent, so that a lead can tell what the proposal itself changes.
 4. **Can a threshold come back down?** Not here, since nothing below it was recorded. To start again lower, retire the alert and add it afresh.
 5. **Who may join?** Only people who are invited, because the notebook shows where a team's monitoring is blind.
+6. **May an alert's unit change once it has alarms?** Yes, so that a slip can be mended, but not while a proposal is open. No number is converted, so its threshold and alarms then read in the new unit, while closed proposals keep the old one. If that's too loose, the unit could be fixed at the first alarm.
 
 ## Rules that must always hold
 
@@ -38,14 +39,15 @@ The brief is silent on these. Each says what the app does today.
 - Only a lead adopts or rejects a proposal.
 - Adoption is refused if the list of missed problems isn't the one that the lead saw.
 - A threshold changes only when a proposal is adopted, and then to exactly what was proposed.
-- A proposal's terms never change. Once it's adopted, rejected or withdrawn, nothing about it does.
+- A proposal's terms never change, and that includes their unit. Once it's adopted, rejected or withdrawn, nothing about it does.
 
 ## Other rules that a user would notice
 - A reading or a threshold has up to three decimal places, and may be negative.
 - An alarm can't be dated in the future (five minutes are allowed for a fast clock), or before 2000.
 - An alarm's reading has to reach the threshold that its alert was added with. It may be below today's, since an alarm can be logged late, and the pager may lag behind the notebook.
 - The list of missed problems has changed if a problem has joined it or left it, or if anything recorded about one has been edited. Other alarms can come and go without blocking adoption, and nothing blocks a rejection.
-- A decision keeps its own copy of the score and of the missed problems, whatever happens to those alarms later.
+- A closed proposal keeps its own copy of the score, the missed problems and the alert's name and unit, whatever happens to those later. One that was closed before names and units were kept shows those that its alert had at the upgrade.
+- While a proposal is open, its alert can be renamed or handed over, but its unit can't change.
 - Adopting changes the threshold in the notebook only. Someone still has to change it in the monitoring system.
 - No two alerts in use have the same name, whatever its capitals.
 - A retired alert keeps its history, but takes no new alarms or proposals. It can't be retired while a proposal is open, and it can be brought back.

@@ -88,7 +88,14 @@ export mutation update(
   saved = access.alert_to_manage(db, user, id)
   details = change.over(saved.details)
   if not saved.is_retired { check_name_is_free(db, id, details.name) }
-  db.alerts.put(id, state.Alert { ..saved, details })
+  if details.unit != saved.details.unit and db.open_proposal(id) is not none {
+    fail calls.invalid(
+      "The unit can't change until the open proposal is decided or withdrawn.",
+      field: "unit",
+    )
+  }
+
+  db.alerts.put(id, state.Alert { ..saved, details, unedited: saved.first_heading() })
   details
 }
 

@@ -18,6 +18,11 @@ pub fn alert_seen_by(person: TestClient, id: Str) -> Seen<Alert> {
   Seen.of(person.send(Server.alerts.one(id)).alert)
 }
 
+pub fn describe_alert(manager: TestClient, id: Str, name: state.AlertName, unit: state.Unit) {
+  was = copy alert_seen_by(manager, id).value.details
+  _ = manager.send(Server.alerts.update(id, Edit.of(was, AlertDetails { ..was, name, unit })))
+}
+
 test "an alert is added once, even if it's sent again after the server is killed" {
   play(() => {
     ann = joined("ann")

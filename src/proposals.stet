@@ -28,12 +28,12 @@ pub data Proposal {
 
 fn shown(db: State, id: Str, saved: state.Proposal) -> Proposal {
   terms = saved.terms
-  alert = db.alert_of(terms.alert_id)
+  heading = saved.heading(db.alert_of(terms.alert_id))
   Proposal {
     id,
     alert_id: terms.alert_id,
-    alert: alert.details.name,
-    unit: alert.details.unit,
+    alert: heading.name,
+    unit: heading.unit,
     from: terms.from,
     to: terms.to,
     proposer: db.name_of(terms.proposer_id),
@@ -179,6 +179,7 @@ pub fn close(edit db: State, tx: Tx, id: Str, saved: state.Proposal, verdict: Ve
     at: tx.now,
     note,
     replay: replay_now(db, saved.terms),
+    heading: db.alert_of(saved.terms.alert_id).heading(),
   }
 
   db.proposals.put(id, state.Proposal { ..saved, closing })

@@ -2,7 +2,7 @@ import test_tabs { css }
 import server/scenarios { TestClient, wait }
 import ./account { signed_in }
 import ./alarms { log_alarm, relabel_alarm }
-import ./alerts { add_alert }
+import ./alerts { add_alert, describe_alert }
 import ./decisions { adoption }
 import ./main { play }
 import ./team { team }
@@ -85,6 +85,45 @@ test "an open proposal follows the logbook, and a closed one doesn't" {
     us.ann.send(Server.proposals.withdraw(id))
     _ = log_alarm(us.bo, us.cpu, 27, 89, :real)
     expect page_seen_by(us.bo, id).replay.missed.size == 2
+  })
+}
+
+test "an alert's unit can't change under an open proposal, though its name can" with test_tabs {
+  play(() => {
+    us = team()
+    id = us.propose(90)
+    adopting = adoption(us.lee, id)
+    tab = each(copy us.ann, copy us.lee).open_tab("/alerts/{us.cpu}/settings")
+    tab.type("Unit", "s")
+    tab.click("Save")
+    expect tab.texts(css(".field-error"))
+      == ["The unit can't change until the open proposal is decided or withdrawn."]
+
+    describe_alert(us.ann, us.cpu, "Processor", "%")
+    us.lee.send(adopting)
+    expect us.bo.open_tab("/proposals/{id}").texts(css("h1")) == ["Processor: 80% → 90%"]
+  })
+}
+
+test "a closed proposal reads the same after its alert gets another name and unit" with test_tabs {
+  play(() => {
+    us = team()
+    describe_alert(us.ann, us.cpu, "Latency", "ms")
+    id = us.propose(90)
+    match each(Verdict.all) {
+      :adopted => us.lee.send(adoption(us.lee, id))
+      :rejected => us.lee.send(Server.decisions.reject(id, ""))
+      :withdrawn => us.ann.send(Server.proposals.withdraw(id))
+    }
+
+    (page, record) = (page_seen_by(us.bo, id), us.bo.send(Server.proposals.closed(none)))
+    describe_alert(us.ann, us.cpu, "Backlog", "min")
+    expect page_seen_by(us.bo, id) == page and us.bo.send(Server.proposals.closed(none)) == record
+    tab = us.bo.open_tab("/proposals/{id}")
+    expect tab.texts(css("h1, .missed .peak")) == ["Latency: 80 ms → 90 ms", "88 ms"]
+
+    next = page_seen_by(us.bo, us.propose(95)).proposal
+    expect (next.alert, next.unit) == ("Backlog", "min")
   })
 }
 

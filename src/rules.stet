@@ -25,11 +25,20 @@ pub fn alerts_are_kept(before: State, after: State) -> Bool {
   after.alerts.all_changes(before.alerts, (_, _, new_alert) => new_alert is not none)
 }
 
-// An alarm's reading is checked against the first threshold, so that has to be the real one.
-pub fn first_thresholds_are_kept(before: State, after: State) -> Bool {
+// Alarms are checked against the first threshold, and the oldest proposals show the first heading.
+pub fn origins_are_kept(before: State, after: State) -> Bool {
   after.alerts.all_changes(before.alerts, (_, old_alert, new_alert) => {
     now = new_alert else return true
-    now.first_threshold == (old_alert?.first_threshold else now.threshold)
+    was = old_alert else return now.first_threshold == now.threshold
+    now.first_threshold == was.first_threshold and now.first_heading() == was.first_heading()
+  })
+}
+
+pub fn units_wait(before: State, after: State) -> Bool {
+  after.alerts.all_changes(before.alerts, (id, old_alert, new_alert) => {
+    (some(was), some(now)) = (old_alert, new_alert) else return true
+    now.details.unit == was.details.unit
+      or (before.open_proposal(id) is none and after.open_proposal(id) is none)
   })
 }
 
@@ -120,6 +129,13 @@ pub fn closings_have_true_replays(before: State, after: State) -> Bool {
   )
 }
 
+pub fn closings_have_true_headings(before: State, after: State) -> Bool {
+  all_closings(before, after, (terms, closing) => {
+    alert = before.alerts.get(terms.alert_id) else return false
+    closing.heading == alert.heading()
+  })
+}
+
 // Tests each proposal that this change closes.
 fn all_closings(before: State, after: State, is_right: fn(Terms, Closing) -> Bool) -> Bool {
   after.proposals.all_changes(before.proposals, (_, old_proposal, new_proposal) => {
@@ -143,4 +159,22 @@ pub fn adoptions_take_effect(before: State, after: State) -> Bool {
   all_closings(before, after, (terms, closing) => {
     closing.verdict != :adopted or after.alerts.get(terms.alert_id)?.threshold == terms.to
   })
+}
+
+// ## What a reader sees
+
+// A proposal goes on being shown with the same numbers in the same unit. Once it's closed, its
+// alert's name and its ending stay the same too.
+pub spec fn proposals_read_the_same(before: State, after: State) -> Bool {
+  every id: Text {
+    if before.proposals.row(id) is some(was)
+        and before.alerts.row(was.terms.alert_id) is some(old_alert) {
+      after.proposals.row(id) is some(now)
+        and after.alerts.row(now.terms.alert_id) is some(new_alert)
+        and now.terms == was.terms
+        and now.heading(new_alert).unit == was.heading(old_alert).unit
+        and (was.closing is none
+          or (now == was and now.heading(new_alert) == was.heading(old_alert)))
+    }
+  }
 }

@@ -4,7 +4,7 @@ import server/saved_state
 import ../share/cases { Case, Label }
 import ../share/readings { Reading }
 import ./alarms { report_of }
-import ./state { Alarm, Alert, Proposal, Verdict, AlertDetails }
+import ./state { Alarm, Alert, AlertDetails, Heading, Proposal, Verdict }
 
 fn alert_of(owner_id: Str, name: state.AlertName = "CPU") -> Alert {
   Alert {
@@ -34,7 +34,15 @@ fn terms_of(proposer_id: Str, alert_id: Str = "cpu") -> Terms {
 // The open proposal, as it would be once it's closed.
 fn closed(verdict: Verdict, by_id: Str) -> Proposal {
   replay = notebook().replay("cpu", 90) else panic("90 is higher")
-  closing = Closing { verdict, by_id, at: Moment.epoch(), note: "", replay }
+  closing = Closing {
+    verdict,
+    by_id,
+    at: Moment.epoch(),
+    note: "",
+    replay,
+    heading: alert_of("ann").heading(),
+  }
+
   Proposal { terms: terms_of("ann"), closing }
 }
 
@@ -85,13 +93,31 @@ test "an alert is never removed" {
   expect broken_rule("ann", db => db.alerts.remove("memory")) == "an alert is never removed"
 }
 
-test "an alert keeps the threshold that it was added with on record" {
-  rule = "an alert keeps the threshold that it was added with on record"
+test "an alert remembers how it began" {
+  rule = "an alert remembers how it began"
   rewritten = Alert { ..alert_of("ann"), first_threshold: 70 }
   expect broken_rule(each("ann", "lee"), db => db.alerts.put("cpu", rewritten)) == rule
 
   raised_already = Alert { ..alert_of("ann", "Disk"), threshold: 90 }
   expect broken_rule("ann", db => db.alerts.put("disk", raised_already)) == rule
+
+  renamed = alert_of("ann", "Processor")
+  remembering = Alert { ..renamed, unedited: alert_of("ann").heading() }
+  expect broken_rule("ann", db => db.alerts.put("cpu", remembering)) is none
+  expect broken_rule("ann", db => db.alerts.put("cpu", renamed)) == rule
+}
+
+test "an alert's unit doesn't change while a proposal is open" {
+  was = alert_of("ann")
+  in_seconds = Alert {
+    ..was,
+    details: AlertDetails { ..was.details, unit: "s" },
+    unedited: was.heading(),
+  }
+
+  expect broken_rule(each("ann", "lee"), db => db.alerts.put("cpu", in_seconds))
+    == "an alert's unit doesn't change while a proposal is open"
+  expect broken_rule_from(once_rejected(), "ann", db => db.alerts.put("cpu", in_seconds)) is none
 }
 
 test "an alert isn't retired while a proposal is open" {
@@ -199,6 +225,27 @@ test "a proposal closes with a true replay" {
   if edit flattering.closing is some(closing) { closing.replay.missed.clear() }
   expect broken_rule("lee", db => db.proposals.put("open", flattering))
     == "a proposal closes with a true replay"
+}
+
+test "a proposal closes with its alert's name and unit" {
+  for heading in [
+    none,
+    some(Heading { name: "CPU", unit: "s" }),
+    some(Heading { name: "Disk", unit: "%" }),
+  ] {
+    var misleading = closed(:rejected, "lee")
+    if edit misleading.closing is some(closing) { closing.heading = heading }
+    expect broken_rule("lee", db => db.proposals.put("open", misleading))
+      == "a proposal closes with its alert's name and unit"
+  }
+}
+
+test "a proposal that was closed before headings were saved doesn't follow its alert either" {
+  var early = closed(:rejected, "lee")
+  if edit early.closing is some(closing) { closing.heading = none }
+  was = alert_of("ann")
+  edited = Alert { ..alert_of("ann", "Processor"), unedited: was.heading() }
+  expect early.heading(each(copy was, copy edited)) == Heading { name: "CPU", unit: "%" }
 }
 
 // Gives the open proposal a verdict, and its alert a threshold.

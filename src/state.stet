@@ -23,14 +23,27 @@ pub type Unit = Text where it.char_count() <= 12, "Keep the unit to 12 character
 
 pub data AlertDetails { name: AlertName, unit: Unit, description: Note }
 
-// `first_threshold` is the one that it was added with.
+// What a proposal shows of its alert.
+pub data Heading { name: AlertName, unit: Unit }
+
+// `first_threshold` is the one that it was added with. `unedited` is its heading from before its
+// details were first edited, and is none until then.
 pub data Alert {
   details: AlertDetails,
   owner_id: Text,
   first_threshold: Reading,
   threshold: Reading,
   is_retired: Bool = false,
+  unedited: Heading? = none,
 } where first_threshold <= threshold
+
+pub fn Alert.heading(self) -> Heading {
+  claim result.name == @details.name and result.unit == @details.unit
+
+  Heading { name: @details.name, unit: @details.unit }
+}
+
+pub fn Alert.first_heading(self) -> Heading { @unedited else @heading() }
 
 pub data AlertIndexes { name: store.Index<Text> }
 
@@ -73,10 +86,24 @@ pub data Terms {
 
 pub type Verdict = adopted | rejected | withdrawn
 
-// How a proposal ended. It has its own copy of the replay, since alarms can be changed later.
-pub data Closing { verdict: Verdict, by_id: Text, at: Moment, note: Note, replay: Replay }
+// How a proposal ended. It has its own copy of the replay and of the alert's heading, since both
+// can be changed later. `heading` is none only if it was closed before headings were saved.
+pub data Closing {
+  verdict: Verdict,
+  by_id: Text,
+  at: Moment,
+  note: Note,
+  replay: Replay,
+  heading: Heading? = none,
+}
 
 pub data Proposal { terms: Terms, closing: Closing? = none }
+
+// An open proposal follows its alert, whose unit can't change meanwhile. A closed one doesn't.
+pub fn Proposal.heading(self, alert: Alert) -> Heading {
+  closing = @closing else return alert.heading()
+  closing.heading else alert.first_heading()
+}
 
 // Both are by the alert's id.
 pub data ProposalIndexes { alert: store.Index<Text>, open: store.Index<Text> }
@@ -187,7 +214,10 @@ pub State is saved_state.Stored {
     // A new table won't compile until it's listed here. Give it rules too.
     State { names: _, alerts: _, alarms: _, proposals: _ } = after
 
-    kept_names = tx.keeps_rule("only a lead can set someone else's name", rules.names_are_own(before, after, tx))
+    kept_names = tx.keeps_rule(
+      "only a lead can set someone else's name",
+      rules.names_are_own(before, after, tx),
+    )
     proved require kept_names
 
     kept_owners = tx.keeps_rule(
@@ -199,10 +229,20 @@ pub State is saved_state.Stored {
     kept_alerts = tx.keeps_rule("an alert is never removed", rules.alerts_are_kept(before, after))
     proved require kept_alerts
 
-    kept_first_thresholds = tx.keeps_rule("an alert keeps the threshold that it was added with on record", rules.first_thresholds_are_kept(before, after))
-    proved require kept_first_thresholds
+    kept_origins =
+      tx.keeps_rule("an alert remembers how it began", rules.origins_are_kept(before, after))
+    proved require kept_origins
 
-    kept_in_use = tx.keeps_rule("an alert isn't retired while a proposal is open", rules.retirements_wait(before, after))
+    kept_units = tx.keeps_rule(
+      "an alert's unit doesn't change while a proposal is open",
+      rules.units_wait(before, after),
+    )
+    proved require kept_units
+
+    kept_in_use = tx.keeps_rule(
+      "an alert isn't retired while a proposal is open",
+      rules.retirements_wait(before, after),
+    )
     proved require kept_in_use
 
     kept_retirement = tx.keeps_rule(
@@ -217,7 +257,8 @@ pub State is saved_state.Stored {
     )
     proved require kept_loggers
 
-    kept_places = tx.keeps_rule("an alarm stays with its alert", rules.alarms_stay_put(before, after))
+    kept_places =
+      tx.keeps_rule("an alarm stays with its alert", rules.alarms_stay_put(before, after))
     proved require kept_places
 
     kept_marks = tx.keeps_rule("a relabelled alarm says so", rules.relabelling_shows(before, after))
@@ -229,7 +270,10 @@ pub State is saved_state.Stored {
     )
     proved require kept_proposers
 
-    kept_first_lists = tx.keeps_rule("a proposal opens with a true list of missed problems", rules.proposals_have_true_replays(before, after))
+    kept_first_lists = tx.keeps_rule(
+      "a proposal opens with a true list of missed problems",
+      rules.proposals_have_true_replays(before, after),
+    )
     proved require kept_first_lists
 
     kept_history = tx.keeps_rule(
@@ -250,11 +294,22 @@ pub State is saved_state.Stored {
     )
     proved require kept_evidence
 
+    kept_headings = tx.keeps_rule(
+      "a proposal closes with its alert's name and unit",
+      rules.closings_have_true_headings(before, after),
+    )
+    proved require kept_headings
+
     kept_thresholds = tx.keeps_rule(
       "a threshold changes exactly when a proposal is adopted",
       rules.thresholds_follow_adoptions(before, after)
         and rules.adoptions_take_effect(before, after),
     )
     proved require kept_thresholds
+
+    // The rules above are about rows. This is what they're for, as a reader sees it.
+    if not tx.skips_proof {
+      proved require rules.proposals_read_the_same(before, after)
+    }
   }
 }
