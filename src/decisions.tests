@@ -171,6 +171,44 @@ test "a problem that appears behind the question stops the adoption once" with t
   })
 }
 
+test "every missed problem that's adopted was drawn in full, however many there are"
+    with test_tabs {
+  play(() => {
+    us = team()
+    id = us.propose(90)
+    for day in 1..=12 {
+      report = report_of(day, Reading(80 + day % 9), :real, note: "Outage {day}")
+      _ = us.ann.send(Server.alarms.log(us.cpu, Report {
+        ..report,
+        fired_at: report.fired_at - 1h,
+      }))
+    }
+
+    tab = us.lee.open_tab("/proposals/{id}")
+    drawn = (tab.texts(css(".missed .peak")), tab.texts(css(".missed .note")))
+    tab.click("Adopt 90%")
+    expect tab.has_text(css("dialog"), "13 real problems on record")
+    tab.click("Adopt it anyway")
+
+    kept = page_seen_by(us.bo, id).replay.missed.map(case => case.report)
+    expect threshold_of(us) == 90 and kept.size == 13
+    expect drawn == (kept.map(it => "{it.peak}%"), kept.map(it => it.note))
+  })
+}
+
+test "a list that changes while the lead reads it stops their next press" with test_tabs {
+  play(() => {
+    us = team()
+    tab = us.lee.open_tab("/proposals/{us.propose(90)}")
+    relabel_alarm(us.bo, us.leak, :needless)
+    expect becomes_true(10s, () => tab.count(css(".missed .peak")) == 0)
+    tab.click("Adopt 90%")
+    expect tab.has_text(css("body"), "has changed since") and threshold_of(us) == 80
+    tab.click("Adopt 90%")
+    expect threshold_of(us) == 90
+  })
+}
+
 // ## At the same time
 
 test "of two leads and the owner who close a proposal at once, exactly one succeeds" {

@@ -2,6 +2,8 @@
 // import that file here.
 import calls { CallError }
 import site
+import widgets/dialog
+import ../../src/decisions
 import ./layout { Layout }
 import ./account_screen
 import ./alarm_forms
@@ -9,6 +11,7 @@ import ./alarm_screen
 import ./alert_forms
 import ./alert_screen
 import ./alert_settings
+import ./decision_form
 import ./home_screen
 import ./logbook_screen
 import ./people_screen
@@ -16,6 +19,19 @@ import ./proposal_screen
 import ./proposals_screen
 import ./reset_screens
 import ./welcome { Welcome }
+
+// Every adoption, from any screen, sends the proposal and the missed problems that the decision
+// form was drawn with.
+claim before Server.decisions.adopt(seen, _) {
+  any decision_form.as_drawn(page, _) returned _ {
+    seen.value.proposal_id == page.proposal.id and seen.value.missed == page.replay.missed
+  }
+}
+
+// None that would miss a real problem is sent until the lead has said yes to a question.
+claim before Server.decisions.adopt(seen, _) {
+  seen.value.missed.is_empty() or dialog.confirm returned true
+}
 
 // The page's settings, which an ordinary app leaves as they are.
 const config = site.Config {}

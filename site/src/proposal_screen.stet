@@ -34,7 +34,7 @@ view ProposalScreen(id: Text) at "/proposals/{id}" in Shell {
   <ReplayResult result={@page.replay} current={@proposal.from} unit={@proposal.unit}>
     <DriftNotice drift={@page.drift} proposal={@proposal}/>
     if @page.may_decide and @proposal.ending is none {
-      <DecisionForm proposal={@proposal} missed={@page.replay.missed}/>
+      <DecisionForm page={@page}/>
     }
   </ReplayResult>
 }
