@@ -43,6 +43,11 @@ pub data AlertPage {
 }
 
 export query one(user: User, db: State, id: Text) -> AlertPage {
+  // The page replays these itself as someone tries a threshold.
+  claim if succeeds {
+    result.cases == db.cases(id) and db.alerts.row(id)?.threshold == result.alert.threshold
+  }
+
   saved = access.alert(db, id)
   AlertPage {
     alert: shown(db, id, saved),

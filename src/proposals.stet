@@ -27,6 +27,14 @@ pub data Proposal {
 }
 
 fn shown(db: State, id: Str, saved: state.Proposal) -> Proposal {
+  claim result.id == id
+    and (result.alert_id, result.from, result.to)
+      == (saved.terms.alert_id, saved.terms.from, saved.terms.to)
+    and (result.proposed_at, result.reason) == (saved.terms.proposed_at, saved.terms.reason)
+    and result.ending?.verdict == saved.closing?.verdict
+  claim db.alerts.row(saved.terms.alert_id) is some(alert)
+    and (result.alert, result.unit) == (saved.heading(alert).name, saved.heading(alert).unit)
+
   terms = saved.terms
   heading = saved.heading(db.alert_of(terms.alert_id))
   Proposal {
@@ -50,6 +58,11 @@ fn shown(db: State, id: Str, saved: state.Proposal) -> Proposal {
 
 // An open proposal is replayed afresh each time. A closed one keeps the replay that it closed with.
 fn replay_of(db: State, saved: state.Proposal) -> Replay {
+  claim match saved.closing {
+    some(closing) => result == closing.replay
+    none => db.replay(saved.terms.alert_id, saved.terms.to) == result
+  }
+
   saved.closing?.replay else replay_now(db, saved.terms)
 }
 
@@ -60,7 +73,18 @@ pub fn replay_now(db: State, terms: Terms) -> Replay {
 // `already_silent` counts the saved and missed alarms that were below the threshold anyway.
 pub data Summary { proposal: Proposal, score: Score, already_silent: Int }
 
+spec fn has_true_score(db: State, listed: Summary) -> Bool {
+  saved = db.proposals.row(listed.proposal.id) else return false
+  match saved.closing {
+    some(closing) => listed.score == closing.replay.score()
+    none => db.replay(saved.terms.alert_id, saved.terms.to)?.score() == listed.score
+  }
+}
+
 fn summary(db: State, id: Str, saved: state.Proposal) -> Summary {
+  claim result.proposal == shown(db, id, saved)
+  claim if db.proposals.row(id) == saved { has_true_score(db, result) }
+
   replay = replay_of(db, saved)
   already_silent =
     (replay.saved + replay.missed).count(case => not survives(case, saved.terms.from))
@@ -69,7 +93,12 @@ fn summary(db: State, id: Str, saved: state.Proposal) -> Summary {
 
 // The open proposals, with the one that has waited longest first.
 export query waiting(_user: User, db: State) -> List<Summary> {
-  open = db.proposals.all_by(it => it.open).map(row => summary(db, row.key(), row.value()))
+  claim if succeeds {
+    every listed in result { has_true_score(db, listed) }
+  }
+
+  rows = db.proposals.all_by(it => it.open).to_list()
+  open = rows.map(((id, saved)) => summary(db, id, saved))
   open.sorted_by(it => it.proposal.proposed_at)
 }
 
@@ -79,6 +108,10 @@ export query waiting_count(_user: User, db: State) -> Int {
 
 // The closed proposals of one alert, or of them all.
 export query closed(_user: User, db: State, alert_id: Text?) -> List<Summary> {
+  claim if succeeds {
+    every listed in result { has_true_score(db, listed) }
+  }
+
   rows = match alert_id {
     some(id) => db.proposals.all_with_key(it => it.alert, id).to_list()
     none => db.proposals.all().to_list()
@@ -94,6 +127,9 @@ export query closed(_user: User, db: State, alert_id: Text?) -> List<Summary> {
 pub data Drift { joined: List<Case>, left: List<Case> }
 
 fn drift(first: [Case], latest: [Case]) -> Drift {
+  claim result.joined == latest.filter(case => first.all(other => other.id != case.id))
+  claim result.left == first.filter(case => latest.all(other => other.id != case.id))
+
   Drift { joined: without(latest, first), left: without(first, latest) }
 }
 
@@ -111,6 +147,13 @@ pub data ProposalPage {
 }
 
 export query one(user: User, db: State, id: Text) -> ProposalPage {
+  claim succeeds == (db.proposals.row(id) is not none)
+  claim if succeeds and db.proposals.row(id) is some(stored) {
+    result.proposal == shown(db, id, stored)
+      and result.replay == replay_of(db, stored)
+      and result.drift == drift(stored.terms.missed, result.replay.missed)
+  }
+
   saved = access.proposal(db, id)
   replay = replay_of(db, saved)
   ProposalPage {

@@ -101,6 +101,9 @@ pub data Proposal { terms: Terms, closing: Closing? = none }
 
 // An open proposal follows its alert, whose unit can't change meanwhile. A closed one doesn't.
 pub fn Proposal.heading(self, alert: Alert) -> Heading {
+  claim if @closing is none { result == alert.heading() }
+  claim if @closing?.heading is some(kept) { result == kept }
+
   closing = @closing else return alert.heading()
   closing.heading else alert.first_heading()
 }
