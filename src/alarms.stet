@@ -21,6 +21,17 @@ export mutation log(
   alert_id: Text,
   report: Report,
 ) -> Text {
+  claim succeeds
+    == ((old db).alerts.row(alert_id) is some(found)
+      and not found.is_retired
+      and report.peak >= found.first_threshold
+      and earliest_ms <= report.fired_at.ms()
+      and report.fired_at <= (old tx).now + 5m
+      and (old db).alarms.find(it => it.firing, (alert_id, report.fired_at)) is none)
+  claim if succeeds {
+    db.alarms.row(result) == Alarm { alert_id, logger_id: user.id, report }
+  }
+
   alert = access.alert(db, alert_id)
   alerts.check_is_in_use(alert)
   id = tx.new_id()
@@ -31,6 +42,18 @@ export mutation log(
 }
 
 export mutation relabel(user: User, edit db: State, seen: Seen<Case>, label: Label) {
+  spec target = (old db).alarms.row(seen.value.id)
+
+  // It goes through exactly for whoever logged the alarm, if they've seen it as it is.
+  claim succeeds
+    == (target is some(alarm)
+      and alarm.logger_id == user.id
+      and seen.value == (old db).case_of(seen.value.id, alarm))
+  claim if succeeds and target is some(alarm) {
+    db.alarms.row(seen.value.id)?.report == Report { ..alarm.report, label }
+      and db.alarms.differs_only_at((old db).alarms, seen.value.id)
+  }
+
   id = seen.value.id
   saved = access.own_alarm(db, user, id)
   seen.check_unchanged(db.case_of(id, saved))

@@ -34,6 +34,14 @@ export mutation adopt(user: User, edit db: State, edit tx: Tx, seen: Seen<Review
     }
   }
 
+  // What's recorded as adopted is that proposal, with that list.
+  claim if succeeds {
+    db.proposals.row(seen.value.proposal_id)?.closing is some(closing)
+      and closing.verdict == :adopted
+      and closing.replay.missed == seen.value.missed
+      and db.proposals.differs_only_at((old db).proposals, seen.value.proposal_id)
+  }
+
   id = seen.value.proposal_id
   saved = access.proposal_to_decide(db, user, id)
   proposals.check_is_open(db, saved)
@@ -47,6 +55,12 @@ export mutation adopt(user: User, edit db: State, edit tx: Tx, seen: Seen<Review
 
 // Rejecting leaves the threshold alone, so it's safe whatever has been logged since.
 export mutation reject(user: User, edit db: State, edit tx: Tx, id: Text, note: Note) {
+  claim succeeds
+    == (user.role >= Role.lead.rank()
+      and (old db).proposals.row(id) is some(proposal)
+      and proposal.closing is none)
+  claim if succeeds { db.proposals.row(id)?.closing?.verdict == :rejected }
+
   saved = access.proposal_to_decide(db, user, id)
   proposals.check_is_open(db, saved)
   proposals.close(edit db, tx, id, saved, :rejected, note)

@@ -174,6 +174,17 @@ export mutation propose(
   threshold: Reading,
   reason: Note,
 ) -> Text {
+  claim succeeds
+    == ((old db).alerts.row(alert_id) is some(found)
+      and found.owner_id == user.id
+      and not found.is_retired
+      and found.threshold < threshold
+      and (old db).open_proposal(alert_id) is none)
+  claim if succeeds {
+    db.proposals.row(result)?.terms is some(made)
+      and (made.alert_id, made.to, made.reason) == (alert_id, threshold, reason)
+  }
+
   alert = access.alert_to_tune(db, user, alert_id)
   alerts.check_is_in_use(alert)
   if threshold <= alert.threshold {
@@ -202,6 +213,12 @@ export mutation propose(
 
 // A proposal's terms never change, so its id says all that the owner saw.
 export mutation withdraw(user: User, edit db: State, edit tx: Tx, id: Text) {
+  claim succeeds
+    == ((old db).proposals.row(id) is some(proposal)
+      and proposal.closing is none
+      and (old db).alerts.row(proposal.terms.alert_id)?.owner_id == user.id)
+  claim if succeeds { db.proposals.row(id)?.closing?.verdict == :withdrawn }
+
   saved = access.proposal(db, id)
   _ = access.alert_to_tune(db, user, saved.terms.alert_id)
   check_is_open(db, saved)

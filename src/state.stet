@@ -191,6 +191,19 @@ pub fn State.replay(self, alert_id: Str, threshold: Reading) -> Replay? {
 
 // The id of an alert's open proposal.
 pub fn State.open_proposal(self, alert_id: Str) -> Text? {
+  // The rules and the code both call this, so only these claims would notice a mistake in it.
+  claim if result is some(id) {
+    @proposals.row(id) is some(found) and found.terms.alert_id == alert_id and found.closing is none
+  }
+
+  claim if result is none {
+    every id: Text {
+      if @proposals.row(id) is some(other) and other.closing is none {
+        other.terms.alert_id != alert_id
+      }
+    }
+  }
+
   @proposals.find(it => it.open, alert_id)?.0
 }
 
