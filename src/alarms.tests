@@ -8,6 +8,7 @@ import ./alerts { add_alert }
 import ./main { play }
 import ./people { invited }
 import ./logbook
+import ./team { race }
 
 with scenarios
 
@@ -95,6 +96,19 @@ test "two alerts can fire at once, but one alarm isn't logged twice" with test_t
     tab.click("Log alarm")
     expect tab.is_visible("The alarm is logged.")
     expect log_alarm(ann, disk, 9, 85, :real) fails e and e.message.starts_with("bo has already")
+  })
+}
+
+test "of two people who log the same alarm at once, one is told that the other has" {
+  set_time_limit(2m)
+  play(() => {
+    (ann, bo) = (joined("ann"), joined("bo"))
+    cpu = add_alert(ann)
+    logging = Server.alarms.log(cpu, report_of(9, 85, :real))
+    replies = race([ann.new_call(logging), bo.new_call(logging)])
+    (winner, loser) = if replies[0].status() == 200 { ("ann", 1) } else { ("bo", 0) }
+    expect replies[loser].contains("{winner} has already logged an alarm at that time.")
+    expect ann.send(Server.alerts.one(cpu)).cases.map(case => case.logged_by) == [winner]
   })
 }
 

@@ -1,7 +1,7 @@
 import calls { Edit, ExportCall }
 import tasks
 import test_tabs { css }
-import server/scenarios { TestClient, becomes_true, wait }
+import server/scenarios { Call, TestClient, becomes_true, wait }
 import ../share/cases { Report }
 import ../share/readings { Reading }
 import ./account { signed_in }
@@ -10,7 +10,7 @@ import ./alerts
 import ./main { play }
 import ./people { invited }
 import ./proposals { page_seen_by }
-import ./team { Team, team }
+import ./team { Team, race, team }
 
 with scenarios
 
@@ -89,14 +89,25 @@ test "after an adoption, the old threshold isn't scored and the silenced alarms 
 
 // ## A list that changes
 
-type ListChange = logged | relabelled_in | relabelled_out | corrected | reworded | deleted | swapped
+// Each starts from a list of one, and leaves it with `size_after`.
+table ListChange | size_after: Int {
+  logged         | 2
+  relabelled_in  | 2
+  relabelled_out | 0
+  corrected      | 0
+  reworded       | 1
+  deleted        | 0
+  swapped        | 1
+}
 
-fn change_the_list(us: Team, change: ListChange, false_alarm: Str) {
+fn calls_for(change: ListChange, us: Team, false_alarm: Str) -> List<Call> {
   leak = case_seen_by(us.bo, us.leak)
+  relabel_in = Server.alarms.relabel(Seen.of(case_seen_by(us.bo, false_alarm)), :real)
+  relabel_out = Server.alarms.relabel(Seen.of(leak), :needless)
   match change {
-    :logged => _ = log_alarm(us.bo, us.cpu, 26, 89.999, :real)
-    :relabelled_in => relabel_alarm(us.bo, false_alarm, :real)
-    :relabelled_out => relabel_alarm(us.bo, us.leak, :needless)
+    :logged => [us.bo.new_call(Server.alarms.log(us.cpu, report_of(26, 89.999, :real)))]
+    :relabelled_in => [us.bo.new_call(relabel_in)]
+    :relabelled_out => [us.bo.new_call(relabel_out)]
     :corrected | :reworded => {
       report = if change is :corrected {
         Report { ..leak.report, peak: 90 }
@@ -104,13 +115,10 @@ fn change_the_list(us: Team, change: ListChange, false_alarm: Str) {
         Report { ..leak.report, note: "An outage" }
       }
 
-      _ = us.bo.send(Server.alarms.correct(us.leak, Edit.of(leak.report, report)))
+      [us.bo.new_call(Server.alarms.correct(us.leak, Edit.of(leak.report, report)))]
     }
-    :deleted => us.bo.send(Server.alarms.delete(Seen.of(leak)))
-    :swapped => {
-      relabel_alarm(us.bo, false_alarm, :real)
-      relabel_alarm(us.bo, us.leak, :needless)
-    }
+    :deleted => [us.bo.new_call(Server.alarms.delete(Seen.of(leak)))]
+    :swapped => [us.bo.new_call(relabel_in), us.bo.new_call(relabel_out)]
   }
 }
 
@@ -120,7 +128,10 @@ test "adoption is refused however the list of missed problems has changed" {
     false_alarm = log_alarm(us.bo, us.cpu, 27, 82, :needless)
     id = us.propose(90)
     stale = adoption(us.lee, id)
-    change_the_list(us, each(ListChange.all), false_alarm)
+    for call in calls_for(each(ListChange.all), us, false_alarm) {
+      expect call.send().status() == 200
+    }
+
     expect us.lee.send(stale) fails e and e.message == list_has_changed
     expect threshold_of(us) == 80 and page_seen_by(us.lee, id).proposal.ending is none
 
@@ -212,40 +223,43 @@ test "a list that changes while the lead reads it stops their next press" with t
 // ## At the same time
 
 test "of two leads and the owner who close a proposal at once, exactly one succeeds" {
+  set_time_limit(2m)
   play(() => {
     us = team()
     (mo, id) = (invited("mo", :lead).0, us.propose(90))
-    attempts = [
-      (copy us.lee, adoption(us.lee, id)),
-      (copy mo, Server.decisions.reject(id, "")),
-      (copy us.ann, Server.proposals.withdraw(id)),
-    ]
-    simulate(only: [], () => {
-      replies = tasks.map_index(3, i => attempts[i].0.post_call(attempts[i].1))
-      winner = replies.find_where(reply => reply.status() == 200) else panic("one goes first")
-      expect replies.count(reply => reply.contains("has already")) == 2
-      expect page_seen_by(mo, id).proposal.ending?.by == ["lee", "mo", "ann"][winner]
-      expect threshold_of(us) == if winner == 0 { 90 } else { 80 }
-    })
+    replies = race([
+      us.lee.new_call(adoption(us.lee, id)),
+      mo.new_call(Server.decisions.reject(id, "")),
+      us.ann.new_call(Server.proposals.withdraw(id)),
+    ])
+
+    winner = replies.find_where(reply => reply.status() == 200) else panic("one goes first")
+    expect replies.count(reply => reply.contains("has already")) == 2
+    expect page_seen_by(mo, id).proposal.ending?.by == ["lee", "mo", "ann"][winner]
+    expect threshold_of(us) == if winner == 0 { 90 } else { 80 }
   })
 }
 
-test "an adoption that races a new problem is either refused or saved without it" {
+test "an adoption that races a change to the list is either refused or saved without it" {
+  set_time_limit(2m)
   play(() => {
     us = team()
+    false_alarm = log_alarm(us.bo, us.cpu, 27, 82, :needless)
     id = us.propose(90)
-    adopting = adoption(us.lee, id)
-    simulate(only: [], () => {
-      replies = tasks.map_index(2, i => {
-        if i == 0 { return us.lee.post_call(adopting) }
-        us.bo.post_call(Server.alarms.log(us.cpu, report_of(26, 87, :real)))
-      })
+    seen = page_seen_by(us.lee, id).replay.missed
+    change = each(ListChange.all)
+    replies = race([us.lee.new_call(adoption(us.lee, id))] + calls_for(change, us, false_alarm))
 
-      was_adopted = replies[0].status() == 200
-      expect replies[1].status() == 200
-      expect threshold_of(us) == if was_adopted { 90 } else { 80 }
-      expect page_seen_by(us.lee, id).replay.missed.size == if was_adopted { 1 } else { 2 }
-    })
+    was_adopted = replies[0].status() == 200
+    expect was_adopted or replies[0].contains(list_has_changed)
+    expect replies[1..].all(reply => reply.status() == 200)
+    expect threshold_of(us) == if was_adopted { 90 } else { 80 }
+    missed = page_seen_by(us.lee, id).replay.missed
+    expect if was_adopted {
+      missed == seen
+    } else {
+      missed != seen and missed.size == change.size_after
+    }
   })
 }
 

@@ -1,11 +1,12 @@
+import calls { Edit }
 import test_tabs { css }
 import server/scenarios { TestClient, wait }
 import ./account { signed_in }
 import ./alarms { log_alarm, relabel_alarm }
-import ./alerts { add_alert, describe_alert }
+import ./alerts { AlertDetails, add_alert, alert_seen_by, describe_alert }
 import ./decisions { adoption }
 import ./main { play }
-import ./team { team }
+import ./team { race, team }
 
 with scenarios
 
@@ -73,6 +74,45 @@ test "an alert has one open proposal at a time" with test_tabs {
     expect not tab.is_visible("Propose 95%")
     tab.click("See the open proposal")
     expect tab.is_visible("Waiting for a lead")
+  })
+}
+
+test "of two proposals and a retirement at once, exactly one goes through" {
+  set_time_limit(2m)
+  play(() => {
+    us = team()
+    replies = race([
+      us.ann.new_call(Server.proposals.propose(us.cpu, 85, "")),
+      us.ann.new_call(Server.proposals.propose(us.cpu, 90, "")),
+      us.lee.new_call(Server.alerts.set_retired(alert_seen_by(us.lee, us.cpu), true)),
+    ])
+
+    expect replies.map(reply => reply.status()).sorted() == [200, 400, 400]
+    open = us.bo.send(Server.proposals.waiting()).map(it => "{it.proposal.to}")
+    winner = replies.find_where(reply => reply.status() == 200) else panic("one goes first")
+    expect open.join(",") == ["85", "90", ""][winner]
+    expect alert_seen_by(us.bo, us.cpu).value.is_retired == (winner == 2)
+  })
+}
+
+test "a change of unit that races an adoption never reaches the proposal" {
+  set_time_limit(2m)
+  play(() => {
+    us = team()
+    id = us.propose(90)
+    was = copy alert_seen_by(us.ann, us.cpu).value.details
+    replies = race([
+      us.lee.new_call(adoption(us.lee, id)),
+      us.ann.new_call(Server.alerts.update(us.cpu, Edit.of(was, AlertDetails {
+        ..was,
+        unit: "s",
+      }))),
+    ])
+
+    was_changed = replies[1].status() == 200
+    expect replies[0].status() == 200 and page_seen_by(us.bo, id).proposal.unit == "%"
+    expect was_changed or replies[1].contains("The unit can't change")
+    expect alert_seen_by(us.bo, us.cpu).value.details.unit == if was_changed { "s" } else { "%" }
   })
 }
 
