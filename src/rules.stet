@@ -62,9 +62,26 @@ fn is_in_use(db: State, alert_id: Str) -> Bool { db.alerts.get(alert_id)?.is_ret
 
 // ## Alarms
 
+const start_of_2000_ms = 946_684_800_000
+
 pub fn alarms_are_own(before: State, after: State, tx: Tx) -> Bool {
   after.alarms.all_old_rows(before.alarms, alarm => alarm.logger_id == tx.user_id)
     and after.alarms.all_new_values(before.alarms, alarm => alarm.logger_id, id => id == tx.user_id)
+}
+
+// The limits are written out again, so that a slip in those of alarms.stet is caught.
+pub fn alarms_are_possible(before: State, after: State, tx: Tx) -> Bool {
+  after.alarms.all_new_values(
+    before.alarms,
+    alarm => (alarm.alert_id, alarm.report.peak),
+    ((alert_id, peak)) => after.alerts.get(alert_id) is some(alert)
+      and peak >= alert.first_threshold,
+  )
+    and after.alarms.all_new_values(
+      before.alarms,
+      alarm => alarm.report.fired_at,
+      fired_at => fired_at.ms() >= start_of_2000_ms and fired_at <= tx.now + 5m,
+    )
 }
 
 pub fn alarms_stay_put(before: State, after: State) -> Bool {

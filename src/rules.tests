@@ -1,9 +1,9 @@
 // These tests break each rule on purpose. The mutations never do, so nothing else would notice if a
 // rule were weakened or removed.
 import server/saved_state
-import ../share/cases { Case, Label }
+import ../share/cases { Case, Label, Report }
 import ../share/readings { Reading }
-import ./alarms { report_of }
+import ./alarms { february, report_of }
 import ./state { Alarm, Alert, AlertDetails, Heading, Proposal, Verdict }
 
 fn alert_of(owner_id: Str, name: state.AlertName = "CPU") -> Alert {
@@ -69,7 +69,7 @@ fn broken_rule(user_id: Str, make_edit: fn(edit State)) -> Text? {
 
 fn broken_rule_from(before: State, user_id: Str, make_edit: fn(edit State)) -> Text? {
   role: Role = if user_id == "lee" { :lead } else { :engineer }
-  var after = copy before, tx = saved_state.fake_tx(user_id, Moment.epoch(), role.rank())
+  var after = copy before, tx = saved_state.fake_tx(user_id, february(28), role.rank())
   make_edit(edit after)
   saved_state.run_rules(before, after, edit tx)
   tx.broken_rule.map(error => "{error.text()}")
@@ -153,6 +153,21 @@ test "only the person who logs an alarm changes it" {
 test "an alarm stays with its alert" {
   moved = Alarm { ..alarm_of("bo"), alert_id: "memory" }
   expect broken_rule("bo", db => db.alarms.put("leak", moved)) == "an alarm stays with its alert"
+}
+
+test "an alarm has a reading and a time that it could have fired at" {
+  (id, was) = (each("leak", "new"), alarm_of("bo", day: 2))
+  at_the_limits = Report { ..was.report, peak: 80, fired_at: february(28) + 5m }
+  expect broken_rule("bo", db => db.alarms.put(id, Alarm { ..was, report: at_the_limits })) is none
+
+  for report in [
+    Report { ..was.report, peak: 79.999 },
+    Report { ..was.report, fired_at: february(28) + 5m + 1ms },
+    Report { ..was.report, fired_at: Moment.epoch() },
+  ] {
+    expect broken_rule("bo", db => db.alarms.put(id, Alarm { ..was, report }))
+      == "an alarm has a reading and a time that it could have fired at"
+  }
 }
 
 test "a relabelled alarm says so" {
