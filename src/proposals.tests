@@ -6,6 +6,7 @@ import ./alarms { log_alarm, relabel_alarm }
 import ./alerts { AlertDetails, add_alert, alert_seen_by, describe_alert }
 import ./decisions { adoption }
 import ./main { play }
+import ./people
 import ./team { race, team }
 
 with scenarios
@@ -164,6 +165,21 @@ test "a closed proposal reads the same after its alert gets another name and uni
 
     next = page_seen_by(us.bo, us.propose(95)).proposal
     expect (next.alert, next.unit) == ("Backlog", "min")
+  })
+}
+
+// A proposal looks its people up by id, and these are the only calls that write a name.
+test "the people on a closed proposal can't be renamed or removed" {
+  play(() => {
+    us = team()
+    id = us.propose(90)
+    us.lee.send(adoption(us.lee, id))
+    (admin, page, name) = (signed_in("admin"), page_seen_by(us.bo, id), each("ann", "lee"))
+    person = people.id_of(admin, name)
+    admin.send(Server.people.set_disabled(person, each(false, true)))
+    expect admin.send(Server.people.invite("Mallory", "{name}@example.com", :engineer)) fails _
+    expect admin.send(Server.people.withdraw(person)) fails _
+    expect page_seen_by(us.bo, id) == page
   })
 }
 
