@@ -2,9 +2,11 @@ import server/access_test { Customer }
 import server/scenarios { anonymous }
 import server/two_worlds
 import ./account { joined, signed_in }
+import ./alarms { log_alarm }
 import ./alerts { add_alert, alert_seen_by }
 import ./main { play }
 import ./people { id_of, invited }
+import ./proposals
 
 // This fails if a user can see or change what's another's, or use what's only for staff. It finds
 // each export by itself, so whatever the team is meant to share is listed here.
@@ -40,6 +42,30 @@ test "only a lead can tell what a member's email address is" with scenarios {
       () => admin.post_call(Server.people.invite("Ann", "amy@example.com", :engineer)),
     )
   })
+}
+
+// Nor does the first test mind if a `:shared` route lets visitors in. This one tries every route,
+// including any that's added later, on a full notebook and on an empty one.
+test "a visitor, or someone who has been disabled, can't tell what's in the notebook"
+    with scenarios {
+  set_time_limit(5m)
+
+  // The outsiders try every word in the scene, and Ann's own password is meant to sign her in.
+  two_worlds.run(
+    play,
+    worlds => {
+      (admin, (leaver, leaver_id)) = (signed_in("admin"), invited("leaver", :lead))
+      admin.send(Server.people.set_disabled(leaver_id, true))
+      _ = worlds.secretly(owner: admin, outsiders: [anonymous(), leaver], () => {
+        _ = invited("ann")
+        cpu = add_alert(admin)
+        _ = log_alarm(admin, cpu, 1, 85, :real)
+        admin.send(Server.proposals.withdraw(admin.send(Server.proposals.propose(cpu, 95, ""))))
+        admin.post_call(Server.proposals.propose(cpu, 90, ""))
+      })
+    },
+    except: ["POST /_calls/account/sign_in"],
+  )
 }
 
 // List what a lower role may use after `except`, so that a route that's added later is refused too.

@@ -277,7 +277,10 @@ pub State is saved_state.Stored {
       tx.keeps_rule("an alarm stays with its alert", rules.alarms_stay_put(before, after))
     proved require kept_places
 
-    kept_possible = tx.keeps_rule("an alarm has a reading and a time that it could have fired at", rules.alarms_are_possible(before, after, tx))
+    kept_possible = tx.keeps_rule(
+      "an alarm has a reading and a time that it could have fired at",
+      rules.alarms_are_possible(before, after, tx),
+    )
     proved require kept_possible
 
     kept_marks = tx.keeps_rule("a relabelled alarm says so", rules.relabelling_shows(before, after))
