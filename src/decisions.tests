@@ -211,12 +211,13 @@ test "a list that changes while the lead reads it stops their next press" with t
   play(() => {
     us = team()
     tab = us.lee.open_tab("/proposals/{us.propose(90)}")
+    tab.type("A note for the record", "Agreed.")
     relabel_alarm(us.bo, us.leak, :needless)
     expect becomes_true(10s, () => tab.count(css(".missed .peak")) == 0)
     tab.click("Adopt 90%")
     expect tab.has_text(css("body"), "has changed since") and threshold_of(us) == 80
     tab.click("Adopt 90%")
-    expect threshold_of(us) == 90
+    expect threshold_of(us) == 90 and tab.has_text(css(".ending"), "Agreed.")
   })
 }
 
