@@ -31,11 +31,13 @@ The brief is silent on these. Each says what the app does today.
 - Nobody logs an alarm in someone else's name.
 - Only the person who logged an alarm can relabel, correct or delete it. Not even an admin can.
 - A relabelled alarm always says that it was relabelled, even if it has been changed back.
+- An alarm never moves to another alert.
 - No alarm is counted twice: an alert has at most one alarm at any one time.
 
 ### Proposals
 - Only an alert's owner proposes a threshold for it, and only one that's higher than the current one.
 - An alert has at most one open proposal.
+- The problems that a proposal says have joined or left its list are measured from the replay when it was made.
 - Only a lead adopts or rejects a proposal.
 - Adoption is refused if the list of missed problems isn't the one that the lead saw.
 - A threshold changes only when a proposal is adopted, and then to exactly what was proposed.
@@ -44,7 +46,7 @@ The brief is silent on these. Each says what the app does today.
 ## Other rules that a user would notice
 - A reading or a threshold has up to three decimal places, and may be negative.
 - An alarm can't be dated in the future (five minutes are allowed for a fast clock), or before 2000.
-- An alarm's reading has to reach the threshold that its alert was added with. It may be below today's, since an alarm can be logged late, and the pager may lag behind the notebook.
+- An alarm's reading has to reach the threshold that its alert was added with, which stays on record. It may be below today's, since an alarm can be logged late, and the pager may lag behind the notebook.
 - The list of missed problems has changed if a problem has joined it or left it, or if anything recorded about one has been edited. Other alarms can come and go without blocking adoption, and nothing blocks a rejection.
 - A closed proposal keeps its own copy of the score, the missed problems and the alert's name and unit, whatever happens to those later. One that was closed before names and units were kept shows those that its alert had at the upgrade.
 - While a proposal is open, its alert can be renamed or handed over, but its unit can't change.

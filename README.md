@@ -15,24 +15,39 @@ Open http://127.0.0.1:8081 and sign in. People join only by invitation, so witho
     stet test --thorough --scripts    # runs the tests, some of them in Chromium
 
 ## What's proved
-- **A replay** sorts each alarm by its label, and by whether its highest reading reaches the threshold. It's refused exactly when the threshold is below the current one. The server's replay has every alarm of that alert, as it was logged, and no other.
-- **Adoption** goes through exactly when a lead asks, the proposal is open, and the list of missed problems that they send is the one that the replay gives now. So every recorded real problem that it silences was in that list. That the page sends the list that it showed is only tested.
-- **The suggested threshold** is the highest that keeps every real problem that fires today. That the screens offer that one, and how many false alarms it would save, are only tested.
+- **A replay** sorts each alarm by its label, and by whether its highest reading reaches the threshold. It's refused exactly when the threshold is below the current one. The server's replay has every alarm of that alert once, with its own logger and relabelled mark, and no other.
+- **The score** counts each of those alarms once, under its outcome. It never says that no real problem is missed when one is.
+- **What the server sends** of a proposal is its saved thresholds and their unit, with the replay as it is now or as it closed, and exactly the problems that have joined or left its list. Each score in the lists of proposals is that replay's. Which proposals those lists have is only tested.
+- **Adoption** goes through exactly when a lead asks, the proposal is open, and the list of missed problems that they send is the one that the replay gives now. So every recorded real problem that it silences was in that list, and that list is what's put on record.
+- **The page** only sends an adoption with the list in the data that its decision form is given. If that list isn't empty, it first has to get a yes to a question.
+- **A valid request is accepted.** Logging, relabelling, proposing, withdrawing and rejecting each go through exactly when they should, and save the alarm, label, threshold or verdict that was asked for.
+- **The suggested threshold** is the highest that keeps every real problem that fires today, and the false alarms that it would save are counted exactly. That the screens offer that one is only tested.
 - **No mutation,** including any that's added later, can break these. They're also checked on every save.
-  - An alarm is logged in the caller's own name, and only they can change or delete it. If its label changes, it's marked as relabelled.
+  - An alarm is logged in the caller's own name, and only they can change or delete it. If its label changes, it's marked as relabelled for good.
+  - An alarm stays with its alert. Its reading reaches the alert's first threshold, and its time is neither before 2000 nor over five minutes ahead.
   - Only an alert's owner proposes, only above the current threshold, and only the owner withdraws. Only a lead adopts or rejects.
-  - A proposal changes only by being closed. It closes with a copy of the replay at that moment, and then never changes.
-  - An alert's threshold changes exactly when a proposal for it is adopted, and then goes up to what was proposed.
+  - A proposal opens with the missed problems of the replay at that moment, and changes only by being closed. It closes with a copy of the replay, and of its alert's name and unit, and then never changes.
+  - While a proposal is open, its alert can't be retired or given another unit. So a proposal's unit never changes.
+  - An alert's threshold changes exactly when a proposal for it is adopted, and then goes up to what was proposed. Its first threshold never changes.
   - Only its owner or a lead changes an alert. It's never removed, and takes no new alarms or proposals while it's retired.
+  - Only a lead sets someone else's name.
 
-The proofs take Stet's store and sign-in on trust, and say nothing about a call that panics.
+### Where the proofs stop
+- No claim can say what a screen draws. That the form is given the same data as the list above it, doesn't fetch it again, and asks the right question, and that every missed problem is drawn, are only tested.
+- The lead's list is compared in `decisions.adopt`, and not on every save. No new mutation may call `proposals.close`, but one that wrote an adoption into the tables itself would skip that comparison.
+- The rules are about changes, so they aren't tried on rows that an earlier release saved.
+- The proofs take Stet's store, sign-in and page runtime on trust, and say nothing about a call that panics.
+
+## What's checked at run time
+The store's unique indexes check on every save that there's one alarm for each alert and time, one open proposal for each alert, and one alert in use for each name.
 
 ## What's only tested
 - Everything that the screens show: the counts, lists, chart and totals are read back and compared with answers worked out by hand.
-- That a visitor or a disabled person sees nothing, and that only leads see email addresses. The whole team reads the whole notebook, so no table is private.
-- The checks on an alarm's time and reading, and on handing over or retiring an alert.
-- One alarm for each alert and time, one open proposal for each alert, and one alert for each name. The store's unique indexes check these on every save.
-- Stale screens, people acting at once, lost replies, and a crash or a failed disk during an adoption.
+- That no route shows the notebook to a visitor or a disabled person, and that only leads see email addresses. Both are tried on every route, including any that's added later. The whole team reads the whole notebook, so no table is private.
+- Who may invite, disable and give out roles, and that the people named on a proposal can't be renamed.
+- That correcting or deleting an alarm, and adding, editing, handing over or retiring an alert, do what was asked. So is the check that a new owner can sign in.
+- Stale screens, lost replies, and a crash or a failed disk during an adoption.
+- People acting at once. Five races each set off in every order, and the gate runs each from about 80 to 700 times.
 - One alert with 5,000 alarms, of which 1,000 are missed, on the built server. An adoption sends its missed problems back, so it's refused if they come to over 2 MB, which takes many hundreds with the longest notes.
 
 ## Reading the code
