@@ -1,8 +1,9 @@
 import calls { Edit }
 import test_tabs { css }
 import server/scenarios { TestClient, wait }
+import ../share/cases { Report }
 import ./account { signed_in }
-import ./alarms { log_alarm, relabel_alarm }
+import ./alarms { case_seen_by, log_alarm, relabel_alarm }
 import ./alerts { AlertDetails, add_alert, alert_seen_by, describe_alert }
 import ./decisions { adoption }
 import ./main { play }
@@ -195,6 +196,20 @@ test "a proposal points out the problems that have joined or left its list" with
     expect tab.texts(css(".joined .peak")) == ["87%"] and tab.texts(css(".left .peak")) == ["88%"]
     expect tab.texts(css(".missed .peak")) == ["87%", "90%"]
     expect tab.texts(css(".saved .badge")) == ["Relabelled"]
+  })
+}
+
+test "a proposal shows how a missed problem read before it was played down" with test_tabs {
+  play(() => {
+    us = team()
+    id = us.propose(91)
+    was = copy case_seen_by(us.bo, us.leak).report
+    milder = Report { ..was, peak: 80, note: "Nothing much" }
+    _ = us.bo.send(Server.alarms.correct(us.leak, Edit.of(was, milder)))
+
+    tab = us.lee.open_tab("/proposals/{id}")
+    expect tab.texts(css(".missed .peak, .missed .note")) == ["90%", "80%", "Nothing much"]
+    expect tab.texts(css(".drift .peak, .drift .note")) == ["88%", "A slow leak"]
   })
 }
 
