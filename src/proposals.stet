@@ -126,9 +126,14 @@ export query closed(_user: User, db: State, alert_id: Text?) -> List<Summary> {
 // may have logged the awkward cases themselves, so a lead should see any that have gone.
 pub data Drift { joined: List<Case>, left: List<Case> }
 
+spec fn Drift.lists(self, case: Case) -> Bool { @joined.has(case) or @left.has(case) }
+
 fn drift(first: [Case], latest: [Case]) -> Drift {
   claim result.joined == latest.filter(case => first.all(other => other.id != case.id))
   claim result.left == first.filter(case => latest.all(other => other.id != case.id))
+
+  // Each problem that the owner proposed it with is still in view, just as it read then.
+  claim every case in first { latest.has(case) or result.lists(case) }
 
   Drift { joined: without(latest, first), left: without(first, latest) }
 }

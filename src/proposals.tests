@@ -1,7 +1,7 @@
 import calls { Edit }
 import test_tabs { css }
 import server/scenarios { TestClient, wait }
-import ../share/cases { Report }
+import ../share/cases { Label, Report }
 import ./account { signed_in }
 import ./alarms { case_seen_by, log_alarm, relabel_alarm }
 import ./alerts { AlertDetails, add_alert, alert_seen_by, describe_alert }
@@ -210,6 +210,34 @@ test "a proposal shows how a missed problem read before it was played down" with
     tab = us.lee.open_tab("/proposals/{id}")
     expect tab.texts(css(".missed .peak, .missed .note")) == ["90%", "80%", "Nothing much"]
     expect tab.texts(css(".drift .peak, .drift .note")) == ["88%", "A slow leak"]
+  })
+}
+
+test "whatever is corrected in an alarm, the notice shows exactly if the missed problems differ"
+    with test_tabs {
+  set_time_limit(2m)
+  play(() => {
+    us = team()
+    alarm = log_alarm(us.bo, us.cpu, 26, each(85, 95), each(Label.all))
+    id = us.propose(90)
+    first = copy page_seen_by(us.lee, id).replay.missed
+    was = copy case_seen_by(us.bo, alarm).report
+    corrected = each(
+      Report { ..was, fired_at: was.fired_at - 1h },
+      Report { ..was, peak: 86 },
+      Report { ..was, peak: 96 },
+      Report { ..was, label: if was.label is :real { :needless } else { :real } },
+      Report { ..was, woke_someone: true },
+      Report { ..was, note: "An outage" },
+    )
+
+    _ = us.bo.send(Server.alarms.correct(alarm, Edit.of(was, corrected)))
+    if each(false, true) {
+      _ = us.bo.send(Server.alarms.correct(alarm, Edit.of(corrected, was)))
+    }
+
+    has_changed = page_seen_by(us.lee, id).replay.missed != first
+    expect us.lee.open_tab("/proposals/{id}").count(css(".drift li")) == Int(has_changed)
   })
 }
 
