@@ -37,7 +37,7 @@ The brief is silent on these. Each says what the app does today.
 ### Proposals
 - Only an alert's owner proposes a threshold for it, and only one that's higher than the current one.
 - An alert has at most one open proposal.
-- The problems that a proposal says have joined or left its list are measured from the replay when it was made.
+- A proposal points out each problem that has joined its list, left it or been edited since it was made. It shows those that have left or been edited as they were then.
 - Only a lead adopts or rejects a proposal.
 - Adoption is refused if the list of missed problems isn't the one that the lead saw.
 - A threshold changes only when a proposal is adopted, and then to exactly what was proposed.

@@ -17,7 +17,7 @@ Open http://127.0.0.1:8081 and sign in. People join only by invitation, so witho
 ## What's proved
 - **A replay** sorts each alarm by its label, and by whether its highest reading reaches the threshold. It's refused exactly when the threshold is below the current one. The server's replay has every alarm of that alert once, with its own logger and relabelled mark, and no other.
 - **The score** counts each of those alarms once, under its outcome. It never says that no real problem is missed when one is.
-- **What the server sends** of a proposal is its saved thresholds and their unit, with the replay as it is now or as it closed, and exactly the problems that have joined or left its list. Each score in the lists of proposals is that replay's. Which proposals those lists have is only tested.
+- **What the server sends** of a proposal is its saved thresholds and their unit, with the replay as it is now or as it closed, and exactly the problems that have joined its list, left it or been edited. Each score in the lists of proposals is that replay's. Which proposals those lists have is only tested.
 - **Adoption** goes through exactly when a lead asks, the proposal is open, and the list of missed problems that they send is the one that the replay gives now. So every recorded real problem that it silences was in that list, and that list is what's put on record.
 - **The page** only sends an adoption with the list in the data that its decision form is given. If that list isn't empty, it first has to get a yes to a question.
 - **A valid request is accepted.** Logging, relabelling, proposing, withdrawing and rejecting each go through exactly when they should, and save the alarm, label, threshold or verdict that was asked for.

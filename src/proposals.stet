@@ -122,25 +122,39 @@ export query closed(_user: User, db: State, alert_id: Text?) -> List<Summary> {
     .map(((id, saved)) => summary(db, id, saved))
 }
 
-// The problems that have joined the missed list, or left it, since the proposal was made. An owner
-// may have logged the awkward cases themselves, so a lead should see any that have gone.
-pub data Drift { joined: List<Case>, left: List<Case> }
+// How the missed list has changed since the proposal was made. An owner may have logged the awkward
+// cases themselves, so a lead should see any that have gone or been played down. `left` and
+// `edited` have them as they were then.
+pub data Drift { joined: List<Case>, left: List<Case>, edited: List<Case> }
 
-spec fn Drift.lists(self, case: Case) -> Bool { @joined.has(case) or @left.has(case) }
+spec fn Drift.lists(self, case: Case) -> Bool {
+  @joined.has(case) or @left.has(case) or @edited.has(case)
+}
 
 fn drift(first: [Case], latest: [Case]) -> Drift {
   claim result.joined == latest.filter(case => first.all(other => other.id != case.id))
   claim result.left == first.filter(case => latest.all(other => other.id != case.id))
+  claim result.edited
+    == first.filter(case => latest.any(other => other.id == case.id) and not latest.has(case))
 
   // Each problem that the owner proposed it with is still in view, just as it read then.
   claim every case in first { latest.has(case) or result.lists(case) }
 
-  Drift { joined: without(latest, first), left: without(first, latest) }
+  Drift {
+    joined: without(latest, first),
+    left: without(first, latest),
+    edited: edited_in(first, latest),
+  }
 }
 
 fn without(cases: [Case], others: [Case]) -> List<Case> {
   other_ids = Set.of(others.map(case => case.id))
   cases.filter(case => not other_ids.has(case.id))
+}
+
+fn edited_in(cases: [Case], others: [Case]) -> List<Case> {
+  (other_ids, exact) = (Set.of(others.map(case => case.id)), Set.of(others))
+  cases.filter(case => other_ids.has(case.id) and not exact.has(case))
 }
 
 pub data ProposalPage {

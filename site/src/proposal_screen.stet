@@ -96,21 +96,28 @@ view ProposalChart(proposal: Proposal, replay: Replay) {
 }
 
 view DriftNotice(drift: Drift, proposal: Proposal) {
-  if drift.joined.is_empty() and drift.left.is_empty() { return }
+  Drift { joined, left, edited } = drift
+  if joined.is_empty() and left.is_empty() and edited.is_empty() { return }
 
   <article class="card stack drift">
     <h2>"The missed problems changed after {proposal.proposer} proposed this"</h2>
     <div class="stack">
-      if not drift.joined.is_empty() {
+      if not joined.is_empty() {
         <div class="stack joined">
           <h3>"Joined the list"</h3>
-          <CaseList cases={drift.joined} current={proposal.from} unit={proposal.unit}/>
+          <CaseList cases={joined} current={proposal.from} unit={proposal.unit}/>
         </div>
       }
-      if not drift.left.is_empty() {
+      if not left.is_empty() {
         <div class="stack left">
           <h3>"Left it, by being relabelled, corrected or deleted"</h3>
-          <CaseList cases={drift.left} current={proposal.from} unit={proposal.unit}/>
+          <CaseList cases={left} current={proposal.from} unit={proposal.unit}/>
+        </div>
+      }
+      if not edited.is_empty() {
+        <div class="stack edited">
+          <h3>"Still on it, but edited. This is what was recorded then"</h3>
+          <CaseList cases={edited} current={proposal.from} unit={proposal.unit}/>
         </div>
       }
     </div>
