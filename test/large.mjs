@@ -1,12 +1,14 @@
 #!/usr/bin/env node
 // Tunes a very noisy alert through the built server: 5,000 alarms, each with the longest note, of
-// which the proposal would miss 1,000. Then it restarts the server and reads the decision back.
+// which the proposal would miss 1,000. Its owner withdraws 40 proposals on the way. Then it restarts
+// the server and reads the record back.
 import assert from "node:assert/strict"
 import { spawn } from "node:child_process"
 import { once } from "node:events"
 import { setTimeout as sleep } from "node:timers/promises"
 
 const alarmCount = 5000
+const withdrawnCount = 40
 const admin = { email: "admin@example.com", password: "a-long-password" }
 let cookie = ""
 let server
@@ -63,7 +65,10 @@ try {
   const alert_id = await call("alerts/add", { details, threshold: "80" })
   await logAlarms(alert_id)
 
-  const id = await call("proposals/propose", { alert_id, threshold: "90", reason: "" })
+  const propose = threshold => call("proposals/propose", { alert_id, threshold, reason: "" })
+  for (let i = 0; i < withdrawnCount; i++) await call("proposals/withdraw", { id: await propose("90") })
+
+  const id = await propose("90")
   const { missed } = (await call("proposals/one", { id })).replay
   assert.equal(missed.length, 1000)
   await call("decisions/adopt", { seen: { proposal_id: id, missed }, note: "" })
@@ -72,7 +77,9 @@ try {
   await start()
   const [standing] = (await call("overview/all", {})).standings
   assert.equal(standing.alert.threshold, "90")
-  const [decided] = await call("proposals/closed", { alert_id })
+  const record = await call("proposals/closed", { alert_id })
+  assert.equal(record.length, withdrawnCount + 1)
+  const decided = record.find(it => it.proposal.id === id)
   assert.deepEqual(decided.score, { saved: 4000, missed: 1000, caught: 0, noisy: 0, wakings_saved: 4000 })
 } finally {
   await stop()
