@@ -58,6 +58,24 @@ async function logAlarms(alert_id) {
   }
 }
 
+// However much has built up, every query about the notebook has to answer.
+async function readEverything(alert_id, proposal_id) {
+  const { cases } = await call("alerts/one", { id: alert_id })
+  assert.equal(cases.length, alarmCount)
+  for (const [name, args] of [
+    ["alerts/list", {}],
+    ["alerts/to_manage", { id: alert_id }],
+    ["logbook/one", { id: cases[0].id }],
+    ["logbook/page", { query: { search: "警", sort: "alert" } }],
+    ["overview/all", {}],
+    ["proposals/closed", { alert_id }],
+    ["proposals/closed", { alert_id: null }],
+    ["proposals/one", { id: proposal_id }],
+    ["proposals/waiting", {}],
+    ["proposals/waiting_count", {}],
+  ]) await call(name, args)
+}
+
 try {
   await start()
   await call("account/sign_in", admin)
@@ -69,12 +87,14 @@ try {
   for (let i = 0; i < withdrawnCount; i++) await call("proposals/withdraw", { id: await propose("90") })
 
   const id = await propose("90")
+  await readEverything(alert_id, id)
   const { missed } = (await call("proposals/one", { id })).replay
   assert.equal(missed.length, 1000)
   await call("decisions/adopt", { seen: { proposal_id: id, missed }, note: "" })
 
   await stop()
   await start()
+  await readEverything(alert_id, id)
   const [standing] = (await call("overview/all", {})).standings
   assert.equal(standing.alert.threshold, "90")
   const record = await call("proposals/closed", { alert_id })
