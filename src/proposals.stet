@@ -57,13 +57,13 @@ fn shown(db: State, id: Str, saved: state.Proposal) -> Proposal {
 }
 
 // An open proposal is replayed afresh each time. A closed one keeps the replay that it closed with.
-fn replay_of(db: State, saved: state.Proposal) -> Replay {
+fn replay_of(db: State, saved: state.Proposal) -> Frozen<Replay> {
   claim match saved.closing {
     some(closing) => result == closing.replay
-    none => db.replay(saved.terms.alert_id, saved.terms.to) == result
+    none => db.replay(saved.terms.alert_id, saved.terms.to) == result.value
   }
 
-  saved.closing?.replay else replay_now(db, saved.terms)
+  saved.closing?.replay else Frozen.of(replay_now(db, saved.terms))
 }
 
 pub fn replay_now(db: State, terms: Terms) -> Replay {
@@ -86,8 +86,8 @@ fn summary(db: State, id: Str, saved: state.Proposal) -> Summary {
   claim if db.proposals.row(id) == saved { has_true_score(db, result) }
 
   replay = replay_of(db, saved)
-  already_silent =
-    (replay.saved + replay.missed).count(case => not survives(case, saved.terms.from))
+  already_silent = replay.saved.count(case => not survives(case, saved.terms.from))
+    + replay.missed.count(case => not survives(case, saved.terms.from))
   Summary { proposal: shown(db, id, saved), score: replay.score(), already_silent }
 }
 
@@ -169,7 +169,7 @@ export query one(user: User, db: State, id: Text) -> ProposalPage {
   claim succeeds == (db.proposals.row(id) is not none)
   claim if succeeds and db.proposals.row(id) is some(stored) {
     result.proposal == shown(db, id, stored)
-      and result.replay == replay_of(db, stored)
+      and result.replay == replay_of(db, stored).value
       and result.drift == drift(stored.terms.missed, result.replay.missed)
   }
 
@@ -178,7 +178,7 @@ export query one(user: User, db: State, id: Text) -> ProposalPage {
   ProposalPage {
     proposal: shown(db, id, saved),
     drift: drift(saved.terms.missed, replay.missed),
-    replay,
+    replay: replay.value,
     may_withdraw: access.may_propose(user, db.alert_of(saved.terms.alert_id)),
     may_decide: access.is_lead(user),
   }
@@ -222,7 +222,7 @@ export mutation propose(
     proposer_id: user.id,
     proposed_at: tx.now,
     reason,
-    missed: db.replay(alert_id, threshold)?.missed else panic("it's higher"),
+    missed: Frozen.of(db.replay(alert_id, threshold)?.missed else panic("it's higher")),
   }
 
   id = tx.new_id()
@@ -257,7 +257,7 @@ pub fn close(edit db: State, tx: Tx, id: Str, saved: state.Proposal, verdict: Ve
     by_id: tx.user_id,
     at: tx.now,
     note,
-    replay: replay_now(db, saved.terms),
+    replay: Frozen.of(replay_now(db, saved.terms)),
     heading: db.alert_of(saved.terms.alert_id).heading(),
   }
 

@@ -117,7 +117,7 @@ pub fn proposals_are_owners(before: State, after: State, tx: Tx) -> Bool {
 pub fn proposals_have_true_replays(before: State, after: State) -> Bool {
   after.proposals.all_changes(before.proposals, (_, old_proposal, new_proposal) => {
     (none, some(added)) = (old_proposal, new_proposal) else return true
-    before.replay(added.terms.alert_id, added.terms.to)?.missed == added.terms.missed
+    before.replay(added.terms.alert_id, added.terms.to)?.missed == added.terms.missed.value
   })
 }
 
@@ -142,7 +142,7 @@ pub fn closings_have_true_replays(before: State, after: State) -> Bool {
   all_closings(
     before,
     after,
-    (terms, closing) => before.replay(terms.alert_id, terms.to) == closing.replay,
+    (terms, closing) => before.replay(terms.alert_id, terms.to) == closing.replay.value,
   )
 }
 

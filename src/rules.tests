@@ -27,7 +27,7 @@ fn terms_of(proposer_id: Str, alert_id: Str = "cpu") -> Terms {
     proposer_id,
     proposed_at: Moment.epoch(),
     reason: "",
-    missed: [],
+    missed: Frozen.of([]),
   }
 }
 
@@ -39,7 +39,7 @@ fn closed(verdict: Verdict, by_id: Str) -> Proposal {
     by_id,
     at: Moment.epoch(),
     note: "",
-    replay,
+    replay: Frozen.of(replay),
     heading: alert_of("ann").heading(),
   }
 
@@ -196,13 +196,13 @@ test "only an alert's owner proposes, and only to raise its threshold" {
 
 test "a proposal opens with a true list of missed problems" {
   leak = notebook().case_of("leak", alarm_of("bo"))
-  honest = Proposal { terms: Terms { ..terms_of("ann"), missed: [copy leak] } }
+  honest = Proposal { terms: Terms { ..terms_of("ann"), missed: Frozen.of([copy leak]) } }
   expect broken_rule_from(once_rejected(), "ann", db => db.proposals.put("new", honest)) is none
 
   for terms in [
-    Terms { ..honest.terms, missed: [] },
-    Terms { ..honest.terms, missed: [copy leak, copy leak] },
-    Terms { ..honest.terms, missed: [Case { ..leak, logged_by: "Cy" }] },
+    Terms { ..honest.terms, missed: Frozen.of([]) },
+    Terms { ..honest.terms, missed: Frozen.of([copy leak, copy leak]) },
+    Terms { ..honest.terms, missed: Frozen.of([Case { ..leak, logged_by: "Cy" }]) },
     Terms { ..honest.terms, to: 85 },  // The leak reached 85, so that would catch it.
   ] {
     expect broken_rule_from(once_rejected(), "ann", db => db.proposals.put("new", Proposal {
@@ -237,7 +237,7 @@ test "only a lead decides a proposal, and only the owner withdraws it" {
 
 test "a proposal closes with a true replay" {
   var flattering = closed(:rejected, "lee")
-  if edit flattering.closing is some(closing) { closing.replay.missed.clear() }
+  if edit flattering.closing is some(closing) { closing.replay.edit_value(it => it.missed.clear()) }
   expect broken_rule("lee", db => db.proposals.put("open", flattering))
     == "a proposal closes with a true replay"
 }

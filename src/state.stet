@@ -73,6 +73,9 @@ pub AlarmIndexes is store.Indexes<Text, Alarm> {
 
 // ## Proposals
 
+// A proposal holds a copy of every alarm of its alert, and is never removed. Those copies are
+// Frozen, so that reading a proposal, or a list of them all, doesn't copy them again.
+
 // `missed` is the list of missed problems that the owner proposed it with.
 pub data Terms {
   alert_id: Text,
@@ -81,7 +84,7 @@ pub data Terms {
   proposer_id: Text,
   proposed_at: Moment,
   reason: Note,
-  missed: List<Case>,
+  missed: Frozen<List<Case>>,
 } where from < to
 
 pub type Verdict = adopted | rejected | withdrawn
@@ -93,7 +96,7 @@ pub data Closing {
   by_id: Text,
   at: Moment,
   note: Note,
-  replay: Replay,
+  replay: Frozen<Replay>,
   heading: Heading? = none,
 }
 
