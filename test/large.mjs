@@ -1,6 +1,6 @@
 #!/usr/bin/env node
 // Tunes a very noisy alert through the built server: 5,000 alarms, each with the longest note, of
-// which the proposal would miss 1,000. Its owner withdraws 40 proposals on the way. Then it restarts
+// which the proposal would miss 2,500. Its owner withdraws 40 proposals on the way. Then it restarts
 // the server and reads the record back.
 import assert from "node:assert/strict"
 import { spawn } from "node:child_process"
@@ -43,12 +43,12 @@ async function call(name, args) {
   return JSON.parse(body)
 }
 
-// Every fifth alarm is a real problem, and they all peak below 90.
+// Every other alarm is a real problem, and they all peak below 90.
 async function logAlarms(alert_id) {
   const report = i => ({
     fired_at: new Date(Date.UTC(2020, 0, 1, i)).toISOString(),
     peak: `${80 + (i % 10)}`,
-    label: i % 5 === 0 ? "real" : "needless",
+    label: i % 2 === 0 ? "real" : "needless",
     woke_someone: true,
     note: "警".repeat(500),
   })
@@ -89,7 +89,7 @@ try {
   const id = await propose("90")
   await readEverything(alert_id, id)
   const { missed } = (await call("proposals/one", { id })).replay
-  assert.equal(missed.length, 1000)
+  assert.equal(missed.length, 2500)
   await call("decisions/adopt", { seen: { proposal_id: id, missed }, note: "" })
 
   await stop()
@@ -100,7 +100,7 @@ try {
   const record = await call("proposals/closed", { alert_id })
   assert.equal(record.length, withdrawnCount + 1)
   const decided = record.find(it => it.proposal.id === id)
-  assert.deepEqual(decided.score, { saved: 4000, missed: 1000, caught: 0, noisy: 0, wakings_saved: 4000 })
+  assert.deepEqual(decided.score, { saved: 2500, missed: 2500, caught: 0, noisy: 0, wakings_saved: 2500 })
 } finally {
   await stop()
 }
