@@ -1,7 +1,6 @@
 #!/usr/bin/env node
-// Tunes a very noisy alert through the built server: 5,000 alarms, each with the longest note, of
-// which the proposal would miss 2,500. Its owner withdraws 40 proposals on the way. Then it restarts
-// the server and reads the record back.
+// Tunes two very noisy alerts through the built server, each with 5,000 alarms that have the longest
+// notes. Then it restarts the server and reads the record back.
 import assert from "node:assert/strict"
 import { spawn } from "node:child_process"
 import { once } from "node:events"
@@ -43,19 +42,30 @@ async function call(name, args) {
   return JSON.parse(body)
 }
 
-// Every other alarm is a real problem, and they all peak below 90.
-async function logAlarms(alert_id) {
+// Adds an alert whose alarms all peak below 90, and take each of `labels` in turn. Returns its id.
+async function addNoisyAlert(name, labels, letter) {
+  const alert_id = await call("alerts/add", { details: { name, unit: "%", description: "" }, threshold: "80" })
   const report = i => ({
     fired_at: new Date(Date.UTC(2020, 0, 1, i)).toISOString(),
     peak: `${80 + (i % 10)}`,
-    label: i % 2 === 0 ? "real" : "needless",
+    label: labels[i % labels.length],
     woke_someone: true,
-    note: "警".repeat(500),
+    note: letter.repeat(500),
   })
   for (let first = 0; first < alarmCount; first += 20) {
     const batch = Array.from({ length: 20 }, (_, i) => report(first + i))
     await Promise.all(batch.map(report => call("alarms/log", { alert_id, report })))
   }
+  return alert_id
+}
+
+const propose = alert_id => call("proposals/propose", { alert_id, threshold: "90", reason: "" })
+
+// Adopts a proposal with the list that the server shows, which has to have `missedCount` problems.
+async function adopt(id, missedCount) {
+  const { missed } = (await call("proposals/one", { id })).replay
+  assert.equal(missed.length, missedCount)
+  await call("decisions/adopt", { seen: { proposal_id: id, missed }, note: "" })
 }
 
 // However much has built up, every query about the notebook has to answer.
@@ -79,24 +89,20 @@ async function readEverything(alert_id, proposal_id) {
 try {
   await start()
   await call("account/sign_in", admin)
-  const details = { name: "CPU", unit: "%", description: "" }
-  const alert_id = await call("alerts/add", { details, threshold: "80" })
-  await logAlarms(alert_id)
-
-  const propose = threshold => call("proposals/propose", { alert_id, threshold, reason: "" })
-  for (let i = 0; i < withdrawnCount; i++) await call("proposals/withdraw", { id: await propose("90") })
-
-  const id = await propose("90")
+  const alert_id = await addNoisyAlert("CPU", ["real", "needless"], "警")
+  for (let i = 0; i < withdrawnCount; i++) await call("proposals/withdraw", { id: await propose(alert_id) })
+  const id = await propose(alert_id)
   await readEverything(alert_id, id)
-  const { missed } = (await call("proposals/one", { id })).replay
-  assert.equal(missed.length, 2500)
-  await call("decisions/adopt", { seen: { proposal_id: id, missed }, note: "" })
+  await adopt(id, 2500)
+
+  // This is the longest list that an alert of this size can have, since JSON gives no letter more bytes.
+  await adopt(await propose(await addNoisyAlert("Disk", ["real"], "\u0001")), alarmCount)
 
   await stop()
   await start()
   await readEverything(alert_id, id)
-  const [standing] = (await call("overview/all", {})).standings
-  assert.equal(standing.alert.threshold, "90")
+  const { standings } = await call("overview/all", {})
+  assert.deepEqual(standings.map(it => it.alert.threshold), ["90", "90"])
   const record = await call("proposals/closed", { alert_id })
   assert.equal(record.length, withdrawnCount + 1)
   const decided = record.find(it => it.proposal.id === id)
