@@ -48,7 +48,7 @@ The store's unique indexes check on every save that there's one alarm for each a
 - That correcting or deleting an alarm, and adding, editing, handing over or retiring an alert, do what was asked. So is the check that a new owner can sign in.
 - Stale screens, lost replies, and a crash or a failed disk during an adoption.
 - People acting at once. Five races each set off in every order, and the gate runs each from about 80 to 700 times.
-- One alert with 5,000 alarms, of which 1,000 are missed, and 41 closed proposals, on the built server. Every query about the notebook is run on it. An adoption sends its missed problems back, so it's refused if they come to over 2 MB, which takes many hundreds with the longest notes.
+- Two alerts with 5,000 alarms each, on the built server. One has 41 closed proposals, and every query about the notebook is run on it. The other is adopted with all 5,000 missed, and the longest notes.
 
 ## Reading the code
 - share/replay.stet is the replay, which the page and the server both run.

@@ -20,12 +20,18 @@ pub fn config() -> http.Config {
   }
 }
 
+// An adoption sends back its list of missed problems. The store saves no larger change than this.
+const largest_adoption = 64 << 20
+
 // A file's add_routes serves its queries and mutations.
 pub fn add(edit router: backend.Router) {
   account.add_routes(edit router)
   alarms.add_routes(edit router)
   alerts.add_routes(edit router)
-  decisions.add_routes(edit router)
+  router.with(
+    http.Options { max_body: largest_adoption },
+    group => decisions.add_routes(edit group),
+  )
   logbook.add_routes(edit router)
   overview.add_routes(edit router)
   people.add_routes(edit router)

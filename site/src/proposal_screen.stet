@@ -97,6 +97,7 @@ view ProposalChart(proposal: Proposal, replay: Replay) {
 
 view DriftNotice(drift: Drift, proposal: Proposal) {
   Drift { joined, left, edited } = drift
+
   if joined.is_empty() and left.is_empty() and edited.is_empty() { return }
 
   <article class="card stack drift">
