@@ -55,6 +55,15 @@ test "an engineer adds an alert, but not with a name that's taken" with test_tab
   })
 }
 
+test "a stray space doesn't get a second alert with the same name" {
+  play(() => {
+    ann = joined("ann")
+    _ = add_alert(ann, "CPU load")
+    expect add_alert(ann, "CPU  load") fails e
+      and e.message == "There's already an alert with that name."
+  })
+}
+
 test "an owner renames an alert, and hands it over with its open proposal" with test_tabs {
   play(() => {
     us = team()
