@@ -64,6 +64,30 @@ test "a stray space doesn't get a second alert with the same name" {
   })
 }
 
+// A way to type "Café load", each of which is drawn alike but for its capitals.
+fn cafe_load() -> Text {
+  first = each("Café", " CAFE\u{301}", "Ca\u{ad}fé\u{200e}")
+  gap = each(" ", "  ", "\t", "\n", "\u{a0}", "\u{200b} ")
+  "{first}{gap}load"
+}
+
+test "names that read alike are one name, whether an alert is added, renamed or brought back" {
+  set_time_limit(2m)
+  play(() => {
+    (ann, twin) = (joined("ann"), cafe_load())
+    retired = add_alert(ann, twin)
+    ann.send(Server.alerts.set_retired(alert_seen_by(ann, retired), true))
+    (original, other) = (add_alert(ann, "Café load"), add_alert(ann, "Caféload"))
+
+    refusal = "There's already an alert with that name."
+    expect add_alert(ann, twin) fails e and e.message == refusal
+    expect describe_alert(ann, other, twin, "%") fails e and e.message == refusal
+    expect ann.send(Server.alerts.set_retired(alert_seen_by(ann, retired), false)) fails e
+      and e.message.starts_with("Another alert has taken its name.")
+    describe_alert(ann, original, twin, "%")
+  })
+}
+
 test "an owner renames an alert, and hands it over with its open proposal" with test_tabs {
   play(() => {
     us = team()
