@@ -51,6 +51,6 @@ The brief is silent on these. Each says what the app does today.
 - A closed proposal keeps its own copy of the score, the missed problems and the alert's name and unit, whatever happens to those later. One that was closed before names and units were kept shows those that its alert had at the upgrade.
 - While a proposal is open, its alert can be renamed or handed over, but its unit can't change.
 - Adopting changes the threshold in the notebook only. Someone still has to change it in the monitoring system.
-- No two alerts in use have the same name, whatever its capitals.
+- No two alerts in use have the same name, whatever its capitals, extra spaces or invisible characters.
 - A retired alert keeps its history, but takes no new alarms or proposals. It can't be retired while a proposal is open, and it can be brought back.
 - An alert is handed over only to someone who can sign in.

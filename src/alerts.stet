@@ -150,6 +150,17 @@ fn check_name_is_free(db: State, id: Str, name: Str) {
   }
 }
 
+// This refuses more than the store's index of names, which has to go on accepting what's saved.
 fn is_name_taken(db: State, id: Str, name: Str) -> Bool {
-  db.alerts.find(it => it.name, unicode.name_key(name)) is some((other_id, _)) and other_id != id
+  wanted = as_read(name)
+  db.alerts.all().any(row => {
+    other = row.value()
+    row.key() != id and not other.is_retired and as_read(other.details.name) == wanted
+  })
+}
+
+// A browser draws any run of spaces as one, and some characters not at all.
+fn as_read(name: Str) -> Text {
+  visible = unicode.split_where(unicode.name_key(name), unicode.is_default_ignorable).join("")
+  unicode.words(visible).join(" ")
 }
