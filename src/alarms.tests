@@ -123,6 +123,24 @@ test "an alarm isn't logged until the engineer says whether it was real" with te
   })
 }
 
+test "pressing Log an alarm in the top bar, in place of Log alarm, doesn't empty the form"
+    with test_tabs {
+  play(() => {
+    ann = joined("ann")
+    tab = ann.open_tab("/alerts/{add_alert(ann)}")
+    tab.click("Log an alarm for it")
+    tab.type("Highest reading", "85")
+    tab.click("Yes, a real problem")
+    tab.type("What happened", "A slow leak")
+    tab.click(css("header a.primary"))
+    expect tab.value("What happened") == "A slow leak"
+
+    tab.click("Log alarm")
+    expect tab.texts(css("tbody tr > *"))
+      == ["Mar 1, 2027, 9:00 AM", "CPU", "85%", "Real problem", "A slow leak", "ann"]
+  })
+}
+
 test "whoever logged an alarm relabels, corrects and deletes it" with test_tabs {
   play(() => {
     ann = joined("ann")
