@@ -40,6 +40,30 @@ test "a link to something that isn't there says so" {
   })
 }
 
+test "no link in the top bar loses what's typed: it stays, or it's there again after Back" {
+  set_time_limit(2m)
+  play(() => {
+    us = team()
+    for (path, field) in [
+      ("/log", "What happened"),
+      ("/log?alert={us.cpu}", "What happened"),
+      ("/new-alert", "What it watches"),
+      ("/alerts/{us.cpu}/settings", "What it watches"),
+      ("/proposals/{us.propose(90)}", "A note for the record"),
+      ("/people", "Their name"),
+    ] {
+      for target in ["/alarms", "/people", "/log", "/account"] {
+        (tab, typed) = (us.lee.open_tab(path), "On {path}, before {target}")
+        tab.type(field, typed)
+        tab.click(css("header.night a[href='{target}']"))
+        if target != path.cut('?').0 { tab.back() }
+        expect tab.value(field) == typed
+        tab.close()
+      }
+    }
+  })
+}
+
 test "a time that's typed in one zone is read correctly in another" {
   play(() => {
     ann = joined("ann")
