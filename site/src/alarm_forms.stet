@@ -13,6 +13,9 @@ view LogAlarmScreen(alert: Text = "") at "/log" in Shell {
   live all_alerts = await Server.alerts.list()
   live choices = @all_alerts.filter(it => not it.is_retired)
 
+  // The top bar's link takes `alert` out of the address, which mustn't start the form over.
+  var first_choice = alert
+
   <title>"Log an alarm"</title>
   <hgroup>
     <h1>"Log an alarm"</h1>
@@ -24,7 +27,7 @@ view LogAlarmScreen(alert: Text = "") at "/log" in Shell {
       <a class="button primary" href="/new-alert">"Add an alert"</a>
     </div>
   } else {
-    <LogAlarmForm choices={@choices} first_choice={alert}/>
+    <LogAlarmForm choices={@choices} first_choice={@first_choice}/>
   }
 }
 
