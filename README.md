@@ -18,7 +18,7 @@ Open http://127.0.0.1:8081 and sign in. People join only by invitation, so witho
 - **A replay** sorts each alarm by its label, and by whether its highest reading reaches the threshold. It's refused exactly when the threshold is below the current one. The server's replay has every alarm of that alert once, with its own logger and relabelled mark, and no other.
 - **The score** counts each of those alarms once, under its outcome. It never says that no real problem is missed when one is.
 - **What the server sends** of a proposal is its saved thresholds and their unit, with the replay as it is now or as it closed, and exactly the problems that have joined its list, left it or been edited. Each score in the lists of proposals is that replay's. Which proposals those lists have is only tested.
-- **Adoption** goes through exactly when a lead asks, the proposal is open, and the list of missed problems that they send is the one that the replay gives now. So every recorded real problem that it silences was in that list, and that list is what's put on record.
+- **Adoption** goes through exactly when a lead asks, the proposal is open, and the list of missed problems that they send is the one that the replay gives now. So every recorded real problem that it silences was in that list, and that list is what's put on record. No other mutation can adopt, including any that's added later.
 - **The page** only sends an adoption with the list in the data that its decision form is given. If that list isn't empty, it first has to get a yes to a question.
 - **A valid request is accepted.** Logging, relabelling, proposing, withdrawing and rejecting each go through exactly when they should, and save the alarm, label, threshold or verdict that was asked for.
 - **The suggested threshold** is the highest that keeps every real problem that fires today, and the false alarms that it would save are counted exactly. That the screens offer that one is only tested.
@@ -34,7 +34,7 @@ Open http://127.0.0.1:8081 and sign in. People join only by invitation, so witho
 
 ### Where the proofs stop
 - No claim can say what a screen draws. That the form is given the same data as the list above it, doesn't fetch it again, and asks the right question, and that every missed problem is drawn, are only tested.
-- The lead's list is compared in `decisions.adopt`, and not on every save. No new mutation may call `proposals.close`, but one that wrote an adoption into the tables itself would skip that comparison.
+- The lead's list is compared in `decisions.adopt`, and not on every save. The compiler keeps other code from closing a proposal, apart from code in src/state.stet, which declares it.
 - The rules are about changes, so they aren't tried on rows that an earlier release saved.
 - The proofs take Stet's store, sign-in and page runtime on trust, and say nothing about a call that panics.
 

@@ -59,7 +59,10 @@ export mutation reject(user: User, edit db: State, edit tx: Tx, id: Text, note: 
     == (user.role >= Role.lead.rank()
       and (old db).proposals.row(id) is some(proposal)
       and proposal.closing is none)
-  claim if succeeds { db.proposals.row(id)?.closing?.verdict == :rejected }
+  claim if succeeds {
+    db.proposals.row(id)?.closing?.verdict == :rejected
+      and db.proposals.differs_only_at((old db).proposals, id)
+  }
 
   saved = access.proposal_to_decide(db, user, id)
   proposals.check_is_open(db, saved)

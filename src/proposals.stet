@@ -226,7 +226,7 @@ export mutation propose(
   }
 
   id = tx.new_id()
-  db.proposals.insert(id, state.Proposal { terms })
+  db.proposals.insert(id, state.Proposal(terms))
   id
 }
 
@@ -236,7 +236,10 @@ export mutation withdraw(user: User, edit db: State, edit tx: Tx, id: Text) {
     == ((old db).proposals.row(id) is some(proposal)
       and proposal.closing is none
       and (old db).alerts.row(proposal.terms.alert_id)?.owner_id == user.id)
-  claim if succeeds { db.proposals.row(id)?.closing?.verdict == :withdrawn }
+  claim if succeeds {
+    db.proposals.row(id)?.closing?.verdict == :withdrawn
+      and db.proposals.differs_only_at((old db).proposals, id)
+  }
 
   saved = access.proposal(db, id)
   _ = access.alert_to_tune(db, user, saved.terms.alert_id)
@@ -261,5 +264,5 @@ pub fn close(edit db: State, tx: Tx, id: Str, saved: state.Proposal, verdict: Ve
     heading: db.alert_of(saved.terms.alert_id).heading(),
   }
 
-  db.proposals.put(id, state.Proposal { ..saved, closing })
+  db.proposals.put(id, saved.closed(closing))
 }

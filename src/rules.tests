@@ -32,9 +32,13 @@ fn terms_of(proposer_id: Str, alert_id: Str = "cpu") -> Terms {
 }
 
 // The open proposal, as it would be once it's closed.
-fn closed(verdict: Verdict, by_id: Str) -> Proposal {
+fn closed(verdict: Verdict, by_id: Str) -> Proposal { closed_with(closing_of(verdict, by_id)) }
+
+fn closed_with(closing: Closing) -> Proposal { Proposal(terms_of("ann")).closed(closing) }
+
+fn closing_of(verdict: Verdict, by_id: Str) -> Closing {
   replay = notebook().replay("cpu", 90) else panic("90 is higher")
-  closing = Closing {
+  Closing {
     verdict,
     by_id,
     at: Moment.epoch(),
@@ -42,8 +46,6 @@ fn closed(verdict: Verdict, by_id: Str) -> Proposal {
     replay: Frozen.of(replay),
     heading: alert_of("ann").heading(),
   }
-
-  Proposal { terms: terms_of("ann"), closing }
 }
 
 // Ann owns two alerts. She has proposed to raise one past a real problem that Bo logged.
@@ -51,7 +53,7 @@ fn notebook() -> State {
   var db = State {}
   db.alerts.insert("cpu", alert_of("ann"))
   db.alerts.insert("memory", alert_of("ann", "Memory"))
-  db.proposals.insert("open", Proposal { terms: terms_of("ann") })
+  db.proposals.insert("open", Proposal(terms_of("ann")))
   db.alarms.insert("leak", alarm_of("bo"))
   db
 }
@@ -132,7 +134,7 @@ test "only an alert that's in use takes alarms and proposals" {
   var retired = notebook()
   retired.alerts.put("memory", Alert { ..alert_of("ann", "Memory"), is_retired: true })
   alarm = Alarm { ..alarm_of("ann"), alert_id: each("memory", "nothing") }
-  proposal = Proposal { terms: terms_of("ann", "memory") }
+  proposal = Proposal(terms_of("ann", "memory"))
   expect broken_rule_from(retired, "ann", db => db.alarms.put("new", alarm)) == rule
   expect broken_rule_from(retired, "ann", db => db.proposals.put("new", proposal)) == rule
 }
@@ -183,20 +185,20 @@ test "a relabelled alarm says so" {
 test "only an alert's owner proposes, and only to raise its threshold" {
   rule = "only an alert's owner proposes, and only to raise its threshold"
   anns = terms_of("ann", "memory")
-  expect broken_rule("ann", db => db.proposals.put("new", Proposal { terms: anns })) is none
+  expect broken_rule("ann", db => db.proposals.put("new", Proposal(anns))) is none
   for (user_id, terms) in [
     ("lee", copy anns),
     ("lee", terms_of("lee", "memory")),
     ("ann", terms_of("bo", "memory")),
     ("ann", Terms { ..anns, from: 60, to: 70 }),
   ] {
-    expect broken_rule(user_id, db => db.proposals.put("new", Proposal { terms })) == rule
+    expect broken_rule(user_id, db => db.proposals.put("new", Proposal(terms))) == rule
   }
 }
 
 test "a proposal opens with a true list of missed problems" {
   leak = notebook().case_of("leak", alarm_of("bo"))
-  honest = Proposal { terms: Terms { ..terms_of("ann"), missed: Frozen.of([copy leak]) } }
+  honest = Proposal(Terms { ..terms_of("ann"), missed: Frozen.of([copy leak]) })
   expect broken_rule_from(once_rejected(), "ann", db => db.proposals.put("new", honest)) is none
 
   for terms in [
@@ -205,19 +207,18 @@ test "a proposal opens with a true list of missed problems" {
     Terms { ..honest.terms, missed: Frozen.of([Case { ..leak, logged_by: "Cy" }]) },
     Terms { ..honest.terms, to: 85 },  // The leak reached 85, so that would catch it.
   ] {
-    expect broken_rule_from(once_rejected(), "ann", db => db.proposals.put("new", Proposal {
-      terms,
-    })) == "a proposal opens with a true list of missed problems"
+    expect broken_rule_from(once_rejected(), "ann", db => db.proposals.put("new", Proposal(terms)))
+      == "a proposal opens with a true list of missed problems"
   }
 }
 
 test "a proposal changes only by being closed" {
   rule = "a proposal changes only by being closed"
-  higher = Proposal { terms: Terms { ..terms_of("ann"), to: 99 } }
+  higher = Proposal(Terms { ..terms_of("ann"), to: 99 })
   expect broken_rule("ann", db => db.proposals.put("open", higher)) == rule
   expect broken_rule("ann", db => db.proposals.remove("open")) == rule
 
-  changed = each(Proposal { terms: terms_of("ann") }, closed(:withdrawn, "ann"))
+  changed = each(Proposal(terms_of("ann")), closed(:withdrawn, "ann"))
   expect broken_rule_from(once_rejected(), "ann", db => db.proposals.put("open", changed)) == rule
 }
 
@@ -236,9 +237,9 @@ test "only a lead decides a proposal, and only the owner withdraws it" {
 }
 
 test "a proposal closes with a true replay" {
-  var flattering = closed(:rejected, "lee")
-  if edit flattering.closing is some(closing) { closing.replay.edit_value(it => it.missed.clear()) }
-  expect broken_rule("lee", db => db.proposals.put("open", flattering))
+  var flattering = closing_of(:rejected, "lee")
+  flattering.replay.edit_value(it => it.missed.clear())
+  expect broken_rule("lee", db => db.proposals.put("open", closed_with(flattering)))
     == "a proposal closes with a true replay"
 }
 
@@ -248,16 +249,14 @@ test "a proposal closes with its alert's name and unit" {
     some(Heading { name: "CPU", unit: "s" }),
     some(Heading { name: "Disk", unit: "%" }),
   ] {
-    var misleading = closed(:rejected, "lee")
-    if edit misleading.closing is some(closing) { closing.heading = heading }
+    misleading = closed_with(Closing { ..closing_of(:rejected, "lee"), heading })
     expect broken_rule("lee", db => db.proposals.put("open", misleading))
       == "a proposal closes with its alert's name and unit"
   }
 }
 
 test "a proposal that was closed before headings were saved doesn't follow its alert either" {
-  var early = closed(:rejected, "lee")
-  if edit early.closing is some(closing) { closing.heading = none }
+  early = closed_with(Closing { ..closing_of(:rejected, "lee"), heading: none })
   was = alert_of("ann")
   edited = Alert { ..alert_of("ann", "Processor"), unedited: was.heading() }
   expect early.heading(each(copy was, copy edited)) == Heading { name: "CPU", unit: "%" }

@@ -100,7 +100,14 @@ pub data Closing {
   heading: Heading? = none,
 }
 
-pub data Proposal { terms: Terms, closing: Closing? = none }
+// Other modules can't write `closing`, so main.stet can list all the code that closes a proposal.
+pub type Proposal { pub readonly terms: Terms, pub readonly closing: Closing? = none }
+
+pub Proposal is store.Row
+
+pub fn Proposal.new(take terms: Terms) -> Proposal { Proposal { terms } }
+
+pub fn Proposal.closed(self, take closing: Closing) -> Proposal { Proposal { ..self, closing } }
 
 // An open proposal follows its alert, whose unit can't change meanwhile. A closed one doesn't.
 pub fn Proposal.heading(self, alert: Alert) -> Heading {
