@@ -3,12 +3,16 @@
 ## Open questions
 The brief is silent on these. Each says what the app does today.
 
-1. **"The list of missed problems has changed": since when?** Since the lead last had it in view. A change between the proposal and the lead's reading doesn't block adoption, but the proposal points it out.
+1. **"The list of missed problems has changed": since when?** Since the lead last had it in view. A change between the proposal and the lead's reading doesn't block adoption, but the proposal points it out. A lead who leaves the screen and comes back is taken to have read the list afresh.
 2. **May a lead decide their own proposal?** Yes, or a team with one lead could never tune that lead's alerts. The record names who proposed and who decided.
 3. **Do alarms that an earlier raise has silenced count in a replay?** Yes. Every recorded alarm is replayed, and those that are already below today's threshold are marked as already silent, so that a lead can tell what the proposal itself changes.
 4. **Can a threshold come back down?** Not here, since nothing below it was recorded. To start again lower, retire the alert and add it afresh.
 5. **Who may join?** Only people who are invited, because the notebook shows where a team's monitoring is blind.
-6. **May an alert's unit change once it has alarms?** Yes, so that a slip can be mended, but not while a proposal is open. No number is converted, so its threshold and alarms then read in the new unit, while closed proposals keep the old one. If that's too loose, the unit could be fixed at the first alarm.
+6. **May an alert's unit change once it has alarms?** Yes, so that a slip can be mended, but not while a proposal is open. No number is converted, so its threshold and alarms then read in the new unit, while closed proposals keep the old one. An alarm or a proposal that's on its way at that moment takes the new unit too. If that's too loose, the unit could be fixed at the first alarm.
+7. **Should a deleted or corrected alarm leave a trace?** Only a change to an open proposal's missed problems does. So before proposing, an owner can delete a real problem that they logged, raise its reading, or log it again as a false alarm with no "relabelled" mark, and the lead sees nothing. The alternative is to keep each alarm's history, and show it on the proposal.
+8. **When are two entries the same alarm?** Only when their times are equal. The form starts at the minute that it was opened, so two people who log one page and don't set the time get two alarms. The form could warn of an alarm a few minutes away.
+9. **May two people have the same name?** Yes, and nobody can be renamed once they've joined. The screens then can't tell them apart, so a lead could invite a second "Bo" whose alarms look like Bo's. Every admin that ADMIN_EMAIL adds is called "Admin". Names could be made unique, and open to correction.
+10. **Should anything limit how much is kept?** Nothing does. Each closed proposal keeps a copy of all its alert's alarms for good, which is up to 10 MB for 5,000 alarms, so an engineer could fill the server by proposing and withdrawing. At about 16,000 alarms with the longest notes, a proposal is too large to close in any way until some are deleted. The alternatives are a cap on an alert's alarms, or keeping only a closed proposal's score and missed problems.
 
 ## Rules that must always hold
 

@@ -36,7 +36,7 @@ Open http://127.0.0.1:8081 and sign in. People join only by invitation, so witho
 - No claim can say what a screen draws. That the form is given the same data as the list above it, doesn't fetch it again, and asks the right question, and that every missed problem is drawn, are only tested.
 - The lead's list is compared in `decisions.adopt`, and not on every save. The compiler keeps other code from closing a proposal, apart from code in src/state.stet, which declares it.
 - The rules are about changes, so they aren't tried on rows that an earlier release saved.
-- The proofs take Stet's store, sign-in and page runtime on trust, and say nothing about a call that panics.
+- The proofs take Stet's store, sign-in and page runtime on trust. They say nothing about a call that panics, or that the server refuses as too large, which takes over 10,000 alarms for one alert (NOTES.md, question 10).
 
 ## What's checked at run time
 The store's unique indexes check on every save that there's one alarm for each alert and time, one open proposal for each alert, and one alert in use for each name.
@@ -45,7 +45,8 @@ The store's unique indexes check on every save that there's one alarm for each a
 - Everything that the screens show: the counts, lists, chart and totals are read back and compared with answers worked out by hand.
 - That no route shows the notebook to a visitor or a disabled person, and that only leads see email addresses. Both are tried on every route, including any that's added later. The whole team reads the whole notebook, so no table is private.
 - Who may invite, disable and give out roles, and that the people named on a proposal can't be renamed.
-- That correcting or deleting an alarm, and adding, editing, handing over or retiring an alert, do what was asked. So is the check that a new owner can sign in.
+- That correcting or deleting an alarm, and adding, editing, handing over or retiring an alert, do what was asked. So are the checks that a new owner can sign in, and that two alerts' names don't read alike.
+- That the top bar's links don't lose what's typed in a form.
 - Stale screens, lost replies, and a crash or a failed disk during an adoption.
 - People acting at once. Five races each set off in every order, and the gate runs each from about 80 to 700 times.
 - Two alerts with 5,000 alarms each, on the built server. One has 41 closed proposals, and every query about the notebook is run on it. The other is adopted with all 5,000 missed, and the longest notes.
