@@ -17,8 +17,13 @@ import ./proposals
 import ./routes
 import ./state { database }
 
-// Only `decisions.adopt` compares the list that a lead saw, so no new mutation may close a proposal.
-claim never uses state.Proposal.closed except [decisions.adopt, decisions.reject, proposals.withdraw]
+// Only `decisions.adopt` compares the list that a lead saw, so no new mutation may close a
+// proposal.
+claim never uses state.Proposal.closed except [
+  decisions.adopt,
+  decisions.reject,
+  proposals.withdraw,
+]
 
 fn main() {
   system.private_file_modes()  // so that this machine's other users can't read what it saves
