@@ -148,11 +148,16 @@ fn drift(first: [Case], latest: [Case]) -> Drift {
 }
 
 fn without(cases: [Case], others: [Case]) -> List<Case> {
+  claim result == cases.filter(case => others.all(other => other.id != case.id))
+
   other_ids = Set.of(others.map(case => case.id))
   cases.filter(case => not other_ids.has(case.id))
 }
 
 fn edited_in(cases: [Case], others: [Case]) -> List<Case> {
+  claim result
+    == cases.filter(case => others.any(other => other.id == case.id) and not others.has(case))
+
   (other_ids, exact) = (Set.of(others.map(case => case.id)), Set.of(others))
   cases.filter(case => other_ids.has(case.id) and not exact.has(case))
 }
