@@ -46,6 +46,17 @@ pub fn relabel_alarm(engineer: TestClient, id: Str, label: Label) {
   engineer.send(Server.alarms.relabel(Seen.of(case_seen_by(engineer, id)), label))
 }
 
+pub fn correct_alarm(engineer: TestClient, id: Str, change: fn(edit Report)) {
+  was = copy case_seen_by(engineer, id).report
+  var report = copy was
+  change(edit report)
+  _ = engineer.send(Server.alarms.correct(id, Edit.of(was, report)))
+}
+
+pub fn delete_alarm(engineer: TestClient, id: Str) {
+  engineer.send(Server.alarms.delete(Seen.of(case_seen_by(engineer, id))))
+}
+
 test "an alarm's time has to be past, give or take a fast clock, and not ancient" {
   play(() => {
     ann = joined("ann")
