@@ -1,6 +1,7 @@
 // The problems that a proposal would have missed, had they not been deleted, relabelled or raised.
 import test_tabs { BrowserTab, css }
 import server/scenarios { TestClient, kill, start, wait }
+import ../share/cases { Label, Report }
 import ../share/readings { Reading }
 import ./account { joined }
 import ./alarms { correct_alarm, delete_alarm, log_alarm, relabel_alarm, report_of }
@@ -99,5 +100,134 @@ test "a problem that comes and goes doesn't block adoption, and stays on the clo
 
     tab.reload()
     expect tab.texts(css("main")) == as_closed
+  })
+}
+
+// ## Against a model
+
+type Slot = Int where 0 <= it <= 2
+
+// Readings and thresholds come from the same few, so that they often tie.
+table Level | percent: Reading {
+  lowest    | 82
+  low       | 85
+  high      | 90
+  highest   | 95
+}
+
+// `record` logs an alarm in the slot, or corrects the one that's there. `tune` makes a proposal, or
+// withdraws the open one.
+type Step = record(Slot, Level, Label) | relabel(Slot) | delete(Slot) | tune(Level)
+type Steps = List<Step> where it.size <= 14
+
+// All that an alarm has ever said. `changed` is the minute of its last change.
+data Life { id: Text, slot: Slot, versions: List<Report>, changed: Int, is_deleted: Bool = false }
+
+fn Life.present(self) -> Report? {
+  if @is_deleted { none } else { @versions.last() }
+}
+
+fn is_real_below(report: Report?, threshold: Reading) -> Bool {
+  report is some(found) and found.label is :real and found.peak < threshold
+}
+
+// An open proposal, with the alarms that were on its list when it was made.
+data Tuning { id: Text, threshold: Reading, began_with: List<Text> }
+
+// What `played_down` should read, from the words of the rule.
+fn expected_list(lives: [Life], tuning: Tuning) -> List<Text> {
+  var lines = List<Text>()
+  for life in reverse lives.sorted_by(it => it.slot) {
+    first = life.versions.first_where(it => is_real_below(it, tuning.threshold)) else continue
+    if is_real_below(life.present(), tuning.threshold) or tuning.began_with.has(life.id) {
+      continue
+    }
+
+    present = life.present().map(it => "a {it.label.title.lower_ascii()} at {it.peak}%")
+    changed = "Mar 1, 2027, 9:{life.changed.zero_pad(2)} AM"
+    lines += ["{first.peak}%", first.note, "Now {present else "deleted"}. Last changed {changed}."]
+  }
+
+  lines
+}
+
+fn expected_counts(lives: [Life], threshold: Reading) -> List<Text> {
+  silenced = lives.filter_map(it => it.present()).filter(it => it.peak < threshold)
+  missed = silenced.count(it => it.label is :real)
+  [
+    "{(silenced.size - missed).with_noun("false alarm", "false alarms")} saved",
+    "{missed.with_noun("real problem", "real problems")} missed",
+  ]
+}
+
+// Takes a step that's about an alarm, both on the server and in the model.
+fn change_alarm(edit lives: List<Life>, ann: TestClient, cpu: Str, step: Step, minute: Int) {
+  (:record(slot, _, _) | :relabel(slot) | :delete(slot)) = step else return
+  found = lives.find_where(it => it.slot == slot and not it.is_deleted)
+  if step is :record(_, level, label) {
+    report = report_of(slot + 1, level.percent, label, note: "Written at {minute}")
+    if found is some(at) {
+      correct_alarm(ann, lives[at].id, it => { it = report })
+      lives[at].versions.push(report)
+    } else {
+      id = ann.send(Server.alarms.log(cpu, report))
+      lives.push(Life { id, slot, versions: [report], changed: minute })
+    }
+  }
+
+  edit life = lives[found else return]
+  life.changed = minute
+  if step is :relabel(_) {
+    was = life.present() else panic("it isn't deleted")
+    label: Label = if was.label is :real { :needless } else { :real }
+    relabel_alarm(ann, life.id, label)
+    life.versions.push(Report { ..was, label })
+  } else if step is :delete(_) {
+    delete_alarm(ann, life.id)
+    life.is_deleted = true
+  }
+}
+
+test "whatever is done to its alarms, a proposal shows each problem that it would have missed" (
+  first_levels: (Level, Level),
+  steps: Steps,
+  last_level: Level,
+) {
+  set_time_limit(2m)
+  play(() => {
+    ann = joined("ann")
+    (cpu, tab) = (add_alert(ann), ann.open_tab("/"))
+    var lives = List<Life>(), open: Tuning? = none, closed = Map<Text, List<Text>>()
+    beginning: List<Step> = [:record(0, first_levels.0, :real), :record(2, first_levels.1, :real)]
+    for minute, step in beginning + steps + [:tune(last_level)] {
+      change_alarm(edit lives, ann, cpu, step, minute)
+      if step is :tune(level) {
+        if open.take() is some(ending) {
+          ann.send(Server.proposals.withdraw(ending.id))
+          closed[ending.id] = expected_list(lives, ending)
+        } else {
+          threshold = level.percent
+          began_with = lives.filter(it => is_real_below(it.present(), threshold)).map(it => it.id)
+          open = Tuning { id: propose(ann, cpu, threshold), threshold, began_with }
+        }
+      }
+
+      if open is some(tuning) {
+        tab.visit("/proposals/{tuning.id}")
+        expect played_down(tab) == expected_list(lives, tuning)
+        expect tab.texts(css(".outcome h2")) == expected_counts(lives, tuning.threshold)
+
+        // However it's listed, each is on the screen.
+        expect tab.count(css(".missed li, .left li, .played-down li"))
+          == lives.count(life => life.versions.any(it => is_real_below(it, tuning.threshold)))
+      }
+
+      wait(1m)
+    }
+
+    for id, kept in closed {
+      tab.visit("/proposals/{id}")
+      expect played_down(tab) == kept
+    }
   })
 }
