@@ -3,13 +3,7 @@
 ## Open questions
 The brief is silent on these. Each says what the app does today.
 
-1. **"The list of missed problems has changed": since when?** Since the lead last had it in view. A change between the proposal and the lead's reading doesn't block adoption, but the proposal points it out. A lead who leaves the screen and comes back is taken to have read the list afresh.
-2. **May a lead decide their own proposal?** Yes, or a team with one lead could never tune that lead's alerts. The record names who proposed and who decided.
-3. **Do alarms that an earlier raise has silenced count in a replay?** Yes. Every recorded alarm is replayed, and those that are already below today's threshold are marked as already silent, so that a lead can tell what the proposal itself changes.
-4. **Can a threshold come back down?** Not here, since nothing below it was recorded. To start again lower, retire the alert and add it afresh.
-5. **Who may join?** Only people who are invited, because the notebook shows where a team's monitoring is blind.
 6. **May an alert's unit change once it has alarms?** Yes, so that a slip can be mended, but not while a proposal is open. No number is converted, so its threshold and alarms then read in the new unit, while closed proposals keep the old one. An alarm or a proposal that's on its way at that moment takes the new unit too. If that's too loose, the unit could be fixed at the first alarm.
-7. **Should a deleted or corrected alarm leave a trace?** Only a change to an open proposal's missed problems does. So before proposing, an owner can delete a real problem that they logged, raise its reading, or log it again as a false alarm with no "relabelled" mark, and the lead sees nothing. The alternative is to keep each alarm's history, and show it on the proposal.
 8. **When are two entries the same alarm?** Only when their times are equal. The form starts at the minute that it was opened, so two people who log one page and don't set the time get two alarms. The form could warn of an alarm a few minutes away.
 9. **May two people have the same name?** Yes, and nobody can be renamed once they've joined. The screens then can't tell them apart, so a lead could invite a second "Bo" whose alarms look like Bo's. Every admin that ADMIN_EMAIL adds is called "Admin". Names could be made unique, and open to correction.
 10. **Should anything limit how much is kept?** Nothing does. Each closed proposal keeps a copy of all its alert's alarms for good, which is up to 10 MB for 5,000 alarms, so an engineer could fill the server by proposing and withdrawing. At about 16,000 alarms with the longest notes, a proposal is too large to close in any way until some are deleted. The alternatives are a cap on an alert's alarms, or keeping only a closed proposal's score and missed problems.
@@ -30,6 +24,7 @@ The brief is silent on these. Each says what the app does today.
 - An alarm survives a proposal exactly when its highest reading reaches the new threshold. A reading that equals the threshold reaches it.
 - No threshold below the alert's current one is scored.
 - A replay never leaves out a real problem, and never counts one as a false alarm saved.
+- What an alarm used to say never counts in an open proposal's score.
 
 ### Alarms
 - Nobody logs an alarm in someone else's name.
@@ -42,17 +37,26 @@ The brief is silent on these. Each says what the app does today.
 - Only an alert's owner proposes a threshold for it, and only one that's higher than the current one.
 - An alert has at most one open proposal.
 - A proposal points out each problem that has joined its list, left it or been edited since it was made. It shows those that have left or been edited as they were then.
+- Deleting, relabelling or correcting a real problem never takes it off the screen of a proposal that would have missed it.
 - Only a lead adopts or rejects a proposal.
 - Adoption is refused if the list of missed problems isn't the one that the lead saw.
 - A threshold changes only when a proposal is adopted, and then to exactly what was proposed.
 - A proposal's terms never change, and that includes their unit. Once it's adopted, rejected or withdrawn, nothing about it does.
 
 ## Other rules that a user would notice
+- People join only by invitation, because the notebook shows where a team's monitoring is blind.
 - A reading or a threshold has up to three decimal places, and may be negative.
 - An alarm can't be dated in the future (five minutes are allowed for a fast clock), or before 2000.
 - An alarm's reading has to reach the threshold that its alert was added with, which stays on record. It may be below today's, since an alarm can be logged late, and the pager may lag behind the notebook.
-- The list of missed problems has changed if a problem has joined it or left it, or if anything recorded about one has been edited. Other alarms can come and go without blocking adoption, and nothing blocks a rejection.
-- A closed proposal keeps its own copy of the score, the missed problems and the alert's name and unit, whatever happens to those later. One that was closed before names and units were kept shows those that its alert had at the upgrade.
+- Every recorded alarm is replayed. Those that are already below today's threshold are marked as already silent.
+- A threshold never comes back down. To start again lower, retire the alert and add it afresh.
+- A lead may decide their own proposal. The record names who proposed and who decided.
+- The list of missed problems has changed if a problem has joined it or left it, or if anything recorded about one has been edited, since the lead last had it in view. A lead who leaves the screen and comes back is taken to have read it afresh. A problem that joins it and has gone again by their press doesn't block adoption, and nor does any other alarm.
+- A proposal lists its *played-down* problems between the missed ones and the decision, if it has any. Those are its alert's alarms that were once recorded as a real problem below the proposed threshold, but aren't missed now, because they were deleted, relabelled or given a higher reading, before or after the proposal.
+  - Each appears once, as it first read when it would have been missed, and the newest by that time comes first. It says when it was last changed, and what it is now. Saving an alarm just as it was isn't a change.
+  - One that's shown as having left the list of missed problems isn't shown again.
+  - They change no count and no suggested threshold, and never block an adoption.
+- A closed proposal keeps its own copy of the score, the missed and played-down problems, and the alert's name and unit, whatever happens to those later. One that was closed before names and units were kept shows those that its alert had at the upgrade.
 - While a proposal is open, its alert can be renamed or handed over, but its unit can't change.
 - Adopting changes the threshold in the notebook only. Someone still has to change it in the monitoring system.
 - No two alerts in use have the same name, whatever its capitals, extra spaces or invisible characters.

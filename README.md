@@ -2,6 +2,8 @@
 
 An alert tuning notebook for an on-call team. After each alarm, the engineer logs which alert fired, the highest reading, and whether anything really needed doing. An alert's owner slides its threshold up, and sees the false alarms that would vanish beside the real problems that would have gone unnoticed. A lead adopts or rejects the proposal with those cases in view. It doesn't talk to your monitoring, so an adopted threshold still has to be set there.
 
+A proposal also lists the real problems that it would have missed, had they not been deleted, relabelled or given a higher reading. **Changes made before the release that added this list (January 2027) left no trace,** so it can't show those.
+
 [SPEC.md](SPEC.md) is the brief, and [NOTES.md](NOTES.md) has the rules and the open questions.
 
 ## Starting it
@@ -56,7 +58,7 @@ The store's unique indexes check on every save that there's one alarm for each a
 - src/state.stet has the saved data, src/rules.stet says how it may change, and src/access.stet says who may do what. src/decisions.stet adopts and rejects.
 - site/src/ is the page, which starts in app.stet. src/team.tests has the data that most scenes start from.
 
-The page uses Stet's look, data table, dialogs, toasts, tooltips, avatars and icons. The chart is its own, since Stet has none. Alerts and owners are picked from a plain `<select>` and not the combobox, because the lists are short and a phone's own picker is quicker at 3 a.m.
+The page uses Stet's look, data table, dialogs, toasts, tooltips, avatars and icons. The chart is its own, since Stet has none. The decision form watches its list itself, since `calls.deciding_on` would stop an adoption for a problem that came and went. Alerts and owners are picked from a plain `<select>` and not the combobox, because the lists are short and a phone's own picker is quicker at 3 a.m.
 
 ## Putting it online
 Stet's pages are experimental.

@@ -14,3 +14,10 @@ pub data Report { fired_at: Moment, peak: Reading, label: Label, woke_someone: B
 
 // `logged_by` is a person's name.
 pub data Case { key id: Text, report: Report, logged_by: Text, was_relabelled: Bool }
+
+// An alarm that a proposal would have missed, had it not been deleted, relabelled or given a higher
+// reading. `case` is how it first read when it would have been, and `present` is none once it's
+// deleted.
+pub data PlayedDown { case: Case, changed_at: Moment, present: Present? }
+
+pub data Present { label: Label, peak: Reading }

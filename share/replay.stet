@@ -23,6 +23,9 @@ pub fn outcome(case: Case, threshold: Reading) -> Outcome {
 // The alarms, by their outcome. Each list keeps the order that they were given in.
 pub data Replay { saved: List<Case>, missed: List<Case>, caught: List<Case>, noisy: List<Case> }
 
+// Why an adoption is refused, by the page or by the server.
+pub const list_has_changed = "The list of missed problems has changed since you saw it, so nothing was adopted. Read it again before you decide."
+
 // Returns none for a threshold below the current one. It would have fired at times when nothing was
 // recorded, so any score would flatter it.
 pub fn replay(cases: [Case], current: Reading, threshold: Reading) -> Replay? {

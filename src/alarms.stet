@@ -1,11 +1,11 @@
 // The alarms that engineers log after being paged.
 import calls { Edit, Seen }
-import server/backend { Now, Tx, User }
+import server/backend { Tx, User }
 import ../share/cases { Case, Label, Report }
 import ../share/readings { written }
 import ./access
 import ./alerts
-import ./state { Alarm, Alert, State }
+import ./state { Alarm, Alert, State, Trace }
 
 // A page's clock may be a little ahead of the server's.
 const clock_allowance = 5m
@@ -41,7 +41,7 @@ export mutation log(
   id
 }
 
-export mutation relabel(user: User, edit db: State, seen: Seen<Case>, label: Label) {
+export mutation relabel(user: User, edit db: State, edit tx: Tx, seen: Seen<Case>, label: Label) {
   spec target = (old db).alarms.row(seen.value.id)
 
   // It goes through exactly for whoever logged the alarm, if they've seen it as it is.
@@ -57,34 +57,49 @@ export mutation relabel(user: User, edit db: State, seen: Seen<Case>, label: Lab
   id = seen.value.id
   saved = access.own_alarm(db, user, id)
   seen.check_unchanged(db.case_of(id, saved))
-  db.alarms.put(id, with_report(saved, Report { ..saved.report, label }))
+  rewrite(edit db, tx.now, id, saved, Report { ..saved.report, label })
 }
 
 export mutation correct(
   user: User,
   edit db: State,
-  now: Now,
+  edit tx: Tx,
   id: Text,
   change: Edit<Report>,
 ) -> Report {
   saved = access.own_alarm(db, user, id)
   report = change.over(saved.report)
-  check_report(db.alert_of(saved.alert_id), report, now)
+  check_report(db.alert_of(saved.alert_id), report, tx.now)
   check_not_logged(db, id, saved.alert_id, report.fired_at)
-  db.alarms.put(id, with_report(saved, report))
+  rewrite(edit db, tx.now, id, saved, report)
   report
 }
 
-export mutation delete(user: User, edit db: State, seen: Seen<Case>) {
+export mutation delete(user: User, edit db: State, edit tx: Tx, seen: Seen<Case>) {
   id = seen.value.id
   saved = access.own_alarm(db, user, id)
   seen.check_unchanged(db.case_of(id, saved))
+  leave_trace(edit db, tx.now, id, saved)
   db.alarms.remove(id)
 }
 
-fn with_report(saved: Alarm, report: Report) -> Alarm {
+fn rewrite(edit db: State, now: Moment, id: Str, saved: Alarm, report: Report) {
+  if report == saved.report { return }
+  leave_trace(edit db, now, id, saved)
   was_relabelled = saved.was_relabelled or report.label != saved.report.label
-  Alarm { ..saved, report, was_relabelled }
+  db.alarms.put(id, Alarm { ..saved, report, was_relabelled })
+}
+
+// Keeps what proposals need of `saved`, which is about to be changed or deleted.
+fn leave_trace(edit db: State, now: Moment, id: Str, saved: Alarm) {
+  var lows = db.traces.get((saved.alert_id, id))?.lows else Frozen.of(List<Alarm>())
+  if saved.report.label is :real and lows.all(low => saved.report.peak < low.report.peak) {
+    lows.edit_value(it => it.push(saved))
+  }
+
+  if not lows.is_empty() {
+    db.traces.put((saved.alert_id, id), Trace { lows, changed_at: now })
+  }
 }
 
 fn check_report(alert: Alert, report: Report, now: Moment) {

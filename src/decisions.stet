@@ -2,6 +2,7 @@
 import calls { Seen }
 import server/backend { Tx, User }
 import ../share/cases { Case, Note }
+import ../share/replay { list_has_changed }
 import ./access
 import ./proposals
 import ./roles { Role }
@@ -9,8 +10,6 @@ import ./state { Alert, State }
 
 // What an adoption rests on. The page sends back the one that the lead had in view.
 pub data Review { proposal_id: Text, missed: List<Case> }
-
-const list_has_changed = "The list of missed problems has changed since you saw it, so nothing was adopted. Read it again before you decide."
 
 export mutation adopt(user: User, edit db: State, edit tx: Tx, seen: Seen<Review>, note: Note) {
   spec target = (old db).proposals.row(seen.value.proposal_id)

@@ -5,7 +5,7 @@ import server/scenarios { Call, TestClient, becomes_true, wait }
 import ../share/cases { Report }
 import ../share/readings { Reading }
 import ./account { signed_in }
-import ./alarms { case_seen_by, log_alarm, relabel_alarm, report_of }
+import ./alarms { case_seen_by, correct_alarm, log_alarm, relabel_alarm, report_of }
 import ./alerts
 import ./main { play }
 import ./people { invited }
@@ -162,6 +162,11 @@ test "a problem that's logged while the adoption is on its way stops it" with te
     expect becomes_true(10s, () => tab.has_text(css("body"), "missed problems has changed"))
     expect becomes_true(10s, () => tab.texts(css(".missed .peak")) == ["87%"])
     expect threshold_of(us) == 80
+
+    wait(5s)
+    tab.click("Adopt 88%")
+    tab.click("Adopt it anyway")
+    expect threshold_of(us) == 88
   })
 }
 
@@ -207,6 +212,20 @@ test "every missed problem that's adopted was drawn in full, however many there 
   })
 }
 
+test "a problem that joins the list while the lead reads it stops their next press" with test_tabs {
+  play(() => {
+    us = team()
+    tab = us.lee.open_tab("/proposals/{us.propose(90)}")
+    _ = log_alarm(us.bo, us.cpu, 26, 87, :real)
+    wait(5s)
+    for threshold_after in [Reading(80), 90] {
+      tab.click("Adopt 90%")
+      tab.click("Adopt it anyway")
+      expect threshold_of(us) == threshold_after
+    }
+  })
+}
+
 test "a list that changes while the lead reads it stops their next press" with test_tabs {
   play(() => {
     us = team()
@@ -218,6 +237,24 @@ test "a list that changes while the lead reads it stops their next press" with t
     expect tab.has_text(css("body"), "has changed since") and threshold_of(us) == 80
     tab.click("Adopt 90%")
     expect threshold_of(us) == 90 and tab.has_text(css(".ending"), "Agreed.")
+  })
+}
+
+test "a problem that leaves the list and comes back unchanged stops their next press too"
+    with test_tabs {
+  play(() => {
+    us = team()
+    tab = us.lee.open_tab("/proposals/{us.propose(90)}")
+    for peak in [Reading(95), 88] {
+      correct_alarm(us.bo, us.leak, it => { it.peak = peak })
+      wait(5s)
+    }
+
+    for threshold_after in [Reading(80), 90] {
+      tab.click("Adopt 90%")
+      tab.click("Adopt it anyway")
+      expect threshold_of(us) == threshold_after
+    }
   })
 }
 

@@ -1,7 +1,7 @@
 // An owner's proposals to raise a threshold.
 import calls
 import server/backend { Tx, User }
-import ../share/cases { Case, Note }
+import ../share/cases { Case, Note, PlayedDown }
 import ../share/readings { Reading, written }
 import ../share/replay { Replay, Score, survives }
 import ./access
@@ -166,6 +166,7 @@ pub data ProposalPage {
   proposal: Proposal,
   replay: Replay,
   drift: Drift,
+  played_down: List<PlayedDown>,
   may_withdraw: Bool,
   may_decide: Bool,
 }
@@ -184,6 +185,7 @@ export query one(user: User, db: State, id: Text) -> ProposalPage {
     proposal: shown(db, id, saved),
     drift: drift(saved.terms.missed, replay.missed),
     replay: replay.value,
+    played_down: saved.closing?.played_down.value else db.played_down(saved.terms),
     may_withdraw: access.may_propose(user, db.alert_of(saved.terms.alert_id)),
     may_decide: access.is_lead(user),
   }
@@ -267,6 +269,7 @@ pub fn close(edit db: State, tx: Tx, id: Str, saved: state.Proposal, verdict: Ve
     note,
     replay: Frozen.of(replay_now(db, saved.terms)),
     heading: db.alert_of(saved.terms.alert_id).heading(),
+    played_down: Frozen.of(db.played_down(saved.terms)),
   }
 
   db.proposals.put(id, saved.closed(closing))

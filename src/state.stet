@@ -4,7 +4,7 @@ import unicode
 import server/members
 import server/saved_state
 import server/store
-import ../share/cases { Case, Note, Report }
+import ../share/cases { Case, Note, PlayedDown, Present, Report }
 import ../share/readings { Reading }
 import ../share/replay { Replay, replay }
 import ./roles { Role }
@@ -71,6 +71,12 @@ pub AlarmIndexes is store.Indexes<Text, Alarm> {
   }
 }
 
+// What's kept of an alarm once it has been changed as a real problem. No replay reads it.
+//
+// `lows` has, oldest first, each earlier version that was a real problem with a lower reading than
+// all those before it. No other version can be the first that a threshold would have missed.
+pub data Trace { lows: Frozen<List<Alarm>>, changed_at: Moment }
+
 // ## Proposals
 
 // A proposal holds a copy of every alarm of its alert, and is never removed. Those copies are
@@ -89,8 +95,9 @@ pub data Terms {
 
 pub type Verdict = adopted | rejected | withdrawn
 
-// How a proposal ended. It has its own copy of the replay and of the alert's heading, since both
-// can be changed later. `heading` is none only if it was closed before headings were saved.
+// How a proposal ended. It has its own copy of the replay, the played-down problems and the alert's
+// heading, since those can all change later. `heading` is none only if it was closed before
+// headings were saved.
 pub data Closing {
   verdict: Verdict,
   by_id: Text,
@@ -98,6 +105,7 @@ pub data Closing {
   note: Note,
   replay: Frozen<Replay>,
   heading: Heading? = none,
+  played_down: Frozen<List<PlayedDown>> = Frozen.of([]),
 }
 
 // Other modules can't write `closing`, so main.stet can list all the code that closes a proposal.
@@ -130,12 +138,14 @@ pub ProposalIndexes is store.Indexes<Text, Proposal> {
 
 // ## The store
 
-// The whole team reads the whole notebook, so no table is private. Each is keyed by id.
+// The whole team reads the whole notebook, so no table is private. Each is keyed by id, and a
+// trace by its alert's id and its alarm's.
 pub type State {
   // Show these to others, and not email addresses.
   pub names: store.Table<Text, UserName> = store.Table(),
   pub alerts: store.Table<Text, Alert, store.InMemory, AlertIndexes> = store.Table(),
   pub alarms: store.Table<Text, Alarm, store.InMemory, AlarmIndexes> = store.Table(),
+  pub traces: store.Table<(Text, Text), Trace> = store.Table(),
   pub proposals: store.Table<Text, Proposal, store.InMemory, ProposalIndexes> = store.Table(),
 }
 
@@ -199,6 +209,22 @@ pub fn State.replay(self, alert_id: Str, threshold: Reading) -> Replay? {
   replay(@cases(alert_id), alert.threshold, threshold)
 }
 
+// The problems that an open proposal would have missed, apart from those that it does miss or was
+// made with. The newest comes first.
+pub fn State.played_down(self, terms: Terms) -> List<PlayedDown> {
+  made_with = Set.of(terms.missed.map(case => case.id))
+  traces = @traces.all().under(terms.alert_id).to_list()
+  listed = traces.filter_map((((_, id), trace)) => {
+    first = try trace.lows.first_where(low => low.report.peak < terms.to)
+    present = @alarms.get(id).map(it => Present { label: it.report.label, peak: it.report.peak })
+    is_missed = present is some(now) and now.label is :real and now.peak < terms.to
+    if is_missed or made_with.has(id) { return none }
+    PlayedDown { case: @case_of(id, first), changed_at: trace.changed_at, present }
+  })
+
+  listed.sorted_by(it => it.case.report.fired_at).reversed()
+}
+
 // The id of an alert's open proposal.
 pub fn State.open_proposal(self, alert_id: Str) -> Text? {
   // The rules and the code both call this, so only these claims would notice a mistake in it.
@@ -238,7 +264,7 @@ pub State is saved_state.Stored {
   // saved. Each `proved require` has `stet prove` show that no mutation breaks that rule.
   fn rules(before: State, after: State, edit tx: saved_state.Tx) {
     // A new table won't compile until it's listed here. Give it rules too.
-    State { names: _, alerts: _, alarms: _, proposals: _ } = after
+    State { names: _, alerts: _, alarms: _, traces: _, proposals: _ } = after
 
     kept_names = tx.keeps_rule(
       "only a lead can set someone else's name",

@@ -23,7 +23,7 @@ import ./welcome { Welcome }
 // Every adoption, from any screen, sends the proposal and the missed problems that the decision
 // form was drawn with.
 claim before Server.decisions.adopt(seen, _) {
-  any decision_form.as_drawn(page, _) returned _ {
+  any decision_form.as_drawn(page) returned _ {
     seen.value.proposal_id == page.proposal.id and seen.value.missed == page.replay.missed
   }
 }

@@ -6,3 +6,4 @@
 .cases p { margin: 0 }
 .about { display: flex; flex-wrap: wrap; align-items: center; gap: .15rem .5rem }
 .about a { color: inherit }
+.cases .present { margin-top: .25rem; font-size: .875rem; overflow-wrap: anywhere }

@@ -1,7 +1,7 @@
 // How an alarm looks, wherever it's shown.
 import icons { Icon }
 import locale
-import ../../share/cases { Case, Report }
+import ../../share/cases { Case, PlayedDown, Report }
 import ../../share/readings { Reading, written }
 import ../../share/replay { survives }
 
@@ -18,25 +18,46 @@ pub view WokeMark(report: Report) {
   }
 }
 
-// The cases that don't reach `current` are marked as already silent.
 pub view CaseList(cases: [Case], current: Reading, unit: Str) {
   if cases.is_empty() { return }
 
   <ul class="cases">
-    for case in cases {
-      <li>
-        <strong class="peak">{written(case.report.peak, unit)}</strong>
-        <div>
-          if not case.report.note.is_blank() { <p class="note">{case.report.note}</p> }
-          <small class="about muted">
-            <a href="/alarms/{case.id}">{locale.date_time(case.report.fired_at)}</a>
-            <span>{case.logged_by}</span>
-            <WokeMark report={case.report}/>
-            if case.was_relabelled { <span class="badge warning">"Relabelled"</span> }
-            if not survives(case, current) { <span class="badge">"Already silent"</span> }
-          </small>
-        </div>
-      </li>
+    for case in cases { <CaseItem case={case} current={current} unit={unit}/> }
+  </ul>
+}
+
+pub view PlayedDownList(problems: [PlayedDown], current: Reading, unit: Str) {
+  <ul class="cases">
+    for problem in problems key problem.case.id {
+      present = match problem.present {
+        some(now) => "a {now.label.title.lower_ascii()} at {written(now.peak, unit)}"
+        none => "deleted"
+      }
+
+      <CaseItem case={problem.case} current={current} unit={unit}>
+        <p class="present">
+          <strong>"Now {present}."</strong>
+          " Last changed {locale.date_time(problem.changed_at)}."
+        </p>
+      </CaseItem>
     }
   </ul>
+}
+
+// A case that doesn't reach `current` is marked as already silent.
+view CaseItem(case: Case, current: Reading, unit: Str, children: view()) {
+  <li>
+    <strong class="peak">{written(case.report.peak, unit)}</strong>
+    <div>
+      if not case.report.note.is_blank() { <p class="note">{case.report.note}</p> }
+      <small class="about muted">
+        <a href="/alarms/{case.id}">{locale.date_time(case.report.fired_at)}</a>
+        <span>{case.logged_by}</span>
+        <WokeMark report={case.report}/>
+        if case.was_relabelled { <span class="badge warning">"Relabelled"</span> }
+        if not survives(case, current) { <span class="badge">"Already silent"</span> }
+      </small>
+      children()
+    </div>
+  </li>
 }

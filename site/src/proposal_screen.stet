@@ -1,9 +1,11 @@
 // One proposal, with the cases that a lead decides on.
 import locale
 import widgets/dialog
+import ../../share/cases { PlayedDown }
+import ../../share/readings { written }
 import ../../share/replay { Replay }
 import ../../src/proposals { Drift, Proposal, Verdict }
-import ./case_views { CaseList }
+import ./case_views { CaseList, PlayedDownList }
 import ./chart { Chart }
 import ./decision_form { DecisionForm }
 import ./layout { Shell }
@@ -33,6 +35,7 @@ view ProposalScreen(id: Text) at "/proposals/{id}" in Shell {
   <ProposalChart proposal={@proposal} replay={@page.replay}/>
   <ReplayResult result={@page.replay} current={@proposal.from} unit={@proposal.unit}>
     <DriftNotice drift={@page.drift} proposal={@proposal}/>
+    <PlayedDownNotice problems={@page.played_down} proposal={@proposal}/>
     if @page.may_decide and @proposal.ending is none {
       <DecisionForm page={@page}/>
     }
@@ -122,5 +125,19 @@ view DriftNotice(drift: Drift, proposal: Proposal) {
         </div>
       }
     </div>
+  </article>
+}
+
+view PlayedDownNotice(problems: [PlayedDown], proposal: Proposal) {
+  if problems.is_empty() { return }
+
+  <article class="card stack played-down">
+    <hgroup>
+      <h2>"Once recorded as real problems below {written(proposal.to, proposal.unit)}"</h2>
+      <p>
+        "These were deleted, relabelled or given a higher reading, so they don't count as missed. Each is shown as it first read when it would have been."
+      </p>
+    </hgroup>
+    <PlayedDownList problems={problems} current={proposal.from} unit={proposal.unit}/>
   </article>
 }
