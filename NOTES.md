@@ -56,6 +56,7 @@ The brief is silent on these. Each says what the app does today.
   - Each appears once, as it first read when it would have been missed, and the newest by that time comes first. It says when it was last changed, and what it is now. Saving an alarm just as it was isn't a change.
   - One that's shown as having left the list of missed problems isn't shown again.
   - They change no count and no suggested threshold, and never block an adoption.
+- Deleting an alarm that is or was a real problem first says that proposals will still show it. One that was relabelled as a false alarm before traces were kept has none, so it goes as any false alarm does.
 - A closed proposal keeps its own copy of the score, the missed and played-down problems, and the alert's name and unit, whatever happens to those later. One that was closed before names and units were kept shows those that its alert had at the upgrade.
 - While a proposal is open, its alert can be renamed or handed over, but its unit can't change.
 - Adopting changes the threshold in the notebook only. Someone still has to change it in the monitoring system.

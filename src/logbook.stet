@@ -8,7 +8,15 @@ import ../share/cases { Case }
 import ./access
 import ./state { Alarm, State }
 
-pub data Entry { case: Case, alert_id: Text, alert: Text, unit: Text, may_change: Bool }
+// `was_ever_real` says that it's a real problem, or has left a trace as one.
+pub data Entry {
+  case: Case,
+  alert_id: Text,
+  alert: Text,
+  unit: Text,
+  may_change: Bool,
+  was_ever_real: Bool,
+}
 
 pub Entry is fields.Fields
 
@@ -20,6 +28,7 @@ fn entry(db: State, user: User, id: Str, alarm: Alarm) -> Entry {
     alert: alert.details.name,
     unit: alert.details.unit,
     may_change: access.may_change_alarm(user, alarm),
+    was_ever_real: alarm.report.label is :real or db.traces.has((alarm.alert_id, id)),
   }
 }
 

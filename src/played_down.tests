@@ -1,14 +1,20 @@
 // The problems that a proposal would have missed, had they not been deleted, relabelled or raised.
+import calls { Seen }
 import test_tabs { BrowserTab, css }
 import server/scenarios { TestClient, kill, start, wait }
 import ../share/cases { Label, Report }
 import ../share/readings { Reading }
 import ./account { joined }
-import ./alarms { correct_alarm, delete_alarm, log_alarm, relabel_alarm, report_of }
+import ./alarms {
+  case_seen_by, correct_alarm, delete_alarm, february, log_alarm, relabel_alarm, report_of,
+}
 import ./alerts { add_alert }
 import ./main { play }
 import ./people { invited }
+import ./logbook
+import ./overview
 import ./proposals
+import ./team { race }
 
 with scenarios, test_tabs
 
@@ -100,6 +106,72 @@ test "a problem that comes and goes doesn't block adoption, and stays on the clo
 
     tab.reload()
     expect tab.texts(css("main")) == as_closed
+  })
+}
+
+test "deleting an alarm that is or was a real problem first says that proposals will show it" {
+  play(() => {
+    ann = joined("ann")
+    (first, last) = (each(Label.all), each(Label.all))
+    id = log_alarm(ann, add_alert(ann), 9, 85, first)
+    correct_alarm(ann, id, it => { (it.label, it.note) = (last, "On second thoughts") })
+
+    tab = ann.open_tab("/alarms/{id}")
+    tab.click("Delete")
+    was_ever_real = first is :real or last is :real
+    expect tab.has_text(css("dialog"), "proposals will still show it") == was_ever_real
+    expect tab.has_text(css("dialog"), "as if it had never fired") != was_ever_real
+    tab.click("Cancel")
+    expect ann.send(Server.logbook.one(id)).case.id == id
+  })
+}
+
+test "it's listed under its logger's name, on its own alert, and an idle save isn't a change" {
+  play(() => {
+    (ann, bo) = (joined("ann"), joined("bo"))
+    (cpu, disk) = (add_alert(ann), add_alert(ann, "Disk"))
+    id = log_alarm(bo, cpu, 9, 85, :real)
+    correct_alarm(bo, id, it => { (it.label, it.fired_at) = (:needless, february(10)) })
+    wait(1h)
+    correct_alarm(bo, id, _ => {})
+    relabel_alarm(bo, id, :needless)
+
+    tab = ann.open_tab("/proposals/{propose(ann, cpu, 90)}")
+    expect tab.texts(css(".played-down .about > *")) == ["Feb 9, 2027, 3:00 AM", "bo"]
+    expect played_down(tab)
+      == ["85%", "Now a false alarm at 85%. Last changed Mar 1, 2027, 9:00 AM."]
+    tab.visit("/proposals/{propose(ann, disk, 90)}")
+    expect tab.count(css(".played-down")) == 0
+  })
+}
+
+test "it doesn't hold down the suggested threshold" {
+  play(() => {
+    ann = joined("ann")
+    cpu = add_alert(ann)
+    _ = (log_alarm(ann, cpu, 1, 88, :needless), log_alarm(ann, cpu, 2, 95, :real))
+    without_it = ann.send(Server.overview.all())
+    delete_alarm(ann, log_alarm(ann, cpu, 9, 85, :real))
+    expect ann.send(Server.overview.all()) == without_it
+    expect without_it.standings[0].headroom?.threshold == 95
+  })
+}
+
+test "a deletion that races a proposal's closing leaves the problem on the record, once" {
+  set_time_limit(2m)
+  play(() => {
+    (ann, bo) = (joined("ann"), joined("bo"))
+    cpu = add_alert(ann)
+    proposal = propose(ann, cpu, 90)
+    case = case_seen_by(bo, log_alarm(bo, cpu, 9, 85, :real))
+    replies = race([
+      bo.new_call(Server.alarms.delete(Seen.of(case))),
+      ann.new_call(Server.proposals.withdraw(proposal)),
+    ])
+
+    page = proposals.page_seen_by(ann, proposal)
+    expect replies.all(reply => reply.status() == 200)
+    expect page.replay.missed + page.played_down.map(it => it.case) == [case]
   })
 }
 

@@ -26,7 +26,7 @@ view AlarmScreen(id: Text) at "/alarms/{id}" in Shell {
     <div class="card stack form-card">
       <AlarmFacts entry={@entry}/>
       if @entry.may_change {
-        <AlarmButtons case={@entry.case} on.correct={@is_correcting = true}/>
+        <AlarmButtons case={@entry.case} was_ever_real={@entry.was_ever_real} on.correct={@is_correcting = true}/>
       } else {
         <p class="muted">"Only {@entry.case.logged_by}, who logged this alarm, can relabel it."</p>
       }
@@ -53,7 +53,7 @@ view AlarmFacts(entry: Entry) {
   </dl>
 }
 
-view AlarmButtons(case: Case, on.correct) {
+view AlarmButtons(case: Case, was_ever_real: Bool, on.correct) {
   live decision = calls.deciding_on(case)
   live other_label: Label = if case.report.label is :real { :needless } else { :real }
 
@@ -65,7 +65,7 @@ view AlarmButtons(case: Case, on.correct) {
     <button
       class="ghost end"
       on.click={
-        detail = "Replays will go on as if it had never fired."
+        detail = deletion_detail(was_ever_real)
         if await dialog.confirm(
           "Delete this alarm?",
           detail,
@@ -80,4 +80,9 @@ view AlarmButtons(case: Case, on.correct) {
       "Delete"
     </button>
   </div>
+}
+
+table deletion_detail(was_ever_real: Bool) -> Str {
+  true  => "It has been recorded as a real problem, so proposals will still show it if they would have missed it. It won't count in their scores."
+  false => "Replays will go on as if it had never fired."
 }
