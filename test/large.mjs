@@ -2,70 +2,23 @@
 // Tunes two very noisy alerts through the built server, each with 5,000 alarms that have the longest
 // notes. Then it restarts the server and reads the record back.
 import assert from "node:assert/strict"
-import { spawn } from "node:child_process"
-import { once } from "node:events"
-import { setTimeout as sleep } from "node:timers/promises"
+import { addAlert, admin, adopt, call, hour, inBatches, propose, start, stop } from "./server.mjs"
 
 const alarmCount = 5000
 const withdrawnCount = 40
-const admin = { email: "admin@example.com", password: "a-long-password" }
-let cookie = ""
-let server
-
-async function start() {
-  const env = { ...process.env, ADMIN_EMAIL: admin.email, ADMIN_PASSWORD: admin.password }
-  server = spawn(process.env.PROGRAM, { env, stdio: "ignore" })
-  for (let tries = 0; tries < 600; tries++) {
-    if (await fetch(`${process.env.URL}/healthz`).then(reply => reply.ok, () => false)) return
-    await sleep(100)
-  }
-  throw new Error("the server didn't start")
-}
-
-async function stop() {
-  if (server.exitCode !== null) return
-  server.kill()
-  await once(server, "exit")
-}
-
-async function call(name, args) {
-  const reply = await fetch(`${process.env.URL}/_calls/${name}`, {
-    method: "POST",
-    headers: { "content-type": "application/json", "idempotency-key": crypto.randomUUID(), cookie },
-    body: JSON.stringify(args),
-  })
-  const body = await reply.text()
-  assert.ok(reply.ok, `${name} got ${reply.status}: ${body}`)
-  if (name === "account/sign_in") {
-    cookie = reply.headers.getSetCookie().map(line => line.split(";")[0]).join("; ")
-  }
-  return JSON.parse(body)
-}
 
 // Adds an alert whose alarms all peak below 90, and take each of `labels` in turn. Returns its id.
 async function addNoisyAlert(name, labels, letter) {
-  const alert_id = await call("alerts/add", { details: { name, unit: "%", description: "" }, threshold: "80" })
+  const alert_id = await addAlert(name)
   const report = i => ({
-    fired_at: new Date(Date.UTC(2020, 0, 1, i)).toISOString(),
+    fired_at: hour(i),
     peak: `${80 + (i % 10)}`,
     label: labels[i % labels.length],
     woke_someone: true,
     note: letter.repeat(500),
   })
-  for (let first = 0; first < alarmCount; first += 20) {
-    const batch = Array.from({ length: 20 }, (_, i) => report(first + i))
-    await Promise.all(batch.map(report => call("alarms/log", { alert_id, report })))
-  }
+  await inBatches(alarmCount, i => call("alarms/log", { alert_id, report: report(i) }))
   return alert_id
-}
-
-const propose = alert_id => call("proposals/propose", { alert_id, threshold: "90", reason: "" })
-
-// Adopts a proposal with the list that the server shows, which has to have `missedCount` problems.
-async function adopt(id, missedCount) {
-  const { missed } = (await call("proposals/one", { id })).replay
-  assert.equal(missed.length, missedCount)
-  await call("decisions/adopt", { seen: { proposal_id: id, missed }, note: "" })
 }
 
 // However much has built up, every query about the notebook has to answer.
