@@ -79,7 +79,7 @@ export mutation delete(user: User, edit db: State, edit tx: Tx, seen: Seen<Case>
   id = seen.value.id
   saved = access.own_alarm(db, user, id)
   seen.check_unchanged(db.case_of(id, saved))
-  leave_trace(edit db, tx.now, id, saved)
+  leave_trace(edit db, tx.now, id, saved, is_deleted: true)
   db.alarms.remove(id)
 }
 
@@ -91,14 +91,14 @@ fn rewrite(edit db: State, now: Moment, id: Str, saved: Alarm, report: Report) {
 }
 
 // Keeps what proposals need of `saved`, which is about to be changed or deleted.
-fn leave_trace(edit db: State, now: Moment, id: Str, saved: Alarm) {
+fn leave_trace(edit db: State, now: Moment, id: Str, saved: Alarm, is_deleted: Bool = false) {
   var lows = db.traces.get((saved.alert_id, id))?.lows else Frozen.of(List<Alarm>())
   if saved.report.label is :real and lows.all(low => saved.report.peak < low.report.peak) {
     lows.edit_value(it => it.push(saved))
   }
 
   if not lows.is_empty() {
-    db.traces.put((saved.alert_id, id), Trace { lows, changed_at: now })
+    db.traces.put((saved.alert_id, id), Trace { lows, changed_at: now, is_deleted })
   }
 }
 

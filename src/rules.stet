@@ -84,6 +84,15 @@ pub fn alarms_are_possible(before: State, after: State, tx: Tx) -> Bool {
     )
 }
 
+// An alert that was over the limit before there was one keeps what it has.
+pub fn alarms_fit(before: State, after: State) -> Bool {
+  after.alarms.all_new_values(
+    before.alarms,
+    alarm => alarm.alert_id,
+    id => after.alarms_held(id) <= 10_000,
+  )
+}
+
 pub fn alarms_stay_put(before: State, after: State) -> Bool {
   after.alarms.all_changes(before.alarms, (_, old_alarm, new_alarm) => {
     (some(was), some(now)) = (old_alarm, new_alarm) else return true

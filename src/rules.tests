@@ -4,7 +4,7 @@ import server/saved_state
 import ../share/cases { Case, Label, Report }
 import ../share/readings { Reading }
 import ./alarms { february, report_of }
-import ./state { Alarm, Alert, AlertDetails, Heading, Proposal, Verdict }
+import ./state { Alarm, Alert, AlertDetails, Heading, Proposal, Trace, Verdict }
 
 fn alert_of(owner_id: Str, name: state.AlertName = "CPU") -> Alert {
   Alert {
@@ -170,6 +170,34 @@ test "an alarm has a reading and a time that it could have fired at" {
     expect broken_rule("bo", db => db.alarms.put(id, Alarm { ..was, report }))
       == "an alarm has a reading and a time that it could have fired at"
   }
+}
+
+// Has Bo's leak, a deleted real problem, and enough of his false alarms to make `count` in all.
+fn holding(count: Int) -> State {
+  var db = notebook()
+  gone = Trace { lows: Frozen.of([alarm_of("bo")]), changed_at: february(2), is_deleted: true }
+  db.traces.insert(("cpu", "gone"), gone)
+  db.traces.insert(("cpu", "leak"), Trace { ..gone, is_deleted: false })
+  for i in 2..count {
+    var alarm = alarm_of("bo", :needless)
+    alarm.report.fired_at -= 1h * i
+    db.alarms.insert("{i}", alarm)
+  }
+
+  db
+}
+
+test "an alert takes at most 10,000 alarms, and one that's over that keeps what it has" {
+  set_time_limit(2m)
+  (count, another) = (each(9_999, 10_000, 10_001), alarm_of("bo", :needless, day: 2))
+  before = holding(count)
+  expect broken_rule_from(before, "bo", db => db.alarms.put("new", another))
+    == if count < 10_000 { none } else { some("an alert takes at most 10,000 alarms") }
+
+  elsewhere = Alarm { ..another, alert_id: "memory" }
+  expect broken_rule_from(before, "bo", db => db.alarms.put("new", elsewhere)) is none
+  expect broken_rule_from(before, "bo", db => db.alarms.put("2", another)) is none
+  expect broken_rule_from(before, "bo", db => db.alarms.remove("2")) is none
 }
 
 test "a relabelled alarm says so" {

@@ -75,7 +75,16 @@ pub AlarmIndexes is store.Indexes<Text, Alarm> {
 //
 // `lows` has, oldest first, each earlier version that was a real problem with a lower reading than
 // all those before it. No other version can be the first that a threshold would have missed.
-pub data Trace { lows: Frozen<List<Alarm>>, changed_at: Moment }
+pub data Trace { lows: Frozen<List<Alarm>>, changed_at: Moment, is_deleted: Bool }
+
+// By the alert's id.
+pub data TraceIndexes { deleted: store.Index<Text> }
+
+pub TraceIndexes is store.Indexes<(Text, Text), Trace> {
+  fn add_keys(edit self, key: (Text, Text), trace: Trace) {
+    if trace.is_deleted { @deleted.add(key.0) }
+  }
+}
 
 // ## Proposals
 
@@ -145,7 +154,7 @@ pub type State {
   pub names: store.Table<Text, UserName> = store.Table(),
   pub alerts: store.Table<Text, Alert, store.InMemory, AlertIndexes> = store.Table(),
   pub alarms: store.Table<Text, Alarm, store.InMemory, AlarmIndexes> = store.Table(),
-  pub traces: store.Table<(Text, Text), Trace> = store.Table(),
+  pub traces: store.Table<(Text, Text), Trace, store.InMemory, TraceIndexes> = store.Table(),
   pub proposals: store.Table<Text, Proposal, store.InMemory, ProposalIndexes> = store.Table(),
 }
 
@@ -195,6 +204,11 @@ pub fn State.cases(self, alert_id: Str) -> List<Case> {
 
   logged = @alarms.all_with_key(it => it.alert, alert_id).to_list()
   logged.map(((id, alarm)) => @case_of(id, alarm)).sorted_by(case => -case.report.fired_at.ms())
+}
+
+// How many alarms count toward an alert's limit. A proposal can hold any of them.
+pub fn State.alarms_held(self, alert_id: Str) -> Int {
+  @alarms.count_by(it => it.alert, alert_id) + @traces.count_by(it => it.deleted, alert_id)
 }
 
 // It's none if there's no such alert, or if the threshold is below its current one.
@@ -318,6 +332,10 @@ pub State is saved_state.Stored {
       rules.alarms_are_possible(before, after, tx),
     )
     proved require kept_possible
+
+    kept_limit =
+      tx.keeps_rule("an alert takes at most 10,000 alarms", rules.alarms_fit(before, after))
+    proved require kept_limit
 
     kept_marks = tx.keeps_rule("a relabelled alarm says so", rules.relabelling_shows(before, after))
     proved require kept_marks

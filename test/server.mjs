@@ -7,10 +7,13 @@ import { setTimeout as sleep } from "node:timers/promises"
 export const admin = { email: "admin@example.com", password: "a-long-password" }
 let cookie = ""
 let server
+let printed = ""
 
 export async function start(settings = {}) {
-  const env = { ...process.env, ADMIN_EMAIL: admin.email, ADMIN_PASSWORD: admin.password, ...settings }
-  server = spawn(process.env.PROGRAM, { env, stdio: "ignore" })
+  const mail = { SMTP: "log", MAIL_FROM: "app@example.com" }
+  const env = { ...process.env, ...mail, ADMIN_EMAIL: admin.email, ADMIN_PASSWORD: admin.password, ...settings }
+  server = spawn(process.env.PROGRAM, { env })
+  for (const stream of [server.stdout, server.stderr]) stream.on("data", text => { printed += text })
   for (let tries = 0; tries < 600; tries++) {
     if (await fetch(`${process.env.URL}/healthz`).then(reply => reply.ok, () => false)) return
     await sleep(100)
@@ -36,6 +39,17 @@ export async function call(name, args) {
     cookie = reply.headers.getSetCookie().map(line => line.split(";")[0]).join("; ")
   }
   return JSON.parse(body)
+}
+
+// Has the admin invite a lead, and signs in as them. The server prints its mail, with the link.
+export async function becomeLead(name) {
+  const lead = { email: "lead@example.com", password: "another-password" }
+  await call("account/sign_in", admin)
+  await call("people/invite", { name, email: lead.email, role: "lead" })
+  const link = /\/reset#([\w.-]+)/
+  for (let tries = 0; tries < 300 && !link.test(printed); tries++) await sleep(100)
+  await call("reset/set_password", { code: printed.match(link)[1], password: lead.password })
+  await call("account/sign_in", lead)
 }
 
 export const addAlert = name =>
