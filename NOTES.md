@@ -3,10 +3,10 @@
 ## Open questions
 The brief is silent on these. Each says what the app does today.
 
+1. **Which should give on a server that's full: unlimited proposals, or "nothing stops a lead from rejecting"?** Today it's the second. Each closed proposal keeps up to 50 MB in memory for good, so enough of them fill any server, and then almost nothing is saved until it's given more memory. A rejection still goes through if its own copy is small: with the longest notes, 1,500 missed problems did and 2,000 didn't. The alternatives are a cap on closed proposals, or keeping every version of every alarm, so that proposals needn't copy them.
 6. **May an alert's unit change once it has alarms?** Yes, so that a slip can be mended, but not while a proposal is open. No number is converted, so its threshold and alarms then read in the new unit, while closed proposals keep the old one. An alarm or a proposal that's on its way at that moment takes the new unit too. If that's too loose, the unit could be fixed at the first alarm.
 8. **When are two entries the same alarm?** Only when their times are equal. The form starts at the minute that it was opened, so two people who log one page and don't set the time get two alarms. The form could warn of an alarm a few minutes away.
 9. **May two people have the same name?** Yes, and nobody can be renamed once they've joined. The screens then can't tell them apart, so a lead could invite a second "Bo" whose alarms look like Bo's. Every admin that ADMIN_EMAIL adds is called "Admin". Names could be made unique, and open to correction.
-10. **Should anything limit how much is kept?** Nothing does. Each closed proposal keeps a copy of all its alert's alarms for good, which is up to 10 MB for 5,000 alarms, so an engineer could fill the server by proposing and withdrawing. At about 16,000 alarms with the longest notes, a proposal is too large to close in any way until some are deleted. The alternatives are a cap on an alert's alarms, or keeping only a closed proposal's score and missed problems.
 
 ## Rules that must always hold
 
@@ -31,6 +31,7 @@ The brief is silent on these. Each says what the app does today.
 - Only the person who logged an alarm can relabel, correct or delete it. Not even an admin can.
 - A relabelled alarm always says that it was relabelled, even if it has been changed back.
 - An alarm never moves to another alert.
+- An alert takes at most 10,000 alarms, counting deleted ones that were ever real problems. One that was already over that keeps what it has.
 - No alarm is counted twice: an alert has at most one alarm at any one time.
 
 ### Proposals
@@ -39,6 +40,7 @@ The brief is silent on these. Each says what the app does today.
 - A proposal points out each problem that has joined its list, left it or been edited since it was made. It shows those that have left or been edited as they were then.
 - Deleting, relabelling or correcting a real problem never takes it off the screen of a proposal that would have missed it.
 - Only a lead adopts or rejects a proposal.
+- While its alert is within the limit on alarms, a proposal can be read, adopted, rejected and withdrawn, whatever the notes, and nothing stops a lead from rejecting it (but see question 1).
 - Adoption is refused if the list of missed problems isn't the one that the lead saw.
 - A threshold changes only when a proposal is adopted, and then to exactly what was proposed.
 - A proposal's terms never change, and that includes their unit. Once it's adopted, rejected or withdrawn, nothing about it does.
@@ -61,5 +63,6 @@ The brief is silent on these. Each says what the app does today.
 - While a proposal is open, its alert can be renamed or handed over, but its unit can't change.
 - Adopting changes the threshold in the notebook only. Someone still has to change it in the monitoring system.
 - No two alerts in use have the same name, whatever its capitals, extra spaces or invisible characters.
+- The alarm after the 10,000th is refused, with the limit and the advice to retire the alert and add it afresh. A problem that was deleted before traces were kept doesn't count. On an alert from before the limit, with some 16,000 of the longest notes, a proposal is still too large to close until some are deleted.
 - A retired alert keeps its history, but takes no new alarms or proposals. It can't be retired while a proposal is open, and it can be brought back.
 - An alert is handed over only to someone who can sign in.

@@ -4,6 +4,8 @@ An alert tuning notebook for an on-call team. After each alarm, the engineer log
 
 A proposal also lists the real problems that it would have missed, had they not been deleted, relabelled or given a higher reading. **Changes made before the release that added this list (January 2027) left no trace,** so it can't show those.
 
+**An alert takes at most 10,000 alarms,** counting deleted ones that were ever real problems. After that, retire it and add it afresh. Proposals aren't limited.
+
 [SPEC.md](SPEC.md) is the brief, and [NOTES.md](NOTES.md) has the rules and the open questions.
 
 ## Starting it

@@ -13,6 +13,9 @@ const clock_allowance = 5m
 // Anything before 2000 is a slip in typing the year.
 const earliest_ms = 946_684_800_000
 
+// A proposal copies its alert's alarms, and has to stay small enough to read and to close.
+const most_alarms = 10_000
+
 // Returns the alarm's id.
 export mutation log(
   user: User,
@@ -24,6 +27,7 @@ export mutation log(
   claim succeeds
     == ((old db).alerts.row(alert_id) is some(found)
       and not found.is_retired
+      and (old db).alarms_held(alert_id) < 10_000
       and report.peak >= found.first_threshold
       and earliest_ms <= report.fired_at.ms()
       and report.fired_at <= (old tx).now + 5m
@@ -34,6 +38,7 @@ export mutation log(
 
   alert = access.alert(db, alert_id)
   alerts.check_is_in_use(alert)
+  check_has_room(db, alert_id)
   id = tx.new_id()
   check_report(alert, report, tx.now)
   check_not_logged(db, id, alert_id, report.fired_at)
@@ -99,6 +104,14 @@ fn leave_trace(edit db: State, now: Moment, id: Str, saved: Alarm, is_deleted: B
 
   if not lows.is_empty() {
     db.traces.put((saved.alert_id, id), Trace { lows, changed_at: now, is_deleted })
+  }
+}
+
+fn check_has_room(db: State, alert_id: Str) {
+  if db.alarms_held(alert_id) >= most_alarms {
+    fail calls.invalid(
+      "An alert takes at most {most_alarms.with_commas()} alarms, counting deleted real problems, and this one is full. Retire it and add it afresh."
+    )
   }
 }
 

@@ -20,7 +20,7 @@ pub fn config() -> http.Config {
   }
 }
 
-// An adoption sends back its list of missed problems. The store saves no larger change than this.
+// An adoption sends back its list of missed problems, which can be 38 MB for a full alert.
 const largest_adoption = 64 << 20
 
 // A file's add_routes serves its queries and mutations.

@@ -26,7 +26,11 @@ view AlarmScreen(id: Text) at "/alarms/{id}" in Shell {
     <div class="card stack form-card">
       <AlarmFacts entry={@entry}/>
       if @entry.may_change {
-        <AlarmButtons case={@entry.case} was_ever_real={@entry.was_ever_real} on.correct={@is_correcting = true}/>
+        <AlarmButtons
+          case={@entry.case}
+          was_ever_real={@entry.was_ever_real}
+          on.correct={@is_correcting = true}
+        />
       } else {
         <p class="muted">"Only {@entry.case.logged_by}, who logged this alarm, can relabel it."</p>
       }

@@ -1,7 +1,8 @@
 #!/usr/bin/env node
-// Proposals are unlimited, so they can fill the server's memory. A lead can still reject one then.
+// Proposals are unlimited, so they can fill the server's memory. A lead can still reject one then,
+// if its copy fits in the store's reserve (NOTES.md, question 1). This writes 2 GB to the disk.
 import assert from "node:assert/strict"
-import { addAlert, becomeLead, call, hour, inBatches, propose, start, stop } from "./server.mjs"
+import { addAlert, becomeLead, call, hour, inBatches, propose, start, stop } from "../test/server.mjs"
 
 async function addProblems(name, count) {
   const alert_id = await addAlert(name)
@@ -17,7 +18,7 @@ async function fillWithProposals(alert_id) {
 try {
   await start({ STET_MEMORY: "1G" })
   await becomeLead("Lee")
-  const id = await propose(await addProblems("CPU", 10_000))
+  const id = await propose(await addProblems("CPU", 1000))
   await assert.rejects(fillWithProposals(await addProblems("Disk", 2000)), /got 507/)
 
   await call("decisions/reject", { id, note: "" })
