@@ -1,10 +1,14 @@
 // Logging an alarm within ten minutes of another, which may be the same one.
 import test_tabs { BrowserTab, css }
 import server/scenarios { TestClient, wait }
+import ../share/cases { Report }
+import ../share/readings { Reading }
 import ./account { joined }
+import ./alarms { delete_alarm, february, report_of }
 import ./alerts { add_alert }
 import ./main { play }
 import ./people { invited }
+import ./team { race }
 
 with scenarios, test_tabs
 
@@ -50,5 +54,84 @@ test "an engineer is asked whether an alarm within ten minutes of another is a d
     lees_tab.click("Yes, log it")
     expect lees_tab.is_visible("The alarm is logged.")
     expect loggers(ann, cpu) == ["ann", "lee", "bo"]
+  })
+}
+
+// A real problem, some time from 03:00 on February 9.
+fn report_at(offset: Duration, peak: Reading = 85) -> Report {
+  Report { ..report_of(9, peak, :real), fired_at: february(9) + offset }
+}
+
+test "it asks exactly when an alarm is within ten minutes, about the nearest, or the earlier of two" {
+  set_time_limit(2m)
+  play(() => {
+    (ann, bo) = (joined("ann"), joined("bo"))
+    (cpu, disk) = (add_alert(ann), add_alert(ann, "Disk"))
+
+    // Neither another alert's alarm nor a deleted one is asked about.
+    _ = bo.send(Server.alarms.log(disk, report_at(1m)))
+    delete_alarm(bo, bo.send(Server.alarms.log(cpu, report_at(-1m))))
+
+    // They're logged latest first, and far enough apart that Bo isn't asked.
+    (before, after) = (each(5m + 1s, 7m, 10m, 10m + 1ms), each(5m, 7m, 10m, 10m + 1ms))
+    _ = bo.send(Server.alarms.log(cpu, report_at(after, 92)))
+    _ = bo.send(Server.alarms.log(cpu, report_at(-before, 81)))
+
+    tab = log_by_form(ann, cpu, "03:00", "85")
+    if min(before, after) > 10m {
+      expect question(tab).is_empty() and loggers(ann, cpu) == ["bo", "ann", "bo"]
+    } else {
+      expect question(tab) is [asked]
+        and asked.ends_with(if before <= after { "81%." } else { "92%." })
+      expect loggers(ann, cpu) == ["bo", "bo"]
+    }
+  })
+}
+
+test "an alarm that would be refused anyway is refused with no question" {
+  play(() => {
+    ann = joined("ann")
+    cpu = add_alert(ann)
+    _ = ann.send(Server.alarms.log(cpu, report_at(0s)))
+    for (time, peak, refusal) in [
+      ("03:00", "85", "ann has already logged an alarm at that time."),
+      ("03:01", "8.5", "This alert has never fired below 80%. Check the reading."),
+    ] {
+      tab = log_by_form(ann, cpu, time, peak)
+      expect question(tab).is_empty() and tab.texts(css(".field-error")) == [refusal]
+    }
+  })
+}
+
+test "a nearer alarm that's logged behind the question is asked about too" {
+  play(() => {
+    (ann, bo, cy) = (joined("ann"), joined("bo"), joined("cy"))
+    cpu = add_alert(ann)
+    _ = bo.send(Server.alarms.log(cpu, report_at(-10m)))
+    tab = log_by_form(ann, cpu, "03:00", "85")
+    _ = cy.send(Server.alarms.log(cpu, report_at(1m, 86)))
+    tab.click("Yes, log it")
+    expect question(tab) == ["cy has already logged one for Feb 9, 2027, 3:01 AM, at 86%."]
+
+    wait(1s)
+    tab.set_network(each(:ok, :lost_reply(1)))
+    tab.click("Yes, log it")
+    wait(45s)
+    expect tab.address() == "/alarms" and loggers(ann, cpu) == ["cy", "ann", "bo"]
+  })
+}
+
+test "of two people who log a minute apart at once, only one gets through unasked" {
+  set_time_limit(2m)
+  play(() => {
+    (ann, bo) = (joined("ann"), joined("bo"))
+    cpu = add_alert(ann)
+    replies = race([
+      ann.new_call(Server.alarms.log(cpu, report_at(0s))),
+      bo.new_call(Server.alarms.log(cpu, report_at(1m))),
+    ])
+
+    (winner, loser) = if replies[0].status() == 200 { ("ann", 1) } else { ("bo", 0) }
+    expect loggers(ann, cpu) == [winner] and replies[loser].contains("within ten minutes")
   })
 }
