@@ -5,7 +5,6 @@ The brief is silent on these. Each says what the app does today.
 
 1. **Which should give on a server that's full: unlimited proposals, or "nothing stops a lead from rejecting"?** Today it's the second. Each closed proposal keeps up to 50 MB in memory for good, so enough of them fill any server, and then almost nothing is saved until it's given more memory. A rejection still goes through if its own copy is small: with the longest notes, 1,500 missed problems did and 2,000 didn't. The alternatives are a cap on closed proposals, or keeping every version of every alarm, so that proposals needn't copy them.
 6. **May an alert's unit change once it has alarms?** Yes, so that a slip can be mended, but not while a proposal is open. No number is converted, so its threshold and alarms then read in the new unit, while closed proposals keep the old one. An alarm or a proposal that's on its way at that moment takes the new unit too. If that's too loose, the unit could be fixed at the first alarm.
-8. **When are two entries the same alarm?** Only when their times are equal. The form starts at the minute that it was opened, so two people who log one page and don't set the time get two alarms. The form could warn of an alarm a few minutes away.
 9. **May two people have the same name?** Yes, and nobody can be renamed once they've joined. The screens then can't tell them apart, so a lead could invite a second "Bo" whose alarms look like Bo's. Every admin that ADMIN_EMAIL adds is called "Admin". Names could be made unique, and open to correction.
 
 ## Rules that must always hold
@@ -50,6 +49,7 @@ The brief is silent on these. Each says what the app does today.
 - A reading or a threshold has up to three decimal places, and may be negative.
 - An alarm can't be dated in the future (five minutes are allowed for a fast clock), or before 2000.
 - An alarm's reading has to reach the threshold that its alert was added with, which stays on record. It may be below today's, since an alarm can be logged late, and the pager may lag behind the notebook.
+- If its alert has an alarm within ten minutes either way, exactly ten included, logging first asks whether this is a different one. The question gives the nearest one's time, reading and logger, taking the earlier on a tie. No logs nothing, and leaves the form filled in. If a nearer alarm arrives before the answer, that's asked about too. An equal time, like any other refusal, gets no question, and nor does a correction.
 - Every recorded alarm is replayed. Those that are already below today's threshold are marked as already silent.
 - A threshold never comes back down. To start again lower, retire the alert and add it afresh.
 - A lead may decide their own proposal. The record names who proposed and who decided.

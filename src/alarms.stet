@@ -16,13 +16,15 @@ const earliest_ms = 946_684_800_000
 // A proposal copies its alert's alarms, and has to stay small enough to read and to close.
 const most_alarms = 10_000
 
-// Returns the alarm's id.
+// Returns the alarm's id. `different_from` is the nearby alarm that the engineer has said this
+// isn't.
 export mutation log(
   user: User,
   edit db: State,
   edit tx: Tx,
   alert_id: Text,
   report: Report,
+  different_from: Text? = none,
 ) -> Text {
   claim succeeds
     == ((old db).alerts.row(alert_id) is some(found)
@@ -31,7 +33,9 @@ export mutation log(
       and report.peak >= found.first_threshold
       and earliest_ms <= report.fired_at.ms()
       and report.fired_at <= (old tx).now + 5m
-      and (old db).alarms.find(it => it.firing, (alert_id, report.fired_at)) is none)
+      and (old db).alarms.find(it => it.firing, (alert_id, report.fired_at)) is none
+      and ((old db).nearby_alarm(alert_id, report.fired_at) is none
+        or (old db).nearby_alarm(alert_id, report.fired_at) == different_from))
   claim if succeeds {
     db.alarms.row(result) == Alarm { alert_id, logger_id: user.id, report }
   }
@@ -42,6 +46,10 @@ export mutation log(
   id = tx.new_id()
   check_report(alert, report, tx.now)
   check_not_logged(db, id, alert_id, report.fired_at)
+  if db.nearby_alarm(alert_id, report.fired_at) is some(nearest) and different_from != nearest {
+    fail calls.invalid("There's already an alarm within ten minutes of that.").with_code("nearby")
+  }
+
   db.alarms.insert(id, Alarm { alert_id, logger_id: user.id, report })
   id
 }

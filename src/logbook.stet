@@ -36,6 +36,12 @@ export query one(user: User, db: State, id: Text) -> Entry {
   entry(db, user, id, access.alarm(db, id))
 }
 
+// The alarm to ask about, before another is logged for `fired_at`.
+export query nearby(user: User, db: State, alert_id: Text, fired_at: Moment) -> Entry? {
+  id = try db.nearby_alarm(alert_id, fired_at)
+  entry(db, user, id, access.alarm(db, id))
+}
+
 // The filters are "alert", by id, "label", and "mine". The newest alarms come first, unless the
 // query has another order.
 export query page(user: User, db: State, query: Query) -> ServerPage<Entry> {

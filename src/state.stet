@@ -206,6 +206,16 @@ pub fn State.cases(self, alert_id: Str) -> List<Case> {
   logged.map(((id, alarm)) => @case_of(id, alarm)).sorted_by(case => -case.report.fired_at.ms())
 }
 
+// The id of the alert's alarm that's nearest to `at`, if any is within ten minutes. Of two that are
+// as near, it's the earlier.
+pub fn State.nearby_alarm(self, alert_id: Str, at: Moment) -> Text? {
+  by_time = @alarms.all_by(it => it.firing)
+  nearby = by_time.from((alert_id, at - 10m)).through((alert_id, at + 10m)).to_list()
+  nearby.min_by(((_, alarm)) => (distance(alarm.report.fired_at, at), alarm.report.fired_at))?.0
+}
+
+fn distance(a: Moment, b: Moment) -> Duration { max(a, b) - min(a, b) }
+
 // How many alarms count toward an alert's limit. A proposal can hold any of them.
 pub fn State.alarms_held(self, alert_id: Str) -> Int {
   @alarms.count_by(it => it.alert, alert_id) + @traces.count_by(it => it.deleted, alert_id)

@@ -1,11 +1,14 @@
 // Logging an alarm, and correcting one.
 import editing { Draft }
+import locale
 import router
+import widgets/dialog
 import widgets/toasts
 import ../../share/cases { Case, Label, Report }
 import ../../share/readings { written }
 import ../../src/alarms
 import ../../src/alerts { Alert }
+import ../../src/logbook { Entry }
 import ./layout { Field, LongField, Shell }
 
 // `alert` is the id of the alert to start with.
@@ -42,9 +45,10 @@ view LogAlarmForm(choices: List<Alert>, first_choice: Text) {
     edits={edit @draft}
     key={first_choice}
     on.submit={
-      _ = await Server.alarms.log(@alert_id, form)
-      toasts.show("The alarm is logged.", kind: :success)
-      router.push("/alarms")
+      if await log_unless_same(@alert_id, form) {
+        toasts.show("The alarm is logged.", kind: :success)
+        router.push("/alarms")
+      }
     }
   >
     <div>
@@ -62,6 +66,34 @@ view LogAlarmForm(choices: List<Alert>, first_choice: Text) {
     <ReportFields report={edit @draft}/>
     <footer><button class="primary">"Log alarm"</button></footer>
   </form>
+}
+
+// Returns false if the engineer says that it's an alarm which has been logged already. The server
+// says when to ask, since a nearer alarm can arrive while a question is up.
+fn log_unless_same(alert_id: Text, report: Report) -> Bool {
+  var different_from: Text? = none
+  loop {
+    _ = await Server.alarms.log(alert_id, report, different_from) catch e {
+      if e.code != "nearby" { fail e }
+      other = await Server.logbook.nearby(alert_id, report.fired_at) else continue
+      if not await is_different_from(other) { return false }
+      different_from = other.case.id
+      continue
+    }
+
+    return true
+  }
+}
+
+fn is_different_from(other: Entry) -> Bool {
+  Case { report, logged_by, .. } = other.case
+  (time, reading) = (locale.date_time(report.fired_at), written(report.peak, other.unit))
+  await dialog.confirm(
+    "Is this a different alarm?",
+    "{logged_by} has already logged one for {time}, at {reading}.",
+    accept: "Yes, log it",
+    decline: "No, it's the same",
+  )
 }
 
 // The field for a time has no seconds.
