@@ -1,5 +1,5 @@
-import test_tabs { open_tab }
-import server/scenarios { TestClient, anonymous, checkpoint }
+import test_tabs { css, open_tab }
+import server/scenarios { TestClient, anonymous, checkpoint, wait }
 import ./account { mailed_code, signed_in }
 import ./main { play }
 import ./people
@@ -56,5 +56,34 @@ test "an admin can disable another, even the first, but not themselves" with sce
     ann.send(Server.people.set_disabled(id_of(ann, "admin"), true))
     expect first.send(Server.people.list()) fails e and e.kind is :signed_out
     expect ann.send(Server.people.set_disabled(ann_id, true)) fails e and e.kind is :forbidden
+  })
+}
+
+// ## Names
+
+const name_is_taken = "Someone already has that name. Add an initial or a surname."
+
+test "a second Bo is refused at the name, with no mail, even once Bo is disabled"
+    with scenarios, test_tabs {
+  play(() => {
+    ((_, bo_id), (lee, _)) = (invited("bo"), invited("lee", :lead))
+    lee.send(Server.people.set_disabled(bo_id, each(false, true)))
+    (tab, since) = (lee.open_tab("/people"), checkpoint())
+    tab.type("Their name", "Bo ")
+    tab.type("Their email", "kay@example.com")
+    tab.click("Invite")
+    wait(1m)
+    expect tab.texts(css(".field-error")) == [name_is_taken] and tab.is_focused("Their name")
+    expect since.outgoing_calls("MAIL kay@example.com").is_empty()
+      and tab.count(css(".list li")) == 3
+
+    for mails in 1..=2 {
+      tab.type("Their name", "Bo K")
+      tab.type("Their email", "kay@example.com")
+      tab.click("Invite")
+      wait(5m)
+      expect since.outgoing_calls("MAIL kay@example.com").size == mails
+      expect tab.count(css(".field-error, .form-error")) == 0 and tab.count(css(".list li")) == 4
+    }
   })
 }
