@@ -6,6 +6,7 @@ import ../share/cases { Case }
 import ../share/readings { Reading }
 import ./access
 import ./account
+import ./names { as_read }
 import ./state { State }
 
 pub type AlertDetails = state.AlertDetails
@@ -157,10 +158,4 @@ fn is_name_taken(db: State, id: Str, name: Str) -> Bool {
     other = row.value()
     row.key() != id and not other.is_retired and as_read(other.details.name) == wanted
   })
-}
-
-// A browser draws any run of spaces as one, and some characters not at all.
-fn as_read(name: Str) -> Text {
-  visible = unicode.split_where(unicode.name_key(name), unicode.is_default_ignorable).join("")
-  unicode.words(visible).join(" ")
 }

@@ -65,7 +65,7 @@ test "a stray space doesn't get a second alert with the same name" {
 }
 
 // A way to type "Café load", each of which is drawn alike but for its capitals.
-fn cafe_load() -> Text {
+pub fn cafe_load() -> Text {
   first = each("Café", " CAFE\u{301}", "Ca\u{ad}fé\u{200e}")
   gap = each(" ", "  ", "\t", "\n", "\u{a0}", "\u{200b} ")
   "{first}{gap}load"

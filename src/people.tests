@@ -1,10 +1,12 @@
 import test_tabs { css, open_tab }
-import server/scenarios { TestClient, anonymous, checkpoint, wait }
+import server/scenarios { TestClient, anonymous, checkpoint, kill, start, wait }
 import ./account { mailed_code, signed_in }
+import ./alerts { cafe_load }
 import ./main { play }
 import ./people
 import ./reset
 import ./roles { Role }
+import ./team { race }
 
 // Returns someone whom the admin has invited, and their account's id.
 pub fn invited(name: Str, role: Role = :engineer) -> (TestClient, Text) {
@@ -85,5 +87,54 @@ test "a second Bo is refused at the name, with no mail, even once Bo is disabled
       expect since.outgoing_calls("MAIL kay@example.com").size == mails
       expect tab.count(css(".field-error, .form-error")) == 0 and tab.count(css(".list li")) == 4
     }
+  })
+}
+
+fn invite_as(staff: TestClient, name: UserName, mailbox: Str) {
+  staff.send(Server.people.invite(name, "{mailbox}@example.com", :engineer))
+}
+
+fn names_seen_by(staff: TestClient) -> List<Text> {
+  staff.send(Server.people.list()).map(it => it.name).sorted()
+}
+
+test "names that read alike are one name, until its invitation is withdrawn" with scenarios {
+  set_time_limit(2m)
+  play(() => {
+    (admin, twin) = (signed_in("admin"), cafe_load())
+    invite_as(admin, "Café load", "first")
+    invite_as(admin, "Caféload", "other")
+    expect invite_as(admin, twin, "new") fails e and e.message == name_is_taken
+    expect invite_as(admin, twin, "other") fails e and e.message == name_is_taken
+    expect names_seen_by(admin) == ["Admin", "Café load", "Caféload"]
+
+    invite_as(admin, twin, "first")
+    admin.send(Server.people.withdraw(id_of(admin, "first")))
+    invite_as(admin, "Café load", "new")
+    expect names_seen_by(admin) == ["Admin", "Café load", "Caféload"]
+  })
+}
+
+test "each admin that's added at start-up is Admin, but nobody is invited as one" with scenarios {
+  play(() => {
+    kill()
+    start(["ADMIN_EMAIL=second@example.com"])
+    admin = signed_in("second")
+    expect names_seen_by(admin) == ["Admin", "Admin"]
+    expect invite_as(admin, each("Admin", "admin"), "new") fails e and e.message == name_is_taken
+  })
+}
+
+test "of two leads who invite a Bo at once, one is told that the name is taken" with scenarios {
+  set_time_limit(2m)
+  play(() => {
+    (admin, (lee, _)) = (signed_in("admin"), invited("lee", :lead))
+    replies = race([
+      admin.new_call(Server.people.invite("Bo", "one@example.com", :engineer)),
+      lee.new_call(Server.people.invite("BO", "two@example.com", :engineer)),
+    ])
+
+    (winner, loser) = if replies[0].status() == 200 { ("Bo", 1) } else { ("BO", 0) }
+    expect replies[loser].contains(name_is_taken) and names_seen_by(lee) == ["Admin", winner, "lee"]
   })
 }

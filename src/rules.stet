@@ -3,6 +3,7 @@
 //
 // In `all_changes`, the old row is none if it's being added, and the new one if it's being removed.
 import server/saved_state { Tx }
+import ./names { as_read }
 import ./roles { Role }
 import ./state { Closing, State, Terms }
 
@@ -10,6 +11,18 @@ fn is_lead(tx: Tx) -> Bool { tx.role >= Role.lead.rank() }
 
 pub fn names_are_own(before: State, after: State, tx: Tx) -> Bool {
   is_lead(tx) or after.names.all_changes(before.names, (id, _, _) => id == tx.user_id)
+}
+
+// People who already share a name may keep it. An admin who is added at start-up names themselves.
+pub fn names_are_distinct(before: State, after: State, tx: Tx) -> Bool {
+  after.names.all_changes(before.names, (id, old_name, new_name) => {
+    name = new_name else return true
+    if name == "Admin" and id == tx.user_id and tx.role >= Role.admin.rank() { return true }
+    if old_name is some(was) and as_read(was) == as_read(name) { return true }
+    after.names.all()
+      .to_list()
+      .all(((other_id, other)) => { other_id == id or as_read(other) != as_read(name) })
+  })
 }
 
 // ## Alerts

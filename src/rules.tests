@@ -83,6 +83,19 @@ test "only a lead can set someone else's name" {
     == "only a lead can set someone else's name"
 }
 
+test "nobody is given a name that reads like someone else's" {
+  rule = "nobody is given a name that reads like someone else's"
+  var before = notebook()
+  for (id, name) in [("admin", "Admin"), ("ann", "Ann"), ("bo", "Bo"), ("twin", "Bo")] {
+    before.names.insert(id, name)
+  }
+
+  expect broken_rule_from(before, "lee", db => db.names.put(each("new", "ann"), "bo ")) == rule
+  expect broken_rule_from(before, "lee", db => db.names.put(each("new", "lee"), "Admin")) == rule
+  expect broken_rule_from(before, "lee", db => db.names.put("new", "Bo K")) is none
+  expect broken_rule_from(before, "lee", db => db.names.put("twin", "BO")) is none
+}
+
 test "only its owner or a lead changes an alert" {
   rule = "only its owner or a lead changes an alert"
   expect broken_rule(each("ann", "lee"), db => db.alerts.put("cpu", alert_of("bo"))) is none

@@ -296,6 +296,12 @@ pub State is saved_state.Stored {
     )
     proved require kept_names
 
+    kept_apart = tx.keeps_rule(
+      "nobody is given a name that reads like someone else's",
+      rules.names_are_distinct(before, after, tx),
+    )
+    proved require kept_apart
+
     kept_owners = tx.keeps_rule(
       "only its owner or a lead changes an alert",
       rules.alerts_are_managed(before, after, tx),
