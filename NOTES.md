@@ -5,7 +5,6 @@ The brief is silent on these. Each says what the app does today.
 
 1. **Which should give on a server that's full: unlimited proposals, or "nothing stops a lead from rejecting"?** Today it's the second. Each closed proposal keeps up to 50 MB in memory for good, so enough of them fill any server, and then almost nothing is saved until it's given more memory. A rejection still goes through if its own copy is small: with the longest notes, 1,500 missed problems did and 2,000 didn't. The alternatives are a cap on closed proposals, or keeping every version of every alarm, so that proposals needn't copy them.
 6. **May an alert's unit change once it has alarms?** Yes, so that a slip can be mended, but not while a proposal is open. No number is converted, so its threshold and alarms then read in the new unit, while closed proposals keep the old one. An alarm or a proposal that's on its way at that moment takes the new unit too. If that's too loose, the unit could be fixed at the first alarm.
-9. **May two people have the same name?** Yes, and nobody can be renamed once they've joined. The screens then can't tell them apart, so a lead could invite a second "Bo" whose alarms look like Bo's. Every admin that ADMIN_EMAIL adds is called "Admin". Names could be made unique, and open to correction.
 
 ## Rules that must always hold
 
@@ -46,6 +45,7 @@ The brief is silent on these. Each says what the app does today.
 
 ## Other rules that a user would notice
 - People join only by invitation, because the notebook shows where a team's monitoring is blind.
+- An invitation is refused if its name reads like anyone else's, compared as alerts' names are. Invited and disabled people count, and a withdrawn invitation frees its name. An address can always be invited again under its own name, people who already share a name keep it, and every admin who is added at start-up is "Admin". Nobody can be renamed once they've joined.
 - A reading or a threshold has up to three decimal places, and may be negative.
 - An alarm can't be dated in the future (five minutes are allowed for a fast clock), or before 2000.
 - An alarm's reading has to reach the threshold that its alert was added with, which stays on record. It may be below today's, since an alarm can be logged late, and the pager may lag behind the notebook.

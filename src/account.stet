@@ -1,17 +1,28 @@
 // Joining, signing in, and a user's own account.
 import calls
+import error
 import unicode
 import server/backend { Password, Session, User }
 import server/members { Member }
 import ../share/joining { anyone_may_join }
 import ./access
 import ./account_mail
+import ./names { as_read }
 import ./roles { Role }
 import ./state { database, State }
 
 pub type UserName = state.UserName
 
 export query my_name(user: User, db: State) -> Text { db.name_of(user.id) }
+
+pub const name_is_taken = "Someone already has that name. Add an initial or a surname."
+
+// Invited and disabled people count. Someone who already shares their name may keep it.
+pub fn may_be_named(db: State, id: Str, name: Str) -> Bool {
+  wanted = as_read(name)
+  (db.names.get(id) is some(own) and as_read(own) == wanted)
+    or db.names.all().to_list().all(((_, other)) => as_read(other) != wanted)
+}
 
 pub data Teammate { key id: Text, name: Text }
 
@@ -44,6 +55,7 @@ export mutation join(
   if not anyone_may_join { fail calls.forbidden("You need an invitation to join.") }
   account_mail.check_can_send()
   backend.sign_up_with_code(edit session, email, password, code, database, (draft, user) => {
+    if not may_be_named(draft.state, user.id, name) { fail error.bad_request(name_is_taken) }
     draft.state.names.insert(user.id, name)
   })
 }

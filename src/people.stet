@@ -4,6 +4,7 @@
 //
 // Nothing here sets a password or an address, since whoever can do that can sign in as anyone, and
 // read what's private to them. People choose their own passwords, by a link that's mailed to them.
+import calls
 import server/backend { After, Staff, Tx }
 import server/members
 import server/password_reset
@@ -63,6 +64,10 @@ Invitation is backend.Change {
     if @role is not :engineer { roles.check_at_least(staff.role, :admin) }
     member = password_reset.invite(edit tx, @email, members.as_staff(staff), database)
     members.set_role(edit tx, member.id, @role.rank(), members.as_staff(staff), database)
+    if not account.may_be_named(db, member.id, @name) {
+      fail calls.invalid(account.name_is_taken, field: "name")
+    }
+
     db.names.put(member.id, @name)
   }
 }

@@ -17,7 +17,7 @@ pub fn names_are_own(before: State, after: State, tx: Tx) -> Bool {
 pub fn names_are_distinct(before: State, after: State, tx: Tx) -> Bool {
   after.names.all_changes(before.names, (id, old_name, new_name) => {
     name = new_name else return true
-    if name == "Admin" and id == tx.user_id and tx.role >= Role.admin.rank() { return true }
+    if name == "Admin" and id == tx.user_id and old_name is none { return true }
     if old_name is some(was) and as_read(was) == as_read(name) { return true }
     after.names.all()
       .to_list()

@@ -91,7 +91,9 @@ test "nobody is given a name that reads like someone else's" {
   }
 
   expect broken_rule_from(before, "lee", db => db.names.put(each("new", "ann"), "bo ")) == rule
-  expect broken_rule_from(before, "lee", db => db.names.put(each("new", "lee"), "Admin")) == rule
+  expect broken_rule_from(before, "lee", db => db.names.put("new", "Admin")) == rule
+  expect broken_rule_from(before, "ann", db => db.names.put("ann", "Admin")) == rule
+  expect broken_rule_from(before, "new", db => db.names.put("new", "Admin")) is none
   expect broken_rule_from(before, "lee", db => db.names.put("new", "Bo K")) is none
   expect broken_rule_from(before, "lee", db => db.names.put("twin", "BO")) is none
 }
