@@ -23,6 +23,11 @@ pub fn describe_alert(manager: TestClient, id: Str, name: state.AlertName, unit:
   _ = manager.send(Server.alerts.update(id, Edit.of(was, AlertDetails { ..was, name, unit })))
 }
 
+fn heading_of(person: TestClient, id: Str) -> (Text, Text) {
+  details = copy alert_seen_by(person, id).value.details
+  (details.name, details.unit)
+}
+
 test "an alert is added once, even if it's sent again after the server is killed" {
   play(() => {
     ann = joined("ann")
@@ -107,6 +112,26 @@ test "an owner renames an alert, and hands it over with its open proposal" with 
     expect tab.is_visible("Fires at 80% · Owned by bo") and not tab.is_visible("Settings")
     expect us.ann.send(Server.proposals.withdraw(id)) fails e and e.kind is :forbidden
     us.bo.send(Server.proposals.withdraw(id))
+  })
+}
+
+test "a new unit for an alert with alarms is saved only after a yes" with test_tabs {
+  play(() => {
+    us = team()
+    tab = us.ann.open_tab("/alerts/{us.cpu}/settings")
+    tab.type("Name", "Processor")
+    tab.type("Unit", "ms")
+    tab.click("Save")
+    expect tab.has_text(css("dialog"), "Nothing is converted")
+      and tab.has_text(css("dialog"), "80% will read 80 ms")
+    tab.click("Cancel")
+    expect heading_of(us.bo, us.cpu) == ("CPU", "%") and tab.value("Unit") == "ms"
+    expect tab.count(css("dialog, .form-error")) == 0
+
+    tab.click("Save")
+    tab.click("Change the unit")
+    expect tab.is_visible("Fires at 80 ms · Owned by ann")
+    expect heading_of(us.bo, us.cpu) == ("Processor", "ms")
   })
 }
 
