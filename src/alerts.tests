@@ -1,5 +1,5 @@
 import test_tabs { css }
-import server/scenarios { TestClient, anonymous, kill, start }
+import server/scenarios { TestClient, anonymous, kill, start, wait }
 import ./account { joined, signed_in }
 import ./alarms { log_alarm }
 import ./main { play }
@@ -132,6 +132,28 @@ test "a new unit for an alert with alarms is saved only after a yes" with test_t
     tab.click("Change the unit")
     expect tab.is_visible("Fires at 80 ms · Owned by ann")
     expect heading_of(us.bo, us.cpu) == ("Processor", "ms")
+  })
+}
+
+test "saving asks exactly if the unit differs and there's an alarm, however new" with test_tabs {
+  set_time_limit(2m)
+  play(() => {
+    ann = joined("ann")
+    (cpu, disk) = (add_alert(ann), add_alert(ann, "Disk"))
+    tab = ann.open_tab("/alerts/{cpu}/settings")
+    (name, unit, has_alarm) = (each("CPU", "Load"), each("%", "ms", ""), each(false, true))
+    tab.type("Name", name)
+    tab.type("Unit", unit)
+    tab.type("What it watches", "The web servers")
+
+    // The alarm is logged while the save is on its way.
+    tab.set_network(:late_request(1s))
+    tab.click("Save")
+    _ = log_alarm(ann, if has_alarm { cpu } else { disk }, 1, 85, :needless)
+    wait(5s)
+    should_ask = has_alarm and unit != "%"
+    expect tab.is_visible("Change the unit") == should_ask
+    expect heading_of(ann, cpu) == if should_ask { ("CPU", "%") } else { (name, unit) }
   })
 }
 
