@@ -1,10 +1,7 @@
 # Notes
 
 ## Open questions
-The brief is silent on these. Each says what the app does today.
-
 1. **Which should give on a server that's full: unlimited proposals, or "nothing stops a lead from rejecting"?** Today it's the second. Each closed proposal keeps up to 50 MB in memory for good, so enough of them fill any server, and then almost nothing is saved until it's given more memory. A rejection still goes through if its own copy is small: with the longest notes, 1,500 missed problems did and 2,000 didn't. The alternatives are a cap on closed proposals, or keeping every version of every alarm, so that proposals needn't copy them.
-6. **May an alert's unit change once it has alarms?** Yes, so that a slip can be mended, but not while a proposal is open. No number is converted, so its threshold and alarms then read in the new unit, while closed proposals keep the old one. An alarm or a proposal that's on its way at that moment takes the new unit too. If that's too loose, the unit could be fixed at the first alarm.
 
 ## Rules that must always hold
 
@@ -61,6 +58,7 @@ The brief is silent on these. Each says what the app does today.
 - Deleting an alarm that is or was a real problem first says that proposals will still show it. One that was relabelled as a false alarm before traces were kept has none, so it goes as any false alarm does.
 - A closed proposal keeps its own copy of the score, the missed and played-down problems, and the alert's name and unit, whatever happens to those later. One that was closed before names and units were kept shows those that its alert had at the upgrade.
 - While a proposal is open, its alert can be renamed or handed over, but its unit can't change.
+- Otherwise its unit can change, and no number is converted. If it has alarms, saving first asks, and says how the threshold will read. No saves nothing. Deleted alarms don't bring the question, though a played-down one then reads in the new unit, as does an alarm or a proposal that's on its way.
 - Adopting changes the threshold in the notebook only. Someone still has to change it in the monitoring system.
 - No two alerts in use have the same name, whatever its capitals, extra spaces or invisible characters.
 - The alarm after the 10,000th is refused, with the limit and the advice to retire the alert and add it afresh. A problem that was deleted before traces were kept doesn't count. On an alert from before the limit, with some 16,000 of the longest notes, a proposal is still too large to close until some are deleted.

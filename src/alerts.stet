@@ -3,7 +3,7 @@ import calls { Edit, Seen }
 import unicode
 import server/backend { Tx, User }
 import ../share/cases { Case }
-import ../share/readings { Reading }
+import ../share/readings { Reading, written }
 import ./access
 import ./account
 import ./names { as_read }
@@ -85,12 +85,24 @@ export query to_manage(user: User, db: State, id: Text) -> Alert {
   shown(db, id, access.alert_to_manage(db, user, id))
 }
 
+// Without `accepts_new_unit`, a new unit for an alert that has alarms is refused, in words for the
+// page to ask with.
 export mutation update(
   user: User,
   edit db: State,
   id: Text,
   change: Edit<AlertDetails>,
+  accepts_new_unit: Bool = false,
 ) -> AlertDetails {
+  // No alarm's reading gets another unit unasked.
+  claim if succeeds and not accepts_new_unit {
+    every alarm_id: Text {
+      if db.alarms.row(alarm_id)?.alert_id == id {
+        db.alerts.row(id)?.details.unit == (old db).alerts.row(id)?.details.unit
+      }
+    }
+  }
+
   saved = access.alert_to_manage(db, user, id)
   details = change.over(saved.details)
   if not saved.is_retired { check_name_is_free(db, id, details.name) }
@@ -99,6 +111,13 @@ export mutation update(
       "The unit can't change until the open proposal is decided or withdrawn.",
       field: "unit",
     )
+  }
+
+  has_alarms = db.alarms.count_by(it => it.alert, id) > 0
+  if details.unit != saved.details.unit and has_alarms and not accepts_new_unit {
+    was = written(saved.threshold, saved.details.unit)
+    warning = "Nothing is converted. Its threshold of {was} will read {written(saved.threshold, details.unit)}, and its alarms will keep their numbers too."
+    fail calls.invalid(warning).with_code("new_unit")
   }
 
   db.alerts.put(id, state.Alert { ..saved, details, unedited: saved.first_heading() })

@@ -20,7 +20,8 @@ pub fn alert_seen_by(person: TestClient, id: Str) -> Seen<Alert> {
 
 pub fn describe_alert(manager: TestClient, id: Str, name: state.AlertName, unit: state.Unit) {
   was = copy alert_seen_by(manager, id).value.details
-  _ = manager.send(Server.alerts.update(id, Edit.of(was, AlertDetails { ..was, name, unit })))
+  change = Edit.of(was, AlertDetails { ..was, name, unit })
+  _ = manager.send(Server.alerts.update(id, change, accepts_new_unit: true))
 }
 
 fn heading_of(person: TestClient, id: Str) -> (Text, Text) {

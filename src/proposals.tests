@@ -103,12 +103,10 @@ test "a change of unit that races an adoption never reaches the proposal" {
     us = team()
     id = us.propose(90)
     was = copy alert_seen_by(us.ann, us.cpu).value.details
+    change = Edit.of(was, AlertDetails { ..was, unit: "s" })
     replies = race([
       us.lee.new_call(adoption(us.lee, id)),
-      us.ann.new_call(Server.alerts.update(us.cpu, Edit.of(was, AlertDetails {
-        ..was,
-        unit: "s",
-      }))),
+      us.ann.new_call(Server.alerts.update(us.cpu, change, accepts_new_unit: true)),
     ])
 
     was_changed = replies[1].status() == 200

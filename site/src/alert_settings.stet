@@ -2,9 +2,10 @@
 import calls
 import editing { Draft }
 import router
+import widgets/dialog
 import widgets/toasts
 import ../../src/account
-import ../../src/alerts { Alert }
+import ../../src/alerts { Alert, AlertDetails }
 import ./layout { Field, LongField, Shell }
 
 view AlertSettings(id: Text) at "/alerts/{id}/settings" in Shell {
@@ -25,10 +26,7 @@ view DetailsForm(alert: Alert) {
     class="card form-card"
     edits={edit @draft}
     key={alert.id}
-    on.submit={
-      await Server.alerts.update(alert.id, form)
-      router.push("/alerts/{alert.id}")
-    }
+    on.submit={if await save_details(alert.id, form) { router.push("/alerts/{alert.id}") }}
   >
     <div class="pair">
       <Field label="Name" value={edit @draft.name} required/>
@@ -40,6 +38,20 @@ view DetailsForm(alert: Alert) {
     </p>
     <footer><button class="primary">"Save"</button></footer>
   </form>
+}
+
+// Returns false if they say no to a new unit.
+fn save_details(id: Text, change: calls.Edit<AlertDetails>) -> Bool {
+  await Server.alerts.update(id, change) catch e {
+    if e.code != "new_unit" { fail e }
+    if not await dialog.confirm("Change the unit?", e.message, accept: "Change the unit") {
+      return false
+    }
+
+    await Server.alerts.update(id, change, accepts_new_unit: true)
+  }
+
+  true
 }
 
 view HandOverForm(alert: Alert, teammates: List<account.Teammate>) {
