@@ -105,14 +105,15 @@ fn rewrite(edit db: State, now: Moment, id: Str, saved: Alarm, report: Report) {
 
 // Keeps what proposals need of `saved`, which is about to be changed or deleted.
 fn leave_trace(edit db: State, now: Moment, id: Str, saved: Alarm, is_deleted: Bool = false) {
-  var lows = db.traces.get((saved.alert_id, id))?.lows else Frozen.of(List<Alarm>())
+  trace = db.traces.get((saved.alert_id, id))
+  if trace is none and saved.report.label is :needless { return }
+
+  var lows = trace?.lows else Frozen.of(List<Alarm>())
   if saved.report.label is :real and lows.all(low => saved.report.peak < low.report.peak) {
     lows.edit_value(it => it.push(saved))
   }
 
-  if not lows.is_empty() {
-    db.traces.put((saved.alert_id, id), Trace { lows, changed_at: now, is_deleted })
-  }
+  db.traces.put((saved.alert_id, id), Trace { lows, changed_at: now, is_deleted })
 }
 
 fn check_has_room(db: State, alert_id: Str) {

@@ -177,6 +177,19 @@ export query one(user: User, db: State, id: Text) -> ProposalPage {
     result.proposal == shown(db, id, stored)
       and result.replay == replay_of(db, stored).value
       and result.drift == drift(stored.terms.missed, result.replay.missed)
+      and result.played_down
+        == (stored.closing?.played_down.value else db.played_down(stored.terms))
+  }
+
+  // An open proposal has in view every alarm that it would ever have missed.
+  claim if succeeds and db.proposals.row(id) is some(stored) and stored.closing is none {
+    every alarm_id: Text {
+      if db.as_first_missed(stored.terms.alert_id, alarm_id, stored.terms.to) is not none {
+        result.replay.missed.any(case => case.id == alarm_id)
+          or result.drift.left.any(case => case.id == alarm_id)
+          or result.played_down.any(it => it.case.id == alarm_id)
+      }
+    }
   }
 
   saved = access.proposal(db, id)

@@ -3,6 +3,7 @@
 //
 // In `all_changes`, the old row is none if it's being added, and the new one if it's being removed.
 import server/saved_state { Tx }
+import ../share/readings { Reading }
 import ./names { as_read }
 import ./roles { Role }
 import ./state { Closing, State, Terms }
@@ -120,6 +121,33 @@ pub fn relabelling_shows(before: State, after: State) -> Bool {
   })
 }
 
+// ## Traces
+
+// Whatever threshold would have missed it as it was, its trace has a version that's missed too.
+pub fn real_problems_leave_traces(before: State, after: State, tx: Tx) -> Bool {
+  after.alarms.all_changes(before.alarms, (id, old_alarm, new_alarm) => {
+    was = old_alarm else return true
+    if new_alarm == was { return true }
+    trace = after.traces.get((was.alert_id, id)) else return was.report.label is :needless
+    trace.changed_at == tx.now
+      and trace.is_deleted == (new_alarm is none)
+      and (was.report.label is :needless or trace.lows.any(it => it.report.peak <= was.report.peak))
+  })
+}
+
+// A trace changes only with its alarm, loses nothing, and gains only the real problem that was
+// there.
+pub fn traces_are_true(before: State, after: State) -> Bool {
+  after.traces.all_changes(before.traces, ((alert_id, id), old_trace, new_trace) => {
+    (some(trace), some(was)) = (new_trace, before.alarms.get(id)) else return false
+    earlier = old_trace?.lows.value else []
+    was.alert_id == alert_id
+      and after.alarms.get(id) != was
+      and (trace.lows.value == earlier
+        or (was.report.label is :real and trace.lows.value == earlier + [was]))
+  })
+}
+
 // ## Proposals
 
 pub fn proposals_are_owners(before: State, after: State, tx: Tx) -> Bool {
@@ -165,6 +193,14 @@ pub fn closings_have_true_replays(before: State, after: State) -> Bool {
     before,
     after,
     (terms, closing) => before.replay(terms.alert_id, terms.to) == closing.replay.value,
+  )
+}
+
+pub fn closings_keep_the_played_down(before: State, after: State) -> Bool {
+  all_closings(
+    before,
+    after,
+    (terms, closing) => before.played_down(terms) == closing.played_down.value,
   )
 }
 
@@ -214,6 +250,19 @@ pub spec fn proposals_read_the_same(before: State, after: State) -> Bool {
         and now.heading(new_alert).unit == was.heading(old_alert).unit
         and (was.closing is none
           or (now == was and now.heading(new_alert) == was.heading(old_alert)))
+    }
+  }
+}
+
+// Once a threshold would have missed an alarm, how it read then is never lost or rewritten.
+pub spec fn missed_problems_are_remembered(before: State, after: State) -> Bool {
+  every alert_id: Text {
+    every id: Text {
+      every threshold: Reading {
+        if before.as_first_missed(alert_id, id, threshold) is some(first) {
+          after.as_first_missed(alert_id, id, threshold) == first
+        }
+      }
     }
   }
 }

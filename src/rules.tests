@@ -1,7 +1,7 @@
 // These tests break each rule on purpose. The mutations never do, so nothing else would notice if a
 // rule were weakened or removed.
 import server/saved_state
-import ../share/cases { Case, Label, Report }
+import ../share/cases { Case, Label, PlayedDown, Report }
 import ../share/readings { Reading }
 import ./alarms { february, report_of }
 import ./state { Alarm, Alert, AlertDetails, Heading, Proposal, Trace, Verdict }
@@ -56,6 +56,16 @@ fn notebook() -> State {
   db.proposals.insert("open", Proposal(terms_of("ann")))
   db.alarms.insert("leak", alarm_of("bo"))
   db
+}
+
+fn trace_of(lows: List<Alarm>, is_deleted: Bool = false) -> Trace {
+  Trace { lows: Frozen.of(lows), changed_at: february(28), is_deleted }
+}
+
+// Replaces or deletes Bo's real problem, and leaves the trace that the rules ask for.
+fn change_leak(edit db: State, replacement: Alarm?) {
+  db.traces.put(("cpu", "leak"), trace_of([alarm_of("bo")], is_deleted: replacement is none))
+  if replacement is some(alarm) { db.alarms.put("leak", alarm) } else { db.alarms.remove("leak") }
 }
 
 fn once_rejected() -> State {
@@ -157,8 +167,8 @@ test "only an alert that's in use takes alarms and proposals" {
 test "only the person who logs an alarm changes it" {
   rule = "only the person who logs an alarm changes it"
   relabelled = Alarm { ..alarm_of("bo", :needless), was_relabelled: true }
-  expect broken_rule("bo", db => db.alarms.put("leak", relabelled)) is none
-  expect broken_rule("bo", db => db.alarms.remove("leak")) is none
+  expect broken_rule("bo", db => change_leak(edit db, relabelled)) is none
+  expect broken_rule("bo", db => change_leak(edit db, none)) is none
 
   other = each("ann", "lee")
   expect broken_rule(other, db => db.alarms.put("leak", relabelled)) == rule
@@ -175,7 +185,12 @@ test "an alarm stays with its alert" {
 test "an alarm has a reading and a time that it could have fired at" {
   (id, was) = (each("leak", "new"), alarm_of("bo", day: 2))
   at_the_limits = Report { ..was.report, peak: 80, fired_at: february(28) + 5m }
-  expect broken_rule("bo", db => db.alarms.put(id, Alarm { ..was, report: at_the_limits })) is none
+  possible = Alarm { ..was, report: at_the_limits }
+  expect broken_rule("bo", db => if id == "leak" {
+    change_leak(edit db, possible)
+  } else {
+    db.alarms.put(id, possible)
+  }) is none
 
   for report in [
     Report { ..was.report, peak: 79.999 },
@@ -190,9 +205,8 @@ test "an alarm has a reading and a time that it could have fired at" {
 // Has Bo's leak, a deleted real problem, and enough of his false alarms to make `count` in all.
 fn holding(count: Int) -> State {
   var db = notebook()
-  gone = Trace { lows: Frozen.of([alarm_of("bo")]), changed_at: february(2), is_deleted: true }
-  db.traces.insert(("cpu", "gone"), gone)
-  db.traces.insert(("cpu", "leak"), Trace { ..gone, is_deleted: false })
+  db.traces.insert(("cpu", "gone"), trace_of([alarm_of("bo")], is_deleted: true))
+  db.traces.insert(("cpu", "leak"), trace_of([alarm_of("bo")]))
   for i in 2..count {
     var alarm = alarm_of("bo", :needless)
     alarm.report.fired_at -= 1h * i
@@ -223,6 +237,37 @@ test "a relabelled alarm says so" {
   marked.alarms.put("leak", Alarm { ..alarm_of("bo"), was_relabelled: true })
   expect broken_rule_from(marked, "bo", db => db.alarms.put("leak", alarm_of("bo")))
     == "a relabelled alarm says so"
+}
+
+test "a real problem that's changed or deleted leaves a trace" {
+  rule = "a real problem that's changed or deleted leaves a trace"
+  var raised = alarm_of("bo")
+  raised.report.peak = 95
+  expect broken_rule("bo", db => db.alarms.put("leak", raised)) == rule
+  expect broken_rule("bo", db => db.alarms.remove("leak")) == rule
+
+  honest = trace_of([alarm_of("bo")], is_deleted: true)
+  misleading = each(
+    Trace { ..honest, lows: Frozen.of([copy raised]) },
+    Trace { ..honest, changed_at: february(1) },
+    Trace { ..honest, is_deleted: false },
+  )
+
+  expect broken_rule("bo", db => {
+    db.alarms.remove("leak")
+    db.traces.put(("cpu", "leak"), misleading)
+  }) == rule
+}
+
+test "a trace only gains what its alarm said" {
+  rule = "a trace only gains what its alarm said"
+  var traced = notebook()
+  traced.traces.insert(("cpu", "leak"), trace_of([alarm_of("bo", day: 2)]))
+  expect broken_rule_from(traced, "bo", db => db.traces.remove(("cpu", "leak"))) == rule
+  expect broken_rule_from(traced, "bo", db => change_leak(edit db, none)) == rule
+
+  invented = trace_of([alarm_of("bo")])
+  expect broken_rule("bo", db => db.traces.put(("cpu", each("leak", "new")), invented)) == rule
 }
 
 test "only an alert's owner proposes, and only to raise its threshold" {
@@ -284,6 +329,22 @@ test "a proposal closes with a true replay" {
   flattering.replay.edit_value(it => it.missed.clear())
   expect broken_rule("lee", db => db.proposals.put("open", closed_with(flattering)))
     == "a proposal closes with a true replay"
+}
+
+test "a proposal closes with a true list of played-down problems" {
+  var before = notebook()
+  before.traces.insert(("cpu", "gone"), trace_of([alarm_of("bo", day: 2)], is_deleted: true))
+  case = before.case_of("gone", alarm_of("bo", day: 2))
+  silent = closing_of(:rejected, "lee")
+  honest = Closing {
+    ..silent,
+    played_down: Frozen.of([PlayedDown { case, changed_at: february(28), present: none }]),
+  }
+
+  expect broken_rule_from(before, "lee", db => db.proposals.put("open", closed_with(honest)))
+    is none
+  expect broken_rule_from(before, "lee", db => db.proposals.put("open", closed_with(silent)))
+    == "a proposal closes with a true list of played-down problems"
 }
 
 test "a proposal closes with its alert's name and unit" {

@@ -77,11 +77,12 @@ pub AlarmIndexes is store.Indexes<Text, Alarm> {
 // all those before it. No other version can be the first that a threshold would have missed.
 pub data Trace { lows: Frozen<List<Alarm>>, changed_at: Moment, is_deleted: Bool }
 
-// By the alert's id.
-pub data TraceIndexes { deleted: store.Index<Text> }
+// Both are by the alert's id.
+pub data TraceIndexes { alert: store.Index<Text>, deleted: store.Index<Text> }
 
 pub TraceIndexes is store.Indexes<(Text, Text), Trace> {
   fn add_keys(edit self, key: (Text, Text), trace: Trace) {
+    @alert.add(key.0)
     if trace.is_deleted { @deleted.add(key.0) }
   }
 }
@@ -209,9 +210,28 @@ pub fn State.cases(self, alert_id: Str) -> List<Case> {
 // The id of the alert's alarm that's nearest to `at`, if any is within ten minutes. Of two that are
 // as near, it's the earlier.
 pub fn State.nearby_alarm(self, alert_id: Str, at: Moment) -> Text? {
-  by_time = @alarms.all_by(it => it.firing)
-  nearby = by_time.from((alert_id, at - 10m)).through((alert_id, at + 10m)).to_list()
+  claim if result is some(id) { @is_between(id, alert_id, at - 10m, at + 10m) }
+  claim if result is none {
+    every id: Text { not @is_between(id, alert_id, at - 10m, at + 10m) }
+  }
+
+  nearby = @alarms_between(alert_id, at - 10m, at + 10m)
   nearby.min_by(((_, alarm)) => (distance(alarm.report.fired_at, at), alarm.report.fired_at))?.0
+}
+
+spec fn State.is_between(self, id: Text, alert_id: Str, first: Moment, last: Moment) -> Bool {
+  @alarms.row(id) is some(alarm)
+    and alarm.alert_id == alert_id
+    and first <= alarm.report.fired_at <= last
+}
+
+fn State.alarms_between(self, alert_id: Text, first: Moment, last: Moment) -> List<(Text, Alarm)> {
+  claim every row in result { @is_between(row.0, alert_id, first, last) }
+  claim every id: Text {
+    if @is_between(id, alert_id, first, last) { result.any(row => row.0 == id) }
+  }
+
+  @alarms.all_by(it => it.firing).from((alert_id, first)).through((alert_id, last)).to_list()
 }
 
 fn distance(a: Moment, b: Moment) -> Duration { max(a, b) - min(a, b) }
@@ -233,20 +253,83 @@ pub fn State.replay(self, alert_id: Str, threshold: Reading) -> Replay? {
   replay(@cases(alert_id), alert.threshold, threshold)
 }
 
+// An alarm as it was first recorded as a real problem below `threshold`, if it ever was.
+pub spec fn State.as_first_missed(self, alert_id: Text, id: Text, threshold: Reading) -> Alarm? {
+  earlier = @traces.row((alert_id, id))?.lows.first_where(low => low.report.peak < threshold)
+  if earlier is not none { return earlier }
+  if @misses(alert_id, id, threshold) { @alarms.row(id) } else { none }
+}
+
+spec fn State.misses(self, alert_id: Text, id: Text, threshold: Reading) -> Bool {
+  @alarms.row(id) is some(alarm)
+    and alarm.alert_id == alert_id
+    and alarm.report.label is :real
+    and alarm.report.peak < threshold
+}
+
+// It's as it first read when it would have been missed, says truly what it is now, and isn't
+// missed.
+spec fn State.is_played_down(self, listed: PlayedDown, alert_id: Text, threshold: Reading) -> Bool {
+  id = listed.case.id
+  @as_first_missed(alert_id, id, threshold) is some(first)
+    and listed.case == @case_of(id, first)
+    and listed.changed_at == @traces.row((alert_id, id))?.changed_at
+    and listed.present?.label == @alarms.row(id)?.report.label
+    and listed.present?.peak == @alarms.row(id)?.report.peak
+    and not @misses(alert_id, id, threshold)
+}
+
 // The problems that an open proposal would have missed, apart from those that it does miss or was
 // made with. The newest comes first.
 pub fn State.played_down(self, terms: Terms) -> List<PlayedDown> {
-  made_with = Set.of(terms.missed.map(case => case.id))
-  traces = @traces.all().under(terms.alert_id).to_list()
-  listed = traces.filter_map((((_, id), trace)) => {
-    first = try trace.lows.first_where(low => low.report.peak < terms.to)
-    present = @alarms.get(id).map(it => Present { label: it.report.label, peak: it.report.peak })
-    is_missed = present is some(now) and now.label is :real and now.peak < terms.to
-    if is_missed or made_with.has(id) { return none }
-    PlayedDown { case: @case_of(id, first), changed_at: trace.changed_at, present }
-  })
+  // None is left out.
+  claim every id: Text {
+    if @as_first_missed(terms.alert_id, id, terms.to) is not none {
+      @misses(terms.alert_id, id, terms.to)
+        or terms.missed.any(case => case.id == id)
+        or result.any(it => it.case.id == id)
+    }
+  }
 
-  listed.sorted_by(it => it.case.report.fired_at).reversed()
+  // None is made up, or shown as having left the list too.
+  claim every listed in result {
+    @is_played_down(listed, terms.alert_id, terms.to)
+      and terms.missed.all(case => case.id != listed.case.id)
+  }
+
+  made_with = Set.of(terms.missed.map(case => case.id))
+  others = @traced_alarms(terms.alert_id).filter(id => not made_with.has(id))
+  found = others.filter_map(id => @as_played_down(terms.alert_id, id, terms.to))
+  newest_first(found)
+}
+
+fn State.traced_alarms(self, alert_id: Text) -> List<Text> {
+  claim every id: Text {
+    if @traces.row((alert_id, id)) is not none { result.has(id) }
+  }
+
+  @traces.all_with_key(it => it.alert, alert_id).keys().map(((_, id)) => id)
+}
+
+fn newest_first(problems: [PlayedDown]) -> List<PlayedDown> {
+  claim is_permutation(result, problems)
+
+  problems.sorted_by(it => it.case.report.fired_at).reversed()
+}
+
+fn State.as_played_down(self, alert_id: Text, id: Text, threshold: Reading) -> PlayedDown? {
+  claim match result {
+    some(listed) => listed.case.id == id and @is_played_down(listed, alert_id, threshold)
+    none => @as_first_missed(alert_id, id, threshold) is none or @misses(alert_id, id, threshold)
+  }
+
+  trace = try @traces.get((alert_id, id))
+  first = try trace.lows.first_where(low => low.report.peak < threshold)
+  alarm = @alarms.get(id)
+  present = alarm.map(it => Present { label: it.report.label, peak: it.report.peak })
+  is_missed = present is some(now) and now.label is :real and now.peak < threshold
+  if is_missed and alarm?.alert_id == alert_id { return none }
+  PlayedDown { case: @case_of(id, first), changed_at: trace.changed_at, present }
 }
 
 // The id of an alert's open proposal.
@@ -356,6 +439,16 @@ pub State is saved_state.Stored {
     kept_marks = tx.keeps_rule("a relabelled alarm says so", rules.relabelling_shows(before, after))
     proved require kept_marks
 
+    kept_problems = tx.keeps_rule(
+      "a real problem that's changed or deleted leaves a trace",
+      rules.real_problems_leave_traces(before, after, tx),
+    )
+    proved require kept_problems
+
+    kept_traces =
+      tx.keeps_rule("a trace only gains what its alarm said", rules.traces_are_true(before, after))
+    proved require kept_traces
+
     kept_proposers = tx.keeps_rule(
       "only an alert's owner proposes, and only to raise its threshold",
       rules.proposals_are_owners(before, after, tx),
@@ -386,6 +479,12 @@ pub State is saved_state.Stored {
     )
     proved require kept_evidence
 
+    kept_played_down = tx.keeps_rule(
+      "a proposal closes with a true list of played-down problems",
+      rules.closings_keep_the_played_down(before, after),
+    )
+    proved require kept_played_down
+
     kept_headings = tx.keeps_rule(
       "a proposal closes with its alert's name and unit",
       rules.closings_have_true_headings(before, after),
@@ -402,6 +501,7 @@ pub State is saved_state.Stored {
     // The rules above are about rows. This is what they're for, as a reader sees it.
     if not tx.skips_proof {
       proved require rules.proposals_read_the_same(before, after)
+      proved require rules.missed_problems_are_remembered(before, after)
     }
   }
 }
