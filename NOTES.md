@@ -40,6 +40,9 @@
 - A threshold changes only when a proposal is adopted, and then to exactly what was proposed.
 - A proposal's terms never change, and that includes their unit. Once it's adopted, rejected or withdrawn, nothing about it does.
 
+### People
+- Nobody is given a name that reads like someone else's, apart from the admins who are added at start-up.
+
 ## Other rules that a user would notice
 - People join only by invitation, because the notebook shows where a team's monitoring is blind.
 - An invitation is refused if its name reads like anyone else's, compared as alerts' names are. Invited and disabled people count, and a withdrawn invitation frees its name. An address can always be invited again under its own name, people who already share a name keep it, and every admin who is added at start-up is "Admin". Nobody can be renamed once they've joined.
