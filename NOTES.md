@@ -1,7 +1,7 @@
 # Notes
 
 ## Open questions
-1. **Which should give on a server that's full: unlimited proposals, or "nothing stops a lead from rejecting"?** Today it's the second. Each closed proposal keeps up to 50 MB in memory for good, so enough of them fill any server, and then almost nothing is saved until it's given more memory. A rejection still goes through if its own copy is small: with the longest notes, 1,500 missed problems did and 2,000 didn't. The alternatives are a cap on closed proposals, or keeping every version of every alarm, so that proposals needn't copy them.
+None.
 
 ## Rules that must always hold
 
@@ -9,7 +9,8 @@
 | Person | May |
 |-|-|
 | A visitor, or someone who has been disabled | See and change nothing |
-| An engineer | Read the whole notebook, add an alert and log an alarm |
+| An engineer | Read the whole notebook, add an alert, log or import alarms, and give an unlabelled alarm its first label |
+| Whoever made an import | See it, take it back, and delete its unlabelled alarms |
 | Whoever logged an alarm | Relabel, correct or delete that alarm |
 | An alert's owner | Propose a higher threshold for it, withdraw the proposal, and edit, hand over or retire the alert |
 | A lead | Adopt or reject a proposal, edit, hand over or retire any alert, see email addresses, and invite or disable engineers |
@@ -19,14 +20,19 @@
 - An alarm survives a proposal exactly when its highest reading reaches the new threshold. A reading that equals the threshold reaches it.
 - No threshold below the alert's current one is scored.
 - A replay never leaves out a real problem, and never counts one as a false alarm saved.
+- An unlabelled alarm never counts as a false alarm, saved or not, or as a real problem.
 - What an alarm used to say never counts in an open proposal's score.
 
 ### Alarms
 - Nobody logs an alarm in someone else's name.
-- Only the person who logged an alarm can relabel, correct or delete it. Not even an admin can.
+- Once an alarm has a label, only its logger can relabel, correct or delete it. Not even an admin can.
+- Only an import makes an unlabelled alarm. Nobody can correct it, and only its importer can delete it.
+- Whoever gives the first label becomes the logger. That isn't a relabelling, and the alarm never becomes unlabelled again.
+- An imported alarm always says so.
+- An import does exactly what its preview said, or nothing.
 - A relabelled alarm always says that it was relabelled, even if it has been changed back.
 - An alarm never moves to another alert.
-- An alert takes at most 10,000 alarms, counting deleted ones that were ever real problems. One that was already over that keeps what it has.
+- An alert takes at most 10,000 alarms, counting unlabelled ones, and deleted ones that were ever real problems. One that was already over that keeps what it has.
 - No alarm is counted twice: an alert has at most one alarm at any one time.
 
 ### Proposals
@@ -35,8 +41,8 @@
 - A proposal points out each problem that has joined its list, left it or been edited since it was made. It shows those that have left or been edited as they were then.
 - Deleting, relabelling or correcting a real problem never takes it off the screen of a proposal that would have missed it.
 - Only a lead adopts or rejects a proposal.
-- While its alert is within the limit on alarms, a proposal can be read, adopted, rejected and withdrawn, whatever the notes, and nothing stops a lead from rejecting it (but see question 1).
-- Adoption is refused if the list of missed problems isn't the one that the lead saw.
+- While its alert is within the limit on alarms, a proposal can be read, adopted, rejected and withdrawn, whatever the notes, and nothing stops a lead from rejecting it but a server that's out of memory.
+- Adoption is refused if the list of missed problems, or of the unlabelled alarms that it would silence, isn't the one that the lead saw.
 - A threshold changes only when a proposal is adopted, and then to exactly what was proposed.
 - A proposal's terms never change, and that includes their unit. Once it's adopted, rejected or withdrawn, nothing about it does.
 
@@ -53,13 +59,13 @@
 - Every recorded alarm is replayed. Those that are already below today's threshold are marked as already silent.
 - A threshold never comes back down. To start again lower, retire the alert and add it afresh.
 - A lead may decide their own proposal. The record names who proposed and who decided.
-- The list of missed problems has changed if a problem has joined it or left it, or if anything recorded about one has been edited, since the lead last had it in view. A lead who leaves the screen and comes back is taken to have read it afresh. A problem that joins it and has gone again by their press doesn't block adoption, and nor does any other alarm.
+- The list of missed problems has changed if a problem has joined it or left it, or if anything recorded about one has been edited, since the lead last had it in view. A lead who leaves the screen and comes back is taken to have read it afresh. A problem that joins it and has gone again by their press doesn't block adoption, and nor does any other alarm. The same goes for the list of unlabelled alarms below the threshold.
 - A proposal lists its *played-down* problems between the missed ones and the decision, if it has any. Those are its alert's alarms that were once recorded as a real problem below the proposed threshold, but aren't missed now, because they were deleted, relabelled or given a higher reading, before or after the proposal.
   - Each appears once, as it first read when it would have been missed, and the newest by that time comes first. It says when it was last changed, and what it is now. Saving an alarm just as it was isn't a change.
   - One that's shown as having left the list of missed problems isn't shown again.
   - They change no count and no suggested threshold, and never block an adoption.
 - Deleting an alarm that is or was a real problem first says that proposals will still show it. One that was relabelled as a false alarm before traces were kept has none, so it goes as any false alarm does.
-- A closed proposal keeps its own copy of the score, the missed and played-down problems, and the alert's name and unit, whatever happens to those later. One that was closed before names and units were kept shows those that its alert had at the upgrade.
+- A closed proposal keeps its own copy of the score, the missed and played-down problems, the unlabelled alarms, and the alert's name and unit, whatever happens to those later. One that was closed before names and units were kept shows those that its alert had at the upgrade.
 - While a proposal is open, its alert can be renamed or handed over, but its unit can't change.
 - Otherwise its unit can change, and no number is converted. If it has alarms, saving first asks, and says how the threshold will read. No saves nothing. Deleted alarms don't bring the question, though a played-down one then reads in the new unit, as does an alarm or a proposal that's on its way.
 - Adopting changes the threshold in the notebook only. Someone still has to change it in the monitoring system.
@@ -67,3 +73,21 @@
 - The alarm after the 10,000th is refused, with the limit and the advice to retire the alert and add it afresh. A problem that was deleted before traces were kept doesn't count. On an alert from before the limit, with some 16,000 of the longest notes, a proposal is still too large to close until some are deleted.
 - A retired alert keeps its history, but takes no new alarms or proposals. It can't be retired while a proposal is open, and it can be brought back.
 - An alert is handed over only to someone who can sign in.
+
+### Importing
+- The header names the columns, in any order and capitals: `alert`, `fired_at` and `peak`, and optionally `label` (real, false or empty), `woke` (yes, no, or empty for no) and `note`. Other columns are ignored. A file that lacks a needed column, or names one of the six twice, is refused.
+- Times are ISO 8601, with Z or an offset.
+- Excel's habits are allowed for: a byte order mark, CR LF, FALSE in capitals, and semicolons between the cells, in which case a reading may have a decimal comma. Spaces round any cell but the note are dropped. A row with nothing in it isn't a row.
+- A row is skipped if no alert in use has its name, compared as alerts' names are. It's also skipped if its alert has an alarm at that very time, counting the earlier rows that would be added, or a hand-logged one within ten minutes, ten included. It's skipped whatever its other cells say. An imported alarm never counts as hand-logged, whoever labels or corrects it.
+- Any other row that's unreadable, or that logging would refuse, is a mistake. So is any row with a stray quote, or with more or fewer cells than the header, since there's no telling which cell is its alert. One mistake, or taking an alert past its limit, refuses the whole file.
+- A preview comes first, and saves nothing. It counts what each alert would gain, and gives the reason for each skipped row and mistake, with the line that it starts on. If any of that is different by the time they confirm, nothing is saved, and they see the preview afresh.
+- A row with a label is logged in the importer's name. A file that would add nothing can't be imported.
+- Taking an import back asks first. It deletes the import's alarms that are unlabelled or in the importer's name, even those corrected since, just as deleting each would. Those that others labelled stay, and the import stays in its importer's list, as taken back.
+
+### Unlabelled alarms
+- Their screen lists them by alert, lowest reading first, and includes those of retired alerts. With the first label, the note and whether it woke someone can be set too. Someone who comes second is refused, and told who was first.
+- One is in nobody's name, so the logbook's "Only mine" leaves it out.
+- If the alarm that refuses a hand-logged one, or that it's asked about, is unlabelled, the engineer is offered that one to label, with what they typed.
+- One survives a threshold as any other alarm does. Those below it have their own list, which is never folded, and their number is given wherever the number of missed problems is. A lead is asked before adopting, with that number.
+- The suggested threshold keeps every unlabelled alarm that fires today, and is offered even if no real problem does.
+- They count among the last 30 days' alarms, but a share of false alarms is a share of the labelled ones.

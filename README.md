@@ -46,7 +46,7 @@ Open http://127.0.0.1:8081 and sign in. People join only by invitation, so witho
 - No claim can say what a screen draws. That the form is given the same data as the list above it, doesn't fetch it again, and asks the right question, and that every missed problem is drawn, are only tested.
 - The lead's list is compared in `decisions.adopt`, and not on every save. The compiler keeps other code from closing a proposal, apart from code in src/state.stet, which declares it.
 - The rules are about changes, so they aren't tried on rows that an earlier release saved.
-- The proofs take Stet's store, sign-in and page runtime on trust. They say nothing about a call that panics, or that the server refuses as too large or for lack of room. So that a full alert's proposals can be read and closed is only tested, and **a server that has run out of memory can refuse a large rejection** (NOTES.md, question 1).
+- The proofs take Stet's store, sign-in and page runtime on trust. They say nothing about a call that panics, or that the server refuses as too large or for lack of room. So that a full alert's proposals can be read and closed is only tested, and **a server that has run out of memory can refuse a large rejection**. Proposals are unlimited, and each closed one keeps up to 50 MB in memory for good. On a full server, with the longest notes, a rejection with 1,500 missed problems went through, and one with 2,000 didn't.
 
 ## What's checked at run time
 The store's unique indexes check on every save that there's one alarm for each alert and time, one open proposal for each alert, and one alert in use for each name.

@@ -1,6 +1,6 @@
 #!/usr/bin/env node
 // Proposals are unlimited, so they can fill the server's memory. A lead can still reject one then,
-// if its copy fits in the store's reserve (NOTES.md, question 1). This writes 2 GB to the disk.
+// if its copy fits in the store's reserve (README.md). This writes 2 GB to the disk.
 import assert from "node:assert/strict"
 import { addAlert, becomeLead, call, hour, inBatches, propose, start, stop } from "../test/server.mjs"
 
