@@ -3,11 +3,17 @@ import ./readings { Reading }
 
 pub type Note = Text where it.char_count() <= 500, "Keep this to 500 characters."
 
-// Whether anything really needed doing.
+// Whether anything really needed doing. Only an imported alarm can be unlabelled.
 pub table Label | title: Str {
   needless      | "False alarm"
   real          | "Real problem"
+  unlabelled    | "Unlabelled"
 }
+
+// The labels that a person can give.
+pub type Answer = Label where it != :unlabelled
+
+pub const answers: List<Answer> = [:needless, :real]
 
 // What the engineer on call records. `peak` is the highest reading reached.
 pub data Report { fired_at: Moment, peak: Reading, label: Label, woke_someone: Bool, note: Note }

@@ -50,6 +50,29 @@ test "the ceiling is the quietest real problem that fires today" {
   expect ceiling([], 80) is none
 }
 
+// The same week, with alarms that nobody has labelled below, at and above 90.
+fn imported_week() -> List<Case> {
+  week() + [
+    case_of("g", 83, :unlabelled, woke_someone: true),
+    case_of("h", 90, :unlabelled),
+    case_of("i", 95, :unlabelled),
+  ]
+}
+
+test "an unlabelled alarm survives as any other does, and is neither saved nor missed" {
+  found = replay(imported_week(), 80, 90) else panic("90 is higher")
+  expect [ids(found.unlabelled_silenced), ids(found.unlabelled_firing)] == ["g", "hi"]
+  expect Score { ..found.score(), unlabelled_silenced: 0, unlabelled_firing: 0 }
+    == replay(week(), 80, 90)?.score()
+}
+
+test "the ceiling keeps the unlabelled alarms that fire today" {
+  expect ceiling(imported_week(), 80) == 83
+  expect ceiling(imported_week(), 83.001) == 89.999
+  expect ceiling([case_of("a", 85, :unlabelled)], 80) == 85
+  expect further_savings(imported_week(), 80, 90) == 2
+}
+
 test "further savings leave out what's already silent" {
   expect further_savings(week(), 85, 90) == 1
 }
@@ -59,5 +82,8 @@ test "every alarm is counted once" (alarms: List<(i8, Label)>, threshold: i8) {
   score = (replay(recorded, -128, Reading(Int(threshold))) else panic("it isn't lower")).score()
   expect score.saved + score.noisy == alarms.count(((_, label)) => label is :needless)
   expect score.caught + score.missed == alarms.count(((_, label)) => label is :real)
-  expect score.caught + score.noisy == alarms.count(((peak, _)) => peak >= threshold)
+  expect score.unlabelled_silenced + score.unlabelled_firing
+    == alarms.count(((_, label)) => label is :unlabelled)
+  expect score.caught + score.noisy + score.unlabelled_firing
+    == alarms.count(((peak, _)) => peak >= threshold)
 }

@@ -1,7 +1,7 @@
 // The alarms that engineers log after being paged.
 import calls { Edit, Seen }
 import server/backend { Tx, User }
-import ../share/cases { Case, Label, Report }
+import ../share/cases { Answer, Case, Label, Report }
 import ../share/readings { written }
 import ./access
 import ./alerts
@@ -30,6 +30,7 @@ export mutation log(
     == ((old db).alerts.row(alert_id) is some(found)
       and not found.is_retired
       and (old db).alarms_held(alert_id) < 10_000
+      and report.label is not :unlabelled
       and report.peak >= found.first_threshold
       and earliest_ms <= report.fired_at.ms()
       and report.fired_at <= (old tx).now + 5m
@@ -44,6 +45,7 @@ export mutation log(
   alerts.check_is_in_use(alert)
   check_has_room(db, alert_id)
   id = tx.new_id()
+  check_is_answer(report.label)
   check_report(alert, report, tx.now)
   check_not_logged(db, id, alert_id, report.fired_at)
   if db.nearby_alarm(alert_id, report.fired_at) is some(nearest) and different_from != nearest {
@@ -54,7 +56,7 @@ export mutation log(
   id
 }
 
-export mutation relabel(user: User, edit db: State, edit tx: Tx, seen: Seen<Case>, label: Label) {
+export mutation relabel(user: User, edit db: State, edit tx: Tx, seen: Seen<Case>, label: Answer) {
   spec target = (old db).alarms.row(seen.value.id)
 
   // It goes through exactly for whoever logged the alarm, if they've seen it as it is.
@@ -82,6 +84,7 @@ export mutation correct(
 ) -> Report {
   saved = access.own_alarm(db, user, id)
   report = change.over(saved.report)
+  check_is_answer(report.label)
   check_report(db.alert_of(saved.alert_id), report, tx.now)
   check_not_logged(db, id, saved.alert_id, report.fired_at)
   rewrite(edit db, tx.now, id, saved, report)
@@ -106,7 +109,7 @@ fn rewrite(edit db: State, now: Moment, id: Str, saved: Alarm, report: Report) {
 // Keeps what proposals need of `saved`, which is about to be changed or deleted.
 fn leave_trace(edit db: State, now: Moment, id: Str, saved: Alarm, is_deleted: Bool = false) {
   trace = db.traces.get((saved.alert_id, id))
-  if trace is none and saved.report.label is :needless { return }
+  if trace is none and saved.report.label is not :real { return }
 
   var lows = trace?.lows else Frozen.of(List<Alarm>())
   if saved.report.label is :real and lows.all(low => saved.report.peak < low.report.peak) {
@@ -121,6 +124,12 @@ fn check_has_room(db: State, alert_id: Str) {
     fail calls.invalid(
       "An alert takes at most {most_alarms.with_commas()} alarms, counting deleted real problems, and this one is full. Retire it and add it afresh."
     )
+  }
+}
+
+fn check_is_answer(label: Label) {
+  if label is :unlabelled {
+    fail calls.invalid("Say whether anything really needed doing.", field: "label")
   }
 }
 

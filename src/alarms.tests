@@ -42,7 +42,7 @@ pub fn case_seen_by(engineer: TestClient, id: Str) -> Case {
   engineer.send(Server.logbook.one(id)).case
 }
 
-pub fn relabel_alarm(engineer: TestClient, id: Str, label: Label) {
+pub fn relabel_alarm(engineer: TestClient, id: Str, label: Answer) {
   engineer.send(Server.alarms.relabel(Seen.of(case_seen_by(engineer, id)), label))
 }
 
@@ -131,6 +131,16 @@ test "an alarm isn't logged until the engineer says whether it was real" with te
     tab.click("Log alarm")
     expect tab.texts(css(".field-error")) == ["This is required."]
       and tab.value("Highest reading") == "85"
+  })
+}
+
+test "an alarm can't be logged without a label, or have its label taken off" {
+  play(() => {
+    ann = joined("ann")
+    (cpu, refusal) = (add_alert(ann), "Say whether anything really needed doing.")
+    id = log_alarm(ann, cpu, 9, 85, :real)
+    expect log_alarm(ann, cpu, 10, 85, :unlabelled) fails e and e.message == refusal
+    expect correct_alarm(ann, id, it => { it.label = :unlabelled }) fails e and e.message == refusal
   })
 }
 

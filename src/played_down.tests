@@ -2,7 +2,7 @@
 import calls { Seen }
 import test_tabs { BrowserTab, css }
 import server/scenarios { TestClient, kill, start, wait }
-import ../share/cases { Label, Report }
+import ../share/cases { Answer, Report, answers }
 import ../share/readings { Reading }
 import ./account { joined }
 import ./alarms {
@@ -112,7 +112,7 @@ test "a problem that comes and goes doesn't block adoption, and stays on the clo
 test "deleting an alarm that is or was a real problem first says that proposals will show it" {
   play(() => {
     ann = joined("ann")
-    (first, last) = (each(Label.all), each(Label.all))
+    (first, last) = (each(answers), each(answers))
     id = log_alarm(ann, add_alert(ann), 9, 85, first)
     correct_alarm(ann, id, it => { (it.label, it.note) = (last, "On second thoughts") })
 
@@ -189,7 +189,7 @@ table Level | percent: Reading {
 
 // `record` logs an alarm in the slot, or corrects the one that's there. `tune` makes a proposal, or
 // withdraws the open one.
-type Step = record(Slot, Level, Label) | relabel(Slot) | delete(Slot) | tune(Level)
+type Step = record(Slot, Level, Answer) | relabel(Slot) | delete(Slot) | tune(Level)
 type Steps = List<Step> where it.size <= 14
 
 // All that an alarm has ever said. `changed` is the minute of its last change.
@@ -251,7 +251,7 @@ fn change_alarm(edit lives: List<Life>, ann: TestClient, cpu: Str, step: Step, m
   life.changed = minute
   if step is :relabel(_) {
     was = life.present() else panic("it isn't deleted")
-    label: Label = if was.label is :real { :needless } else { :real }
+    label: Answer = if was.label is :real { :needless } else { :real }
     relabel_alarm(ann, life.id, label)
     life.versions.push(Report { ..was, label })
   } else if step is :delete(_) {

@@ -1,7 +1,7 @@
 import calls { Edit }
 import test_tabs { css }
 import server/scenarios { TestClient, wait }
-import ../share/cases { Label, Report }
+import ../share/cases { Report, answers }
 import ./account { signed_in }
 import ./alarms { case_seen_by, log_alarm, relabel_alarm }
 import ./alerts { AlertDetails, add_alert, alert_seen_by, describe_alert }
@@ -216,7 +216,7 @@ test "whatever is corrected in an alarm, the notice shows exactly if the missed 
   set_time_limit(2m)
   play(() => {
     us = team()
-    alarm = log_alarm(us.bo, us.cpu, 26, each(85, 95), each(Label.all))
+    alarm = log_alarm(us.bo, us.cpu, 26, each(85, 95), each(answers))
     id = us.propose(90)
     first = copy page_seen_by(us.lee, id).replay.missed
     was = copy case_seen_by(us.bo, alarm).report

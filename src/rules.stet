@@ -128,10 +128,10 @@ pub fn real_problems_leave_traces(before: State, after: State, tx: Tx) -> Bool {
   after.alarms.all_changes(before.alarms, (id, old_alarm, new_alarm) => {
     was = old_alarm else return true
     if new_alarm == was { return true }
-    trace = after.traces.get((was.alert_id, id)) else return was.report.label is :needless
+    trace = after.traces.get((was.alert_id, id)) else return was.report.label is not :real
     trace.changed_at == tx.now
       and trace.is_deleted == (new_alarm is none)
-      and (was.report.label is :needless or trace.lows.any(it => it.report.peak <= was.report.peak))
+      and (was.report.label is not :real or trace.lows.any(it => it.report.peak <= was.report.peak))
   })
 }
 

@@ -59,7 +59,8 @@ try {
   const record = await call("proposals/closed", { alert_id })
   assert.equal(record.length, withdrawnCount + 1)
   const decided = record.find(it => it.proposal.id === id)
-  assert.deepEqual(decided.score, { saved: 2500, missed: 2500, caught: 0, noisy: 0, wakings_saved: 2500 })
+  const unlabelled = { unlabelled_silenced: 0, unlabelled_firing: 0 }
+  assert.deepEqual(decided.score, { saved: 2500, missed: 2500, caught: 0, noisy: 0, wakings_saved: 2500, ...unlabelled })
 } finally {
   await stop()
 }

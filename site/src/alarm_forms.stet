@@ -4,7 +4,7 @@ import locale
 import router
 import widgets/dialog
 import widgets/toasts
-import ../../share/cases { Case, Label, Report }
+import ../../share/cases { Case, Label, Report, answers }
 import ../../share/readings { written }
 import ../../src/alarms
 import ../../src/alerts { Alert }
@@ -129,7 +129,7 @@ view ReportFields(edit report: Draft<Report>) {
   </div>
   <fieldset class="pair choices">
     <legend>"Did anything really need doing?"</legend>
-    for label in Label.all {
+    for label in answers {
       <label>
         <input type="radio" value={label} checked={edit @report.label}/>
         {answer_for(label)}
@@ -140,7 +140,6 @@ view ReportFields(edit report: Draft<Report>) {
   <LongField label="What happened" value={edit @report.note}/>
 }
 
-table answer_for(label: Label) -> Str {
-  :needless => "No, a false alarm"
-  :real     => "Yes, a real problem"
+fn answer_for(label: Label) -> Str {
+  if label is :real { "Yes, a real problem" } else { "No, a false alarm" }
 }

@@ -3,7 +3,7 @@ import calls
 import locale
 import router
 import widgets/dialog
-import ../../share/cases { Case, Label }
+import ../../share/cases { Answer, Case }
 import ../../share/readings { written }
 import ../../src/alarms
 import ../../src/logbook { Entry }
@@ -59,7 +59,7 @@ view AlarmFacts(entry: Entry) {
 
 view AlarmButtons(case: Case, was_ever_real: Bool, on.correct) {
   live decision = calls.deciding_on(case)
-  live other_label: Label = if case.report.label is :real { :needless } else { :real }
+  live other_label: Answer = if case.report.label is :real { :needless } else { :real }
 
   <div class="row">
     <button on.click={await Server.alarms.relabel(@decision.seen, @other_label)}>

@@ -11,6 +11,7 @@ pub view Chart(cases: List<Case>, scale: Scale, current: Reading, threshold: Rea
   live label_width = scale.ticks().map(tick => written(tick).char_count()).max() else 0
   live flag_width = @label_width + unit.char_count()
   live has_spike = cases.any(case => case.report.peak > scale.high)
+  live has_unlabelled = cases.any(case => case.report.label is :unlabelled)
 
   (some(start), some(end)) = (@first, @last) else return
 
@@ -42,7 +43,7 @@ pub view Chart(cases: List<Case>, scale: Scale, current: Reading, threshold: Rea
       <span>{locale.moment_date(end)}</span>
     </div>
     <figcaption>
-      for kind in Outcome.all {
+      for kind in Outcome.all if @has_unlabelled or kind is :saved | :missed | :caught | :noisy {
         <span><span class="mark {kind.name}"></span>{legend(kind)}</span>
       }
       if threshold > current {
@@ -68,8 +69,10 @@ fn position(at: Moment, start: Moment, end: Moment) -> F64 {
 }
 
 table legend(kind: Outcome) -> Str {
-  :saved  => "False alarm, saved"
-  :missed => "Real problem, missed"
-  :caught => "Real problem, caught"
-  :noisy  => "False alarm, still fires"
+  :saved               => "False alarm, saved"
+  :missed              => "Real problem, missed"
+  :caught              => "Real problem, caught"
+  :noisy               => "False alarm, still fires"
+  :unlabelled_silenced => "Unlabelled, silenced"
+  :unlabelled_firing   => "Unlabelled, still fires"
 }
