@@ -14,7 +14,7 @@ const clock_allowance = 5m
 const earliest_ms = 946_684_800_000
 
 // A proposal copies its alert's alarms, and has to stay small enough to read and to close.
-const most_alarms = 10_000
+pub const most_alarms = 10_000
 
 // Returns the alarm's id. `different_from` is the nearby alarm that the engineer has said this
 // isn't.
@@ -133,7 +133,7 @@ fn check_is_answer(label: Label) {
   }
 }
 
-fn check_report(alert: Alert, report: Report, now: Moment) {
+pub fn check_report(alert: Alert, report: Report, now: Moment) {
   if report.fired_at > now + clock_allowance {
     fail calls.invalid("That time hasn't come yet.", field: "fired_at")
   }

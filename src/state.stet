@@ -55,12 +55,14 @@ pub AlertIndexes is store.Indexes<Text, Alert> {
 
 // ## Alarms
 
-pub data Alarm { alert_id: Text, logger_id: Text, report: Report, was_relabelled: Bool = false }
+// `import_id` is none if it was logged by hand. Until it has a label, `logger_id` is its importer's.
+pub data Alarm { alert_id: Text, logger_id: Text, report: Report, was_relabelled: Bool = false, import_id: Text? = none }
 
 pub data AlarmIndexes {
   alert: store.Index<Text>,
   fired: store.Index<Moment>,
   firing: store.Index<(Text, Moment)>,
+  by_hand: store.Index<(Text, Moment)>,
 }
 
 pub AlarmIndexes is store.Indexes<Text, Alarm> {
@@ -68,6 +70,7 @@ pub AlarmIndexes is store.Indexes<Text, Alarm> {
     @alert.add(alarm.alert_id)
     @fired.add(alarm.report.fired_at)
     @firing.add_unique((alarm.alert_id, alarm.report.fired_at))
+    if alarm.import_id is none { @by_hand.add((alarm.alert_id, alarm.report.fired_at)) }
   }
 }
 
@@ -232,6 +235,11 @@ fn State.alarms_between(self, alert_id: Text, first: Moment, last: Moment) -> Li
   }
 
   @alarms.all_by(it => it.firing).from((alert_id, first)).through((alert_id, last)).to_list()
+}
+
+// Whether an alarm that wasn't imported is within ten minutes of `at`.
+pub fn State.has_hand_logged_near(self, alert_id: Text, at: Moment) -> Bool {
+  @alarms.all_by(it => it.by_hand).from((alert_id, at - 10m)).through((alert_id, at + 10m)).count() > 0
 }
 
 fn distance(a: Moment, b: Moment) -> Duration { max(a, b) - min(a, b) }
