@@ -37,21 +37,46 @@ pub fn alert_to_tune(db: State, user: User, id: Str) -> Alert {
 
 // ## Alarms
 
-pub fn may_change_alarm(user: User, saved: Alarm) -> Bool { saved.logger_id == user.id }
+pub fn may_change_alarm(user: User, saved: Alarm) -> Bool {
+  saved.logger_id == user.id and saved.report.label is not :unlabelled
+}
+
+pub fn may_delete_alarm(user: User, saved: Alarm) -> Bool { saved.logger_id == user.id }
 
 pub fn alarm(db: State, id: Str) -> Alarm {
   db.alarms.get(id) else fail calls.not_found("There's no such alarm. It may have been deleted.")
 }
 
 pub fn own_alarm(db: State, user: User, id: Str) -> Alarm {
-  claim succeeds == (db.alarms.row(id)?.logger_id == user.id)
+  claim succeeds
+    == (db.alarms.row(id) is some(found)
+      and found.logger_id == user.id
+      and found.report.label is not :unlabelled)
 
   saved = alarm(db, id)
+  if saved.report.label is :unlabelled {
+    fail calls.forbidden("An alarm can't be changed until it has a label.")
+  }
+
   if not may_change_alarm(user, saved) {
     fail calls.forbidden("Only the person who logged an alarm can change it.")
   }
 
   saved
+}
+
+pub fn alarm_to_delete(db: State, user: User, id: Str) -> Alarm {
+  claim succeeds == (db.alarms.row(id)?.logger_id == user.id)
+
+  saved = alarm(db, id)
+  if may_delete_alarm(user, saved) { return saved }
+  fail calls.forbidden(
+    if saved.report.label is :unlabelled {
+      "Only the person who imported an unlabelled alarm can delete it."
+    } else {
+      "Only the person who logged an alarm can change it."
+    }
+  )
 }
 
 // ## Proposals

@@ -1,10 +1,12 @@
 import server/access_test { Customer }
-import server/scenarios { anonymous }
+import server/scenarios { TestClient, anonymous }
 import server/two_worlds
 import ./account { joined, signed_in }
 import ./alarms { log_alarm }
 import ./alerts { add_alert, alert_seen_by }
+import ./imports { confirmation, import_file }
 import ./main { play }
+import ./pager_file { march }
 import ./people { id_of, invited }
 import ./proposals
 
@@ -20,6 +22,8 @@ test "each route keeps users apart" with scenarios {
     :shared("/_calls/alerts/one"),
     :shared_input("/_calls/alerts/hand_over", "owner_id"),
     :shared("/_calls/alarms/log"),
+    :shared("/_calls/imports/preview"),
+    :shared("/_calls/imports/confirm"),
     :shared("/_calls/logbook/*"),
     :shared("/_calls/overview/*"),
     :shared("/_calls/proposals/one"),
@@ -35,6 +39,8 @@ test "only a lead can tell what a member's email address is" with scenarios {
   set_time_limit(5m)
   two_worlds.run(play, worlds => {
     (admin, (bo, _)) = (signed_in("admin"), invited("bo"))
+    _ = add_alert(bo)
+    try_importing([copy bo, anonymous()], bo)
     _ = worlds.secretly_either(
       owner: admin,
       outsiders: [bo, anonymous()],
@@ -56,6 +62,7 @@ test "a visitor, or someone who has been disabled, can't tell what's in the note
     worlds => {
       (admin, (leaver, leaver_id)) = (signed_in("admin"), invited("leaver", :lead))
       admin.send(Server.people.set_disabled(leaver_id, true))
+      try_importing([anonymous(), copy leaver], admin)
       _ = worlds.secretly(owner: admin, outsiders: [anonymous(), leaver], () => {
         _ = invited("ann")
         cpu = add_alert(admin)
@@ -66,6 +73,15 @@ test "a visitor, or someone who has been disabled, can't tell what's in the note
     },
     except: ["POST /_calls/account/sign_in"],
   )
+}
+
+// The tests above can't make up a file, so each outsider tries one, with the preview that `member`
+// gets.
+fn try_importing(outsiders: [TestClient], member: TestClient) {
+  confirming = confirmation(member, march)
+  for outsider in outsiders {
+    _ = (outsider.post_call(Server.imports.preview(march)), outsider.post_call(confirming))
+  }
 }
 
 // List what a lower role may use after `except`, so that a route that's added later is refused too.
@@ -82,6 +98,7 @@ fn set_up_users(name: Str) -> Customer {
   ((clerk, _), (leaver, leaver_id)) =
     (invited("clerk-{name}", :lead), invited("left-{name}", :lead))
   alert = add_alert(user, "alert of {name}")
+  _ = import_file(user, march.replace("CPU", "alert of {name}").replace("cpu", "alert of {name}"))
   owner_id = id_of(admin, name)
   user.send(Server.alerts.hand_over(alert_seen_by(user, alert), owner_id))
   Customer {

@@ -63,6 +63,7 @@ export mutation relabel(user: User, edit db: State, edit tx: Tx, seen: Seen<Case
   claim succeeds
     == (target is some(alarm)
       and alarm.logger_id == user.id
+      and alarm.report.label is not :unlabelled
       and seen.value == (old db).case_of(seen.value.id, alarm))
   claim if succeeds and target is some(alarm) {
     db.alarms.row(seen.value.id)?.report == Report { ..alarm.report, label }
@@ -93,7 +94,7 @@ export mutation correct(
 
 export mutation delete(user: User, edit db: State, edit tx: Tx, seen: Seen<Case>) {
   id = seen.value.id
-  saved = access.own_alarm(db, user, id)
+  saved = access.alarm_to_delete(db, user, id)
   seen.check_unchanged(db.case_of(id, saved))
   leave_trace(edit db, tx.now, id, saved, is_deleted: true)
   db.alarms.remove(id)

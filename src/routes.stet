@@ -6,6 +6,7 @@ import ./account_mail
 import ./alarms
 import ./alerts
 import ./decisions
+import ./imports
 import ./logbook
 import ./overview
 import ./people
@@ -20,18 +21,20 @@ pub fn config() -> http.Config {
   }
 }
 
-// An adoption sends back its list of missed problems, which can be 38 MB for a full alert.
-const largest_adoption = 64 << 20
+// An adoption sends back its lists of alarms, which can be 38 MB for a full alert. An import sends
+// its preview and its file, and JSON can make that 30 MB.
+const largest_call = 64 << 20
 
 // A file's add_routes serves its queries and mutations.
 pub fn add(edit router: backend.Router) {
   account.add_routes(edit router)
   alarms.add_routes(edit router)
   alerts.add_routes(edit router)
-  router.with(
-    http.Options { max_body: largest_adoption },
-    group => decisions.add_routes(edit group),
-  )
+  router.with(http.Options { max_body: largest_call }, group => {
+    decisions.add_routes(edit group)
+    imports.add_routes(edit group)
+  })
+
   logbook.add_routes(edit router)
   overview.add_routes(edit router)
   people.add_routes(edit router)

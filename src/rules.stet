@@ -121,6 +121,28 @@ pub fn relabelling_shows(before: State, after: State) -> Bool {
   })
 }
 
+// ## Imports
+
+pub fn sources_are_kept(before: State, after: State) -> Bool {
+  after.alarms.all_changes(before.alarms, (_, old_alarm, new_alarm) => {
+    (some(was), some(now)) = (old_alarm, new_alarm) else return true
+    now.import_id == was.import_id
+  })
+}
+
+pub fn unlabelled_alarms_wait(before: State, after: State) -> Bool {
+  after.alarms.all_changes(before.alarms, (_, old_alarm, new_alarm) => {
+    now = new_alarm else return true
+    was = old_alarm else return now.report.label is not :unlabelled or now.import_id is not none
+    now == was or (was.report.label is not :unlabelled and now.report.label is not :unlabelled)
+  })
+}
+
+pub fn imports_are_own(before: State, after: State, tx: Tx) -> Bool {
+  after.imports.all_old_rows(before.imports, it => it.importer_id == tx.user_id)
+    and after.imports.all_new_values(before.imports, it => it.importer_id, id => id == tx.user_id)
+}
+
 // ## Traces
 
 // Whatever threshold would have missed it as it was, its trace has a version that's missed too.

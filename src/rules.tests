@@ -182,6 +182,54 @@ test "an alarm stays with its alert" {
   expect broken_rule("bo", db => db.alarms.put("leak", moved)) == "an alarm stays with its alert"
 }
 
+fn imported_by(importer_id: Str, label: Label = :unlabelled) -> Alarm {
+  Alarm { ..alarm_of(importer_id, label, day: 2), import_id: "march" }
+}
+
+// Bo has imported an alarm that has no label.
+fn once_imported() -> State {
+  var db = notebook()
+  db.imports.insert("march", state.Import {
+    importer_id: "bo",
+    file_name: "",
+    at: february(3),
+    added: 1,
+  })
+
+  db.alarms.insert("page", imported_by("bo"))
+  db
+}
+
+test "an imported alarm says so" {
+  var before = notebook()
+  before.alarms.insert("page", imported_by("bo", :needless))
+  disguised = Alarm { ..imported_by("bo", :needless), import_id: each(none, some("april")) }
+  expect broken_rule_from(before, "bo", db => db.alarms.put("page", disguised))
+    == "an imported alarm says so"
+}
+
+test "only an import makes an unlabelled alarm, and nobody corrects it" {
+  rule = "only an import makes an unlabelled alarm, and nobody corrects it"
+  expect broken_rule("bo", db => db.alarms.put("page", imported_by("bo"))) is none
+  expect broken_rule(
+    "bo",
+    db => db.alarms.put(each("leak", "new"), alarm_of("bo", :unlabelled, day: 2)),
+  ) == rule
+
+  var corrected = imported_by("bo")
+  corrected.report.peak = 95
+  expect broken_rule_from(once_imported(), "bo", db => db.alarms.put("page", corrected)) == rule
+  expect broken_rule_from(once_imported(), "bo", db => db.alarms.remove("page")) is none
+}
+
+test "an import is its importer's own" {
+  rule = "an import is its importer's own"
+  bos = once_imported().imports.get("march") else panic("it's there")
+  expect broken_rule("bo", db => db.imports.put("march", bos)) is none
+  expect broken_rule("lee", db => db.imports.put("march", bos)) == rule
+  expect broken_rule_from(once_imported(), "lee", db => db.imports.remove("march")) == rule
+}
+
 test "an alarm has a reading and a time that it could have fired at" {
   (id, was) = (each("leak", "new"), alarm_of("bo", day: 2))
   at_the_limits = Report { ..was.report, peak: 80, fired_at: february(28) + 5m }

@@ -55,8 +55,15 @@ pub AlertIndexes is store.Indexes<Text, Alert> {
 
 // ## Alarms
 
-// `import_id` is none if it was logged by hand. Until it has a label, `logger_id` is its importer's.
-pub data Alarm { alert_id: Text, logger_id: Text, report: Report, was_relabelled: Bool = false, import_id: Text? = none }
+// `import_id` is none if it was logged by hand. Until it has a label, `logger_id` is its
+// importer's.
+pub data Alarm {
+  alert_id: Text,
+  logger_id: Text,
+  report: Report,
+  was_relabelled: Bool = false,
+  import_id: Text? = none,
+}
 
 pub data AlarmIndexes {
   alert: store.Index<Text>,
@@ -89,6 +96,11 @@ pub TraceIndexes is store.Indexes<(Text, Text), Trace> {
     if trace.is_deleted { @deleted.add(key.0) }
   }
 }
+
+// ## Imports
+
+// `added` is how many alarms it added.
+pub data Import { importer_id: Text, file_name: Text, at: Moment, added: Int }
 
 // ## Proposals
 
@@ -159,6 +171,7 @@ pub type State {
   pub alerts: store.Table<Text, Alert, store.InMemory, AlertIndexes> = store.Table(),
   pub alarms: store.Table<Text, Alarm, store.InMemory, AlarmIndexes> = store.Table(),
   pub traces: store.Table<(Text, Text), Trace, store.InMemory, TraceIndexes> = store.Table(),
+  pub imports: store.Table<Text, Import> = store.Table(),
   pub proposals: store.Table<Text, Proposal, store.InMemory, ProposalIndexes> = store.Table(),
 }
 
@@ -177,6 +190,7 @@ pub fn State.case_of(self, id: Str, alarm: Alarm) -> Case {
     report: alarm.report,
     logged_by: @name_of(alarm.logger_id),
     was_relabelled: alarm.was_relabelled,
+    is_imported: alarm.import_id is not none,
   }
 }
 
@@ -196,6 +210,7 @@ pub fn State.cases(self, alert_id: Str) -> List<Case> {
       and case.report == alarm.report
       and case.logged_by == (@names.row(alarm.logger_id) else "")
       and case.was_relabelled == alarm.was_relabelled
+      and case.is_imported == (alarm.import_id is not none)
   }
 
   // None is listed twice.
@@ -239,7 +254,8 @@ fn State.alarms_between(self, alert_id: Text, first: Moment, last: Moment) -> Li
 
 // Whether an alarm that wasn't imported is within ten minutes of `at`.
 pub fn State.has_hand_logged_near(self, alert_id: Text, at: Moment) -> Bool {
-  @alarms.all_by(it => it.by_hand).from((alert_id, at - 10m)).through((alert_id, at + 10m)).count() > 0
+  @alarms.all_by(it => it.by_hand).from((alert_id, at - 10m)).through((alert_id, at + 10m)).count()
+    > 0
 }
 
 fn distance(a: Moment, b: Moment) -> Duration { max(a, b) - min(a, b) }
@@ -379,7 +395,7 @@ pub State is saved_state.Stored {
   // saved. Each `proved require` has `stet prove` show that no mutation breaks that rule.
   fn rules(before: State, after: State, edit tx: saved_state.Tx) {
     // A new table won't compile until it's listed here. Give it rules too.
-    State { names: _, alerts: _, alarms: _, traces: _, proposals: _ } = after
+    State { names: _, alerts: _, alarms: _, traces: _, imports: _, proposals: _ } = after
 
     kept_names = tx.keeps_rule(
       "only a lead can set someone else's name",
@@ -433,6 +449,19 @@ pub State is saved_state.Stored {
     kept_places =
       tx.keeps_rule("an alarm stays with its alert", rules.alarms_stay_put(before, after))
     proved require kept_places
+
+    kept_sources = tx.keeps_rule("an imported alarm says so", rules.sources_are_kept(before, after))
+    proved require kept_sources
+
+    kept_labels = tx.keeps_rule(
+      "only an import makes an unlabelled alarm, and nobody corrects it",
+      rules.unlabelled_alarms_wait(before, after),
+    )
+    proved require kept_labels
+
+    kept_importers =
+      tx.keeps_rule("an import is its importer's own", rules.imports_are_own(before, after, tx))
+    proved require kept_importers
 
     kept_possible = tx.keeps_rule(
       "an alarm has a reading and a time that it could have fired at",
