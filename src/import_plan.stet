@@ -1,5 +1,6 @@
 // What importing a file would do to the notebook as it is. A preview shows it, and an import
 // carries it out.
+import fields
 import unicode
 import ../share/cases { Report }
 import ./alarms
@@ -10,8 +11,12 @@ import ./state { State }
 // `unlabelled` counts some of `alarms`. It doesn't fit if they would take the alert past its limit.
 pub data Gain { key alert_id: Text, alert: Text, alarms: Int, unlabelled: Int, fits: Bool }
 
+pub Gain is fields.Fields
+
 // Why a row is skipped, or is a mistake.
 pub data Remark { line: Int, reason: Text }
+
+pub Remark is fields.Fields
 
 // This is compared when it's confirmed, so it has nothing that can change without the outcome, such
 // as how many alarms an alert has. `refusal` says why the file can't be imported, if it can't.

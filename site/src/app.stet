@@ -13,6 +13,7 @@ import ./alert_screen
 import ./alert_settings
 import ./decision_form
 import ./home_screen
+import ./import_screen
 import ./logbook_screen
 import ./people_screen
 import ./proposal_screen

@@ -6,8 +6,25 @@ import ../../share/readings { Reading, written }
 import ../../share/replay { survives }
 
 pub view LabelBadge(case: Case) {
-  <span class="badge" class.danger={case.report.label is :real}>{case.report.label.title}</span>
+  <span
+    class="badge"
+    class.danger={case.report.label is :real}
+    class.hue-2={case.report.label is :unlabelled}
+  >
+    {case.report.label.title}
+  </span>
   if case.was_relabelled { <small class="muted">" relabelled"</small> }
+}
+
+// An unlabelled alarm is in nobody's name yet.
+pub view LoggerName(case: Case) {
+  if case.report.label is :unlabelled {
+    <span class="muted">"Imported by {case.logged_by}"</span>
+  } else {
+    <span>
+      {case.logged_by} if case.is_imported { <small class="muted">" imported"</small> }
+    </span>
+  }
 }
 
 pub view WokeMark(report: Report) {
@@ -52,7 +69,7 @@ view CaseItem(case: Case, current: Reading, unit: Str, children: view()) {
       if not case.report.note.is_blank() { <p class="note">{case.report.note}</p> }
       <small class="about muted">
         <a href="/alarms/{case.id}">{locale.date_time(case.report.fired_at)}</a>
-        <span>{case.logged_by}</span>
+        <LoggerName case={case}/>
         <WokeMark report={case.report}/>
         if case.was_relabelled { <span class="badge warning">"Relabelled"</span> }
         if not survives(case, current) { <span class="badge">"Already silent"</span> }

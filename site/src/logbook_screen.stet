@@ -5,7 +5,7 @@ import ../../share/cases { Label }
 import ../../share/readings { written }
 import ../../src/alerts
 import ../../src/logbook { Entry }
-import ./case_views { LabelBadge, WokeMark }
+import ./case_views { LabelBadge, LoggerName, WokeMark }
 import ./layout { Shell }
 
 view LogbookScreen(
@@ -46,10 +46,13 @@ view LogbookScreen(
   )
 
   <title>"Logbook"</title>
-  <hgroup>
-    <h1>"Logbook"</h1>
-    <p>"Every alarm, as the engineer on call saw it."</p>
-  </hgroup>
+  <header>
+    <hgroup>
+      <h1>"Logbook"</h1>
+      <p>"Every alarm, as the engineer on call saw it."</p>
+    </hgroup>
+    <div class="row"><a class="button" href="/import">"Import"</a></div>
+  </header>
   <data_table.DataTable
     table={@table}
     label="Alarms"
@@ -100,6 +103,6 @@ view EntryCell(entry: Entry, field: Text) {
     "peak" => "{written(report.peak, entry.unit)}"
     "label" => <LabelBadge case={entry.case}/>
     "note" => <span class="muted">{report.note}</span>
-    else => "{entry.case.logged_by}"
+    else => <LoggerName case={entry.case}/>
   }
 }

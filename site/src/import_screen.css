@@ -1,0 +1,2 @@
+.example { margin: 0; overflow-x: auto }
+.preview h2, .alert { overflow-wrap: anywhere }

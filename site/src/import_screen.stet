@@ -1,0 +1,170 @@
+// Importing a pager's history: choosing a file, reading its preview, and confirming it.
+import calls { Seen }
+import page { Files }
+import uploads
+import extra/data_table
+import widgets/toasts
+import ../../share/import_limits { most_bytes, most_rows, too_large }
+import ../../src/import_plan { Gain, Preview, Remark }
+import ../../src/imports
+import ./layout { Shell }
+
+const example = """
+  alert,fired_at,peak,label,woke,note
+  CPU,2026-03-01T03:00:00Z,82,false,yes,
+  CPU,2026-03-02T04:00:00+01:00,85,,,"Backup, again"
+  CPU,2026-03-04T03:00:00Z,88,real,yes,Memory leak
+  """
+
+// The text is kept, so that what's imported is what was previewed, even if the file is edited.
+data Chosen { name: Text, text: Text, preview: Preview }
+
+view ImportScreen() at "/import" in Shell {
+  // This doesn't follow the notebook, so a preview never changes unannounced.
+  var chosen: Chosen? = none
+  var refusal: Text? = none
+
+  action choose(files: List<File>) {
+    restart if running
+
+    file = files.first() else return
+    (@chosen, @refusal) = (none, none)
+    await show_preview(Files.name(file), await text_of(file)) catch e { @refusal = e.message }
+  }
+
+  fn show_preview(name: Text, text: Text) {
+    preview = await Server.imports.preview(text)
+    @chosen = Chosen { name, text, preview }
+  }
+
+  fn confirm(file: Chosen) {
+    // allow(unchecked-edit): This is the preview that's drawn.
+    seen = Seen.of(file.preview)
+    _ = await Server.imports.confirm(seen, file.name, file.text) catch e {
+      if e.code == "changed_elsewhere" { await show_preview(file.name, file.text) }
+      @refusal = e.message
+      return
+    }
+
+    (@chosen, @refusal) = (none, none)
+    toasts.show("Imported {alarms_in(file.preview)}.", kind: :success)
+  }
+
+  <title>"Import alarms"</title>
+  <hgroup>
+    <h1>"Import alarms"</h1>
+    <p>"Bring in your pager's history. You'll see a preview before anything is saved."</p>
+  </hgroup>
+  if @chosen is none { <FileGuide/> }
+  <uploads.DropZone class="empty" on.files={choose(value)}>
+    <uploads.FileButton
+      accept=".csv,text/csv"
+      multiple={false}
+      disabled={choose.running}
+      on.files={choose(value)}
+    >
+      "Choose a CSV file"
+    </uploads.FileButton>
+    <small>"Or drop one here. It can have up to {most_rows.with_commas()} rows and 5 MB."</small>
+  </uploads.DropZone>
+  if @refusal is some(reason) { <p class="alert danger" role="alert">{reason}</p> }
+  if @chosen is some(file) {
+    <section class="preview">
+      <h2>"A preview of {file.name}"</h2>
+      <PreviewTables preview={file.preview}/>
+      if file.preview.refusal is some(reason) {
+        <p class="alert warning" role="status">{reason}</p>
+      } else {
+        <p>
+          <button class="primary" on.click={await confirm(file)}>
+            "Import {alarms_in(file.preview)}"
+          </button>
+        </p>
+      }
+    </section>
+  }
+}
+
+fn text_of(file: File) -> Text {
+  if Files.size(file) > most_bytes { fail calls.invalid(too_large) }
+  await Files.read_text(file)
+    else fail calls.invalid("That file can't be read as UTF-8. In Excel, save it as CSV UTF-8.")
+}
+
+fn alarms_in(preview: Preview) -> Text {
+  preview.gains.sum(gain => gain.alarms).with_noun("alarm", "alarms")
+}
+
+view FileGuide() {
+  <div class="card stack">
+    <pre class="example" tabindex="0" aria-label="An example file">{example}</pre>
+    <dl class="facts">
+      <dt><code>"alert"</code></dt>
+      <dd>"The name of an alert that's in use. Other rows are skipped."</dd>
+      <dt><code>"fired_at"</code></dt>
+      <dd>"When it fired, in ISO 8601 with Z or an offset."</dd>
+      <dt><code>"peak"</code></dt>
+      <dd>"The highest reading, as a plain number."</dd>
+      <dt><code>"label"</code></dt>
+      <dd>"Optional: real, false, or empty for anyone to label later."</dd>
+      <dt><code>"woke"</code></dt>
+      <dd>"Optional: yes, no, or empty for no."</dd>
+      <dt><code>"note"</code></dt>
+      <dd>"Optional: what happened."</dd>
+    </dl>
+    <p class="muted">
+      "The columns can be in any order, and others are ignored. Excel's CSV UTF-8 works."
+    </p>
+  </div>
+}
+
+view PreviewTables(preview: Preview) {
+  if not preview.gains.is_empty() { <GainsTable gains={preview.gains}/> }
+  if not preview.mistakes.is_empty() {
+    <div class="stack mistakes">
+      <RemarksTable
+        title={preview.mistakes.size.with_noun("mistake", "mistakes")}
+        remarks={preview.mistakes}
+      />
+    </div>
+  }
+  if not preview.skipped.is_empty() {
+    <div class="stack skipped">
+      <RemarksTable
+        title={preview.skipped.size.with_noun("row is skipped", "rows are skipped")}
+        remarks={preview.skipped}
+      />
+    </div>
+  }
+}
+
+view GainsTable(gains: List<Gain>) {
+  live columns = [
+    data_table.column("alert", "Alert"),
+    data_table.column("alarms", "Would gain"),
+    data_table.column("unlabelled", "Of those, unlabelled"),
+  ]
+  live table = data_table.table(gains, gain => gain.alert_id, @columns)
+
+  <data_table.Table table={@table} label="What each alert would gain" class="gains">
+    view cell(gain, field) {
+      "{@table.cell_text(gain, field)}"
+      if field == "alert" and not gain.fits {
+        " " <span class="badge danger">"Past its limit"</span>
+      }
+    }
+  </data_table.Table>
+  if @table.page_count > 1 { <data_table.Footer table={@table}/> }
+}
+
+view RemarksTable(title: Str, remarks: List<Remark>) {
+  live columns = [
+    data_table.column("line", "Line", width: 90),
+    data_table.column("reason", "Why", cell_class: "wrap"),
+  ]
+  live table = data_table.table(remarks, remark => "{remark.line}", @columns)
+
+  <h3>{title}</h3>
+  <data_table.Table table={@table} label={title}/>
+  if @table.page_count > 1 { <data_table.Footer table={@table}/> }
+}

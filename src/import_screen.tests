@@ -1,0 +1,152 @@
+// Importing through the screen.
+import test_tabs { BrowserTab, css }
+import server/scenarios { TestClient, wait }
+import ./imports { crew, log_by_hand, unlabelled_file }
+import ./main { play }
+import ./pager_file { from_excel, march }
+
+with scenarios, test_tabs
+
+fn choose(tab: BrowserTab, name: Str, bytes: [u8]) {
+  tab.add_file(name, "text/csv", bytes)
+  tab.type(css("input[type=file]"), name)
+}
+
+// Opens the screen, and chooses a file.
+pub fn previewing(person: TestClient, file: Str) -> BrowserTab {
+  tab = person.open_tab("/import")
+  choose(tab, "pager.csv", file)
+  tab
+}
+
+fn gains(tab: BrowserTab) -> List<Text> { tab.texts(css(".gains tbody tr > *")) }
+fn skipped(tab: BrowserTab) -> List<Text> { tab.texts(css(".skipped tbody tr > :first-child")) }
+
+test "the March file is previewed, imported, and then adds nothing" {
+  play(() => {
+    (us, file) = (crew(), each(march, from_excel(march)))
+    tab = previewing(us.ann, file)
+    expect gains(tab) == ["CPU", "5", "2"]
+    expect tab.texts(css(".skipped tbody tr > *"))
+      == ["7", "No alert in use is named “Swap”.", "8", "Line 2 has the same alert and time."]
+    expect us.bo.open_tab("/alarms").is_visible("No alarms have been logged yet.")
+
+    tab.click("Import 5 alarms")
+    expect tab.is_visible("Imported 5 alarms.") and tab.count(css(".preview")) == 0
+    choose(tab, "again.csv", file)
+    expect gains(tab).is_empty() and skipped(tab) == ["2", "3", "4", "5", "6", "7", "8"]
+    expect tab.is_visible("This file has nothing to add.")
+      and tab.count(css(".preview .primary")) == 0
+
+    tab.visit("/alarms?sort=fired_at")
+    expect tab.texts(css("tbody tr > :nth-child(6)"))
+      == ["ann imported", "Imported by ann", "ann imported", "ann imported", "Imported by ann"]
+    expect tab.texts(css("tbody tr:nth-child(2) > *"))
+      == ["Mar 2, 2026, 3:00 AM", "CPU", "85%", "Unlabelled", "Backup, again", "Imported by ann"]
+    tab.click("Only mine")
+    expect tab.texts(css("tbody tr > :nth-child(3)")) == ["82%", "84%", "88%"]
+    tab.visit("/alarms?filter=label:unlabelled")
+    expect tab.texts(css("tbody tr > :nth-child(3)")) == ["90%", "85%"]
+  })
+}
+
+test "the screen's own example can be imported" {
+  play(() => {
+    us = crew()
+    tab = us.bo.open_tab("/alarms")
+    tab.click("Import")
+    choose(tab, "example.csv", tab.texts(css("pre"))[0].replace(" CPU,", "\nCPU,"))
+    expect gains(tab) == ["CPU", "3", "1"] and tab.is_visible("Import 3 alarms")
+  })
+}
+
+test "the preview gives each mistake by its line, and nothing can be imported" {
+  play(() => {
+    file = """
+      alert,fired_at,peak,label
+      CPU,2026-03-01T03:00:00Z,85,
+      CPU,2026-03-02T03:00:00,85,
+      CPU,2026-03-03T03:00:00Z,79,
+      CPU,2026-03-04T03:00:00Z,85,maybe
+      CPU,2999-03-05T03:00:00Z,85,
+      """
+    tab = previewing(crew().ann, file)
+    expect tab.texts(css(".mistakes tbody tr > :first-child")) == ["3", "4", "5", "6"]
+    expect tab.is_visible("Nothing can be imported, since the file has 4 mistakes.")
+    expect tab.count(css(".preview .primary")) == 0
+  })
+}
+
+test "a file that's refused says why, and takes the last one's preview away" {
+  set_time_limit(2m)
+  play(() => {
+    tab = previewing(crew().ann, march)
+    for (name, bytes, refusal) in [
+      (
+        "a.csv",
+        concat(["alert,fired_at\nCPU,2026-03-01T03:00Z"]),
+        "The header has no column named peak.",
+      ),
+      (
+        "b.csv",
+        concat([march, [0xe9]]),
+        "That file can't be read as UTF-8. In Excel, save it as CSV UTF-8.",
+      ),
+      (
+        "c.csv",
+        List.filled(5_000_001, u8('a')),
+        "That file is over 5 MB. Split it, and import each part.",
+      ),
+    ] {
+      choose(tab, name, bytes)
+      expect tab.texts(css(".alert")) == [refusal] and tab.count(css(".preview")) == 0
+    }
+  })
+}
+
+test "if the outcome has changed, nothing is saved, and the preview is shown afresh" {
+  play(() => {
+    us = crew()
+    tab = previewing(us.ann, march)
+    _ = us.bo.send(log_by_hand("03T03:05", us.cpu))
+    wait(each(0s, 5s))
+    tab.click("Import 5 alarms")
+    expect us.cases().size == 1 and tab.has_text(css(".alert"), "so nothing was imported")
+    expect gains(tab) == ["CPU", "4", "2"] and skipped(tab) == ["4", "7", "8"]
+
+    wait(1s)
+    tab.click("Import 4 alarms")
+    expect us.cases().size == 5 and tab.count(css(".alert")) == 0
+  })
+}
+
+test "an alarm that leaves the outcome alone doesn't stop an import, and nor does a lost reply" {
+  play(() => {
+    us = crew()
+    tab = previewing(us.ann, march)
+    _ = us.bo.send(log_by_hand("20T03:05", us.cpu))
+    tab.set_network(each(:ok, :lost_reply(1)))
+    tab.click("Import 5 alarms")
+    wait(45s)
+    expect us.cases().size == 6 and tab.count(css(".alert, .preview")) == 0
+  })
+}
+
+test "an imported alarm keeps its exact time through a correction" {
+  play(() => {
+    us = crew()
+    tab = previewing(us.ann, "alert,fired_at,peak,label\nCPU,2026-03-01T03:10:01.234567Z,85,real")
+    tab.click("Import 1 alarm")
+    was = us.cases()[0]
+    tab.resize(390, 800)
+    tab.visit("/alarms/{was.id}")
+
+    // So that this runs in Chromium, which is stricter about seconds.
+    expect not tab.overflows_horizontally(css("html"))
+    tab.click("Correct")
+    tab.type("What happened", "A leak")
+    tab.click("Save")
+    expect us.cases().map(it => (it.report.fired_at, it.report.note))
+      == [(was.report.fired_at, "A leak")]
+  })
+}
