@@ -65,6 +65,18 @@ pub fn own_alarm(db: State, user: User, id: Str) -> Alarm {
   saved
 }
 
+// Anyone may give an alarm its first label.
+pub fn alarm_to_label(db: State, id: Str) -> Alarm {
+  saved = alarm(db, id)
+  if saved.report.label is not :unlabelled {
+    logger = db.name_of(saved.logger_id)
+    fail calls.invalid("{logger} has already labelled that alarm, so your label wasn't saved.")
+      .with_code("labelled")
+  }
+
+  saved
+}
+
 pub fn alarm_to_delete(db: State, user: User, id: Str) -> Alarm {
   claim succeeds == (db.alarms.row(id)?.logger_id == user.id)
 

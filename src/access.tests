@@ -22,6 +22,7 @@ test "each route keeps users apart" with scenarios {
     :shared("/_calls/alerts/one"),
     :shared_input("/_calls/alerts/hand_over", "owner_id"),
     :shared("/_calls/alarms/log"),
+    :shared("/_calls/alarms/label"),
     :shared("/_calls/imports/preview"),
     :shared("/_calls/imports/confirm"),
     :shared("/_calls/logbook/*"),
@@ -39,7 +40,6 @@ test "only a lead can tell what a member's email address is" with scenarios {
   set_time_limit(5m)
   two_worlds.run(play, worlds => {
     (admin, (bo, _)) = (signed_in("admin"), invited("bo"))
-    _ = add_alert(bo)
     try_importing([copy bo, anonymous()], bo)
     _ = worlds.secretly_either(
       owner: admin,
@@ -75,12 +75,17 @@ test "a visitor, or someone who has been disabled, can't tell what's in the note
   )
 }
 
-// The tests above can't make up a file, so each outsider tries one, with the preview that `member`
-// gets.
+// The tests above can't make up a file, or find an unlabelled alarm. So each outsider tries to
+// label one that `member` has imported, and to import another with `member`'s preview.
 fn try_importing(outsiders: [TestClient], member: TestClient) {
-  confirming = confirmation(member, march)
+  pager = add_alert(member, "Pager")
+  _ = import_file(member, "alert,fired_at,peak\nPager,2026-03-01T03:00Z,85")
+  unlabelled = member.send(Server.alerts.one(pager)).cases[0].id
+  file = "alert,fired_at,peak\nPager,2026-03-02T03:00Z,85"
+  confirming = confirmation(member, file)
   for outsider in outsiders {
-    _ = (outsider.post_call(Server.imports.preview(march)), outsider.post_call(confirming))
+    _ = outsider.post_call(Server.alarms.label(unlabelled, :real, false, ""))
+    _ = (outsider.post_call(Server.imports.preview(file)), outsider.post_call(confirming))
   }
 }
 

@@ -1,7 +1,7 @@
 // The alarms that engineers log after being paged.
 import calls { Edit, Seen }
 import server/backend { Tx, User }
-import ../share/cases { Answer, Case, Label, Report }
+import ../share/cases { Answer, Case, Label, Note, Report }
 import ../share/readings { written }
 import ./access
 import ./alerts
@@ -54,6 +54,32 @@ export mutation log(
 
   db.alarms.insert(id, Alarm { alert_id, logger_id: user.id, report })
   id
+}
+
+// Gives an alarm its first label. Nothing changes it before that, so its id says all that they saw.
+export mutation label(
+  user: User,
+  edit db: State,
+  id: Text,
+  label: Answer,
+  woke_someone: Bool,
+  note: Note,
+) {
+  spec target = (old db).alarms.row(id)
+
+  // It goes through for anyone, exactly if nobody got there first.
+  claim succeeds == (target?.report.label == :unlabelled)
+  claim if succeeds and target is some(alarm) {
+    db.alarms.row(id) == Alarm {
+      ..alarm,
+      logger_id: user.id,
+      report: Report { ..alarm.report, label, woke_someone, note },
+    } and db.alarms.differs_only_at((old db).alarms, id)
+  }
+
+  saved = access.alarm_to_label(db, id)
+  report = Report { ..saved.report, label, woke_someone, note }
+  db.alarms.put(id, Alarm { ..saved, logger_id: user.id, report })
 }
 
 export mutation relabel(user: User, edit db: State, edit tx: Tx, seen: Seen<Case>, label: Answer) {

@@ -15,6 +15,7 @@ pub data Entry {
   alert: Text,
   unit: Text,
   may_change: Bool,
+  may_delete: Bool,
   was_ever_real: Bool,
 }
 
@@ -28,6 +29,7 @@ fn entry(db: State, user: User, id: Str, alarm: Alarm) -> Entry {
     alert: alert.details.name,
     unit: alert.details.unit,
     may_change: access.may_change_alarm(user, alarm),
+    may_delete: access.may_delete_alarm(user, alarm),
     was_ever_real: alarm.report.label is :real or db.traces.has((alarm.alert_id, id)),
   }
 }

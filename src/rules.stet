@@ -6,7 +6,7 @@ import server/saved_state { Tx }
 import ../share/readings { Reading }
 import ./names { as_read }
 import ./roles { Role }
-import ./state { Closing, State, Terms }
+import ./state { Alarm, Closing, State, Terms }
 
 fn is_lead(tx: Tx) -> Bool { tx.role >= Role.lead.rank() }
 
@@ -78,9 +78,18 @@ fn is_in_use(db: State, alert_id: Str) -> Bool { db.alerts.get(alert_id)?.is_ret
 
 const start_of_2000_ms = 946_684_800_000
 
+// Whoever gives an alarm its first label becomes its logger.
 pub fn alarms_are_own(before: State, after: State, tx: Tx) -> Bool {
-  after.alarms.all_old_rows(before.alarms, alarm => alarm.logger_id == tx.user_id)
+  after.alarms.all_changes(before.alarms, (_, old_alarm, new_alarm) => {
+    was = old_alarm else return true
+    if new_alarm is some(now) and is_first_label(was, now) { return now.logger_id == tx.user_id }
+    new_alarm == was or was.logger_id == tx.user_id
+  })
     and after.alarms.all_new_values(before.alarms, alarm => alarm.logger_id, id => id == tx.user_id)
+}
+
+fn is_first_label(was: Alarm, now: Alarm) -> Bool {
+  was.report.label is :unlabelled and now.report.label is not :unlabelled
 }
 
 // The limits are written out again, so that a slip in those of alarms.stet is caught.
@@ -117,7 +126,8 @@ pub fn alarms_stay_put(before: State, after: State) -> Bool {
 pub fn relabelling_shows(before: State, after: State) -> Bool {
   after.alarms.all_changes(before.alarms, (_, old_alarm, new_alarm) => {
     (some(was), some(now)) = (old_alarm, new_alarm) else return true
-    now.was_relabelled == (was.was_relabelled or now.report.label != was.report.label)
+    is_relabelling = now.report.label != was.report.label and not is_first_label(was, now)
+    now.was_relabelled == (was.was_relabelled or is_relabelling)
   })
 }
 
@@ -134,7 +144,9 @@ pub fn unlabelled_alarms_wait(before: State, after: State) -> Bool {
   after.alarms.all_changes(before.alarms, (_, old_alarm, new_alarm) => {
     now = new_alarm else return true
     was = old_alarm else return now.report.label is not :unlabelled or now.import_id is not none
-    now == was or (was.report.label is not :unlabelled and now.report.label is not :unlabelled)
+    if now.report.label is :unlabelled { return now == was }
+    not is_first_label(was, now)
+      or (now.report.fired_at, now.report.peak) == (was.report.fired_at, was.report.peak)
   })
 }
 
@@ -149,7 +161,7 @@ pub fn imports_are_own(before: State, after: State, tx: Tx) -> Bool {
 pub fn real_problems_leave_traces(before: State, after: State, tx: Tx) -> Bool {
   after.alarms.all_changes(before.alarms, (id, old_alarm, new_alarm) => {
     was = old_alarm else return true
-    if new_alarm == was { return true }
+    if new_alarm == was or (new_alarm is some(now) and is_first_label(was, now)) { return true }
     trace = after.traces.get((was.alert_id, id)) else return was.report.label is not :real
     trace.changed_at == tx.now
       and trace.is_deleted == (new_alarm is none)
@@ -285,6 +297,17 @@ pub spec fn missed_problems_are_remembered(before: State, after: State) -> Bool 
           after.as_first_missed(alert_id, id, threshold) == first
         }
       }
+    }
+  }
+}
+
+// Whatever anyone else does, an alarm that has a label stays just as its logger left it.
+pub spec fn labelled_alarms_are_left_alone(before: State, after: State, user_id: Text) -> Bool {
+  every id: Text {
+    if before.alarms.row(id) is some(was)
+        and was.report.label is not :unlabelled
+        and was.logger_id != user_id {
+      after.alarms.row(id) == was
     }
   }
 }

@@ -222,6 +222,25 @@ test "only an import makes an unlabelled alarm, and nobody corrects it" {
   expect broken_rule_from(once_imported(), "bo", db => db.alarms.remove("page")) is none
 }
 
+test "anyone gives the first label in their own name, with no mark, and changes no reading" {
+  (before, labeller) = (once_imported(), each("ann", "bo"))
+  labelled = imported_by(labeller, :real)
+  var raised = copy labelled
+  raised.report.peak = 95
+  expect broken_rule_from(before, labeller, db => db.alarms.put("page", labelled)) is none
+  expect broken_rule_from(before, labeller, db => db.alarms.put("page", raised))
+    == "only an import makes an unlabelled alarm, and nobody corrects it"
+  expect broken_rule_from(before, labeller, db => db.alarms.put("page", Alarm {
+    ..labelled,
+    was_relabelled: true,
+  })) == "a relabelled alarm says so"
+
+  rule = "only the person who logs an alarm changes it"
+  expect broken_rule_from(before, "lee", db => db.alarms.put("page", labelled)) == rule
+  expect broken_rule_from(before, "lee", db => db.alarms.put("page", imported_by("lee"))) == rule
+  expect broken_rule_from(before, "lee", db => db.alarms.remove("page")) == rule
+}
+
 test "an import is its importer's own" {
   rule = "an import is its importer's own"
   bos = once_imported().imports.get("march") else panic("it's there")

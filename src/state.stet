@@ -539,6 +539,7 @@ pub State is saved_state.Stored {
     if not tx.skips_proof {
       proved require rules.proposals_read_the_same(before, after)
       proved require rules.missed_problems_are_remembered(before, after)
+      proved require rules.labelled_alarms_are_left_alone(before, after, tx.user_id)
     }
   }
 }

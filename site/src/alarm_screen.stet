@@ -1,4 +1,5 @@
-// One alarm. Whoever logged it can relabel, correct or delete it here.
+// One alarm. Whoever logged it can relabel, correct or delete it here, and anyone can give it its
+// first label.
 import calls
 import locale
 import router
@@ -9,6 +10,7 @@ import ../../src/alarms
 import ../../src/logbook { Entry }
 import ./alarm_forms { CorrectionForm }
 import ./case_views { LabelBadge }
+import ./label_form { LabelForm }
 import ./layout { Shell }
 
 view AlarmScreen(id: Text) at "/alarms/{id}" in Shell {
@@ -18,24 +20,29 @@ view AlarmScreen(id: Text) at "/alarms/{id}" in Shell {
   <title>"An alarm from {@entry.alert}"</title>
   <hgroup>
     <h1>"An alarm from " <a href="/alerts/{@entry.alert_id}">{@entry.alert}</a></h1>
-    <p>"{locale.date_time(@entry.case.report.fired_at)}, logged by {@entry.case.logged_by}"</p>
+    <p>"{locale.date_time(@entry.case.report.fired_at)}, {source_of(@entry.case)}"</p>
   </hgroup>
   if @is_correcting {
     <CorrectionForm case={@entry.case} on.close={@is_correcting = false}/>
   } else {
     <div class="card stack form-card">
       <AlarmFacts entry={@entry}/>
-      if @entry.may_change {
-        <AlarmButtons
-          case={@entry.case}
-          was_ever_real={@entry.was_ever_real}
-          on.correct={@is_correcting = true}
-        />
-      } else {
+      if @entry.case.report.label is :unlabelled {
+        <p class="muted">"Anyone can label it, and it's then in their name."</p>
+        <LabelForm id={id} alarm="this alarm" start={@entry.case.report}/>
+      }
+      if @entry.may_delete {
+        <AlarmButtons entry={@entry} on.correct={@is_correcting = true}/>
+      } else if @entry.case.report.label is not :unlabelled {
         <p class="muted">"Only {@entry.case.logged_by}, who logged this alarm, can relabel it."</p>
       }
     </div>
   }
+}
+
+fn source_of(case: Case) -> Text {
+  if case.report.label is :unlabelled { return "imported by {case.logged_by}" }
+  if case.is_imported { "imported, and logged by {case.logged_by}" } else { "logged by {case.logged_by}" }
 }
 
 view AlarmFacts(entry: Entry) {
@@ -57,19 +64,21 @@ view AlarmFacts(entry: Entry) {
   </dl>
 }
 
-view AlarmButtons(case: Case, was_ever_real: Bool, on.correct) {
-  live decision = calls.deciding_on(case)
-  live other_label: Answer = if case.report.label is :real { :needless } else { :real }
+view AlarmButtons(entry: Entry, on.correct) {
+  live decision = calls.deciding_on(entry.case)
+  live other_label: Answer = if entry.case.report.label is :real { :needless } else { :real }
 
   <div class="row">
-    <button on.click={await Server.alarms.relabel(@decision.seen, @other_label)}>
-      "Relabel as a {@other_label.title.lower_ascii()}"
-    </button>
-    <button class="ghost" on.click={on.correct()}>"Correct"</button>
+    if entry.may_change {
+      <button on.click={await Server.alarms.relabel(@decision.seen, @other_label)}>
+        "Relabel as a {@other_label.title.lower_ascii()}"
+      </button>
+      <button class="ghost" on.click={on.correct()}>"Correct"</button>
+    }
     <button
       class="ghost end"
       on.click={
-        detail = deletion_detail(was_ever_real)
+        detail = deletion_detail(entry.was_ever_real)
         if await dialog.confirm(
           "Delete this alarm?",
           detail,

@@ -1,0 +1,3 @@
+.labelling { display: flex; flex-wrap: wrap; align-items: center; gap: .5rem 1rem; max-width: none }
+.labelling > textarea { flex: 1 1 12rem; width: auto; min-width: 0; min-height: 0 }
+.labelling > label { white-space: nowrap }
