@@ -39,8 +39,8 @@ test "each route keeps users apart" with scenarios {
 test "only a lead can tell what a member's email address is" with scenarios {
   set_time_limit(5m)
   two_worlds.run(play, worlds => {
-    (admin, (bo, _)) = (signed_in("admin"), invited("bo"))
-    try_importing([copy bo, anonymous()], bo)
+    (admin, (bo, bo_id)) = (signed_in("admin"), invited("bo"))
+    try_importing([copy bo, anonymous()], bo, bo_id)
     _ = worlds.secretly_either(
       owner: admin,
       outsiders: [bo, anonymous()],
@@ -62,7 +62,7 @@ test "a visitor, or someone who has been disabled, can't tell what's in the note
     worlds => {
       (admin, (leaver, leaver_id)) = (signed_in("admin"), invited("leaver", :lead))
       admin.send(Server.people.set_disabled(leaver_id, true))
-      try_importing([anonymous(), copy leaver], admin)
+      try_importing([anonymous(), copy leaver], admin, invited("cy").1)
       _ = worlds.secretly(owner: admin, outsiders: [anonymous(), leaver], () => {
         _ = invited("ann")
         cpu = add_alert(admin)
@@ -77,7 +77,7 @@ test "a visitor, or someone who has been disabled, can't tell what's in the note
 
 // The tests above can't make up a file, or find an unlabelled alarm. So each outsider tries to
 // label one that `member` has imported, and to import another with `member`'s preview.
-fn try_importing(outsiders: [TestClient], member: TestClient) {
+fn try_importing(outsiders: [TestClient], member: TestClient, owner_id: Str) {
   pager = add_alert(member, "Pager")
   _ = import_file(member, "alert,fired_at,peak\nPager,2026-03-01T03:00Z,85")
   unlabelled = member.send(Server.alerts.one(pager)).cases[0].id
@@ -86,6 +86,9 @@ fn try_importing(outsiders: [TestClient], member: TestClient) {
   for outsider in outsiders {
     _ = outsider.post_call(Server.alarms.label(unlabelled, :real, false, ""))
     _ = (outsider.post_call(Server.imports.preview(file)), outsider.post_call(confirming))
+
+    // Nor can they make up this, once there's an alert that isn't the secret.
+    _ = outsider.post_call(Server.alerts.hand_over(alert_seen_by(member, pager), owner_id))
   }
 }
 

@@ -40,7 +40,7 @@ pub fn import_file(person: TestClient, file: Str) -> Text {
 
 // A file of unlabelled alarms for CPU, each with a time in March 2026, such as "10T03:00", and a
 // reading.
-pub fn unlabelled_file(rows: [(Str, Reading)]) -> Text {
+pub fn unlabelled_file(rows: [(Text, Reading)]) -> Text {
   "alert,fired_at,peak" + rows.map(((at, peak)) => "\nCPU,2026-03-{at}Z,{peak}").join("")
 }
 

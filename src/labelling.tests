@@ -1,11 +1,13 @@
 // Giving an imported alarm its first label.
 import calls { ExportCall }
 import calls { Seen }
-import test_tabs { css }
+import test_tabs { BrowserTab, css }
 import server/scenarios { wait }
 import ../share/cases { Answer, answers }
+import ../share/readings { Reading }
 import ./alarms { case_seen_by, correct_alarm, delete_alarm, relabel_alarm }
-import ./imports { crew, import_file }
+import ./alerts { add_alert }
+import ./imports { crew, import_file, unlabelled_file }
 import ./main { play }
 import ./pager_file { march }
 import ./proposals
@@ -87,5 +89,76 @@ test "of two people who label an alarm and its importer who deletes it, exactly 
     expect left.join("") == ["bo real", "lee needless", ""][winner]
     expect winner == 2
       or replies[1 - winner].contains("{["bo", "lee"][winner]} has already labelled")
+  })
+}
+
+// ## The list
+
+// Each row's alert and reading.
+fn listed(tab: BrowserTab) -> List<Text> { tab.texts(css("tbody tr > :nth-child(-n+2)")) }
+
+const backup = "CPU at 85%, Mar 2, 2026, 3:00 AM"
+
+test "the list is by alert, lowest reading first, and one press labels an alarm in place" {
+  play(() => {
+    us = crew()
+    _ = add_alert(us.lee, "backlog")
+    _ = import_file(
+      us.ann,
+      march + "\nBacklog,2026-03-01T03:00Z,99,,yes,,\nCPU,2026-03-09T03:00Z,81,,,,",
+    )
+    tab = us.bo.open_tab("/alarms")
+    tab.click("Label alarms")
+    expect listed(tab) == ["backlog", "99%", "CPU", "81%", "CPU", "85%", "CPU", "90%"]
+
+    // What's typed for one alarm stays with it while another leaves the list.
+    tab.type("What happened: {backup}", "The backup hung")
+    tab.click(css("tbody tr:nth-child(3) input"))
+    tab.click("False alarm: backlog at 99%, Mar 1, 2026, 3:00 AM")
+    wait(1s)
+    tab.click("Real problem: {backup}")
+    expect tab.address() == "/unlabelled" and listed(tab) == ["CPU", "81%", "CPU", "90%"]
+
+    tab.visit("/alarms?filter=mine:yes")
+    expect tab.texts(css("tbody tr > :nth-child(n+3)")) == [
+      "85%", "Real problem", "The backup hung", "bo imported", "99%", "False alarm", "",
+      "bo imported",
+    ]
+    expect tab.count(css(".woke")) == 2
+
+    tab.visit("/alerts/{us.cpu}")
+    tab.click("Label 2 alarms")
+    expect listed(tab) == ["CPU", "81%", "CPU", "90%"]
+  })
+}
+
+test "someone whose list is out of date is told who got there first" {
+  play(() => {
+    us = crew()
+    _ = import_file(us.ann, march)
+    tab = us.lee.open_tab("/unlabelled")
+    tab.set_network(:late_request(2s))
+    tab.click("False alarm: {backup}")
+    us.bo.send(labelling(us.alarm_at(85), :real))
+    wait(20s)
+    expect tab.has_text(css("body"), "bo has already labelled") and listed(tab) == ["CPU", "90%"]
+  })
+}
+
+test "labelling the last alarm of the last page leaves the rest in view, until there are none" {
+  play(() => {
+    us = crew()
+    tab = us.bo.open_tab("/unlabelled")
+    expect tab.is_visible("Every alarm has a label.")
+
+    _ = import_file(
+      us.ann,
+      unlabelled_file(List.filled_by(26, i => ("{(i + 1).zero_pad(2)}T03:00", Reading(106 - i)))),
+    )
+    tab.visit("/unlabelled?page=2")
+    expect listed(tab) == ["CPU", "106%"]
+    tab.click("Real problem: CPU at 106%, Mar 1, 2026, 3:00 AM")
+    wait(1s)
+    expect listed(tab).size == 50 and listed(tab)[1] == "81%"
   })
 }

@@ -63,6 +63,21 @@ export query page(user: User, db: State, query: Query) -> ServerPage<Entry> {
   query.page_of(entries)
 }
 
+// The alarms that have no label, by alert, with the lowest reading first. It's filtered as `page`
+// is.
+export query unlabelled(user: User, db: State, query: Query) -> ServerPage<Entry> {
+  var entries = List<Entry>()
+  for row in db.alarms.all() {
+    alarm = row.value()
+    if alarm.report.label is :unlabelled { entries.push(entry(db, user, row.key(), alarm)) }
+  }
+
+  apply_filters(edit entries, query)
+  entries.sort_by(it => (it.alert_id[..], it.case.report.peak, it.case.report.fired_at))
+  entries.sort_by(it => unicode.name_key(it.alert))
+  query.page_of(entries)
+}
+
 fn apply_filters(edit entries: List<Entry>, query: Query) {
   (alert_ids, labels) = (query.filter_values("alert"), query.filter_values("label"))
   if not alert_ids.is_empty() { entries.retain(it => alert_ids.has(it.alert_id)) }

@@ -11,6 +11,7 @@ view AlertScreen(id: Text, trying: Reading? = none) at "/alerts/{id}" in Shell {
   live page = await Server.alerts.one(id)
   live closed = await Server.proposals.closed(id)
   live alert = @page.alert
+  live unlabelled = @page.cases.count(case => case.report.label is :unlabelled)
 
   <title>{@alert.details.name}</title>
   <header>
@@ -28,6 +29,9 @@ view AlertScreen(id: Text, trying: Reading? = none) at "/alerts/{id}" in Shell {
     </hgroup>
     <div class="row">
       <a class="button ghost" href="/alarms?filter=alert:{id}">"Its logbook"</a>
+      if @unlabelled > 0 {
+        <a class="button ghost" href="/unlabelled?filter=alert:{id}">"Label {@unlabelled.with_noun("alarm", "alarms")}"</a>
+      }
       if @page.may_manage {
         <a class="button ghost" href="/alerts/{id}/settings">"Settings"</a>
       }

@@ -19,6 +19,7 @@ import ./people_screen
 import ./proposal_screen
 import ./proposals_screen
 import ./reset_screens
+import ./unlabelled_screen
 import ./welcome { Welcome }
 
 // Every adoption, from any screen, sends the proposal and the missed problems that the decision

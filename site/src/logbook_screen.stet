@@ -51,7 +51,10 @@ view LogbookScreen(
       <h1>"Logbook"</h1>
       <p>"Every alarm, as the engineer on call saw it."</p>
     </hgroup>
-    <div class="row"><a class="button" href="/import">"Import"</a></div>
+    <div class="row">
+      <a class="button ghost" href="/unlabelled">"Label alarms"</a>
+      <a class="button" href="/import">"Import"</a>
+    </div>
   </header>
   <data_table.DataTable
     table={@table}
@@ -74,16 +77,18 @@ view LogbookScreen(
   </data_table.DataTable>
 }
 
-fn columns_for(all_alerts: [alerts.Alert]) -> List<data_table.Column> {
-  alert_options = all_alerts.map(it => FilterOption {
+pub fn alert_options(all_alerts: [alerts.Alert]) -> List<FilterOption> {
+  all_alerts.map(it => FilterOption {
     value: it.id,
     label: if it.is_retired { "{it.details.name} (retired)" } else { it.details.name },
   })
+}
 
+fn columns_for(all_alerts: [alerts.Alert]) -> List<data_table.Column> {
   label_options = Label.all.map(it => FilterOption { value: it.name, label: it.title })
   [
     data_table.column("fired_at", "Fired"),
-    data_table.column("alert", "Alert", options: alert_options),
+    data_table.column("alert", "Alert", options: alert_options(all_alerts)),
     data_table.column("peak", "Highest reading", numeric: true),
     data_table.column("label", "Label", sortable: false, options: label_options),
     data_table.column("note", "What happened", sortable: false, cell_class: "wrap"),
