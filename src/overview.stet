@@ -12,7 +12,8 @@ const recent = 720h  // 30 days
 // The recent alarms, of every alert.
 pub data Totals { alarms: Int, false_alarms: Int, needless_wakings: Int, real_problems: Int }
 
-// The most that an alert could save without losing a real problem that it catches today.
+// The most that an alert could save without losing a real problem or an unlabelled alarm that fires
+// today.
 pub data Headroom { threshold: Reading, saves: Int }
 
 // `score` is the replay at its current threshold.
@@ -35,7 +36,7 @@ fn totals_since(db: State, start: Moment) -> Totals {
     alarms: reports.size,
     false_alarms: needless.size,
     needless_wakings: needless.count(report => report.woke_someone),
-    real_problems: reports.size - needless.size,
+    real_problems: reports.count(report => report.label is :real),
   }
 }
 

@@ -70,7 +70,8 @@ pub fn replay_now(db: State, terms: Terms) -> Replay {
   db.replay(terms.alert_id, terms.to) else panic("a threshold stays put while a proposal is open")
 }
 
-// `already_silent` counts the saved and missed alarms that were below the threshold anyway.
+// `already_silent` counts the saved, missed and unlabelled alarms that were below the threshold
+// anyway.
 pub data Summary { proposal: Proposal, score: Score, already_silent: Int }
 
 spec fn has_true_score(db: State, listed: Summary) -> Bool {
@@ -88,6 +89,7 @@ fn summary(db: State, id: Str, saved: state.Proposal) -> Summary {
   replay = replay_of(db, saved)
   already_silent = replay.saved.count(case => not survives(case, saved.terms.from))
     + replay.missed.count(case => not survives(case, saved.terms.from))
+    + replay.unlabelled_silenced.count(case => not survives(case, saved.terms.from))
   Summary { proposal: shown(db, id, saved), score: replay.score(), already_silent }
 }
 

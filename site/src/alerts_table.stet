@@ -13,6 +13,8 @@ data Row {
   noisy: Int,
   caught: Int,
   missed: Int,
+  unlabelled_silenced: Int,
+  unlabelled_firing: Int,
   could_save: Int?,
   ceiling: Reading?,
 }
@@ -30,6 +32,8 @@ fn row_of(standing: Standing) -> Row {
     noisy: score.noisy,
     caught: score.caught,
     missed: score.missed,
+    unlabelled_silenced: score.unlabelled_silenced,
+    unlabelled_firing: score.unlabelled_firing,
     could_save: headroom?.saves,
     ceiling: headroom?.threshold,
   }
@@ -80,6 +84,9 @@ view AlertCell(row: Row, field: Text) {
       if row.missed > 0 {
         <span class="badge danger">"{row.missed} more now silent"</span> " "
       }
+      if row.unlabelled_silenced > 0 {
+        <span class="badge warning">"{row.unlabelled_silenced.with_commas()} unlabelled now silent"</span> " "
+      }
       "{row.caught.with_commas()}"
     }
     else => {
@@ -96,11 +103,12 @@ view AlertCell(row: Row, field: Text) {
   }
 }
 
-// The bar is the share of its alarms that are false.
+// The bar is the share of its labelled alarms that are false.
 view NoiseBar(row: Row) {
   if row.noisy > 0 {
     percent = 100 * row.noisy / (row.noisy + row.caught)
-    <span class="bar" aria-hidden="true" data-tip="{percent}% of its alarms">
+    whole = if row.unlabelled_firing > 0 { "labelled alarms" } else { "alarms" }
+    <span class="bar" aria-hidden="true" data-tip="{percent}% of its {whole}">
       <span style.width="{percent}%"></span>
     </span>
   }

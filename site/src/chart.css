@@ -43,6 +43,11 @@
 .mark.missed { --tone: var(--destructive); background: var(--card) }
 .plot .mark.missed { scale: 1.2; box-shadow: 0 0 0 4px color-mix(in oklab, var(--destructive) 22%, transparent) }
 
+/* An unlabelled alarm is a triangle. A hollow one has a smaller one cut out of it. */
+.mark.unlabelled_firing, .mark.unlabelled_silenced { --tone: var(--primary-text); width: .85rem; height: .8rem; border-radius: 0; background: var(--tone) }
+.mark.unlabelled_firing { clip-path: polygon(50% 0, 100% 100%, 0 100%) }
+.mark.unlabelled_silenced { clip-path: polygon(evenodd, 50% 0, 100% 100%, 0 100%, 50% 0, 50% 36%, 26% 84%, 74% 84%, 50% 36%) }
+
 .dashes { width: 1.25rem; border-top: 1px dashed }
 .dates { display: flex; justify-content: space-between; margin-top: .5rem }
 figcaption { display: flex; flex-wrap: wrap; justify-content: center; gap: .25rem 1.25rem; margin: .25rem calc(-1 * var(--end)) 0 calc(-1 * var(--start)) }

@@ -33,17 +33,20 @@ view HomeScreen() at "/" in Shell {
 }
 
 view RecentTotals(totals: Totals) {
+  labelled = totals.false_alarms + totals.real_problems
+
   <dl class="stats">
     <div>
       <dt>"Alarms"</dt>
       <dd>{totals.alarms.with_commas()}</dd>
-      <dd>"in the last 30 days"</dd>
+      <dd>"in the last 30 days" if labelled < totals.alarms { ", {(totals.alarms - labelled).with_commas()} unlabelled" }</dd>
     </div>
     <div>
       <dt>"False alarms"</dt>
       <dd>{totals.false_alarms.with_commas()}</dd>
-      if totals.alarms > 0 {
-        <dd>"{locale.percent(F64(totals.false_alarms) / F64(totals.alarms))} of them"</dd>
+      if labelled > 0 {
+        whole = if labelled < totals.alarms { "those labelled" } else { "them" }
+        <dd>"{locale.percent(F64(totals.false_alarms) / F64(labelled))} of {whole}"</dd>
       }
     </div>
     <div>

@@ -2,7 +2,7 @@
 import widgets/relative_time { RelativeTime }
 import ../../share/readings { written }
 import ../../src/proposals { Proposal, Summary, Verdict }
-import ./replay_view { false_alarms, real_problems }
+import ./replay_view { false_alarms, real_problems, unlabelled_alarms }
 
 pub fn raise_of(proposal: Proposal) -> Text {
   "{written(proposal.from, proposal.unit)} → {written(proposal.to, proposal.unit)}"
@@ -35,6 +35,9 @@ pub view ProposalCards(summaries: [Summary]) {
           <span class="badge" class.danger={score.missed > 0}>
             "{real_problems(score.missed)} missed"
           </span>
+          if score.unlabelled_silenced > 0 {
+            <span class="badge warning">"{unlabelled_alarms(score.unlabelled_silenced)} silenced"</span>
+          }
         </p>
         if already_silent > 0 {
           <small>"{already_silent.with_noun("of these is", "of these are")} silent already."</small>

@@ -36,6 +36,7 @@ data Row {
   verdict: Verdict,
   saved: Int,
   missed: Int,
+  unlabelled: Int,
   proposer: Text,
   closer: Text,
 }
@@ -53,6 +54,7 @@ fn row_of(summary: Summary) -> Row? {
     verdict: ending.verdict,
     saved: score.saved,
     missed: score.missed,
+    unlabelled: score.unlabelled_silenced,
     proposer: proposal.proposer,
     closer: ending.by,
   }
@@ -83,6 +85,10 @@ pub view ClosedTable(summaries: List<Summary>, is_one_alert: Bool) {
           {locale.moment_date(row.closed_at)}
         </a>
         "verdict" => <StatusBadge verdict={row.verdict}/>
+        "missed" if row.unlabelled > 0 => {
+          <span class="badge warning">"{row.unlabelled.with_commas()} unlabelled"</span>
+          " {row.missed.with_commas()}"
+        }
         else => "{@table.cell_text(row, field)}"
       }
     }

@@ -6,7 +6,7 @@ import ../../share/replay { Score }
 import ../../src/alerts { Alert }
 import ../../src/proposals
 import ./layout { LongField }
-import ./replay_view { false_alarms, real_problems }
+import ./replay_view { false_alarms, real_problems, unlabelled_alarms }
 
 pub view ProposeButton(alert: Alert, threshold: Reading, score: Score?) {
   var is_asking = false
@@ -27,6 +27,9 @@ pub view ProposeButton(alert: Alert, threshold: Reading, score: Score?) {
           <h2>"Propose {@shown} for {alert.details.name}"</h2>
           <p>
             "It would have saved {false_alarms(tried.saved)}, and missed {real_problems(tried.missed)}."
+            if tried.unlabelled_silenced > 0 {
+              " It would also have silenced {unlabelled_alarms(tried.unlabelled_silenced)}."
+            }
           </p>
         </hgroup>
         <LongField label="Why is this the right threshold?" name="reason" autofocus/>

@@ -10,12 +10,13 @@ import ./case_views { CaseList }
 const savings_shown = 5
 
 // `current` is the threshold that the replayed one would replace. The children go under the missed
-// problems.
+// problems and the unlabelled alarms.
 pub view ReplayResult(result: Replay, current: Reading, unit: Str, children: view()) {
   <div class="outcomes">
     <SavedCard result={result} current={current} unit={unit}/>
     <div class="stack">
       <MissedCard result={result} current={current} unit={unit}/>
+      <UnlabelledCard result={result} current={current} unit={unit}/>
       children()
     </div>
   </div>
@@ -48,12 +49,13 @@ view SavedCard(result: Replay, current: Reading, unit: Str) {
 
 view MissedCard(result: Replay, current: Reading, unit: Str) {
   (missed, caught) = (result.missed.size, result.caught.size)
+  is_safe = missed == 0 and caught > 0 and result.unlabelled_silenced.is_empty()
 
   <article class="card stack outcome missed" class.is-clear={missed == 0}>
     <hgroup>
       <h2>
         <Icon
-          name={if missed == 0 and caught > 0 { icons.shield_check } else { icons.triangle_alert }}
+          name={if is_safe { icons.shield_check } else { icons.triangle_alert }}
         />
         "{real_problems(missed)} missed"
       </h2>
@@ -70,6 +72,24 @@ view MissedCard(result: Replay, current: Reading, unit: Str) {
   </article>
 }
 
+// Any of these may have been a real problem, so this list isn't folded either.
+view UnlabelledCard(result: Replay, current: Reading, unit: Str) {
+  silenced = result.unlabelled_silenced
+
+  if silenced.is_empty() { return }
+
+  <article class="card stack outcome unlabelled">
+    <hgroup>
+      <h2><Icon name={icons.circle_question_mark}/>"{unlabelled_alarms(silenced.size)} silenced"</h2>
+      <p>
+        <AlreadySilent cases={silenced} current={current} unit={unit}/>
+        "Nobody has said whether anything really needed doing."
+      </p>
+    </hgroup>
+    <CaseList cases={silenced} current={current} unit={unit}/>
+  </article>
+}
+
 // Says how many of the cases an earlier raise silenced, which this one shouldn't answer for.
 view AlreadySilent(cases: [Case], current: Reading, unit: Str) {
   count = cases.count(case => not survives(case, current))
@@ -81,3 +101,4 @@ view AlreadySilent(cases: [Case], current: Reading, unit: Str) {
 
 pub fn false_alarms(count: Int) -> Text { count.with_noun("false alarm", "false alarms") }
 pub fn real_problems(count: Int) -> Text { count.with_noun("real problem", "real problems") }
+pub fn unlabelled_alarms(count: Int) -> Text { count.with_noun("unlabelled alarm", "unlabelled alarms") }

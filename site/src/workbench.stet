@@ -76,16 +76,19 @@ view NextStep(page: AlertPage, threshold: Reading, score: Score?) {
   </div>
 }
 
-// Says how high the threshold can go before it loses a real problem that it catches today.
+// Says how high the threshold can go before it loses a real problem or an unlabelled alarm that
+// fires today.
 view CeilingHint(alert: Alert, cases: List<Case>, on.pick: Reading) {
   highest = ceiling(cases, alert.threshold) else return
   shown = written(highest, alert.details.unit)
+  is_real = cases.any(case => case.report.peak == highest and case.report.label is :real)
+  quietest = if is_real { "real problem" } else { "unlabelled alarm" }
   saved = further_savings(cases, alert.threshold, highest)
 
   <p class="hint">
     <Icon name={icons.lightbulb}/>
     <span>
-      "The quietest real problem that fires today peaked at {shown}. "
+      "The quietest {quietest} that fires today peaked at {shown}. "
       if saved == 0 {
         "No false alarm can be silenced without losing it."
       } else {
