@@ -36,6 +36,7 @@ pub data Replay {
 
 // Why an adoption is refused, by the page or by the server.
 pub const list_has_changed = "The list of missed problems has changed since you saw it, so nothing was adopted. Read it again before you decide."
+pub const unlabelled_have_changed = "The list of unlabelled alarms has changed since you saw it, so nothing was adopted. Read it again before you decide."
 
 // Returns none for a threshold below the current one. It would have fired at times when nothing was
 // recorded, so any score would flatter it.

@@ -14,9 +14,10 @@ import ./team { Team, race, team }
 
 with scenarios
 
-// The call that adopts a proposal, with the missed problems that `lead` can see at this moment.
+// The call that adopts a proposal, with the lists that `lead` can see at this moment.
 pub fn adoption(lead: TestClient, id: Str) -> ExportCall<()> {
-  review = Review { proposal_id: id, missed: page_seen_by(lead, id).replay.missed }
+  shown = page_seen_by(lead, id).replay
+  review = Review { proposal_id: id, missed: shown.missed, unlabelled: shown.unlabelled_silenced }
   Server.decisions.adopt(Seen.of(review), "")
 }
 

@@ -1,13 +1,18 @@
 // How unlabelled alarms show in replays and proposals.
+import calls { Seen }
 import test_tabs { BrowserTab, css }
-import server/scenarios { becomes_true }
+import server/scenarios { becomes_true, kill, start, wait }
 import ../share/readings { Reading }
-import ./alarms { log_alarm }
-import ./imports { Crew, crew, import_file, unlabelled_file }
+import ../share/replay { list_has_changed, unlabelled_have_changed }
+import ./alarms { delete_alarm, log_alarm }
+import ./decisions { Review, adoption }
+import ./imports { Crew, confirmation, crew, import_file, unlabelled_file }
 import ./labelling { labelling }
 import ./main { play }
 import ./pager_file { march }
-import ./proposals
+import ./proposals { page_seen_by }
+import ./team { race }
+import ./alerts
 
 with scenarios, test_tabs
 
@@ -100,5 +105,139 @@ test "an alert that has only unlabelled alarms has a chart, and nothing to save"
     expect score(tab)
       == ["0 false alarms saved", "0 real problems missed", "1 unlabelled alarm silenced"]
     expect tab.count(css(".plot .mark")) == 1
+  })
+}
+
+// ## Adopting
+
+fn threshold_of(us: Crew) -> Reading { us.ann.send(Server.alerts.one(us.cpu)).alert.threshold }
+
+// Presses Adopt and accepts. Returns the question.
+fn adopt(tab: BrowserTab, threshold: Str) -> Text {
+  tab.click("Adopt {threshold}")
+  question = tab.texts(css("dialog p")).join("")
+  tab.click("Adopt it anyway")
+  question
+}
+
+test "an unlabelled alarm that joins the list stops the adoption once, and the record keeps the list" {
+  play(() => {
+    us = imported()
+    tab = us.lee.open_tab("/proposals/{propose(us, 86)}")
+
+    // Lee's screen may or may not have had time to show it.
+    _ = import_file(us.bo, unlabelled_file([("10T03:00", 83)]))
+    wait(each(0s, 5s))
+    _ = adopt(tab, "86%")
+    expect tab.has_text(css("body"), unlabelled_have_changed) and threshold_of(us) == 80
+
+    wait(5s)
+    expect adopt(tab, "86%").starts_with("2 unlabelled alarms would have been silenced")
+    expect threshold_of(us) == 86 and tab.texts(css(".unlabelled .peak")) == ["83%", "85%"]
+
+    as_closed = tab.texts(css("main"))
+    us.bo.send(labelling(us.alarm_at(83), :real))
+    if each(false, true) {
+      kill()
+      start([])
+    }
+
+    tab.reload()
+    expect tab.texts(css("main")) == as_closed
+    tab.visit("/proposals")
+    expect tab.texts(css("tbody tr > :nth-child(6)")) == ["2 unlabelled 0"]
+    tab.visit("/")
+    expect tab.texts(css("tbody tr > :nth-child(5)"))
+      == ["1 more now silent 1 unlabelled now silent 1"]
+
+    _ = propose(us, 90)
+    tab.reload()
+    expect tab.is_visible("4 of these are silent already.")
+  })
+}
+
+test "one that would survive, or that came and went, doesn't stop the adoption" {
+  play(() => {
+    us = imported()
+    tab = us.lee.open_tab("/proposals/{propose(us, 86)}")
+    peak: Reading = each(86, 83)
+    _ = import_file(us.bo, unlabelled_file([("10T03:00", peak)]))
+    wait(5s)
+    if peak == 83 { delete_alarm(us.bo, us.alarm_at(83)) }
+    wait(5s)
+    expect adopt(tab, "86%").starts_with("1 unlabelled alarm would") and threshold_of(us) == 86
+  })
+}
+
+test "the lead is asked about both lists, and may say no" {
+  play(() => {
+    us = imported()
+    tab = us.lee.open_tab("/proposals/{propose(us, 90)}")
+    tab.click("Adopt 90%")
+    expect tab.texts(css("dialog p")) == [
+      "1 real problem on record would have gone unnoticed. 1 unlabelled alarm would have been silenced, and may have been real. An adoption can't be undone.",
+    ]
+    tab.click("Cancel")
+    expect threshold_of(us) == 80
+  })
+}
+
+test "one that leaves the list as the lead reads it stops their next press" {
+  play(() => {
+    us = imported()
+    tab = us.lee.open_tab("/proposals/{propose(us, 86)}")
+    us.bo.send(labelling(us.alarm_at(85), :needless))
+    wait(5s)
+    tab.click("Adopt 86%")
+    expect tab.has_text(css("body"), unlabelled_have_changed) and threshold_of(us) == 80
+    tab.click("Adopt 86%")
+    expect threshold_of(us) == 86
+  })
+}
+
+type Change = joins | labelled_false | labelled_real | deleted | swapped
+
+test "the server refuses an adoption however the unlabelled alarms have changed" {
+  play(() => {
+    us = imported()
+    (id, change) = (propose(us, 86), each(Change.all))
+    stale = adoption(us.lee, id)
+    if change is :joins | :swapped {
+      _ = import_file(us.bo, unlabelled_file([("10T03:00", 85.999)]))
+    }
+
+    if change is :deleted | :swapped { delete_alarm(us.ann, us.alarm_at(85)) }
+    if change is :labelled_false { us.bo.send(labelling(us.alarm_at(85), :needless)) }
+    if change is :labelled_real { us.bo.send(labelling(us.alarm_at(85), :real)) }
+
+    refusal = if change is :labelled_real { list_has_changed } else { unlabelled_have_changed }
+    expect us.lee.send(stale) fails e and e.message == refusal
+    us.lee.send(adoption(us.lee, id))
+  })
+}
+
+test "a page that knows nothing of unlabelled alarms can't adopt past one" {
+  play(() => {
+    us = imported()
+    blind = Review { proposal_id: propose(us, 86), missed: [] }
+    expect us.lee.send(Server.decisions.adopt(Seen.of(blind), "")) fails e
+      and e.message == unlabelled_have_changed
+  })
+}
+
+test "an adoption that races an import is either refused or saved without its alarm" {
+  set_time_limit(2m)
+  play(() => {
+    us = imported()
+    id = propose(us, 86)
+    replies = race([
+      us.lee.new_call(adoption(us.lee, id)),
+      us.bo.new_call(confirmation(us.bo, unlabelled_file([("10T03:00", 83)]))),
+    ])
+
+    was_adopted = replies[0].status() == 200
+    expect replies[1].status() == 200 and (threshold_of(us) == 86) == was_adopted
+    expect page_seen_by(us.lee, id).replay.unlabelled_silenced.size
+      == if was_adopted { 1 } else { 2 }
   })
 }

@@ -1,13 +1,13 @@
 // Where a lead adopts or rejects a proposal, below the cases that it's about.
 import calls { Seen }
 import widgets/dialog
-import ../../share/cases { Note }
+import ../../share/cases { Case, Note }
 import ../../share/readings { written }
-import ../../share/replay { list_has_changed }
+import ../../share/replay { list_has_changed, unlabelled_have_changed }
 import ../../src/decisions { Review }
 import ../../src/proposals { ProposalPage }
 import ./layout { LongField }
-import ./replay_view { real_problems }
+import ./replay_view { real_problems, unlabelled_alarms }
 
 type Choice = adopt | reject
 
@@ -15,28 +15,28 @@ pub view DecisionForm(page: ProposalPage) {
   live review = review_of(page)
   live threshold = written(page.proposal.to, page.proposal.unit)
 
-  // The page follows the logbook, so the list can change under the lead's eyes. Their next press is
-  // stopped unless it's this one, which they're taken to have read. The server catches a change
+  // The page follows the logbook, so a list can change under the lead's eyes. Their next press is
+  // stopped unless it has these, which they're taken to have read. The server catches a change
   // that hasn't reached the page. `calls.deciding_on` would also stop them for a problem that
   // joined the list and has gone again.
-  var as_read: Review? = none
+  var missed_as_read: List<Case>? = none
+  var unlabelled_as_read: List<Case>? = none
   var times_stopped = 0
 
-  // Once they've been told that the list has changed, their next press is for the new one.
+  // Once they've been told that a list has changed, their next press is for the new ones.
   task take_as_read {
     restart on @times_stopped
 
-    @as_read = @review
+    @missed_as_read = @review.missed
+    @unlabelled_as_read = @review.unlabelled
   }
 
-  // A problem that leaves the list may have been out of view as they read it, even if it's back.
+  // An alarm that leaves a list may have been out of view as they read it, even if it's back.
   task watch_for_leavers {
     restart on @review
 
-    drawn = Set.of(@review.missed)
-    if @as_read is some(earlier) and not earlier.missed.all(case => drawn.has(case)) {
-      @as_read = none
-    }
+    if has_lost_any(@missed_as_read, @review.missed) { @missed_as_read = none }
+    if has_lost_any(@unlabelled_as_read, @review.unlabelled) { @unlabelled_as_read = none }
   }
 
   fn decide(seen: Seen<Review>, choice: Choice, note: Note) {
@@ -44,16 +44,15 @@ pub view DecisionForm(page: ProposalPage) {
       return await Server.decisions.reject(seen.value.proposal_id, note)
     }
 
-    if seen.value.missed.is_empty() or await accepts_the_cost(seen.value.missed.size) {
+    (missed, unlabelled) = (seen.value.missed.size, seen.value.unlabelled.size)
+    if (missed == 0 and unlabelled == 0) or await accepts_the_cost(missed, unlabelled) {
       await adopt(seen, note)
     }
   }
 
   fn adopt(seen: Seen<Review>, note: Note) {
-    if @as_read != seen.value {
-      @times_stopped += 1
-      fail calls.invalid(list_has_changed)
-    }
+    if @missed_as_read != seen.value.missed { refuse(list_has_changed) }
+    if @unlabelled_as_read != seen.value.unlabelled { refuse(unlabelled_have_changed) }
 
     await Server.decisions.adopt(seen, note) catch e {
       if e.code == "changed_elsewhere" { @times_stopped += 1 }
@@ -61,10 +60,18 @@ pub view DecisionForm(page: ProposalPage) {
     }
   }
 
-  fn accepts_the_cost(missed: Int) -> Bool {
+  fn refuse(reason: Str) {
+    @times_stopped += 1
+    fail calls.invalid(reason)
+  }
+
+  fn accepts_the_cost(missed: Int, unlabelled: Int) -> Bool {
+    var cost = ""
+    if missed > 0 { cost += "{real_problems(missed)} on record would have gone unnoticed. " }
+    if unlabelled > 0 { cost += "{unlabelled_alarms(unlabelled)} would have been silenced, and may have been real. " }
     await dialog.confirm(
       "Adopt {@threshold}?",
-      "{real_problems(missed)} on record would have gone unnoticed. An adoption can't be undone.",
+      "{cost}An adoption can't be undone.",
       accept: "Adopt it anyway",
       is_destructive: true,
     )
@@ -83,8 +90,14 @@ pub view DecisionForm(page: ProposalPage) {
   </form>
 }
 
+fn has_lost_any(as_read: List<Case>?, drawn: [Case]) -> Bool {
+  earlier = as_read else return false
+  still_there = Set.of(drawn)
+  not earlier.all(case => still_there.has(case))
+}
+
 fn review_of(page: ProposalPage) -> Review {
-  Review { proposal_id: page.proposal.id, missed: page.replay.missed }
+  Review { proposal_id: page.proposal.id, missed: page.replay.missed, unlabelled: page.replay.unlabelled_silenced }
 }
 
 // What to send for `page`, which the claim in app.stet looks back at.
