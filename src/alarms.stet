@@ -181,8 +181,12 @@ pub fn check_report(alert: Alert, report: Report, now: Moment) {
 // Two people who were paged by the same alarm may both sit down to log it.
 fn check_not_logged(db: State, id: Str, alert_id: Str, fired_at: Moment) {
   (other_id, other) = db.alarms.find(it => it.firing, (alert_id, fired_at)) else return
-  if other_id != id {
-    logger = db.name_of(other.logger_id)
-    fail calls.invalid("{logger} has already logged an alarm at that time.", field: "fired_at")
+  if other_id == id { return }
+  logger = db.name_of(other.logger_id)
+  if other.report.label is :unlabelled {
+    fail calls.invalid("{logger} has already imported an alarm at that time.", field: "fired_at")
+      .with_code("unlabelled")
   }
+
+  fail calls.invalid("{logger} has already logged an alarm at that time.", field: "fired_at")
 }

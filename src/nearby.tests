@@ -6,6 +6,8 @@ import ../share/readings { Reading }
 import ./account { joined }
 import ./alarms { delete_alarm, february, report_of }
 import ./alerts { add_alert }
+import ./imports { Crew, crew, import_file }
+import ./labelling { labelling }
 import ./main { play }
 import ./people { invited }
 import ./team { race }
@@ -133,5 +135,81 @@ test "of two people who log a minute apart at once, only one gets through unaske
 
     (winner, loser) = if replies[0].status() == 200 { ("ann", 1) } else { ("bo", 0) }
     expect loggers(ann, cpu) == [winner] and replies[loser].contains("within ten minutes")
+  })
+}
+
+// ## Beside imported alarms
+
+// Bo logs an alarm by hand for 03:00, and Ann imports three that are near it.
+fn beside_imports() -> Crew {
+  us = crew()
+  _ = us.bo.send(Server.alarms.log(us.cpu, report_at(0s, 81)))
+  _ = import_file(us.ann, """
+    alert,fired_at,peak,woke,note
+    CPU,2027-02-09T02:50:00Z,82,,
+    CPU,2027-02-09T03:10:01Z,83,,
+    CPU,2027-02-09T03:12:00Z,84,yes,From the pager
+    """)
+  us
+}
+
+fn summaries(us: Crew) -> List<Text> {
+  us.cases().map(it => "{it.report.peak} {it.report.label.name} {it.logged_by}")
+}
+
+test "logging that's questioned or refused because of an unlabelled alarm offers to label it" {
+  play(() => {
+    us = beside_imports()
+    expect summaries(us) == ["81 real bo", "83 unlabelled ann", "84 unlabelled ann"]
+
+    time = each("03:15", "03:12")
+    tab = log_by_form(us.bo, us.cpu, time, "85")
+    expect question(tab) is [asked]
+      and asked.starts_with("ann imported one for Feb 9, 2027, 3:12 AM, at 84%")
+    expect tab.is_visible("Is this a different alarm?") == (time == "03:15")
+    expect tab.is_visible("Yes, log it") == (time == "03:15")
+    expect tab.is_visible("Your note would replace this one: From the pager")
+
+    tab.click("Real problem: that alarm")
+    expect tab.is_visible("The alarm is labelled.") and tab.address() == "/alarms"
+    expect summaries(us) == ["81 real bo", "83 unlabelled ann", "84 real bo"]
+    expect us.cases()[2].report.note == "A slow leak" and us.cases()[2].report.woke_someone
+
+    // What they typed isn't waiting in the form for their next alarm.
+    tab.click("Log an alarm")
+    expect tab.value("What happened") == ""
+  })
+}
+
+test "the offer can be turned down, to go back to the form or to log a different alarm" {
+  play(() => {
+    us = beside_imports()
+    tab = log_by_form(us.bo, us.cpu, "03:15", "85")
+    tab.click("Cancel")
+    expect us.cases().size == 3 and tab.value("What happened") == "A slow leak"
+
+    tab.click("Log alarm")
+    _ = import_file(us.lee, "alert,fired_at,peak\nCPU,2027-02-09T03:16Z,86")
+    tab.click("Yes, log it")
+    expect question(tab) is [asked]
+      and asked.starts_with("lee imported one for Feb 9, 2027, 3:16 AM")
+    wait(1s)
+    tab.click("Yes, log it")
+    expect tab.is_visible("The alarm is logged.")
+    expect summaries(us)[2..] == ["84 unlabelled ann", "85 real bo", "86 unlabelled lee"]
+  })
+}
+
+test "an alarm that's labelled behind the offer isn't labelled again, or offered again" {
+  play(() => {
+    us = beside_imports()
+    tab = log_by_form(us.bo, us.cpu, "03:12", "85")
+    us.lee.send(labelling(us.alarm_at(84), :needless))
+    tab.click("Real problem: that alarm")
+    expect tab.has_text(css("body"), "lee has already labelled")
+    tab.click("Cancel")
+    tab.click("Log alarm")
+    expect tab.texts(css(".field-error")) == ["lee has already logged an alarm at that time."]
+    expect summaries(us)[2..] == ["84 needless lee"]
   })
 }

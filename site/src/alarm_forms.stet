@@ -9,6 +9,7 @@ import ../../share/readings { written }
 import ../../src/alarms
 import ../../src/alerts { Alert }
 import ../../src/logbook { Entry }
+import ./label_offer { LabelOffer }
 import ./layout { Field, LongField, Shell }
 
 // `alert` is the id of the alert to start with.
@@ -39,17 +40,21 @@ view LogAlarmForm(choices: List<Alert>, first_choice: Text) {
   var draft = Draft<Report>.blank().preset((edit new) => new.fired_at.set(@opened_at))
   var alert_id = first_choice
   live chosen = choices.first_where(it => it.id == @alert_id)
+  var offer: (Entry, Report)? = none
+
+  fn log(to_alert: Text, different_from: Text?, report: Report) {
+    match await log_unless_same(to_alert, report, different_from) {
+      :logged => finish("The alarm is logged.")
+      :same => @offer = none
+      :meets_unlabelled(other) => @offer = (other, report)
+    }
+  }
 
   <form
     class="card form-card"
     edits={edit @draft}
     key={first_choice}
-    on.submit={
-      if await log_unless_same(@alert_id, form) {
-        toasts.show("The alarm is logged.", kind: :success)
-        router.push("/alarms")
-      }
-    }
+    on.submit={await log(@alert_id, none, form)}
   >
     <div>
       <label>
@@ -66,22 +71,41 @@ view LogAlarmForm(choices: List<Alert>, first_choice: Text) {
     <ReportFields report={edit @draft}/>
     <footer><button class="primary">"Log alarm"</button></footer>
   </form>
+  if @offer is some((other, typed)) {
+    <LabelOffer
+      other={other}
+      typed={typed}
+      on.labelled={finish("The alarm is labelled.")}
+      on.different={await log(other.alert_id, other.case.id, typed)}
+      on.close={@offer = none}
+    />
+  }
 }
 
-// Returns false if the engineer says that it's an alarm which has been logged already. The server
-// says when to ask, since a nearer alarm can arrive while a question is up.
-fn log_unless_same(alert_id: Text, report: Report) -> Bool {
-  var different_from: Text? = none
+fn finish(news: Str) {
+  toasts.show(news, kind: :success)
+  router.push("/alarms")
+}
+
+// It's `same` if the engineer says that it's an alarm which has been logged already.
+type Attempt = logged | same | meets_unlabelled(Entry)
+
+// The server says when to ask, since a nearer alarm can arrive while a question is up. `answered`
+// is the alarm that they've already said this isn't.
+fn log_unless_same(alert_id: Text, report: Report, answered: Text?) -> Attempt {
+  var different_from = answered
   loop {
     _ = await Server.alarms.log(alert_id, report, different_from) catch e {
-      if e.code != "nearby" { fail e }
+      if e.code != "nearby" and e.code != "unlabelled" { fail e }
       other = await Server.logbook.nearby(alert_id, report.fired_at) else continue
-      if not await is_different_from(other) { return false }
+      if other.case.report.label is :unlabelled { return :meets_unlabelled(other) }
+      if e.code == "unlabelled" { continue }  // It has just been labelled.
+      if not await is_different_from(other) { return :same }
       different_from = other.case.id
       continue
     }
 
-    return true
+    return :logged
   }
 }
 
