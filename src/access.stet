@@ -1,9 +1,9 @@
 // Who may do what. Queries and mutations get their rows from these functions, and don't test the
-// user themselves. Everyone who is signed in may read every row.
+// user themselves. Everyone who is signed in may read every row, apart from others' imports.
 import calls
 import server/backend { User }
 import ./roles { Role }
-import ./state { Alarm, Alert, Proposal, State }
+import ./state { Alarm, Alert, Import, Proposal, State }
 
 pub fn is_lead(user: User) -> Bool { user.role >= Role.lead.rank() }
 
@@ -89,6 +89,20 @@ pub fn alarm_to_delete(db: State, user: User, id: Str) -> Alarm {
       "Only the person who logged an alarm can change it."
     }
   )
+}
+
+// ## Imports
+
+pub fn own_imports(db: State, user: User) -> List<(Text, Import)> {
+  claim every row in result { row.1.importer_id == user.id }
+
+  db.imports.all_with_key(it => it.importer, user.id).to_list()
+}
+
+pub fn own_import(db: State, user: User, id: Str) -> Import {
+  saved = db.imports.get(id)
+  if saved is some(found) and found.importer_id == user.id { return found }
+  fail calls.not_found("You have no such import.")
 }
 
 // ## Proposals

@@ -122,7 +122,11 @@ export mutation delete(user: User, edit db: State, edit tx: Tx, seen: Seen<Case>
   id = seen.value.id
   saved = access.alarm_to_delete(db, user, id)
   seen.check_unchanged(db.case_of(id, saved))
-  leave_trace(edit db, tx.now, id, saved, is_deleted: true)
+  remove(edit db, tx.now, id, saved)
+}
+
+pub fn remove(edit db: State, now: Moment, id: Str, saved: Alarm) {
+  leave_trace(edit db, now, id, saved, is_deleted: true)
   db.alarms.remove(id)
 }
 

@@ -1,6 +1,9 @@
-// Importing a pager's history.
+// Importing a pager's history, and taking an import back.
 import calls { Seen }
+import fields
 import server/backend { Now, Tx, User }
+import ./access
+import ./alarms
 import ./import_plan { Preview, plan }
 import ./pager_file { rows_of }
 import ./state { Alarm, State }
@@ -42,4 +45,45 @@ export mutation confirm(
   }
 
   id
+}
+
+// Of the alarms that it added, `own` are still unlabelled or in its importer's name.
+pub data Import {
+  id: Text,
+  file_name: Text,
+  at: Moment,
+  added: Int,
+  own: Int,
+  labelled_by_others: Int,
+  is_taken_back: Bool,
+}
+
+pub Import is fields.Fields
+
+export query mine(user: User, db: State) -> List<Import> {
+  access.own_imports(db, user).map(((id, saved)) => {
+    own = db.alarms.count_by(it => it.imported, (id, user.id))
+    Import {
+      id,
+      file_name: saved.file_name,
+      at: saved.at,
+      added: saved.added,
+      own,
+      labelled_by_others: db.alarms.all_by(it => it.imported).under(id).count() - own,
+      is_taken_back: saved.is_taken_back,
+    }
+  })
+}
+
+// Returns how many alarms it deleted. Those can only get fewer, so the id says all that was agreed
+// to.
+export mutation take_back(user: User, edit db: State, edit tx: Tx, id: Text) -> Int {
+  saved = access.own_import(db, user, id)
+  own = db.alarms.all_with_key(it => it.imported, (id, user.id)).keys()
+  for alarm_id in own {
+    alarms.remove(edit db, tx.now, alarm_id, access.alarm_to_delete(db, user, alarm_id))
+  }
+
+  db.imports.put(id, state.Import { ..saved, is_taken_back: true })
+  own.size
 }

@@ -70,6 +70,7 @@ pub data AlarmIndexes {
   fired: store.Index<Moment>,
   firing: store.Index<(Text, Moment)>,
   by_hand: store.Index<(Text, Moment)>,
+  imported: store.Index<(Text, Text)>,  // by the import's id and the logger's
 }
 
 pub AlarmIndexes is store.Indexes<Text, Alarm> {
@@ -77,7 +78,10 @@ pub AlarmIndexes is store.Indexes<Text, Alarm> {
     @alert.add(alarm.alert_id)
     @fired.add(alarm.report.fired_at)
     @firing.add_unique((alarm.alert_id, alarm.report.fired_at))
-    if alarm.import_id is none { @by_hand.add((alarm.alert_id, alarm.report.fired_at)) }
+    match alarm.import_id {
+      none => @by_hand.add((alarm.alert_id, alarm.report.fired_at))
+      some(import_id) => @imported.add((import_id, alarm.logger_id))
+    }
   }
 }
 
@@ -100,7 +104,19 @@ pub TraceIndexes is store.Indexes<(Text, Text), Trace> {
 // ## Imports
 
 // `added` is how many alarms it added.
-pub data Import { importer_id: Text, file_name: Text, at: Moment, added: Int }
+pub data Import {
+  importer_id: Text,
+  file_name: Text,
+  at: Moment,
+  added: Int,
+  is_taken_back: Bool = false,
+}
+
+pub data ImportIndexes { importer: store.Index<Text> }
+
+pub ImportIndexes is store.Indexes<Text, Import> {
+  fn add_keys(edit self, _id: Text, saved: Import) { @importer.add(saved.importer_id) }
+}
 
 // ## Proposals
 
@@ -163,15 +179,15 @@ pub ProposalIndexes is store.Indexes<Text, Proposal> {
 
 // ## The store
 
-// The whole team reads the whole notebook, so no table is private. Each is keyed by id, and a
-// trace by its alert's id and its alarm's.
+// The whole team reads the whole notebook, so no table is private, though each person is only shown
+// their own imports. Each is keyed by id, and a trace by its alert's id and its alarm's.
 pub type State {
   // Show these to others, and not email addresses.
   pub names: store.Table<Text, UserName> = store.Table(),
   pub alerts: store.Table<Text, Alert, store.InMemory, AlertIndexes> = store.Table(),
   pub alarms: store.Table<Text, Alarm, store.InMemory, AlarmIndexes> = store.Table(),
   pub traces: store.Table<(Text, Text), Trace, store.InMemory, TraceIndexes> = store.Table(),
-  pub imports: store.Table<Text, Import> = store.Table(),
+  pub imports: store.Table<Text, Import, store.InMemory, ImportIndexes> = store.Table(),
   pub proposals: store.Table<Text, Proposal, store.InMemory, ProposalIndexes> = store.Table(),
 }
 

@@ -42,7 +42,11 @@ view AlarmScreen(id: Text) at "/alarms/{id}" in Shell {
 
 fn source_of(case: Case) -> Text {
   if case.report.label is :unlabelled { return "imported by {case.logged_by}" }
-  if case.is_imported { "imported, and logged by {case.logged_by}" } else { "logged by {case.logged_by}" }
+  if case.is_imported {
+    "imported, and logged by {case.logged_by}"
+  } else {
+    "logged by {case.logged_by}"
+  }
 }
 
 view AlarmFacts(entry: Entry) {

@@ -30,7 +30,9 @@ view AlertScreen(id: Text, trying: Reading? = none) at "/alerts/{id}" in Shell {
     <div class="row">
       <a class="button ghost" href="/alarms?filter=alert:{id}">"Its logbook"</a>
       if @unlabelled > 0 {
-        <a class="button ghost" href="/unlabelled?filter=alert:{id}">"Label {@unlabelled.with_noun("alarm", "alarms")}"</a>
+        <a class="button ghost" href="/unlabelled?filter=alert:{id}">
+          "Label {@unlabelled.with_noun("alarm", "alarms")}"
+        </a>
       }
       if @page.may_manage {
         <a class="button ghost" href="/alerts/{id}/settings">"Settings"</a>

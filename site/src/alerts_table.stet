@@ -85,7 +85,9 @@ view AlertCell(row: Row, field: Text) {
         <span class="badge danger">"{row.missed} more now silent"</span> " "
       }
       if row.unlabelled_silenced > 0 {
-        <span class="badge warning">"{row.unlabelled_silenced.with_commas()} unlabelled now silent"</span> " "
+        <span class="badge warning">
+          "{row.unlabelled_silenced.with_commas()} unlabelled now silent"
+        </span> " "
       }
       "{row.caught.with_commas()}"
     }

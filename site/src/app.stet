@@ -26,13 +26,16 @@ import ./welcome { Welcome }
 // alarms that the decision form was drawn with.
 claim before Server.decisions.adopt(seen, _) {
   any decision_form.as_drawn(page) returned _ {
-    seen.value.proposal_id == page.proposal.id and seen.value.missed == page.replay.missed and seen.value.unlabelled == page.replay.unlabelled_silenced
+    seen.value.proposal_id == page.proposal.id
+      and seen.value.missed == page.replay.missed
+      and seen.value.unlabelled == page.replay.unlabelled_silenced
   }
 }
 
 // None that would silence either kind is sent until the lead has said yes to a question.
 claim before Server.decisions.adopt(seen, _) {
-  (seen.value.missed.is_empty() and seen.value.unlabelled.is_empty()) or dialog.confirm returned true
+  (seen.value.missed.is_empty() and seen.value.unlabelled.is_empty())
+    or dialog.confirm returned true
 }
 
 // The page's settings, which an ordinary app leaves as they are.

@@ -67,8 +67,14 @@ pub view DecisionForm(page: ProposalPage) {
 
   fn accepts_the_cost(missed: Int, unlabelled: Int) -> Bool {
     var cost = ""
-    if missed > 0 { cost += "{real_problems(missed)} on record would have gone unnoticed. " }
-    if unlabelled > 0 { cost += "{unlabelled_alarms(unlabelled)} would have been silenced, and may have been real. " }
+    if missed > 0 {
+      cost += "{real_problems(missed)} on record would have gone unnoticed. "
+    }
+
+    if unlabelled > 0 {
+      cost += "{unlabelled_alarms(unlabelled)} would have been silenced, and may have been real. "
+    }
+
     await dialog.confirm(
       "Adopt {@threshold}?",
       "{cost}An adoption can't be undone.",
@@ -97,7 +103,11 @@ fn has_lost_any(as_read: List<Case>?, drawn: [Case]) -> Bool {
 }
 
 fn review_of(page: ProposalPage) -> Review {
-  Review { proposal_id: page.proposal.id, missed: page.replay.missed, unlabelled: page.replay.unlabelled_silenced }
+  Review {
+    proposal_id: page.proposal.id,
+    missed: page.replay.missed,
+    unlabelled: page.replay.unlabelled_silenced,
+  }
 }
 
 // What to send for `page`, which the claim in app.stet looks back at.

@@ -39,7 +39,10 @@ view RecentTotals(totals: Totals) {
     <div>
       <dt>"Alarms"</dt>
       <dd>{totals.alarms.with_commas()}</dd>
-      <dd>"in the last 30 days" if labelled < totals.alarms { ", {(totals.alarms - labelled).with_commas()} unlabelled" }</dd>
+      <dd>
+        "in the last 30 days"
+        if labelled < totals.alarms { ", {(totals.alarms - labelled).with_commas()} unlabelled" }
+      </dd>
     </div>
     <div>
       <dt>"False alarms"</dt>

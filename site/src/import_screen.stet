@@ -8,6 +8,7 @@ import ../../share/import_limits { most_bytes, most_rows, too_large }
 import ../../src/import_plan { Gain, Preview, Remark }
 import ../../src/imports
 import ./layout { Shell }
+import ./own_imports { OwnImports }
 
 const example = """
   alert,fired_at,peak,label,woke,note
@@ -20,6 +21,8 @@ const example = """
 data Chosen { name: Text, text: Text, preview: Preview }
 
 view ImportScreen() at "/import" in Shell {
+  live own_imports = await Server.imports.mine()
+
   // This doesn't follow the notebook, so a preview never changes unannounced.
   var chosen: Chosen? = none
   var refusal: Text? = none
@@ -83,6 +86,7 @@ view ImportScreen() at "/import" in Shell {
       }
     </section>
   }
+  if not @own_imports.is_empty() { <OwnImports listed={@own_imports}/> }
 }
 
 fn text_of(file: File) -> Text {

@@ -18,11 +18,21 @@ pub view LabelForm(id: Text, alarm: Str, start: Report, on.labelled) {
   }
 
   <form class="labelling" aria-label="Label {alarm}" on.submit={await save(form)}>
-    <textarea name="note" rows="1" aria-label="What happened: {alarm}" placeholder="What happened" value={start.note}></textarea>
-    <label><input type="checkbox" name="woke_someone" checked={start.woke_someone}/>"Woke someone"</label>
+    <textarea
+      name="note"
+      rows="1"
+      aria-label="What happened: {alarm}"
+      placeholder="What happened"
+      value={start.note}
+    ></textarea>
+    <label>
+      <input type="checkbox" name="woke_someone" checked={start.woke_someone}/>"Woke someone"
+    </label>
     <div class="row">
       for label in answers {
-        <button class="small" name="label" value={label.name} aria-label="{label.title}: {alarm}">{label.title}</button>
+        <button class="small" name="label" value={label.name} aria-label="{label.title}: {alarm}">
+          {label.title}
+        </button>
       }
     </div>
   </form>

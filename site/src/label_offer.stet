@@ -10,7 +10,12 @@ import ./label_form { LabelForm }
 pub view LabelOffer(other: Entry, typed: Report, on.labelled, on.different, on.close) {
   found = other.case.report
   is_same_time = found.fired_at == typed.fired_at
-  title = if is_same_time { "There's already an alarm at that time" } else { "Is this a different alarm?" }
+  title = if is_same_time {
+    "There's already an alarm at that time"
+  } else {
+    "Is this a different alarm?"
+  }
+
   start = Report {
     ..found,
     woke_someone: typed.woke_someone or found.woke_someone,
@@ -27,7 +32,13 @@ pub view LabelOffer(other: Entry, typed: Report, on.labelled, on.different, on.c
         <small class="note muted">"Your note would replace this one: {found.note}"</small>
       }
       <div class="card">
-        <LabelForm key={other.case.id} id={other.case.id} alarm="that alarm" start={start} on.labelled={await on.labelled()}/>
+        <LabelForm
+          key={other.case.id}
+          id={other.case.id}
+          alarm="that alarm"
+          start={start}
+          on.labelled={await on.labelled()}
+        />
       </div>
       <div class="row">
         <button class="end" autofocus on.click={on.close()}>"Cancel"</button>

@@ -82,7 +82,12 @@ table past_tense(verdict: Verdict) -> Str {
 }
 
 view ProposalChart(proposal: Proposal, replay: Replay) {
-  live cases = replay.saved + replay.noisy + replay.unlabelled_firing + replay.unlabelled_silenced + replay.caught + replay.missed
+  live cases = replay.saved
+    + replay.noisy
+    + replay.unlabelled_firing
+    + replay.unlabelled_silenced
+    + replay.caught
+    + replay.missed
   live scale = Scale.covering(@cases.map(case => case.report.peak), proposal.from, proposal.to)
 
   if not @cases.is_empty() {

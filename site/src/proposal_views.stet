@@ -36,7 +36,9 @@ pub view ProposalCards(summaries: [Summary]) {
             "{real_problems(score.missed)} missed"
           </span>
           if score.unlabelled_silenced > 0 {
-            <span class="badge warning">"{unlabelled_alarms(score.unlabelled_silenced)} silenced"</span>
+            <span class="badge warning">
+              "{unlabelled_alarms(score.unlabelled_silenced)} silenced"
+            </span>
           }
         </p>
         if already_silent > 0 {

@@ -54,9 +54,7 @@ view MissedCard(result: Replay, current: Reading, unit: Str) {
   <article class="card stack outcome missed" class.is-clear={missed == 0}>
     <hgroup>
       <h2>
-        <Icon
-          name={if is_safe { icons.shield_check } else { icons.triangle_alert }}
-        />
+        <Icon name={if is_safe { icons.shield_check } else { icons.triangle_alert }}/>
         "{real_problems(missed)} missed"
       </h2>
       <p>
@@ -80,7 +78,9 @@ view UnlabelledCard(result: Replay, current: Reading, unit: Str) {
 
   <article class="card stack outcome unlabelled">
     <hgroup>
-      <h2><Icon name={icons.circle_question_mark}/>"{unlabelled_alarms(silenced.size)} silenced"</h2>
+      <h2>
+        <Icon name={icons.circle_question_mark}/>"{unlabelled_alarms(silenced.size)} silenced"
+      </h2>
       <p>
         <AlreadySilent cases={silenced} current={current} unit={unit}/>
         "Nobody has said whether anything really needed doing."
@@ -101,4 +101,7 @@ view AlreadySilent(cases: [Case], current: Reading, unit: Str) {
 
 pub fn false_alarms(count: Int) -> Text { count.with_noun("false alarm", "false alarms") }
 pub fn real_problems(count: Int) -> Text { count.with_noun("real problem", "real problems") }
-pub fn unlabelled_alarms(count: Int) -> Text { count.with_noun("unlabelled alarm", "unlabelled alarms") }
+
+pub fn unlabelled_alarms(count: Int) -> Text {
+  count.with_noun("unlabelled alarm", "unlabelled alarms")
+}

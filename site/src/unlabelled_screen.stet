@@ -8,15 +8,31 @@ import ./label_form { LabelForm }
 import ./layout { Shell }
 import ./logbook_screen { alert_options }
 
-view UnlabelledScreen(edit search: Text = "", edit filter: Text = "", edit page: Int = 1, edit page_size: Int = 25) at "/unlabelled" in Shell {
+view UnlabelledScreen(
+  edit search: Text = "",
+  edit filter: Text = "",
+  edit page: Int = 1,
+  edit page_size: Int = 25,
+) at "/unlabelled" in Shell {
   live all_alerts = await Server.alerts.list()
-  live found = await Server.logbook.unlabelled(Query { search: @search, filter: @filter, page: @page, page_size: @page_size })
+  live found = await Server.logbook.unlabelled(Query {
+    search: @search,
+    filter: @filter,
+    page: @page,
+    page_size: @page_size,
+  })
+
   live query = Query { search: @search, filter: @filter, page: @page, page_size: @page_size }
   live columns = [
     data_table.column("alert", "Alert", sortable: false, options: alert_options(@all_alerts)),
     data_table.column("peak", "Highest reading", sortable: false, numeric: true),
     data_table.column("fired_at", "Fired", sortable: false),
-    data_table.column("label", "Did anything really need doing?", sortable: false, cell_class: "wrap"),
+    data_table.column(
+      "label",
+      "Did anything really need doing?",
+      sortable: false,
+      cell_class: "wrap",
+    ),
   ]
   live table = data_table.table(
     @found.rows,
@@ -31,9 +47,16 @@ view UnlabelledScreen(edit search: Text = "", edit filter: Text = "", edit page:
   <title>"Unlabelled alarms"</title>
   <hgroup>
     <h1>"Unlabelled alarms"</h1>
-    <p>"The lowest readings come first, since a higher threshold would silence them first. One that you label is then in your name."</p>
+    <p>
+      "The lowest readings come first, since a higher threshold would silence them first. One that you label is then in your name."
+    </p>
   </hgroup>
-  <data_table.DataTable table={@table} label="Unlabelled alarms" empty="Every alarm has a label." cell={UnlabelledCell}/>
+  <data_table.DataTable
+    table={@table}
+    label="Unlabelled alarms"
+    empty="Every alarm has a label."
+    cell={UnlabelledCell}
+  />
 }
 
 view UnlabelledCell(entry: Entry, field: Text) {
@@ -44,6 +67,10 @@ view UnlabelledCell(entry: Entry, field: Text) {
     "alert" => "{entry.alert}"
     "peak" => "{reading}"
     "fired_at" => <a href="/alarms/{entry.case.id}">{time}</a>
-    else => <LabelForm id={entry.case.id} alarm="{entry.alert} at {reading}, {time}" start={report}/>
+    else => <LabelForm
+      id={entry.case.id}
+      alarm="{entry.alert} at {reading}, {time}"
+      start={report}
+    />
   }
 }
