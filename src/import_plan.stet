@@ -78,7 +78,7 @@ fn fate_of(
 ) -> Fate {
   alert_id = alert_ids.get(unicode.name_key(cells.alert))
     else alert_ids.get(as_read(cells.alert))
-    else return :skipped("No alert in use is named “{cells.alert.first_bytes(320)}”.")
+    else return :skipped("No alert in use is named “{shortened(cells.alert)}”.")
   fired_at = cells.time()
   if db.alarms.find(it => it.firing, (alert_id, fired_at)) is not none {
     return :skipped("Its alert already has an alarm at that time.")
@@ -95,6 +95,11 @@ fn fate_of(
   report = cells.report()
   alarms.check_report(db.alert_of(alert_id), report, now)
   :added(Addition { alert_id, report })
+}
+
+// A preview is sent back along with its file, so it mustn't be nearly as large.
+fn shortened(name: Str) -> Text {
+  if name.size <= 80 { name } else { "{name.first_bytes(80)}…" }
 }
 
 // In the order of the alerts' names.

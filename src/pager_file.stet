@@ -25,24 +25,37 @@ pub fn rows_of(file: Str) -> List<Row> {
 
   // Excel writes semicolons in the countries that write a decimal comma.
   separator = csv.guess_separator(file.trim().cut('\n').0)
-  records = records_of(csv.repair(file, separator), separator)
-  first = records.first() else fail calls.invalid("That file is empty.")
+  text = csv.repair(file, separator)
+  var reader = csv.line_reader(separator), rest: Str? = text
+  (reader.reread_after_error, reader.max_row_bytes) = (true, text.size + 1)
+
+  first = next_record(edit reader, edit rest) else fail calls.invalid("That file is empty.")
   if first.error is some(kind) {
     fail calls.invalid("The header can't be read: {kind.message()}.")
   }
 
   header = Header(first.cells, has_decimal_commas: separator == ';')
-  records[1..].map(record => Row { line: record.line, content: header.content_of(record) })
+
+  // The other columns aren't kept, since their cells could take fifty times the file's size.
+  var rows = List<Row>()
+  while next_record(edit reader, edit rest) is some(record) {
+    if rows.size == most_rows {
+      fail calls.invalid(
+        "That file has over {most_rows.with_commas()} rows. Split it, and import each part."
+      )
+    }
+
+    rows.push(Row { line: record.line, content: header.content_of(record) })
+  }
+
+  rows
 }
 
 // The header or a row. It has no cells if it has an error.
 data Record { line: Int, cells: List<Text> = [], error: csv.ErrorKind? = none }
 
-// Leaves out those with nothing in them, and goes on after a bad one.
-fn records_of(text: Str, separator: csv.Separator) -> List<Record> {
-  var records = List<Record>()
-  var reader = csv.line_reader(separator), rest: Str? = text
-  (reader.reread_after_error, reader.max_row_bytes) = (true, text.size + 1)
+// Passes over those with nothing in them. `rest` is the text that `reader` hasn't been given yet.
+fn next_record(edit reader: csv.LineReader, edit rest: Str?) -> Record? {
   loop {
     step = if reader.reread_next() is some(again) {
       again
@@ -53,20 +66,12 @@ fn records_of(text: Str, separator: csv.Separator) -> List<Record> {
     } else if reader.is_mid_row() {
       reader.end()
     } else {
-      return records
+      return none
     }
 
-    match step {
-      :row if reader.row.any(cell => not cell.is_blank()) =>
-        records.push(Record { line: reader.line, cells: reader.row })
-      :invalid(error) => records.push(Record { line: reader.line, error })
-      else => {}
-    }
-
-    if records.size > 1 + most_rows {
-      fail calls.invalid(
-        "That file has over {most_rows.with_commas()} rows. Split it, and import each part."
-      )
+    if step is :invalid(error) { return Record { line: reader.line, error } }
+    if step is :row and reader.row.any(cell => not cell.is_blank()) {
+      return Record { line: reader.line, cells: reader.row }
     }
   }
 }

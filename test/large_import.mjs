@@ -1,0 +1,85 @@
+#!/usr/bin/env node
+// Imports the largest files through the built server, then adopts past their alarms and takes them back.
+import assert from "node:assert/strict"
+import { addAlert, admin, call, hour, propose, start, stop } from "./server.mjs"
+
+const limit = 10_000
+
+const fileOf = (count, row) => ["alert,fired_at,peak,label,note", ...Array.from({ length: count }, (_, n) => row(n))].join("\n")
+const preview = file => call("imports/preview", { file })
+const importFile = async file => call("imports/confirm", { seen: await preview(file), file_name: "pager.csv", file })
+const countOf = async id => (await call("alerts/one", { id })).cases.length
+
+// Exactly 5 MB, of the letter that JSON gives most bytes. The alarms are so close together that each is
+// within ten minutes of all the others.
+function largestFile(name, label) {
+  const time = n => new Date(Date.UTC(2020, 0, 1) + 50 * n).toISOString()
+  const file = fileOf(limit, n => `${name},${time(n)},85,${label},${"\u0001".repeat(469 - name.length - label.length - 1)}`)
+  return file.padEnd(5_000_000, "\n")
+}
+
+async function adoptsPastEveryRow() {
+  const alert_id = await addAlert("CPU")
+  const file = largestFile("CPU", "")
+  await assert.rejects(preview(file + "\n"), /over 5 MB/)
+  const id = await importFile(file)
+  assert.equal(await countOf(alert_id), limit)
+  assert.equal((await preview(file)).skipped.length, limit)
+  assert.equal((await call("logbook/unlabelled", { query: {} })).total, limit)
+
+  const proposal_id = await propose(alert_id)
+  const unlabelled = (await call("proposals/one", { id: proposal_id })).replay.unlabelled_silenced
+  await call("decisions/adopt", { seen: { proposal_id, missed: [], unlabelled }, note: "" })
+  assert.equal(await call("imports/take_back", { id }), limit)
+
+  await stop()
+  await start()
+  assert.equal(await countOf(alert_id), 0)
+  assert.equal((await call("proposals/one", { id: proposal_id })).replay.unlabelled_silenced.length, limit)
+}
+
+// Real problems that are taken back leave traces, and go on counting toward the limit.
+async function remembersEveryProblem() {
+  const alert_id = await addAlert("Disk")
+  const file = largestFile("Disk", "real")
+  assert.equal(await call("imports/take_back", { id: await importFile(file) }), limit)
+  assert.equal((await call("proposals/one", { id: await propose(alert_id) })).played_down.length, limit)
+  await assert.rejects(importFile(file), /Disk would go past its limit/)
+}
+
+async function refusesTheWholeFile() {
+  const [memory, swap] = [await addAlert("Memory"), await addAlert("Swap")]
+  const row = (name, n) => `${name},${hour(n)},85,,`
+  await assert.rejects(preview(fileOf(limit + 1, n => row(n % 2 ? "Memory" : "Swap", n))), /over 10,000 rows/)
+
+  await importFile(fileOf(limit - 1, n => row("Memory", n)))
+  const tooMany = fileOf(3, n => row(n ? "Memory" : "Swap", limit + n))
+  await assert.rejects(importFile(tooMany), /Memory would go past its limit/)
+  assert.deepEqual([await countOf(memory), await countOf(swap)], [limit - 1, 0])
+
+  // This has the largest preview, since each skipped row's name is quoted.
+  const unknown = fileOf(limit, n => row(n ? "\u0001".repeat(460) : "Swap", n))
+  await importFile(unknown)
+  assert.equal(await countOf(swap), 1)
+}
+
+async function readsTheWidestFiles() {
+  await addAlert("Load")
+  const others = ",".repeat(460)
+  const file = `alert,fired_at,peak,label,note${others}` + fileOf(limit, n => `Load,${hour(n)},85,,${others}`).replace(/.*/, "")
+  assert.equal((await preview(file)).gains[0].alarms, limit)
+
+  const endless = fileOf(1, () => "Load").padEnd(5_000_000, ",")
+  assert.deepEqual((await preview(endless)).mistakes.map(it => it.line), [2])
+}
+
+try {
+  await start()
+  await call("account/sign_in", admin)
+  await adoptsPastEveryRow()
+  await remembersEveryProblem()
+  await refusesTheWholeFile()
+  await readsTheWidestFiles()
+} finally {
+  await stop()
+}
