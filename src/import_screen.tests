@@ -7,13 +7,13 @@ import ./pager_file { from_excel, march }
 
 with scenarios, test_tabs
 
-fn choose(tab: BrowserTab, name: Str, bytes: [u8]) {
+pub fn choose(tab: BrowserTab, name: Str, bytes: [u8]) {
   tab.add_file(name, "text/csv", bytes)
   tab.type(css("input[type=file]"), name)
 }
 
 // Opens the screen, and chooses a file.
-pub fn previewing(person: TestClient, file: Str) -> BrowserTab {
+fn previewing(person: TestClient, file: Str) -> BrowserTab {
   tab = person.open_tab("/import")
   choose(tab, "pager.csv", file)
   tab
@@ -40,7 +40,7 @@ test "the March file is previewed, imported, and then adds nothing" {
 
     tab.visit("/alarms?sort=fired_at")
     expect tab.texts(css("tbody tr > :nth-child(6)"))
-      == ["ann imported", "Imported by ann", "ann imported", "ann imported", "Imported by ann"]
+      == ["ann Imported", "Imported by ann", "ann Imported", "ann Imported", "Imported by ann"]
     expect tab.texts(css("tbody tr:nth-child(2) > *"))
       == ["Mar 2, 2026, 3:00 AM", "CPU", "85%", "Unlabelled", "Backup, again", "Imported by ann"]
     tab.click("Only mine")

@@ -46,7 +46,7 @@ test "whoever labels an alarm first becomes its logger, and the second is told w
     expect tab.texts(css("dd"))[1] == "False alarm relabelled"
     tab.visit("/proposals/{us.ann.send(Server.proposals.propose(us.cpu, 90, ""))}")
     expect tab.texts(css(".played-down .peak, .played-down .about > span"))
-      == ["85%", "bo imported"]
+      == ["85%", "bo Imported"]
   })
 }
 
@@ -121,14 +121,26 @@ test "the list is by alert, lowest reading first, and one press labels an alarm 
 
     tab.visit("/alarms?filter=mine:yes")
     expect tab.texts(css("tbody tr > :nth-child(n+3)")) == [
-      "85%", "Real problem", "The backup hung", "bo imported", "99%", "False alarm", "",
-      "bo imported",
+      "85%", "Real problem", "The backup hung", "bo Imported", "99%", "False alarm", "",
+      "bo Imported",
     ]
     expect tab.count(css(".woke")) == 2
 
     tab.visit("/alerts/{us.cpu}")
     tab.click("Label 2 alarms")
     expect listed(tab) == ["CPU", "81%", "CPU", "90%"]
+  })
+}
+
+test "a double click doesn't label the alarm that moves up under the pointer" {
+  play(() => {
+    us = crew()
+    _ = import_file(us.ann, march)
+    tab = us.bo.open_tab("/unlabelled")
+    expect not tab.overflows_horizontally(css("html"))  // So that this runs in Chromium.
+    tab.double_click("False alarm: {backup}")
+    wait(5s)
+    expect listed(tab) == ["CPU", "90%"]
   })
 }
 
@@ -142,6 +154,19 @@ test "someone whose list is out of date is told who got there first" {
     us.bo.send(labelling(us.alarm_at(85), :real))
     wait(20s)
     expect tab.has_text(css("body"), "bo has already labelled") and listed(tab) == ["CPU", "90%"]
+  })
+}
+
+test "someone who labels an alarm that has just been deleted is told so" {
+  play(() => {
+    us = crew()
+    _ = import_file(us.ann, march)
+    tab = us.lee.open_tab("/unlabelled")
+    tab.set_network(:late_request(2s))
+    tab.click("Real problem: {backup}")
+    delete_alarm(us.ann, us.alarm_at(85))
+    wait(20s)
+    expect tab.has_text(css("body"), "It may have been deleted.") and listed(tab) == ["CPU", "90%"]
   })
 }
 

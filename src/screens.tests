@@ -1,11 +1,15 @@
 // What every screen has to cope with.
+import calls { Seen }
 import test_tabs { css, open_blank_tab, open_tab }
 import server/scenarios
 import ../share/cases { Report }
 import ./account { joined, sign_in_by_form }
 import ./alarms { report_of }
 import ./alerts { AlertDetails, add_alert }
+import ./import_screen { choose }
+import ./imports { crew, import_file }
 import ./main { play }
+import ./pager_file { march }
 import ./team { team }
 import ./proposals
 
@@ -19,6 +23,8 @@ test "a visitor gets the sign-in form in place of each screen" {
       "/",
       "/log",
       "/new-alert",
+      "/import",
+      "/unlabelled",
       "/alarms",
       "/alarms/{us.leak}",
       "/alerts/{us.cpu}",
@@ -106,6 +112,11 @@ test "the longest names and the largest numbers fit on a phone" {
     alert = ann.send(Server.alerts.add(details, 900_000_000_000))
     report = Report { ..report_of(1, 900_000_000_000.125, :real), note: "w".repeat(500) }
     alarm = ann.send(Server.alarms.log(alert, report))
+    file =
+      "alert,fired_at,peak,note\n{details.name},2026-03-01T03:00Z,900000000000.125,{report.note}"
+    _ = ann.send(
+      Server.imports.confirm(Seen.of(ann.send(Server.imports.preview(file))), "f".repeat(255), file)
+    )
     proposal = ann.send(Server.proposals.propose(alert, 1_000_000_000_000, "r".repeat(500)))
 
     tab = ann.open_tab("/")
@@ -113,6 +124,8 @@ test "the longest names and the largest numbers fit on a phone" {
     for path in [
       "/",
       "/log",
+      "/import",
+      "/unlabelled",
       "/alarms",
       "/alarms/{alarm}",
       "/alerts/{alert}",
@@ -122,6 +135,10 @@ test "the longest names and the largest numbers fit on a phone" {
       tab.visit(path)
       expect (path, tab.overflows_horizontally(css("html"))) == (path, false)
     }
+
+    tab.visit("/import")
+    choose(tab, "f".repeat(255), file.replace("03-01", "03-02") + "\n{"x".repeat(500)},,,")
+    expect tab.is_visible("Import 1 alarm") and not tab.overflows_horizontally(css("html"))
   })
 }
 
@@ -136,5 +153,14 @@ test "no run of clicks and typing breaks a screen" {
     }
 
     tab.run_random_steps(60)
+  })
+}
+
+test "nor does one among unlabelled alarms" {
+  set_time_limit(2m)
+  play(() => {
+    us = crew()
+    _ = import_file(us.ann, march)
+    us.ann.open_tab("/unlabelled").run_random_steps(40)
   })
 }

@@ -85,7 +85,7 @@ view AlertCell(row: Row, field: Text) {
         <span class="badge danger">"{row.missed} more now silent"</span> " "
       }
       if row.unlabelled_silenced > 0 {
-        <span class="badge warning">
+        <span class="badge primary">
           "{row.unlabelled_silenced.with_commas()} unlabelled now silent"
         </span> " "
       }

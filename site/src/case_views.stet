@@ -9,7 +9,7 @@ pub view LabelBadge(case: Case) {
   <span
     class="badge"
     class.danger={case.report.label is :real}
-    class.hue-2={case.report.label is :unlabelled}
+    class.primary={case.report.label is :unlabelled}
   >
     {case.report.label.title}
   </span>
@@ -22,7 +22,7 @@ pub view LoggerName(case: Case) {
     <span class="muted">"Imported by {case.logged_by}"</span>
   } else {
     <span>
-      {case.logged_by} if case.is_imported { <small class="muted">" imported"</small> }
+      {case.logged_by} if case.is_imported { " " <span class="badge">"Imported"</span> }
     </span>
   }
 }

@@ -54,11 +54,13 @@ view ImportScreen() at "/import" in Shell {
   }
 
   <title>"Import alarms"</title>
-  <hgroup>
-    <h1>"Import alarms"</h1>
-    <p>"Bring in your pager's history. You'll see a preview before anything is saved."</p>
-  </hgroup>
-  if @chosen is none { <FileGuide/> }
+  <header>
+    <hgroup>
+      <h1>"Import alarms"</h1>
+      <p>"Bring in your pager's history. You'll see a preview before anything is saved."</p>
+    </hgroup>
+    <a class="button ghost" href="/unlabelled">"Label alarms"</a>
+  </header>
   <uploads.DropZone class="empty" on.files={choose(value)}>
     <uploads.FileButton
       accept=".csv,text/csv"
@@ -73,18 +75,17 @@ view ImportScreen() at "/import" in Shell {
   if @refusal is some(reason) { <p class="alert danger" role="alert">{reason}</p> }
   if @chosen is some(file) {
     <section class="preview">
-      <h2>"A preview of {file.name}"</h2>
+      <header>
+        <h2>"A preview of {file.name}"</h2>
+        if file.preview.refusal is none {
+          <button class="primary" on.click={await confirm(file)}>"Import {alarms_in(file.preview)}"</button>
+        }
+      </header>
+      if file.preview.refusal is some(reason) { <p class="alert warning" role="status">{reason}</p> }
       <PreviewTables preview={file.preview}/>
-      if file.preview.refusal is some(reason) {
-        <p class="alert warning" role="status">{reason}</p>
-      } else {
-        <p>
-          <button class="primary" on.click={await confirm(file)}>
-            "Import {alarms_in(file.preview)}"
-          </button>
-        </p>
-      }
     </section>
+  } else {
+    <FileGuide/>
   }
   if not @own_imports.is_empty() { <OwnImports listed={@own_imports}/> }
 }

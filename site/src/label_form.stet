@@ -8,15 +8,16 @@ import ../../src/alarms
 pub view LabelForm(id: Text, alarm: Str, start: Report, on.labelled) {
   fn save(label: Answer, woke_someone: Bool, note: Note) {
     await Server.alarms.label(id, label, woke_someone, note) catch e {
-      if e.code != "labelled" { fail e }
+      if e.code != "labelled" and e.kind is not :not_found { fail e }
 
-      // The form goes once the page hears of their label, and would take a message with it.
+      // The form goes once the page hears that it was labelled or deleted, and would take a message with it.
       return toasts.show(e.message, kind: :error)
     }
 
     await on.labelled()
   }
 
+  // allow(unchecked-edit): An unlabelled alarm never changes, and a second label is refused.
   <form class="labelling" aria-label="Label {alarm}" on.submit={await save(form)}>
     <textarea
       name="note"

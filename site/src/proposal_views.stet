@@ -36,7 +36,7 @@ pub view ProposalCards(summaries: [Summary]) {
             "{real_problems(score.missed)} missed"
           </span>
           if score.unlabelled_silenced > 0 {
-            <span class="badge warning">
+            <span class="badge primary">
               "{unlabelled_alarms(score.unlabelled_silenced)} silenced"
             </span>
           }

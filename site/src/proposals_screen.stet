@@ -86,7 +86,7 @@ pub view ClosedTable(summaries: List<Summary>, is_one_alert: Bool) {
         </a>
         "verdict" => <StatusBadge verdict={row.verdict}/>
         "missed" if row.unlabelled > 0 => {
-          <span class="badge warning">"{row.unlabelled.with_commas()} unlabelled"</span>
+          <span class="badge primary">"{row.unlabelled.with_commas()} unlabelled"</span>
           " {row.missed.with_commas()}"
         }
         else => "{@table.cell_text(row, field)}"
