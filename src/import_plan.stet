@@ -27,16 +27,36 @@ pub data Preview {
   refusal: Text?,
 }
 
+// How many alarms it says that an alert would gain.
+pub spec fn Preview.gain_of(self, alert_id: Text) -> Int { gain_in(@gains, alert_id) }
+
+spec fn gain_in(gains: [Gain], alert_id: Text) -> Int {
+  gains.first_where(it => it.alert_id == alert_id)?.alarms else 0
+}
+
 pub data Addition { alert_id: Text, report: Report }
 pub data Plan { preview: Preview, additions: List<Addition> }
 
 type Fate = added(Addition) | skipped(reason: Text) | mistaken(reason: Text)
 
 pub fn plan(db: State, rows: [Row], now: Moment) -> Plan {
+  claim every addition in result.additions { may_add(db, addition, now) }
+  claim every alert_id: Text {
+    result.preview.gain_of(alert_id) == result.additions.count(it => it.alert_id == alert_id)
+  }
+
+  claim if result.preview.refusal is none {
+    result.preview.mistakes.is_empty() and every addition in result.additions {
+      db.places_taken(addition.alert_id) + result.preview.gain_of(addition.alert_id) <= 10_000
+    }
+  }
+
   alert_ids = alerts_in_use(db)
   var additions = List<Addition>(), skipped = List<Remark>(), mistakes = List<Remark>()
   var lines = Map<(Text, Moment), Int>()  // of the additions, by alert and time
   for row in rows {
+    invariant every addition in additions { may_add(db, addition, now) }
+
     fate: Fate = match row.content {
       :garbled(reason) => :mistaken(reason)
       :cells(cells) => fate_of(db, alert_ids, lines, cells, now) catch e { :mistaken(e.message) }
@@ -59,9 +79,21 @@ pub fn plan(db: State, rows: [Row], now: Moment) -> Plan {
   }
 }
 
+// Logging wouldn't refuse its alert, its reading or its time, and nobody has logged it by hand.
+pub spec fn may_add(db: State, addition: Addition, now: Moment) -> Bool {
+  db.alerts.row(addition.alert_id) is some(alert)
+    and not alert.is_retired
+    and addition.report.peak >= alert.first_threshold
+    and addition.report.fired_at.ms() >= 946_684_800_000
+    and addition.report.fired_at <= now + 5m
+    and db.is_clear_of_hand_logged(addition.alert_id, addition.report.fired_at)
+}
+
 // Their ids, by their names. Two from an early release can have names that read alike, so each is
 // also there under its own spelling.
 fn alerts_in_use(db: State) -> Map<Text, Text> {
+  claim every _, id in result { db.alerts.row(id)?.is_retired == false }
+
   in_use = db.alerts.all().to_list().filter(((_, alert)) => not alert.is_retired)
   var ids = Map.of(in_use, ((id, alert)) => (as_read(alert.details.name), id))
   for (id, alert) in in_use { ids[unicode.name_key(alert.details.name)] = id }
@@ -76,6 +108,9 @@ fn fate_of(
   cells: Cells,
   now: Moment,
 ) -> Fate {
+  proved require every _, id in alert_ids { db.alerts.row(id)?.is_retired == false }
+  claim if succeeds and result is :added(addition) { may_add(db, addition, now) }
+
   alert_id = alert_ids.get(unicode.name_key(cells.alert))
     else alert_ids.get(as_read(cells.alert))
     else return :skipped("No alert in use is named “{shortened(cells.alert)}”.")
@@ -104,8 +139,27 @@ fn shortened(name: Str) -> Text {
 
 // In the order of the alerts' names.
 fn gains_from(db: State, additions: [Addition]) -> List<Gain> {
+  claim every gain in result {
+    gain.alarms == additions.count(it => it.alert_id == gain.alert_id)
+      and gain.unlabelled
+        == additions.count(it => it.alert_id == gain.alert_id and it.report.label is :unlabelled)
+      and gain.fits == (db.places_taken(gain.alert_id) + gain.alarms <= 10_000)
+  }
+
+  claim every addition in additions { result.any(gain => gain.alert_id == addition.alert_id) }
+
   var counts = Map<Text, (Int, Int)>()
-  for addition in additions {
+  for done, addition in additions {
+    invariant every id: Text {
+      (counts.get(id) else (0, 0))
+        == (
+          additions[..done].count(it => it.alert_id == id),
+          additions[..done].count(it => it.alert_id == id and it.report.label is :unlabelled),
+        )
+    }
+
+    invariant every earlier in additions[..done] { counts.has(earlier.alert_id) }
+
     edit count = counts.get_or_insert(addition.alert_id, (0, 0))
     count.0 += 1
     if addition.report.label is :unlabelled { count.1 += 1 }

@@ -4,7 +4,7 @@ import fields
 import server/backend { Now, Tx, User }
 import ./access
 import ./alarms
-import ./import_plan { Preview, plan }
+import ./import_plan { Addition, Preview, plan }
 import ./pager_file { rows_of }
 import ./state { Alarm, State }
 
@@ -23,6 +23,32 @@ export mutation confirm(
   file_name: Text,
   file: Text,
 ) -> Text {
+  // It only goes through with a preview that has no mistake, and each alert gains what that said.
+  claim if succeeds {
+    seen.value.mistakes.is_empty() and every alert_id: Text {
+      db.alarm_count(alert_id) == (old db).alarm_count(alert_id) + seen.value.gain_of(alert_id)
+    }
+  }
+
+  // No alarm that was there is touched.
+  claim every id: Text {
+    if (old db).alarms.row(id) is some(was) { db.alarms.row(id) == was }
+  }
+
+  // Each that it adds is marked with this import, and its alert had room.
+  claim every id: Text {
+    if succeeds and (old db).alarms.row(id) is none and db.alarms.row(id) is some(alarm) {
+      alarm.import_id == result and db.places_taken(alarm.alert_id) <= 10_000
+    }
+  }
+
+  // None repeats an alarm that someone logged by hand.
+  claim every id: Text {
+    if (old db).alarms.row(id) is none and db.alarms.row(id) is some(alarm) {
+      (old db).is_clear_of_hand_logged(alarm.alert_id, alarm.report.fired_at)
+    }
+  }
+
   planned = plan(db, rows_of(file), tx.now)
   seen.check_unchanged(planned.preview, outcome_has_changed)
   if planned.preview.refusal is some(refusal) { fail calls.invalid(refusal) }
@@ -35,16 +61,64 @@ export mutation confirm(
     added: planned.additions.size,
   })
 
-  for addition in planned.additions {
-    db.alarms.insert(tx.new_id(), Alarm {
+  add_all(edit db, edit tx, planned.additions, user.id, id)
+  id
+}
+
+fn add_all(edit db: State, edit tx: Tx, additions: [Addition], logger_id: Text, import_id: Text) {
+  claim has_gained(old db, db, additions, logger_id, import_id)
+
+  spec before = db
+  for done, addition in additions {
+    invariant has_gained(before, db, additions[..done], logger_id, import_id)
+
+    add(edit db, tx.new_id(), Alarm {
       alert_id: addition.alert_id,
-      logger_id: user.id,
+      logger_id,
       report: addition.report,
-      import_id: id,
+      import_id,
     })
   }
+}
 
-  id
+fn add(edit db: State, id: Text, alarm: Alarm) {
+  claim (old db).alarms.row(id) is none
+    and db.alarms.row(id) == alarm
+    and db.alarms.differs_only_at((old db).alarms, id)
+  claim every alert_id: Text {
+    db.alarm_count(alert_id) == (old db).alarm_count(alert_id) + Int(alert_id == alarm.alert_id)
+  }
+
+  spec before = db
+  db.alarms.insert(id, alarm)
+  prove db.alarms_of(alarm.alert_id) == before.alarms_of(alarm.alert_id).with_entry(id, alarm)
+  prove every other: Text {
+    if other != alarm.alert_id { db.alarms_of(other) == before.alarms_of(other) }
+  }
+}
+
+// The alarms are those that were there, and one for each addition.
+spec fn has_gained(
+  before: State,
+  after: State,
+  additions: [Addition],
+  logger_id: Text,
+  import_id: Text,
+) -> Bool {
+  (every id: Text {
+    if before.alarms.row(id) is some(was) { after.alarms.row(id) == was }
+  })
+    and (every id: Text {
+      if before.alarms.row(id) is none and after.alarms.row(id) is some(alarm) {
+        additions.any(
+          it => alarm == Alarm { alert_id: it.alert_id, logger_id, report: it.report, import_id }
+        )
+      }
+    })
+    and (every alert_id: Text {
+      after.alarm_count(alert_id)
+        == before.alarm_count(alert_id) + additions.count(it => it.alert_id == alert_id)
+    })
 }
 
 // Of the alarms that it added, `own` are still unlabelled or in its importer's name.
@@ -78,12 +152,42 @@ export query mine(user: User, db: State) -> List<Import> {
 // Returns how many alarms it deleted. Those can only get fewer, so the id says all that was agreed
 // to.
 export mutation take_back(user: User, edit db: State, edit tx: Tx, id: Text) -> Int {
+  claim succeeds == ((old db).imports.row(id)?.importer_id == user.id)
+
+  // It deletes exactly the import's alarms that are unlabelled or in their name.
+  claim if succeeds {
+    every alarm_id: Text {
+      was = (old db).alarms.row(alarm_id)
+      db.alarms.row(alarm_id)
+        == if was?.import_id == id and was?.logger_id == user.id { none } else { was }
+    }
+  }
+
   saved = access.own_import(db, user, id)
   own = db.alarms.all_with_key(it => it.imported, (id, user.id)).keys()
-  for alarm_id in own {
+  spec before = db
+  for done, alarm_id in own {
+    invariant every other: Text {
+      db.alarms.row(other) == if own[..done].has(other) { none } else { before.alarms.row(other) }
+    }
+
+    invariant every key: (Text, Text) {
+      db.traces.row(key) == before.traces.row(key)
+        or (own[..done].has(key.1) and is_traced(before, db, key))
+    }
+
     alarms.remove(edit db, tx.now, alarm_id, access.alarm_to_delete(db, user, alarm_id))
   }
 
   db.imports.put(id, state.Import { ..saved, is_taken_back: true })
   own.size
+}
+
+// The trace has what it had, and perhaps the real problem that was there.
+spec fn is_traced(before: State, after: State, key: (Text, Text)) -> Bool {
+  (some(trace), some(was)) = (after.traces.row(key), before.alarms.row(key.1)) else return false
+  earlier = before.traces.row(key)?.lows.value else []
+  was.alert_id == key.0
+    and (trace.lows.value == earlier
+      or (was.report.label is :real and trace.lows.value == earlier + [was]))
 }

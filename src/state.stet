@@ -270,15 +270,44 @@ fn State.alarms_between(self, alert_id: Text, first: Moment, last: Moment) -> Li
 
 // Whether an alarm that wasn't imported is within ten minutes of `at`.
 pub fn State.has_hand_logged_near(self, alert_id: Text, at: Moment) -> Bool {
-  @alarms.all_by(it => it.by_hand).from((alert_id, at - 10m)).through((alert_id, at + 10m)).count()
-    > 0
+  claim result or @is_clear_of_hand_logged(alert_id, at)
+
+  near = @alarms.all_by(it => it.by_hand).from((alert_id, at - 10m)).through((alert_id, at + 10m))
+  not near.limit(1).keys().is_empty()
+}
+
+pub spec fn State.is_clear_of_hand_logged(self, alert_id: Text, at: Moment) -> Bool {
+  every id: Text {
+    if @is_between(id, alert_id, at - 10m, at + 10m) { @alarms.row(id)?.import_id is not none }
+  }
 }
 
 fn distance(a: Moment, b: Moment) -> Duration { max(a, b) - min(a, b) }
 
 // How many alarms count toward an alert's limit. A proposal can hold any of them.
 pub fn State.alarms_held(self, alert_id: Str) -> Int {
-  @alarms.count_by(it => it.alert, alert_id) + @traces.count_by(it => it.deleted, alert_id)
+  // The store's counts stop far past the limit.
+  claim result == @places_taken(alert_id) or min(result, @places_taken(alert_id)) >= 1 << 50
+
+  present = @alarms.count_by(it => it.alert, alert_id)
+  prove present == min(@alarm_count(alert_id), 1 << 50)
+  deleted = @traces.count_by(it => it.deleted, alert_id)
+  prove deleted == min(@deleted_count(alert_id), 1 << 50)
+  present + deleted
+}
+
+pub spec fn State.places_taken(self, alert_id: Str) -> Int {
+  @alarm_count(alert_id) + @deleted_count(alert_id)
+}
+
+spec fn State.deleted_count(self, alert_id: Str) -> Int {
+  @traces.contents().filter((key, trace) => key.0 == alert_id and trace.is_deleted).size()
+}
+
+pub spec fn State.alarm_count(self, alert_id: Str) -> Int { @alarms_of(alert_id).size() }
+
+pub spec fn State.alarms_of(self, alert_id: Str) -> SpecMap<Text, Alarm> {
+  @alarms.contents().filter((_, alarm) => alarm.alert_id == alert_id)
 }
 
 // It's none if there's no such alert, or if the threshold is below its current one.

@@ -78,10 +78,14 @@ view ImportScreen() at "/import" in Shell {
       <header>
         <h2>"A preview of {file.name}"</h2>
         if file.preview.refusal is none {
-          <button class="primary" on.click={await confirm(file)}>"Import {alarms_in(file.preview)}"</button>
+          <button class="primary" on.click={await confirm(file)}>
+            "Import {alarms_in(file.preview)}"
+          </button>
         }
       </header>
-      if file.preview.refusal is some(reason) { <p class="alert warning" role="status">{reason}</p> }
+      if file.preview.refusal is some(reason) {
+        <p class="alert warning" role="status">{reason}</p>
+      }
       <PreviewTables preview={file.preview}/>
     </section>
   } else {

@@ -10,7 +10,8 @@ pub view LabelForm(id: Text, alarm: Str, start: Report, on.labelled) {
     await Server.alarms.label(id, label, woke_someone, note) catch e {
       if e.code != "labelled" and e.kind is not :not_found { fail e }
 
-      // The form goes once the page hears that it was labelled or deleted, and would take a message with it.
+      // The form goes once the page hears that it was labelled or deleted, and would take a message
+      // with it.
       return toasts.show(e.message, kind: :error)
     }
 
