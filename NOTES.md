@@ -81,13 +81,13 @@ None.
 - A row is skipped if no alert in use has its name, compared as alerts' names are. It's also skipped if its alert has an alarm at that very time, counting the earlier rows that would be added, or a hand-logged one within ten minutes, ten included. It's skipped whatever its other cells say. An imported alarm never counts as hand-logged, whoever labels or corrects it.
 - Any other row that's unreadable, or that logging would refuse, is a mistake. So is any row with a stray quote, or with more or fewer cells than the header, since there's no telling which cell is its alert. One mistake, or taking an alert past its limit, refuses the whole file.
 - A preview comes first, and saves nothing. It counts what each alert would gain, and gives the reason for each skipped row and mistake, with the line that it starts on. If any of that is different by the time they confirm, nothing is saved, and they see the preview afresh.
-- A row with a label is logged in the importer's name. A file that would add nothing can't be imported.
+- A file has up to 10,000 rows, counting those that are skipped. A row with a label is logged in the importer's name. A file that would add nothing can't be imported.
 - Taking an import back asks first. It deletes the import's alarms that are unlabelled or in the importer's name, even those corrected since, just as deleting each would. Those that others labelled stay, and the import stays in its importer's list, as taken back.
 
 ### Unlabelled alarms
 - Their screen lists them by alert, lowest reading first, and includes those of retired alerts. With the first label, the note and whether it woke someone can be set too. Someone who comes second is refused, and told who was first.
 - One is in nobody's name, so the logbook's "Only mine" leaves it out.
-- If the alarm that refuses a hand-logged one, or that it's asked about, is unlabelled, the engineer is offered that one to label, with what they typed.
+- If the alarm that refuses a hand-logged one, or that it's asked about, is unlabelled, the engineer is offered that one to label, with the note that they typed. It keeps its own time and reading.
 - One survives a threshold as any other alarm does. Those below it have their own list, which is never folded, and their number is given wherever the number of missed problems is. A lead is asked before adopting, with that number.
 - The suggested threshold keeps every unlabelled alarm that fires today, and is offered even if no real problem does.
 - They count among the last 30 days' alarms, but a share of false alarms is a share of the labelled ones.

@@ -4,7 +4,9 @@ An alert tuning notebook for an on-call team. After each alarm, the engineer log
 
 A proposal also lists the real problems that it would have missed, had they not been deleted, relabelled or given a higher reading. **Changes made before the release that added this list (January 2027) left no trace,** so it can't show those.
 
-**An alert takes at most 10,000 alarms,** counting deleted ones that were ever real problems. After that, retire it and add it afresh. Proposals aren't limited.
+A pager's history can be imported from the Logbook screen, as **a CSV file of up to 10,000 rows and 5 MB** (5,000,000 bytes). The screen has an example, a preview comes first, and an import can be taken back. A row with no label becomes an unlabelled alarm, which anyone can label later. Until then it's neither a false alarm nor a real problem, and a proposal lists those that it would silence.
+
+**An alert takes at most 10,000 alarms,** counting unlabelled ones, and deleted ones that were ever real problems. After that, retire it and add it afresh. **Proposals aren't limited, and a server that's out of memory may refuse a rejection.**
 
 [SPEC.md](SPEC.md) is the brief, and [NOTES.md](NOTES.md) has the rules and the open questions.
 
@@ -20,20 +22,24 @@ Open http://127.0.0.1:8081 and sign in. People join only by invitation, so witho
 
 ## What's proved
 - **A replay** sorts each alarm by its label, and by whether its highest reading reaches the threshold. It's refused exactly when the threshold is below the current one. The server's replay has every alarm of that alert once, with its own logger and relabelled mark, and no other.
-- **The score** counts each of those alarms once, under its outcome. It never says that no real problem is missed when one is.
+- **The score** counts each of those alarms once, under its outcome. It never says that no real problem is missed when one is, and never counts an unlabelled alarm as a false alarm saved.
 - **What the server sends** of a proposal is its saved thresholds and their unit, with the replay as it is now or as it closed, and exactly the problems that have joined its list, left it or been edited. Each score in the lists of proposals is that replay's. Which proposals those lists have is only tested.
 - **A problem can't be played down out of sight.** An open proposal is sent with every alarm that was ever recorded as a real problem below its threshold, since traces were kept: as missed, as having left the list, or as played down. A played-down one is in neither of the other lists, reads as it first did when it would have been missed, and says truly what it is now. An open proposal's score comes from the alarms as they are now, and nothing else. The list's order, and that nothing is in it twice, are only tested.
-- **Adoption** goes through exactly when a lead asks, the proposal is open, and the list of missed problems that they send is the one that the replay gives now. So every recorded real problem that it silences was in that list, and that list is what's put on record. No other mutation can adopt, including any that's added later.
-- **The page** only sends an adoption with the list in the data that its decision form is given. If that list isn't empty, it first has to get a yes to a question.
-- **A valid request is accepted.** Logging, relabelling, proposing, withdrawing and rejecting each go through exactly when they should, and save the alarm, label, threshold or verdict that was asked for.
-- **An alarm within ten minutes of another** is logged only if the request names one of those as different. That this is the nearest, and that the page asks, are only tested.
+- **Adoption** goes through exactly when a lead asks, the proposal is open, and the lists of missed problems and unlabelled alarms that they send are the ones that the replay gives now. So every recorded real problem or unlabelled alarm that it silences was in those lists, and they're what's put on record. No other mutation can adopt, including any that's added later.
+- **The page** only sends an adoption with the two lists in the data that its decision form is given. If either isn't empty, it first has to get a yes to a question.
+- **A valid request is accepted.** Logging, labelling, relabelling, proposing, withdrawing and rejecting each go through exactly when they should, and save the alarm, label, threshold or verdict that was asked for.
+- **An import** only goes through with a preview that has no mistake, and each alert then gains exactly as many alarms as that preview said. It changes no alarm that was there, and adds none within ten minutes of a hand-logged one. Reading the file, which rows are skipped or are mistakes, that each alarm says what its row did, and that a good file is accepted are only tested.
+- **Taking an import back** goes through exactly for its importer, and deletes exactly those of its alarms that are unlabelled or in their name.
+- **An alarm within ten minutes of another** is logged by hand only if the request names one of those as different. That this is the nearest, and that the page asks, are only tested.
 - **Editing an alert that has alarms** changes its unit only if the request accepts that. That the page asks, and that other edits go through unasked, are only tested.
-- **The suggested threshold** is the highest that keeps every real problem that fires today, and the false alarms that it would save are counted exactly. That the screens offer that one is only tested.
+- **The suggested threshold** is the highest that keeps every real problem and unlabelled alarm that fires today, and the false alarms that it would save are counted exactly. That the screens offer that one is only tested.
 - **No mutation,** including any that's added later, can break these. They're also checked on every save.
-  - An alarm is logged in the caller's own name, and only they can change or delete it. If its label changes, it's marked as relabelled for good.
+  - An alarm is logged in the caller's own name. Once it has a label, only its logger can change or delete it, and if that label changes, it's marked as relabelled for good.
+  - An unlabelled alarm is marked as imported, and that mark never comes off. Only its importer can delete it, and it changes only by getting its first label, which leaves its time and reading alone. Whoever gives that becomes its logger, it isn't marked as relabelled, and it never becomes unlabelled again.
+  - Only its importer changes the record of an import.
   - An alarm stays with its alert. Its reading reaches the alert's first threshold, and its time is neither before 2000 nor over five minutes ahead.
   - A real problem that's changed or deleted leaves a trace, with the time of its last change. A trace loses nothing, and gains only what its alarm said.
-  - No alarm is added that takes its alert past 10,000. The counting, of its alarms and its deleted real problems, is only tested.
+  - No alarm is added that takes its alert past 10,000, counting its deleted real problems.
   - Only an alert's owner proposes, only above the current threshold, and only the owner withdraws. Only a lead adopts or rejects.
   - A proposal opens with the missed problems of the replay at that moment, and changes only by being closed. It closes with a copy of the replay, of its played-down problems, and of its alert's name and unit, and then never changes.
   - While a proposal is open, its alert can't be retired or given another unit. So a proposal's unit never changes.
@@ -43,8 +49,8 @@ Open http://127.0.0.1:8081 and sign in. People join only by invitation, so witho
   - Nobody is given a name that reads like someone else's, unless it already read that way, or a new account calls itself "Admin". Which names read alike is only tested.
 
 ### Where the proofs stop
-- No claim can say what a screen draws. That the form is given the same data as the list above it, doesn't fetch it again, and asks the right question, and that every missed problem is drawn, are only tested.
-- The lead's list is compared in `decisions.adopt`, and not on every save. The compiler keeps other code from closing a proposal, apart from code in src/state.stet, which declares it.
+- No claim can say what a screen draws. That the form is given the same data as the list above it, doesn't fetch it again, and asks the right question, and that every missed problem and silenced unlabelled alarm is drawn, are only tested.
+- The lead's lists are compared in `decisions.adopt`, and not on every save. The compiler keeps other code from closing a proposal, apart from code in src/state.stet, which declares it.
 - The rules are about changes, so they aren't tried on rows that an earlier release saved.
 - The proofs take Stet's store, sign-in and page runtime on trust. They say nothing about a call that panics, or that the server refuses as too large or for lack of room. So that a full alert's proposals can be read and closed is only tested, and **a server that has run out of memory can refuse a large rejection**. Proposals are unlimited, and each closed one keeps up to 50 MB in memory for good. On a full server, with the longest notes, a rejection with 1,500 missed problems went through, and one with 2,000 didn't.
 
@@ -54,22 +60,26 @@ The store's unique indexes check on every save that there's one alarm for each a
 ## What's only tested
 - Everything that the screens show: the counts, lists, chart and totals are read back and compared with answers worked out by hand.
 - The played-down list and the score, against a model that remembers every edit, on generated runs of changes and proposals.
+- Which rows of a file are added, skipped or mistakes, against a model, on generated files and notebooks.
+- That people see only their own imports, and that logging by hand offers an unlabelled alarm to label.
 - That no route shows the notebook to a visitor or a disabled person, and that only leads see email addresses. Both are tried on every route, including any that's added later. The whole team reads the whole notebook, so no table is private.
 - Who may invite, disable and give out roles, and that the people named on a proposal can't be renamed.
 - That correcting or deleting an alarm, and adding, editing, handing over or retiring an alert, do what was asked. So are the checks that a new owner can sign in, and that two alerts' names don't read alike.
 - That the top bar's links don't lose what's typed in a form.
-- Stale screens, lost replies, and a crash or a failed disk during an adoption.
-- People acting at once. Eight races each set off in every order.
+- Stale screens, lost replies, and a crash or a failed disk during an adoption or an import.
+- People acting at once. Twelve races each set off in every order.
 - Two alerts with 5,000 alarms each, on the built server. One has 41 closed proposals, and every query about the notebook is run on it. The other is adopted with all 5,000 missed, and the longest notes.
 - Alerts at the limit of 10,000, on the built server, with the longest notes and name. The next alarm is refused, and proposals are read, withdrawn, rejected and adopted, including those that hold every alarm twice.
+- Files of 10,000 rows and 5 MB, on the built server. They're previewed, imported, adopted past and taken back, and one more row or byte is refused.
 - That a small rejection goes through on a full server. The gate leaves out slow/full_server.mjs, which writes 2 GB. Run it in an empty folder, with PROGRAM naming a build, and PORT and URL a free port.
 
 ## Reading the code
 - share/replay.stet is the replay, which the page and the server both run.
 - src/state.stet has the saved data, src/rules.stet says how it may change, and src/access.stet says who may do what. src/decisions.stet adopts and rejects. src/alarms.stet leaves the traces that `State.played_down` reads.
+- src/pager_file.stet reads a CSV file, src/import_plan.stet works out what importing it would do, and src/imports.stet does that.
 - site/src/ is the page, which starts in app.stet. src/team.tests has the data that most scenes start from.
 
-The page uses Stet's look, data table, dialogs, toasts, tooltips, avatars and icons. The chart is its own, since Stet has none. The decision form watches its list itself, since `calls.deciding_on` would stop an adoption for a problem that came and went. Alerts and owners are picked from a plain `<select>` and not the combobox, because the lists are short and a phone's own picker is quicker at 3 a.m.
+The page uses Stet's look, data table, dialogs, toasts, tooltips, avatars, icons, and the file button and drop zone of its uploads. It leaves the uploads' queue, since the page reads a file once and sends that same text to preview and to confirm. The chart is its own, since Stet has none. The decision form watches its list itself, since `calls.deciding_on` would stop an adoption for a problem that came and went. Alerts and owners are picked from a plain `<select>` and not the combobox, because the lists are short and a phone's own picker is quicker at 3 a.m.
 
 ## Putting it online
 Stet's pages are experimental.
@@ -78,6 +88,6 @@ For a hosting service, run `stet release --verify --target x86_64-linux-gnu` and
 - HOST=0.0.0.0 serves other machines, and PORT is 8080 by default. HOSTS lists the names that people call it by, separated by commas, such as notes.example.com or a router's nas.lan or nas.fritz.box. The server refuses any other, apart from an address or a local name such as localhost.
 - STET_BEHIND_PROXY=https says that a proxy in front of it handles TLS. With no proxy, as on a local network, set it to `none`. Passwords and cookies then travel unencrypted.
 - DATA is the folder that it saves in, which has to be on a disk that lasts. After the first start, set DATA_THERE=1, so that it won't start empty if that disk is missing. Back it up with `out/backup --from FOLDER --to NEW_FOLDER`, and never with cp.
-- Back up before upgrading to the release that keeps traces. An earlier one refuses the data once it has any.
+- Back up before upgrading to the release that keeps traces, or to the one that imports. An earlier one refuses the data once it has anything that's new in those.
 - ADMIN_EMAIL and ADMIN_PASSWORD add an admin. Use an address that's yours, since its mail can reset the password. If no admin can sign in, a new address adds another.
 - SMTP is the mail relay's HOST:PORT, and SMTP_LOGIN is user:password@HOST if it needs a login. MAIL_FROM is the sender's address, and SITE_URL is where a mail's links lead.
