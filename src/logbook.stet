@@ -66,16 +66,23 @@ export query page(user: User, db: State, query: Query) -> ServerPage<Entry> {
 // The alarms that have no label, by alert, with the lowest reading first. It's filtered as `page`
 // is.
 export query unlabelled(user: User, db: State, query: Query) -> ServerPage<Entry> {
-  var entries = List<Entry>()
-  for row in db.alarms.all() {
-    alarm = row.value()
-    if alarm.report.label is :unlabelled { entries.push(entry(db, user, row.key(), alarm)) }
+  // Imports can leave very many, so only one alert's are held at a time.
+  var ids = List<Text>()
+  for (alert_id, _) in db.alerts.all().to_list().sorted_by(((_, alert)) => unicode.name_key(alert.details.name)) {
+    var entries = List<Entry>()
+    for row in db.alarms.all_with_key(it => it.alert, alert_id) {
+      alarm = row.value()
+      if alarm.report.label is :unlabelled { entries.push(entry(db, user, row.key(), alarm)) }
+    }
+
+    apply_filters(edit entries, query)
+    entries.sort_by(it => (it.case.report.peak, it.case.report.fired_at))
+    ids += entries.map(it => it.case.id)
   }
 
-  apply_filters(edit entries, query)
-  entries.sort_by(it => (it.alert_id[..], it.case.report.peak, it.case.report.fired_at))
-  entries.sort_by(it => unicode.name_key(it.alert))
-  query.page_of(entries)
+  found = query.page_of(ids)
+  rows = found.rows.map(id => entry(db, user, id, access.alarm(db, id)))
+  ServerPage { rows, total: found.total, query: found.query }
 }
 
 fn apply_filters(edit entries: List<Entry>, query: Query) {
