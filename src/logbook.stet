@@ -68,7 +68,9 @@ export query page(user: User, db: State, query: Query) -> ServerPage<Entry> {
 export query unlabelled(user: User, db: State, query: Query) -> ServerPage<Entry> {
   // Imports can leave very many, so only one alert's are held at a time.
   var ids = List<Text>()
-  for (alert_id, _) in db.alerts.all().to_list().sorted_by(((_, alert)) => unicode.name_key(alert.details.name)) {
+  for (alert_id, _) in db.alerts.all()
+      .to_list()
+      .sorted_by(((_, alert)) => unicode.name_key(alert.details.name)) {
     var entries = List<Entry>()
     for row in db.alarms.all_with_key(it => it.alert, alert_id) {
       alarm = row.value()
