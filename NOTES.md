@@ -1,7 +1,7 @@
 # Notes
 
 ## Open questions
-None.
+- **Should an import be able to change a label that's in someone else's name?** The ticket lets a matching row set an alarm's label, but SPEC.md says that only the person who logged an alarm can relabel it. That rule is kept: the row is skipped, and its reason names the logger. So a fix from the weekly review goes in only when that person imports the file, and it's simplest if the same person always does.
 
 ## Rules that must always hold
 
@@ -11,7 +11,7 @@ None.
 | A visitor, or someone who has been disabled | See and change nothing |
 | An engineer | Read the whole notebook, add an alert, log or import alarms, and give an unlabelled alarm its first label |
 | Whoever made an import | See it, take it back, and delete its unlabelled alarms |
-| Whoever logged an alarm | Relabel, correct or delete that alarm |
+| Whoever logged an alarm | Relabel that alarm, by hand or by an import, and correct or delete it |
 | An alert's owner | Propose a higher threshold for it, withdraw the proposal, and edit, hand over or retire the alert |
 | A lead | Adopt or reject a proposal, edit, hand over or retire any alert, see email addresses, and invite or disable engineers |
 | An admin | Do what a lead does, and give out roles |
@@ -25,11 +25,13 @@ None.
 
 ### Alarms
 - Nobody logs an alarm in someone else's name.
-- Once an alarm has a label, only its logger can relabel, correct or delete it. Not even an admin can.
+- Once an alarm has a label, only its logger can relabel, correct or delete it. Not even an admin can, and nor can anyone else's import.
 - Only an import makes an unlabelled alarm. Nobody can correct it, and only its importer can delete it.
 - Whoever gives the first label becomes the logger. That isn't a relabelling, and the alarm never becomes unlabelled again.
 - An imported alarm always says so.
-- An import does exactly what its preview said, or nothing.
+- An import does exactly what its preview said, labels included, or nothing.
+- No import changes an existing alarm's time or reading.
+- Importing the same file twice in a row changes nothing the second time.
 - A relabelled alarm always says that it was relabelled, even if it has been changed back.
 - An alarm never moves to another alert.
 - An alert takes at most 10,000 alarms, counting unlabelled ones, and deleted ones that were ever real problems. One that was already over that keeps what it has.
@@ -78,14 +80,22 @@ None.
 - The header names the columns, in any order and capitals: `alert`, `fired_at` and `peak`, and optionally `label` (real, false or empty), `woke` (yes, no, or empty for no) and `note`. Other columns are ignored. A file that lacks a needed column, or names one of the six twice, is refused.
 - Times are ISO 8601, with Z or an offset.
 - Excel's habits are allowed for: a byte order mark, CR LF, FALSE in capitals, and semicolons between the cells, in which case a reading may have a decimal comma. Spaces round any cell but the note are dropped. A row with nothing in it isn't a row.
-- A row is skipped if no alert in use has its name, compared as alerts' names are. It's also skipped if its alert has an alarm at that very time, counting the earlier rows that would be added, or a hand-logged one within ten minutes, ten included. It's skipped whatever its other cells say. An imported alarm never counts as hand-logged, whoever labels or corrects it.
+- A row is skipped if no alert in use has its name, compared as alerts' names are, so a file never labels a retired alert's alarms. It's also skipped if an earlier row with its alert and time would be added or matches an alarm, or if it matches none and a hand-logged alarm is within ten minutes, ten included. It's skipped whatever its other cells say. An imported alarm never counts as hand-logged, whoever labels or corrects it.
+- A row *matches* the alarm that has its alert and that very time, whether that was imported or logged by hand.
+  - If the row has no label, it's skipped, whatever its other cells say. Otherwise it's checked for mistakes as a new row is, even if it would change nothing.
+  - It gives an unlabelled alarm its first label, in the importer's name, along with its `woke` and `note` unless they're empty. A note of only spaces is empty.
+  - It changes a different label that's in the importer's name, just as relabelling would, and nothing else is taken.
+  - It's skipped if the label is the same, or is in someone else's name.
+  - Its reading is never taken, and a hand-logged alarm doesn't become an imported one.
 - Any other row that's unreadable, or that logging would refuse, is a mistake. So is any row with a stray quote, or with more or fewer cells than the header, since there's no telling which cell is its alert. One mistake, or taking an alert past its limit, refuses the whole file.
-- A preview comes first, and saves nothing. It counts what each alert would gain, and gives the reason for each skipped row and mistake, with the line that it starts on. If any of that is different by the time they confirm, nothing is saved, and they see the preview afresh.
-- A file has up to 10,000 rows, counting those that are skipped. A row with a label is logged in the importer's name. A file that would add nothing can't be imported.
-- Taking an import back asks first. It deletes the import's alarms that are unlabelled or in the importer's name, even those corrected since, just as deleting each would. Those that others labelled stay, and the import stays in its importer's list, as taken back.
+- A preview comes first, and saves nothing. It counts each alert's new alarms, first labels and changed labels, each apart. It gives the old and the new of each changed label, and the reason for each skipped row and mistake, with the line that it starts on. If any of that is different by the time they confirm, or a row would label another alarm than it would have, nothing is saved, and they see the preview afresh.
+- A file has up to 10,000 rows, counting those that are skipped. A new row with a label is logged in the importer's name. A file that would add no alarm and set no label can't be imported. An alert's limit never stops a file that only labels its alarms.
+- People's own imports say how many labels each set. Those are the first and the changed labels, and not the labels of the alarms that it added.
+- Taking an import back asks first. It deletes the alarms that the import added and that are unlabelled or in the importer's name, even those corrected since or labelled by a later import, just as deleting each would. It undoes no label, and the question says so. Those that others labelled stay, and the import stays in its importer's list, as taken back.
 
 ### Unlabelled alarms
 - Their screen lists them by alert, lowest reading first, and includes those of retired alerts. With the first label, the note and whether it woke someone can be set too. Someone who comes second is refused, and told who was first.
+- The Alerts screen counts each alert's that reach today's threshold, even if that's 0. Its link leads to all of that alert's unlabelled alarms, including any that are already silent.
 - One is in nobody's name, so the logbook's "Only mine" leaves it out.
 - If the alarm that refuses a hand-logged one, or that it's asked about, is unlabelled, the engineer is offered that one to label, with the note that they typed. It keeps its own time and reading.
 - One survives a threshold as any other alarm does. Those below it have their own list, which is never folded, and their number is given wherever the number of missed problems is. A lead is asked before adopting, with that number.
