@@ -4,8 +4,11 @@ import ./account { joined, signed_in }
 import ./alarms { log_alarm }
 import ./alerts { add_alert, alert_seen_by }
 import ./decisions { adoption }
+import ./imports { crew, import_file }
 import ./main { play }
+import ./pager_file { march }
 import ./team { team }
+import ./proposals
 
 with scenarios, test_tabs
 
@@ -39,9 +42,9 @@ test "the table has the noisiest alert first, with what it could save" {
     us = team()
     _ = log_alarm(us.bo, add_alert(us.lee, "Backlog"), 1, 85, :needless)
     tab = us.bo.open_tab("/")
-    expect row(tab, 1) == ["CPU", "ann", "80%", "5", "3", "3 at 88%"]
-    expect row(tab, 2) == ["Backlog", "lee", "80%", "1", "0", "No real problem to go by"]
-    expect row(tab, 3) == ["Disk", "bo", "80%", "0", "1", "None"]
+    expect row(tab, 1) == ["CPU", "ann", "80%", "5", "3", "0", "3 at 88%"]
+    expect row(tab, 2) == ["Backlog", "lee", "80%", "1", "0", "0", "No real problem to go by"]
+    expect row(tab, 3) == ["Disk", "bo", "80%", "0", "1", "0", "None"]
     expect tab.attribute(css("tr:first-child .bar > span"), "style") == "width: 62%;"
     tab.click("3 at 88%")
     expect tab.value("Threshold to try") == "88"
@@ -56,8 +59,29 @@ test "after an adoption, the table shows the real problems that it has silenced"
     expect tab.is_visible("The proposal for CPU")
     us.lee.send(adoption(us.lee, id))
     tab.reload()
-    expect row(tab, 1) == ["CPU", "ann", "89%", "2", "1 more now silent 2", "None"]
+    expect row(tab, 1) == ["CPU", "ann", "89%", "2", "1 more now silent 2", "0", "None"]
     expect not tab.is_visible("The proposal for CPU")
+  })
+}
+
+test "the table counts each alert's unlabelled alarms that fire today, and links to them" {
+  play(() => {
+    us = crew()
+    _ = add_alert(us.lee, "Disk")
+    _ = import_file(us.ann, march + "\nDisk,2026-03-01T03:00Z,99,,,,")
+    tab = us.bo.open_tab("/")
+    expect row(tab, 1) == ["CPU", "ann", "80%", "2", "1", "2 to label", "2 at 85%"]
+    expect row(tab, 2) == ["Disk", "lee", "80%", "0", "0", "1 to label", "None"]
+
+    // So that this runs in Chromium, where the row's own link could cover this one.
+    expect not tab.overflows_horizontally(css("html"))
+    tab.click("2 to label")
+    expect tab.texts(css("tbody tr > :nth-child(-n+2)")) == ["CPU", "85%", "CPU", "90%"]
+
+    us.lee.send(adoption(us.lee, us.ann.send(Server.proposals.propose(us.cpu, 90, ""))))
+    tab.visit("/")
+    tab.reload()
+    expect row(tab, 1)[4..6] == ["1 more now silent 1 unlabelled now silent 0", "1 to label"]
   })
 }
 

@@ -33,7 +33,8 @@ test "an unlabelled alarm holds down the suggestion, and is listed apart until i
   play(() => {
     us = imported()
     tab = us.ann.open_tab("/")
-    expect tab.texts(css("tbody tr > *")) == ["CPU", "ann", "80%", "2", "1", "2 at 85%"]
+    expect tab.texts(css("tbody tr > *"))
+      == ["CPU", "ann", "80%", "2", "1", "2 to label", "2 at 85%"]
     expect tab.attribute(css(".bar"), "data-tip") == "66% of its labelled alarms"
     tab.click("2 at 85%")
     expect score(tab) == ["2 false alarms saved", "0 real problems missed"]
@@ -74,12 +75,15 @@ test "an unlabelled alarm holds down the suggestion, and is listed apart until i
   })
 }
 
-test "a notebook with no unlabelled alarm never mentions one" {
+test "a notebook with no unlabelled alarm only mentions them in the alerts' count" {
   play(() => {
     us = crew()
     _ = log_alarm(us.bo, us.cpu, 9, 85, :real)
     us.ann.send(Server.proposals.withdraw(propose(us, 90)))
-    for path in ["/", "/proposals", "/alerts/{us.cpu}?trying=90", "/proposals/{propose(us, 90)}"] {
+    (id, home) = (propose(us, 90), us.lee.open_tab("/"))
+    expect home.texts(css("main")).join("").split_text("nlabelled").list().size == 2
+    expect home.texts(css("tr > :nth-child(6)")) == ["Unlabelled", "0"]
+    for path in ["/proposals", "/alerts/{us.cpu}?trying=90", "/proposals/{id}"] {
       expect not us.lee.open_tab(path).has_text(css("main"), "nlabelled")
     }
   })
@@ -100,7 +104,8 @@ test "an alert that has only unlabelled alarms has a chart, and nothing to save"
   play(() => {
     us = crew()
     _ = import_file(us.ann, unlabelled_file([("01T03:00", 85)]))
-    expect us.bo.open_tab("/").texts(css("tbody tr > *")) == ["CPU", "ann", "80%", "0", "0", "None"]
+    expect us.bo.open_tab("/").texts(css("tbody tr > *"))
+      == ["CPU", "ann", "80%", "0", "0", "1 to label", "None"]
     tab = us.bo.open_tab("/proposals/{propose(us, 90)}")
     expect score(tab)
       == ["0 false alarms saved", "0 real problems missed", "1 unlabelled alarm silenced"]

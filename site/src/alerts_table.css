@@ -2,5 +2,5 @@
 .bar > span { background: var(--warning-mark) }
 .bar + .figure { display: inline-block; min-width: 2.25rem; text-align: end }
 
-/* This lifts it above the link that covers its row. */
-.headroom { position: relative; z-index: 1 }
+/* This lifts them above the link that covers their row. */
+.headroom, .to-label { position: relative; z-index: 1 }

@@ -48,6 +48,7 @@ pub view AlertsTable(standings: List<Standing>) {
     data_table.column("threshold", "Fires at", sortable: false, numeric: true),
     data_table.column("noisy", "False alarms"),
     data_table.column("caught", "Real problems"),
+    data_table.column("unlabelled_firing", "Unlabelled"),
     data_table.column("could_save", "Could save, and miss no more"),
   ]
   live table = data_table.table(@rows, row => row.id, @columns, default_sort: "-noisy")
@@ -91,6 +92,10 @@ view AlertCell(row: Row, field: Text) {
       }
       "{row.caught.with_commas()}"
     }
+    "unlabelled_firing" if row.unlabelled_firing == 0 => "0"
+    "unlabelled_firing" => <a class="to-label" href="/unlabelled?filter=alert:{row.id}">
+      "{row.unlabelled_firing.with_commas()} to label"
+    </a>
     else => {
       if (row.could_save, row.ceiling) is (some(saves), some(ceiling)) {
         <a class="headroom" href="/alerts/{row.id}?trying={ceiling}">
