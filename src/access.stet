@@ -37,9 +37,12 @@ pub fn alert_to_tune(db: State, user: User, id: Str) -> Alert {
 
 // ## Alarms
 
-pub fn may_change_alarm(user: User, saved: Alarm) -> Bool {
-  saved.logger_id == user.id and saved.report.label is not :unlabelled
+// An alarm has no logger until it has a label.
+pub fn is_logger(user_id: Str, saved: Alarm) -> Bool {
+  saved.logger_id == user_id and saved.report.label is not :unlabelled
 }
+
+pub fn may_change_alarm(user: User, saved: Alarm) -> Bool { is_logger(user.id, saved) }
 
 pub fn may_delete_alarm(user: User, saved: Alarm) -> Bool { saved.logger_id == user.id }
 

@@ -78,8 +78,11 @@ export mutation label(
   }
 
   saved = access.alarm_to_label(db, id)
-  report = Report { ..saved.report, label, woke_someone, note }
-  db.alarms.put(id, Alarm { ..saved, logger_id: user.id, report })
+  put_first_label(edit db, user.id, id, saved, Report { ..saved.report, label, woke_someone, note })
+}
+
+pub fn put_first_label(edit db: State, logger_id: Str, id: Str, saved: Alarm, report: Report) {
+  db.alarms.put(id, Alarm { ..saved, logger_id, report })
 }
 
 export mutation relabel(user: User, edit db: State, edit tx: Tx, seen: Seen<Case>, label: Answer) {
@@ -130,7 +133,7 @@ pub fn remove(edit db: State, now: Moment, id: Str, saved: Alarm) {
   db.alarms.remove(id)
 }
 
-fn rewrite(edit db: State, now: Moment, id: Str, saved: Alarm, report: Report) {
+pub fn rewrite(edit db: State, now: Moment, id: Str, saved: Alarm, report: Report) {
   if report == saved.report { return }
   leave_trace(edit db, now, id, saved)
   was_relabelled = saved.was_relabelled or report.label != saved.report.label

@@ -2,16 +2,31 @@
 // carries it out.
 import fields
 import unicode
-import ../share/cases { Report }
+import ../share/cases { Label, Report }
+import ./access
 import ./alarms
 import ./names { as_read }
 import ./pager_file { Cells, Row }
-import ./state { State }
+import ./state { Alarm, State }
 
-// `unlabelled` counts some of `alarms`. It doesn't fit if they would take the alert past its limit.
-pub data Gain { key alert_id: Text, alert: Text, alarms: Int, unlabelled: Int, fits: Bool }
+// `alarms` are the new ones, and `unlabelled` counts some of those. It doesn't fit if they would
+// take the alert past its limit. The labels are for alarms that are there already.
+pub data Gain {
+  key alert_id: Text,
+  alert: Text,
+  alarms: Int,
+  unlabelled: Int,
+  first_labels: Int,
+  changed_labels: Int,
+  fits: Bool,
+}
 
 pub Gain is fields.Fields
+
+// A label that a row gives to the alarm that it matches. If that `was` unlabelled, it's the first.
+pub data Labelling { line: Int, alarm_id: Text, alert_id: Text, was: Label, label: Label }
+
+pub fn Labelling.is_first(self) -> Bool { @was is :unlabelled }
 
 // Why a row is skipped, or is a mistake.
 pub data Remark { line: Int, reason: Text }
@@ -22,6 +37,7 @@ pub Remark is fields.Fields
 // as how many alarms an alert has. `refusal` says why the file can't be imported, if it can't.
 pub data Preview {
   gains: List<Gain>,
+  labellings: List<Labelling>,
   skipped: List<Remark>,
   mistakes: List<Remark>,
   refusal: Text?,
@@ -35,11 +51,19 @@ spec fn gain_in(gains: [Gain], alert_id: Text) -> Int {
 }
 
 pub data Addition { alert_id: Text, report: Report }
-pub data Plan { preview: Preview, additions: List<Addition> }
 
-type Fate = added(Addition) | skipped(reason: Text) | mistaken(reason: Text)
+// `report` is all that the alarm says afterwards. A preview leaves it out, since that's sent back
+// along with its file, and the notes could double the size.
+pub data Revision { labelling: Labelling, report: Report }
 
-pub fn plan(db: State, rows: [Row], now: Moment) -> Plan {
+pub data Plan { preview: Preview, additions: List<Addition>, revisions: List<Revision> }
+
+type Fate = added(Addition) | revised(Revision) | skipped(reason: Text) | mistaken(reason: Text)
+
+// The line of the row that counts, by alert and time.
+type FirstLines = Map<(Text, Moment), Int>
+
+pub fn plan(db: State, importer_id: Text, rows: [Row], now: Moment) -> Plan {
   claim every addition in result.additions { may_add(db, addition, now) }
   claim every alert_id: Text {
     result.preview.gain_of(alert_id) == result.additions.count(it => it.alert_id == alert_id)
@@ -52,30 +76,46 @@ pub fn plan(db: State, rows: [Row], now: Moment) -> Plan {
   }
 
   alert_ids = alerts_in_use(db)
-  var additions = List<Addition>(), skipped = List<Remark>(), mistakes = List<Remark>()
-  var lines = Map<(Text, Moment), Int>()  // of the additions, by alert and time
+  var additions = List<Addition>(), revisions = List<Revision>()
+  var skipped = List<Remark>(), mistakes = List<Remark>(), lines: FirstLines = Map()
   for row in rows {
     invariant every addition in additions { may_add(db, addition, now) }
 
     fate: Fate = match row.content {
       :garbled(reason) => :mistaken(reason)
-      :cells(cells) => fate_of(db, alert_ids, lines, cells, now) catch e { :mistaken(e.message) }
+      :cells(cells) => fate_of(
+        db,
+        importer_id,
+        alert_ids,
+        edit lines,
+        row.line,
+        cells,
+        now,
+      ) catch e {
+        :mistaken(e.message)
+      }
     }
 
     match fate {
-      :added(addition) => {
-        lines[(addition.alert_id, addition.report.fired_at)] = row.line
-        additions.push(addition)
-      }
+      :added(addition) => additions.push(addition)
+      :revised(revision) => revisions.push(revision)
       :skipped(reason) => skipped.push(Remark { line: row.line, reason })
       :mistaken(reason) => mistakes.push(Remark { line: row.line, reason })
     }
   }
 
-  gains = gains_from(db, additions)
+  labellings = revisions.map(it => it.labelling)
+  gains = gains_from(db, additions, labellings)
   Plan {
-    preview: Preview { refusal: refusal_for(gains, mistakes), gains, skipped, mistakes },
+    preview: Preview {
+      refusal: refusal_for(gains, mistakes),
+      gains,
+      labellings,
+      skipped,
+      mistakes,
+    },
     additions,
+    revisions,
   }
 }
 
@@ -100,11 +140,13 @@ fn alerts_in_use(db: State) -> Map<Text, Text> {
   ids
 }
 
-// It fails for a mistake. A row that's skipped is read no further.
+// It fails for a mistake. A row that's skipped for its alert or its time is read no further.
 fn fate_of(
   db: State,
+  importer_id: Text,
   alert_ids: Map<Text, Text>,
-  lines: Map<(Text, Moment), Int>,
+  edit lines: FirstLines,
+  line: Int,
   cells: Cells,
   now: Moment,
 ) -> Fate {
@@ -115,12 +157,14 @@ fn fate_of(
     else alert_ids.get(as_read(cells.alert))
     else return :skipped("No alert in use is named “{shortened(cells.alert)}”.")
   fired_at = cells.time()
-  if db.alarms.find(it => it.firing, (alert_id, fired_at)) is not none {
-    return :skipped("Its alert already has an alarm at that time.")
+  if lines.get((alert_id, fired_at)) is some(first) {
+    return :skipped("Line {first} has the same alert and time.")
   }
 
-  if lines.get((alert_id, fired_at)) is some(line) {
-    return :skipped("Line {line} has the same alert and time.")
+  if db.alarms.find(it => it.firing, (alert_id, fired_at)) is some((id, alarm)) {
+    // It counts even if it changes nothing, or else importing twice would reach the next such row.
+    lines[(alert_id, fired_at)] = line
+    return fate_of_match(db, importer_id, id, alarm, line, cells, now)
   }
 
   if db.has_hand_logged_near(alert_id, fired_at) {
@@ -129,7 +173,45 @@ fn fate_of(
 
   report = cells.report()
   alarms.check_report(db.alert_of(alert_id), report, now)
+  lines[(alert_id, fired_at)] = line
   :added(Addition { alert_id, report })
+}
+
+// The row has the alert and the time of `alarm`.
+fn fate_of_match(
+  db: State,
+  importer_id: Text,
+  alarm_id: Text,
+  alarm: Alarm,
+  line: Int,
+  cells: Cells,
+  now: Moment,
+) -> Fate {
+  if not cells.has_label() {
+    return :skipped("Its alert already has an alarm at that time.")
+  }
+
+  said = cells.report()
+  alarms.check_report(db.alert_of(alarm.alert_id), said, now)
+
+  (was, label) = (alarm.report.label, said.label)
+  if label == was {
+    return :skipped("The alarm at that time already has that label.")
+  }
+
+  labelling = Labelling { line, alarm_id, alert_id: alarm.alert_id, was, label }
+  var report = Report { ..alarm.report, label }
+  if labelling.is_first() {
+    if cells.has_woke() { report.woke_someone = said.woke_someone }
+    if cells.has_note() { report.note = said.note }
+  } else if not access.is_logger(importer_id, alarm) {
+    logger = db.name_of(alarm.logger_id)
+    return :skipped(
+      "Only {logger} can relabel that alarm, which they logged as a {was.title.lower_ascii()}."
+    )
+  }
+
+  :revised(Revision { labelling, report })
 }
 
 // A preview is sent back along with its file, so it mustn't be nearly as large.
@@ -137,40 +219,51 @@ fn shortened(name: Str) -> Text {
   if name.size <= 80 { name } else { "{name.first_bytes(80)}…" }
 }
 
+data Tally { alarms: Int = 0, unlabelled: Int = 0, first_labels: Int = 0, changed_labels: Int = 0 }
+
 // In the order of the alerts' names.
-fn gains_from(db: State, additions: [Addition]) -> List<Gain> {
+fn gains_from(db: State, additions: [Addition], labellings: [Labelling]) -> List<Gain> {
   claim every gain in result {
     gain.alarms == additions.count(it => it.alert_id == gain.alert_id)
       and gain.unlabelled
         == additions.count(it => it.alert_id == gain.alert_id and it.report.label is :unlabelled)
-      and gain.fits == (db.places_taken(gain.alert_id) + gain.alarms <= 10_000)
+      and gain.fits == (gain.alarms == 0 or db.places_taken(gain.alert_id) + gain.alarms <= 10_000)
   }
 
   claim every addition in additions { result.any(gain => gain.alert_id == addition.alert_id) }
 
-  var counts = Map<Text, (Int, Int)>()
+  var tallies = Map<Text, Tally>()
   for done, addition in additions {
     invariant every id: Text {
-      (counts.get(id) else (0, 0))
-        == (
-          additions[..done].count(it => it.alert_id == id),
-          additions[..done].count(it => it.alert_id == id and it.report.label is :unlabelled),
-        )
+      (tallies.get(id) else Tally {}) == Tally {
+        alarms: additions[..done].count(it => it.alert_id == id),
+        unlabelled: additions[..done].count(
+          it => it.alert_id == id and it.report.label is :unlabelled
+        ),
+      }
     }
 
-    invariant every earlier in additions[..done] { counts.has(earlier.alert_id) }
+    invariant every earlier in additions[..done] { tallies.has(earlier.alert_id) }
 
-    edit count = counts.get_or_insert(addition.alert_id, (0, 0))
-    count.0 += 1
-    if addition.report.label is :unlabelled { count.1 += 1 }
+    edit tally = tallies.get_or_insert(addition.alert_id, Tally {})
+    tally.alarms += 1
+    if addition.report.label is :unlabelled { tally.unlabelled += 1 }
   }
 
-  gains = counts.map((alert_id, count) => Gain {
+  for labelling in labellings {
+    edit tally = tallies.get_or_insert(labelling.alert_id, Tally {})
+    if labelling.is_first() { tally.first_labels += 1 } else { tally.changed_labels += 1 }
+  }
+
+  gains = tallies.map((alert_id, tally) => Gain {
     alert_id,
     alert: db.alert_of(alert_id).details.name,
-    alarms: count.0,
-    unlabelled: count.1,
-    fits: db.alarms_held(alert_id) + count.0 <= alarms.most_alarms,
+    alarms: tally.alarms,
+    unlabelled: tally.unlabelled,
+    first_labels: tally.first_labels,
+    changed_labels: tally.changed_labels,
+    // An alert from before the limit can be over it already.
+    fits: tally.alarms == 0 or db.alarms_held(alert_id) + tally.alarms <= alarms.most_alarms,
   })
 
   gains.sorted_by(gain => unicode.name_key(gain.alert))

@@ -1,5 +1,6 @@
 import ../share/cases { Label }
 import ./alarms { february, report_of }
+import ./imports { revise_all }
 import ./pager_file { march, rows_of }
 import ./state { Alarm, Alert, AlertDetails }
 
@@ -21,13 +22,26 @@ fn add_alarm(edit db: State, alert_id: Str, offset: Duration, is_imported: Bool 
   db.alarms.put("{alert_id} {offset.ms()}", Alarm { alert_id, logger_id: "bo", report, import_id })
 }
 
-fn preview_of(db: State, file: Str) -> Preview { plan(db, rows_of(file), february(28)).preview }
+fn preview_of(db: State, file: Str) -> Preview {
+  plan(db, "ann", rows_of(file), february(28)).preview
+}
 
 fn told(remarks: [Remark]) -> List<Text> { remarks.map(it => "{it.line}: {it.reason}") }
 
 test "the March file adds five alarms, and skips two rows" {
   expect preview_of(notebook(), march) == Preview {
-    gains: [Gain { alert_id: "CPU", alert: "CPU", alarms: 5, unlabelled: 2, fits: true }],
+    gains: [
+      Gain {
+        alert_id: "CPU",
+        alert: "CPU",
+        alarms: 5,
+        unlabelled: 2,
+        first_labels: 0,
+        changed_labels: 0,
+        fits: true,
+      },
+    ],
+    labellings: [],
     skipped: [
       Remark { line: 7, reason: "No alert in use is named “Swap”." },
       Remark { line: 8, reason: "Line 2 has the same alert and time." },
@@ -79,7 +93,7 @@ test "each row that's unreadable, or that logging would refuse, is a mistake" {
   expect found.refusal == "Nothing can be imported, since the file has 6 mistakes."
 }
 
-test "a row that's skipped isn't a mistake, whatever else it says" {
+test "a row that's skipped for its alert or its time isn't a mistake, whatever else it says" {
   var db = notebook()
   add_alarm(edit db, "CPU", 0s)
   file =
@@ -91,6 +105,31 @@ test "a row that's skipped isn't a mistake, whatever else it says" {
     "3: Its alert already has an alarm at that time.",
     "4: An alarm was logged by hand within ten minutes of it.",
   ]
+}
+
+test "a matching row that has a label is checked for mistakes, even if it would change nothing" {
+  var db = notebook()
+  add_alarm(edit db, "CPU", 0s)
+  for (cells, subject) in [
+    ("85,maybe,", "label"),
+    ("79,false,", "never fired below"),
+    (",real,", "reading"),
+    ("85,false,perhaps", "woke"),
+  ] {
+    found = preview_of(db, "alert,fired_at,peak,label,woke\nCPU,2027-02-09T03:00Z,{cells}")
+    expect found.mistakes is [only] and only.reason.contains(subject)
+  }
+}
+
+test "an alert that's full, or over its limit, can still have its alarms labelled" {
+  set_time_limit(2m)
+  var db = notebook(["CPU", "Disk"])
+  for i in 0..each(10_000, 10_001) { add_alarm(edit db, "CPU", 1h * -i) }
+  file = "alert,fired_at,peak,label\nCPU,2027-02-09T03:00Z,85,real\nDisk,2027-02-10T03:00Z,85,"
+  found = plan(db, "bo", rows_of(file), february(28)).preview
+  expect found.refusal is none
+  expect found.gains.map(it => (it.alarms, it.changed_labels, it.fits))
+    == [(0, 1, true), (1, 0, true)]
 }
 
 test "a file may fill an alert, but not take it past its limit" {
@@ -119,32 +158,90 @@ table Offset | time: Duration {
 
 type Name = cpu | disk | swap
 
-data Logged { name: Name, at: Offset, is_imported: Bool }
-data Line { name: Name, at: Offset, label: Label, is_too_low: Bool }
+type Person = ann | bo
 
-test "each row is added, skipped or a mistake, as the rules say" (
+// Only an imported alarm can be unlabelled.
+data Logged { name: Name, at: Offset, is_imported: Bool, label: Label, by: Person, woke: Bool }
+data Line { name: Name, at: Offset, label: Label, is_too_low: Bool, woke: Bool?, has_note: Bool }
+
+// Each alarm reads 90%, and has its alert and time for an id.
+fn notebook_with(logged: [Logged]) -> State {
+  var db = notebook(["cpu", "disk"])
+  for it in logged {
+    db.alarms.put("{it.name.name} {it.at.name}", Alarm {
+      alert_id: it.name.name,
+      logger_id: it.by.name,
+      report: Report {
+        ..report_of(9, 90, it.label, woke: it.woke, note: "old"),
+        fired_at: february(9) + it.at.time,
+      },
+      import_id: if it.is_imported or it.label is :unlabelled { "earlier" } else { none },
+    })
+  }
+
+  db
+}
+
+fn file_of(lines: [Line]) -> Text {
+  "alert,fired_at,peak,label,woke,note"
+    + lines
+      .map(line => {
+        (peak, label) = (85 - 6 * Int(line.is_too_low), ["false", "real", ""][Int(line.label)])
+        woke = match line.woke {
+          none => ""
+          some(true) => "yes"
+          some(false) => "no"
+        }
+
+        note = if line.has_note { "new" } else { "" }
+        "\n{line.name.name},{february(9) + line.at.time},{peak},{label},{woke},{note}"
+      })
+      .join("")
+}
+
+test "each row is added, sets a label, is skipped or is a mistake, as the rules say" (
   logged: List<Logged>,
   lines: List<Line>,
 ) {
-  var db = notebook(["cpu", "disk"]), present = Map<(Name, Offset), Bool>()
-  for it in logged {
-    add_alarm(edit db, it.name.name, it.at.time, is_imported: it.is_imported)
-    present[(it.name, it.at)] = it.is_imported
-  }
-
-  var file = "alert,fired_at,peak,label", added = List<Line>()
-  var skipped = List<Int>(), mistakes = List<Int>()
+  present = Map.of(logged, it => ((it.name, it.at), it))
+  var added = List<Line>(), skipped = List<Int>(), mistakes = List<Int>()
+  var labelled = List<Revision>()
   for i, line in lines {
-    label = ["false", "real", ""][Int(line.label)]
-    file.add(
-      "\n{line.name.name},{february(9) + line.at.time},{85 - 6 * Int(line.is_too_low)},{label}"
-    )
-    is_known = present.any((key, is_imported) => {
+    place = (line.name, line.at)
+    is_near_hand_logged = present.any((key, it) => {
       gap = (key.1.time - line.at.time).ms().abs()
-      key.0 == line.name and gap <= if is_imported { 0 } else { 600_000 }
+      key.0 == line.name and gap <= 600_000 and not it.is_imported and it.label is not :unlabelled
     })
 
-    if line.name is :swap or is_known or added.any(it => (it.name, it.at) == (line.name, line.at)) {
+    if line.name is :swap {
+      skipped.push(i + 2)
+    } else if present.get(place) is some(alarm) {
+      is_first = alarm.label is :unlabelled
+      if line.label is :unlabelled or lines[..i].any(it => (it.name, it.at) == place) {
+        skipped.push(i + 2)
+      } else if line.is_too_low {
+        mistakes.push(i + 2)
+      } else if line.label == alarm.label or (not is_first and alarm.by is :bo) {
+        skipped.push(i + 2)
+      } else {
+        labelled.push(Revision {
+          labelling: Labelling {
+            line: i + 2,
+            alarm_id: "{line.name.name} {line.at.name}",
+            alert_id: line.name.name,
+            was: alarm.label,
+            label: line.label,
+          },
+          report: Report {
+            fired_at: february(9) + line.at.time,
+            peak: 90,
+            label: line.label,
+            woke_someone: if is_first { line.woke else alarm.woke } else { alarm.woke },
+            note: if is_first and line.has_note { "new" } else { "old" },
+          },
+        })
+      }
+    } else if is_near_hand_logged or added.any(it => (it.name, it.at) == place) {
       skipped.push(i + 2)
     } else if line.is_too_low {
       mistakes.push(i + 2)
@@ -153,16 +250,39 @@ test "each row is added, skipped or a mistake, as the rules say" (
     }
   }
 
-  Plan { preview, additions } = plan(db, rows_of(file), february(28))
+  Plan { preview, additions, revisions } =
+    plan(notebook_with(logged), "ann", rows_of(file_of(lines)), february(28))
   expect preview.skipped.map(it => it.line) == skipped
     and preview.mistakes.map(it => it.line) == mistakes
   expect additions.map(it => (it.alert_id, it.report.fired_at, it.report.label))
     == added.map(it => (Text(it.name.name), february(9) + it.at.time, it.label))
-  expect (preview.refusal is none) == (mistakes.is_empty() and not added.is_empty())
+  expect revisions == labelled and preview.labellings == labelled.map(it => it.labelling)
+  expect (preview.refusal is none) == (mistakes.is_empty() and added.size + labelled.size > 0)
   for name in Name.all {
     (gain, rows) =
       (preview.gains.first_where(it => it.alert == name.name), added.filter(it => it.name == name))
     expect (gain?.alarms else 0, gain?.unlabelled else 0)
       == (rows.size, rows.count(it => it.label is :unlabelled))
+
+    olds = labelled.filter(it => it.labelling.alert_id == name.name).map(it => it.labelling.was)
+    expect (gain?.first_labels else 0, gain?.changed_labels else 0)
+      == (olds.count(it => it is :unlabelled), olds.count(it => it is not :unlabelled))
   }
+}
+
+test "once a file is in, every row of it is skipped" (logged: List<Logged>, lines: List<Line>) {
+  var db = notebook_with(logged)
+  file = file_of(lines.map(it => Line { ..it, is_too_low: false }))
+  Plan { additions, revisions, .. } = plan(db, "ann", rows_of(file), february(28))
+  revise_all(edit db, "ann", february(28), revisions)
+  for i, it in additions {
+    db.alarms.insert("{i}", Alarm {
+      alert_id: it.alert_id,
+      logger_id: "ann",
+      report: it.report,
+      import_id: "first",
+    })
+  }
+
+  expect preview_of(db, file).skipped.size == lines.size
 }

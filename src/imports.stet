@@ -4,12 +4,12 @@ import fields
 import server/backend { Now, Tx, User }
 import ./access
 import ./alarms
-import ./import_plan { Addition, Preview, plan }
+import ./import_plan { Addition, Preview, Revision, plan }
 import ./pager_file { rows_of }
 import ./state { Alarm, State }
 
-export query preview(_user: User, db: State, now: Now, file: Text) -> Preview {
-  plan(db, rows_of(file), now).preview
+export query preview(user: User, db: State, now: Now, file: Text) -> Preview {
+  plan(db, user.id, rows_of(file), now).preview
 }
 
 const outcome_has_changed = "The notebook has changed since your preview, so nothing was imported. Read the new one before you confirm."
@@ -30,9 +30,11 @@ export mutation confirm(
     }
   }
 
-  // No alarm that was there is touched.
+  // No alarm that was there is touched, unless the preview has a label for it.
   claim every id: Text {
-    if (old db).alarms.row(id) is some(was) { db.alarms.row(id) == was }
+    if (old db).alarms.row(id) is some(was) and seen.value.labellings.all(it => it.alarm_id != id) {
+      db.alarms.row(id) == was
+    }
   }
 
   // Each that it adds is marked with this import, and its alert had room.
@@ -49,7 +51,7 @@ export mutation confirm(
     }
   }
 
-  planned = plan(db, rows_of(file), tx.now)
+  planned = plan(db, user.id, rows_of(file), tx.now)
   seen.check_unchanged(planned.preview, outcome_has_changed)
   if planned.preview.refusal is some(refusal) { fail calls.invalid(refusal) }
 
@@ -61,8 +63,22 @@ export mutation confirm(
     added: planned.additions.size,
   })
 
+  revise_all(edit db, user.id, tx.now, planned.revisions)
   add_all(edit db, edit tx, planned.additions, user.id, id)
   id
+}
+
+// Each is just as if the importer had labelled or relabelled that alarm by hand.
+pub fn revise_all(edit db: State, importer_id: Text, now: Moment, revisions: [Revision]) {
+  for revision in revisions {
+    id = revision.labelling.alarm_id
+    saved = db.alarms.get(id) else panic("the plan was made from this notebook")
+    if revision.labelling.is_first() {
+      alarms.put_first_label(edit db, importer_id, id, saved, revision.report)
+    } else {
+      alarms.rewrite(edit db, now, id, saved, revision.report)
+    }
+  }
 }
 
 fn add_all(edit db: State, edit tx: Tx, additions: [Addition], logger_id: Text, import_id: Text) {

@@ -154,3 +154,11 @@ pub fn Cells.report(self) -> Report {
   note = Note.of(@note) else fail calls.invalid("The note is over 500 characters.")
   Report { fired_at, peak, label, woke_someone, note }
 }
+
+// ## Which cells are filled in
+
+pub fn Cells.has_label(self) -> Bool { is_filled(@label) }
+pub fn Cells.has_woke(self) -> Bool { is_filled(@woke) }
+pub fn Cells.has_note(self) -> Bool { is_filled(@note) }
+
+fn is_filled(cell: Str) -> Bool { not unicode.trim(cell).is_empty() }
