@@ -1,7 +1,9 @@
 // Importing through the screen.
 import test_tabs { BrowserTab, css }
-import server/scenarios { TestClient, wait }
-import ./imports { crew, log_by_hand, unlabelled_file }
+import server/scenarios { TestClient, kill, start, wait }
+import ./file_labels { alarms_of, as_exported, as_reviewed, before_review, reviewed }
+import ./imports { crew, import_file, log_by_hand, unlabelled_file }
+import ./labelling { labelling }
 import ./main { play }
 import ./pager_file { from_excel, march }
 
@@ -26,7 +28,7 @@ test "the March file is previewed, imported, and then adds nothing" {
   play(() => {
     (us, file) = (crew(), each(march, from_excel(march)))
     tab = previewing(us.ann, file)
-    expect gains(tab) == ["CPU", "5", "2"]
+    expect gains(tab) == ["CPU", "5", "2", "0", "0"]
     expect tab.texts(css(".skipped tbody tr > *"))
       == ["7", "No alert in use is named “Swap”.", "8", "Line 2 has the same alert and time."]
     expect us.bo.open_tab("/alarms").is_visible("No alarms have been logged yet.")
@@ -56,7 +58,7 @@ test "the screen's own example can be imported" {
     tab = us.bo.open_tab("/alarms")
     tab.click("Import")
     choose(tab, "example.csv", tab.texts(css("pre"))[0].replace(" CPU,", "\nCPU,"))
-    expect gains(tab) == ["CPU", "3", "1"] and tab.is_visible("Import 3 alarms")
+    expect gains(tab) == ["CPU", "3", "1", "0", "0"] and tab.is_visible("Import 3 alarms")
   })
 }
 
@@ -112,7 +114,7 @@ test "if the outcome has changed, nothing is saved, and the preview is shown afr
     wait(each(0s, 5s))
     tab.click("Import 5 alarms")
     expect us.cases().size == 1 and tab.has_text(css(".alert"), "so nothing was imported")
-    expect gains(tab) == ["CPU", "4", "2"] and skipped(tab) == ["4", "7", "8"]
+    expect gains(tab) == ["CPU", "4", "2", "0", "0"] and skipped(tab) == ["4", "7", "8"]
 
     wait(1s)
     tab.click("Import 4 alarms")
@@ -148,5 +150,72 @@ test "an imported alarm keeps its exact time through a correction" {
     tab.click("Save")
     expect us.cases().map(it => (it.report.fired_at, it.report.note))
       == [(was.report.fired_at, "A leak")]
+  })
+}
+
+// ## Labels for alarms that are there already
+
+test "the reviewed file's labels are previewed apart from its alarm, and go in once" {
+  play(() => {
+    us = before_review()
+    tab = previewing(us.ann, reviewed)
+    expect gains(tab) == ["CPU", "1", "0", "2", "1"] and skipped(tab) == ["2", "5"]
+    expect tab.texts(css(".changed h3, .changed tbody tr > *"))
+      == ["1 label would change", "4", "CPU", "False alarm", "Real problem"]
+    expect alarms_of(us) == as_exported
+
+    tab.click("Import 1 alarm and 3 labels")
+    expect tab.is_visible("Imported 1 alarm and 3 labels.") and alarms_of(us) == as_reviewed
+    choose(tab, "again.csv", reviewed)
+    expect skipped(tab) == ["2", "3", "4", "5", "6", "7"]
+    expect tab.count(css(".gains, .changed, .preview .primary")) == 0
+  })
+}
+
+test "a file that only sets labels goes in, in its importer's name, and is in their list" {
+  play(() => {
+    (us, lines) = (before_review(), reviewed.lines())
+    tab = previewing(us.bo, [lines[0], lines[2], lines[5]].join("\n"))
+    expect gains(tab) == ["CPU", "0", "0", "2", "0"] and tab.count(css(".changed")) == 0
+    tab.click("Import 2 labels")
+    if each(false, true) {
+      kill()
+      start([])
+      tab.reload()
+    }
+
+    var expected = copy as_exported
+    expected[1] = "85 needless by bo, woke: Backup, again"
+    expected[4] = "90 real by bo, woke: Bad deploy"
+    expect alarms_of(us) == expected
+    expect tab.texts(css(".own-imports tbody tr > *"))[1..5] == ["pager.csv", "0", "0", "2"]
+  })
+}
+
+test "a mistake in a matching row keeps every label out" {
+  play(() => {
+    (us, file) = (before_review(), reviewed.replace("85,false", "85,maybe"))
+    tab = previewing(us.ann, file)
+    expect tab.texts(css(".mistakes tbody tr > *"))
+      == ["3", "The label has to be real, false or empty."]
+    expect tab.count(css(".preview .primary")) == 0
+    expect import_file(us.ann, file) fails e and e.message.contains("has 1 mistake")
+    expect alarms_of(us) == as_exported
+  })
+}
+
+test "a label that's given after the preview stops the import once" {
+  play(() => {
+    us = before_review()
+    tab = previewing(us.ann, reviewed)
+    us.ann.send(labelling(us.alarm_at(85), :needless))
+    before = us.cases()
+    tab.click("Import 1 alarm and 3 labels")
+    expect us.cases() == before and tab.has_text(css(".alert"), "so nothing was imported")
+    expect gains(tab) == ["CPU", "1", "0", "1", "1"] and skipped(tab) == ["2", "3", "5"]
+
+    wait(1s)
+    tab.click("Import 1 alarm and 2 labels")
+    expect alarms_of(us)[2..] == as_reviewed[2..] and us.cases()[1] == before[1]
   })
 }

@@ -61,6 +61,7 @@ export mutation confirm(
     file_name: file_name.first_bytes(255),
     at: tx.now,
     added: planned.additions.size,
+    labels_set: planned.revisions.size,
   })
 
   revise_all(edit db, user.id, tx.now, planned.revisions)
@@ -143,6 +144,7 @@ pub data Import {
   file_name: Text,
   at: Moment,
   added: Int,
+  labels_set: Int,
   own: Int,
   labelled_by_others: Int,
   is_taken_back: Bool,
@@ -158,6 +160,7 @@ export query mine(user: User, db: State) -> List<Import> {
       file_name: saved.file_name,
       at: saved.at,
       added: saved.added,
+      labels_set: saved.labels_set,
       own,
       labelled_by_others: db.alarms.all_by(it => it.imported).under(id).count() - own,
       is_taken_back: saved.is_taken_back,

@@ -103,13 +103,14 @@ pub TraceIndexes is store.Indexes<(Text, Text), Trace> {
 
 // ## Imports
 
-// `added` is how many alarms it added.
+// `added` is how many alarms it added, and `labels_set` how many others it labelled or relabelled.
 pub data Import {
   importer_id: Text,
   file_name: Text,
   at: Moment,
   added: Int,
   is_taken_back: Bool = false,
+  labels_set: Int = 0,
 }
 
 pub data ImportIndexes { importer: store.Index<Text> }

@@ -1,9 +1,11 @@
 // Taking an import back.
+import calls { Seen }
 import test_tabs { css }
 import server/scenarios { wait }
 import ./account { signed_in }
 import ./alarms { correct_alarm, delete_alarm, relabel_alarm }
 import ./alerts { alert_seen_by }
+import ./file_labels { alarms_of, as_reviewed, before_review, reviewed }
 import ./imports { crew, import_file, log_by_hand, unlabelled_file }
 import ./labelling { labelling }
 import ./main { play }
@@ -25,7 +27,7 @@ test "only its importer sees an import or takes it back, and what others labelle
 
     tab = us.ann.open_tab("/import")
     expect tab.texts(css("tbody tr > *"))
-      == ["Mar 1, 2027, 9:00 AM", "pager.csv", "5", "1", "Take back"]
+      == ["Mar 1, 2027, 9:00 AM", "pager.csv", "5", "1", "0", "Take back"]
     tab.click("Take back pager.csv")
     expect tab.has_text(css("dialog"), "This deletes 4 alarms")
     tab.click("Cancel")
@@ -82,6 +84,29 @@ test "a file that was taken back can be imported again, and taken back from a re
 
     us.ann.send(Server.alerts.set_retired(alert_seen_by(us.ann, us.cpu), true))
     expect us.bo.send(Server.imports.take_back(second)) == 5 and us.cases().is_empty()
+  })
+}
+
+test "it deletes only the alarms that the import added, and undoes none of its labels" {
+  play(() => {
+    us = before_review()
+    _ = us.ann.send(
+      Server.imports.confirm(
+        Seen.of(us.ann.send(Server.imports.preview(reviewed))),
+        "reviewed.csv",
+        reviewed,
+      )
+    )
+    tab = us.ann.open_tab("/import")
+    expect tab.texts(css("tbody tr > :nth-child(n+2):nth-child(-n+5)"))
+      == ["reviewed.csv", "1", "0", "3", "pager.csv", "5", "0", "0"]
+    tab.click("Take back reviewed.csv")
+    expect tab.has_text(
+      css("dialog"),
+      "This deletes 1 alarm from reviewed.csv: only those that it added",
+    ) and tab.has_text(css("dialog"), "It undoes no label")
+    tab.click("Take it back")
+    expect alarms_of(us) == as_reviewed[..5]
   })
 }
 

@@ -1,5 +1,6 @@
 // Importing a pager's history: choosing a file, reading its preview, and confirming it.
 import calls { Seen }
+import fields
 import page { Files }
 import uploads
 import extra/data_table
@@ -50,14 +51,14 @@ view ImportScreen() at "/import" in Shell {
     }
 
     (@chosen, @refusal) = (none, none)
-    toasts.show("Imported {alarms_in(file.preview)}.", kind: :success)
+    toasts.show("Imported {contents_of(file.preview)}.", kind: :success)
   }
 
   <title>"Import alarms"</title>
   <header>
     <hgroup>
       <h1>"Import alarms"</h1>
-      <p>"Bring in your pager's history. You'll see a preview before anything is saved."</p>
+      <p>"Bring in your pager's history, or labels for it. You'll see a preview before anything is saved."</p>
     </hgroup>
     <a class="button ghost" href="/unlabelled">"Label alarms"</a>
   </header>
@@ -79,7 +80,7 @@ view ImportScreen() at "/import" in Shell {
         <h2>"A preview of {file.name}"</h2>
         if file.preview.refusal is none {
           <button class="primary" on.click={await confirm(file)}>
-            "Import {alarms_in(file.preview)}"
+            "Import {contents_of(file.preview)}"
           </button>
         }
       </header>
@@ -100,8 +101,10 @@ fn text_of(file: File) -> Text {
     else fail calls.invalid("That file can't be read as UTF-8. In Excel, save it as CSV UTF-8.")
 }
 
-fn alarms_in(preview: Preview) -> Text {
-  preview.gains.sum(gain => gain.alarms).with_noun("alarm", "alarms")
+fn contents_of(preview: Preview) -> Text {
+  (added, labelled) = (preview.gains.sum(gain => gain.alarms), preview.labellings.size)
+  (alarms, labels) = (added.with_noun("alarm", "alarms"), labelled.with_noun("label", "labels"))
+  if labelled == 0 { alarms } else if added == 0 { labels } else { "{alarms} and {labels}" }
 }
 
 view FileGuide() {
@@ -124,11 +127,26 @@ view FileGuide() {
     <p class="muted">
       "The columns can be in any order, and others are ignored. Excel's CSV UTF-8 works."
     </p>
+    <h2>"Labelling alarms that are already here"</h2>
+    <p>
+      "Fill in or fix the label column, and import the file again. A row with an alarm's alert and very time sets that alarm's label. Of several such rows, only the first counts."
+    </p>
+    <ul>
+      <li>
+        "A first label puts the alarm in your name, and takes the row's " <code>"woke"</code>
+        " and " <code>"note"</code> " too, unless they're empty."
+      </li>
+      <li>
+        "A changed label marks the alarm as relabelled, and takes nothing else. You can only change one that's in your name."
+      </li>
+      <li>"The reading is never taken, and a row that changes nothing is skipped."</li>
+    </ul>
   </div>
 }
 
 view PreviewTables(preview: Preview) {
   if not preview.gains.is_empty() { <GainsTable gains={preview.gains}/> }
+  if preview.labellings.any(it => it.was is not :unlabelled) { <ChangedLabels preview={preview}/> }
   if not preview.mistakes.is_empty() {
     <div class="stack mistakes">
       <RemarksTable
@@ -150,8 +168,10 @@ view PreviewTables(preview: Preview) {
 view GainsTable(gains: List<Gain>) {
   live columns = [
     data_table.column("alert", "Alert"),
-    data_table.column("alarms", "Would gain"),
+    data_table.column("alarms", "New alarms"),
     data_table.column("unlabelled", "Of those, unlabelled"),
+    data_table.column("first_labels", "First labels"),
+    data_table.column("changed_labels", "Changed labels"),
   ]
   live table = data_table.table(gains, gain => gain.alert_id, @columns)
 
@@ -164,6 +184,38 @@ view GainsTable(gains: List<Gain>) {
     }
   </data_table.Table>
   if @table.page_count > 1 { <data_table.Footer table={@table}/> }
+}
+
+data ChangedLabel { line: Int, alert: Text, from: Text, to: Text }
+
+ChangedLabel is fields.Fields
+
+fn changed_labels(preview: Preview) -> List<ChangedLabel> {
+  names = Map.of(preview.gains, gain => (gain.alert_id, gain.alert))
+  preview.labellings.filter(it => it.was is not :unlabelled).map(it => ChangedLabel {
+    line: it.line,
+    alert: names.get(it.alert_id) else panic("each label is counted for its alert"),
+    from: it.was.title,
+    to: it.label.title,
+  })
+}
+
+view ChangedLabels(preview: Preview) {
+  live changes = changed_labels(preview)
+  live title = @changes.size.with_noun("label would change", "labels would change")
+  live columns = [
+    data_table.column("line", "Line", width: 90),
+    data_table.column("alert", "Alert"),
+    data_table.column("from", "From"),
+    data_table.column("to", "To"),
+  ]
+  live table = data_table.table(@changes, change => "{change.line}", @columns)
+
+  <div class="stack changed">
+    <h3>{@title}</h3>
+    <data_table.Table table={@table} label={@title}/>
+    if @table.page_count > 1 { <data_table.Footer table={@table}/> }
+  </div>
 }
 
 view RemarksTable(title: Str, remarks: List<Remark>) {

@@ -11,6 +11,7 @@ pub view OwnImports(listed: List<Import>) {
     data_table.column("file_name", "File", cell_class: "wrap"),
     data_table.column("added", "Alarms added"),
     data_table.column("labelled_by_others", "Labelled by others"),
+    data_table.column("labels_set", "Labels set"),
     data_table.actions_column("Take back", width: 130),
   ]
   live table = data_table.table(listed, it => it.id, @columns, default_sort: "-at")
@@ -40,7 +41,7 @@ pub view OwnImports(listed: List<Import>) {
 fn take_back(listed: Import) {
   if await dialog.confirm(
     "Take back this import?",
-    "This deletes {listed.own.with_noun("alarm", "alarms")} from {listed.file_name}: those that are unlabelled or in your name. Any that others have labelled stay. Proposals will still show a real problem that they would have missed.",
+    "This deletes {listed.own.with_noun("alarm", "alarms")} from {listed.file_name}: only those that it added, and that are unlabelled or in your name. Any that others have labelled stay. It undoes no label that the file set. Proposals will still show a real problem that they would have missed.",
     accept: "Take it back",
     is_destructive: true,
   ) {
