@@ -1,5 +1,5 @@
 #!/usr/bin/env node
-// Imports the largest files through the built server, then adopts past their alarms and takes them back.
+// Imports the largest files through the built server, then labels their alarms, adopts past them and takes them back.
 import assert from "node:assert/strict"
 import { addAlert, admin, call, hour, propose, start, stop } from "./server.mjs"
 
@@ -47,6 +47,32 @@ async function remembersEveryProblem() {
   await assert.rejects(importFile(file), /Disk would go past its limit/)
 }
 
+// Each file sets 10,000 labels on an alert that's full.
+async function labelsEveryAlarm() {
+  const id = await addAlert("Queue")
+  await importFile(largestFile("Queue", ""))
+  for (const [label, saved] of [["real", "real"], ["false", "needless"]]) {
+    const file = largestFile("Queue", label)
+    await importFile(file)
+    assert.equal((await preview(file)).skipped.length, limit)
+    const { cases } = await call("alerts/one", { id })
+    assert.equal(cases.filter(it => it.report.label === saved && it.was_relabelled === (label === "false")).length, limit)
+  }
+
+  assert.deepEqual((await call("imports/mine", {})).slice(-2).map(it => [it.added, it.labels_set]), [[0, limit], [0, limit]])
+}
+
+// A small file can rewrite far more than it holds, since each real problem is also kept as a trace.
+async function relabelsTheLongestNotes() {
+  const alert_id = await addAlert("Heat")
+  for (let first = 0; first < limit; first += 2_000) {
+    await importFile(fileOf(2_000, n => `Heat,${hour(first + n)},85,real,${"🔥".repeat(500)}`))
+  }
+
+  await importFile(fileOf(limit, n => `Heat,${hour(n)},85,false,`))
+  assert.equal((await call("proposals/one", { id: await propose(alert_id) })).played_down.length, limit)
+}
+
 async function refusesTheWholeFile() {
   const [memory, swap] = [await addAlert("Memory"), await addAlert("Swap")]
   const row = (name, n) => `${name},${hour(n)},85,,`
@@ -78,6 +104,8 @@ try {
   await call("account/sign_in", admin)
   await adoptsPastEveryRow()
   await remembersEveryProblem()
+  await labelsEveryAlarm()
+  await relabelsTheLongestNotes()
   await refusesTheWholeFile()
   await readsTheWidestFiles()
 } finally {
