@@ -2,7 +2,7 @@
 // carries it out.
 import fields
 import unicode
-import ../share/cases { Label, Report }
+import ../share/cases { Answer, Label, Report }
 import ./access
 import ./alarms
 import ./names { as_read }
@@ -24,7 +24,7 @@ pub data Gain {
 pub Gain is fields.Fields
 
 // A label that a row gives to the alarm that it matches. If that `was` unlabelled, it's the first.
-pub data Labelling { line: Int, alarm_id: Text, alert_id: Text, was: Label, label: Label }
+pub data Labelling { line: Int, alarm_id: Text, alert_id: Text, was: Label, label: Answer }
 
 pub fn Labelling.is_first(self) -> Bool { @was is :unlabelled }
 
@@ -50,11 +50,23 @@ spec fn gain_in(gains: [Gain], alert_id: Text) -> Int {
   gains.first_where(it => it.alert_id == alert_id)?.alarms else 0
 }
 
+// Each alert's first and changed labels are counted, and none is left out.
+pub spec fn counts_each(gains: [Gain], labellings: [Labelling]) -> Bool {
+  (every gain in gains {
+    gain.first_labels
+        == labellings.count(it => it.alert_id == gain.alert_id and it.was is :unlabelled)
+      and gain.changed_labels
+        == labellings.count(it => it.alert_id == gain.alert_id and it.was is not :unlabelled)
+  }) and (every labelling in labellings { gains.any(gain => gain.alert_id == labelling.alert_id) })
+}
+
 pub data Addition { alert_id: Text, report: Report }
 
 // `report` is all that the alarm says afterwards. A preview leaves it out, since that's sent back
 // along with its file, and the notes could double the size.
 pub data Revision { labelling: Labelling, report: Report }
+
+spec fn Revision.place(self) -> (Text, Moment) { (@labelling.alert_id, @report.fired_at) }
 
 pub data Plan { preview: Preview, additions: List<Addition>, revisions: List<Revision> }
 
@@ -65,6 +77,10 @@ type FirstLines = Map<(Text, Moment), Int>
 
 pub fn plan(db: State, importer_id: Text, rows: [Row], now: Moment) -> Plan {
   claim every addition in result.additions { may_add(db, addition, now) }
+  claim every revision in result.revisions { may_revise(db, importer_id, revision) }
+  claim result.revisions.all_distinct(it => it.labelling.alarm_id)
+  claim result.preview.labellings == result.revisions.map(it => it.labelling)
+  claim counts_each(result.preview.gains, result.preview.labellings)
   claim every alert_id: Text {
     result.preview.gain_of(alert_id) == result.additions.count(it => it.alert_id == alert_id)
   }
@@ -80,6 +96,11 @@ pub fn plan(db: State, importer_id: Text, rows: [Row], now: Moment) -> Plan {
   var skipped = List<Remark>(), mistakes = List<Remark>(), lines: FirstLines = Map()
   for row in rows {
     invariant every addition in additions { may_add(db, addition, now) }
+    invariant every revision in revisions {
+      may_revise(db, importer_id, revision) and lines.has(revision.place())
+    }
+
+    invariant revisions.all_distinct(it => it.labelling.alarm_id)
 
     fate: Fate = match row.content {
       :garbled(reason) => :mistaken(reason)
@@ -129,6 +150,22 @@ pub spec fn may_add(db: State, addition: Addition, now: Moment) -> Bool {
     and db.is_clear_of_hand_logged(addition.alert_id, addition.report.fired_at)
 }
 
+// It gives a first label, which leaves the time and the reading alone, or changes the label of one
+// of the importer's own alarms, and nothing else.
+pub spec fn may_revise(db: State, importer_id: Text, revision: Revision) -> Bool {
+  Revision { labelling, report } = revision
+  db.alarms.row(labelling.alarm_id) is some(alarm)
+    and alarm.alert_id == labelling.alert_id
+    and alarm.report.label == labelling.was
+    and report.label == labelling.label
+    and labelling.label != labelling.was
+    and if labelling.was is :unlabelled {
+      report.fired_at == alarm.report.fired_at and report.peak == alarm.report.peak
+    } else {
+      alarm.logger_id == importer_id and report == Report { ..alarm.report, label: report.label }
+    }
+}
+
 // Their ids, by their names. Two from an early release can have names that read alike, so each is
 // also there under its own spelling.
 fn alerts_in_use(db: State) -> Map<Text, Text> {
@@ -152,6 +189,13 @@ fn fate_of(
 ) -> Fate {
   proved require every _, id in alert_ids { db.alerts.row(id)?.is_retired == false }
   claim if succeeds and result is :added(addition) { may_add(db, addition, now) }
+  claim if succeeds and result is :revised(revision) {
+    may_revise(db, importer_id, revision)
+      and lines.has(revision.place())
+      and not (old lines).has(revision.place())
+  }
+
+  claim every place, _ in old lines { lines.has(place) }
 
   alert_id = alert_ids.get(unicode.name_key(cells.alert))
     else alert_ids.get(as_read(cells.alert))
@@ -231,6 +275,7 @@ fn gains_from(db: State, additions: [Addition], labellings: [Labelling]) -> List
   }
 
   claim every addition in additions { result.any(gain => gain.alert_id == addition.alert_id) }
+  claim counts_each(result, labellings)
 
   var tallies = Map<Text, Tally>()
   for done, addition in additions {
@@ -250,7 +295,21 @@ fn gains_from(db: State, additions: [Addition], labellings: [Labelling]) -> List
     if addition.report.label is :unlabelled { tally.unlabelled += 1 }
   }
 
-  for labelling in labellings {
+  spec added = tallies
+  for done, labelling in labellings {
+    invariant every id: Text {
+      (tallies.get(id) else Tally {}) == Tally {
+        ..added.get(id) else Tally {},
+        first_labels: labellings[..done].count(it => it.alert_id == id and it.was is :unlabelled),
+        changed_labels: labellings[..done].count(
+          it => it.alert_id == id and it.was is not :unlabelled
+        ),
+      }
+    }
+
+    invariant every addition in additions { tallies.has(addition.alert_id) }
+    invariant every earlier in labellings[..done] { tallies.has(earlier.alert_id) }
+
     edit tally = tallies.get_or_insert(labelling.alert_id, Tally {})
     if labelling.is_first() { tally.first_labels += 1 } else { tally.changed_labels += 1 }
   }

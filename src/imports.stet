@@ -2,9 +2,10 @@
 import calls { Seen }
 import fields
 import server/backend { Now, Tx, User }
+import ../share/cases { Report }
 import ./access
 import ./alarms
-import ./import_plan { Addition, Preview, Revision, plan }
+import ./import_plan { Addition, Preview, Revision, counts_each, may_revise, plan }
 import ./pager_file { rows_of }
 import ./state { Alarm, State }
 
@@ -34,6 +35,31 @@ export mutation confirm(
   claim every id: Text {
     if (old db).alarms.row(id) is some(was) and seen.value.labellings.all(it => it.alarm_id != id) {
       db.alarms.row(id) == was
+    }
+  }
+
+  // Each of those gets that label in place of the one that the preview said. It's a different alarm
+  // each time, so the preview's counts are of alarms.
+  claim if succeeds {
+    counts_each(seen.value.gains, seen.value.labellings)
+      and seen.value.labellings.all_distinct(it => it.alarm_id)
+      and every it in seen.value.labellings {
+        (old db).alarms.row(it.alarm_id) is some(was)
+          and was.alert_id == it.alert_id
+          and was.report.label == it.was
+          and it.label != it.was
+          and db.alarms.row(it.alarm_id)?.report.label == it.label
+      }
+  }
+
+  // No alarm's time or reading changes, and one that had a label keeps all else that it said.
+  claim every id: Text {
+    if (old db).alarms.row(id) is some(was) {
+      db.alarms.row(id) is some(alarm)
+        and alarm.report.fired_at == was.report.fired_at
+        and alarm.report.peak == was.report.peak
+        and (was.report.label is :unlabelled
+          or alarm.report == Report { ..was.report, label: alarm.report.label })
     }
   }
 
@@ -71,14 +97,93 @@ export mutation confirm(
 
 // Each is just as if the importer had labelled or relabelled that alarm by hand.
 pub fn revise_all(edit db: State, importer_id: Text, now: Moment, revisions: [Revision]) {
-  for revision in revisions {
-    id = revision.labelling.alarm_id
-    saved = db.alarms.get(id) else panic("the plan was made from this notebook")
-    if revision.labelling.is_first() {
-      alarms.put_first_label(edit db, importer_id, id, saved, revision.report)
-    } else {
-      alarms.rewrite(edit db, now, id, saved, revision.report)
+  proved require every revision in revisions { may_revise(db, importer_id, revision) }
+  proved require revisions.all_distinct(it => it.labelling.alarm_id)
+  claim every revision in revisions { is_revised(old db, db, importer_id, now, revision) }
+  claim leaves_the_rest(old db, db, revisions)
+
+  spec before = db
+  for done, revision in revisions {
+    invariant every earlier in revisions[..done] {
+      is_revised(before, db, importer_id, now, earlier)
     }
+
+    invariant leaves_the_rest(before, db, revisions[..done])
+
+    revise(edit db, importer_id, now, revision)
+  }
+}
+
+fn revise(edit db: State, importer_id: Text, now: Moment, revision: Revision) {
+  proved require may_revise(db, importer_id, revision)
+  claim is_revised(old db, db, importer_id, now, revision)
+  claim db.alarms.differs_only_at((old db).alarms, revision.labelling.alarm_id)
+  claim db.traces.differs_only_at(
+    (old db).traces,
+    (revision.labelling.alert_id, revision.labelling.alarm_id),
+  )
+  claim takes_no_room(old db, db)
+
+  id = revision.labelling.alarm_id
+  saved = db.alarms.get(id) else panic("the plan was made from this notebook")
+  spec before = db
+  if revision.labelling.is_first() {
+    alarms.put_first_label(edit db, importer_id, id, saved, revision.report)
+  } else {
+    alarms.rewrite(edit db, now, id, saved, revision.report)
+  }
+
+  prove every alert_id: Text {
+    db.alarm_count(alert_id) == before.alarm_count(alert_id)
+      and db.places_taken(alert_id) <= before.places_taken(alert_id)
+  } by {
+    state.editing_takes_no_room(before, db, saved.alert_id, id, alert_id)
+  }
+}
+
+// The alarm says what the plan did. If it was relabelled, it has the mark and any trace that's due.
+spec fn is_revised(
+  before: State,
+  after: State,
+  importer_id: Text,
+  now: Moment,
+  revision: Revision,
+) -> Bool {
+  Revision { labelling, report } = revision
+  key = (labelling.alert_id, labelling.alarm_id)
+  was = before.alarms.row(labelling.alarm_id) else return false
+  was_relabelled = was.was_relabelled or not labelling.is_first()
+  after.alarms.row(labelling.alarm_id)
+      == Alarm { ..was, logger_id: importer_id, report, was_relabelled }
+    and if labelling.is_first()
+        or (was.report.label is not :real and before.traces.row(key) is none) {
+          after.traces.row(key) == before.traces.row(key)
+        } else {
+          after.traces.row(key) is some(trace)
+            and is_traced(before, after, key)
+            and trace.changed_at == now
+            and not trace.is_deleted
+            and (was.report.label is not :real
+              or trace.lows.any(it => it.report.peak <= was.report.peak))
+        }
+}
+
+spec fn leaves_the_rest(before: State, after: State, revisions: [Revision]) -> Bool {
+  (every id: Text {
+    after.alarms.row(id) == before.alarms.row(id)
+      or revisions.any(it => it.labelling.alarm_id == id)
+  })
+    and (every key: (Text, Text) {
+      after.traces.row(key) == before.traces.row(key)
+        or revisions.any(it => (it.labelling.alert_id, it.labelling.alarm_id) == key)
+    })
+    and takes_no_room(before, after)
+}
+
+spec fn takes_no_room(before: State, after: State) -> Bool {
+  every alert_id: Text {
+    after.alarm_count(alert_id) == before.alarm_count(alert_id)
+      and after.places_taken(alert_id) <= before.places_taken(alert_id)
   }
 }
 

@@ -58,7 +58,9 @@ view ImportScreen() at "/import" in Shell {
   <header>
     <hgroup>
       <h1>"Import alarms"</h1>
-      <p>"Bring in your pager's history, or labels for it. You'll see a preview before anything is saved."</p>
+      <p>
+        "Bring in your pager's history, or labels for it. You'll see a preview before anything is saved."
+      </p>
     </hgroup>
     <a class="button ghost" href="/unlabelled">"Label alarms"</a>
   </header>
