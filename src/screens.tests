@@ -139,6 +139,13 @@ test "the longest names and the largest numbers fit on a phone" {
     tab.visit("/import")
     choose(tab, "f".repeat(255), file.replace("03-01", "03-02") + "\n{"x".repeat(500)},,,")
     expect tab.is_visible("Import 1 alarm") and not tab.overflows_horizontally(css("html"))
+
+    choose(
+      tab,
+      "labels.csv",
+      "alert,fired_at,peak,label\n{details.name},{report.fired_at},{report.peak},false",
+    )
+    expect tab.is_visible("1 label would change") and not tab.overflows_horizontally(css("html"))
   })
 }
 
