@@ -95,7 +95,7 @@
 
 ### Unlabelled alarms
 - Their screen lists them by alert, lowest reading first, and includes those of retired alerts. With the first label, the note and whether it woke someone can be set too. Someone who comes second is refused, and told who was first.
-- The Alerts screen counts each alert's that reach today's threshold, even if that's 0. Its link leads to all of that alert's unlabelled alarms, including any that are already silent.
+- The Alerts screen says how many of them reach each alert's threshold today, even if that's 0. Its link leads to all of that alert's unlabelled alarms, including any that are already silent.
 - One is in nobody's name, so the logbook's "Only mine" leaves it out.
 - If the alarm that refuses a hand-logged one, or that it's asked about, is unlabelled, the engineer is offered that one to label, with the note that they typed. It keeps its own time and reading.
 - One survives a threshold as any other alarm does. Those below it have their own list, which is never folded, and their number is given wherever the number of missed problems is. A lead is asked before adopting, with that number.

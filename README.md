@@ -6,6 +6,15 @@ A proposal also lists the real problems that it would have missed, had they not 
 
 A pager's history can be imported from the Logbook screen, as **a CSV file of up to 10,000 rows and 5 MB** (5,000,000 bytes). The screen has an example, a preview comes first, and an import can be taken back. A row with no label becomes an unlabelled alarm, which anyone can label later. Until then it's neither a false alarm nor a real problem, and a proposal lists those that it would silence.
 
+**Labels can come from the file too.** Fill in or fix its label column, and import it again. A row with an alarm's alert and very time sets that alarm's label, and of several such rows only the first counts.
+- A first label puts the alarm in the importer's name, and takes the row's `woke` and `note` unless they're empty.
+- A changed label marks the alarm as relabelled, and takes nothing else. **Only an alarm's logger can change its label,** so anyone else's row is skipped, with the logger's name.
+- The reading is never taken, though a row with a label is checked for mistakes as a new one is. A row that changes nothing is skipped.
+- The preview counts first and changed labels apart from new alarms, and lists each change. A file that only sets labels goes in even if the alert is full.
+- Taking an import back deletes only alarms that it added, and undoes no label.
+
+The Alerts screen counts each alert's unlabelled alarms that reach today's threshold, and links to them.
+
 **An alert takes at most 10,000 alarms,** counting unlabelled ones, and deleted ones that were ever real problems. After that, retire it and add it afresh. **Proposals aren't limited, and a server that's out of memory may refuse a rejection.**
 
 [SPEC.md](SPEC.md) is the brief, and [NOTES.md](NOTES.md) has the rules and the open questions.
@@ -28,8 +37,9 @@ Open http://127.0.0.1:8081 and sign in. People join only by invitation, so witho
 - **Adoption** goes through exactly when a lead asks, the proposal is open, and the lists of missed problems and unlabelled alarms that they send are the ones that the replay gives now. So every recorded real problem or unlabelled alarm that it silences was in those lists, and they're what's put on record. No other mutation can adopt, including any that's added later.
 - **The page** only sends an adoption with the two lists in the data that its decision form is given. If either isn't empty, it first has to get a yes to a question.
 - **A valid request is accepted.** Logging, labelling, relabelling, proposing, withdrawing and rejecting each go through exactly when they should, and save the alarm, label, threshold or verdict that was asked for.
-- **An import** only goes through with a preview that has no mistake, and each alert then gains exactly as many alarms as that preview said. It changes no alarm that was there, and adds none within ten minutes of a hand-logged one. Reading the file, which rows are skipped or are mistakes, that each alarm says what its row did, and that a good file is accepted are only tested.
-- **Taking an import back** goes through exactly for its importer, and deletes exactly those of its alarms that are unlabelled or in their name.
+- **An import** only goes through with a preview that has no mistake, and each alert then gains exactly as many alarms as that preview said. It adds none within ten minutes of a hand-logged one. Reading the file, which rows are skipped or are mistakes, that each alarm says what its row did, and that a good file is accepted are only tested.
+- **An import's labels** are exactly those in its preview, each from the old label to the new, and the preview counts each alert's first and changed labels truly. No other alarm that was there is touched, and none has its time or reading changed. One that had a label keeps its note, and whether it woke someone. Which alarm a row matches, and what's taken with a first label, are only tested.
+- **Taking an import back** goes through exactly for its importer, and deletes exactly those of the alarms that it added that are unlabelled or in their name. No other alarm changes, so no label is undone.
 - **An alarm within ten minutes of another** is logged by hand only if the request names one of those as different. That this is the nearest, and that the page asks, are only tested.
 - **Editing an alert that has alarms** changes its unit only if the request accepts that. That the page asks, and that other edits go through unasked, are only tested.
 - **The suggested threshold** is the highest that keeps every real problem and unlabelled alarm that fires today, and the false alarms that it would save are counted exactly. That the screens offer that one is only tested.
@@ -53,6 +63,7 @@ Open http://127.0.0.1:8081 and sign in. People join only by invitation, so witho
 - The lead's lists are compared in `decisions.adopt`, and not on every save. The compiler keeps other code from closing a proposal, apart from code in src/state.stet, which declares it.
 - The rules are about changes, so they aren't tried on rows that an earlier release saved.
 - The proofs take Stet's store, sign-in and page runtime on trust. They say nothing about a call that panics, or that the server refuses as too large or for lack of room. So that a full alert's proposals can be read and closed is only tested, and **a server that has run out of memory can refuse a large rejection**. Proposals are unlimited, and each closed one keeps up to 50 MB in memory for good. On a full server, with the longest notes, a rejection with 1,500 missed problems went through, and one with 2,000 didn't.
+- The store saves at most 64 MiB in one change, and relabelling an alarm saves its trace again too. A file that relabelled 10,000 real problems with the longest notes was refused whole, after its preview, once each had also had its reading lowered twice. Such a file has to be split.
 
 ## What's checked at run time
 The store's unique indexes check on every save that there's one alarm for each alert and time, one open proposal for each alert, and one alert in use for each name.
@@ -60,17 +71,18 @@ The store's unique indexes check on every save that there's one alarm for each a
 ## What's only tested
 - Everything that the screens show: the counts, lists, chart and totals are read back and compared with answers worked out by hand.
 - The played-down list and the score, against a model that remembers every edit, on generated runs of changes and proposals.
-- Which rows of a file are added, skipped or mistakes, against a model, on generated files and notebooks.
-- That people see only their own imports, and that logging by hand offers an unlabelled alarm to label.
+- Which rows of a file are added, set a label, are skipped or are mistakes, against a model, on generated files and notebooks.
+- That importing a file twice in a row changes nothing the second time, on generated files and notebooks too.
+- That people see only their own imports, with the labels that each set, and that logging by hand offers an unlabelled alarm to label.
 - That no route shows the notebook to a visitor or a disabled person, and that only leads see email addresses. Both are tried on every route, including any that's added later. The whole team reads the whole notebook, so no table is private.
 - Who may invite, disable and give out roles, and that the people named on a proposal can't be renamed.
 - That correcting or deleting an alarm, and adding, editing, handing over or retiring an alert, do what was asked. So are the checks that a new owner can sign in, and that two alerts' names don't read alike.
 - That the top bar's links don't lose what's typed in a form.
 - Stale screens, lost replies, and a crash or a failed disk during an adoption or an import.
-- People acting at once. Twelve races each set off in every order.
+- People acting at once. Thirteen races each set off in every order.
 - Two alerts with 5,000 alarms each, on the built server. One has 41 closed proposals, and every query about the notebook is run on it. The other is adopted with all 5,000 missed, and the longest notes.
 - Alerts at the limit of 10,000, on the built server, with the longest notes and name. The next alarm is refused, and proposals are read, withdrawn, rejected and adopted, including those that hold every alarm twice.
-- Files of 10,000 rows and 5 MB, on the built server. They're previewed, imported, adopted past and taken back, and one more row or byte is refused.
+- Files of 10,000 rows and 5 MB, on the built server. They're previewed, imported, adopted past and taken back, and one more row or byte is refused. Others label and then relabel every alarm of a full alert, and one relabels 10,000 real problems with the longest notes.
 - That a small rejection goes through on a full server. The gate leaves out slow/full_server.mjs, which writes 2 GB. Run it in an empty folder, with PROGRAM naming a build, and PORT and URL a free port.
 
 ## Reading the code
@@ -88,6 +100,6 @@ For a hosting service, run `stet release --verify --target x86_64-linux-gnu` and
 - HOST=0.0.0.0 serves other machines, and PORT is 8080 by default. HOSTS lists the names that people call it by, separated by commas, such as notes.example.com or a router's nas.lan or nas.fritz.box. The server refuses any other, apart from an address or a local name such as localhost.
 - STET_BEHIND_PROXY=https says that a proxy in front of it handles TLS. With no proxy, as on a local network, set it to `none`. Passwords and cookies then travel unencrypted.
 - DATA is the folder that it saves in, which has to be on a disk that lasts. After the first start, set DATA_THERE=1, so that it won't start empty if that disk is missing. Back it up with `out/backup --from FOLDER --to NEW_FOLDER`, and never with cp.
-- Back up before upgrading to the release that keeps traces, or to the one that imports. An earlier one refuses the data once it has anything that's new in those.
+- Back up before upgrading to the release that keeps traces, the one that imports, or the one that takes labels from a file. An earlier one refuses the data once it has anything that's new in those.
 - ADMIN_EMAIL and ADMIN_PASSWORD add an admin. Use an address that's yours, since its mail can reset the password. If no admin can sign in, a new address adds another.
 - SMTP is the mail relay's HOST:PORT, and SMTP_LOGIN is user:password@HOST if it needs a login. MAIL_FROM is the sender's address, and SITE_URL is where a mail's links lead.
