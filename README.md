@@ -30,25 +30,27 @@ Open http://127.0.0.1:8081 and sign in. People join only by invitation, so witho
     stet test --thorough --scripts    # runs the tests, some of them in Chromium
 
 ## What's proved
-- **A replay** sorts each alarm by its label, and by whether its highest reading reaches the threshold. It's refused exactly when the threshold is below the current one. The server's replay has every alarm of that alert once, with its own logger and relabelled mark, and no other.
+What a screen shows, and how a file is read, are only tested. "Where the proofs stop", below, has the other gaps that these rules share.
+
+- **A replay** sorts each alarm by its label, and by whether its highest reading reaches the threshold. It's refused exactly when the threshold is below the current one. The server's replay has each of that alert's alarms once, just as it's recorded, and no other.
 - **The score** counts each of those alarms once, under its outcome. It never says that no real problem is missed when one is, and never counts an unlabelled alarm as a false alarm saved.
-- **What the server sends** of a proposal is its saved thresholds and their unit, with the replay as it is now or as it closed, and exactly the problems that have joined its list, left it or been edited. Each score in the lists of proposals is that replay's. Which proposals those lists have is only tested.
-- **A problem can't be played down out of sight.** An open proposal is sent with every alarm that was ever recorded as a real problem below its threshold, since traces were kept: as missed, as having left the list, or as played down. A played-down one is in neither of the other lists, reads as it first did when it would have been missed, and says truly what it is now. An open proposal's score comes from the alarms as they are now, and nothing else. The list's order, and that nothing is in it twice, are only tested.
-- **Adoption** goes through exactly when a lead asks, the proposal is open, and the lists of missed problems and unlabelled alarms that they send are the ones that the replay gives now. So every recorded real problem or unlabelled alarm that it silences was in those lists, and they're what's put on record. No other mutation can adopt, including any that's added later.
-- **The page** only sends an adoption with the two lists in the data that its decision form is given. If either isn't empty, it first has to get a yes to a question.
-- **A valid request is accepted.** Logging, labelling, relabelling, proposing, withdrawing and rejecting each go through exactly when they should, and save the alarm, label, threshold or verdict that was asked for.
-- **An import** only goes through with a preview that has no mistake, and each alert then gains exactly as many alarms as that preview said. It adds none within ten minutes of a hand-logged one. Reading the file, which rows are skipped or are mistakes, that each alarm says what its row did, and that a good file is accepted are only tested.
-- **An import's labels** are exactly those in its preview, each from the old label to the new, and the preview counts each alert's first and changed labels truly. No other alarm that was there is touched, and none has its time or reading changed. One that had a label keeps its note, and whether it woke someone. Which alarm a row matches, and what's taken with a first label, are only tested.
-- **Taking an import back** goes through exactly for its importer, and deletes exactly those of the alarms that it added that are unlabelled or in their name. No other alarm changes, so no label is undone.
-- **An alarm within ten minutes of another** is logged by hand only if the request names one of those as different. That this is the nearest, and that the page asks, are only tested.
-- **Editing an alert that has alarms** changes its unit only if the request accepts that. That the page asks, and that other edits go through unasked, are only tested.
+- **The server sends a proposal** with its own thresholds and unit, and the replay as it is now, or as it was when it closed. It points out exactly the missed problems that have joined its list, left it or been edited. The lists of proposals give the same scores, though which proposals they have is only tested.
+- **A real problem can't be played down out of sight.** An open proposal has every alarm of its alert that was ever recorded as a real problem below its threshold: as missed, as having left that list, or as played down. A played-down one reads as it first did when it would have been missed, says what it is now, and changes no score. Their order, and that none is there twice, are only tested.
+- **Adoption** goes through exactly when a lead asks, the proposal is open, and the lists of missed problems and unlabelled alarms that they send are still right. So every recorded real problem or unlabelled alarm that it silences was in those lists, and they're what's put on record.
+- **The page** adopts with the two lists that its decision form was given. If either isn't empty, it first has to get a yes to a question.
+- **A valid request is accepted.** Logging, labelling, relabelling, proposing, withdrawing and rejecting each go through exactly when the rules in NOTES.md allow, and save the alarm, label, threshold or verdict that was asked for.
+- **An import does what its preview said.** Each alert gains exactly as many alarms as it said, and exactly the labels that it said are set or changed. It never goes through with a mistake in its preview, or adds an alarm within ten minutes of a hand-logged one.
+- **An import never changes a time or a reading,** and touches no alarm but those that it labels. Only a first label can bring a note, or whether it woke someone.
+- **Taking an import back** goes through exactly for its importer. It deletes exactly the alarms that the import added and that are unlabelled or in their name, **even those that they've labelled or corrected since.** Every other alarm stays as it is, with any label that the import gave it.
+- **Logging an alarm within ten minutes of another** needs the engineer to say that it's different from one of them. That this is the nearest is only tested. A correction needs no such answer.
+- **Editing an alert that has alarms** changes its unit only if the editor accepts that. That other edits go through unasked is only tested.
 - **The suggested threshold** is the highest that keeps every real problem and unlabelled alarm that fires today, and the false alarms that it would save are counted exactly. That the screens offer that one is only tested.
-- **No mutation,** including any that's added later, can break these. They're also checked on every save.
+- **No request can break these rules,** even by code that's added later. They're also checked on every save.
   - An alarm is logged in the caller's own name. Once it has a label, only its logger can change or delete it, and if that label changes, it's marked as relabelled for good.
   - An unlabelled alarm is marked as imported, and that mark never comes off. Only its importer can delete it, and it changes only by getting its first label, which leaves its time and reading alone. Whoever gives that becomes its logger, it isn't marked as relabelled, and it never becomes unlabelled again.
   - Only its importer changes the record of an import.
   - An alarm stays with its alert. Its reading reaches the alert's first threshold, and its time is neither before 2000 nor over five minutes ahead.
-  - A real problem that's changed or deleted leaves a trace, with the time of its last change. A trace loses nothing, and gains only what its alarm said.
+  - A real problem that's changed or deleted leaves a *trace*: a record of how it first read when each threshold would have missed it, and of when it last changed. A trace loses nothing, and gains only what its alarm said.
   - No alarm is added that takes its alert past 10,000, counting its deleted real problems.
   - Only an alert's owner proposes, only above the current threshold, and only the owner withdraws. Only a lead adopts or rejects.
   - A proposal opens with the missed problems of the replay at that moment, and changes only by being closed. It closes with a copy of the replay, of its played-down problems, and of its alert's name and unit, and then never changes.
@@ -56,12 +58,15 @@ Open http://127.0.0.1:8081 and sign in. People join only by invitation, so witho
   - An alert's threshold changes exactly when a proposal for it is adopted, and then goes up to what was proposed. Its first threshold never changes.
   - Only its owner or a lead changes an alert. It's never removed, and takes no new alarms or proposals while it's retired.
   - Only a lead sets someone else's name.
-  - Nobody is given a name that reads like someone else's, unless it already read that way, or a new account calls itself "Admin". Which names read alike is only tested.
+  - Nobody is given a name that reads like someone else's, unless it already read that way, or a new account calls itself "Admin". Which names read alike is only tested, and look-alike letters from another alphabet don't count.
 
 ### Where the proofs stop
-- No claim can say what a screen draws. That the form is given the same data as the list above it, doesn't fetch it again, and asks the right question, and that every missed problem and silenced unlabelled alarm is drawn, are only tested.
-- The lead's lists are compared in `decisions.adopt`, and not on every save. The compiler keeps other code from closing a proposal, apart from code in src/state.stet, which declares it.
-- The rules are about changes, so they aren't tried on rows that an earlier release saved.
+- No claim can say what a screen draws. So it's only tested that every missed problem and silenced unlabelled alarm is shown, that the lists and the preview that the page sends back are the ones that it showed, and that it asks the right questions.
+- Nothing is proved about reading a file. Which rows are added, skipped or mistakes, which alarm a row matches, what's taken from the row, that a good file is accepted, and that importing it twice changes nothing are only tested.
+- Only real problems leave a trace. An unlabelled alarm that's deleted, or labelled as false, leaves a proposal's unlabelled list without being pointed out.
+- An alert's owner can retire it and add it afresh at any threshold, without a lead, and the new one has none of its history.
+- The lead's lists are compared in `decisions.adopt`, and not on every save. Code that's added later could get round that, by calling it with lists that nobody saw, or by closing a proposal from inside src/state.stet.
+- The rules are about changes, so they aren't tried on what an earlier release saved, and a problem that was played down before traces were kept isn't shown.
 - The proofs take Stet's store, sign-in and page runtime on trust. They say nothing about a call that panics, or that the server refuses as too large or for lack of room. So that a full alert's proposals can be read and closed is only tested, and **a server that has run out of memory can refuse a large rejection**. Proposals are unlimited, and each closed one keeps up to 50 MB in memory for good. On a full server, with the longest notes, a rejection with 1,500 missed problems went through, and one with 2,000 didn't.
 - The store saves at most 64 MiB in one change, and relabelling an alarm saves its trace again too. A file that relabelled 10,000 real problems with the longest notes was refused whole, after its preview, once each had also had its reading lowered twice. Such a file has to be split.
 
