@@ -38,3 +38,41 @@ I saw each of these. None breaks a rule as it's written, but each could hurt som
 - **Should a doubtful file be refused?** Each of these went in without a warning. Between semicolons, `1.200` was read as 1.2, on an alert that fires at 1. Two rows whose notes were a lone `"` became one alarm, losing a real problem. A file that was cut short in its last reading gave 120 for 1200.
 - **Should look-alike letters count in names?** A lead invited "Аnn", with a Cyrillic А, beside Ann.
 - **Are README.md's two limits on size acceptable?** A server with 1 GB was full after 77 large proposals, and then refused to reject one with 2,000 missed problems. The file that relabels 10,000 much-edited problems is refused in words that don't say to split it: "a change can write at most 67108864 bytes (max_change_bytes)…".
+
+## 2027-01-09, second review, of facad09
+The code hasn't changed since the review above, so its bugs and questions stand. I tried the built program where it didn't look, by its calls and in Chromium:
+- Half-filled forms across Back, a reload, a closed tab, a session's end and someone else's change.
+- Adopting before the page's script has come, offline, and with a question up as the proposal is withdrawn.
+- Invitations, password resets, two admins disabling each other, and a mail relay that's down across a kill.
+- Upgrading from three earlier releases with a tab left open, and starting with the store's log cut short.
+- Five browser languages, clock changes, right-to-left names, a phone, the Logbook's search and address, a 4.8 MB file at 1 Mbit/s, and seven tabs following 110,000 alarms.
+
+Signing in, roles, upgrades and the check on adoption all held. I couldn't try a backup, since `stet deploy docker` needs a tool that wasn't installed.
+
+### Bugs, worst first
+1. **A half-filled alarm comes back with a different time, and can then be counted twice.**
+   - Input: an alarm fires at 08:35. Bo opens "Log an alarm", leaves the time at the 08:35 that it shows, and fills in the rest. He clicks Logbook, and Ann logs the same alarm for 08:35. Twelve minutes later he presses Back, and then "Log alarm".
+   - Right: the form still says 08:35, or tells him that its time has changed. At 08:35 it's refused as Ann's alarm, and NOTES.md says that no alarm is counted twice.
+   - Seen: the alert, reading, label, tick and note are all as he left them, but the time is **08:47**, with no notice. It's logged with no question, and the alert has that alarm twice. A reload does the same. So does reopening a closed tab, which says "What you had typed here has been put back."
+2. **A proposal's heading reads backwards if its alert has a Hebrew name.**
+   - Input: add the alert `עומס מעבד` at 80%, propose 90%, and open the proposal.
+   - Right: "80% → 90%", or any order in which the arrow points at 90%.
+   - Seen: the heading is drawn as **"90% → 80%"**, so the screen where a lead decides is headed as a cut to 80%. The chart is right. It shows in a picture, and not in the page's text.
+3. **An invisible character lets two people, or two alerts, have one name.**
+   - Input: beside Ann, invite `Ann` followed by U+2800 (a blank), or U+202E (right-to-left override) followed by `nnA`. Beside CPU, add alerts named in the same two ways.
+   - Right: each is refused. NOTES.md says that nobody is given a name that reads like someone else's, and that invisible characters don't make an alert's name different.
+   - Seen: all four are accepted, and the People screen lists three people as "Ann". It's unlikely to happen by accident.
+4. **A file with semicolons is refused if its headings have more commas than that.** This is another way into bug 4 above.
+   - Input: the header `alert;fired_at;peak;Who, what, where, why, how`, and the row `CPU;2026-03-01T03:00Z;85;a`.
+   - Right: one new alarm, as there is with one comma fewer.
+   - Seen: "The header has no column named alert or fired_at or peak." Quoting that heading gets it refused too.
+
+### For the owner to decide
+I saw each of these. None breaks a rule as it's written, but each could hurt someone.
+- **Should a hand-logged false alarm keep a file's real problem out?** Bo logged a false alarm for 03:00. His file had it at 03:00:27 as `real`, and another real problem at 03:09. Both rows were skipped as "logged by hand within ten minutes", which doesn't say that the labels differ, and a proposal above both then missed nothing. The form has no seconds, so a pager's row will seldom match a hand-logged alarm.
+- **Should an import that's taken back still count?** Ann imported 6,000 real problems with the wrong offset, and took them back. The corrected file was refused for the limit of 10,000, though the alert had no alarms. With a one-row file, the next proposal listed the same problem as missed and as played down.
+- **Should softening a real problem's note leave a mark?** Ann changed "Database down for an hour" to "A blip", unticked that it woke someone, and then proposed past it. The lead's proposal had only the new words, and no sign of an edit.
+- **Does a lead who looks at one alarm and presses Back count as having read the list afresh?** NOTES.md says so. Lee did that while a second missed problem was logged, and his adoption went through at the first try, after only the usual question. His note had been taken out of the form and quoted in a notice, so it wasn't on the record.
+- **Should a lead be able to raise any threshold alone?** Lee handed Ann's alert to himself, proposed 99% and adopted it.
+- **Should "Yes, log it" take the note from its own dialog?** Offered an unlabelled alarm, Bo improved his note in the dialog's box, and then chose "Yes, log it". His first note was logged, and the new words went with no notice.
+- **Which hour is meant on the night that the clocks go back?** In New York, at the second 01:40 on 2026-11-01, Bo changed the form's time to 01:20. It was saved as the first 01:20, 80 minutes before, and he wasn't asked.
