@@ -7,7 +7,8 @@ import ../share/cases { Answer, answers }
 import ../share/readings { Reading }
 import ./alarms { case_seen_by, correct_alarm, delete_alarm, relabel_alarm }
 import ./alerts { add_alert }
-import ./imports { crew, import_file, unlabelled_file }
+import ./file_labels { alarms_of }
+import ./imports { Crew, crew, import_file, unlabelled_file }
 import ./main { play }
 import ./pager_file { march }
 import ./proposals
@@ -185,5 +186,48 @@ test "labelling the last alarm of the last page leaves the rest in view, until t
     tab.click("Real problem: CPU at 106%, Mar 1, 2026, 3:00 AM")
     wait(1s)
     expect listed(tab).size == 50 and listed(tab)[1] == "81%"
+  })
+}
+
+// ## By keyboard
+
+// Ann has imported an unlabelled alarm at 03:00. Bo logs a real problem for 03:03, and is offered
+// that one to label.
+pub fn offered_to_bo(us: Crew) -> BrowserTab {
+  _ = import_file(us.ann, unlabelled_file([("01T03:00", 85)]))
+  tab = us.bo.open_tab("/log?alert={us.cpu}")
+  tab.type("When it fired", "2026-03-01T03:03")
+  tab.type("Highest reading", "85")
+  tab.click("Yes, a real problem")
+  tab.type("What happened", "DB down")
+  tab.click("Log alarm")
+  tab
+}
+
+// The screens that can give an alarm its first label.
+type Place = offer | own_screen | list
+
+// Bo's tab, in which he has the note "DB down" for an unlabelled alarm.
+fn about_to_label(us: Crew, place: Place) -> BrowserTab {
+  if place is :offer { return offered_to_bo(us) }
+  _ = import_file(us.ann, unlabelled_file([("01T03:00", 85)]))
+  tab = us.bo.open_tab(if place is :list { "/unlabelled" } else { "/alarms/{us.alarm_at(85)}" })
+  tab.type(css(".labelling textarea"), "DB down")
+  tab
+}
+
+test "Enter on the tick gives no label, and Enter on a label's button gives that one" {
+  play(() => {
+    us = crew()
+    tab = about_to_label(us, each(Place.all))
+    tab.click("Woke someone")
+    tab.press("enter")
+    expect alarms_of(us) == ["85 unlabelled by ann"]
+    expect tab.is_checked("Woke someone") and tab.value(css(".labelling textarea")) == "DB down"
+
+    tab.press("tab")
+    tab.press("tab")
+    tab.press("enter")
+    expect alarms_of(us) == ["85 real by bo, woke: DB down"]
   })
 }
