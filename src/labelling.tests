@@ -231,3 +231,51 @@ test "Enter on the tick gives no label, and Enter on a label's button gives that
     expect alarms_of(us) == ["85 real by bo, woke: DB down"]
   })
 }
+
+// Presses each key that can send a form, in each of its fields but a label's own. A field that's
+// added later fails this until it's listed.
+fn expect_no_label_by_keys(us: Crew, tab: BrowserTab, form: Str, fields: [Str]) {
+  expect tab.count(css("{form} :is(input:not([type=radio]), select, textarea)")) == fields.size
+  before = alarms_of(us)
+  for field in fields {
+    for key in ["enter", "shift+enter", "ctrl+enter", "meta+enter"] {
+      tab.press_in(css("{form} {field}"), key)
+      wait(1s)
+      expect (field, key, alarms_of(us)) == (field, key, before)
+    }
+  }
+}
+
+test "no key in any field gives an unlabelled alarm a label" {
+  play(() => {
+    us = crew()
+    tab = about_to_label(us, each(Place.all))
+    expect_no_label_by_keys(us, tab, ".labelling", ["textarea", "[type=checkbox]"])
+  })
+}
+
+test "no key in any field logs an alarm whose label hasn't been chosen" {
+  play(() => {
+    us = crew()
+    tab = us.bo.open_tab("/log?alert={us.cpu}")
+    tab.type("Highest reading", "85")
+    expect_no_label_by_keys(us, tab, "form", [
+      "select",
+      "[type=datetime-local]",
+      ".pair > :last-child input:not([type=radio])",
+      "[type=checkbox]",
+      "textarea",
+    ])
+  })
+}
+
+test "each label's own button gives that label, by pointer or keyboard" {
+  set_time_limit(2m)
+  play(() => {
+    (us, label) = (crew(), each(answers))
+    tab = about_to_label(us, each(Place.all))
+    button = css(".labelling button", text: label.title)
+    if each(true, false) { tab.click(button) } else { tab.press_in(button, each("enter", "space")) }
+    expect alarms_of(us) == ["85 {label.name} by bo: DB down"]
+  })
+}
