@@ -25,6 +25,7 @@
 
 ### Alarms
 - Nobody logs an alarm in someone else's name.
+- No alarm gets a label that nobody chose.
 - Once an alarm has a label, only its logger can relabel, correct or delete it. Not even an admin can, and nor can anyone else's import.
 - Only an import makes an unlabelled alarm. Nobody can correct it, and only its importer can delete it.
 - Whoever gives the first label becomes the logger. That isn't a relabelling, and the alarm never becomes unlabelled again.
@@ -94,7 +95,7 @@
 - Taking an import back asks first. It deletes the alarms that the import added and that are unlabelled or in the importer's name, even those corrected since or labelled by a later import, just as deleting each would. It undoes no label, and the question says so. Those that others labelled stay, and the import stays in its importer's list, as taken back.
 
 ### Unlabelled alarms
-- Their screen lists them by alert, lowest reading first, and includes those of retired alerts. With the first label, the note and whether it woke someone can be set too. Someone who comes second is refused, and told who was first.
+- Their screen lists them by alert, lowest reading first, and includes those of retired alerts. With the first label, the note and whether it woke someone can be set too. Only a label's own button gives it, by pointer or keyboard, and Enter on the tick does nothing. Someone who comes second is refused, and told who was first.
 - The Alerts screen says how many of them reach each alert's threshold today, even if that's 0. Its link leads to all of that alert's unlabelled alarms, including any that are already silent.
 - One is in nobody's name, so the logbook's "Only mine" leaves it out.
 - If the alarm that refuses a hand-logged one, or that it's asked about, is unlabelled, the engineer is offered that one to label, with the note that they typed. It keeps its own time and reading.

@@ -18,8 +18,9 @@ pub view LabelForm(id: Text, alarm: Str, start: Report, on.labelled) {
     await on.labelled()
   }
 
+  // Enter in a field presses a form's first submit button, so neither label's button is one.
   // allow(unchecked-edit): An unlabelled alarm never changes, and a second label is refused.
-  <form class="labelling" aria-label="Label {alarm}" on.submit={await save(form)}>
+  <form class="labelling" aria-label="Label {alarm}" on.submit={}>
     <textarea
       name="note"
       rows="1"
@@ -32,7 +33,12 @@ pub view LabelForm(id: Text, alarm: Str, start: Report, on.labelled) {
     </label>
     <div class="row">
       for label in answers {
-        <button class="small" name="label" value={label.name} aria-label="{label.title}: {alarm}">
+        <button
+          type="button"
+          class="small"
+          aria-label="{label.title}: {alarm}"
+          on.click={await save(label, form)}
+        >
           {label.title}
         </button>
       }
