@@ -15,14 +15,14 @@ pub fn choose(tab: BrowserTab, name: Str, bytes: [u8]) {
 }
 
 // Opens the screen, and chooses a file.
-fn previewing(person: TestClient, file: Str) -> BrowserTab {
+pub fn previewing(person: TestClient, file: Str) -> BrowserTab {
   tab = person.open_tab("/import")
   choose(tab, "pager.csv", file)
   tab
 }
 
-fn gains(tab: BrowserTab) -> List<Text> { tab.texts(css(".gains tbody tr > *")) }
-fn skipped(tab: BrowserTab) -> List<Text> { tab.texts(css(".skipped tbody tr > :first-child")) }
+pub fn gains(tab: BrowserTab) -> List<Text> { tab.texts(css(".gains tbody tr > *")) }
+pub fn skipped(tab: BrowserTab) -> List<Text> { tab.texts(css(".skipped tbody tr > :first-child")) }
 
 test "the March file is previewed, imported, and then adds nothing" {
   play(() => {

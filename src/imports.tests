@@ -44,13 +44,20 @@ pub fn unlabelled_file(rows: [(Text, Reading)]) -> Text {
   "alert,fired_at,peak" + rows.map(((at, peak)) => "\nCPU,2026-03-{at}Z,{peak}").join("")
 }
 
-// Logs a false alarm at 81%.
-pub fn log_by_hand(at: Str, alert_id: Str) -> ExportCall<Text> {
-  fired_at = time.parse("2026-03-{at}:00Z") else panic("that's a time")
+// A time such as "10T03:00".
+pub fn in_march(at: Str) -> Moment { time.parse("2026-03-{at}:00Z") else panic("that's a time") }
+
+// A file of CPU's rows for March 1, 2026, such as "03:00:27Z,85,real".
+pub fn file_with(rows: [Str]) -> Text {
+  "alert,fired_at,peak,label" + rows.map(row => "\nCPU,2026-03-01T{row}").join("")
+}
+
+// Logs an alarm at 81%.
+pub fn log_by_hand(at: Str, alert_id: Str, label: Label = :needless) -> ExportCall<Text> {
   Server.alarms.log(alert_id, Report {
-    fired_at,
+    fired_at: in_march(at),
     peak: 81,
-    label: :needless,
+    label,
     woke_someone: false,
     note: "",
   })
