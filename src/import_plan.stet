@@ -33,11 +33,17 @@ pub data Remark { line: Int, reason: Text }
 
 pub Remark is fields.Fields
 
+// A real problem's row that's skipped because of a false alarm, whose time and logger these are.
+pub data KeptOut { line: Int, alert: Text, fired_at: Moment, logged_by: Text }
+
+pub KeptOut is fields.Fields
+
 // This is compared when it's confirmed, so it has nothing that can change without the outcome, such
 // as how many alarms an alert has. `refusal` says why the file can't be imported, if it can't.
 pub data Preview {
   gains: List<Gain>,
   labellings: List<Labelling>,
+  kept_out: List<KeptOut>,
   skipped: List<Remark>,
   mistakes: List<Remark>,
   refusal: Text?,
@@ -132,6 +138,7 @@ pub fn plan(db: State, importer_id: Text, rows: [Row], now: Moment) -> Plan {
       refusal: refusal_for(gains, mistakes),
       gains,
       labellings,
+      kept_out: [],
       skipped,
       mistakes,
     },

@@ -42,6 +42,7 @@ test "the March file adds five alarms, and skips two rows" {
       },
     ],
     labellings: [],
+    kept_out: [],
     skipped: [
       Remark { line: 7, reason: "No alert in use is named “Swap”." },
       Remark { line: 8, reason: "Line 2 has the same alert and time." },
@@ -167,6 +168,8 @@ data Line { name: Name, at: Offset, label: Label, is_too_low: Bool, woke: Bool?,
 // Each alarm reads 90%, and has its alert and time for an id.
 fn notebook_with(logged: [Logged]) -> State {
   var db = notebook(["cpu", "disk"])
+  db.names.insert("ann", "Ann")
+  db.names.insert("bo", "Bo")
   for it in logged {
     db.alarms.put("{it.name.name} {it.at.name}", Alarm {
       alert_id: it.name.name,
@@ -199,20 +202,34 @@ fn file_of(lines: [Line]) -> Text {
       .join("")
 }
 
-test "each row is added, sets a label, is skipped or is a mistake, as the rules say" (
+fn gap(alarm: Logged, line: Line) -> Int { (alarm.at.time - line.at.time).ms().abs() }
+
+fn is_by_hand_near(alarm: Logged, line: Line) -> Bool {
+  alarm.name == line.name
+    and gap(alarm, line) <= 600_000
+    and not alarm.is_imported
+    and alarm.label is not :unlabelled
+}
+
+fn kept_out_by(alarm: Logged, line: Int) -> KeptOut {
+  KeptOut {
+    line,
+    alert: alarm.name.name,
+    fired_at: february(9) + alarm.at.time,
+    logged_by: ["Ann", "Bo"][Int(alarm.by)],
+  }
+}
+
+test "each row is added, sets a label, is kept out, is skipped or is a mistake, as the rules say" (
   logged: List<Logged>,
   lines: List<Line>,
 ) {
   present = Map.of(logged, it => ((it.name, it.at), it))
   var added = List<Line>(), skipped = List<Int>(), mistakes = List<Int>()
-  var labelled = List<Revision>()
+  var labelled = List<Revision>(), kept_out = List<KeptOut>()
   for i, line in lines {
     place = (line.name, line.at)
-    is_near_hand_logged = present.any((key, it) => {
-      gap = (key.1.time - line.at.time).ms().abs()
-      key.0 == line.name and gap <= 600_000 and not it.is_imported and it.label is not :unlabelled
-    })
-
+    near = present.values().filter(it => is_by_hand_near(it, line))
     if line.name is :swap {
       skipped.push(i + 2)
     } else if present.get(place) is some(alarm) {
@@ -221,6 +238,8 @@ test "each row is added, sets a label, is skipped or is a mistake, as the rules 
         skipped.push(i + 2)
       } else if line.is_too_low {
         mistakes.push(i + 2)
+      } else if line.label is :real and alarm.label is :needless and alarm.by is :bo {
+        kept_out.push(kept_out_by(alarm, i + 2))
       } else if line.label == alarm.label or (not is_first and alarm.by is :bo) {
         skipped.push(i + 2)
       } else {
@@ -241,7 +260,11 @@ test "each row is added, sets a label, is skipped or is a mistake, as the rules 
           },
         })
       }
-    } else if is_near_hand_logged or added.any(it => (it.name, it.at) == place) {
+    } else if line.label is :real
+        and near.all(it => it.label is not :real)
+        and near.min_by(it => (gap(it, line), it.at.time)) is some(nearest) {
+      kept_out.push(kept_out_by(nearest, i + 2))
+    } else if not near.is_empty() or added.any(it => (it.name, it.at) == place) {
       skipped.push(i + 2)
     } else if line.is_too_low {
       mistakes.push(i + 2)
@@ -252,6 +275,7 @@ test "each row is added, sets a label, is skipped or is a mistake, as the rules 
 
   Plan { preview, additions, revisions } =
     plan(notebook_with(logged), "ann", rows_of(file_of(lines)), february(28))
+  expect preview.kept_out == kept_out
   expect preview.skipped.map(it => it.line) == skipped
     and preview.mistakes.map(it => it.line) == mistakes
   expect additions.map(it => (it.alert_id, it.report.fired_at, it.report.label))
@@ -270,9 +294,8 @@ test "each row is added, sets a label, is skipped or is a mistake, as the rules 
   }
 }
 
-test "once a file is in, every row of it is skipped" (logged: List<Logged>, lines: List<Line>) {
-  var db = notebook_with(logged)
-  file = file_of(lines.map(it => Line { ..it, is_too_low: false }))
+// The notebook once Ann has imported `file`.
+fn after_importing(take db: State, file: Str) -> State {
   Plan { additions, revisions, .. } = plan(db, "ann", rows_of(file), february(28))
   revise_all(edit db, "ann", february(28), revisions)
   for i, it in additions {
@@ -284,5 +307,26 @@ test "once a file is in, every row of it is skipped" (logged: List<Logged>, line
     })
   }
 
-  expect preview_of(db, file).skipped.size == lines.size
+  db
+}
+
+test "once a file is in, every row of it is skipped" (logged: List<Logged>, lines: List<Line>) {
+  file = file_of(lines.map(it => Line { ..it, is_too_low: false }))
+  again = preview_of(after_importing(notebook_with(logged), file), file)
+  expect again.kept_out.size + again.skipped.size == lines.size
+}
+
+test "a row's real problem ends up on record, or else the preview warns of it" (
+  logged: List<Logged>,
+  line: Line,
+) {
+  (db, file) =
+    (notebook_with(logged), file_of([Line { ..line, name: :cpu, label: :real, is_too_low: false }]))
+  is_warned_of = preview_of(db, file).kept_out.map(it => it.line) == [2]
+  is_on_record = after_importing(db, file).cases("cpu").any(it => {
+    it.report.label is :real
+      and (it.report.fired_at - (february(9) + line.at.time)).ms().abs() <= 600_000
+  })
+
+  expect is_on_record or is_warned_of
 }
