@@ -1,7 +1,7 @@
 # Notes
 
 ## Open questions
-- **Should an import be able to change a label that's in someone else's name?** The ticket lets a matching row set an alarm's label, but SPEC.md says that only the person who logged an alarm can relabel it. That rule is kept: the row is skipped, and its reason names the logger. So a fix from the weekly review goes in only when that person imports the file, and it's simplest if the same person always does.
+- **Should a `real` row be warned of if an earlier row of its file has the same alarm?** Only the first row counts, so it's skipped as a repeat, even if the first says `false`. That isn't one of the two ways to be kept out, so it's listed with the other skipped rows.
 
 ## Rules that must always hold
 
@@ -26,11 +26,12 @@
 ### Alarms
 - Nobody logs an alarm in someone else's name.
 - No alarm gets a label that nobody chose.
-- Once an alarm has a label, only its logger can relabel, correct or delete it. Not even an admin can, and nor can anyone else's import.
+- Once an alarm has a label, only its logger can relabel, correct or delete it. Not even an admin can, and nor can anyone else's import, even if the logger has left.
 - Only an import makes an unlabelled alarm. Nobody can correct it, and only its importer can delete it.
 - Whoever gives the first label becomes the logger. That isn't a relabelling, and the alarm never becomes unlabelled again.
 - An imported alarm always says so.
 - An import does exactly what its preview said, labels included, or nothing.
+- A preview points out every real problem that's kept out.
 - No import changes an existing alarm's time or reading.
 - Importing the same file twice in a row changes nothing the second time.
 - A relabelled alarm always says that it was relabelled, even if it has been changed back.
@@ -88,8 +89,11 @@
   - It changes a different label that's in the importer's name, just as relabelling would, and nothing else is taken.
   - It's skipped if the label is the same, or is in someone else's name.
   - Its reading is never taken, and a hand-logged alarm doesn't become an imported one.
+- A `real` row is *kept out* if it's skipped for matching someone else's false alarm, or for hand-logged alarms within ten minutes, none of which is a real problem. Those may be the importer's own. It doesn't stop the rest of the file.
+  - The preview counts and lists these first, apart from the other skipped rows, even if the file has nothing to add or is refused for a mistake.
+  - Each has its line and alert, and the time and logger of that false alarm: the one that it matches, or else the nearest hand-logged one, taking the earlier on a tie.
 - Any other row that's unreadable, or that logging would refuse, is a mistake. So is any row with a stray quote, or with more or fewer cells than the header, since there's no telling which cell is its alert. One mistake, or taking an alert past its limit, refuses the whole file.
-- A preview comes first, and saves nothing. It counts each alert's new alarms, first labels and changed labels, each apart. It gives the old and the new of each changed label, and the reason for each skipped row and mistake, with the line that it starts on. If any of that is different by the time they confirm, or a row would label another alarm than it would have, nothing is saved, and they see the preview afresh.
+- A preview comes first, and saves nothing. It counts each alert's new alarms, first labels and changed labels, each apart. It gives the old and the new of each changed label, the real problems that are kept out, and the reason for each other skipped row and each mistake, with the line that it starts on. If any of that is different by the time they confirm, or a row would label another alarm than it would have, nothing is saved, and they see the preview afresh.
 - A file has up to 10,000 rows, counting those that are skipped. A new row with a label is logged in the importer's name. A file that would add no alarm and set no label can't be imported. An alert's limit never stops a file that only labels its alarms.
 - People's own imports say how many labels each set. Those are the first and the changed labels, and not the labels of the alarms that it added.
 - Taking an import back asks first. It deletes the alarms that the import added and that are unlabelled or in the importer's name, even those corrected since or labelled by a later import, just as deleting each would. It undoes no label, and the question says so. Those that others labelled stay, and the import stays in its importer's list, as taken back.

@@ -104,12 +104,15 @@ test "nobody's file changes a label that's in someone else's name, but the rest 
   play(() => {
     us = before_review()
     other = each(copy us.bo, copy us.lee, signed_in("admin"))
-    expect other.send(Server.imports.preview(reviewed)).skipped.map(it => "{it.line}: {it.reason}")
-      == [
-        "2: The alarm at that time already has that label.",
-        "4: Only ann can relabel that alarm, which they logged as a false alarm.",
-        "5: Its alert already has an alarm at that time.",
-      ]
+    theirs = other.send(Server.imports.preview(reviewed))
+    expect theirs.kept_out.map(it => "{it.line}: {it.logged_by}") == ["4: ann"]
+    expect theirs.skipped.map(it => "{it.line}: {it.reason}") == [
+      "2: The alarm at that time already has that label.",
+      "5: Its alert already has an alarm at that time.",
+    ]
+    expect other.send(Server.imports.preview(file_of(["04T03:00Z,88,false,,"]))).skipped
+        .map(it => it.reason)
+      == ["Only ann can relabel that alarm, which they logged as a real problem."]
 
     // Nor does it help to send Ann's preview.
     expect other.send(confirmation(us.ann, reviewed)) fails e and e.code == "changed_elsewhere"
@@ -117,8 +120,8 @@ test "nobody's file changes a label that's in someone else's name, but the rest 
     expect us.cases().size == 6 and alarms_of(us)[2] == "84 needless by ann"
 
     // The first labels are theirs now, though Ann imported those alarms.
-    expect skipped(us, file_of(["02T03:00Z,85,real,,"])) is [only]
-      and only.contains("can relabel that alarm")
+    expect us.ann.send(Server.imports.preview(file_of(["02T03:00Z,85,real,,"]))).kept_out is [only]
+      and only.logged_by == other.send(Server.account.my_name())
   })
 }
 

@@ -39,7 +39,8 @@ pub data KeptOut { line: Int, alert: Text, fired_at: Moment, logged_by: Text }
 pub KeptOut is fields.Fields
 
 // This is compared when it's confirmed, so it has nothing that can change without the outcome, such
-// as how many alarms an alert has. `refusal` says why the file can't be imported, if it can't.
+// as how many alarms an alert has. `skipped` leaves out the rows in `kept_out`. `refusal` says why
+// the file can't be imported, if it can't.
 pub data Preview {
   gains: List<Gain>,
   labellings: List<Labelling>,
@@ -76,7 +77,12 @@ spec fn Revision.place(self) -> (Text, Moment) { (@labelling.alert_id, @report.f
 
 pub data Plan { preview: Preview, additions: List<Addition>, revisions: List<Revision> }
 
-type Fate = added(Addition) | revised(Revision) | skipped(reason: Text) | mistaken(reason: Text)
+type Fate =
+  | added(Addition)
+  | revised(Revision)
+  | kept_out(KeptOut)
+  | skipped(reason: Text)
+  | mistaken(reason: Text)
 
 // The line of the row that counts, by alert and time.
 type FirstLines = Map<(Text, Moment), Int>
@@ -98,7 +104,7 @@ pub fn plan(db: State, importer_id: Text, rows: [Row], now: Moment) -> Plan {
   }
 
   alert_ids = alerts_in_use(db)
-  var additions = List<Addition>(), revisions = List<Revision>()
+  var additions = List<Addition>(), revisions = List<Revision>(), kept_out = List<KeptOut>()
   var skipped = List<Remark>(), mistakes = List<Remark>(), lines: FirstLines = Map()
   for row in rows {
     invariant every addition in additions { may_add(db, addition, now) }
@@ -126,6 +132,7 @@ pub fn plan(db: State, importer_id: Text, rows: [Row], now: Moment) -> Plan {
     match fate {
       :added(addition) => additions.push(addition)
       :revised(revision) => revisions.push(revision)
+      :kept_out(problem) => kept_out.push(problem)
       :skipped(reason) => skipped.push(Remark { line: row.line, reason })
       :mistaken(reason) => mistakes.push(Remark { line: row.line, reason })
     }
@@ -138,7 +145,7 @@ pub fn plan(db: State, importer_id: Text, rows: [Row], now: Moment) -> Plan {
       refusal: refusal_for(gains, mistakes),
       gains,
       labellings,
-      kept_out: [],
+      kept_out,
       skipped,
       mistakes,
     },
@@ -219,6 +226,10 @@ fn fate_of(
   }
 
   if db.has_hand_logged_near(alert_id, fired_at) {
+    if cells.is_real() and db.hand_logged_false_alarm_near(alert_id, fired_at) is some(alarm) {
+      return kept_out_by(db, alarm, line)
+    }
+
     return :skipped("An alarm was logged by hand within ten minutes of it.")
   }
 
@@ -256,13 +267,21 @@ fn fate_of_match(
     if cells.has_woke() { report.woke_someone = said.woke_someone }
     if cells.has_note() { report.note = said.note }
   } else if not access.is_logger(importer_id, alarm) {
+    if label is :real { return kept_out_by(db, alarm, line) }
     logger = db.name_of(alarm.logger_id)
-    return :skipped(
-      "Only {logger} can relabel that alarm, which they logged as a {was.title.lower_ascii()}."
-    )
+    return :skipped("Only {logger} can relabel that alarm, which they logged as a real problem.")
   }
 
   :revised(Revision { labelling, report })
+}
+
+fn kept_out_by(db: State, false_alarm: Alarm, line: Int) -> Fate {
+  :kept_out(KeptOut {
+    line,
+    alert: db.alert_of(false_alarm.alert_id).details.name,
+    fired_at: false_alarm.report.fired_at,
+    logged_by: db.name_of(false_alarm.logger_id),
+  })
 }
 
 // A preview is sent back along with its file, so it mustn't be nearly as large.

@@ -108,6 +108,13 @@ test "a row that's skipped for its alert or its time isn't a mistake, whatever e
   ]
 }
 
+test "a real problem that's kept out isn't a mistake either, and may be in capitals" {
+  var db = notebook()
+  add_alarm(edit db, "CPU", 0s)
+  found = preview_of(db, "alert,fired_at,peak,label\nCPU,2027-02-09T02:50Z,none, REAL ")
+  expect found.mistakes.is_empty() and found.kept_out.map(it => it.fired_at) == [february(9)]
+}
+
 test "a matching row that has a label is checked for mistakes, even if it would change nothing" {
   var db = notebook()
   add_alarm(edit db, "CPU", 0s)
@@ -211,7 +218,7 @@ fn is_by_hand_near(alarm: Logged, line: Line) -> Bool {
     and alarm.label is not :unlabelled
 }
 
-fn kept_out_by(alarm: Logged, line: Int) -> KeptOut {
+fn warning_of(alarm: Logged, line: Int) -> KeptOut {
   KeptOut {
     line,
     alert: alarm.name.name,
@@ -239,7 +246,7 @@ test "each row is added, sets a label, is kept out, is skipped or is a mistake, 
       } else if line.is_too_low {
         mistakes.push(i + 2)
       } else if line.label is :real and alarm.label is :needless and alarm.by is :bo {
-        kept_out.push(kept_out_by(alarm, i + 2))
+        kept_out.push(warning_of(alarm, i + 2))
       } else if line.label == alarm.label or (not is_first and alarm.by is :bo) {
         skipped.push(i + 2)
       } else {
@@ -263,7 +270,7 @@ test "each row is added, sets a label, is kept out, is skipped or is a mistake, 
     } else if line.label is :real
         and near.all(it => it.label is not :real)
         and near.min_by(it => (gap(it, line), it.at.time)) is some(nearest) {
-      kept_out.push(kept_out_by(nearest, i + 2))
+      kept_out.push(warning_of(nearest, i + 2))
     } else if not near.is_empty() or added.any(it => (it.name, it.at) == place) {
       skipped.push(i + 2)
     } else if line.is_too_low {

@@ -155,8 +155,9 @@ pub fn Cells.report(self) -> Report {
   Report { fired_at, peak, label, woke_someone, note }
 }
 
-// ## Which cells are filled in
+// ## What can be told of a row that has mistakes
 
+pub fn Cells.is_real(self) -> Bool { keyword(@label) == "real" }
 pub fn Cells.has_label(self) -> Bool { is_filled(@label) }
 pub fn Cells.has_woke(self) -> Bool { is_filled(@woke) }
 pub fn Cells.has_note(self) -> Bool { is_filled(@note) }

@@ -70,6 +70,7 @@ pub data AlarmIndexes {
   fired: store.Index<Moment>,
   firing: store.Index<(Text, Moment)>,
   by_hand: store.Index<(Text, Moment)>,
+  real_by_hand: store.Index<(Text, Moment)>,
   imported: store.Index<(Text, Text)>,  // by the import's id and the logger's
 }
 
@@ -79,7 +80,12 @@ pub AlarmIndexes is store.Indexes<Text, Alarm> {
     @fired.add(alarm.report.fired_at)
     @firing.add_unique((alarm.alert_id, alarm.report.fired_at))
     match alarm.import_id {
-      none => @by_hand.add((alarm.alert_id, alarm.report.fired_at))
+      none => {
+        @by_hand.add((alarm.alert_id, alarm.report.fired_at))
+        if alarm.report.label is :real {
+          @real_by_hand.add((alarm.alert_id, alarm.report.fired_at))
+        }
+      }
       some(import_id) => @imported.add((import_id, alarm.logger_id))
     }
   }
@@ -281,6 +287,20 @@ pub spec fn State.is_clear_of_hand_logged(self, alert_id: Text, at: Moment) -> B
   every id: Text {
     if @is_between(id, alert_id, at - 10m, at + 10m) { @alarms.row(id)?.import_id is not none }
   }
+}
+
+// The nearest alarm that was logged by hand within ten minutes of `at`, or the earlier of two. It's
+// none if any of those is a real problem. A file asks this for each row, so it reads only a few.
+pub fn State.hand_logged_false_alarm_near(self, alert_id: Text, at: Moment) -> Alarm? {
+  first = (alert_id, at - 10m)
+  last = (alert_id, at + 10m)
+  real = @alarms.all_by(it => it.real_by_hand).from(first).through(last).limit(1).keys()
+  if not real.is_empty() { return none }
+
+  earlier = @alarms.all_by(it => it.by_hand).from(first).through((alert_id, at)).reversed()
+  later = @alarms.all_by(it => it.by_hand).from((alert_id, at)).through(last)
+  neighbours = earlier.limit(1).values() + later.limit(1).values()
+  neighbours.min_by(it => (distance(it.report.fired_at, at), it.report.fired_at))
 }
 
 fn distance(a: Moment, b: Moment) -> Duration { max(a, b) - min(a, b) }

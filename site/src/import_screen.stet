@@ -1,12 +1,13 @@
 // Importing a pager's history: choosing a file, reading its preview, and confirming it.
 import calls { Seen }
 import fields
+import locale
 import page { Files }
 import uploads
 import extra/data_table
 import widgets/toasts
 import ../../share/import_limits { most_bytes, most_rows, too_large }
-import ../../src/import_plan { Gain, Preview, Remark }
+import ../../src/import_plan { Gain, KeptOut, Preview, Remark }
 import ../../src/imports
 import ./layout { Shell }
 import ./own_imports { OwnImports }
@@ -147,6 +148,9 @@ view FileGuide() {
 }
 
 view PreviewTables(preview: Preview) {
+  other = if preview.kept_out.is_empty() { "" } else { "other " }
+
+  if not preview.kept_out.is_empty() { <KeptOutProblems problems={preview.kept_out}/> }
   if not preview.gains.is_empty() { <GainsTable gains={preview.gains}/> }
   if preview.labellings.any(it => it.was is not :unlabelled) { <ChangedLabels preview={preview}/> }
   if not preview.mistakes.is_empty() {
@@ -160,11 +164,39 @@ view PreviewTables(preview: Preview) {
   if not preview.skipped.is_empty() {
     <div class="stack skipped">
       <RemarksTable
-        title={preview.skipped.size.with_noun("row is skipped", "rows are skipped")}
+        title={preview.skipped.size.with_noun("{other}row is skipped", "{other}rows are skipped")}
         remarks={preview.skipped}
       />
     </div>
   }
+}
+
+view KeptOutProblems(problems: List<KeptOut>) {
+  live title = problems.size.with_noun("real problem is kept out", "real problems are kept out")
+  live columns = [
+    data_table.column("line", "Line", width: 90),
+    data_table.column("alert", "Alert"),
+    data_table.column("fired_at", "False alarm at"),
+    data_table.column("logged_by", "Logged by"),
+  ]
+  live table = data_table.table(problems, problem => "{problem.line}", @columns)
+
+  <div class="stack kept-out">
+    <h3>{@title}</h3>
+    <p class="alert warning">
+      "The file has a real problem where the notebook has a false alarm. Such a row is skipped, so no proposal will count it as missed. If the file is right, whoever logged the false alarm can relabel it."
+    </p>
+    <data_table.Table table={@table} label={@title}>
+      view cell(problem, field) {
+        if field == "fired_at" {
+          "{locale.date_time(problem.fired_at)}"
+        } else {
+          "{@table.cell_text(problem, field)}"
+        }
+      }
+    </data_table.Table>
+    if @table.page_count > 1 { <data_table.Footer table={@table}/> }
+  </div>
 }
 
 view GainsTable(gains: List<Gain>) {
