@@ -73,7 +73,7 @@ fn file_of(rows: [Str]) -> Text {
   "alert,fired_at,peak,label,woke,note" + rows.map(row => "\nCPU,2026-03-{row}").join("")
 }
 
-fn skipped(us: Crew, file: Str) -> List<Text> {
+pub fn skipped(us: Crew, file: Str) -> List<Text> {
   us.ann.send(Server.imports.preview(file)).skipped.map(it => "{it.line}: {it.reason}")
 }
 
