@@ -1,5 +1,6 @@
 import ../share/cases { Label }
-import ./alarms { february, report_of }
+import ../share/readings { Reading }
+import ./alarms { february, report_of, rewrite }
 import ./imports { revise_all }
 import ./pager_file { march, rows_of }
 import ./state { Alarm, Alert, AlertDetails }
@@ -336,4 +337,27 @@ test "a row's real problem ends up on record, or else the preview warns of it" (
   })
 
   expect is_on_record or is_warned_of
+}
+
+// It's of the imported alarm at that position, counting round.
+data Correction { position: u8, to: Offset, label: Answer, peak: Reading }
+
+test "however imported alarms are corrected, the same file adds none of them again" (
+  logged: List<Logged>,
+  lines: List<Line>,
+  corrections: List<Correction>,
+) {
+  file = file_of(lines.map(it => Line { ..it, is_too_low: false }))
+  var db = after_importing(notebook_with(logged), file)
+  imported = db.alarms.all().to_list().filter(((_, alarm)) => alarm.import_id is not none)
+  if imported.is_empty() { return }
+
+  for Correction { position, to, label, peak } in corrections {
+    id = imported[Int(position) % imported.size].0
+    saved = db.alarms.get(id) else panic("none is deleted")
+    fired_at = february(9) + to.time
+    if db.alarms.find(it => it.firing, (saved.alert_id, fired_at)) is not none { continue }
+    rewrite(edit db, february(28), id, saved, Report { ..saved.report, fired_at, label, peak })
+    expect plan(db, "ann", rows_of(file), february(28)).additions.is_empty()
+  }
 }
