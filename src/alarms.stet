@@ -137,7 +137,9 @@ pub fn rewrite(edit db: State, now: Moment, id: Str, saved: Alarm, report: Repor
   if report == saved.report { return }
   leave_trace(edit db, now, id, saved)
   was_relabelled = saved.was_relabelled or report.label != saved.report.label
-  db.alarms.put(id, Alarm { ..saved, report, was_relabelled })
+  is_moved = report.fired_at != saved.report.fired_at
+  moved_from = if is_moved { saved.imported_time() } else { saved.moved_from }
+  db.alarms.put(id, Alarm { ..saved, report, was_relabelled, moved_from })
 }
 
 // Keeps what proposals need of `saved`, which is about to be changed or deleted.

@@ -140,6 +140,15 @@ pub fn sources_are_kept(before: State, after: State) -> Bool {
   })
 }
 
+// That's how its row is known when the file is imported again.
+pub fn imported_times_are_kept(before: State, after: State) -> Bool {
+  after.alarms.all_changes(before.alarms, (_, old_alarm, new_alarm) => {
+    now = new_alarm else return true
+    was = old_alarm else return now.moved_from is none
+    now.imported_time() == was.imported_time()
+  })
+}
+
 pub fn unlabelled_alarms_wait(before: State, after: State) -> Bool {
   after.alarms.all_changes(before.alarms, (_, old_alarm, new_alarm) => {
     now = new_alarm else return true

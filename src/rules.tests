@@ -208,6 +208,18 @@ test "an imported alarm says so" {
     == "an imported alarm says so"
 }
 
+test "an alarm remembers the time that it was imported with" {
+  rule = "an alarm remembers the time that it was imported with"
+  var before = notebook(), moved = imported_by("bo", :needless)
+  before.alarms.insert("page", moved)
+  moved.report.fired_at = february(3)
+  remembering = Alarm { ..moved, moved_from: february(2) }
+  forgetting = Alarm { ..moved, moved_from: each(none, some(february(4))) }
+  expect broken_rule_from(before, "bo", db => db.alarms.put("page", remembering)) is none
+  expect broken_rule_from(before, "bo", db => db.alarms.put("page", forgetting)) == rule
+  expect broken_rule("bo", db => db.alarms.put("new", remembering)) == rule
+}
+
 test "only an import makes an unlabelled alarm, and nobody corrects it" {
   rule = "only an import makes an unlabelled alarm, and nobody corrects it"
   expect broken_rule("bo", db => db.alarms.put("page", imported_by("bo"))) is none

@@ -56,13 +56,20 @@ pub AlertIndexes is store.Indexes<Text, Alert> {
 // ## Alarms
 
 // `import_id` is none if it was logged by hand. Until it has a label, `logger_id` is its
-// importer's.
+// importer's. `moved_from` is an imported alarm's time from before that was first corrected.
 pub data Alarm {
   alert_id: Text,
   logger_id: Text,
   report: Report,
   was_relabelled: Bool = false,
   import_id: Text? = none,
+  moved_from: Moment? = none,
+}
+
+// The time that it was imported with. If it was moved before that was kept, it's the time that it
+// was left at.
+pub fn Alarm.imported_time(self) -> Moment? {
+  if @import_id is none { none } else { @moved_from else @report.fired_at }
 }
 
 pub data AlarmIndexes {
@@ -72,6 +79,7 @@ pub data AlarmIndexes {
   by_hand: store.Index<(Text, Moment)>,
   real_by_hand: store.Index<(Text, Moment)>,
   imported: store.Index<(Text, Text)>,  // by the import's id and the logger's
+  imported_firing: store.Index<(Text, Moment)>,
 }
 
 pub AlarmIndexes is store.Indexes<Text, Alarm> {
@@ -88,6 +96,8 @@ pub AlarmIndexes is store.Indexes<Text, Alarm> {
       }
       some(import_id) => @imported.add((import_id, alarm.logger_id))
     }
+
+    if alarm.imported_time() is some(at) { @imported_firing.add_unique((alarm.alert_id, at)) }
   }
 }
 
@@ -550,6 +560,12 @@ pub State is saved_state.Stored {
 
     kept_sources = tx.keeps_rule("an imported alarm says so", rules.sources_are_kept(before, after))
     proved require kept_sources
+
+    kept_imported_times = tx.keeps_rule(
+      "an alarm remembers the time that it was imported with",
+      rules.imported_times_are_kept(before, after),
+    )
+    proved require kept_imported_times
 
     kept_labels = tx.keeps_rule(
       "only an import makes an unlabelled alarm, and nobody corrects it",
