@@ -6,12 +6,16 @@ A proposal also lists the real problems that it would have missed, had they not 
 
 A pager's history can be imported from the Logbook screen, as **a CSV file of up to 10,000 rows and 5 MB** (5,000,000 bytes). The screen has an example, a preview comes first, and an import can be taken back. A row with no label becomes an unlabelled alarm, which anyone can label later. Until then it's neither a false alarm nor a real problem, and a proposal lists those that it would silence.
 
-**Labels can come from the file too.** Fill in or fix its label column, and import it again. A row with an alarm's alert and very time sets that alarm's label, and of several such rows only the first counts.
+**Labels can come from the file too.** Fill in or fix its label column, and import it again. A row with an alarm's alert and very time sets that alarm's label, and of several rows for one alarm only the first counts.
 - A first label puts the alarm in the importer's name, and takes the row's `woke` and `note` unless they're empty.
 - A changed label marks the alarm as relabelled, and takes nothing else. **Only an alarm's logger can change its label,** so anyone else's row is skipped, with the logger's name.
 - The reading is never taken, though a row with a label is checked for mistakes as a new one is. A row that changes nothing is skipped.
 - The preview counts first and changed labels apart from new alarms, and lists each change. A file that only sets labels goes in even if the alert is full.
 - Taking an import back deletes only alarms that it added, and undoes no label.
+
+**Correcting an imported alarm's time doesn't bring it in twice.** A row still matches the alarm that was imported with its time, unless another has that very time now. There are two limits:
+- **A deleted alarm is added again** by the next import of its file.
+- **An alarm that was moved before the release that remembers imported times (January 2027) may be added again** at its old time.
 
 The Alerts screen counts each alert's unlabelled alarms that reach today's threshold, and links to them.
 

@@ -73,8 +73,6 @@ pub data Addition { alert_id: Text, report: Report }
 // along with its file, and the notes could double the size.
 pub data Revision { labelling: Labelling, report: Report }
 
-spec fn Revision.place(self) -> (Text, Moment) { (@labelling.alert_id, @report.fired_at) }
-
 pub data Plan { preview: Preview, additions: List<Addition>, revisions: List<Revision> }
 
 type Fate =
@@ -84,8 +82,9 @@ type Fate =
   | skipped(reason: Text)
   | mistaken(reason: Text)
 
-// The line of the row that counts, by alert and time.
-type FirstLines = Map<(Text, Moment), Int>
+// The line of the row that counts, for each alert and time, and for each alarm's id. An alarm that
+// has been moved can be matched at two times.
+type FirstLines { by_time: Map<(Text, Moment), Int> = Map(), by_alarm: Map<Text, Int> = Map() }
 
 pub fn plan(db: State, importer_id: Text, rows: [Row], now: Moment) -> Plan {
   claim every addition in result.additions { may_add(db, addition, now) }
@@ -105,11 +104,11 @@ pub fn plan(db: State, importer_id: Text, rows: [Row], now: Moment) -> Plan {
 
   alert_ids = alerts_in_use(db)
   var additions = List<Addition>(), revisions = List<Revision>(), kept_out = List<KeptOut>()
-  var skipped = List<Remark>(), mistakes = List<Remark>(), lines: FirstLines = Map()
+  var skipped = List<Remark>(), mistakes = List<Remark>(), lines = FirstLines {}
   for row in rows {
     invariant every addition in additions { may_add(db, addition, now) }
     invariant every revision in revisions {
-      may_revise(db, importer_id, revision) and lines.has(revision.place())
+      may_revise(db, importer_id, revision) and lines.by_alarm.has(revision.labelling.alarm_id)
     }
 
     invariant revisions.all_distinct(it => it.labelling.alarm_id)
@@ -154,7 +153,8 @@ pub fn plan(db: State, importer_id: Text, rows: [Row], now: Moment) -> Plan {
   }
 }
 
-// Logging wouldn't refuse its alert, its reading or its time, and nobody has logged it by hand.
+// Logging wouldn't refuse its alert, its reading or its time, and nobody has logged it by hand or
+// imported it.
 pub spec fn may_add(db: State, addition: Addition, now: Moment) -> Bool {
   db.alerts.row(addition.alert_id) is some(alert)
     and not alert.is_retired
@@ -162,6 +162,7 @@ pub spec fn may_add(db: State, addition: Addition, now: Moment) -> Bool {
     and addition.report.fired_at.ms() >= 946_684_800_000
     and addition.report.fired_at <= now + 5m
     and db.is_clear_of_hand_logged(addition.alert_id, addition.report.fired_at)
+    and db.is_new_to_imports(addition.alert_id, addition.report.fired_at)
 }
 
 // It gives a first label, which leaves the time and the reading alone, or changes the label of one
@@ -205,23 +206,29 @@ fn fate_of(
   claim if succeeds and result is :added(addition) { may_add(db, addition, now) }
   claim if succeeds and result is :revised(revision) {
     may_revise(db, importer_id, revision)
-      and lines.has(revision.place())
-      and not (old lines).has(revision.place())
+      and lines.by_alarm.has(revision.labelling.alarm_id)
+      and not (old lines).by_alarm.has(revision.labelling.alarm_id)
   }
 
-  claim every place, _ in old lines { lines.has(place) }
+  claim every id, _ in (old lines).by_alarm { lines.by_alarm.has(id) }
 
   alert_id = alert_ids.get(unicode.name_key(cells.alert))
     else alert_ids.get(as_read(cells.alert))
     else return :skipped("No alert in use is named “{shortened(cells.alert)}”.")
   fired_at = cells.time()
-  if lines.get((alert_id, fired_at)) is some(first) {
+  place = (alert_id, fired_at)
+  if lines.by_time.get(place) is some(first) {
     return :skipped("Line {first} has the same alert and time.")
   }
 
-  if db.alarms.find(it => it.firing, (alert_id, fired_at)) is some((id, alarm)) {
+  if matching_alarm(db, place) is some((id, alarm)) {
+    if lines.by_alarm.get(id) is some(first) {
+      return :skipped("Line {first} matches the same alarm.")
+    }
+
     // It counts even if it changes nothing, or else importing twice would reach the next such row.
-    lines[(alert_id, fired_at)] = line
+    lines.by_time[place] = line
+    lines.by_alarm[id] = line
     return fate_of_match(db, importer_id, id, alarm, line, cells, now)
   }
 
@@ -235,11 +242,18 @@ fn fate_of(
 
   report = cells.report()
   alarms.check_report(db.alert_of(alert_id), report, now)
-  lines[(alert_id, fired_at)] = line
+  lines.by_time[place] = line
   :added(Addition { alert_id, report })
 }
 
-// The row has the alert and the time of `alarm`.
+// The alarm that has that alert and time now, or else the one that was imported with them.
+fn matching_alarm(db: State, place: (Text, Moment)) -> (Text, Alarm)? {
+  db.alarms.find(it => it.firing, place) else db.alarms.find(it => it.imported_firing, place)
+}
+
+const was_moved = "It has been imported already, and its time has since been corrected."
+
+// The row matches `alarm`.
 fn fate_of_match(
   db: State,
   importer_id: Text,
@@ -249,8 +263,9 @@ fn fate_of_match(
   cells: Cells,
   now: Moment,
 ) -> Fate {
+  is_moved = cells.time() != alarm.report.fired_at
   if not cells.has_label() {
-    return :skipped("Its alert already has an alarm at that time.")
+    return :skipped(if is_moved { was_moved } else { "Its alert already has an alarm at that time." })
   }
 
   said = cells.report()
@@ -258,7 +273,7 @@ fn fate_of_match(
 
   (was, label) = (alarm.report.label, said.label)
   if label == was {
-    return :skipped("The alarm at that time already has that label.")
+    return :skipped(if is_moved { was_moved } else { "The alarm at that time already has that label." })
   }
 
   labelling = Labelling { line, alarm_id, alert_id: alarm.alert_id, was, label }

@@ -169,16 +169,31 @@ type Name = cpu | disk | swap
 
 type Person = ann | bo
 
-// Only an imported alarm can be unlabelled.
-data Logged { name: Name, at: Offset, is_imported: Bool, label: Label, by: Person, woke: Bool }
+// Only an imported alarm can be unlabelled, and only one that has a label can have been moved.
+data Logged { name: Name, at: Offset, is_imported: Bool, label: Label, by: Person, woke: Bool, moved_from: Offset? }
 data Line { name: Name, at: Offset, label: Label, is_too_low: Bool, woke: Bool?, has_note: Bool }
+
+fn Logged.imported_at(self) -> Offset? {
+  if @label is :unlabelled { @at } else if @is_imported { @moved_from else @at } else { none }
+}
+
+// Leaves out each that has the time of an earlier one, or was imported with the same time.
+fn possible(logged: [Logged]) -> List<Logged> {
+  var kept = List<Logged>()
+  for alarm in logged {
+    clashes = kept.any(it => it.name == alarm.name and (it.at == alarm.at or (it.imported_at() is some(at) and alarm.imported_at() == at)))
+    if not clashes { kept.push(alarm) }
+  }
+
+  kept
+}
 
 // Each alarm reads 90%, and has its alert and time for an id.
 fn notebook_with(logged: [Logged]) -> State {
   var db = notebook(["cpu", "disk"])
   db.names.insert("ann", "Ann")
   db.names.insert("bo", "Bo")
-  for it in logged {
+  for it in possible(logged) {
     db.alarms.put("{it.name.name} {it.at.name}", Alarm {
       alert_id: it.name.name,
       logger_id: it.by.name,
@@ -187,6 +202,7 @@ fn notebook_with(logged: [Logged]) -> State {
         fired_at: february(9) + it.at.time,
       },
       import_id: if it.is_imported or it.label is :unlabelled { "earlier" } else { none },
+      moved_from: if it.imported_at() is some(at) and at != it.at { february(9) + at.time } else { none },
     })
   }
 
@@ -208,6 +224,11 @@ fn file_of(lines: [Line]) -> Text {
         "\n{line.name.name},{february(9) + line.at.time},{peak},{label},{woke},{note}"
       })
       .join("")
+}
+
+fn matched_by(line: Line, present: [Logged]) -> Logged? {
+  own = present.filter(it => it.name == line.name)
+  (own.filter(it => it.at == line.at) + own.filter(it => it.imported_at() == line.at)).first()
 }
 
 fn gap(alarm: Logged, line: Line) -> Int { (alarm.at.time - line.at.time).ms().abs() }
@@ -232,17 +253,17 @@ test "each row is added, sets a label, is kept out, is skipped or is a mistake, 
   logged: List<Logged>,
   lines: List<Line>,
 ) {
-  present = Map.of(logged, it => ((it.name, it.at), it))
+  present = possible(logged)
   var added = List<Line>(), skipped = List<Int>(), mistakes = List<Int>()
   var labelled = List<Revision>(), kept_out = List<KeptOut>()
   for i, line in lines {
     place = (line.name, line.at)
-    near = present.values().filter(it => is_by_hand_near(it, line))
+    near = present.filter(it => is_by_hand_near(it, line))
     if line.name is :swap {
       skipped.push(i + 2)
-    } else if present.get(place) is some(alarm) {
+    } else if matched_by(line, present) is some(alarm) {
       is_first = alarm.label is :unlabelled
-      if line.label is :unlabelled or lines[..i].any(it => (it.name, it.at) == place) {
+      if line.label is :unlabelled or lines[..i].any(it => matched_by(it, present) == alarm) {
         skipped.push(i + 2)
       } else if line.is_too_low {
         mistakes.push(i + 2)
@@ -254,13 +275,13 @@ test "each row is added, sets a label, is kept out, is skipped or is a mistake, 
         labelled.push(Revision {
           labelling: Labelling {
             line: i + 2,
-            alarm_id: "{line.name.name} {line.at.name}",
+            alarm_id: "{line.name.name} {alarm.at.name}",
             alert_id: line.name.name,
             was: alarm.label,
             label: line.label,
           },
           report: Report {
-            fired_at: february(9) + line.at.time,
+            fired_at: february(9) + alarm.at.time,
             peak: 90,
             label: line.label,
             woke_someone: if is_first { line.woke else alarm.woke } else { alarm.woke },
@@ -331,9 +352,10 @@ test "a row's real problem ends up on record, or else the preview warns of it" (
   (db, file) =
     (notebook_with(logged), file_of([Line { ..line, name: :cpu, label: :real, is_too_low: false }]))
   is_warned_of = preview_of(db, file).kept_out.map(it => it.line) == [2]
-  is_on_record = after_importing(db, file).cases("cpu").any(it => {
-    it.report.label is :real
-      and (it.report.fired_at - (february(9) + line.at.time)).ms().abs() <= 600_000
+  at = february(9) + line.at.time
+  is_on_record = after_importing(db, file).alarms.all().values().any(it => {
+    is_that_alarm = (it.report.fired_at - at).ms().abs() <= 600_000 or it.moved_from == at
+    it.alert_id == "cpu" and it.report.label is :real and is_that_alarm
   })
 
   expect is_on_record or is_warned_of
@@ -348,7 +370,7 @@ test "however imported alarms are corrected, the same file adds none of them aga
   corrections: List<Correction>,
 ) {
   file = file_of(lines.map(it => Line { ..it, is_too_low: false }))
-  var db = after_importing(notebook_with(logged), file)
+  var db = after_importing(notebook_with(logged.map(it => Logged { ..it, moved_from: none })), file)
   imported = db.alarms.all().to_list().filter(((_, alarm)) => alarm.import_id is not none)
   if imported.is_empty() { return }
 

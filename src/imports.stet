@@ -70,10 +70,11 @@ export mutation confirm(
     }
   }
 
-  // None repeats an alarm that someone logged by hand.
+  // None repeats an alarm that someone logged by hand, or one that was imported before.
   claim every id: Text {
     if (old db).alarms.row(id) is none and db.alarms.row(id) is some(alarm) {
       (old db).is_clear_of_hand_logged(alarm.alert_id, alarm.report.fired_at)
+        and (old db).is_new_to_imports(alarm.alert_id, alarm.report.fired_at)
     }
   }
 

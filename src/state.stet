@@ -313,6 +313,13 @@ pub fn State.hand_logged_false_alarm_near(self, alert_id: Text, at: Moment) -> A
   neighbours.min_by(it => (distance(it.report.fired_at, at), it.report.fired_at))
 }
 
+// No alarm of the alert was imported with that time, wherever it has been moved since.
+pub spec fn State.is_new_to_imports(self, alert_id: Text, at: Moment) -> Bool {
+  every id: Text {
+    if @alarms.row(id) is some(alarm) and alarm.alert_id == alert_id { alarm.imported_time() != at }
+  }
+}
+
 fn distance(a: Moment, b: Moment) -> Duration { max(a, b) - min(a, b) }
 
 // How many alarms count toward an alert's limit. A proposal can hold any of them.

@@ -132,7 +132,7 @@ view FileGuide() {
     </p>
     <h2>"Labelling alarms that are already here"</h2>
     <p>
-      "Fill in or fix the label column, and import the file again. A row with an alarm's alert and very time sets that alarm's label. Of several such rows, only the first counts."
+      "Fill in or fix the label column, and import the file again. A row with an alarm's alert and very time sets that alarm's label, and so does one with the time that it was imported with, if that has since been corrected. Of several rows for one alarm, only the first counts."
     </p>
     <ul>
       <li>
