@@ -370,7 +370,7 @@ test "however imported alarms are corrected, the same file adds none of them aga
   corrections: List<Correction>,
 ) {
   file = file_of(lines.map(it => Line { ..it, is_too_low: false }))
-  var db = after_importing(notebook_with(logged.map(it => Logged { ..it, moved_from: none })), file)
+  var db = after_importing(notebook_with(logged), file)
   imported = db.alarms.all().to_list().filter(((_, alarm)) => alarm.import_id is not none)
   if imported.is_empty() { return }
 

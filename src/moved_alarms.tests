@@ -58,3 +58,21 @@ test "only an alarm's first row counts, and an alarm that has the row's very tim
     expect timeline(us) == ["01:00 needless", "03:00 real"]
   })
 }
+
+test "a file that has an alarm's corrected time doesn't add it after another correction" {
+  play(() => {
+    (us, file) = (once_moved(["02:58", "01:00"]), file_with(["03:00Z,85,real", "01:00Z,85,false"]))
+    _ = import_file(us.ann, file)
+    correct_alarm(us.ann, us.alarm_at(85), it => { it.fired_at = in_march("01T02:00") })
+    expect skipped(us, file) == [
+      "2: It has been imported already, and its time has since been corrected.",
+      "3: Line 2 matches the same alarm.",
+    ]
+
+    // No file ever had this time, so a row that does is another alarm.
+    expect gains(us, file_with(["02:58Z,85,false"])) == [(1, 0)]
+
+    delete_alarm(us.ann, us.alarm_at(85))
+    expect gains(us, file) == [(2, 0)]
+  })
+}
