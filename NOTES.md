@@ -34,7 +34,7 @@
 - A preview points out every real problem that's kept out.
 - No import changes an existing alarm's time or reading.
 - Importing the same file twice in a row changes nothing the second time.
-- Importing a file again never gives an alert a second copy of an alarm that it imported, however that's corrected. README.md gives the limits.
+- Importing a file again never gives an alert a second copy of an imported alarm, however that's corrected. README.md gives the limits.
 - A relabelled alarm always says that it was relabelled, even if it has been changed back.
 - An alarm never moves to another alert.
 - An alert takes at most 10,000 alarms, counting unlabelled ones, and deleted ones that were ever real problems. One that was already over that keeps what it has.
@@ -84,7 +84,7 @@
 - Times are ISO 8601, with Z or an offset.
 - Excel's habits are allowed for: a byte order mark, CR LF, FALSE in capitals, and semicolons between the cells, in which case a reading may have a decimal comma. Spaces round any cell but the note are dropped. A row with nothing in it isn't a row.
 - A row is skipped if no alert in use has its name, compared as alerts' names are, so a file never labels a retired alert's alarms. It's also skipped if an earlier row with its alert and time would be added, if an earlier row matches the same alarm, or if it matches none and a hand-logged alarm is within ten minutes, ten included. It's skipped whatever its other cells say. An imported alarm never counts as hand-logged, whoever labels or corrects it.
-- A row *matches* the alarm that has its alert and that very time, whether that was imported or logged by hand. If there's none, it matches the alarm that was imported with that alert and time, and has since been moved.
+- A row *matches* the alarm that has its alert and that very time, whether that was imported or logged by hand. If there's none, it matches the alarm that was imported with that alert and time, and has since been moved. Failing that, it matches an imported alarm that had been moved to that time when a file with such a row was imported. No other time that an alarm once had is matched.
   - If the row has no label, it's skipped, whatever its other cells say. Otherwise it's checked for mistakes as a new row is, even if it would change nothing.
   - It gives an unlabelled alarm its first label, in the importer's name, along with its `woke` and `note` unless they're empty. A note of only spaces is empty.
   - It changes a different label that's in the importer's name, just as relabelling would, and nothing else is taken.

@@ -13,7 +13,7 @@ A pager's history can be imported from the Logbook screen, as **a CSV file of up
 - The preview counts first and changed labels apart from new alarms, and lists each change. A file that only sets labels goes in even if the alert is full.
 - Taking an import back deletes only alarms that it added, and undoes no label.
 
-**Correcting an imported alarm's time doesn't bring it in twice.** A row still matches the alarm that was imported with its time, unless another has that very time now. There are two limits:
+**Correcting an imported alarm's time doesn't bring it in twice.** A row still matches the imported alarm that had its time when the file went in, unless another has that very time now. There are two limits:
 - **A deleted alarm is added again** by the next import of its file.
 - **An alarm that was moved before the release that remembers imported times (January 2027) may be added again** at its old time.
 

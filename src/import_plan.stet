@@ -73,7 +73,11 @@ pub data Addition { alert_id: Text, report: Report }
 // along with its file, and the notes could double the size.
 pub data Revision { labelling: Labelling, report: Report }
 
-pub data Plan { preview: Preview, additions: List<Addition>, revisions: List<Revision> }
+// A row's alert and time, to which an imported alarm has been moved. The row has to go on matching
+// that alarm if it's moved again.
+pub data MatchedTime { place: (Text, Moment), alarm_id: Text }
+
+pub data Plan { preview: Preview, additions: List<Addition>, revisions: List<Revision>, matched_times: List<MatchedTime> }
 
 type Fate =
   | added(Addition)
@@ -82,13 +86,14 @@ type Fate =
   | skipped(reason: Text)
   | mistaken(reason: Text)
 
-// The line of the row that counts, for each alert and time, and for each alarm's id. An alarm that
-// has been moved can be matched at two times.
+// The first line that's added or matches an alarm, for each alert and time, and for each alarm's
+// id. An alarm that has been moved can be matched at several times.
 type FirstLines { by_time: Map<(Text, Moment), Int> = Map(), by_alarm: Map<Text, Int> = Map() }
 
 pub fn plan(db: State, importer_id: Text, rows: [Row], now: Moment) -> Plan {
   claim every addition in result.additions { may_add(db, addition, now) }
   claim every revision in result.revisions { may_revise(db, importer_id, revision) }
+  claim every it in result.matched_times { db.is_imported_alarm_at(it.alarm_id, it.place) }
   claim result.revisions.all_distinct(it => it.labelling.alarm_id)
   claim result.preview.labellings == result.revisions.map(it => it.labelling)
   claim counts_each(result.preview.gains, result.preview.labellings)
@@ -150,7 +155,15 @@ pub fn plan(db: State, importer_id: Text, rows: [Row], now: Moment) -> Plan {
     },
     additions,
     revisions,
+    matched_times: lines.by_time.keys().filter_map(place => matched_time(db, place)),
   }
+}
+
+fn matched_time(db: State, place: (Text, Moment)) -> MatchedTime? {
+  claim if result is some(it) { db.is_imported_alarm_at(it.alarm_id, it.place) }
+
+  (alarm_id, alarm) = try db.alarms.find(it => it.firing, place)
+  if (try alarm.imported_time()) == place.1 { none } else { MatchedTime { place, alarm_id } }
 }
 
 // Logging wouldn't refuse its alert, its reading or its time, and nobody has logged it by hand or
@@ -222,12 +235,12 @@ fn fate_of(
   }
 
   if matching_alarm(db, place) is some((id, alarm)) {
+    // It counts even if it changes nothing, or else importing twice would reach the next such row.
+    lines.by_time[place] = line
     if lines.by_alarm.get(id) is some(first) {
       return :skipped("Line {first} matches the same alarm.")
     }
 
-    // It counts even if it changes nothing, or else importing twice would reach the next such row.
-    lines.by_time[place] = line
     lines.by_alarm[id] = line
     return fate_of_match(db, importer_id, id, alarm, line, cells, now)
   }
@@ -246,9 +259,12 @@ fn fate_of(
   :added(Addition { alert_id, report })
 }
 
-// The alarm that has that alert and time now, or else the one that was imported with them.
+// The alarm that has that alert and time now, or else one that had them at an earlier import.
 fn matching_alarm(db: State, place: (Text, Moment)) -> (Text, Alarm)? {
-  db.alarms.find(it => it.firing, place) else db.alarms.find(it => it.imported_firing, place)
+  found = db.alarms.find(it => it.firing, place) else db.alarms.find(it => it.imported_firing, place)
+  if found is not none { return found }
+  id = try db.matched_times.get(place)
+  (id, try db.alarms.get(id))
 }
 
 const was_moved = "It has been imported already, and its time has since been corrected."

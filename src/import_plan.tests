@@ -1,7 +1,7 @@
 import ../share/cases { Label }
 import ../share/readings { Reading }
 import ./alarms { february, report_of, rewrite }
-import ./imports { revise_all }
+import ./imports { remember_all, revise_all }
 import ./pager_file { march, rows_of }
 import ./state { Alarm, Alert, AlertDetails }
 
@@ -302,7 +302,7 @@ test "each row is added, sets a label, is kept out, is skipped or is a mistake, 
     }
   }
 
-  Plan { preview, additions, revisions } =
+  Plan { preview, additions, revisions, .. } =
     plan(notebook_with(logged), "ann", rows_of(file_of(lines)), february(28))
   expect preview.kept_out == kept_out
   expect preview.skipped.map(it => it.line) == skipped
@@ -325,7 +325,8 @@ test "each row is added, sets a label, is kept out, is skipped or is a mistake, 
 
 // The notebook once Ann has imported `file`.
 fn after_importing(take db: State, file: Str) -> State {
-  Plan { additions, revisions, .. } = plan(db, "ann", rows_of(file), february(28))
+  Plan { additions, revisions, matched_times, .. } = plan(db, "ann", rows_of(file), february(28))
+  remember_all(edit db, matched_times)
   revise_all(edit db, "ann", february(28), revisions)
   for i, it in additions {
     db.alarms.insert("{i}", Alarm {

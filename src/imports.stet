@@ -5,7 +5,7 @@ import server/backend { Now, Tx, User }
 import ../share/cases { Report }
 import ./access
 import ./alarms
-import ./import_plan { Addition, Preview, Revision, counts_each, may_revise, plan }
+import ./import_plan { Addition, MatchedTime, Preview, Revision, counts_each, may_revise, plan }
 import ./pager_file { rows_of }
 import ./state { Alarm, State }
 
@@ -91,9 +91,14 @@ export mutation confirm(
     labels_set: planned.revisions.size,
   })
 
+  remember_all(edit db, planned.matched_times)
   revise_all(edit db, user.id, tx.now, planned.revisions)
   add_all(edit db, edit tx, planned.additions, user.id, id)
   id
+}
+
+pub fn remember_all(edit db: State, times: [MatchedTime]) {
+  for it in times { db.matched_times.put(it.place, it.alarm_id) }
 }
 
 // Each is just as if the importer had labelled or relabelled that alarm by hand.

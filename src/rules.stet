@@ -149,6 +149,12 @@ pub fn imported_times_are_kept(before: State, after: State) -> Bool {
   })
 }
 
+pub fn matched_times_are_true(before: State, after: State) -> Bool {
+  after.matched_times.all_changes(before.matched_times, (place, _, new_id) => {
+    before.is_imported_alarm_at(new_id else return false, place)
+  })
+}
+
 pub fn unlabelled_alarms_wait(before: State, after: State) -> Bool {
   after.alarms.all_changes(before.alarms, (_, old_alarm, new_alarm) => {
     now = new_alarm else return true

@@ -197,7 +197,7 @@ pub ProposalIndexes is store.Indexes<Text, Proposal> {
 // ## The store
 
 // The whole team reads the whole notebook, so no table is private, though each person is only shown
-// their own imports. Each is keyed by id, and a trace by its alert's id and its alarm's.
+// their own imports. Most are keyed by id, and a trace by its alert's id and its alarm's.
 pub type State {
   // Show these to others, and not email addresses.
   pub names: store.Table<Text, UserName> = store.Table(),
@@ -205,6 +205,9 @@ pub type State {
   pub alarms: store.Table<Text, Alarm, store.InMemory, AlarmIndexes> = store.Table(),
   pub traces: store.Table<(Text, Text), Trace, store.InMemory, TraceIndexes> = store.Table(),
   pub imports: store.Table<Text, Import, store.InMemory, ImportIndexes> = store.Table(),
+  // By an alert's id and a time, the id of the imported alarm that had been moved there when a file
+  // with that time was imported. An entry means nothing once its alarm is deleted.
+  pub matched_times: store.Table<(Text, Moment), Text> = store.Table(),
   pub proposals: store.Table<Text, Proposal, store.InMemory, ProposalIndexes> = store.Table(),
 }
 
@@ -318,6 +321,10 @@ pub spec fn State.is_new_to_imports(self, alert_id: Text, at: Moment) -> Bool {
   every id: Text {
     if @alarms.row(id) is some(alarm) and alarm.alert_id == alert_id { alarm.imported_time() != at }
   }
+}
+
+pub fn State.is_imported_alarm_at(self, id: Text, place: (Text, Moment)) -> Bool {
+  @alarms.get(id) is some(alarm) and alarm.import_id is not none and (alarm.alert_id, alarm.report.fired_at) == place
 }
 
 fn distance(a: Moment, b: Moment) -> Duration { max(a, b) - min(a, b) }
@@ -510,7 +517,7 @@ pub State is saved_state.Stored {
   // saved. Each `proved require` has `stet prove` show that no mutation breaks that rule.
   fn rules(before: State, after: State, edit tx: saved_state.Tx) {
     // A new table won't compile until it's listed here. Give it rules too.
-    State { names: _, alerts: _, alarms: _, traces: _, imports: _, proposals: _ } = after
+    State { names: _, alerts: _, alarms: _, traces: _, imports: _, matched_times: _, proposals: _ } = after
 
     kept_names = tx.keeps_rule(
       "only a lead can set someone else's name",
@@ -573,6 +580,12 @@ pub State is saved_state.Stored {
       rules.imported_times_are_kept(before, after),
     )
     proved require kept_imported_times
+
+    kept_matched_times = tx.keeps_rule(
+      "a matched time is one that its imported alarm had, and is never forgotten",
+      rules.matched_times_are_true(before, after),
+    )
+    proved require kept_matched_times
 
     kept_labels = tx.keeps_rule(
       "only an import makes an unlabelled alarm, and nobody corrects it",
