@@ -63,3 +63,74 @@ test "it's logged for that time, and the next form starts at the present" {
     expect tab.value("When it fired") == "2027-03-01T09:20"
   })
 }
+
+// ## Whatever is entered, and however he comes back
+
+type Entered = nothing | alert | reading | label | tick | note | other_time | time_put_back
+
+fn enter(tab: BrowserTab, entered: Entered) {
+  match entered {
+    :nothing => {}
+    :alert => tab.type("Which alert fired?", "CPU")
+    :reading => tab.type("Highest reading", "85")
+    :label => tab.click("Yes, a real problem")
+    :tick => tab.click("It woke someone up")
+    :note => tab.type("What happened", "DB down")
+    :other_time => tab.type("When it fired", "2027-03-01T08:30")
+    :time_put_back => {
+      shown = tab.value("When it fired")
+      enter(tab, :note)
+      enter(tab, :other_time)
+      tab.type("When it fired", shown)
+    }
+  }
+}
+
+type Way = back | reload | reload_then_back | link | address | closed_tab
+
+// Returns the tab that has the form, twelve minutes later.
+fn leave_and_return(us: Crew, tab: BrowserTab, way: Way) -> BrowserTab {
+  if way is :closed_tab { tab.close() } else if way is not :reload { tab.click("Logbook") }
+  wait(12m)
+  match way {
+    :back => tab.back()
+    :reload => tab.reload()
+    :reload_then_back => {
+      tab.reload()
+      tab.back()
+    }
+    :link => tab.click("Log an alarm")
+    :address => tab.visit("/log")
+    :closed_tab => return us.bo.open_tab("/log")
+  }
+
+  tab
+}
+
+// All that the form says but its time.
+fn entries(tab: BrowserTab) -> (List<Text>, List<Bool>) {
+  (
+    ["Which alert fired?", "Highest reading", "What happened"].map(it => tab.value(it)),
+    ["Yes, a real problem", "It woke someone up"].map(it => tab.is_checked(it)),
+  )
+}
+
+test "the form comes back just as he last saw it, or else fresh and at the present" {
+  set_time_limit(2m)
+  play(() => {
+    (us, entered, way) = (crew(), each(Entered.all), each(Way.all))
+    var tab = us.bo.open_tab("/log")
+    blank = entries(tab)
+    enter(tab, entered)
+    for present in ["2027-03-01T09:12", "2027-03-01T09:24"] {
+      seen = (entries(tab), tab.value("When it fired"))
+      tab = leave_and_return(us, tab, way)
+      found = (entries(tab), tab.value("When it fired"))
+      is_back = found.0 != blank or (entered is :other_time and found.1 != present)
+      expect found == if is_back { seen } else { (blank, present) }
+
+      // These always bring it back.
+      if way is :back | :reload and entered is not :nothing { expect found == seen }
+    }
+  })
+}
