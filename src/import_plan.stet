@@ -77,7 +77,12 @@ pub data Revision { labelling: Labelling, report: Report }
 // that alarm if it's moved again.
 pub data MatchedTime { place: (Text, Moment), alarm_id: Text }
 
-pub data Plan { preview: Preview, additions: List<Addition>, revisions: List<Revision>, matched_times: List<MatchedTime> }
+pub data Plan {
+  preview: Preview,
+  additions: List<Addition>,
+  revisions: List<Revision>,
+  matched_times: List<MatchedTime>,
+}
 
 type Fate =
   | added(Addition)
@@ -261,7 +266,8 @@ fn fate_of(
 
 // The alarm that has that alert and time now, or else one that had them at an earlier import.
 fn matching_alarm(db: State, place: (Text, Moment)) -> (Text, Alarm)? {
-  found = db.alarms.find(it => it.firing, place) else db.alarms.find(it => it.imported_firing, place)
+  found =
+    db.alarms.find(it => it.firing, place) else db.alarms.find(it => it.imported_firing, place)
   if found is not none { return found }
   id = try db.matched_times.get(place)
   (id, try db.alarms.get(id))
@@ -281,7 +287,9 @@ fn fate_of_match(
 ) -> Fate {
   is_moved = cells.time() != alarm.report.fired_at
   if not cells.has_label() {
-    return :skipped(if is_moved { was_moved } else { "Its alert already has an alarm at that time." })
+    return :skipped(
+      if is_moved { was_moved } else { "Its alert already has an alarm at that time." }
+    )
   }
 
   said = cells.report()
@@ -289,7 +297,9 @@ fn fate_of_match(
 
   (was, label) = (alarm.report.label, said.label)
   if label == was {
-    return :skipped(if is_moved { was_moved } else { "The alarm at that time already has that label." })
+    return :skipped(
+      if is_moved { was_moved } else { "The alarm at that time already has that label." }
+    )
   }
 
   labelling = Labelling { line, alarm_id, alert_id: alarm.alert_id, was, label }

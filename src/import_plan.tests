@@ -170,7 +170,16 @@ type Name = cpu | disk | swap
 type Person = ann | bo
 
 // Only an imported alarm can be unlabelled, and only one that has a label can have been moved.
-data Logged { name: Name, at: Offset, is_imported: Bool, label: Label, by: Person, woke: Bool, moved_from: Offset? }
+data Logged {
+  name: Name,
+  at: Offset,
+  is_imported: Bool,
+  label: Label,
+  by: Person,
+  woke: Bool,
+  moved_from: Offset?,
+}
+
 data Line { name: Name, at: Offset, label: Label, is_too_low: Bool, woke: Bool?, has_note: Bool }
 
 fn Logged.imported_at(self) -> Offset? {
@@ -181,7 +190,10 @@ fn Logged.imported_at(self) -> Offset? {
 fn possible(logged: [Logged]) -> List<Logged> {
   var kept = List<Logged>()
   for alarm in logged {
-    clashes = kept.any(it => it.name == alarm.name and (it.at == alarm.at or (it.imported_at() is some(at) and alarm.imported_at() == at)))
+    clashes = kept.any(
+      it => it.name == alarm.name
+        and (it.at == alarm.at or (it.imported_at() is some(at) and alarm.imported_at() == at))
+    )
     if not clashes { kept.push(alarm) }
   }
 
@@ -202,7 +214,11 @@ fn notebook_with(logged: [Logged]) -> State {
         fired_at: february(9) + it.at.time,
       },
       import_id: if it.is_imported or it.label is :unlabelled { "earlier" } else { none },
-      moved_from: if it.imported_at() is some(at) and at != it.at { february(9) + at.time } else { none },
+      moved_from: if it.imported_at() is some(at) and at != it.at {
+        february(9) + at.time
+      } else {
+        none
+      },
     })
   }
 

@@ -223,13 +223,16 @@ test "an alarm remembers the time that it was imported with" {
 test "a matched time is one that its imported alarm had, and is never forgotten" {
   rule = "a matched time is one that its imported alarm had, and is never forgotten"
   var before = once_imported()
-  expect broken_rule_from(before, "ann", db => db.matched_times.put(("cpu", february(2)), "page")) is none
+  expect broken_rule_from(before, "ann", db => db.matched_times.put(("cpu", february(2)), "page"))
+    is none
 
   (alert_id, day, id) = each(("cpu", 3, "page"), ("memory", 2, "page"), ("cpu", 1, "leak"))
-  expect broken_rule_from(before, "ann", db => db.matched_times.put((alert_id, february(day)), id)) == rule
+  expect broken_rule_from(before, "ann", db => db.matched_times.put((alert_id, february(day)), id))
+    == rule
 
   before.matched_times.put(("cpu", february(2)), "page")
-  expect broken_rule_from(before, "ann", db => db.matched_times.remove(("cpu", february(2)))) == rule
+  expect broken_rule_from(before, "ann", db => db.matched_times.remove(("cpu", february(2))))
+    == rule
 }
 
 test "only an import makes an unlabelled alarm, and nobody corrects it" {

@@ -324,7 +324,9 @@ pub spec fn State.is_new_to_imports(self, alert_id: Text, at: Moment) -> Bool {
 }
 
 pub fn State.is_imported_alarm_at(self, id: Text, place: (Text, Moment)) -> Bool {
-  @alarms.get(id) is some(alarm) and alarm.import_id is not none and (alarm.alert_id, alarm.report.fired_at) == place
+  @alarms.get(id) is some(alarm)
+    and alarm.import_id is not none
+    and (alarm.alert_id, alarm.report.fired_at) == place
 }
 
 fn distance(a: Moment, b: Moment) -> Duration { max(a, b) - min(a, b) }
@@ -517,7 +519,15 @@ pub State is saved_state.Stored {
   // saved. Each `proved require` has `stet prove` show that no mutation breaks that rule.
   fn rules(before: State, after: State, edit tx: saved_state.Tx) {
     // A new table won't compile until it's listed here. Give it rules too.
-    State { names: _, alerts: _, alarms: _, traces: _, imports: _, matched_times: _, proposals: _ } = after
+    State {
+      names: _,
+      alerts: _,
+      alarms: _,
+      traces: _,
+      imports: _,
+      matched_times: _,
+      proposals: _,
+    } = after
 
     kept_names = tx.keeps_rule(
       "only a lead can set someone else's name",
