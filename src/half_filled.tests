@@ -88,10 +88,11 @@ fn enter(tab: BrowserTab, entered: Entered) {
 
 type Way = back | reload | reload_then_back | link | address | closed_tab
 
-// Returns the tab that has the form, twelve minutes later.
+// Returns the tab that has the form, a minute later.
 fn leave_and_return(us: Crew, tab: BrowserTab, way: Way) -> BrowserTab {
+  wait(1s)  // Chromium's page takes a moment to store what's typed.
   if way is :closed_tab { tab.close() } else if way is not :reload { tab.click("Logbook") }
-  wait(12m)
+  wait(1m)
   match way {
     :back => tab.back()
     :reload => tab.reload()
@@ -122,7 +123,7 @@ test "the form comes back just as he last saw it, or else fresh and at the prese
     var tab = us.bo.open_tab("/log")
     blank = entries(tab)
     enter(tab, entered)
-    for present in ["2027-03-01T09:12", "2027-03-01T09:24"] {
+    for present in ["2027-03-01T09:01", "2027-03-01T09:02"] {
       seen = (entries(tab), tab.value("When it fired"))
       tab = leave_and_return(us, tab, way)
       found = (entries(tab), tab.value("When it fired"))
@@ -131,6 +132,33 @@ test "the form comes back just as he last saw it, or else fresh and at the prese
 
       // These always bring it back.
       if way is :back | :reload and entered is not :nothing { expect found == seen }
+      if way is :closed_tab and entered is :note { expect found == seen }
     }
+  })
+}
+
+test "two tabs each come back with their own time" {
+  play(() => {
+    us = crew()
+    first = half_filled(us)
+    wait(5m)
+    second = half_filled(us)
+    wait(5m)
+    for (tab, shown) in [(first, "2027-03-01T09:00"), (second, "2027-03-01T09:05")] {
+      tab.reload()
+      expect tab.value("When it fired") == shown and tab.value("What happened") == "DB down"
+    }
+  })
+}
+
+test "if the time can't be stored, what was typed is quoted beside a fresh form" {
+  play(() => {
+    us = crew()
+    tab = us.bo.open_tab("/log")
+    tab.set_storage_full(true)
+    enter(tab, :note)
+    _ = leave_and_return(us, tab, :back)
+    expect tab.value("When it fired") == "2027-03-01T09:01" and tab.value("What happened") == ""
+    expect tab.has_text(css("#notices"), "DB down")
   })
 }

@@ -9,6 +9,7 @@ import ../../share/readings { written }
 import ../../src/alarms
 import ../../src/alerts { Alert }
 import ../../src/logbook { Entry }
+import ./kept_time
 import ./label_offer { LabelOffer }
 import ./layout { Field, LongField, Shell }
 
@@ -36,11 +37,26 @@ view LogAlarmScreen(alert: Text = "") at "/log" in Shell {
 }
 
 view LogAlarmForm(choices: List<Alert>, first_choice: Text) {
-  var opened_at = this_minute()
+  // This is in the form's key, so the page puts entries back only beside the time that they had.
+  var opened_at = kept_time.get(first_choice) else this_minute()
+  var has_entries = false
   var draft = Draft<Report>.blank().preset((edit new) => new.fired_at.set(@opened_at))
   var alert_id = first_choice
   live chosen = choices.first_where(it => it.id == @alert_id)
   var offer: (Entry, Report)? = none
+
+  // The page enters whatever it has kept just after the first draw. If there's none, the form is
+  // fresh.
+  task start_at_present {
+    await sleep(0ms)
+    if not @has_entries { @opened_at = this_minute() }
+  }
+
+  fn finish(news: Str) {
+    kept_time.forget(first_choice)
+    toasts.show(news, kind: :success)
+    router.push("/alarms")
+  }
 
   fn log(to_alert: Text, different_from: Text?, report: Report) {
     match await log_unless_same(to_alert, report, different_from) {
@@ -53,7 +69,11 @@ view LogAlarmForm(choices: List<Alert>, first_choice: Text) {
   <form
     class="card form-card"
     edits={edit @draft}
-    key={first_choice}
+    key="{first_choice} {@opened_at}"
+    on.input={
+      @has_entries = true
+      kept_time.set(first_choice, @opened_at)
+    }
     on.submit={await log(@alert_id, none, form)}
   >
     <div>
@@ -80,11 +100,6 @@ view LogAlarmForm(choices: List<Alert>, first_choice: Text) {
       on.close={@offer = none}
     />
   }
-}
-
-fn finish(news: Str) {
-  toasts.show(news, kind: :success)
-  router.push("/alarms")
 }
 
 // It's `same` if the engineer says that it's an alarm which has been logged already.
