@@ -205,10 +205,10 @@ pub fn offered_to_bo(us: Crew) -> BrowserTab {
 }
 
 // The screens that can give an alarm its first label.
-type Place = offer | own_screen | list
+pub type Place = offer | own_screen | list
 
 // Bo's tab, in which he has the note "DB down" for an unlabelled alarm.
-fn about_to_label(us: Crew, place: Place) -> BrowserTab {
+pub fn about_to_label(us: Crew, place: Place) -> BrowserTab {
   if place is :offer { return offered_to_bo(us) }
   _ = import_file(us.ann, unlabelled_file([("01T03:00", 85)]))
   tab = us.bo.open_tab(if place is :list { "/unlabelled" } else { "/alarms/{us.alarm_at(85)}" })

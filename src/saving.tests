@@ -1,12 +1,14 @@
 // What the page says after a save that has worked.
 import test_tabs { BrowserTab, css }
-import server/scenarios
+import server/scenarios { TestClient, wait }
 import ../share/cases { Report }
 import ./alarms { february, report_of }
 import ./file_labels { alarms_of }
-import ./imports { Crew, crew }
-import ./labelling { offered_to_bo }
+import ./import_screen { previewing }
+import ./imports { Crew, crew, in_march, unlabelled_file }
+import ./labelling { about_to_label, offered_to_bo }
 import ./main { play }
+import ./proposals
 import ./alerts
 
 with scenarios, test_tabs
@@ -59,5 +61,138 @@ test "a unit that's changed after a question is saved, and nothing says that it 
     tab.click("Change the unit")
     expect us.ann.send(Server.alerts.one(us.cpu)).alert.details.unit == "ms"
     expect messages(tab).is_empty()
+  })
+}
+
+// ## Every save in the notebook
+
+type Save =
+  | log
+  | log_after_question
+  | log_after_no
+  | log_past_offer
+  | log_past_offer_and_question
+  | label_offered
+  | label_on_own_screen
+  | label_in_list
+  | correct
+  | import_file
+  | add_alert
+  | edit_alert
+  | change_unit
+  | change_unit_after_no
+  | hand_over
+  | propose
+  | reject
+  | adopt_after_question
+  | adopt_after_change
+  | invite
+
+// Types what the save needs, and returns the tab and the button that finishes it.
+fn about_to(save: Save, us: Crew) -> (BrowserTab, Text) {
+  leak = us.ann.send(Server.alarms.log(us.cpu, report_of(1, 88, :real)))
+  settings = "/alerts/{us.cpu}/settings"
+  match save {
+    :log => {
+      tab = typed_in(us.bo, "/log?alert={us.cpu}", "Highest reading", "99")
+      tab.click("Yes, a real problem")
+      (tab, "Log alarm")
+    }
+    :log_after_question => (asked_if_different(us), "Yes, log it")
+    :log_after_no => {
+      tab = asked_if_different(us)
+      press(tab, ["No, it's the same", "Log alarm"])
+      (tab, "Yes, log it")
+    }
+    :log_past_offer => (offered_to_bo(us), "Yes, log it")
+    :log_past_offer_and_question => {
+      tab = offered_to_bo(us)
+      _ = us.ann.send(
+        Server.alarms.log(
+          us.cpu,
+          Report { ..report_of(1, 81, :real), fired_at: in_march("01T03:04") },
+          us.alarm_at(85),
+        )
+      )
+      press(tab, ["Yes, log it"])
+      (tab, css("dialog:not(:has(form)) button", text: "Yes, log it"))
+    }
+    :label_offered => (about_to_label(us, :offer), real_problem())
+    :label_on_own_screen => (about_to_label(us, :own_screen), real_problem())
+    :label_in_list => (about_to_label(us, :list), real_problem())
+    :correct => {
+      tab = us.ann.open_tab("/alarms/{leak}")
+      tab.click("Correct")
+      tab.type("What happened", "A leak")
+      (tab, "Save")
+    }
+    :import_file => (previewing(us.ann, unlabelled_file([("01T03:00", 85)])), "Import 1 alarm")
+    :add_alert => {
+      tab = typed_in(us.ann, "/new-alert", "Name", "Disk")
+      tab.type("Fires at", "80")
+      (tab, "Add alert")
+    }
+    :edit_alert => (typed_in(us.ann, settings, "Name", "Processor"), "Save")
+    :change_unit | :change_unit_after_no => {
+      tab = typed_in(us.ann, settings, "Unit", "ms")
+      press(tab, ["Save"])
+      if save is :change_unit_after_no { press(tab, ["Cancel", "Save"]) }
+      (tab, "Change the unit")
+    }
+    :hand_over => (typed_in(us.ann, settings, "New owner", "bo"), "Hand over")
+    :propose => {
+      tab = typed_in(us.ann, "/alerts/{us.cpu}", "Threshold to try", "90")
+      press(tab, ["Propose 90%"])
+      tab.type("Why is this the right threshold?", "Too loud")
+      (tab, "Make the proposal")
+    }
+    :reject | :adopt_after_question | :adopt_after_change => {
+      id = us.ann.send(Server.proposals.propose(us.cpu, 90, ""))
+      tab = typed_in(us.lee, "/proposals/{id}", "A note for the record", "We talked")
+      if save is :reject { return (tab, "Reject") }
+      press(tab, ["Adopt 90%"])
+      if save is :adopt_after_change {
+        _ = us.bo.send(Server.alarms.log(us.cpu, report_of(2, 85, :real)))
+        press(tab, ["Adopt it anyway", "Adopt 90%"])
+      }
+
+      (tab, "Adopt it anyway")
+    }
+    :invite => {
+      tab = typed_in(us.lee, "/people", "Their name", "Kay")
+      tab.type("Their email", "kay@example.com")
+      (tab, "Invite")
+    }
+  }
+}
+
+fn real_problem() -> Text { css(".labelling button", text: "Real problem") }
+
+fn typed_in(person: TestClient, path: Str, field: Str, text: Str) -> BrowserTab {
+  tab = person.open_tab(path)
+  tab.type(field, text)
+  tab
+}
+
+// A quicker second press would be dropped as a double one.
+fn press(tab: BrowserTab, buttons: [Str]) {
+  for button in buttons {
+    tab.click(button)
+    wait(1s)
+  }
+}
+
+test "no save that works leaves a notice, then or on going back to its form" {
+  set_time_limit(2m)
+  play(() => {
+    (tab, button) = about_to(each(Save.all), crew())
+    path = tab.address()
+    tab.set_network(each(:ok, :lost_reply(1)))
+    tab.click(button)
+    wait(10s)
+    expect tab.texts(css("#notices > *, .form-error, .field-error, dialog")).is_empty()
+
+    if tab.address() == path { tab.reload() } else { tab.back() }
+    expect tab.texts(css("#notices > *")).is_empty()
   })
 }
