@@ -2,7 +2,7 @@
 import test_tabs { BrowserTab, css }
 import server/scenarios { TestClient, wait }
 import ../share/cases { Report }
-import ./alarms { february, report_of }
+import ./alarms { delete_alarm, february, report_of }
 import ./file_labels { alarms_of }
 import ./import_screen { previewing }
 import ./imports { Crew, crew, in_march, unlabelled_file }
@@ -64,6 +64,38 @@ test "a unit that's changed after a question is saved, and nothing says that it 
   })
 }
 
+test "a yes that's refused says why at the field, and a later save leaves no notice" {
+  play(() => {
+    us = crew()
+    tab = asked_if_different(us)
+    same = Report { ..report_of(1, 81, :real), fired_at: february(28) + 30h }
+    _ = us.lee.send(Server.alarms.log(us.cpu, same, us.alarm_at(85)))
+    press(tab, ["Yes, log it"])
+    expect tab.texts(css(".field-error, dialog"))
+      == ["lee has already logged an alarm at that time."]
+
+    tab.type("When it fired", "2027-03-01T07:00")
+    tab.click("Log alarm")
+    expect messages(tab) == ["The alarm is logged."]
+  })
+}
+
+test "if the alarm to ask about has just gone, another press logs theirs with no notice" {
+  play(() => {
+    us = crew()
+    tab = asked_if_different(us)
+    press(tab, ["No, it's the same"])
+    tab.set_network(:late_request(2s), only: "logbook/nearby")
+    tab.click("Log alarm")
+    delete_alarm(us.ann, us.alarm_at(85))
+    wait(5s)
+    expect tab.has_text(css(".form-error"), "yours wasn't logged") and us.cases().is_empty()
+
+    tab.click("Log alarm")
+    expect messages(tab) == ["The alarm is logged."] and us.cases().size == 1
+  })
+}
+
 // ## Every save in the notebook
 
 type Save =
@@ -115,7 +147,7 @@ fn about_to(save: Save, us: Crew) -> (BrowserTab, Text) {
         )
       )
       press(tab, ["Yes, log it"])
-      (tab, css("dialog:not(:has(form)) button", text: "Yes, log it"))
+      (tab, "Yes, log it")
     }
     :label_offered => (about_to_label(us, :offer), real_problem())
     :label_on_own_screen => (about_to_label(us, :own_screen), real_problem())

@@ -1,8 +1,8 @@
 // Logging an alarm, and correcting one.
+import calls
 import editing { Draft }
 import locale
 import router
-import widgets/dialog
 import widgets/toasts
 import ../../share/cases { Case, Label, Report, answers }
 import ../../share/readings { written }
@@ -12,6 +12,7 @@ import ../../src/logbook { Entry }
 import ./kept_time
 import ./label_offer { LabelOffer }
 import ./layout { Field, LongField, Shell }
+import ./question { Question }
 
 // `alert` is the id of the alert to start with.
 view LogAlarmScreen(alert: Text = "") at "/log" in Shell {
@@ -43,7 +44,11 @@ view LogAlarmForm(choices: List<Alert>, first_choice: Text) {
   var draft = Draft<Report>.blank().preset((edit new) => new.fired_at.set(@opened_at))
   var alert_id = first_choice
   live chosen = choices.first_where(it => it.id == @alert_id)
-  var offer: (Entry, Report)? = none
+
+  // The alarm that they're being asked about with what they sent, and then the one that they've
+  // said theirs isn't.
+  var nearby: (Entry, Report)? = none
+  var answered: Text? = none
 
   // The page enters whatever it has kept just after the first draw. If there's none, the form is
   // fresh.
@@ -58,12 +63,20 @@ view LogAlarmForm(choices: List<Alert>, first_choice: Text) {
     router.push("/alarms")
   }
 
+  // The server says when to ask, since a nearer alarm can arrive while a question is up.
   fn log(to_alert: Text, different_from: Text?, report: Report) {
-    match await log_unless_same(to_alert, report, different_from) {
-      :logged => finish("The alarm is logged.")
-      :same => @offer = none
-      :meets_unlabelled(other) => @offer = (other, report)
+    _ = await Server.alarms.log(to_alert, report, different_from) catch e {
+      if e.code != "nearby" and e.code != "unlabelled" { fail e }
+      other = await Server.logbook.nearby(to_alert, report.fired_at) else fail has_just_changed()
+      if e.code == "unlabelled" and other.case.report.label is not :unlabelled {
+        fail has_just_changed()
+      }
+
+      @nearby = (other, report)
+      return
     }
+
+    finish("The alarm is logged.")
   }
 
   <form
@@ -74,7 +87,7 @@ view LogAlarmForm(choices: List<Alert>, first_choice: Text) {
       @has_entries = true
       kept_time.set(first_choice, @opened_at)
     }
-    on.submit={await log(@alert_id, none, form)}
+    on.submit={await log(@alert_id, @answered.take(), form)}
   >
     <div>
       <label>
@@ -90,49 +103,40 @@ view LogAlarmForm(choices: List<Alert>, first_choice: Text) {
     </div>
     <ReportFields report={edit @draft}/>
     <footer><button class="primary">"Log alarm"</button></footer>
+    if @nearby is some((other, _)) and other.case.report.label is not :unlabelled {
+      <Question
+        title="Is this a different alarm?"
+        detail={already_logged(other)}
+        accept="Yes, log it"
+        decline="No, it's the same"
+        on.decline={@nearby = none}
+        on.click={
+          (@nearby, @answered) = (none, other.case.id)
+          form.submit()
+        }
+      />
+    }
   </form>
-  if @offer is some((other, typed)) {
+  if @nearby is some((other, typed)) and other.case.report.label is :unlabelled {
     <LabelOffer
       other={other}
       typed={typed}
       on.labelled={finish("The alarm is labelled.")}
       on.different={await log(other.alert_id, other.case.id, typed)}
-      on.close={@offer = none}
+      on.close={@nearby = none}
     />
   }
 }
 
-// It's `same` if the engineer says that it's an alarm which has been logged already.
-type Attempt = logged | same | meets_unlabelled(Entry)
-
-// The server says when to ask, since a nearer alarm can arrive while a question is up. `answered`
-// is the alarm that they've already said this isn't.
-fn log_unless_same(alert_id: Text, report: Report, answered: Text?) -> Attempt {
-  var different_from = answered
-  loop {
-    _ = await Server.alarms.log(alert_id, report, different_from) catch e {
-      if e.code != "nearby" and e.code != "unlabelled" { fail e }
-      other = await Server.logbook.nearby(alert_id, report.fired_at) else continue
-      if other.case.report.label is :unlabelled { return :meets_unlabelled(other) }
-      if e.code == "unlabelled" { continue }  // It has just been labelled.
-      if not await is_different_from(other) { return :same }
-      different_from = other.case.id
-      continue
-    }
-
-    return :logged
-  }
+// Trying again unasked would be a second save in one press, which question.stet warns of.
+fn has_just_changed() -> calls.CallError {
+  calls.invalid("An alarm near that time has just changed, so yours wasn't logged. Try again.")
 }
 
-fn is_different_from(other: Entry) -> Bool {
+fn already_logged(other: Entry) -> Text {
   Case { report, logged_by, .. } = other.case
   (time, reading) = (locale.date_time(report.fired_at), written(report.peak, other.unit))
-  await dialog.confirm(
-    "Is this a different alarm?",
-    "{logged_by} has already logged one for {time}, at {reading}.",
-    accept: "Yes, log it",
-    decline: "No, it's the same",
-  )
+  "{logged_by} has already logged one for {time}, at {reading}."
 }
 
 // The field for a time has no seconds.

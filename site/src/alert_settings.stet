@@ -1,12 +1,13 @@
 // Where an alert's owner, or a lead, edits it, hands it over or retires it.
 import calls
 import editing { Draft }
+import form_state
 import router
-import widgets/dialog
 import widgets/toasts
 import ../../src/account
 import ../../src/alerts { Alert, AlertDetails }
 import ./layout { Field, LongField, Shell }
+import ./question { Question }
 
 view AlertSettings(id: Text) at "/alerts/{id}/settings" in Shell {
   live alert = await Server.alerts.to_manage(id)
@@ -21,13 +22,21 @@ view AlertSettings(id: Text) at "/alerts/{id}/settings" in Shell {
 
 view DetailsForm(alert: Alert) {
   var draft = Draft.of(alert.details)
+  var unit_warning: Text? = none
+  var accepted_unit: Text? = none
 
-  <form
-    class="card form-card"
-    edits={edit @draft}
-    key={alert.id}
-    on.submit={if await save_details(alert.id, form) { router.push("/alerts/{alert.id}") }}
-  >
+  fn save(change: calls.Edit<AlertDetails>) {
+    accepts_new_unit = @accepted_unit.take() == form_state.typed(change).unit
+    await Server.alerts.update(alert.id, change, accepts_new_unit) catch e {
+      if e.code != "new_unit" { fail e }
+      @unit_warning = e.message
+      return
+    }
+
+    router.push("/alerts/{alert.id}")
+  }
+
+  <form class="card form-card" edits={edit @draft} key={alert.id} on.submit={await save(form)}>
     <div class="pair">
       <Field label="Name" value={edit @draft.name} required/>
       <Field label="Unit" value={edit @draft.unit}/>
@@ -37,21 +46,20 @@ view DetailsForm(alert: Alert) {
       "A new unit doesn't convert the readings. The threshold changes only by a proposal."
     </p>
     <footer><button class="primary">"Save"</button></footer>
-  </form>
-}
-
-// Returns false if they say no to a new unit.
-fn save_details(id: Text, change: calls.Edit<AlertDetails>) -> Bool {
-  await Server.alerts.update(id, change) catch e {
-    if e.code != "new_unit" { fail e }
-    if not await dialog.confirm("Change the unit?", e.message, accept: "Change the unit") {
-      return false
+    if @unit_warning is some(warning) {
+      <Question
+        title="Change the unit?"
+        detail={warning}
+        accept="Change the unit"
+        decline="Cancel"
+        on.decline={@unit_warning = none}
+        on.click={
+          (@unit_warning, @accepted_unit) = (none, @draft.unit.value())
+          form.submit()
+        }
+      />
     }
-
-    await Server.alerts.update(id, change, accepts_new_unit: true)
-  }
-
-  true
+  </form>
 }
 
 view HandOverForm(alert: Alert, teammates: List<account.Teammate>) {
