@@ -251,8 +251,9 @@ fn fate_of(
   }
 
   if db.has_hand_logged_near(alert_id, fired_at) {
-    if cells.is_real() and db.hand_logged_false_alarm_near(alert_id, fired_at) is some(alarm) {
-      return kept_out_by(db, alarm, line)
+    if cells.is_real() and not db.has_real_hand_logged_near(alert_id, fired_at) {
+      nearest = db.nearest_hand_logged(alert_id, fired_at) else panic("one is near")
+      return kept_out_by(db, nearest, line)
     }
 
     return :skipped("An alarm was logged by hand within ten minutes of it.")

@@ -302,17 +302,30 @@ pub spec fn State.is_clear_of_hand_logged(self, alert_id: Text, at: Moment) -> B
   }
 }
 
-// The nearest alarm that was logged by hand within ten minutes of `at`, or the earlier of two. It's
-// none if any of those is a real problem. A file asks this for each row, so it reads only a few.
-pub fn State.hand_logged_false_alarm_near(self, alert_id: Text, at: Moment) -> Alarm? {
-  first = (alert_id, at - 10m)
-  last = (alert_id, at + 10m)
-  real = @alarms.all_by(it => it.real_by_hand).from(first).through(last).limit(1).keys()
-  if not real.is_empty() { return none }
+// Whether a real problem that wasn't imported is within ten minutes of `at`.
+pub fn State.has_real_hand_logged_near(self, alert_id: Text, at: Moment) -> Bool {
+  claim result == any id: Text { @is_real_hand_logged_near(id, alert_id, at) }
 
-  earlier = @alarms.all_by(it => it.by_hand).from(first).through((alert_id, at)).reversed()
-  later = @alarms.all_by(it => it.by_hand).from((alert_id, at)).through(last)
-  neighbours = earlier.limit(1).values() + later.limit(1).values()
+  near =
+    @alarms.all_by(it => it.real_by_hand).from((alert_id, at - 10m)).through((alert_id, at + 10m))
+  found = near.limit(1).keys()
+  prove every id in found { @is_real_hand_logged_near(id, alert_id, at) }
+  not found.is_empty()
+}
+
+spec fn State.is_real_hand_logged_near(self, id: Text, alert_id: Text, at: Moment) -> Bool {
+  @is_between(id, alert_id, at - 10m, at + 10m)
+    and @alarms.row(id) is some(alarm)
+    and alarm.import_id is none
+    and alarm.report.label is :real
+}
+
+// The nearest alarm within ten minutes of `at` that wasn't imported, or the earlier of two. A file
+// asks this for each row, so it reads only the one on each side.
+pub fn State.nearest_hand_logged(self, alert_id: Text, at: Moment) -> Alarm? {
+  earlier = @alarms.all_by(it => it.by_hand).from((alert_id, at - 10m)).through((alert_id, at))
+  later = @alarms.all_by(it => it.by_hand).from((alert_id, at)).through((alert_id, at + 10m))
+  neighbours = earlier.reversed().limit(1).values() + later.limit(1).values()
   neighbours.min_by(it => (distance(it.report.fired_at, at), it.report.fired_at))
 }
 
