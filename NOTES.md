@@ -93,7 +93,7 @@
   - It's skipped if the label is the same, or is in someone else's name.
   - Its time and reading are never taken, and a hand-logged alarm doesn't become an imported one.
 - A `real` row is *kept out* if it's skipped for matching someone else's false alarm, or for hand-logged alarms within ten minutes, none of which is a real problem. Those may be the importer's own. It doesn't stop the rest of the file.
-  - The preview counts and lists these first, apart from the other skipped rows, even if the file has nothing to add or is refused for a mistake.
+  - The preview counts and lists these apart from the other skipped rows, and above them, even if the file has nothing to add or is refused for a mistake.
   - Each has its line and alert, and the time and logger of that false alarm: the one that it matches, or else the nearest hand-logged one, taking the earlier on a tie.
 - Any other row that's unreadable, or that logging would refuse, is a mistake. So is any row with a stray quote, or with more or fewer cells than the header, since there's no telling which cell is its alert. One mistake, or taking an alert past its limit, refuses the whole file.
 - A preview comes first, and saves nothing. It counts each alert's new alarms, first labels and changed labels, each apart. It gives the old and the new of each changed label, the real problems that are kept out, and the reason for each other skipped row and each mistake, with the line that it starts on. If any of that is different by the time they confirm, or a row would label another alarm than it would have, nothing is saved, and they see the preview afresh.

@@ -4,7 +4,7 @@ import test_tabs { css, open_blank_tab, open_tab }
 import server/scenarios
 import ../share/cases { Report }
 import ./account { joined, sign_in_by_form }
-import ./alarms { report_of }
+import ./alarms { relabel_alarm, report_of }
 import ./alerts { AlertDetails, add_alert }
 import ./import_screen { choose }
 import ./imports { crew, import_file }
@@ -146,6 +146,15 @@ test "the longest names and the largest numbers fit on a phone" {
       "alert,fired_at,peak,label\n{details.name},{report.fired_at},{report.peak},false",
     )
     expect tab.is_visible("1 label would change") and not tab.overflows_horizontally(css("html"))
+
+    relabel_alarm(ann, alarm, :needless)
+    choose(
+      tab,
+      "real.csv",
+      "alert,fired_at,peak,label\n{details.name},{report.fired_at + 1s},0,real",
+    )
+    expect tab.is_visible("1 real problem is kept out")
+      and not tab.overflows_horizontally(css("html"))
   })
 }
 

@@ -150,8 +150,8 @@ view FileGuide() {
 view PreviewTables(preview: Preview) {
   other = if preview.kept_out.is_empty() { "" } else { "other " }
 
-  if not preview.kept_out.is_empty() { <KeptOutProblems problems={preview.kept_out}/> }
   if not preview.gains.is_empty() { <GainsTable gains={preview.gains}/> }
+  if not preview.kept_out.is_empty() { <KeptOutProblems problems={preview.kept_out}/> }
   if preview.labellings.any(it => it.was is not :unlabelled) { <ChangedLabels preview={preview}/> }
   if not preview.mistakes.is_empty() {
     <div class="stack mistakes">
