@@ -1,7 +1,7 @@
 #!/usr/bin/env node
 // Imports the largest files through the built server, then labels their alarms, adopts past them and takes them back.
 import assert from "node:assert/strict"
-import { addAlert, admin, call, hour, propose, start, stop } from "./server.mjs"
+import { addAlert, becomeLead, call, hour, inBatches, propose, start, stop } from "./server.mjs"
 
 const limit = 10_000
 
@@ -99,15 +99,48 @@ async function readsTheWidestFiles() {
   assert.deepEqual((await preview(endless)).mistakes.map(it => it.line), [2])
 }
 
+// Every alarm is moved, then relabelled by a file that has its new time, and then moved again.
+async function matchesEveryMovedAlarm() {
+  const id = await addAlert("Lag")
+  const fileFrom = (first, label) => fileOf(limit, n => `Lag,${hour(first + n)},85,${label},`)
+  async function moveAll(first) {
+    const cases = (await call("alerts/one", { id })).cases.reverse()
+    await inBatches(limit, n => {
+      const { id, report } = cases[n]
+      return call("alarms/correct", { id, change: { was: report, now: { ...report, fired_at: hour(first + n) } } })
+    })
+  }
+
+  await importFile(fileFrom(0, "false"))
+  await moveAll(limit)
+  await importFile(fileFrom(limit, "real"))
+  await moveAll(2 * limit)
+  await stop()
+  await start()
+  for (const first of [0, limit]) assert.equal((await preview(fileFrom(first, "real"))).skipped.length, limit)
+}
+
+// Each row that's kept out repeats the longest names, and the preview is sent back with the largest file.
+async function warnsOfEveryRow() {
+  const name = "W" + "\u200b".repeat(79)
+  const report = { fired_at: hour(0), peak: "85", label: "needless", woke_someone: false, note: "" }
+  await call("alarms/log", { alert_id: await addAlert(name), report })
+  const file = largestFile("W", "real").replace("2020-01-01", "2021-01-01")
+  assert.equal((await preview(file)).kept_out.length, limit - 1)
+  await importFile(file)
+}
+
 try {
   await start()
-  await call("account/sign_in", admin)
+  await becomeLead("\u0001".repeat(100))
   await adoptsPastEveryRow()
   await remembersEveryProblem()
   await labelsEveryAlarm()
   await relabelsTheLongestNotes()
   await refusesTheWholeFile()
   await readsTheWidestFiles()
+  await matchesEveryMovedAlarm()
+  await warnsOfEveryRow()
 } finally {
   await stop()
 }
