@@ -62,7 +62,7 @@
 - An alarm's reading has to reach the threshold that its alert was added with, which stays on record. It may be below today's, since an alarm can be logged late, and the pager may lag behind the notebook.
 - If its alert has an alarm within ten minutes either way, exactly ten included, logging first asks whether this is a different one. The question gives the nearest one's time, reading and logger, taking the earlier on a tie. No logs nothing, and leaves the form filled in. If a nearer alarm arrives before the answer, that's asked about too. If the one to ask about goes before the question can be shown, they're told to try again. An equal time, like any other refusal, gets no question, and nor does a correction.
 - A fresh "Log an alarm" form starts at the present. If what was entered comes back, after Back, a reload or a closed tab, it has the time that it last showed. Where it can't have that, the form is fresh, and a notice quotes what was typed.
-- A save that worked is never followed by a notice that its text may not have been saved, even if it took a question. Text in another form of that screen, which really wasn't saved, is still quoted.
+- A save that worked is never followed by a notice that its text may not have been saved, even if it took a question. Text in another form of that screen, which really wasn't saved, can still be quoted.
 - Every recorded alarm is replayed. Those that are already below today's threshold are marked as already silent.
 - A threshold never comes back down. To start again lower, retire the alert and add it afresh.
 - A lead may decide their own proposal. The record names who proposed and who decided.
