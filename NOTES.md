@@ -1,8 +1,5 @@
 # Notes
 
-## Open questions
-- **Should a `real` row be warned of if an earlier row of its file has the same alarm?** Only the first row counts, so it's skipped as a repeat, even if the first says `false`. That isn't one of the two ways to be kept out, so it's listed with the other skipped rows.
-
 ## Rules that must always hold
 
 ### Who may do what
@@ -31,7 +28,7 @@
 - Whoever gives the first label becomes the logger. That isn't a relabelling, and the alarm never becomes unlabelled again.
 - An imported alarm always says so.
 - An import does exactly what its preview said, labels included, or nothing.
-- A preview points out every real problem that's kept out.
+- A preview points out every real problem that's kept out. A repeated row isn't one of those: it's skipped with no warning, even if it's `real`.
 - No import changes an existing alarm's time or reading.
 - Importing the same file twice in a row changes nothing the second time.
 - Importing a file again never gives an alert a second copy of an imported alarm, however that's corrected. README.md gives the limits.
@@ -52,7 +49,7 @@
 - A proposal's terms never change, and that includes their unit. Once it's adopted, rejected or withdrawn, nothing about it does.
 
 ### People
-- Nobody is given a name that reads like someone else's, apart from the admins who are added at start-up.
+- Nobody is given a name that differs from someone else's only in capitals, extra spaces or the invisible characters that Unicode says to ignore, apart from the admins who are added at start-up.
 
 ## Other rules that a user would notice
 - People join only by invitation, because the notebook shows where a team's monitoring is blind.
@@ -76,7 +73,7 @@
 - While a proposal is open, its alert can be renamed or handed over, but its unit can't change.
 - Otherwise its unit can change, and no number is converted. If it has alarms, saving first asks, and says how the threshold will read. No saves nothing. Deleted alarms don't bring the question, though a played-down one then reads in the new unit, as does an alarm or a proposal that's on its way.
 - Adopting changes the threshold in the notebook only. Someone still has to change it in the monitoring system.
-- No two alerts in use have the same name, whatever its capitals, extra spaces or invisible characters.
+- No two alerts in use have the same name, whatever its capitals, extra spaces or the invisible characters that Unicode says to ignore.
 - The alarm after the 10,000th is refused, with the limit and the advice to retire the alert and add it afresh. A problem that was deleted before traces were kept doesn't count. On an alert from before the limit, with some 16,000 of the longest notes, a proposal is still too large to close until some are deleted.
 - A retired alert keeps its history, but takes no new alarms or proposals. It can't be retired while a proposal is open, and it can be brought back.
 - An alert is handed over only to someone who can sign in.
