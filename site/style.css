@@ -9,7 +9,6 @@
 .sign-in-again[open] { display: grid; gap: 1rem }
 .sign-in-again > .row { order: -1 }
 .sign-in-again::backdrop { background: var(--background) }
-fieldset[name=code] { display: contents }
 
 /* The top bar and the welcome are night in either theme. */
 .night { background: linear-gradient(110deg, #14132e, #26225c); color: var(--foreground) }

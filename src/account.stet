@@ -1,12 +1,9 @@
-// Joining, signing in, and a user's own account.
+// Signing in, and a user's own account.
 import calls
-import error
 import unicode
 import server/backend { Password, Session, User }
 import server/members { Member }
-import ../share/joining { anyone_may_join }
 import ./access
-import ./account_mail
 import ./names { as_read }
 import ./roles { Role }
 import ./state { database, State }
@@ -39,10 +36,7 @@ pub fn can_sign_in(member: Member) -> Bool { not member.disabled and not member.
 export query is_lead(user: User) -> Bool { access.is_lead(user) }
 export query is_admin(user: User) -> Bool { user.role >= Role.admin.rank() }
 
-// The page calls this twice: the first call mails a code, and the second brings it. Without that, a
-// stranger could take someone's address, and be given their records by staff who go by it. The
-// function that's passed last runs in the transaction that adds the user. It can refuse them or
-// save rows.
+// People join only by invitation (people.stet), so this tells whoever asks to get one.
 export mutation join(
   edit session: Session,
   name: UserName,
@@ -52,12 +46,9 @@ export mutation join(
 ) by anyone {
   safe to repeat
 
-  if not anyone_may_join { fail calls.forbidden("You need an invitation to join.") }
-  account_mail.check_can_send()
-  backend.sign_up_with_code(edit session, email, password, code, database, (draft, user) => {
-    if not may_be_named(draft.state, user.id, name) { fail error.bad_request(name_is_taken) }
-    draft.state.names.insert(user.id, name)
-  })
+  // Callers send these by name, so they keep their names.
+  _ = (session, name, email, password, code)
+  fail calls.forbidden("You need an invitation to join.")
 }
 
 export mutation sign_in(edit session: Session, email: Text, password: Password) by anyone {
