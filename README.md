@@ -103,7 +103,7 @@ The store's unique indexes check on every save that there's one alarm for each a
 - share/replay.stet is the replay, which the page and the server both run.
 - src/state.stet has the saved data, src/rules.stet says how it may change, and src/access.stet says who may do what. src/decisions.stet adopts and rejects. src/alarms.stet leaves the traces that `State.played_down` reads.
 - src/pager_file.stet reads a CSV file, src/import_plan.stet works out what importing it would do, and src/imports.stet does that.
-- site/src/ is the page, which starts in app.stet. src/team.tests has the data that most scenes start from.
+- site/src/ is the page, which starts in app.stet. src/helpers/team.tests has the data that most scenes start from.
 
 The page uses Stet's look, data table, dialogs, toasts, tooltips, avatars, icons, and the file button and drop zone of its uploads. It leaves the uploads' queue, since the page reads a file once and sends that same text to preview and to confirm. The two questions that follow a refusal, about a nearby alarm and a new unit, use Stet's dialog but not `dialog.confirm`, since the page takes a second save in one press for a failed one. The alarm form leaves `drafts.Autosave`, which would hold a half-filled alarm back behind "Continue here" once the time had moved on. The chart is its own, since Stet has none. The decision form watches its list itself, since `calls.deciding_on` would stop an adoption for a problem that came and went. Alerts and owners are picked from a plain `<select>` and not the combobox, because the lists are short and a phone's own picker is quicker at 3 a.m.
 

@@ -1,13 +1,14 @@
 import server/access_test { Customer }
 import server/scenarios { TestClient, anonymous }
 import server/two_worlds
-import ./account { joined, signed_in }
-import ./alarms { log_alarm }
-import ./alerts { add_alert, alert_seen_by }
-import ./imports { confirmation, import_file }
+import ./alarms
+import ./alerts
+import ./helpers/accounts { id_of, invited, joined, signed_in }
+import ./helpers/requests { add_alert, alert_seen_by, confirmation, import_file, log_alarm }
+import ./imports
 import ./main { play }
 import ./pager_file { march }
-import ./people { id_of, invited }
+import ./people
 import ./proposals
 
 // This fails if a user can see or change what's another's, or use what's only for staff. It finds

@@ -1,61 +1,14 @@
 import test_tabs { css }
 import time
-import server/scenarios { TestClient }
-import ../share/cases { Label, Note }
-import ../share/readings { Reading }
-import ./account { joined, signed_in }
-import ./alerts { add_alert }
+import server/scenarios
+import ../share/cases
+import ./alerts
+import ./helpers/accounts { invited, joined, signed_in }
+import ./helpers/requests { add_alert, case_seen_by, correct_alarm, log_alarm, race, relabel_alarm }
+import ./helpers/samples { february, report_of }
 import ./main { play }
-import ./people { invited }
-import ./logbook
-import ./team { race }
 
 with scenarios
-
-// A scene starts on 2027-03-01, just after 09:00. This is 03:00 on a day in February.
-pub fn february(day: Int) -> Moment {
-  time.parse("2027-02-{day.zero_pad(2)}T03:00:00Z") else panic("February has no such day")
-}
-
-pub fn report_of(
-  day: Int,
-  peak: Reading,
-  label: Label,
-  woke: Bool = false,
-  note: Note = "",
-) -> Report {
-  Report { fired_at: february(day), peak, label, woke_someone: woke, note }
-}
-
-// Returns the alarm's id.
-pub fn log_alarm(
-  engineer: TestClient,
-  alert_id: Str,
-  day: Int,
-  peak: Reading,
-  label: Label,
-) -> Text {
-  engineer.send(Server.alarms.log(alert_id, report_of(day, peak, label)))
-}
-
-pub fn case_seen_by(engineer: TestClient, id: Str) -> Case {
-  engineer.send(Server.logbook.one(id)).case
-}
-
-pub fn relabel_alarm(engineer: TestClient, id: Str, label: Answer) {
-  engineer.send(Server.alarms.relabel(Seen.of(case_seen_by(engineer, id)), label))
-}
-
-pub fn correct_alarm(engineer: TestClient, id: Str, change: fn(edit Report)) {
-  was = copy case_seen_by(engineer, id).report
-  var report = copy was
-  change(edit report)
-  _ = engineer.send(Server.alarms.correct(id, Edit.of(was, report)))
-}
-
-pub fn delete_alarm(engineer: TestClient, id: Str) {
-  engineer.send(Server.alarms.delete(Seen.of(case_seen_by(engineer, id))))
-}
 
 test "an alarm's time has to be past, give or take a fast clock, and not ancient" {
   play(() => {

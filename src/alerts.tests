@@ -1,28 +1,15 @@
 import test_tabs { css }
 import server/scenarios { TestClient, anonymous, kill, start, wait }
-import ./account { joined, signed_in }
-import ./alarms { log_alarm }
+import ./account
+import ./helpers/accounts { id_of, invited, joined, signed_in }
+import ./helpers/requests { add_alert, alert_seen_by, describe_alert, log_alarm }
+import ./helpers/samples { cafe_load }
+import ./helpers/team { team }
 import ./main { play }
-import ./people { invited }
+import ./people
 import ./proposals
-import ./team { team }
 
 with scenarios
-
-// Adds an alert that's measured in percent, and returns its id.
-pub fn add_alert(owner: TestClient, name: Str = "CPU", threshold: Reading = 80) -> Text {
-  owner.send(Server.alerts.add(AlertDetails { name, unit: "%", description: "" }, threshold))
-}
-
-pub fn alert_seen_by(person: TestClient, id: Str) -> Seen<Alert> {
-  Seen.of(person.send(Server.alerts.one(id)).alert)
-}
-
-pub fn describe_alert(manager: TestClient, id: Str, name: state.AlertName, unit: state.Unit) {
-  was = copy alert_seen_by(manager, id).value.details
-  change = Edit.of(was, AlertDetails { ..was, name, unit })
-  _ = manager.send(Server.alerts.update(id, change, accepts_new_unit: true))
-}
 
 fn heading_of(person: TestClient, id: Str) -> (Text, Text) {
   details = copy alert_seen_by(person, id).value.details
@@ -68,13 +55,6 @@ test "a stray space doesn't get a second alert with the same name" {
     expect add_alert(ann, "CPU  load") fails e
       and e.message == "There's already an alert with that name."
   })
-}
-
-// A way to type "Café load", each of which is drawn alike but for its capitals.
-pub fn cafe_load() -> Text {
-  first = each("Café", " CAFE\u{301}", "Ca\u{ad}fé\u{200e}")
-  gap = each(" ", "  ", "\t", "\n", "\u{a0}", "\u{200b} ")
-  "{first}{gap}load"
 }
 
 test "names that read alike are one name, whether an alert is added, renamed or brought back" {
@@ -181,7 +161,7 @@ test "a lead hands on a leaver's alert, but only to someone who can sign in" {
     expect lee.send(Server.account.teammates()).map(it => it.name) == ["Admin", "lee"]
 
     seen = alert_seen_by(lee, cpu)
-    for owner_id in [copy ann_id, people.id_of(lee, "cy"), "nobody"] {
+    for owner_id in [copy ann_id, id_of(lee, "cy"), "nobody"] {
       expect lee.send(Server.alerts.hand_over(seen, owner_id)) fails e
         and e.message == "Choose someone who can sign in."
     }

@@ -1,25 +1,22 @@
-import calls { Edit, ExportCall }
+import calls { Edit }
 import tasks
 import test_tabs { css }
-import server/scenarios { Call, TestClient, becomes_true, wait }
+import server/scenarios { Call, becomes_true, wait }
 import ../share/cases { Report }
 import ../share/readings { Reading }
-import ./account { signed_in }
-import ./alarms { case_seen_by, correct_alarm, log_alarm, relabel_alarm, report_of }
+import ./alarms
 import ./alerts
+import ./helpers/accounts { invited, signed_in }
+import ./helpers/requests {
+  add_alert, adoption, case_seen_by, correct_alarm, log_alarm, page_seen_by, race, relabel_alarm,
+}
+import ./helpers/samples { report_of }
+import ./helpers/team { Team, team }
 import ./main { play }
-import ./people { invited }
-import ./proposals { page_seen_by }
-import ./team { Team, race, team }
+import ./people
+import ./proposals
 
 with scenarios
-
-// The call that adopts a proposal, with the lists that `lead` can see at this moment.
-pub fn adoption(lead: TestClient, id: Str) -> ExportCall<()> {
-  shown = page_seen_by(lead, id).replay
-  review = Review { proposal_id: id, missed: shown.missed, unlabelled: shown.unlabelled_silenced }
-  Server.decisions.adopt(Seen.of(review), "")
-}
 
 fn threshold_of(us: Team) -> Reading { us.ann.send(Server.alerts.one(us.cpu)).alert.threshold }
 
@@ -147,7 +144,7 @@ test "alarms that aren't missed problems don't block adoption" {
     adopting = adoption(us.lee, us.propose(90))
     _ = log_alarm(us.bo, us.cpu, 26, 85, :needless)
     _ = log_alarm(us.bo, us.cpu, 27, 90, :real)
-    _ = log_alarm(us.bo, alerts.add_alert(us.bo, "Memory"), 28, 85, :real)
+    _ = log_alarm(us.bo, add_alert(us.bo, "Memory"), 28, 85, :real)
     us.lee.send(adopting)
     expect threshold_of(us) == 90
   })

@@ -3,13 +3,12 @@ import test_tabs { css }
 import server/scenarios { wait }
 import ../share/cases { Case }
 import ../share/replay { list_has_changed }
-import ./account { signed_in }
-import ./decisions { adoption }
-import ./imports { Crew, confirmation, crew, import_file, log_by_hand }
-import ./labelling { labelling }
+import ./account
+import ./helpers/accounts { signed_in }
+import ./helpers/requests { adoption, confirmation, import_file, labelling, log_by_hand, race }
+import ./imports { Crew, crew }
 import ./main { play }
 import ./proposals
-import ./team { race }
 
 with scenarios, test_tabs
 

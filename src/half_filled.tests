@@ -2,7 +2,8 @@
 import test_tabs { BrowserTab, css }
 import server/scenarios { wait }
 import ../share/cases { Report }
-import ./alarms { february, report_of }
+import ./alarms
+import ./helpers/samples { february, report_of }
 import ./imports { Crew, crew }
 import ./main { play }
 

@@ -1,6 +1,7 @@
 import ../share/cases { Label }
 import ../share/readings { Reading }
-import ./alarms { february, report_of, rewrite }
+import ./alarms { rewrite }
+import ./helpers/samples { february, report_of }
 import ./imports { remember_all, revise_all }
 import ./pager_file { march, rows_of }
 import ./state { Alarm, Alert, AlertDetails }

@@ -2,8 +2,8 @@
 import test_tabs { BrowserTab, css }
 import server/scenarios { TestClient, kill, start, wait }
 import ./file_labels { alarms_of, as_exported, as_reviewed, before_review, reviewed }
-import ./imports { crew, import_file, log_by_hand, unlabelled_file }
-import ./labelling { labelling }
+import ./helpers/requests { import_file, labelling, log_by_hand }
+import ./imports { crew }
 import ./main { play }
 import ./pager_file { from_excel, march }
 

@@ -1,15 +1,14 @@
-import calls { Edit, ExportCall }
-import time
 import server/scenarios { TestClient }
-import ../share/cases { Case, Label, Report }
+import ../share/cases { Case }
 import ../share/readings { Reading }
-import ./account { joined }
-import ./alarms { correct_alarm, delete_alarm, relabel_alarm }
-import ./alerts { add_alert, alert_seen_by }
+import ./alerts
+import ./helpers/accounts { invited, joined }
+import ./helpers/requests {
+  add_alert, alert_seen_by, confirmation, correct_alarm, delete_alarm, import_file, log_by_hand,
+  race, relabel_alarm,
+}
 import ./main { play }
 import ./pager_file { march }
-import ./people { invited }
-import ./team { race }
 
 with scenarios
 
@@ -28,39 +27,15 @@ pub fn Crew.alarm_at(self, peak: Reading) -> Text {
   @cases().first_where(case => case.report.peak == peak)?.id else panic("there's none")
 }
 
-// The call that imports a file, with the preview that `person` gets at this moment.
-pub fn confirmation(person: TestClient, file: Str) -> ExportCall<Text> {
-  Server.imports.confirm(Seen.of(person.send(Server.imports.preview(file))), "pager.csv", file)
-}
-
-// Returns the import's id.
-pub fn import_file(person: TestClient, file: Str) -> Text {
-  person.send(confirmation(person, file))
-}
-
 // A file of unlabelled alarms for CPU, each with a time in March 2026, such as "10T03:00", and a
 // reading.
 pub fn unlabelled_file(rows: [(Text, Reading)]) -> Text {
   "alert,fired_at,peak" + rows.map(((at, peak)) => "\nCPU,2026-03-{at}Z,{peak}").join("")
 }
 
-// A time such as "10T03:00".
-pub fn in_march(at: Str) -> Moment { time.parse("2026-03-{at}:00Z") else panic("that's a time") }
-
 // A file of CPU's rows for March 1, 2026, such as "03:00:27Z,85,real".
 pub fn file_with(rows: [Str]) -> Text {
   "alert,fired_at,peak,label" + rows.map(row => "\nCPU,2026-03-01T{row}").join("")
-}
-
-// Logs an alarm at 81%.
-pub fn log_by_hand(at: Str, alert_id: Str, label: Label = :needless) -> ExportCall<Text> {
-  Server.alarms.log(alert_id, Report {
-    fired_at: in_march(at),
-    peak: 81,
-    label,
-    woke_someone: false,
-    note: "",
-  })
 }
 
 test "an import adds what its preview said, in the importer's name, and only once" {

@@ -1,9 +1,9 @@
 // A preview's warning of the real problems that a false alarm keeps out.
 import test_tabs { BrowserTab, css }
 import server/scenarios
-import ./alarms { relabel_alarm }
+import ./helpers/requests { log_by_hand, relabel_alarm }
 import ./import_screen { choose, gains, previewing, skipped }
-import ./imports { crew, file_with, log_by_hand }
+import ./imports { crew, file_with }
 import ./main { play }
 
 with scenarios, test_tabs

@@ -1,24 +1,20 @@
 // Giving an imported alarm its first label.
-import calls { ExportCall }
 import calls { Seen }
 import test_tabs { BrowserTab, css }
 import server/scenarios { wait }
-import ../share/cases { Answer, answers }
+import ../share/cases { answers }
 import ../share/readings { Reading }
-import ./alarms { case_seen_by, correct_alarm, delete_alarm, relabel_alarm }
-import ./alerts { add_alert }
+import ./alarms
 import ./file_labels { alarms_of }
-import ./imports { Crew, crew, import_file, unlabelled_file }
+import ./helpers/requests {
+  add_alert, case_seen_by, correct_alarm, delete_alarm, import_file, labelling, race, relabel_alarm,
+}
+import ./imports { Crew, crew, unlabelled_file }
 import ./main { play }
 import ./pager_file { march }
 import ./proposals
-import ./team { race }
 
 with scenarios, test_tabs
-
-pub fn labelling(id: Str, label: Answer) -> ExportCall<()> {
-  Server.alarms.label(id, label, false, "")
-}
 
 test "whoever labels an alarm first becomes its logger, and the second is told who it was" {
   play(() => {

@@ -1,9 +1,10 @@
 import test_tabs { BrowserTab, css }
 import server/scenarios
 import ../share/readings { Reading }
-import ./account { joined }
-import ./alarms { log_alarm, report_of }
-import ./alerts { add_alert }
+import ./alarms
+import ./helpers/accounts { joined }
+import ./helpers/requests { add_alert, log_alarm }
+import ./helpers/samples { report_of }
 import ./main { play }
 
 with scenarios, test_tabs

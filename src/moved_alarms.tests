@@ -1,8 +1,9 @@
 // Importing a file again, once the time of an alarm that it added has been corrected.
 import server/scenarios { kill, start }
-import ./alarms { correct_alarm, delete_alarm }
 import ./file_labels { skipped }
-import ./imports { Crew, crew, file_with, import_file, in_march, log_by_hand }
+import ./helpers/requests { correct_alarm, delete_alarm, import_file, log_by_hand }
+import ./helpers/samples { in_march }
+import ./imports { Crew, crew, file_with }
 import ./main { play }
 
 with scenarios

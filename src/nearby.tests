@@ -3,14 +3,13 @@ import test_tabs { BrowserTab, css }
 import server/scenarios { TestClient, wait }
 import ../share/cases { Report }
 import ../share/readings { Reading }
-import ./account { joined }
-import ./alarms { delete_alarm, february, report_of }
-import ./alerts { add_alert }
-import ./imports { Crew, crew, import_file }
-import ./labelling { labelling }
+import ./alarms
+import ./alerts
+import ./helpers/accounts { invited, joined }
+import ./helpers/requests { add_alert, delete_alarm, import_file, labelling, race }
+import ./helpers/samples { february, report_of }
+import ./imports { Crew, crew }
 import ./main { play }
-import ./people { invited }
-import ./team { race }
 
 with scenarios, test_tabs
 

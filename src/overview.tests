@@ -1,13 +1,12 @@
 import test_tabs { BrowserTab, css }
 import server/scenarios { wait }
-import ./account { joined, signed_in }
-import ./alarms { log_alarm }
-import ./alerts { add_alert, alert_seen_by }
-import ./decisions { adoption }
-import ./imports { crew, import_file }
+import ./alerts
+import ./helpers/accounts { joined, signed_in }
+import ./helpers/requests { add_alert, adoption, alert_seen_by, import_file, log_alarm }
+import ./helpers/team { team }
+import ./imports { crew }
 import ./main { play }
 import ./pager_file { march }
-import ./team { team }
 import ./proposals
 
 with scenarios, test_tabs

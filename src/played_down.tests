@@ -4,17 +4,17 @@ import test_tabs { BrowserTab, css }
 import server/scenarios { TestClient, kill, start, wait }
 import ../share/cases { Answer, Report, answers }
 import ../share/readings { Reading }
-import ./account { joined }
-import ./alarms {
-  case_seen_by, correct_alarm, delete_alarm, february, log_alarm, relabel_alarm, report_of,
+import ./alarms
+import ./helpers/accounts { invited, joined }
+import ./helpers/requests {
+  add_alert, case_seen_by, correct_alarm, delete_alarm, log_alarm, page_seen_by, race,
+  relabel_alarm,
 }
-import ./alerts { add_alert }
-import ./main { play }
-import ./people { invited }
+import ./helpers/samples { february, report_of }
 import ./logbook
+import ./main { play }
 import ./overview
 import ./proposals
-import ./team { race }
 
 with scenarios, test_tabs
 
@@ -169,7 +169,7 @@ test "a deletion that races a proposal's closing leaves the problem on the recor
       ann.new_call(Server.proposals.withdraw(proposal)),
     ])
 
-    page = proposals.page_seen_by(ann, proposal)
+    page = page_seen_by(ann, proposal)
     expect replies.all(reply => reply.status() == 200)
     expect page.replay.missed + page.played_down.map(it => it.case) == [case]
   })

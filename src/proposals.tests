@@ -1,20 +1,20 @@
 import calls { Edit }
 import test_tabs { css }
-import server/scenarios { TestClient, wait }
+import server/scenarios { wait }
 import ../share/cases { Report, answers }
-import ./account { signed_in }
-import ./alarms { case_seen_by, log_alarm, relabel_alarm }
-import ./alerts { AlertDetails, add_alert, alert_seen_by, describe_alert }
-import ./decisions { adoption }
+import ./alarms
+import ./alerts { AlertDetails }
+import ./decisions
+import ./helpers/accounts { id_of, signed_in }
+import ./helpers/requests {
+  add_alert, adoption, alert_seen_by, case_seen_by, describe_alert, log_alarm, page_seen_by, race,
+  relabel_alarm,
+}
+import ./helpers/team { team }
 import ./main { play }
 import ./people
-import ./team { race, team }
 
 with scenarios
-
-pub fn page_seen_by(person: TestClient, id: Str) -> ProposalPage {
-  person.send(Server.proposals.one(id))
-}
 
 test "an owner proposes the threshold that they tried, and then withdraws it" with test_tabs {
   play(() => {
@@ -174,7 +174,7 @@ test "the people on a closed proposal can't be renamed or removed" {
     id = us.propose(90)
     us.lee.send(adoption(us.lee, id))
     (admin, page, name) = (signed_in("admin"), page_seen_by(us.bo, id), each("ann", "lee"))
-    person = people.id_of(admin, name)
+    person = id_of(admin, name)
     admin.send(Server.people.set_disabled(person, each(false, true)))
     expect admin.send(Server.people.invite("Mallory", "{name}@example.com", :engineer)) fails _
     expect admin.send(Server.people.withdraw(person)) fails _

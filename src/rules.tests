@@ -3,7 +3,7 @@
 import server/saved_state
 import ../share/cases { Case, Label, PlayedDown, Report }
 import ../share/readings { Reading }
-import ./alarms { february, report_of }
+import ./helpers/samples { february, report_of }
 import ./state { Alarm, Alert, AlertDetails, Heading, Proposal, Trace, Verdict }
 
 fn alert_of(owner_id: Str, name: state.AlertName = "CPU") -> Alert {

@@ -2,14 +2,16 @@
 import test_tabs { BrowserTab, css }
 import server/scenarios { TestClient, wait }
 import ../share/cases { Report }
-import ./alarms { delete_alarm, february, report_of }
+import ./alarms
+import ./alerts
 import ./file_labels { alarms_of }
+import ./helpers/requests { delete_alarm }
+import ./helpers/samples { february, in_march, report_of }
 import ./import_screen { previewing }
-import ./imports { Crew, crew, in_march, unlabelled_file }
+import ./imports { Crew, crew, unlabelled_file }
 import ./labelling { about_to_label, offered_to_bo }
 import ./main { play }
 import ./proposals
-import ./alerts
 
 with scenarios, test_tabs
 

@@ -3,14 +3,16 @@ import calls { Seen }
 import test_tabs { css, open_blank_tab, open_tab }
 import server/scenarios
 import ../share/cases { Report }
-import ./account { joined, sign_in_by_form }
-import ./alarms { relabel_alarm, report_of }
-import ./alerts { AlertDetails, add_alert }
+import ./alarms
+import ./alerts { AlertDetails }
+import ./helpers/accounts { joined, sign_in_by_form }
+import ./helpers/requests { add_alert, import_file, relabel_alarm }
+import ./helpers/samples { report_of }
+import ./helpers/team { team }
 import ./import_screen { choose }
-import ./imports { crew, import_file }
+import ./imports { crew }
 import ./main { play }
 import ./pager_file { march }
-import ./team { team }
 import ./proposals
 
 with scenarios, test_tabs

@@ -2,16 +2,17 @@
 import calls { Seen }
 import test_tabs { css }
 import server/scenarios { wait }
-import ./account { signed_in }
-import ./alarms { correct_alarm, delete_alarm, relabel_alarm }
-import ./alerts { alert_seen_by }
+import ./alerts
 import ./file_labels { alarms_of, as_reviewed, before_review, reviewed }
-import ./imports { crew, import_file, log_by_hand, unlabelled_file }
-import ./labelling { labelling }
+import ./helpers/accounts { signed_in }
+import ./helpers/requests {
+  alert_seen_by, correct_alarm, delete_alarm, import_file, labelling, log_by_hand, race,
+  relabel_alarm,
+}
+import ./imports { crew, unlabelled_file }
 import ./main { play }
 import ./pager_file { march }
-import ./proposals { page_seen_by }
-import ./team { race }
+import ./proposals
 
 with scenarios, test_tabs
 

@@ -4,15 +4,15 @@ import test_tabs { BrowserTab, css }
 import server/scenarios { becomes_true, kill, start, wait }
 import ../share/readings { Reading }
 import ../share/replay { list_has_changed, unlabelled_have_changed }
-import ./alarms { delete_alarm, log_alarm }
-import ./decisions { Review, adoption }
-import ./imports { Crew, confirmation, crew, import_file, unlabelled_file }
-import ./labelling { labelling }
+import ./alerts
+import ./decisions { Review }
+import ./helpers/requests {
+  adoption, confirmation, delete_alarm, import_file, labelling, log_alarm, page_seen_by, race,
+}
+import ./imports { Crew, crew, unlabelled_file }
 import ./main { play }
 import ./pager_file { march }
-import ./proposals { page_seen_by }
-import ./team { race }
-import ./alerts
+import ./proposals
 
 with scenarios, test_tabs
 

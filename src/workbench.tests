@@ -1,12 +1,10 @@
 // Trying thresholds on an alert's page.
 import test_tabs { css }
 import server/scenarios { becomes_true }
-import ./account { joined }
-import ./alarms { log_alarm, relabel_alarm }
-import ./alerts { add_alert }
-import ./decisions { adoption }
+import ./helpers/accounts { joined }
+import ./helpers/requests { add_alert, adoption, log_alarm, relabel_alarm }
+import ./helpers/team { team }
 import ./main { play }
-import ./team { team }
 
 with scenarios, test_tabs
 

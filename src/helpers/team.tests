@@ -1,12 +1,11 @@
 // A small team with a month of alarms, which many scenes start from.
-import tasks
-import server/scenarios { Call, Reply, TestClient, wait }
-import ../share/readings { Reading }
-import ./account { joined }
-import ./alarms { log_alarm, report_of }
-import ./alerts { add_alert }
-import ./people { invited }
-import ./proposals
+import server/scenarios { TestClient }
+import ../../share/readings { Reading }
+import ../alarms
+import ../proposals
+import ./accounts { invited, joined }
+import ./requests { add_alert, log_alarm }
+import ./samples { report_of }
 
 // Ann owns the alert `cpu`, which fires at 80%. Bo was on call, and Lee is a lead. `leak` is the
 // quietest real problem.
@@ -38,17 +37,4 @@ pub fn team() -> Team {
 // Has Ann propose a threshold for her alert, and returns the proposal's id.
 pub fn Team.propose(self, threshold: Reading) -> Text {
   @ann.send(Server.proposals.propose(@cpu, threshold, ""))
-}
-
-// Sends two or three calls at once, and returns their replies in the order given. A simulation only
-// tries a few schedules of a run this long, so the test is repeated for each order of setting off,
-// with the calls together, overlapping and one after another.
-pub fn race(calls: [Call]) -> List<Reply> {
-  var unplaced = List.filled_by(calls.size, i => i), places = List<Int>()
-  while not unplaced.is_empty() { places.push(unplaced.remove(each(0..unplaced.size))) }
-  gap = each(0ms, 1ms, 100ms)
-  simulate(only: [], () => tasks.map_index(calls.size, i => {
-    wait(gap * places[i])
-    calls[i].send()
-  }))
 }
