@@ -4,7 +4,7 @@ import ./account
 import ./helpers/accounts { id_of, invited, joined, signed_in }
 import ./helpers/requests { add_alert, alert_seen_by, describe_alert, log_alarm }
 import ./helpers/samples { cafe_load }
-import ./helpers/team { team }
+import ./helpers/team { team_with_history }
 import ./main { play }
 import ./people
 import ./proposals
@@ -76,7 +76,7 @@ test "names that read alike are one name, whether an alert is added, renamed or 
 
 test "an owner renames an alert, and hands it over with its open proposal" with test_tabs {
   play(() => {
-    us = team()
+    us = team_with_history()
     id = us.propose(90)
     tab = us.ann.open_tab("/alerts/{us.cpu}")
     tab.click("Settings")
@@ -98,7 +98,7 @@ test "an owner renames an alert, and hands it over with its open proposal" with 
 
 test "a new unit for an alert with alarms is saved only after a yes" with test_tabs {
   play(() => {
-    us = team()
+    us = team_with_history()
     tab = us.ann.open_tab("/alerts/{us.cpu}/settings")
     tab.type("Name", "Processor")
     tab.type("Unit", "ms")
@@ -140,7 +140,7 @@ test "saving asks exactly if the unit differs and there's an alarm, however new"
 
 test "another engineer can't change an alert" with test_tabs {
   play(() => {
-    us = team()
+    us = team_with_history()
     refusal = "Only an alert's owner or a lead can change it."
     expect us.bo.open_tab("/alerts/{us.cpu}/settings").is_visible(refusal)
     seen = alert_seen_by(us.bo, us.cpu)
@@ -174,7 +174,7 @@ test "a lead hands on a leaver's alert, but only to someone who can sign in" {
 
 test "a retired alert keeps its alarms, takes nothing new, and can come back" with test_tabs {
   play(() => {
-    us = team()
+    us = team_with_history()
     id = us.propose(90)
     tab = us.ann.open_tab("/alerts/{us.cpu}/settings")
     tab.click(css("button", text: "Retire it"))

@@ -6,9 +6,9 @@ import ../share/replay { list_has_changed }
 import ./account
 import ./helpers/accounts { signed_in }
 import ./helpers/requests { adoption, confirmation, import_file, labelling, log_by_hand, race }
-import ./imports { Crew, crew }
+import ./helpers/team { Team, team }
 import ./main { play }
-import ./proposals
+import ./imports
 
 with scenarios, test_tabs
 
@@ -31,15 +31,15 @@ pub const reviewed = """
   CPU,2026-03-07T03:00:00Z,83,false,,
   """
 
-// The crew, once Ann has imported the pager's export.
-pub fn before_review() -> Crew {
-  us = crew()
+// The team, once Ann has imported the pager's export.
+pub fn before_review() -> Team {
+  us = team()
   _ = import_file(us.ann, exported)
   us
 }
 
 // All that each alarm says but its time, oldest first.
-pub fn alarms_of(us: Crew) -> List<Text> { us.cases().map(described) }
+pub fn alarms_of(us: Team) -> List<Text> { us.cases().map(described) }
 
 fn described(case: Case) -> Text {
   report = case.report
@@ -72,7 +72,7 @@ fn file_of(rows: [Str]) -> Text {
   "alert,fired_at,peak,label,woke,note" + rows.map(row => "\nCPU,2026-03-{row}").join("")
 }
 
-pub fn skipped(us: Crew, file: Str) -> List<Text> {
+pub fn skipped(us: Team, file: Str) -> List<Text> {
   us.ann.send(Server.imports.preview(file)).skipped.map(it => "{it.line}: {it.reason}")
 }
 
@@ -126,7 +126,7 @@ test "nobody's file changes a label that's in someone else's name, but the rest 
 
 test "a file relabels an alarm that its importer logged by hand, and that stays hand-logged" {
   play(() => {
-    us = crew()
+    us = team()
     _ = us.bo.send(log_by_hand("10T03:00", us.cpu))
     _ = import_file(us.bo, file_of(["10T03:00Z,99,real,yes,Ignored", "10T03:05Z,85,real,,"]))
     expect alarms_of(us) == ["81 real by bo, relabelled"] and not us.cases()[0].is_imported
@@ -138,7 +138,7 @@ test "a real problem that a file relabels is still shown, as played down" {
     us = before_review()
     wait(1h)
     _ = import_file(us.ann, file_of(["04T03:00Z,88,false,,"]))
-    tab = us.lee.open_tab("/proposals/{us.ann.send(Server.proposals.propose(us.cpu, 90, ""))}")
+    tab = us.lee.open_tab("/proposals/{us.propose(90)}")
     expect tab.texts(css(".played-down .note, .played-down .present"))
       == ["Memory leak", "Now a false alarm at 88%. Last changed Mar 1, 2027, 10:00 AM."]
   })
@@ -147,7 +147,7 @@ test "a real problem that a file relabels is still shown, as played down" {
 test "a file's labels stop an adoption that didn't see them" {
   play(() => {
     us = before_review()
-    id = us.ann.send(Server.proposals.propose(us.cpu, 90, ""))
+    id = us.propose(90)
     (tab, stale) = (us.lee.open_tab("/proposals/{id}"), adoption(us.lee, id))
     expect tab.texts(css(".outcome h2"))
       == ["2 false alarms saved", "1 real problem missed", "1 unlabelled alarm silenced"]
@@ -184,7 +184,7 @@ test "only the first row for an alarm counts, and only at that very time" {
 
 test "times that differ by less than a millisecond don't let a second import change a label" {
   play(() => {
-    us = crew()
+    us = team()
     file = file_of(["02T03:00:00.0001Z,85,real,,", "02T03:00:00.000100001Z,86,false,,"])
     _ = import_file(us.ann, file)
     expect skipped(us, file).size == 2
@@ -193,7 +193,7 @@ test "times that differ by less than a millisecond don't let a second import cha
 
 test "nothing is imported if other alarms would get the labels, even if the counts are the same" {
   play(() => {
-    us = crew()
+    us = team()
     first = import_file(us.ann, file_of(["01T03:00Z,82,,,"]))
     confirming = confirmation(us.bo, file_of(["01T03:00Z,82,real,,", "02T03:00Z,85,real,,"]))
     _ = us.ann.send(Server.imports.take_back(first))

@@ -4,13 +4,13 @@ import server/scenarios { wait }
 import ../share/cases { Report }
 import ./alarms
 import ./helpers/samples { february, report_of }
-import ./imports { Crew, crew }
+import ./helpers/team { Team, team }
 import ./main { play }
 
 with scenarios, test_tabs
 
 // Bo opens the form at 09:00, and fills in all but the time.
-fn half_filled(us: Crew) -> BrowserTab {
+fn half_filled(us: Team) -> BrowserTab {
   tab = us.bo.open_tab("/log")
   tab.type("Which alert fired?", "CPU")
   tab.type("Highest reading", "85")
@@ -34,7 +34,7 @@ fn come_back(tab: BrowserTab, meanwhile: fn()) {
 
 test "a form that comes back has the time that was shown, so the same alarm isn't logged twice" {
   play(() => {
-    us = crew()
+    us = team()
     tab = half_filled(us)
     come_back(tab, () => {
       _ = us.ann.send(Server.alarms.log(us.cpu, Report {
@@ -52,7 +52,7 @@ test "a form that comes back has the time that was shown, so the same alarm isn'
 
 test "it's logged for that time, and the next form starts at the present" {
   play(() => {
-    us = crew()
+    us = team()
     tab = half_filled(us)
     come_back(tab, () => {})
     tab.click("Log alarm")
@@ -90,7 +90,7 @@ fn enter(tab: BrowserTab, entered: Entered) {
 type Way = back | reload | reload_then_back | link | address | closed_tab
 
 // Returns the tab that has the form, a minute later.
-fn leave_and_return(us: Crew, tab: BrowserTab, way: Way) -> BrowserTab {
+fn leave_and_return(us: Team, tab: BrowserTab, way: Way) -> BrowserTab {
   wait(1s)  // Chromium's page takes a moment to store what's typed.
   if way is :closed_tab { tab.close() } else if way is not :reload { tab.click("Logbook") }
   wait(1m)
@@ -120,7 +120,7 @@ fn entries(tab: BrowserTab) -> (List<Text>, List<Bool>) {
 test "the form comes back just as he last saw it, or else fresh and at the present" {
   set_time_limit(2m)
   play(() => {
-    (us, entered, way) = (crew(), each(Entered.all), each(Way.all))
+    (us, entered, way) = (team(), each(Entered.all), each(Way.all))
     var tab = us.bo.open_tab("/log")
     blank = entries(tab)
     enter(tab, entered)
@@ -140,7 +140,7 @@ test "the form comes back just as he last saw it, or else fresh and at the prese
 
 test "two tabs each come back with their own time" {
   play(() => {
-    us = crew()
+    us = team()
     first = half_filled(us)
     wait(5m)
     second = half_filled(us)
@@ -154,7 +154,7 @@ test "two tabs each come back with their own time" {
 
 test "if the time can't be stored, what was typed is quoted beside a fresh form" {
   play(() => {
-    us = crew()
+    us = team()
     tab = us.bo.open_tab("/log")
     tab.set_storage_full(true)
     enter(tab, :note)

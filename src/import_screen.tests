@@ -3,7 +3,7 @@ import test_tabs { BrowserTab, css }
 import server/scenarios { TestClient, kill, start, wait }
 import ./file_labels { alarms_of, as_exported, as_reviewed, before_review, reviewed }
 import ./helpers/requests { import_file, labelling, log_by_hand }
-import ./imports { crew }
+import ./helpers/team { team }
 import ./main { play }
 import ./pager_file { from_excel, march }
 
@@ -26,7 +26,7 @@ pub fn skipped(tab: BrowserTab) -> List<Text> { tab.texts(css(".skipped tbody tr
 
 test "the March file is previewed, imported, and then adds nothing" {
   play(() => {
-    (us, file) = (crew(), each(march, from_excel(march)))
+    (us, file) = (team(), each(march, from_excel(march)))
     tab = previewing(us.ann, file)
     expect gains(tab) == ["CPU", "5", "2", "0", "0"]
     expect tab.texts(css(".skipped tbody tr > *"))
@@ -54,7 +54,7 @@ test "the March file is previewed, imported, and then adds nothing" {
 
 test "the screen's own example can be imported" {
   play(() => {
-    us = crew()
+    us = team()
     tab = us.bo.open_tab("/alarms")
     tab.click("Import")
     choose(tab, "example.csv", tab.texts(css("pre"))[0].replace(" CPU,", "\nCPU,"))
@@ -72,7 +72,7 @@ test "the preview gives each mistake by its line, and nothing can be imported" {
       CPU,2026-03-04T03:00:00Z,85,maybe
       CPU,2999-03-05T03:00:00Z,85,
       """
-    tab = previewing(crew().ann, file)
+    tab = previewing(team().ann, file)
     expect tab.texts(css(".mistakes tbody tr > :first-child")) == ["3", "4", "5", "6"]
     expect tab.is_visible("Nothing can be imported, since the file has 4 mistakes.")
     expect tab.count(css(".preview .primary")) == 0
@@ -82,7 +82,7 @@ test "the preview gives each mistake by its line, and nothing can be imported" {
 test "a file that's refused says why, and takes the last one's preview away" {
   set_time_limit(2m)
   play(() => {
-    tab = previewing(crew().ann, march)
+    tab = previewing(team().ann, march)
     for (name, bytes, refusal) in [
       (
         "a.csv",
@@ -108,7 +108,7 @@ test "a file that's refused says why, and takes the last one's preview away" {
 
 test "if the outcome has changed, nothing is saved, and the preview is shown afresh" {
   play(() => {
-    us = crew()
+    us = team()
     tab = previewing(us.ann, march)
     _ = us.bo.send(log_by_hand("03T03:05", us.cpu))
     wait(each(0s, 5s))
@@ -124,7 +124,7 @@ test "if the outcome has changed, nothing is saved, and the preview is shown afr
 
 test "an alarm that leaves the outcome alone doesn't stop an import, and nor does a lost reply" {
   play(() => {
-    us = crew()
+    us = team()
     tab = previewing(us.ann, march)
     _ = us.bo.send(log_by_hand("20T03:05", us.cpu))
     tab.set_network(each(:ok, :lost_reply(1)))
@@ -136,7 +136,7 @@ test "an alarm that leaves the outcome alone doesn't stop an import, and nor doe
 
 test "an imported alarm keeps its exact time through a correction" {
   play(() => {
-    us = crew()
+    us = team()
     tab = previewing(us.ann, "alert,fired_at,peak,label\nCPU,2026-03-01T03:10:01.234567Z,85,real")
     tab.click("Import 1 alarm")
     was = us.cases()[0]

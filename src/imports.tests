@@ -1,31 +1,15 @@
-import server/scenarios { TestClient }
-import ../share/cases { Case }
+import server/scenarios
 import ../share/readings { Reading }
 import ./alerts
-import ./helpers/accounts { invited, joined }
 import ./helpers/requests {
   add_alert, alert_seen_by, confirmation, correct_alarm, delete_alarm, import_file, log_by_hand,
   race, relabel_alarm,
 }
+import ./helpers/team { team }
 import ./main { play }
 import ./pager_file { march }
 
 with scenarios
-
-// The ticket's people. Ann owns the alert `cpu`, which fires at 80% and has no alarms yet.
-pub data Crew { ann: TestClient, bo: TestClient, lee: TestClient, cpu: Text }
-
-pub fn crew() -> Crew {
-  (ann, bo, (lee, _)) = (joined("ann"), joined("bo"), invited("lee", :lead))
-  Crew { cpu: add_alert(ann), ann, bo, lee }
-}
-
-// The alarms of `cpu`, oldest first.
-pub fn Crew.cases(self) -> List<Case> { @ann.send(Server.alerts.one(@cpu)).cases.reversed() }
-
-pub fn Crew.alarm_at(self, peak: Reading) -> Text {
-  @cases().first_where(case => case.report.peak == peak)?.id else panic("there's none")
-}
 
 // A file of unlabelled alarms for CPU, each with a time in March 2026, such as "10T03:00", and a
 // reading.
@@ -40,7 +24,7 @@ pub fn file_with(rows: [Str]) -> Text {
 
 test "an import adds what its preview said, in the importer's name, and only once" {
   play(() => {
-    us = crew()
+    us = team()
     confirming = confirmation(us.bo, march)
     expect us.cases().is_empty()
 
@@ -55,7 +39,7 @@ test "an import adds what its preview said, in the importer's name, and only onc
 
 test "a file with a mistake adds nothing, even if the caller says that it has none" {
   play(() => {
-    us = crew()
+    us = team()
     good = unlabelled_file([("01T03:00", 85)])
     bad = unlabelled_file([("01T03:00", 85), ("02T03:00", 79)])
     expect import_file(us.ann, bad) fails e and e.message.contains("has 1 mistake")
@@ -68,7 +52,7 @@ test "a file with a mistake adds nothing, even if the caller says that it has no
 
 test "nothing is imported if the alert that was previewed has been replaced by one of its name" {
   play(() => {
-    us = crew()
+    us = team()
     confirming = confirmation(us.bo, march)
     us.ann.send(Server.alerts.set_retired(alert_seen_by(us.ann, us.cpu), true))
     fresh = add_alert(us.ann)
@@ -79,7 +63,7 @@ test "nothing is imported if the alert that was previewed has been replaced by o
 
 test "nobody can correct or relabel an unlabelled alarm, and only its importer can delete it" {
   play(() => {
-    us = crew()
+    us = team()
     _ = import_file(us.bo, march)
     (id, before) = (us.alarm_at(85), us.cases())
     for person in [copy us.ann, copy us.bo, copy us.lee] {
@@ -100,7 +84,7 @@ test "nobody can correct or relabel an unlabelled alarm, and only its importer c
 test "of two imports and an alarm that's logged at once, each does all that it said or nothing" {
   set_time_limit(2m)
   play(() => {
-    us = crew()
+    us = team()
     replies = race([
       us.ann.new_call(confirmation(us.ann, march)),
       us.lee.new_call(confirmation(us.lee, unlabelled_file([("01T03:00", 82), ("20T03:00", 83)]))),
@@ -118,7 +102,7 @@ test "of two imports and an alarm that's logged at once, each does all that it s
 
 test "an import is saved whole or not at all, and once, even if the server or its disk fails" {
   play(() => {
-    us = crew()
+    us = team()
     (same_call, confirming) =
       (us.ann.with_header("idempotency-key", "k1"), confirmation(us.ann, march))
     _ = simulate(() => same_call.post_call(confirming))

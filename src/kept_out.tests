@@ -2,8 +2,9 @@
 import test_tabs { BrowserTab, css }
 import server/scenarios
 import ./helpers/requests { log_by_hand, relabel_alarm }
+import ./helpers/team { team }
 import ./import_screen { choose, gains, previewing, skipped }
-import ./imports { crew, file_with }
+import ./imports { file_with }
 import ./main { play }
 
 with scenarios, test_tabs
@@ -12,7 +13,7 @@ fn kept_out(tab: BrowserTab) -> List<Text> { tab.texts(css(".kept-out tbody tr")
 
 test "real problems that are kept out are listed above the other skipped rows, every time" {
   play(() => {
-    us = crew()
+    us = team()
     _ = us.bo.send(log_by_hand("01T03:00", us.cpu))
     _ = us.bo.send(log_by_hand("01T05:00", us.cpu, :real))
     (by_hand, file) = (
@@ -47,7 +48,7 @@ test "real problems that are kept out are listed above the other skipped rows, e
 
 test "the earlier of two false alarms is given, and a real problem nearby ends the warning" {
   play(() => {
-    (us, file) = (crew(), file_with(["03:08:00Z,85,real"]))
+    (us, file) = (team(), file_with(["03:08:00Z,85,real"]))
     later = us.bo.send(log_by_hand("01T03:16", us.cpu))
     _ = us.bo.send(log_by_hand("01T03:00", us.cpu))
     tab = previewing(us.ann, file)

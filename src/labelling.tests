@@ -9,16 +9,16 @@ import ./file_labels { alarms_of }
 import ./helpers/requests {
   add_alert, case_seen_by, correct_alarm, delete_alarm, import_file, labelling, race, relabel_alarm,
 }
-import ./imports { Crew, crew, unlabelled_file }
+import ./helpers/team { Team, team }
+import ./imports { unlabelled_file }
 import ./main { play }
 import ./pager_file { march }
-import ./proposals
 
 with scenarios, test_tabs
 
 test "whoever labels an alarm first becomes its logger, and the second is told who it was" {
   play(() => {
-    us = crew()
+    us = team()
     _ = import_file(us.ann, march)
     id = us.alarm_at(85)
     (tab, stale) = (us.bo.open_tab("/alarms/{id}"), us.lee.open_tab("/alarms/{id}"))
@@ -41,7 +41,7 @@ test "whoever labels an alarm first becomes its logger, and the second is told w
 
     tab.click("Relabel as a false alarm")
     expect tab.texts(css("dd"))[1] == "False alarm relabelled"
-    tab.visit("/proposals/{us.ann.send(Server.proposals.propose(us.cpu, 90, ""))}")
+    tab.visit("/proposals/{us.propose(90)}")
     expect tab.texts(css(".played-down .peak, .played-down .about > span"))
       == ["85%", "bo Imported"]
   })
@@ -49,7 +49,7 @@ test "whoever labels an alarm first becomes its logger, and the second is told w
 
 test "the importer can delete an unlabelled alarm from its screen, but not correct it" {
   play(() => {
-    us = crew()
+    us = team()
     _ = import_file(us.ann, march)
     tab = us.ann.open_tab("/alarms/{us.alarm_at(85)}")
     expect tab.texts(css("main button")) == ["False alarm", "Real problem", "Delete"]
@@ -61,7 +61,7 @@ test "the importer can delete an unlabelled alarm from its screen, but not corre
 
 test "a label that came from the file, or from a form, can't be given again" {
   play(() => {
-    us = crew()
+    us = team()
     _ = import_file(us.ann, march)
     expect each(copy us.ann, copy us.bo).send(labelling(us.alarm_at(88), each(answers))) fails e
       and e.message.starts_with("ann has already labelled")
@@ -71,7 +71,7 @@ test "a label that came from the file, or from a form, can't be given again" {
 test "of two people who label an alarm and its importer who deletes it, exactly one succeeds" {
   set_time_limit(2m)
   play(() => {
-    us = crew()
+    us = team()
     _ = import_file(us.ann, march)
     id = us.alarm_at(85)
     replies = race([
@@ -98,7 +98,7 @@ const backup = "CPU at 85%, Mar 2, 2026, 3:00 AM"
 
 test "the list is by alert, lowest reading first, and one press labels an alarm in place" {
   play(() => {
-    us = crew()
+    us = team()
     _ = add_alert(us.lee, "backlog")
     _ = import_file(
       us.ann,
@@ -131,7 +131,7 @@ test "the list is by alert, lowest reading first, and one press labels an alarm 
 
 test "a double click doesn't label the alarm that moves up under the pointer" {
   play(() => {
-    us = crew()
+    us = team()
     _ = import_file(us.ann, march)
     tab = us.bo.open_tab("/unlabelled")
     expect not tab.overflows_horizontally(css("html"))  // So that this runs in Chromium.
@@ -143,7 +143,7 @@ test "a double click doesn't label the alarm that moves up under the pointer" {
 
 test "someone whose list is out of date is told who got there first" {
   play(() => {
-    us = crew()
+    us = team()
     _ = import_file(us.ann, march)
     tab = us.lee.open_tab("/unlabelled")
     tab.set_network(:late_request(2s))
@@ -156,7 +156,7 @@ test "someone whose list is out of date is told who got there first" {
 
 test "someone who labels an alarm that has just been deleted is told so" {
   play(() => {
-    us = crew()
+    us = team()
     _ = import_file(us.ann, march)
     tab = us.lee.open_tab("/unlabelled")
     tab.set_network(:late_request(2s))
@@ -169,7 +169,7 @@ test "someone who labels an alarm that has just been deleted is told so" {
 
 test "labelling the last alarm of the last page leaves the rest in view, until there are none" {
   play(() => {
-    us = crew()
+    us = team()
     tab = us.bo.open_tab("/unlabelled")
     expect tab.is_visible("Every alarm has a label.")
 
@@ -189,7 +189,7 @@ test "labelling the last alarm of the last page leaves the rest in view, until t
 
 // Ann has imported an unlabelled alarm at 03:00. Bo logs a real problem for 03:03, and is offered
 // that one to label.
-pub fn offered_to_bo(us: Crew) -> BrowserTab {
+pub fn offered_to_bo(us: Team) -> BrowserTab {
   _ = import_file(us.ann, unlabelled_file([("01T03:00", 85)]))
   tab = us.bo.open_tab("/log?alert={us.cpu}")
   tab.type("When it fired", "2026-03-01T03:03")
@@ -204,7 +204,7 @@ pub fn offered_to_bo(us: Crew) -> BrowserTab {
 pub type Place = offer | own_screen | list
 
 // Bo's tab, in which he has the note "DB down" for an unlabelled alarm.
-pub fn about_to_label(us: Crew, place: Place) -> BrowserTab {
+pub fn about_to_label(us: Team, place: Place) -> BrowserTab {
   if place is :offer { return offered_to_bo(us) }
   _ = import_file(us.ann, unlabelled_file([("01T03:00", 85)]))
   tab = us.bo.open_tab(if place is :list { "/unlabelled" } else { "/alarms/{us.alarm_at(85)}" })
@@ -214,7 +214,7 @@ pub fn about_to_label(us: Crew, place: Place) -> BrowserTab {
 
 test "Enter on the tick gives no label, and Enter on a label's button gives that one" {
   play(() => {
-    us = crew()
+    us = team()
     tab = about_to_label(us, each(Place.all))
     tab.click("Woke someone")
     tab.press("enter")
@@ -230,7 +230,7 @@ test "Enter on the tick gives no label, and Enter on a label's button gives that
 
 // Presses each key that can send a form, in each of its fields but a label's own. A field that's
 // added later fails this until it's listed.
-fn expect_no_label_by_keys(us: Crew, tab: BrowserTab, form: Str, fields: [Str]) {
+fn expect_no_label_by_keys(us: Team, tab: BrowserTab, form: Str, fields: [Str]) {
   expect tab.count(css("{form} :is(input:not([type=radio]), select, textarea)")) == fields.size
   before = alarms_of(us)
   for field in fields {
@@ -244,7 +244,7 @@ fn expect_no_label_by_keys(us: Crew, tab: BrowserTab, form: Str, fields: [Str]) 
 
 test "no key in any field gives an unlabelled alarm a label" {
   play(() => {
-    us = crew()
+    us = team()
     tab = about_to_label(us, each(Place.all))
     expect_no_label_by_keys(us, tab, ".labelling", ["textarea", "[type=checkbox]"])
   })
@@ -252,7 +252,7 @@ test "no key in any field gives an unlabelled alarm a label" {
 
 test "no key in any field logs an alarm whose label hasn't been chosen" {
   play(() => {
-    us = crew()
+    us = team()
     tab = us.bo.open_tab("/log?alert={us.cpu}")
     tab.type("Highest reading", "85")
     expect_no_label_by_keys(us, tab, "form", [
@@ -268,7 +268,7 @@ test "no key in any field logs an alarm whose label hasn't been chosen" {
 test "each label's own button gives that label, by pointer or keyboard" {
   set_time_limit(2m)
   play(() => {
-    (us, label) = (crew(), each(answers))
+    (us, label) = (team(), each(answers))
     tab = about_to_label(us, each(Place.all))
     button = css(".labelling button", text: label.title)
     if each(true, false) { tab.click(button) } else { tab.press_in(button, each("enter", "space")) }

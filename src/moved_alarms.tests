@@ -3,14 +3,15 @@ import server/scenarios { kill, start }
 import ./file_labels { skipped }
 import ./helpers/requests { correct_alarm, delete_alarm, import_file, log_by_hand }
 import ./helpers/samples { in_march }
-import ./imports { Crew, crew, file_with }
+import ./helpers/team { Team, team }
+import ./imports { file_with }
 import ./main { play }
 
 with scenarios
 
 // Ann imports a false alarm at 03:00, and corrects its time to each of `times` in turn.
-fn once_moved(times: [Str]) -> Crew {
-  us = crew()
+fn once_moved(times: [Str]) -> Team {
+  us = team()
   _ = import_file(us.ann, file_with(["03:00Z,85,false"]))
   for at in times {
     correct_alarm(us.ann, us.alarm_at(85), it => { it.fired_at = in_march("01T{at}") })
@@ -20,12 +21,12 @@ fn once_moved(times: [Str]) -> Crew {
 }
 
 // The time and label of each alarm, oldest first.
-fn timeline(us: Crew) -> List<Text> {
+fn timeline(us: Team) -> List<Text> {
   us.cases().map(it => "{"{it.report.fired_at}"[11..16]} {it.report.label.name}")
 }
 
 // The new alarms and the changed labels in Ann's preview.
-fn gains(us: Crew, file: Str) -> List<(Int, Int)> {
+fn gains(us: Team, file: Str) -> List<(Int, Int)> {
   us.ann.send(Server.imports.preview(file)).gains.map(it => (it.alarms, it.changed_labels))
 }
 

@@ -5,10 +5,10 @@ import ../share/cases { Report }
 import ../share/readings { Reading }
 import ./alarms
 import ./alerts
-import ./helpers/accounts { invited, joined }
+import ./helpers/accounts { joined }
 import ./helpers/requests { add_alert, delete_alarm, import_file, labelling, race }
 import ./helpers/samples { february, report_of }
-import ./imports { Crew, crew }
+import ./helpers/team { Team, team }
 import ./main { play }
 
 with scenarios, test_tabs
@@ -34,8 +34,7 @@ fn loggers(person: TestClient, alert_id: Str) -> List<Text> {
 
 test "an engineer is asked whether an alarm within ten minutes of another is a different one" {
   play(() => {
-    (ann, bo, (lee, _)) = (joined("ann"), joined("bo"), invited("lee", :lead))
-    cpu = add_alert(ann)
+    Team { ann, bo, lee, cpu } = team()
     _ = log_by_form(bo, cpu, "03:00", "85")
 
     tab = log_by_form(ann, cpu, "03:10", "86")
@@ -140,8 +139,8 @@ test "of two people who log a minute apart at once, only one gets through unaske
 // ## Beside imported alarms
 
 // Bo logs an alarm by hand for 03:00, and Ann imports three that are near it.
-fn beside_imports() -> Crew {
-  us = crew()
+fn beside_imports() -> Team {
+  us = team()
   _ = us.bo.send(Server.alarms.log(us.cpu, report_at(0s, 81)))
   _ = import_file(us.ann, """
     alert,fired_at,peak,woke,note
@@ -152,7 +151,7 @@ fn beside_imports() -> Crew {
   us
 }
 
-fn summaries(us: Crew) -> List<Text> {
+fn summaries(us: Team) -> List<Text> {
   us.cases().map(it => "{it.report.peak} {it.report.label.name} {it.logged_by}")
 }
 

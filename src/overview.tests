@@ -3,11 +3,9 @@ import server/scenarios { wait }
 import ./alerts
 import ./helpers/accounts { joined, signed_in }
 import ./helpers/requests { add_alert, adoption, alert_seen_by, import_file, log_alarm }
-import ./helpers/team { team }
-import ./imports { crew }
+import ./helpers/team { team, team_with_history }
 import ./main { play }
 import ./pager_file { march }
-import ./proposals
 
 with scenarios, test_tabs
 
@@ -23,7 +21,7 @@ test "an empty notebook explains itself" {
 
 test "the totals cover every alert, for the last 30 days" {
   play(() => {
-    us = team()
+    us = team_with_history()
     earlier = us.bo.open_tab("/")
     expect earlier.texts(css(".stats dd:first-of-type")) == ["9", "5", "3", "4"]
     earlier.close()
@@ -38,7 +36,7 @@ test "the totals cover every alert, for the last 30 days" {
 
 test "the table has the noisiest alert first, with what it could save" {
   play(() => {
-    us = team()
+    us = team_with_history()
     _ = log_alarm(us.bo, add_alert(us.lee, "Backlog"), 1, 85, :needless)
     tab = us.bo.open_tab("/")
     expect row(tab, 1) == ["CPU", "ann", "80%", "5", "3", "0", "3 at 88%"]
@@ -52,7 +50,7 @@ test "the table has the noisiest alert first, with what it could save" {
 
 test "after an adoption, the table shows the real problems that it has silenced" {
   play(() => {
-    us = team()
+    us = team_with_history()
     id = us.propose(89)
     tab = us.lee.open_tab("/")
     expect tab.is_visible("The proposal for CPU")
@@ -65,7 +63,7 @@ test "after an adoption, the table shows the real problems that it has silenced"
 
 test "the table counts each alert's unlabelled alarms that fire today, and links to them" {
   play(() => {
-    us = crew()
+    us = team()
     _ = add_alert(us.lee, "Disk")
     _ = import_file(us.ann, march + "\nDisk,2026-03-01T03:00Z,99,,,,")
     tab = us.bo.open_tab("/")
@@ -77,7 +75,7 @@ test "the table counts each alert's unlabelled alarms that fire today, and links
     tab.click("2 to label")
     expect tab.texts(css("tbody tr > :nth-child(-n+2)")) == ["CPU", "85%", "CPU", "90%"]
 
-    us.lee.send(adoption(us.lee, us.ann.send(Server.proposals.propose(us.cpu, 90, ""))))
+    us.lee.send(adoption(us.lee, us.propose(90)))
     tab.visit("/")
     tab.reload()
     expect row(tab, 1)[4..6] == ["1 more now silent 1 unlabelled now silent 0", "1 to label"]
@@ -86,7 +84,7 @@ test "the table counts each alert's unlabelled alarms that fire today, and links
 
 test "retired alerts are listed apart" {
   play(() => {
-    us = team()
+    us = team_with_history()
     us.ann.send(Server.alerts.set_retired(alert_seen_by(us.ann, us.cpu), true))
     tab = us.ann.open_tab("/")
     expect tab.texts(css(".row-link")) == ["Disk"]

@@ -1,16 +1,16 @@
 // The problems that a proposal would have missed, had they not been deleted, relabelled or raised.
 import calls { Seen }
 import test_tabs { BrowserTab, css }
-import server/scenarios { TestClient, kill, start, wait }
+import server/scenarios { kill, start, wait }
 import ../share/cases { Answer, Report, answers }
 import ../share/readings { Reading }
 import ./alarms
-import ./helpers/accounts { invited, joined }
 import ./helpers/requests {
   add_alert, case_seen_by, correct_alarm, delete_alarm, log_alarm, page_seen_by, race,
   relabel_alarm,
 }
 import ./helpers/samples { february, report_of }
+import ./helpers/team { Team, team }
 import ./logbook
 import ./main { play }
 import ./overview
@@ -23,19 +23,14 @@ fn played_down(tab: BrowserTab) -> List<Text> {
   tab.texts(css(".played-down .peak, .played-down .note, .played-down .present"))
 }
 
-fn propose(owner: TestClient, alert_id: Str, threshold: Reading) -> Text {
-  owner.send(Server.proposals.propose(alert_id, threshold, ""))
-}
-
 test "a real problem that's deleted and logged again as a false alarm is still shown" {
   play(() => {
-    (ann, (lee, _)) = (joined("ann"), invited("lee", :lead))
-    cpu = add_alert(ann)
-    leak = ann.send(Server.alarms.log(cpu, report_of(9, 85, :real, note: "Memory leak")))
-    delete_alarm(ann, leak)
-    _ = log_alarm(ann, cpu, 9, 85, :needless)
+    us = team()
+    leak = us.ann.send(Server.alarms.log(us.cpu, report_of(9, 85, :real, note: "Memory leak")))
+    delete_alarm(us.ann, leak)
+    _ = log_alarm(us.ann, us.cpu, 9, 85, :needless)
 
-    tab = lee.open_tab("/proposals/{propose(ann, cpu, 90)}")
+    tab = us.lee.open_tab("/proposals/{us.propose(90)}")
     expect tab.texts(css(".outcome h2")) == ["1 false alarm saved", "0 real problems missed"]
     expect played_down(tab)
       == ["85%", "Memory leak", "Now deleted. Last changed Mar 1, 2027, 9:00 AM."]
@@ -45,15 +40,14 @@ test "a real problem that's deleted and logged again as a false alarm is still s
 
 test "a real problem whose reading was raised is shown once, as it first read" {
   play(() => {
-    ann = joined("ann")
-    cpu = add_alert(ann)
-    outage = ann.send(Server.alarms.log(cpu, report_of(9, 85, :real, note: "Outage")))
-    correct_alarm(ann, outage, it => { (it.peak, it.note) = (87, "Blip") })
+    us = team()
+    outage = us.ann.send(Server.alarms.log(us.cpu, report_of(9, 85, :real, note: "Outage")))
+    correct_alarm(us.ann, outage, it => { (it.peak, it.note) = (87, "Blip") })
     wait(1h)
-    correct_alarm(ann, outage, it => { it.peak = 95 })
+    correct_alarm(us.ann, outage, it => { it.peak = 95 })
 
     threshold: Reading = each(85, 90, 96)
-    tab = ann.open_tab("/proposals/{propose(ann, cpu, threshold)}")
+    tab = us.ann.open_tab("/proposals/{us.propose(threshold)}")
     expect tab.texts(css(".missed .peak")).size == Int(threshold == 96)
     if threshold == 90 {
       expect tab.has_text(css(".missed"), "1 real problem would still be caught.")
@@ -67,14 +61,13 @@ test "a real problem whose reading was raised is shown once, as it first read" {
 
 test "neither a problem that's missed again nor a deleted false alarm is listed" {
   play(() => {
-    (ann, bo) = (joined("ann"), joined("bo"))
-    cpu = add_alert(ann)
-    problem = log_alarm(bo, cpu, 9, 85, :real)
-    relabel_alarm(bo, problem, :needless)
-    relabel_alarm(bo, problem, :real)
-    delete_alarm(bo, log_alarm(bo, cpu, 10, 84, :needless))
+    us = team()
+    problem = log_alarm(us.bo, us.cpu, 9, 85, :real)
+    relabel_alarm(us.bo, problem, :needless)
+    relabel_alarm(us.bo, problem, :real)
+    delete_alarm(us.bo, log_alarm(us.bo, us.cpu, 10, 84, :needless))
 
-    tab = ann.open_tab("/proposals/{propose(ann, cpu, 90)}")
+    tab = us.ann.open_tab("/proposals/{us.propose(90)}")
     expect tab.texts(css(".outcome h2")) == ["0 false alarms saved", "1 real problem missed"]
     expect tab.count(css(".played-down")) == 0
   })
@@ -82,15 +75,14 @@ test "neither a problem that's missed again nor a deleted false alarm is listed"
 
 test "a problem that comes and goes doesn't block adoption, and stays on the closed proposal" {
   play(() => {
-    (ann, bo, (lee, _)) = (joined("ann"), joined("bo"), invited("lee", :lead))
-    cpu = add_alert(ann)
-    missed = log_alarm(bo, cpu, 9, 88, :real)
-    tab = lee.open_tab("/proposals/{propose(ann, cpu, 90)}")
+    us = team()
+    missed = log_alarm(us.bo, us.cpu, 9, 88, :real)
+    tab = us.lee.open_tab("/proposals/{us.propose(90)}")
 
     // Lee's screen may or may not have had time to show it as missed.
-    fleeting = log_alarm(bo, cpu, 10, 86, :real)
+    fleeting = log_alarm(us.bo, us.cpu, 10, 86, :real)
     wait(each(0s, 5s))
-    delete_alarm(bo, fleeting)
+    delete_alarm(us.bo, fleeting)
     wait(each(0s, 5s))
     tab.click("Adopt 90%")
     tab.click("Adopt it anyway")
@@ -98,7 +90,7 @@ test "a problem that comes and goes doesn't block adoption, and stays on the clo
     expect played_down(tab) == ["86%", "Now deleted. Last changed Mar 1, 2027, 9:00 AM."]
 
     as_closed = tab.texts(css("main"))
-    delete_alarm(bo, missed)
+    delete_alarm(us.bo, missed)
     if each(false, true) {
       kill()
       start([])
@@ -111,48 +103,47 @@ test "a problem that comes and goes doesn't block adoption, and stays on the clo
 
 test "deleting an alarm that is or was a real problem first says that proposals will show it" {
   play(() => {
-    ann = joined("ann")
+    us = team()
     (first, last) = (each(answers), each(answers))
-    id = log_alarm(ann, add_alert(ann), 9, 85, first)
-    correct_alarm(ann, id, it => { (it.label, it.note) = (last, "On second thoughts") })
+    id = log_alarm(us.ann, us.cpu, 9, 85, first)
+    correct_alarm(us.ann, id, it => { (it.label, it.note) = (last, "On second thoughts") })
 
-    tab = ann.open_tab("/alarms/{id}")
+    tab = us.ann.open_tab("/alarms/{id}")
     tab.click("Delete")
     was_ever_real = first is :real or last is :real
     expect tab.has_text(css("dialog"), "proposals will still show it") == was_ever_real
     expect tab.has_text(css("dialog"), "as if it had never fired") != was_ever_real
     tab.click("Cancel")
-    expect ann.send(Server.logbook.one(id)).case.id == id
+    expect us.ann.send(Server.logbook.one(id)).case.id == id
   })
 }
 
 test "it's listed under its logger's name, on its own alert, and an idle save isn't a change" {
   play(() => {
-    (ann, bo) = (joined("ann"), joined("bo"))
-    (cpu, disk) = (add_alert(ann), add_alert(ann, "Disk"))
-    id = log_alarm(bo, cpu, 9, 85, :real)
-    correct_alarm(bo, id, it => { (it.label, it.fired_at) = (:needless, february(10)) })
+    us = team()
+    disk = add_alert(us.ann, "Disk")
+    id = log_alarm(us.bo, us.cpu, 9, 85, :real)
+    correct_alarm(us.bo, id, it => { (it.label, it.fired_at) = (:needless, february(10)) })
     wait(1h)
-    correct_alarm(bo, id, _ => {})
-    relabel_alarm(bo, id, :needless)
+    correct_alarm(us.bo, id, _ => {})
+    relabel_alarm(us.bo, id, :needless)
 
-    tab = ann.open_tab("/proposals/{propose(ann, cpu, 90)}")
+    tab = us.ann.open_tab("/proposals/{us.propose(90)}")
     expect tab.texts(css(".played-down .about > *")) == ["Feb 9, 2027, 3:00 AM", "bo"]
     expect played_down(tab)
       == ["85%", "Now a false alarm at 85%. Last changed Mar 1, 2027, 9:00 AM."]
-    tab.visit("/proposals/{propose(ann, disk, 90)}")
+    tab.visit("/proposals/{us.ann.send(Server.proposals.propose(disk, 90, ""))}")
     expect tab.count(css(".played-down")) == 0
   })
 }
 
 test "it doesn't hold down the suggested threshold" {
   play(() => {
-    ann = joined("ann")
-    cpu = add_alert(ann)
-    _ = (log_alarm(ann, cpu, 1, 88, :needless), log_alarm(ann, cpu, 2, 95, :real))
-    without_it = ann.send(Server.overview.all())
-    delete_alarm(ann, log_alarm(ann, cpu, 9, 85, :real))
-    expect ann.send(Server.overview.all()) == without_it
+    us = team()
+    _ = (log_alarm(us.ann, us.cpu, 1, 88, :needless), log_alarm(us.ann, us.cpu, 2, 95, :real))
+    without_it = us.ann.send(Server.overview.all())
+    delete_alarm(us.ann, log_alarm(us.ann, us.cpu, 9, 85, :real))
+    expect us.ann.send(Server.overview.all()) == without_it
     expect without_it.standings[0].headroom?.threshold == 95
   })
 }
@@ -160,16 +151,15 @@ test "it doesn't hold down the suggested threshold" {
 test "a deletion that races a proposal's closing leaves the problem on the record, once" {
   set_time_limit(2m)
   play(() => {
-    (ann, bo) = (joined("ann"), joined("bo"))
-    cpu = add_alert(ann)
-    proposal = propose(ann, cpu, 90)
-    case = case_seen_by(bo, log_alarm(bo, cpu, 9, 85, :real))
+    us = team()
+    proposal = us.propose(90)
+    case = case_seen_by(us.bo, log_alarm(us.bo, us.cpu, 9, 85, :real))
     replies = race([
-      bo.new_call(Server.alarms.delete(Seen.of(case))),
-      ann.new_call(Server.proposals.withdraw(proposal)),
+      us.bo.new_call(Server.alarms.delete(Seen.of(case))),
+      us.ann.new_call(Server.proposals.withdraw(proposal)),
     ])
 
-    page = page_seen_by(ann, proposal)
+    page = page_seen_by(us.ann, proposal)
     expect replies.all(reply => reply.status() == 200)
     expect page.replay.missed + page.played_down.map(it => it.case) == [case]
   })
@@ -233,16 +223,16 @@ fn expected_counts(lives: [Life], threshold: Reading) -> List<Text> {
 }
 
 // Takes a step that's about an alarm, both on the server and in the model.
-fn change_alarm(edit lives: List<Life>, ann: TestClient, cpu: Str, step: Step, minute: Int) {
+fn change_alarm(edit lives: List<Life>, us: Team, step: Step, minute: Int) {
   (:record(slot, _, _) | :relabel(slot) | :delete(slot)) = step else return
   found = lives.find_where(it => it.slot == slot and not it.is_deleted)
   if step is :record(_, level, label) {
     report = report_of(slot + 1, level.percent, label, note: "Written at {minute}")
     if found is some(at) {
-      correct_alarm(ann, lives[at].id, it => { it = report })
+      correct_alarm(us.ann, lives[at].id, it => { it = report })
       lives[at].versions.push(report)
     } else {
-      id = ann.send(Server.alarms.log(cpu, report))
+      id = us.ann.send(Server.alarms.log(us.cpu, report))
       lives.push(Life { id, slot, versions: [report], changed: minute })
     }
   }
@@ -252,10 +242,10 @@ fn change_alarm(edit lives: List<Life>, ann: TestClient, cpu: Str, step: Step, m
   if step is :relabel(_) {
     was = life.present() else panic("it isn't deleted")
     label: Answer = if was.label is :real { :needless } else { :real }
-    relabel_alarm(ann, life.id, label)
+    relabel_alarm(us.ann, life.id, label)
     life.versions.push(Report { ..was, label })
   } else if step is :delete(_) {
-    delete_alarm(ann, life.id)
+    delete_alarm(us.ann, life.id)
     life.is_deleted = true
   }
 }
@@ -267,20 +257,20 @@ test "whatever is done to its alarms, a proposal shows each problem that it woul
 ) {
   set_time_limit(2m)
   play(() => {
-    ann = joined("ann")
-    (cpu, tab) = (add_alert(ann), ann.open_tab("/"))
+    us = team()
+    tab = us.ann.open_tab("/")
     var lives = List<Life>(), open: Tuning? = none, closed = Map<Text, List<Text>>()
     beginning: List<Step> = [:record(0, first_levels.0, :real), :record(2, first_levels.1, :real)]
     for minute, step in beginning + steps + [:tune(last_level)] {
-      change_alarm(edit lives, ann, cpu, step, minute)
+      change_alarm(edit lives, us, step, minute)
       if step is :tune(level) {
         if open.take() is some(ending) {
-          ann.send(Server.proposals.withdraw(ending.id))
+          us.ann.send(Server.proposals.withdraw(ending.id))
           closed[ending.id] = expected_list(lives, ending)
         } else {
           threshold = level.percent
           began_with = lives.filter(it => is_real_below(it.present(), threshold)).map(it => it.id)
-          open = Tuning { id: propose(ann, cpu, threshold), threshold, began_with }
+          open = Tuning { id: us.propose(threshold), threshold, began_with }
         }
       }
 

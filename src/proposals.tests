@@ -10,7 +10,7 @@ import ./helpers/requests {
   add_alert, adoption, alert_seen_by, case_seen_by, describe_alert, log_alarm, page_seen_by, race,
   relabel_alarm,
 }
-import ./helpers/team { team }
+import ./helpers/team { team_with_history }
 import ./main { play }
 import ./people
 
@@ -18,7 +18,7 @@ with scenarios
 
 test "an owner proposes the threshold that they tried, and then withdraws it" with test_tabs {
   play(() => {
-    us = team()
+    us = team_with_history()
     tab = us.ann.open_tab("/alerts/{us.cpu}")
     expect tab.is_disabled("Propose")
     tab.type("Threshold to try", "90")
@@ -42,7 +42,7 @@ test "an owner proposes the threshold that they tried, and then withdraws it" wi
 test "only the owner proposes or withdraws, even if the other is a lead or an admin"
     with test_tabs {
   play(() => {
-    us = team()
+    us = team_with_history()
     others = [copy us.bo, copy us.lee, signed_in("admin")]
     refusal = "Only an alert's owner can make or withdraw a proposal for it."
     for other in others {
@@ -60,7 +60,7 @@ test "only the owner proposes or withdraws, even if the other is a lead or an ad
 
 test "a proposal has to be higher than the current threshold" {
   play(() => {
-    us = team()
+    us = team_with_history()
     expect us.propose(each(79.999, 80)) fails e
       and e.message == "A proposal has to be higher than the current threshold, 80%."
     _ = us.propose(80.001)
@@ -69,7 +69,7 @@ test "a proposal has to be higher than the current threshold" {
 
 test "an alert has one open proposal at a time" with test_tabs {
   play(() => {
-    us = team()
+    us = team_with_history()
     _ = us.propose(90)
     expect us.propose(95) fails e and e.message.contains("already has an open proposal")
     tab = us.ann.open_tab("/alerts/{us.cpu}?trying=95")
@@ -82,7 +82,7 @@ test "an alert has one open proposal at a time" with test_tabs {
 test "of two proposals and a retirement at once, exactly one goes through" {
   set_time_limit(2m)
   play(() => {
-    us = team()
+    us = team_with_history()
     replies = race([
       us.ann.new_call(Server.proposals.propose(us.cpu, 85, "")),
       us.ann.new_call(Server.proposals.propose(us.cpu, 90, "")),
@@ -100,7 +100,7 @@ test "of two proposals and a retirement at once, exactly one goes through" {
 test "a change of unit that races an adoption never reaches the proposal" {
   set_time_limit(2m)
   play(() => {
-    us = team()
+    us = team_with_history()
     id = us.propose(90)
     was = copy alert_seen_by(us.ann, us.cpu).value.details
     change = Edit.of(was, AlertDetails { ..was, unit: "s" })
@@ -118,7 +118,7 @@ test "a change of unit that races an adoption never reaches the proposal" {
 
 test "an open proposal follows the logbook, and a closed one doesn't" {
   play(() => {
-    us = team()
+    us = team_with_history()
     id = us.propose(90)
     _ = log_alarm(us.bo, us.cpu, 26, 89, :real)
     expect page_seen_by(us.bo, id).replay.missed.size == 2
@@ -130,7 +130,7 @@ test "an open proposal follows the logbook, and a closed one doesn't" {
 
 test "an alert's unit can't change under an open proposal, though its name can" with test_tabs {
   play(() => {
-    us = team()
+    us = team_with_history()
     id = us.propose(90)
     adopting = adoption(us.lee, id)
     tab = each(copy us.ann, copy us.lee).open_tab("/alerts/{us.cpu}/settings")
@@ -147,7 +147,7 @@ test "an alert's unit can't change under an open proposal, though its name can" 
 
 test "a closed proposal reads the same after its alert gets another name and unit" with test_tabs {
   play(() => {
-    us = team()
+    us = team_with_history()
     describe_alert(us.ann, us.cpu, "Latency", "ms")
     id = us.propose(90)
     match each(Verdict.all) {
@@ -170,7 +170,7 @@ test "a closed proposal reads the same after its alert gets another name and uni
 // A proposal looks its people up by id, and these are the only calls that write a name.
 test "the people on a closed proposal can't be renamed or removed" {
   play(() => {
-    us = team()
+    us = team_with_history()
     id = us.propose(90)
     us.lee.send(adoption(us.lee, id))
     (admin, page, name) = (signed_in("admin"), page_seen_by(us.bo, id), each("ann", "lee"))
@@ -184,11 +184,11 @@ test "the people on a closed proposal can't be renamed or removed" {
 
 test "a proposal points out the problems that have joined or left its list" with test_tabs {
   play(() => {
-    us = team()
+    us = team_with_history()
     tab = us.lee.open_tab("/proposals/{us.propose(91)}")
     expect tab.count(css(".drift")) == 0
 
-    relabel_alarm(us.bo, us.leak, :needless)
+    relabel_alarm(us.bo, us.leak(), :needless)
     _ = log_alarm(us.bo, us.cpu, 26, 87, :real)
     tab.reload()
     expect tab.texts(css(".joined .peak")) == ["87%"] and tab.texts(css(".left .peak")) == ["88%"]
@@ -199,11 +199,11 @@ test "a proposal points out the problems that have joined or left its list" with
 
 test "a proposal shows how a missed problem read before it was played down" with test_tabs {
   play(() => {
-    us = team()
+    us = team_with_history()
     id = us.propose(91)
-    was = copy case_seen_by(us.bo, us.leak).report
+    was = copy case_seen_by(us.bo, us.leak()).report
     milder = Report { ..was, peak: 80, note: "Nothing much" }
-    _ = us.bo.send(Server.alarms.correct(us.leak, Edit.of(was, milder)))
+    _ = us.bo.send(Server.alarms.correct(us.leak(), Edit.of(was, milder)))
 
     tab = us.lee.open_tab("/proposals/{id}")
     expect tab.texts(css(".missed .peak, .missed .note")) == ["90%", "80%", "Nothing much"]
@@ -215,7 +215,7 @@ test "whatever is corrected in an alarm, the notice shows exactly if the missed 
     with test_tabs {
   set_time_limit(2m)
   play(() => {
-    us = team()
+    us = team_with_history()
     alarm = log_alarm(us.bo, us.cpu, 26, each(85, 95), each(answers))
     id = us.propose(90)
     first = copy page_seen_by(us.lee, id).replay.missed
@@ -241,7 +241,7 @@ test "whatever is corrected in an alarm, the notice shows exactly if the missed 
 
 test "the list has the open proposals, oldest first, and the record, newest first" with test_tabs {
   play(() => {
-    us = team()
+    us = team_with_history()
     tab = us.bo.open_tab("/proposals")
     expect tab.is_visible("Nothing is waiting for a lead.") and tab.count(css("nav .count")) == 0
 

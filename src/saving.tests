@@ -7,11 +7,11 @@ import ./alerts
 import ./file_labels { alarms_of }
 import ./helpers/requests { delete_alarm }
 import ./helpers/samples { february, in_march, report_of }
+import ./helpers/team { Team, team }
 import ./import_screen { previewing }
-import ./imports { Crew, crew, unlabelled_file }
+import ./imports { unlabelled_file }
 import ./labelling { about_to_label, offered_to_bo }
 import ./main { play }
-import ./proposals
 
 with scenarios, test_tabs
 
@@ -21,7 +21,7 @@ fn messages(tab: BrowserTab) -> List<Text> {
 }
 
 // CPU has a false alarm at 08:57, and Bo sends one for 09:00.
-fn asked_if_different(us: Crew) -> BrowserTab {
+fn asked_if_different(us: Team) -> BrowserTab {
   earlier = Report { ..report_of(1, 85, :needless), fired_at: february(28) + 30h - 3m }
   _ = us.ann.send(Server.alarms.log(us.cpu, earlier))
   tab = us.bo.open_tab("/log?alert={us.cpu}")
@@ -34,7 +34,7 @@ fn asked_if_different(us: Crew) -> BrowserTab {
 
 test "an alarm that's logged after a question is only said to be logged" {
   play(() => {
-    us = crew()
+    us = team()
     tab = asked_if_different(us)
     tab.click("Yes, log it")
     expect alarms_of(us) == ["85 needless by ann", "99 real by bo: db down"]
@@ -44,7 +44,7 @@ test "an alarm that's logged after a question is only said to be logged" {
 
 test "an alarm that's labelled in place of logging one is only said to be labelled" {
   play(() => {
-    us = crew()
+    us = team()
     tab = offered_to_bo(us)
     tab.click("Woke someone")
     for key in ["enter", "tab", "tab", "enter"] { tab.press(key) }
@@ -55,7 +55,7 @@ test "an alarm that's labelled in place of logging one is only said to be labell
 
 test "a unit that's changed after a question is saved, and nothing says that it may not be" {
   play(() => {
-    us = crew()
+    us = team()
     _ = us.bo.send(Server.alarms.log(us.cpu, report_of(1, 85, :needless)))
     tab = us.ann.open_tab("/alerts/{us.cpu}/settings")
     tab.type("Unit", "ms")
@@ -68,7 +68,7 @@ test "a unit that's changed after a question is saved, and nothing says that it 
 
 test "a yes that's refused says why at the field, and a later save leaves no notice" {
   play(() => {
-    us = crew()
+    us = team()
     tab = asked_if_different(us)
     same = Report { ..report_of(1, 81, :real), fired_at: february(28) + 30h }
     _ = us.lee.send(Server.alarms.log(us.cpu, same, us.alarm_at(85)))
@@ -84,7 +84,7 @@ test "a yes that's refused says why at the field, and a later save leaves no not
 
 test "if the alarm to ask about has just gone, another press logs theirs with no notice" {
   play(() => {
-    us = crew()
+    us = team()
     tab = asked_if_different(us)
     press(tab, ["No, it's the same"])
     tab.set_network(:late_request(2s), only: "logbook/nearby")
@@ -123,7 +123,7 @@ type Save =
   | invite
 
 // Types what the save needs, and returns the tab and the button that finishes it.
-fn about_to(save: Save, us: Crew) -> (BrowserTab, Text) {
+fn about_to(save: Save, us: Team) -> (BrowserTab, Text) {
   leak = us.ann.send(Server.alarms.log(us.cpu, report_of(1, 88, :real)))
   settings = "/alerts/{us.cpu}/settings"
   match save {
@@ -181,7 +181,7 @@ fn about_to(save: Save, us: Crew) -> (BrowserTab, Text) {
       (tab, "Make the proposal")
     }
     :reject | :adopt_after_question | :adopt_after_change => {
-      id = us.ann.send(Server.proposals.propose(us.cpu, 90, ""))
+      id = us.propose(90)
       tab = typed_in(us.lee, "/proposals/{id}", "A note for the record", "We talked")
       if save is :reject { return (tab, "Reject") }
       press(tab, ["Adopt 90%"])
@@ -219,7 +219,7 @@ fn press(tab: BrowserTab, buttons: [Str]) {
 test "no save that works leaves a notice, then or on going back to its form" {
   set_time_limit(2m)
   play(() => {
-    (tab, button) = about_to(each(Save.all), crew())
+    (tab, button) = about_to(each(Save.all), team())
     path = tab.address()
     tab.set_network(each(:ok, :lost_reply(1)))
     tab.click(button)

@@ -8,18 +8,18 @@ import ./alerts { AlertDetails }
 import ./helpers/accounts { joined, sign_in_by_form }
 import ./helpers/requests { add_alert, import_file, relabel_alarm }
 import ./helpers/samples { report_of }
-import ./helpers/team { team }
+import ./helpers/team { team, team_with_history }
 import ./import_screen { choose }
-import ./imports { crew }
 import ./main { play }
 import ./pager_file { march }
 import ./proposals
+import ./imports
 
 with scenarios, test_tabs
 
 test "a visitor gets the sign-in form in place of each screen" {
   play(() => {
-    us = team()
+    us = team_with_history()
     proposal = us.propose(90)
     for path in [
       "/",
@@ -28,7 +28,7 @@ test "a visitor gets the sign-in form in place of each screen" {
       "/import",
       "/unlabelled",
       "/alarms",
-      "/alarms/{us.leak}",
+      "/alarms/{us.leak()}",
       "/alerts/{us.cpu}",
       "/proposals",
       "/proposals/{proposal}",
@@ -51,7 +51,7 @@ test "a link to something that isn't there says so" {
 test "no link in the top bar loses what's typed: it stays, or it's there again after Back" {
   set_time_limit(2m)
   play(() => {
-    us = team()
+    us = team_with_history()
     for (path, field) in [
       ("/log", "What happened"),
       ("/log?alert={us.cpu}", "What happened"),
@@ -163,7 +163,7 @@ test "the longest names and the largest numbers fit on a phone" {
 test "no run of clicks and typing breaks a screen" {
   set_time_limit(2m)
   play(() => {
-    us = team()
+    us = team_with_history()
     tab = if each(true, false) {
       us.ann.open_tab("/alerts/{us.cpu}")
     } else {
@@ -177,7 +177,7 @@ test "no run of clicks and typing breaks a screen" {
 test "nor does one among unlabelled alarms" {
   set_time_limit(2m)
   play(() => {
-    us = crew()
+    us = team()
     _ = import_file(us.ann, march)
     us.ann.open_tab("/unlabelled").run_random_steps(40)
   })

@@ -9,16 +9,16 @@ import ./helpers/requests {
   alert_seen_by, correct_alarm, delete_alarm, import_file, labelling, log_by_hand, race,
   relabel_alarm,
 }
-import ./imports { crew, unlabelled_file }
+import ./helpers/team { team }
+import ./imports { unlabelled_file }
 import ./main { play }
 import ./pager_file { march }
-import ./proposals
 
 with scenarios, test_tabs
 
 test "only its importer sees an import or takes it back, and what others labelled stays" {
   play(() => {
-    us = crew()
+    us = team()
     id = import_file(us.ann, march)
     us.bo.send(labelling(us.alarm_at(85), :needless))
     for other in [copy us.bo, copy us.lee, signed_in("admin")] {
@@ -40,7 +40,7 @@ test "only its importer sees an import or takes it back, and what others labelle
     expect us.cases().map(it => "{it.report.peak} {it.logged_by} {it.is_imported}")
       == ["85 bo true"]
 
-    tab.visit("/proposals/{us.ann.send(Server.proposals.propose(us.cpu, 90, ""))}")
+    tab.visit("/proposals/{us.propose(90)}")
     expect tab.texts(css(".outcome h2")) == ["1 false alarm saved", "0 real problems missed"]
     expect tab.texts(css(".played-down .peak, .played-down .note, .played-down strong:not(.peak)"))
       == ["88%", "Memory leak", "Now deleted."]
@@ -49,7 +49,7 @@ test "only its importer sees an import or takes it back, and what others labelle
 
 test "it's just as deleting each alarm would be, and leaves the importer's other alarms alone" {
   play(() => {
-    us = crew()
+    us = team()
     id = import_file(us.ann, march)
     _ = (
       import_file(us.ann, unlabelled_file([("10T03:00", 83)])),
@@ -68,7 +68,7 @@ test "it's just as deleting each alarm would be, and leaves the importer's other
     }
 
     expect us.cases().map(it => "{it.report.peak}") == ["83", "81"]
-    tab = us.ann.open_tab("/proposals/{us.ann.send(Server.proposals.propose(us.cpu, 95, ""))}")
+    tab = us.ann.open_tab("/proposals/{us.propose(95)}")
     deleted = "Now deleted. Last changed Mar 1, 2027, 10:00 AM."
     expect tab.texts(css(".played-down .peak, .played-down .present"))
       == ["88%", deleted, "85%", deleted]
@@ -77,7 +77,7 @@ test "it's just as deleting each alarm would be, and leaves the importer's other
 
 test "a file that was taken back can be imported again, and taken back from a retired alert" {
   play(() => {
-    us = crew()
+    us = team()
     first = import_file(us.bo, march)
     expect us.bo.send(Server.imports.take_back(first)) == 5
     second = import_file(us.bo, march)
@@ -114,7 +114,7 @@ test "it deletes only the alarms that the import added, and undoes none of its l
 test "a label that races a taking back either keeps its alarm or is refused" {
   set_time_limit(2m)
   play(() => {
-    us = crew()
+    us = team()
     id = import_file(us.ann, march)
     replies = race([
       us.ann.new_call(Server.imports.take_back(id)),

@@ -4,27 +4,23 @@ import test_tabs { BrowserTab, css }
 import server/scenarios { becomes_true, kill, start, wait }
 import ../share/readings { Reading }
 import ../share/replay { list_has_changed, unlabelled_have_changed }
-import ./alerts
 import ./decisions { Review }
 import ./helpers/requests {
   adoption, confirmation, delete_alarm, import_file, labelling, log_alarm, page_seen_by, race,
 }
-import ./imports { Crew, crew, unlabelled_file }
+import ./helpers/team { Team, team }
+import ./imports { unlabelled_file }
 import ./main { play }
 import ./pager_file { march }
 import ./proposals
 
 with scenarios, test_tabs
 
-// The crew, once Ann has imported the March file.
-fn imported() -> Crew {
-  us = crew()
+// The team, once Ann has imported the March file.
+fn imported() -> Team {
+  us = team()
   _ = import_file(us.ann, march)
   us
-}
-
-fn propose(us: Crew, threshold: Reading) -> Text {
-  us.ann.send(Server.proposals.propose(us.cpu, threshold, ""))
 }
 
 fn score(tab: BrowserTab) -> List<Text> { tab.texts(css(".outcome h2")) }
@@ -77,10 +73,10 @@ test "an unlabelled alarm holds down the suggestion, and is listed apart until i
 
 test "a notebook with no unlabelled alarm only mentions them in the alerts' count" {
   play(() => {
-    us = crew()
+    us = team()
     _ = log_alarm(us.bo, us.cpu, 9, 85, :real)
-    us.ann.send(Server.proposals.withdraw(propose(us, 90)))
-    (id, home) = (propose(us, 90), us.lee.open_tab("/"))
+    us.ann.send(Server.proposals.withdraw(us.propose(90)))
+    (id, home) = (us.propose(90), us.lee.open_tab("/"))
     expect home.texts(css("main")).join("").split_text("nlabelled").list().size == 2
     expect home.texts(css("tr > :nth-child(6)")) == ["Unlabelled", "0"]
     for path in ["/proposals", "/alerts/{us.cpu}?trying=90", "/proposals/{id}"] {
@@ -91,7 +87,7 @@ test "a notebook with no unlabelled alarm only mentions them in the alerts' coun
 
 test "the last 30 days count an unlabelled alarm as neither false nor real" {
   play(() => {
-    us = crew()
+    us = team()
     _ = import_file(us.ann, march.replace("2026-03", "2027-02"))
     tab = us.bo.open_tab("/")
     expect tab.texts(css(".stats dd:first-of-type")) == ["5", "2", "1", "1"]
@@ -102,11 +98,11 @@ test "the last 30 days count an unlabelled alarm as neither false nor real" {
 
 test "an alert that has only unlabelled alarms has a chart, and nothing to save" {
   play(() => {
-    us = crew()
+    us = team()
     _ = import_file(us.ann, unlabelled_file([("01T03:00", 85)]))
     expect us.bo.open_tab("/").texts(css("tbody tr > *"))
       == ["CPU", "ann", "80%", "0", "0", "1 to label", "None"]
-    tab = us.bo.open_tab("/proposals/{propose(us, 90)}")
+    tab = us.bo.open_tab("/proposals/{us.propose(90)}")
     expect score(tab)
       == ["0 false alarms saved", "0 real problems missed", "1 unlabelled alarm silenced"]
     expect tab.count(css(".plot .mark")) == 1
@@ -114,8 +110,6 @@ test "an alert that has only unlabelled alarms has a chart, and nothing to save"
 }
 
 // ## Adopting
-
-fn threshold_of(us: Crew) -> Reading { us.ann.send(Server.alerts.one(us.cpu)).alert.threshold }
 
 // Presses Adopt and accepts. Returns the question.
 fn adopt(tab: BrowserTab, threshold: Str) -> Text {
@@ -128,17 +122,17 @@ fn adopt(tab: BrowserTab, threshold: Str) -> Text {
 test "an unlabelled alarm that joins the list stops the adoption once, and the record keeps the list" {
   play(() => {
     us = imported()
-    tab = us.lee.open_tab("/proposals/{propose(us, 86)}")
+    tab = us.lee.open_tab("/proposals/{us.propose(86)}")
 
     // Lee's screen may or may not have had time to show it.
     _ = import_file(us.bo, unlabelled_file([("10T03:00", 83)]))
     wait(each(0s, 5s))
     _ = adopt(tab, "86%")
-    expect tab.has_text(css("body"), unlabelled_have_changed) and threshold_of(us) == 80
+    expect tab.has_text(css("body"), unlabelled_have_changed) and us.threshold() == 80
 
     wait(5s)
     expect adopt(tab, "86%").starts_with("2 unlabelled alarms would have been silenced")
-    expect threshold_of(us) == 86 and tab.texts(css(".unlabelled .peak")) == ["83%", "85%"]
+    expect us.threshold() == 86 and tab.texts(css(".unlabelled .peak")) == ["83%", "85%"]
 
     as_closed = tab.texts(css("main"))
     us.bo.send(labelling(us.alarm_at(83), :real))
@@ -155,7 +149,7 @@ test "an unlabelled alarm that joins the list stops the adoption once, and the r
     expect tab.texts(css("tbody tr > :nth-child(5)"))
       == ["1 more now silent 1 unlabelled now silent 1"]
 
-    _ = propose(us, 90)
+    _ = us.propose(90)
     tab.reload()
     expect tab.is_visible("4 of these are silent already.")
   })
@@ -164,39 +158,39 @@ test "an unlabelled alarm that joins the list stops the adoption once, and the r
 test "one that would survive, or that came and went, doesn't stop the adoption" {
   play(() => {
     us = imported()
-    tab = us.lee.open_tab("/proposals/{propose(us, 86)}")
+    tab = us.lee.open_tab("/proposals/{us.propose(86)}")
     peak: Reading = each(86, 83)
     _ = import_file(us.bo, unlabelled_file([("10T03:00", peak)]))
     wait(5s)
     if peak == 83 { delete_alarm(us.bo, us.alarm_at(83)) }
     wait(5s)
-    expect adopt(tab, "86%").starts_with("1 unlabelled alarm would") and threshold_of(us) == 86
+    expect adopt(tab, "86%").starts_with("1 unlabelled alarm would") and us.threshold() == 86
   })
 }
 
 test "the lead is asked about both lists, and may say no" {
   play(() => {
     us = imported()
-    tab = us.lee.open_tab("/proposals/{propose(us, 90)}")
+    tab = us.lee.open_tab("/proposals/{us.propose(90)}")
     tab.click("Adopt 90%")
     expect tab.texts(css("dialog p")) == [
       "1 real problem on record would have gone unnoticed. 1 unlabelled alarm would have been silenced, and may have been real. An adoption can't be undone.",
     ]
     tab.click("Cancel")
-    expect threshold_of(us) == 80
+    expect us.threshold() == 80
   })
 }
 
 test "one that leaves the list as the lead reads it stops their next press" {
   play(() => {
     us = imported()
-    tab = us.lee.open_tab("/proposals/{propose(us, 86)}")
+    tab = us.lee.open_tab("/proposals/{us.propose(86)}")
     us.bo.send(labelling(us.alarm_at(85), :needless))
     wait(5s)
     tab.click("Adopt 86%")
-    expect tab.has_text(css("body"), unlabelled_have_changed) and threshold_of(us) == 80
+    expect tab.has_text(css("body"), unlabelled_have_changed) and us.threshold() == 80
     tab.click("Adopt 86%")
-    expect threshold_of(us) == 86
+    expect us.threshold() == 86
   })
 }
 
@@ -205,7 +199,7 @@ type Change = joins | labelled_false | labelled_real | deleted | swapped
 test "the server refuses an adoption however the unlabelled alarms have changed" {
   play(() => {
     us = imported()
-    (id, change) = (propose(us, 86), each(Change.all))
+    (id, change) = (us.propose(86), each(Change.all))
     stale = adoption(us.lee, id)
     if change is :joins | :swapped {
       _ = import_file(us.bo, unlabelled_file([("10T03:00", 85.999)]))
@@ -224,7 +218,7 @@ test "the server refuses an adoption however the unlabelled alarms have changed"
 test "a page that knows nothing of unlabelled alarms can't adopt past one" {
   play(() => {
     us = imported()
-    blind = Review { proposal_id: propose(us, 86), missed: [] }
+    blind = Review { proposal_id: us.propose(86), missed: [] }
     expect us.lee.send(Server.decisions.adopt(Seen.of(blind), "")) fails e
       and e.message == unlabelled_have_changed
   })
@@ -234,14 +228,14 @@ test "an adoption that races an import is either refused or saved without its al
   set_time_limit(2m)
   play(() => {
     us = imported()
-    id = propose(us, 86)
+    id = us.propose(86)
     replies = race([
       us.lee.new_call(adoption(us.lee, id)),
       us.bo.new_call(confirmation(us.bo, unlabelled_file([("10T03:00", 83)]))),
     ])
 
     was_adopted = replies[0].status() == 200
-    expect replies[1].status() == 200 and (threshold_of(us) == 86) == was_adopted
+    expect replies[1].status() == 200 and (us.threshold() == 86) == was_adopted
     expect page_seen_by(us.lee, id).replay.unlabelled_silenced.size
       == if was_adopted { 1 } else { 2 }
   })

@@ -3,14 +3,14 @@ import test_tabs { css }
 import server/scenarios { becomes_true }
 import ./helpers/accounts { joined }
 import ./helpers/requests { add_alert, adoption, log_alarm, relabel_alarm }
-import ./helpers/team { team }
+import ./helpers/team { team_with_history }
 import ./main { play }
 
 with scenarios, test_tabs
 
 test "a tried threshold shows the false alarms saved beside the real problems missed" {
   play(() => {
-    us = team()
+    us = team_with_history()
     tab = us.bo.open_tab("/alerts/{us.cpu}")
     expect tab.texts(css(".outcome h2")) == ["0 false alarms saved", "0 real problems missed"]
 
@@ -37,7 +37,7 @@ test "a tried threshold shows the false alarms saved beside the real problems mi
 
 test "a lower threshold, or one that isn't a number, gets a reason and no score" {
   play(() => {
-    us = team()
+    us = team_with_history()
     tab = us.bo.open_tab("/alerts/{us.cpu}")
     tab.type("Threshold to try", "79.999")
     expect tab.count(css(".outcome")) == 0
@@ -49,13 +49,13 @@ test "a lower threshold, or one that isn't a number, gets a reason and no score"
 
 test "the hint offers the highest threshold that loses nothing, and follows a relabelling" {
   play(() => {
-    us = team()
+    us = team_with_history()
     tab = us.ann.open_tab("/alerts/{us.cpu}")
     expect tab.has_text(css(".hint"), "peaked at 88%. Stopping there would silence 3 false alarms")
     tab.click("Try 88%")
     expect tab.texts(css(".outcome h2")) == ["3 false alarms saved", "0 real problems missed"]
 
-    relabel_alarm(us.bo, us.leak, :needless)
+    relabel_alarm(us.bo, us.leak(), :needless)
     expect becomes_true(
       5s,
       () => tab.has_text(css(".hint"), "at 90%. Stopping there would silence 4 "),
@@ -94,7 +94,7 @@ test "a replay says when it has no alarms, or no real problems, to go on" {
 
 test "the slider moves the line, and each mark shows where its alarm falls" {
   play(() => {
-    us = team()
+    us = team_with_history()
     tab = us.bo.open_tab("/alerts/{us.cpu}")
     tab.type("Slide the threshold", "90")
     expect tab.value("Threshold to try") == "90" and tab.texts(css(".flag")) == ["90%"]
@@ -112,7 +112,7 @@ test "the slider moves the line, and each mark shows where its alarm falls" {
 
 test "after a raise, the band starts at the new threshold, and the closest calls come first" {
   play(() => {
-    us = team()
+    us = team_with_history()
     us.lee.send(adoption(us.lee, us.propose(85)))
     _ = log_alarm(us.bo, us.cpu, 26, 83, :needless)
     for path in ["/alerts/{us.cpu}?trying=90", "/proposals/{us.propose(90)}"] {
