@@ -4,10 +4,10 @@ import server/two_worlds
 import ./alarms
 import ./alerts
 import ./helpers/accounts { id_of, invited, joined, signed_in }
+import ./helpers/pager_files { march }
 import ./helpers/requests { add_alert, alert_seen_by, confirmation, import_file, log_alarm }
 import ./imports
 import ./main { play }
-import ./pager_file { march }
 import ./people
 import ./proposals
 

@@ -1,9 +1,10 @@
 import ../share/cases { Label }
 import ../share/readings { Reading }
 import ./alarms { rewrite }
+import ./helpers/pager_files { march }
 import ./helpers/samples { february, report_of }
 import ./imports { remember_all, revise_all }
-import ./pager_file { march, rows_of }
+import ./pager_file { rows_of }
 import ./state { Alarm, Alert, AlertDetails }
 
 // Each alert fires at 80%, and has its name for an id.

@@ -1,11 +1,12 @@
 // Importing through the screen.
 import test_tabs { BrowserTab, css }
 import server/scenarios { TestClient, kill, start, wait }
-import ./file_labels { alarms_of, as_exported, as_reviewed, before_review, reviewed }
+import ./helpers/pager_files {
+  as_exported, as_reviewed, before_review, from_excel, march, reviewed,
+}
 import ./helpers/requests { import_file, labelling, log_by_hand }
 import ./helpers/team { team }
 import ./main { play }
-import ./pager_file { from_excel, march }
 
 with scenarios, test_tabs
 
@@ -162,10 +163,10 @@ test "the reviewed file's labels are previewed apart from its alarm, and go in o
     expect gains(tab) == ["CPU", "1", "0", "2", "1"] and skipped(tab) == ["2", "5"]
     expect tab.texts(css(".changed h3, .changed tbody tr > *"))
       == ["1 label would change", "4", "CPU", "False alarm", "Real problem"]
-    expect alarms_of(us) == as_exported
+    expect us.alarms() == as_exported
 
     tab.click("Import 1 alarm and 3 labels")
-    expect tab.is_visible("Imported 1 alarm and 3 labels.") and alarms_of(us) == as_reviewed
+    expect tab.is_visible("Imported 1 alarm and 3 labels.") and us.alarms() == as_reviewed
     choose(tab, "again.csv", reviewed)
     expect skipped(tab) == ["2", "3", "4", "5", "6", "7"]
     expect tab.count(css(".gains, .changed, .preview .primary")) == 0
@@ -185,9 +186,9 @@ test "a file that only sets labels goes in, in its importer's name, and is in th
     }
 
     var expected = copy as_exported
-    expected[1] = "85 needless by bo, woke: Backup, again"
-    expected[4] = "90 real by bo, woke: Bad deploy"
-    expect alarms_of(us) == expected
+    expected[1] = "02T03:00 85 needless by bo, woke: Backup, again"
+    expected[4] = "05T03:00 90 real by bo, woke: Bad deploy"
+    expect us.alarms() == expected
     expect tab.texts(css(".own-imports tbody tr > *"))[1..5] == ["pager.csv", "0", "0", "2"]
   })
 }
@@ -200,7 +201,7 @@ test "a mistake in a matching row keeps every label out" {
       == ["3", "The label has to be real, false or empty."]
     expect tab.count(css(".preview .primary")) == 0
     expect import_file(us.ann, file) fails e and e.message.contains("has 1 mistake")
-    expect alarms_of(us) == as_exported
+    expect us.alarms() == as_exported
   })
 }
 
@@ -216,6 +217,6 @@ test "a label that's given after the preview stops the import once" {
 
     wait(1s)
     tab.click("Import 1 alarm and 2 labels")
-    expect alarms_of(us)[2..] == as_reviewed[2..] and us.cases()[1] == before[1]
+    expect us.alarms()[2..] == as_reviewed[2..] and us.cases()[1] == before[1]
   })
 }

@@ -1,26 +1,14 @@
 import server/scenarios
-import ../share/readings { Reading }
 import ./alerts
+import ./helpers/pager_files { cpu_file, march }
 import ./helpers/requests {
   add_alert, alert_seen_by, confirmation, correct_alarm, delete_alarm, import_file, log_by_hand,
   race, relabel_alarm,
 }
 import ./helpers/team { team }
 import ./main { play }
-import ./pager_file { march }
 
 with scenarios
-
-// A file of unlabelled alarms for CPU, each with a time in March 2026, such as "10T03:00", and a
-// reading.
-pub fn unlabelled_file(rows: [(Text, Reading)]) -> Text {
-  "alert,fired_at,peak" + rows.map(((at, peak)) => "\nCPU,2026-03-{at}Z,{peak}").join("")
-}
-
-// A file of CPU's rows for March 1, 2026, such as "03:00:27Z,85,real".
-pub fn file_with(rows: [Str]) -> Text {
-  "alert,fired_at,peak,label" + rows.map(row => "\nCPU,2026-03-01T{row}").join("")
-}
 
 test "an import adds what its preview said, in the importer's name, and only once" {
   play(() => {
@@ -40,8 +28,8 @@ test "an import adds what its preview said, in the importer's name, and only onc
 test "a file with a mistake adds nothing, even if the caller says that it has none" {
   play(() => {
     us = team()
-    good = unlabelled_file([("01T03:00", 85)])
-    bad = unlabelled_file([("01T03:00", 85), ("02T03:00", 79)])
+    good = cpu_file(["01T03:00Z,85"])
+    bad = cpu_file(["01T03:00Z,85", "02T03:00Z,79"])
     expect import_file(us.ann, bad) fails e and e.message.contains("has 1 mistake")
     forged = Seen.of(us.ann.send(Server.imports.preview(good)))
     expect us.ann.send(Server.imports.confirm(forged, "", bad)) fails e
@@ -87,7 +75,7 @@ test "of two imports and an alarm that's logged at once, each does all that it s
     us = team()
     replies = race([
       us.ann.new_call(confirmation(us.ann, march)),
-      us.lee.new_call(confirmation(us.lee, unlabelled_file([("01T03:00", 82), ("20T03:00", 83)]))),
+      us.lee.new_call(confirmation(us.lee, cpu_file(["01T03:00Z,82", "20T03:00Z,83"]))),
       us.bo.new_call(log_by_hand("03T03:05", us.cpu)),
     ])
 

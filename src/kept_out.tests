@@ -1,10 +1,10 @@
 // A preview's warning of the real problems that a false alarm keeps out.
 import test_tabs { BrowserTab, css }
 import server/scenarios
+import ./helpers/pager_files { cpu_file }
 import ./helpers/requests { log_by_hand, relabel_alarm }
 import ./helpers/team { team }
 import ./import_screen { choose, gains, previewing, skipped }
-import ./imports { file_with }
 import ./main { play }
 
 with scenarios, test_tabs
@@ -18,13 +18,13 @@ test "real problems that are kept out are listed above the other skipped rows, e
     _ = us.bo.send(log_by_hand("01T05:00", us.cpu, :real))
     (by_hand, file) = (
       us.cases(),
-      file_with([
-        "03:00:27Z,85,real",
-        "03:10:00Z,88,real",
-        "03:00:00Z,85,real",
-        "03:05:00Z,85,false",
-        "05:00:27Z,85,real",
-        "03:10:01Z,90,real",
+      cpu_file([
+        "01T03:00:27Z,85,real",
+        "01T03:10:00Z,88,real",
+        "01T03:00:00Z,85,real",
+        "01T03:05:00Z,85,false",
+        "01T05:00:27Z,85,real",
+        "01T03:10:01Z,90,real",
       ]),
     )
 
@@ -48,7 +48,7 @@ test "real problems that are kept out are listed above the other skipped rows, e
 
 test "the earlier of two false alarms is given, and a real problem nearby ends the warning" {
   play(() => {
-    (us, file) = (team(), file_with(["03:08:00Z,85,real"]))
+    (us, file) = (team(), cpu_file(["01T03:08:00Z,85,real"]))
     later = us.bo.send(log_by_hand("01T03:16", us.cpu))
     _ = us.bo.send(log_by_hand("01T03:00", us.cpu))
     tab = previewing(us.ann, file)

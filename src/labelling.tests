@@ -3,16 +3,13 @@ import calls { Seen }
 import test_tabs { BrowserTab, css }
 import server/scenarios { wait }
 import ../share/cases { answers }
-import ../share/readings { Reading }
 import ./alarms
-import ./file_labels { alarms_of }
+import ./helpers/pager_files { cpu_file, march }
 import ./helpers/requests {
   add_alert, case_seen_by, correct_alarm, delete_alarm, import_file, labelling, race, relabel_alarm,
 }
 import ./helpers/team { Team, team }
-import ./imports { unlabelled_file }
 import ./main { play }
-import ./pager_file { march }
 
 with scenarios, test_tabs
 
@@ -175,7 +172,7 @@ test "labelling the last alarm of the last page leaves the rest in view, until t
 
     _ = import_file(
       us.ann,
-      unlabelled_file(List.filled_by(26, i => ("{(i + 1).zero_pad(2)}T03:00", Reading(106 - i)))),
+      cpu_file(List.filled_by(26, i => "{(i + 1).zero_pad(2)}T03:00Z,{106 - i}")),
     )
     tab.visit("/unlabelled?page=2")
     expect listed(tab) == ["CPU", "106%"]
@@ -190,7 +187,7 @@ test "labelling the last alarm of the last page leaves the rest in view, until t
 // Ann has imported an unlabelled alarm at 03:00. Bo logs a real problem for 03:03, and is offered
 // that one to label.
 pub fn offered_to_bo(us: Team) -> BrowserTab {
-  _ = import_file(us.ann, unlabelled_file([("01T03:00", 85)]))
+  _ = import_file(us.ann, cpu_file(["01T03:00Z,85"]))
   tab = us.bo.open_tab("/log?alert={us.cpu}")
   tab.type("When it fired", "2026-03-01T03:03")
   tab.type("Highest reading", "85")
@@ -206,7 +203,7 @@ pub type Place = offer | own_screen | list
 // Bo's tab, in which he has the note "DB down" for an unlabelled alarm.
 pub fn about_to_label(us: Team, place: Place) -> BrowserTab {
   if place is :offer { return offered_to_bo(us) }
-  _ = import_file(us.ann, unlabelled_file([("01T03:00", 85)]))
+  _ = import_file(us.ann, cpu_file(["01T03:00Z,85"]))
   tab = us.bo.open_tab(if place is :list { "/unlabelled" } else { "/alarms/{us.alarm_at(85)}" })
   tab.type(css(".labelling textarea"), "DB down")
   tab
@@ -218,13 +215,13 @@ test "Enter on the tick gives no label, and Enter on a label's button gives that
     tab = about_to_label(us, each(Place.all))
     tab.click("Woke someone")
     tab.press("enter")
-    expect alarms_of(us) == ["85 unlabelled by ann"]
+    expect us.alarms() == ["01T03:00 85 unlabelled by ann"]
     expect tab.is_checked("Woke someone") and tab.value(css(".labelling textarea")) == "DB down"
 
     tab.press("tab")
     tab.press("tab")
     tab.press("enter")
-    expect alarms_of(us) == ["85 real by bo, woke: DB down"]
+    expect us.alarms() == ["01T03:00 85 real by bo, woke: DB down"]
   })
 }
 
@@ -232,12 +229,12 @@ test "Enter on the tick gives no label, and Enter on a label's button gives that
 // added later fails this until it's listed.
 fn expect_no_label_by_keys(us: Team, tab: BrowserTab, form: Str, fields: [Str]) {
   expect tab.count(css("{form} :is(input:not([type=radio]), select, textarea)")) == fields.size
-  before = alarms_of(us)
+  before = us.alarms()
   for field in fields {
     for key in ["enter", "shift+enter", "ctrl+enter", "meta+enter"] {
       tab.press_in(css("{form} {field}"), key)
       wait(1s)
-      expect (field, key, alarms_of(us)) == (field, key, before)
+      expect (field, key, us.alarms()) == (field, key, before)
     }
   }
 }
@@ -272,6 +269,6 @@ test "each label's own button gives that label, by pointer or keyboard" {
     tab = about_to_label(us, each(Place.all))
     button = css(".labelling button", text: label.title)
     if each(true, false) { tab.click(button) } else { tab.press_in(button, each("enter", "space")) }
-    expect alarms_of(us) == ["85 {label.name} by bo: DB down"]
+    expect us.alarms() == ["01T03:00 85 {label.name} by bo: DB down"]
   })
 }

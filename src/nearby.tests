@@ -151,14 +151,14 @@ fn beside_imports() -> Team {
   us
 }
 
-fn summaries(us: Team) -> List<Text> {
-  us.cases().map(it => "{it.report.peak} {it.report.label.name} {it.logged_by}")
-}
-
 test "logging that's questioned or refused because of an unlabelled alarm offers to label it" {
   play(() => {
     us = beside_imports()
-    expect summaries(us) == ["81 real bo", "83 unlabelled ann", "84 unlabelled ann"]
+    expect us.alarms() == [
+      "09T03:00 81 real by bo",
+      "09T03:10 83 unlabelled by ann",
+      "09T03:12 84 unlabelled by ann, woke: From the pager",
+    ]
 
     time = each("03:15", "03:12")
     tab = log_by_form(us.bo, us.cpu, time, "85")
@@ -170,8 +170,11 @@ test "logging that's questioned or refused because of an unlabelled alarm offers
 
     tab.click("Real problem: that alarm")
     expect tab.is_visible("The alarm is labelled.") and tab.address() == "/alarms"
-    expect summaries(us) == ["81 real bo", "83 unlabelled ann", "84 real bo"]
-    expect us.cases()[2].report.note == "A slow leak" and us.cases()[2].report.woke_someone
+    expect us.alarms() == [
+      "09T03:00 81 real by bo",
+      "09T03:10 83 unlabelled by ann",
+      "09T03:12 84 real by bo, woke: A slow leak",
+    ]
 
     // What they typed isn't waiting in the form for their next alarm.
     tab.click("Log an alarm")
@@ -194,7 +197,11 @@ test "the offer can be turned down, to go back to the form or to log a different
     wait(1s)
     tab.click("Yes, log it")
     expect tab.is_visible("The alarm is logged.")
-    expect summaries(us)[2..] == ["84 unlabelled ann", "85 real bo", "86 unlabelled lee"]
+    expect us.alarms()[2..] == [
+      "09T03:12 84 unlabelled by ann, woke: From the pager",
+      "09T03:15 85 real by bo: A slow leak",
+      "09T03:16 86 unlabelled by lee",
+    ]
   })
 }
 
@@ -208,6 +215,6 @@ test "an alarm that's labelled behind the offer isn't labelled again, or offered
     tab.click("Cancel")
     tab.click("Log alarm")
     expect tab.texts(css(".field-error")) == ["lee has already logged an alarm at that time."]
-    expect summaries(us)[2..] == ["84 needless lee"]
+    expect us.alarms()[2..] == ["09T03:12 84 needless by lee"]
   })
 }

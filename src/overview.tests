@@ -2,10 +2,10 @@ import test_tabs { BrowserTab, css }
 import server/scenarios { wait }
 import ./alerts
 import ./helpers/accounts { joined, signed_in }
+import ./helpers/pager_files { march }
 import ./helpers/requests { add_alert, adoption, alert_seen_by, import_file, log_alarm }
 import ./helpers/team { team, team_with_history }
 import ./main { play }
-import ./pager_file { march }
 
 with scenarios, test_tabs
 

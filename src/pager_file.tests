@@ -1,19 +1,5 @@
 import time
-
-// The ticket's example.
-pub const march = """
-  Alert,Fired_At,Peak,Label,Woke,Note,Incident
-  CPU,2026-03-01T03:00:00Z,82,false,yes,,P1
-  cpu,2026-03-02T04:00:00+01:00,85,,,"Backup, again",P2
-  CPU,2026-03-03T03:00:00Z,84,false,no,,P3
-  CPU,2026-03-04T03:00:00Z,88,real,yes,Memory leak,P4
-  CPU,2026-03-05T03:00:00Z,90,,,,P5
-  Swap,2026-03-06T03:00:00Z,70,,,,P6
-  CPU,2026-03-01T03:00:00Z,82,false,yes,,P1
-  """
-
-// The same file, with a byte order mark and CR LF line ends.
-pub fn from_excel(file: Str) -> Text { "\u{feff}{file.replace("\n", "\r\n")}\r\n" }
+import ./helpers/pager_files { from_excel, march }
 
 // Each row's line, and what it says or why it's unreadable.
 fn read_back(file: Str) -> List<Text> {

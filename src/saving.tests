@@ -4,12 +4,11 @@ import server/scenarios { TestClient, wait }
 import ../share/cases { Report }
 import ./alarms
 import ./alerts
-import ./file_labels { alarms_of }
+import ./helpers/pager_files { cpu_file }
 import ./helpers/requests { delete_alarm }
 import ./helpers/samples { february, in_march, report_of }
 import ./helpers/team { Team, team }
 import ./import_screen { previewing }
-import ./imports { unlabelled_file }
 import ./labelling { about_to_label, offered_to_bo }
 import ./main { play }
 
@@ -37,7 +36,7 @@ test "an alarm that's logged after a question is only said to be logged" {
     us = team()
     tab = asked_if_different(us)
     tab.click("Yes, log it")
-    expect alarms_of(us) == ["85 needless by ann", "99 real by bo: db down"]
+    expect us.alarms() == ["01T08:57 85 needless by ann", "01T09:00 99 real by bo: db down"]
     expect messages(tab) == ["The alarm is logged."]
   })
 }
@@ -48,7 +47,7 @@ test "an alarm that's labelled in place of logging one is only said to be labell
     tab = offered_to_bo(us)
     tab.click("Woke someone")
     for key in ["enter", "tab", "tab", "enter"] { tab.press(key) }
-    expect alarms_of(us) == ["85 real by bo, woke: DB down"]
+    expect us.alarms() == ["01T03:00 85 real by bo, woke: DB down"]
     expect messages(tab) == ["The alarm is labelled."]
   })
 }
@@ -160,7 +159,7 @@ fn about_to(save: Save, us: Team) -> (BrowserTab, Text) {
       tab.type("What happened", "A leak")
       (tab, "Save")
     }
-    :import_file => (previewing(us.ann, unlabelled_file([("01T03:00", 85)])), "Import 1 alarm")
+    :import_file => (previewing(us.ann, cpu_file(["01T03:00Z,85"])), "Import 1 alarm")
     :add_alert => {
       tab = typed_in(us.ann, "/new-alert", "Name", "Disk")
       tab.type("Fires at", "80")

@@ -6,14 +6,14 @@ import ../share/cases { Report }
 import ./alarms
 import ./alerts { AlertDetails }
 import ./helpers/accounts { joined, sign_in_by_form }
+import ./helpers/pager_files { march }
 import ./helpers/requests { add_alert, import_file, relabel_alarm }
 import ./helpers/samples { report_of }
 import ./helpers/team { team, team_with_history }
 import ./import_screen { choose }
-import ./main { play }
-import ./pager_file { march }
-import ./proposals
 import ./imports
+import ./main { play }
+import ./proposals
 
 with scenarios, test_tabs
 

@@ -3,16 +3,15 @@ import calls { Seen }
 import test_tabs { css }
 import server/scenarios { wait }
 import ./alerts
-import ./file_labels { alarms_of, as_reviewed, before_review, reviewed }
 import ./helpers/accounts { signed_in }
+import ./helpers/pager_files { as_reviewed, before_review, cpu_file, march, reviewed }
 import ./helpers/requests {
   alert_seen_by, correct_alarm, delete_alarm, import_file, labelling, log_by_hand, race,
   relabel_alarm,
 }
 import ./helpers/team { team }
-import ./imports { unlabelled_file }
+import ./imports
 import ./main { play }
-import ./pager_file { march }
 
 with scenarios, test_tabs
 
@@ -52,7 +51,7 @@ test "it's just as deleting each alarm would be, and leaves the importer's other
     us = team()
     id = import_file(us.ann, march)
     _ = (
-      import_file(us.ann, unlabelled_file([("10T03:00", 83)])),
+      import_file(us.ann, cpu_file(["10T03:00Z,83"])),
       us.ann.send(log_by_hand("11T03:00", us.cpu)),
     )
     us.ann.send(labelling(us.alarm_at(85), :real))
@@ -107,7 +106,7 @@ test "it deletes only the alarms that the import added, and undoes none of its l
       "This deletes 1 alarm from reviewed.csv: only those that it added",
     ) and tab.has_text(css("dialog"), "It undoes no label")
     tab.click("Take it back")
-    expect alarms_of(us) == as_reviewed[..5]
+    expect us.alarms() == as_reviewed[..5]
   })
 }
 

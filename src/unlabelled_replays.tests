@@ -5,13 +5,12 @@ import server/scenarios { becomes_true, kill, start, wait }
 import ../share/readings { Reading }
 import ../share/replay { list_has_changed, unlabelled_have_changed }
 import ./decisions { Review }
+import ./helpers/pager_files { cpu_file, march }
 import ./helpers/requests {
   adoption, confirmation, delete_alarm, import_file, labelling, log_alarm, page_seen_by, race,
 }
 import ./helpers/team { Team, team }
-import ./imports { unlabelled_file }
 import ./main { play }
-import ./pager_file { march }
 import ./proposals
 
 with scenarios, test_tabs
@@ -99,7 +98,7 @@ test "the last 30 days count an unlabelled alarm as neither false nor real" {
 test "an alert that has only unlabelled alarms has a chart, and nothing to save" {
   play(() => {
     us = team()
-    _ = import_file(us.ann, unlabelled_file([("01T03:00", 85)]))
+    _ = import_file(us.ann, cpu_file(["01T03:00Z,85"]))
     expect us.bo.open_tab("/").texts(css("tbody tr > *"))
       == ["CPU", "ann", "80%", "0", "0", "1 to label", "None"]
     tab = us.bo.open_tab("/proposals/{us.propose(90)}")
@@ -125,7 +124,7 @@ test "an unlabelled alarm that joins the list stops the adoption once, and the r
     tab = us.lee.open_tab("/proposals/{us.propose(86)}")
 
     // Lee's screen may or may not have had time to show it.
-    _ = import_file(us.bo, unlabelled_file([("10T03:00", 83)]))
+    _ = import_file(us.bo, cpu_file(["10T03:00Z,83"]))
     wait(each(0s, 5s))
     _ = adopt(tab, "86%")
     expect tab.has_text(css("body"), unlabelled_have_changed) and us.threshold() == 80
@@ -160,7 +159,7 @@ test "one that would survive, or that came and went, doesn't stop the adoption" 
     us = imported()
     tab = us.lee.open_tab("/proposals/{us.propose(86)}")
     peak: Reading = each(86, 83)
-    _ = import_file(us.bo, unlabelled_file([("10T03:00", peak)]))
+    _ = import_file(us.bo, cpu_file(["10T03:00Z,{peak}"]))
     wait(5s)
     if peak == 83 { delete_alarm(us.bo, us.alarm_at(83)) }
     wait(5s)
@@ -201,9 +200,7 @@ test "the server refuses an adoption however the unlabelled alarms have changed"
     us = imported()
     (id, change) = (us.propose(86), each(Change.all))
     stale = adoption(us.lee, id)
-    if change is :joins | :swapped {
-      _ = import_file(us.bo, unlabelled_file([("10T03:00", 85.999)]))
-    }
+    if change is :joins | :swapped { _ = import_file(us.bo, cpu_file(["10T03:00Z,85.999"])) }
 
     if change is :deleted | :swapped { delete_alarm(us.ann, us.alarm_at(85)) }
     if change is :labelled_false { us.bo.send(labelling(us.alarm_at(85), :needless)) }
@@ -231,7 +228,7 @@ test "an adoption that races an import is either refused or saved without its al
     id = us.propose(86)
     replies = race([
       us.lee.new_call(adoption(us.lee, id)),
-      us.bo.new_call(confirmation(us.bo, unlabelled_file([("10T03:00", 83)]))),
+      us.bo.new_call(confirmation(us.bo, cpu_file(["10T03:00Z,83"]))),
     ])
 
     was_adopted = replies[0].status() == 200

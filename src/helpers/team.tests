@@ -57,3 +57,17 @@ pub fn Team.cases(self) -> List<Case> { @ann.send(Server.alerts.one(@cpu)).cases
 pub fn Team.alarm_at(self, peak: Reading) -> Text {
   @cases().first_where(case => case.report.peak == peak)?.id else panic("there's none")
 }
+
+// All that each of them says, as in "02T03:00 85 real by bo, relabelled, woke: DB down". That
+// starts with its day of the month and its time.
+pub fn Team.alarms(self) -> List<Text> { @cases().map(described) }
+
+fn described(case: Case) -> Text {
+  report = case.report
+  day_and_time = "{report.fired_at}"[8..16]
+  var text = "{day_and_time} {report.peak} {report.label.name} by {case.logged_by}"
+  if case.was_relabelled { text.add(", relabelled") }
+  if report.woke_someone { text.add(", woke") }
+  if report.note != "" { text.add(": {report.note}") }
+  text
+}
