@@ -5,7 +5,8 @@ import ../share/cases
 import ./alerts
 import ./helpers/accounts { invited, joined, signed_in }
 import ./helpers/requests { add_alert, case_seen_by, correct_alarm, log_alarm, race, relabel_alarm }
-import ./helpers/samples { february, report_of }
+import ./helpers/samples { report_of, scene_start }
+import ./helpers/tabs { fill_in_alarm }
 import ./main { play }
 
 with scenarios
@@ -103,15 +104,13 @@ test "pressing Log an alarm in the top bar, in place of Log alarm, doesn't empty
     ann = joined("ann")
     tab = ann.open_tab("/alerts/{add_alert(ann)}")
     tab.click("Log an alarm for it")
-    tab.type("Highest reading", "85")
-    tab.click("Yes, a real problem")
-    tab.type("What happened", "A slow leak")
+    fill_in_alarm(tab)
     tab.click(css("header a.primary"))
-    expect tab.value("What happened") == "A slow leak"
+    expect tab.value("What happened") == "DB down"
 
     tab.click("Log alarm")
     expect tab.texts(css("tbody tr > *"))
-      == ["Mar 1, 2027, 9:00 AM", "CPU", "85%", "Real problem", "A slow leak", "ann"]
+      == ["Mar 1, 2027, 9:00 AM", "CPU", "85%", "Real problem", "DB down", "ann"]
   })
 }
 
@@ -171,7 +170,7 @@ test "a correction is checked as a new alarm is, and a new label in it is marked
     for slip in [
       report_of(10, 85, :real),
       report_of(9, 8.5, :real),
-      Report { ..was, fired_at: february(28) + 72h },
+      Report { ..was, fired_at: scene_start() + 42h },
     ] {
       expect ann.send(Server.alarms.correct(id, Edit.of(was, slip))) fails e and e.kind is :invalid
     }

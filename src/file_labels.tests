@@ -5,16 +5,14 @@ import ../share/replay { list_has_changed }
 import ./account
 import ./helpers/accounts { signed_in }
 import ./helpers/pager_files { as_exported, as_reviewed, before_review, cpu_file, reviewed }
-import ./helpers/requests { adoption, confirmation, import_file, labelling, log_by_hand, race }
-import ./helpers/team { Team, team }
+import ./helpers/requests {
+  adoption, confirmation, import_file, labelling, log_by_hand, race, skip_reasons,
+}
+import ./helpers/team { team }
 import ./imports
 import ./main { play }
 
 with scenarios, test_tabs
-
-pub fn skipped(us: Team, file: Str) -> List<Text> {
-  us.ann.send(Server.imports.preview(file)).skipped.map(it => "{it.line}: {it.reason}")
-}
 
 test "the reviewed file sets its labels once, and moves no alarm" {
   play(() => {
@@ -24,7 +22,7 @@ test "the reviewed file sets its labels once, and moves no alarm" {
     expect us.alarms() == as_reviewed
     expect us.cases()[..5].map(it => (it.id, it.report.fired_at)) == times
 
-    expect skipped(us, reviewed).size == 6
+    expect skip_reasons(us.ann, reviewed).size == 6
     expect import_file(each(copy us.ann, copy us.bo), reviewed) fails e
       and e.message == "This file has nothing to add."
     expect us.bo.open_tab("/").texts(css("tbody tr > *"))[3..6] == ["3", "3", "0"]
@@ -45,7 +43,7 @@ test "nobody's file changes a label that's in someone else's name, but the rest 
     other = each(copy us.bo, copy us.lee, signed_in("admin"))
     theirs = other.send(Server.imports.preview(reviewed))
     expect theirs.kept_out.map(it => "{it.line}: {it.logged_by}") == ["4: ann"]
-    expect theirs.skipped.map(it => "{it.line}: {it.reason}") == [
+    expect skip_reasons(other, reviewed) == [
       "2: The alarm at that time already has that label.",
       "5: Its alert already has an alarm at that time.",
     ]
@@ -107,7 +105,7 @@ test "only the first row for an alarm counts, and only at that very time" {
     us = before_review()
     second = "3: Line 2 has the same alert and time."
     unlabelled_first = cpu_file(["02T03:00Z,85,,,", "02T03:00Z,85,false,,"])
-    expect skipped(us, unlabelled_first)
+    expect skip_reasons(us.ann, unlabelled_first)
       == ["2: Its alert already has an alarm at that time.", second]
     expect import_file(us.ann, unlabelled_first) fails e
       and e.message == "This file has nothing to add."
@@ -116,10 +114,10 @@ test "only the first row for an alarm counts, and only at that very time" {
     expect us.alarms()[1..3] == [as_exported[1], "02T03:00 86 needless by ann"]
 
     both = cpu_file(["02T03:00Z,85,real,,", "02T03:00Z,85,false,,"])
-    expect skipped(us, both) == [second]
+    expect skip_reasons(us.ann, both) == [second]
     _ = import_file(us.ann, both)
     expect us.alarms()[1] == "02T03:00 85 real by ann, woke: Backup, again"
-      and skipped(us, both).size == 2
+      and skip_reasons(us.ann, both).size == 2
   })
 }
 
@@ -128,7 +126,7 @@ test "times that differ by less than a millisecond don't let a second import cha
     us = team()
     file = cpu_file(["02T03:00:00.0001Z,85,real,,", "02T03:00:00.000100001Z,86,false,,"])
     _ = import_file(us.ann, file)
-    expect skipped(us, file).size == 2
+    expect skip_reasons(us.ann, file).size == 2
   })
 }
 

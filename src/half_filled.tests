@@ -3,7 +3,8 @@ import test_tabs { BrowserTab, css }
 import server/scenarios { wait }
 import ../share/cases { Report }
 import ./alarms
-import ./helpers/samples { february, report_of }
+import ./helpers/samples { report_of, scene_start }
+import ./helpers/tabs { fill_in_alarm }
 import ./helpers/team { Team, team }
 import ./main { play }
 
@@ -13,15 +14,10 @@ with scenarios, test_tabs
 fn half_filled(us: Team) -> BrowserTab {
   tab = us.bo.open_tab("/log")
   tab.type("Which alert fired?", "CPU")
-  tab.type("Highest reading", "85")
-  tab.click("Yes, a real problem")
   tab.click("It woke someone up")
-  tab.type("What happened", "DB down")
+  fill_in_alarm(tab)
   tab
 }
-
-// The Moment of 09:00 on the day that a scene starts.
-fn nine() -> Moment { february(28) + 30h }
 
 // He leaves for the Logbook or stays, and is back after `meanwhile` and twelve minutes.
 fn come_back(tab: BrowserTab, meanwhile: fn()) {
@@ -39,7 +35,7 @@ test "a form that comes back has the time that was shown, so the same alarm isn'
     come_back(tab, () => {
       _ = us.ann.send(Server.alarms.log(us.cpu, Report {
         ..report_of(1, 85, :real),
-        fired_at: nine(),
+        fired_at: scene_start(),
       }))
     })
 
@@ -56,8 +52,15 @@ test "it's logged for that time, and the next form starts at the present" {
     tab = half_filled(us)
     come_back(tab, () => {})
     tab.click("Log alarm")
-    expect us.cases().map(it => it.report)
-      == [Report { fired_at: nine(), peak: 85, label: :real, woke_someone: true, note: "DB down" }]
+    expect us.cases().map(it => it.report) == [
+      Report {
+        fired_at: scene_start(),
+        peak: 85,
+        label: :real,
+        woke_someone: true,
+        note: "DB down",
+      },
+    ]
 
     wait(8m)
     tab.click("Log an alarm")

@@ -1,43 +1,29 @@
 // Importing through the screen.
-import test_tabs { BrowserTab, css }
-import server/scenarios { TestClient, kill, start, wait }
+import test_tabs { css }
+import server/scenarios { kill, start, wait }
 import ./helpers/pager_files {
   as_exported, as_reviewed, before_review, from_excel, march, reviewed,
 }
 import ./helpers/requests { import_file, labelling, log_by_hand }
+import ./helpers/tabs { choose_file, gain_cells, previewing, skipped_lines }
 import ./helpers/team { team }
 import ./main { play }
 
 with scenarios, test_tabs
 
-pub fn choose(tab: BrowserTab, name: Str, bytes: [u8]) {
-  tab.add_file(name, "text/csv", bytes)
-  tab.type(css("input[type=file]"), name)
-}
-
-// Opens the screen, and chooses a file.
-pub fn previewing(person: TestClient, file: Str) -> BrowserTab {
-  tab = person.open_tab("/import")
-  choose(tab, "pager.csv", file)
-  tab
-}
-
-pub fn gains(tab: BrowserTab) -> List<Text> { tab.texts(css(".gains tbody tr > *")) }
-pub fn skipped(tab: BrowserTab) -> List<Text> { tab.texts(css(".skipped tbody tr > :first-child")) }
-
 test "the March file is previewed, imported, and then adds nothing" {
   play(() => {
     (us, file) = (team(), each(march, from_excel(march)))
     tab = previewing(us.ann, file)
-    expect gains(tab) == ["CPU", "5", "2", "0", "0"]
+    expect gain_cells(tab) == ["CPU", "5", "2", "0", "0"]
     expect tab.texts(css(".skipped tbody tr > *"))
       == ["7", "No alert in use is named “Swap”.", "8", "Line 2 has the same alert and time."]
     expect us.bo.open_tab("/alarms").is_visible("No alarms have been logged yet.")
 
     tab.click("Import 5 alarms")
     expect tab.is_visible("Imported 5 alarms.") and tab.count(css(".preview")) == 0
-    choose(tab, "again.csv", file)
-    expect gains(tab).is_empty() and skipped(tab) == ["2", "3", "4", "5", "6", "7", "8"]
+    choose_file(tab, "again.csv", file)
+    expect gain_cells(tab).is_empty() and skipped_lines(tab) == ["2", "3", "4", "5", "6", "7", "8"]
     expect tab.is_visible("This file has nothing to add.")
       and tab.count(css(".preview .primary")) == 0
 
@@ -58,8 +44,8 @@ test "the screen's own example can be imported" {
     us = team()
     tab = us.bo.open_tab("/alarms")
     tab.click("Import")
-    choose(tab, "example.csv", tab.texts(css("pre"))[0].replace(" CPU,", "\nCPU,"))
-    expect gains(tab) == ["CPU", "3", "1", "0", "0"] and tab.is_visible("Import 3 alarms")
+    choose_file(tab, "example.csv", tab.texts(css("pre"))[0].replace(" CPU,", "\nCPU,"))
+    expect gain_cells(tab) == ["CPU", "3", "1", "0", "0"] and tab.is_visible("Import 3 alarms")
   })
 }
 
@@ -101,7 +87,7 @@ test "a file that's refused says why, and takes the last one's preview away" {
         "That file is over 5 MB. Split it, and import each part.",
       ),
     ] {
-      choose(tab, name, bytes)
+      choose_file(tab, name, bytes)
       expect tab.texts(css(".alert")) == [refusal] and tab.count(css(".preview")) == 0
     }
   })
@@ -115,7 +101,7 @@ test "if the outcome has changed, nothing is saved, and the preview is shown afr
     wait(each(0s, 5s))
     tab.click("Import 5 alarms")
     expect us.cases().size == 1 and tab.has_text(css(".alert"), "so nothing was imported")
-    expect gains(tab) == ["CPU", "4", "2", "0", "0"] and skipped(tab) == ["4", "7", "8"]
+    expect gain_cells(tab) == ["CPU", "4", "2", "0", "0"] and skipped_lines(tab) == ["4", "7", "8"]
 
     wait(1s)
     tab.click("Import 4 alarms")
@@ -160,15 +146,15 @@ test "the reviewed file's labels are previewed apart from its alarm, and go in o
   play(() => {
     us = before_review()
     tab = previewing(us.ann, reviewed)
-    expect gains(tab) == ["CPU", "1", "0", "2", "1"] and skipped(tab) == ["2", "5"]
+    expect gain_cells(tab) == ["CPU", "1", "0", "2", "1"] and skipped_lines(tab) == ["2", "5"]
     expect tab.texts(css(".changed h3, .changed tbody tr > *"))
       == ["1 label would change", "4", "CPU", "False alarm", "Real problem"]
     expect us.alarms() == as_exported
 
     tab.click("Import 1 alarm and 3 labels")
     expect tab.is_visible("Imported 1 alarm and 3 labels.") and us.alarms() == as_reviewed
-    choose(tab, "again.csv", reviewed)
-    expect skipped(tab) == ["2", "3", "4", "5", "6", "7"]
+    choose_file(tab, "again.csv", reviewed)
+    expect skipped_lines(tab) == ["2", "3", "4", "5", "6", "7"]
     expect tab.count(css(".gains, .changed, .preview .primary")) == 0
   })
 }
@@ -177,7 +163,7 @@ test "a file that only sets labels goes in, in its importer's name, and is in th
   play(() => {
     (us, lines) = (before_review(), reviewed.lines())
     tab = previewing(us.bo, [lines[0], lines[2], lines[5]].join("\n"))
-    expect gains(tab) == ["CPU", "0", "0", "2", "0"] and tab.count(css(".changed")) == 0
+    expect gain_cells(tab) == ["CPU", "0", "0", "2", "0"] and tab.count(css(".changed")) == 0
     tab.click("Import 2 labels")
     if each(false, true) {
       kill()
@@ -213,7 +199,7 @@ test "a label that's given after the preview stops the import once" {
     before = us.cases()
     tab.click("Import 1 alarm and 3 labels")
     expect us.cases() == before and tab.has_text(css(".alert"), "so nothing was imported")
-    expect gains(tab) == ["CPU", "1", "0", "1", "1"] and skipped(tab) == ["2", "3", "5"]
+    expect gain_cells(tab) == ["CPU", "1", "0", "1", "1"] and skipped_lines(tab) == ["2", "3", "5"]
 
     wait(1s)
     tab.click("Import 1 alarm and 2 labels")

@@ -3,8 +3,8 @@ import test_tabs { BrowserTab, css }
 import server/scenarios
 import ./helpers/pager_files { cpu_file }
 import ./helpers/requests { log_by_hand, relabel_alarm }
+import ./helpers/tabs { choose_file, gain_cells, previewing, skipped_lines }
 import ./helpers/team { team }
-import ./import_screen { choose, gains, previewing, skipped }
 import ./main { play }
 
 with scenarios, test_tabs
@@ -30,19 +30,19 @@ test "real problems that are kept out are listed above the other skipped rows, e
 
     tab = previewing(us.ann, file)
     warned = [2, 3, 4].map(line => "{line} CPU Mar 1, 2026, 3:00 AM bo")
-    expect kept_out(tab) == warned and skipped(tab) == ["5", "6"]
+    expect kept_out(tab) == warned and skipped_lines(tab) == ["5", "6"]
     expect tab.texts(css(".preview h3"))
       == ["3 real problems are kept out", "2 other rows are skipped"]
-    expect gains(tab) == ["CPU", "1", "0", "0", "0"]
+    expect gain_cells(tab) == ["CPU", "1", "0", "0", "0"]
 
     tab.click("Import 1 alarm")
     expect us.cases() is [first, added, last]
       and [first, last] == by_hand
       and added.report.peak == 90
 
-    choose(tab, "again.csv", file)
+    choose_file(tab, "again.csv", file)
     expect tab.is_visible("This file has nothing to add.")
-    expect kept_out(tab) == warned and skipped(tab) == ["5", "6", "7"]
+    expect kept_out(tab) == warned and skipped_lines(tab) == ["5", "6", "7"]
   })
 }
 
@@ -56,7 +56,7 @@ test "the earlier of two false alarms is given, and a real problem nearby ends t
     expect tab.texts(css(".preview h3")) == ["1 real problem is kept out"]
 
     relabel_alarm(us.bo, later, :real)
-    choose(tab, "again.csv", file)
-    expect tab.texts(css(".preview h3")) == ["1 row is skipped"] and skipped(tab) == ["2"]
+    choose_file(tab, "again.csv", file)
+    expect tab.texts(css(".preview h3")) == ["1 row is skipped"] and skipped_lines(tab) == ["2"]
   })
 }

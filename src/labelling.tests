@@ -8,6 +8,7 @@ import ./helpers/pager_files { cpu_file, march }
 import ./helpers/requests {
   add_alert, case_seen_by, correct_alarm, delete_alarm, import_file, labelling, race, relabel_alarm,
 }
+import ./helpers/tabs { LabelScreen, about_to_label }
 import ./helpers/team { Team, team }
 import ./main { play }
 
@@ -184,35 +185,10 @@ test "labelling the last alarm of the last page leaves the rest in view, until t
 
 // ## By keyboard
 
-// Ann has imported an unlabelled alarm at 03:00. Bo logs a real problem for 03:03, and is offered
-// that one to label.
-pub fn offered_to_bo(us: Team) -> BrowserTab {
-  _ = import_file(us.ann, cpu_file(["01T03:00Z,85"]))
-  tab = us.bo.open_tab("/log?alert={us.cpu}")
-  tab.type("When it fired", "2026-03-01T03:03")
-  tab.type("Highest reading", "85")
-  tab.click("Yes, a real problem")
-  tab.type("What happened", "DB down")
-  tab.click("Log alarm")
-  tab
-}
-
-// The screens that can give an alarm its first label.
-pub type Place = offer | own_screen | list
-
-// Bo's tab, in which he has the note "DB down" for an unlabelled alarm.
-pub fn about_to_label(us: Team, place: Place) -> BrowserTab {
-  if place is :offer { return offered_to_bo(us) }
-  _ = import_file(us.ann, cpu_file(["01T03:00Z,85"]))
-  tab = us.bo.open_tab(if place is :list { "/unlabelled" } else { "/alarms/{us.alarm_at(85)}" })
-  tab.type(css(".labelling textarea"), "DB down")
-  tab
-}
-
 test "Enter on the tick gives no label, and Enter on a label's button gives that one" {
   play(() => {
     us = team()
-    tab = about_to_label(us, each(Place.all))
+    tab = about_to_label(us, each(LabelScreen.all))
     tab.click("Woke someone")
     tab.press("enter")
     expect us.alarms() == ["01T03:00 85 unlabelled by ann"]
@@ -242,7 +218,7 @@ fn expect_no_label_by_keys(us: Team, tab: BrowserTab, form: Str, fields: [Str]) 
 test "no key in any field gives an unlabelled alarm a label" {
   play(() => {
     us = team()
-    tab = about_to_label(us, each(Place.all))
+    tab = about_to_label(us, each(LabelScreen.all))
     expect_no_label_by_keys(us, tab, ".labelling", ["textarea", "[type=checkbox]"])
   })
 }
@@ -266,7 +242,7 @@ test "each label's own button gives that label, by pointer or keyboard" {
   set_time_limit(2m)
   play(() => {
     (us, label) = (team(), each(answers))
-    tab = about_to_label(us, each(Place.all))
+    tab = about_to_label(us, each(LabelScreen.all))
     button = css(".labelling button", text: label.title)
     if each(true, false) { tab.click(button) } else { tab.press_in(button, each("enter", "space")) }
     expect us.alarms() == ["01T03:00 85 {label.name} by bo: DB down"]

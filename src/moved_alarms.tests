@@ -1,8 +1,7 @@
 // Importing a file again, once the time of an alarm that it added has been corrected.
 import server/scenarios { kill, start }
-import ./file_labels { skipped }
 import ./helpers/pager_files { cpu_file }
-import ./helpers/requests { correct_alarm, delete_alarm, import_file, log_by_hand }
+import ./helpers/requests { correct_alarm, delete_alarm, import_file, log_by_hand, skip_reasons }
 import ./helpers/samples { in_march }
 import ./helpers/team { Team, team }
 import ./imports
@@ -22,7 +21,7 @@ fn once_moved(times: [Str]) -> Team {
 }
 
 // The new alarms and the changed labels in Ann's preview.
-fn gains(us: Team, file: Str) -> List<(Int, Int)> {
+fn new_and_changed(us: Team, file: Str) -> List<(Int, Int)> {
   us.ann.send(Server.imports.preview(file)).gains.map(it => (it.alarms, it.changed_labels))
 }
 
@@ -35,21 +34,22 @@ test "a row still matches its alarm after corrections and a restart, until that'
       and e.message == "This file has nothing to add."
 
     as_real = cpu_file(["01T03:00Z,85,real"])
-    expect gains(us, as_real) == [(0, 1)]
+    expect new_and_changed(us, as_real) == [(0, 1)]
     _ = import_file(us.ann, as_real)
     expect us.alarms() == ["01T01:00 85 real by ann, relabelled"]
 
     delete_alarm(us.ann, us.alarm_at(85))
-    expect gains(us, as_real) == [(1, 0)]
+    expect new_and_changed(us, as_real) == [(1, 0)]
   })
 }
 
 test "only an alarm's first row counts, and an alarm that has the row's very time comes first" {
   play(() => {
     (us, file) = (once_moved(["01:00"]), cpu_file(["01T03:00Z,85,real", "01T01:00Z,85,false"]))
-    expect skipped(us, file) == ["3: Line 2 matches the same alarm."]
+    expect skip_reasons(us.ann, file) == ["3: Line 2 matches the same alarm."]
     _ = import_file(us.ann, file)
-    expect us.alarms() == ["01T01:00 85 real by ann, relabelled"] and gains(us, file).is_empty()
+    expect us.alarms() == ["01T01:00 85 real by ann, relabelled"]
+      and new_and_changed(us, file).is_empty()
 
     _ = us.ann.send(log_by_hand("01T03:00", us.cpu))
     _ = import_file(us.ann, file)
@@ -64,15 +64,15 @@ test "a file that has an alarm's corrected time doesn't add it after another cor
       (once_moved(["02:58", "01:00"]), cpu_file(["01T03:00Z,85,real", "01T01:00Z,85,false"]))
     _ = import_file(us.ann, file)
     correct_alarm(us.ann, us.alarm_at(85), it => { it.fired_at = in_march("01T02:00") })
-    expect skipped(us, file) == [
+    expect skip_reasons(us.ann, file) == [
       "2: It has been imported already, and its time has since been corrected.",
       "3: Line 2 matches the same alarm.",
     ]
 
     // No file ever had this time, so a row that does is another alarm.
-    expect gains(us, cpu_file(["01T02:58Z,85,false"])) == [(1, 0)]
+    expect new_and_changed(us, cpu_file(["01T02:58Z,85,false"])) == [(1, 0)]
 
     delete_alarm(us.ann, us.alarm_at(85))
-    expect gains(us, file) == [(2, 0)]
+    expect new_and_changed(us, file) == [(2, 0)]
   })
 }

@@ -8,21 +8,11 @@ import ./alerts
 import ./helpers/accounts { joined }
 import ./helpers/requests { add_alert, delete_alarm, import_file, labelling, race }
 import ./helpers/samples { february, report_of }
+import ./helpers/tabs { log_by_form }
 import ./helpers/team { Team, team }
 import ./main { play }
 
 with scenarios, test_tabs
-
-// Fills in the form for a time on February 9, and sends it.
-fn log_by_form(engineer: TestClient, alert_id: Str, time: Str, peak: Str) -> BrowserTab {
-  tab = engineer.open_tab("/log?alert={alert_id}")
-  tab.type("When it fired", "2027-02-09T{time}")
-  tab.type("Highest reading", peak)
-  tab.click("Yes, a real problem")
-  tab.type("What happened", "A slow leak")
-  tab.click("Log alarm")
-  tab
-}
 
 // What the page says about the other alarm, if it's asking.
 fn question(tab: BrowserTab) -> List<Text> { tab.texts(css("dialog p")) }
@@ -35,21 +25,21 @@ fn loggers(person: TestClient, alert_id: Str) -> List<Text> {
 test "an engineer is asked whether an alarm within ten minutes of another is a different one" {
   play(() => {
     Team { ann, bo, lee, cpu } = team()
-    _ = log_by_form(bo, cpu, "03:00", "85")
+    _ = log_by_form(bo, cpu, "2027-02-09T03:00")
 
-    tab = log_by_form(ann, cpu, "03:10", "86")
+    tab = log_by_form(ann, cpu, "2027-02-09T03:10", "86")
     expect question(tab) == ["bo has already logged one for Feb 9, 2027, 3:00 AM, at 85%."]
     tab.click("No, it's the same")
     expect loggers(ann, cpu) == ["bo"] and tab.count(css("dialog, .form-error")) == 0
     expect ["When it fired", "Highest reading", "What happened"].map(field => tab.value(field))
-      == ["2027-02-09T03:10", "86", "A slow leak"]
+      == ["2027-02-09T03:10", "86", "DB down"]
     expect tab.is_checked("Yes, a real problem") and not tab.is_visible("The alarm is logged.")
 
     tab.type("When it fired", "2027-02-09T03:11")
     tab.click("Log alarm")
     expect tab.is_visible("The alarm is logged.") and loggers(ann, cpu) == ["ann", "bo"]
 
-    lees_tab = log_by_form(lee, cpu, "03:06", "87")
+    lees_tab = log_by_form(lee, cpu, "2027-02-09T03:06", "87")
     expect question(lees_tab) == ["ann has already logged one for Feb 9, 2027, 3:11 AM, at 86%."]
     lees_tab.click("Yes, log it")
     expect lees_tab.is_visible("The alarm is logged.")
@@ -77,7 +67,7 @@ test "it asks exactly when an alarm is within ten minutes, about the nearest, or
     _ = bo.send(Server.alarms.log(cpu, report_at(after, 92)))
     _ = bo.send(Server.alarms.log(cpu, report_at(-before, 81)))
 
-    tab = log_by_form(ann, cpu, "03:00", "85")
+    tab = log_by_form(ann, cpu, "2027-02-09T03:00")
     if min(before, after) > 10m {
       expect question(tab).is_empty() and loggers(ann, cpu) == ["bo", "ann", "bo"]
     } else {
@@ -97,7 +87,7 @@ test "an alarm that would be refused anyway is refused with no question" {
       ("03:00", "85", "ann has already logged an alarm at that time."),
       ("03:01", "8.5", "This alert has never fired below 80%. Check the reading."),
     ] {
-      tab = log_by_form(ann, cpu, time, peak)
+      tab = log_by_form(ann, cpu, "2027-02-09T{time}", peak)
       expect question(tab).is_empty() and tab.texts(css(".field-error")) == [refusal]
     }
   })
@@ -108,7 +98,7 @@ test "a nearer alarm that's logged behind the question is asked about too" {
     (ann, bo, cy) = (joined("ann"), joined("bo"), joined("cy"))
     cpu = add_alert(ann)
     _ = bo.send(Server.alarms.log(cpu, report_at(-10m)))
-    tab = log_by_form(ann, cpu, "03:00", "85")
+    tab = log_by_form(ann, cpu, "2027-02-09T03:00")
     _ = cy.send(Server.alarms.log(cpu, report_at(1m, 86)))
     tab.click("Yes, log it")
     expect question(tab) == ["cy has already logged one for Feb 9, 2027, 3:01 AM, at 86%."]
@@ -161,7 +151,7 @@ test "logging that's questioned or refused because of an unlabelled alarm offers
     ]
 
     time = each("03:15", "03:12")
-    tab = log_by_form(us.bo, us.cpu, time, "85")
+    tab = log_by_form(us.bo, us.cpu, "2027-02-09T{time}")
     expect question(tab) is [asked]
       and asked.starts_with("ann imported one for Feb 9, 2027, 3:12 AM, at 84%")
     expect tab.is_visible("Is this a different alarm?") == (time == "03:15")
@@ -173,7 +163,7 @@ test "logging that's questioned or refused because of an unlabelled alarm offers
     expect us.alarms() == [
       "09T03:00 81 real by bo",
       "09T03:10 83 unlabelled by ann",
-      "09T03:12 84 real by bo, woke: A slow leak",
+      "09T03:12 84 real by bo, woke: DB down",
     ]
 
     // What they typed isn't waiting in the form for their next alarm.
@@ -185,9 +175,9 @@ test "logging that's questioned or refused because of an unlabelled alarm offers
 test "the offer can be turned down, to go back to the form or to log a different alarm" {
   play(() => {
     us = beside_imports()
-    tab = log_by_form(us.bo, us.cpu, "03:15", "85")
+    tab = log_by_form(us.bo, us.cpu, "2027-02-09T03:15")
     tab.click("Cancel")
-    expect us.cases().size == 3 and tab.value("What happened") == "A slow leak"
+    expect us.cases().size == 3 and tab.value("What happened") == "DB down"
 
     tab.click("Log alarm")
     _ = import_file(us.lee, "alert,fired_at,peak\nCPU,2027-02-09T03:16Z,86")
@@ -199,7 +189,7 @@ test "the offer can be turned down, to go back to the form or to log a different
     expect tab.is_visible("The alarm is logged.")
     expect us.alarms()[2..] == [
       "09T03:12 84 unlabelled by ann, woke: From the pager",
-      "09T03:15 85 real by bo: A slow leak",
+      "09T03:15 85 real by bo: DB down",
       "09T03:16 86 unlabelled by lee",
     ]
   })
@@ -208,7 +198,7 @@ test "the offer can be turned down, to go back to the form or to log a different
 test "an alarm that's labelled behind the offer isn't labelled again, or offered again" {
   play(() => {
     us = beside_imports()
-    tab = log_by_form(us.bo, us.cpu, "03:12", "85")
+    tab = log_by_form(us.bo, us.cpu, "2027-02-09T03:12")
     us.lee.send(labelling(us.alarm_at(84), :needless))
     tab.click("Real problem: that alarm")
     expect tab.has_text(css("body"), "lee has already labelled")

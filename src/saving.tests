@@ -6,29 +6,18 @@ import ./alarms
 import ./alerts
 import ./helpers/pager_files { cpu_file }
 import ./helpers/requests { delete_alarm }
-import ./helpers/samples { february, in_march, report_of }
+import ./helpers/samples { in_march, report_of, scene_start }
+import ./helpers/tabs { about_to_label, log_by_form, messages, previewing }
 import ./helpers/team { Team, team }
-import ./import_screen { previewing }
-import ./labelling { about_to_label, offered_to_bo }
 import ./main { play }
 
 with scenarios, test_tabs
 
-// The toasts, and then the page's own notices.
-fn messages(tab: BrowserTab) -> List<Text> {
-  tab.texts(css(".toast, #notices > *")).map(it => it.replace(" ×", ""))
-}
-
 // CPU has a false alarm at 08:57, and Bo sends one for 09:00.
 fn asked_if_different(us: Team) -> BrowserTab {
-  earlier = Report { ..report_of(1, 85, :needless), fired_at: february(28) + 30h - 3m }
+  earlier = Report { ..report_of(1, 85, :needless), fired_at: scene_start() - 3m }
   _ = us.ann.send(Server.alarms.log(us.cpu, earlier))
-  tab = us.bo.open_tab("/log?alert={us.cpu}")
-  tab.type("Highest reading", "99")
-  tab.click("Yes, a real problem")
-  tab.type("What happened", "db down")
-  tab.click("Log alarm")
-  tab
+  log_by_form(us.bo, us.cpu, at: none, reading: "99")
 }
 
 test "an alarm that's logged after a question is only said to be logged" {
@@ -36,7 +25,7 @@ test "an alarm that's logged after a question is only said to be logged" {
     us = team()
     tab = asked_if_different(us)
     tab.click("Yes, log it")
-    expect us.alarms() == ["01T08:57 85 needless by ann", "01T09:00 99 real by bo: db down"]
+    expect us.alarms() == ["01T08:57 85 needless by ann", "01T09:00 99 real by bo: DB down"]
     expect messages(tab) == ["The alarm is logged."]
   })
 }
@@ -44,7 +33,7 @@ test "an alarm that's logged after a question is only said to be logged" {
 test "an alarm that's labelled in place of logging one is only said to be labelled" {
   play(() => {
     us = team()
-    tab = offered_to_bo(us)
+    tab = about_to_label(us, :offer)
     tab.click("Woke someone")
     for key in ["enter", "tab", "tab", "enter"] { tab.press(key) }
     expect us.alarms() == ["01T03:00 85 real by bo, woke: DB down"]
@@ -69,7 +58,7 @@ test "a yes that's refused says why at the field, and a later save leaves no not
   play(() => {
     us = team()
     tab = asked_if_different(us)
-    same = Report { ..report_of(1, 81, :real), fired_at: february(28) + 30h }
+    same = Report { ..report_of(1, 81, :real), fired_at: scene_start() }
     _ = us.lee.send(Server.alarms.log(us.cpu, same, us.alarm_at(85)))
     press(tab, ["Yes, log it"])
     expect tab.texts(css(".field-error, dialog"))
@@ -137,9 +126,9 @@ fn about_to(save: Save, us: Team) -> (BrowserTab, Text) {
       press(tab, ["No, it's the same", "Log alarm"])
       (tab, "Yes, log it")
     }
-    :log_past_offer => (offered_to_bo(us), "Yes, log it")
+    :log_past_offer => (about_to_label(us, :offer), "Yes, log it")
     :log_past_offer_and_question => {
-      tab = offered_to_bo(us)
+      tab = about_to_label(us, :offer)
       _ = us.ann.send(
         Server.alarms.log(
           us.cpu,

@@ -9,8 +9,8 @@ import ./helpers/accounts { joined, sign_in_by_form }
 import ./helpers/pager_files { march }
 import ./helpers/requests { add_alert, import_file, relabel_alarm }
 import ./helpers/samples { report_of }
+import ./helpers/tabs { choose_file }
 import ./helpers/team { team, team_with_history }
-import ./import_screen { choose }
 import ./imports
 import ./main { play }
 import ./proposals
@@ -139,10 +139,10 @@ test "the longest names and the largest numbers fit on a phone" {
     }
 
     tab.visit("/import")
-    choose(tab, "f".repeat(255), file.replace("03-01", "03-02") + "\n{"x".repeat(500)},,,")
+    choose_file(tab, "f".repeat(255), file.replace("03-01", "03-02") + "\n{"x".repeat(500)},,,")
     expect tab.is_visible("Import 1 alarm") and not tab.overflows_horizontally(css("html"))
 
-    choose(
+    choose_file(
       tab,
       "labels.csv",
       "alert,fired_at,peak,label\n{details.name},{report.fired_at},{report.peak},false",
@@ -150,7 +150,7 @@ test "the longest names and the largest numbers fit on a phone" {
     expect tab.is_visible("1 label would change") and not tab.overflows_horizontally(css("html"))
 
     relabel_alarm(ann, alarm, :needless)
-    choose(
+    choose_file(
       tab,
       "real.csv",
       "alert,fired_at,peak,label\n{details.name},{report.fired_at + 1s},0,real",

@@ -82,6 +82,11 @@ pub fn delete_alarm(engineer: TestClient, id: Str) {
 
 // ## Imports
 
+// The line and the reason of each row that `person`'s preview skips.
+pub fn skip_reasons(person: TestClient, file: Str) -> List<Text> {
+  person.send(Server.imports.preview(file)).skipped.map(it => "{it.line}: {it.reason}")
+}
+
 // The call that imports a file, with the preview that `person` gets at this moment.
 pub fn confirmation(person: TestClient, file: Str) -> ExportCall<Text> {
   Server.imports.confirm(Seen.of(person.send(Server.imports.preview(file))), "pager.csv", file)

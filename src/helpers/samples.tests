@@ -3,12 +3,17 @@ import time
 import ../../share/cases { Label, Note, Report }
 import ../../share/readings { Reading }
 
-// A scene starts on 2027-03-01, just after 09:00. This is 03:00 on a day in February.
+// The minute in which a scene starts.
+pub fn scene_start() -> Moment {
+  time.parse("2027-03-01T09:00:00Z") else panic("that's a time")
+}
+
+// 03:00 on a day in the month before that.
 pub fn february(day: Int) -> Moment {
   time.parse("2027-02-{day.zero_pad(2)}T03:00:00Z") else panic("February has no such day")
 }
 
-// A time such as "10T03:00".
+// A time in March 2026, such as "10T03:00".
 pub fn in_march(at: Str) -> Moment { time.parse("2026-03-{at}:00Z") else panic("that's a time") }
 
 pub fn report_of(
