@@ -4,7 +4,7 @@ import ./account
 import ./helpers/accounts { id_of, invited, joined, signed_in }
 import ./helpers/requests { add_alert, alert_seen_by, describe_alert, log_alarm }
 import ./helpers/samples { cafe_load }
-import ./helpers/team { team_with_history }
+import ./helpers/team { team, team_with_history }
 import ./main { play }
 import ./people
 import ./proposals
@@ -113,6 +113,26 @@ test "a new unit for an alert with alarms is saved only after a yes" with test_t
     tab.click("Change the unit")
     expect tab.is_visible("Fires at 80 ms · Owned by ann")
     expect heading_of(us.bo, us.cpu) == ("Processor", "ms")
+  })
+}
+
+test "Escape at the question keeps the unit that was typed, and the next one is asked about too"
+    with test_tabs {
+  play(() => {
+    us = team()
+    _ = log_alarm(us.bo, us.cpu, 1, 85, :needless)
+    tab = us.ann.open_tab("/alerts/{us.cpu}/settings")
+    tab.type("Unit", "ms")
+    tab.click("Save")
+    tab.press("escape")
+    expect tab.count(css("dialog")) == 0 and tab.value("Unit") == "ms"
+
+    tab.type("Unit", "s")
+    tab.click("Save")
+    expect tab.has_text(css("dialog"), "80% will read 80 s")
+    expect heading_of(us.bo, us.cpu) == ("CPU", "%")
+    tab.click("Change the unit")
+    expect heading_of(us.bo, us.cpu) == ("CPU", "s")
   })
 }
 

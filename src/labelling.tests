@@ -127,6 +127,22 @@ test "the list is by alert, lowest reading first, and one press labels an alarm 
   })
 }
 
+test "a note that's too long stays in its box, and gives no label" {
+  play(() => {
+    us = team()
+    (tab, box, note) = (about_to_label(us, :list), css(".labelling textarea"), "n".repeat(500))
+    button = css(".labelling button", text: "Real problem")
+    tab.type(box, "{note}n")
+    tab.click(button)
+    expect tab.texts(css(".field-error")) == ["Keep this to 500 characters."]
+    expect tab.value(box) == "{note}n" and us.alarms() == ["01T03:00 85 unlabelled by ann"]
+
+    tab.type(box, note)
+    tab.click(button)
+    expect us.alarms() == ["01T03:00 85 real by bo: {note}"]
+  })
+}
+
 test "a double click doesn't label the alarm that moves up under the pointer" {
   play(() => {
     us = team()

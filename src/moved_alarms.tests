@@ -1,8 +1,7 @@
 // Importing a file again, once the time of an alarm that it added has been corrected.
 import server/scenarios { kill, start }
 import ./helpers/pager_files { cpu_file }
-import ./helpers/requests { correct_alarm, delete_alarm, import_file, log_by_hand, skip_reasons }
-import ./helpers/samples { in_march }
+import ./helpers/requests { delete_alarm, import_file, log_by_hand, move_alarm, skip_reasons }
 import ./helpers/team { Team, team }
 import ./imports
 import ./main { play }
@@ -13,9 +12,7 @@ with scenarios
 fn once_moved(times: [Str]) -> Team {
   us = team()
   _ = import_file(us.ann, cpu_file(["01T03:00Z,85,false"]))
-  for at in times {
-    correct_alarm(us.ann, us.alarm_at(85), it => { it.fired_at = in_march("01T{at}") })
-  }
+  for at in times { move_alarm(us.ann, us.alarm_at(85), "01T{at}") }
 
   us
 }
@@ -63,7 +60,7 @@ test "a file that has an alarm's corrected time doesn't add it after another cor
     (us, file) =
       (once_moved(["02:58", "01:00"]), cpu_file(["01T03:00Z,85,real", "01T01:00Z,85,false"]))
     _ = import_file(us.ann, file)
-    correct_alarm(us.ann, us.alarm_at(85), it => { it.fired_at = in_march("01T02:00") })
+    move_alarm(us.ann, us.alarm_at(85), "01T02:00")
     expect skip_reasons(us.ann, file) == [
       "2: It has been imported already, and its time has since been corrected.",
       "3: Line 2 matches the same alarm.",
@@ -74,5 +71,20 @@ test "a file that has an alarm's corrected time doesn't add it after another cor
 
     delete_alarm(us.ann, us.alarm_at(85))
     expect new_and_changed(us, file) == [(2, 0)]
+  })
+}
+
+test "an alarm that's moved to another's imported time takes that time's row" {
+  play(() => {
+    us = team()
+    _ = import_file(us.ann, cpu_file(["01T03:00Z,85,false", "01T05:00Z,85,false"]))
+    ids = us.cases().map(it => it.id)
+    move_alarm(us.ann, ids[0], "01T01:00")
+    move_alarm(us.ann, ids[1], "01T03:00")
+
+    file = cpu_file(["01T03:00Z,85,real", "01T05:00Z,85,real"])
+    expect skip_reasons(us.ann, file) == ["3: Line 2 matches the same alarm."]
+    _ = import_file(us.ann, file)
+    expect us.alarms() == ["01T01:00 85 needless by ann", "01T03:00 85 real by ann, relabelled"]
   })
 }

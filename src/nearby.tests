@@ -6,9 +6,9 @@ import ../share/readings { Reading }
 import ./alarms
 import ./alerts
 import ./helpers/accounts { joined }
-import ./helpers/requests { add_alert, delete_alarm, import_file, labelling, race }
+import ./helpers/requests { add_alert, delete_alarm, import_file, labelling, log_by_hand, race }
 import ./helpers/samples { february, report_of }
-import ./helpers/tabs { log_by_form }
+import ./helpers/tabs { about_to_label, log_by_form, messages }
 import ./helpers/team { Team, team }
 import ./main { play }
 
@@ -111,6 +111,26 @@ test "a nearer alarm that's logged behind the question is asked about too" {
   })
 }
 
+test "after Escape, another alert gets a question of its own, and the yes logs it there" {
+  play(() => {
+    us = team()
+    disk = add_alert(us.ann, "Disk")
+    _ = (us.ann.send(log_by_hand("01T03:00", us.cpu)), us.ann.send(log_by_hand("01T03:01", disk)))
+    tab = log_by_form(us.bo, us.cpu, "2026-03-01T03:03")
+    expect question(tab) == ["ann has already logged one for Mar 1, 2026, 3:00 AM, at 81%."]
+    tab.press("escape")
+    expect question(tab).is_empty() and loggers(us.ann, us.cpu) == ["ann"]
+    expect tab.value("What happened") == "DB down"
+
+    tab.type("Which alert fired?", "Disk")
+    tab.click("Log alarm")
+    expect question(tab) == ["ann has already logged one for Mar 1, 2026, 3:01 AM, at 81%."]
+    tab.click("Yes, log it")
+    expect loggers(us.ann, disk) == ["bo", "ann"] and loggers(us.ann, us.cpu) == ["ann"]
+    expect messages(tab) == ["The alarm is logged."]
+  })
+}
+
 test "of two people who log a minute apart at once, only one gets through unasked" {
   set_time_limit(2m)
   play(() => {
@@ -192,6 +212,16 @@ test "the offer can be turned down, to go back to the form or to log a different
       "09T03:15 85 real by bo: DB down",
       "09T03:16 86 unlabelled by lee",
     ]
+  })
+}
+
+test "the offer's yes logs the form's note, and not the one in its own box" {
+  play(() => {
+    us = team()
+    tab = about_to_label(us, :offer)
+    tab.type("What happened: that alarm", "Second thoughts")
+    tab.click("Yes, log it")
+    expect us.alarms() == ["01T03:00 85 unlabelled by ann", "01T03:03 85 real by bo: DB down"]
   })
 }
 

@@ -76,6 +76,11 @@ pub fn correct_alarm(engineer: TestClient, id: Str, change: fn(edit Report)) {
   _ = engineer.send(Server.alarms.correct(id, Edit.of(was, report)))
 }
 
+// Corrects its time to one in March 2026, such as "10T03:00".
+pub fn move_alarm(engineer: TestClient, id: Str, to: Str) {
+  correct_alarm(engineer, id, it => { it.fired_at = in_march(to) })
+}
+
 pub fn delete_alarm(engineer: TestClient, id: Str) {
   engineer.send(Server.alarms.delete(Seen.of(case_seen_by(engineer, id))))
 }
