@@ -7,7 +7,7 @@ import ./access
 import ./alarms
 import ./names { as_read }
 import ./pager_file { Cells, Row }
-import ./state { Alarm, State }
+import ./state { Alarm, MatchedTime, State }
 
 // `alarms` are the new ones, and `unlabelled` counts some of those. It doesn't fit if they would
 // take the alert past its limit. The labels are for alarms that are there already.
@@ -73,10 +73,6 @@ pub data Addition { alert_id: Text, report: Report }
 // along with its file, and the notes could double the size.
 pub data Revision { labelling: Labelling, report: Report }
 
-// A row's alert and time, to which an imported alarm has been moved. The row has to go on matching
-// that alarm if it's moved again.
-pub data MatchedTime { place: (Text, Moment), alarm_id: Text }
-
 pub data Plan {
   preview: Preview,
   additions: List<Addition>,
@@ -93,12 +89,12 @@ type Fate =
 
 // The first line that's added or matches an alarm, for each alert and time, and for each alarm's
 // id. An alarm that has been moved can be matched at several times.
-type FirstLines { by_time: Map<(Text, Moment), Int> = Map(), by_alarm: Map<Text, Int> = Map() }
+type FirstLines { by_time: Map<state.Firing, Int> = Map(), by_alarm: Map<Text, Int> = Map() }
 
 pub fn plan(db: State, importer_id: Text, rows: [Row], now: Moment) -> Plan {
   claim every addition in result.additions { may_add(db, addition, now) }
   claim every revision in result.revisions { may_revise(db, importer_id, revision) }
-  claim every it in result.matched_times { db.is_imported_alarm_at(it.alarm_id, it.place) }
+  claim every it in result.matched_times { db.is_imported_alarm_at(it.alarm_id, it.firing) }
   claim result.revisions.all_distinct(it => it.labelling.alarm_id)
   claim result.preview.labellings == result.revisions.map(it => it.labelling)
   claim counts_each(result.preview.gains, result.preview.labellings)
@@ -108,13 +104,14 @@ pub fn plan(db: State, importer_id: Text, rows: [Row], now: Moment) -> Plan {
 
   claim if result.preview.refusal is none {
     result.preview.mistakes.is_empty() and every addition in result.additions {
-      db.places_taken(addition.alert_id) + result.preview.gain_of(addition.alert_id) <= 10_000
+      db.room_taken(addition.alert_id) + result.preview.gain_of(addition.alert_id) <= 10_000
     }
   }
 
   alert_ids = alerts_in_use(db)
   var additions = List<Addition>(), revisions = List<Revision>(), kept_out = List<KeptOut>()
   var skipped = List<Remark>(), mistakes = List<Remark>(), lines = FirstLines {}
+  var matched_times = List<MatchedTime>()
   for row in rows {
     invariant every addition in additions { may_add(db, addition, now) }
     invariant every revision in revisions {
@@ -130,6 +127,7 @@ pub fn plan(db: State, importer_id: Text, rows: [Row], now: Moment) -> Plan {
         importer_id,
         alert_ids,
         edit lines,
+        edit matched_times,
         row.line,
         cells,
         now,
@@ -160,15 +158,8 @@ pub fn plan(db: State, importer_id: Text, rows: [Row], now: Moment) -> Plan {
     },
     additions,
     revisions,
-    matched_times: lines.by_time.keys().filter_map(place => matched_time(db, place)),
+    matched_times,
   }
-}
-
-fn matched_time(db: State, place: (Text, Moment)) -> MatchedTime? {
-  claim if result is some(it) { db.is_imported_alarm_at(it.alarm_id, it.place) }
-
-  (alarm_id, alarm) = try db.alarms.find(it => it.firing, place)
-  if (try alarm.imported_time()) == place.1 { none } else { MatchedTime { place, alarm_id } }
 }
 
 // Logging wouldn't refuse its alert, its reading or its time, and nobody has logged it by hand or
@@ -216,6 +207,7 @@ fn fate_of(
   importer_id: Text,
   alert_ids: Map<Text, Text>,
   edit lines: FirstLines,
+  edit matched_times: List<MatchedTime>,
   line: Int,
   cells: Cells,
   now: Moment,
@@ -234,14 +226,17 @@ fn fate_of(
     else alert_ids.get(as_read(cells.alert))
     else return :skipped("No alert in use is named “{shortened(cells.alert)}”.")
   fired_at = cells.time()
-  place = (alert_id, fired_at)
-  if lines.by_time.get(place) is some(first) {
+  firing = (alert_id, fired_at)
+  if lines.by_time.get(firing) is some(first) {
     return :skipped("Line {first} has the same alert and time.")
   }
 
-  if matching_alarm(db, place) is some((id, alarm)) {
+  if db.match_for(firing) is some(found) {
+    (id, alarm) = (found.alarm_id, found.alarm)
+    if found.time_to_keep() is some(time) { matched_times.push(time) }
+
     // It counts even if it changes nothing, or else importing twice would reach the next such row.
-    lines.by_time[place] = line
+    lines.by_time[firing] = line
     if lines.by_alarm.get(id) is some(first) {
       return :skipped("Line {first} matches the same alarm.")
     }
@@ -261,17 +256,8 @@ fn fate_of(
 
   report = cells.report()
   alarms.check_report(db.alert_of(alert_id), report, now)
-  lines.by_time[place] = line
+  lines.by_time[firing] = line
   :added(Addition { alert_id, report })
-}
-
-// The alarm that has that alert and time now, or else one that had them at an earlier import.
-fn matching_alarm(db: State, place: (Text, Moment)) -> (Text, Alarm)? {
-  found =
-    db.alarms.find(it => it.firing, place) else db.alarms.find(it => it.imported_firing, place)
-  if found is not none { return found }
-  id = try db.matched_times.get(place)
-  (id, try db.alarms.get(id))
 }
 
 const was_moved = "It has been imported already, and its time has since been corrected."
@@ -339,7 +325,7 @@ fn gains_from(db: State, additions: [Addition], labellings: [Labelling]) -> List
     gain.alarms == additions.count(it => it.alert_id == gain.alert_id)
       and gain.unlabelled
         == additions.count(it => it.alert_id == gain.alert_id and it.report.label is :unlabelled)
-      and gain.fits == (gain.alarms == 0 or db.places_taken(gain.alert_id) + gain.alarms <= 10_000)
+      and gain.fits == (gain.alarms == 0 or db.room_taken(gain.alert_id) + gain.alarms <= 10_000)
   }
 
   claim every addition in additions { result.any(gain => gain.alert_id == addition.alert_id) }

@@ -275,7 +275,7 @@ test "each row is added, sets a label, is kept out, is skipped or is a mistake, 
   var added = List<Line>(), skipped = List<Int>(), mistakes = List<Int>()
   var labelled = List<Revision>(), kept_out = List<KeptOut>()
   for i, line in lines {
-    place = (line.name, line.at)
+    firing = (line.name, line.at)
     near = present.filter(it => is_by_hand_near(it, line))
     if line.name is :swap {
       skipped.push(i + 2)
@@ -311,7 +311,7 @@ test "each row is added, sets a label, is kept out, is skipped or is a mistake, 
         and near.all(it => it.label is not :real)
         and near.min_by(it => (gap(it, line), it.at.time)) is some(nearest) {
       kept_out.push(warning_of(nearest, i + 2))
-    } else if not near.is_empty() or added.any(it => (it.name, it.at) == place) {
+    } else if not near.is_empty() or added.any(it => (it.name, it.at) == firing) {
       skipped.push(i + 2)
     } else if line.is_too_low {
       mistakes.push(i + 2)

@@ -5,9 +5,9 @@ import server/backend { Now, Tx, User }
 import ../share/cases { Report }
 import ./access
 import ./alarms
-import ./import_plan { Addition, MatchedTime, Preview, Revision, counts_each, may_revise, plan }
+import ./import_plan { Addition, Preview, Revision, counts_each, may_revise, plan }
 import ./pager_file { rows_of }
-import ./state { Alarm, State }
+import ./state { Alarm, MatchedTime, State }
 
 export query preview(user: User, db: State, now: Now, file: Text) -> Preview {
   plan(db, user.id, rows_of(file), now).preview
@@ -66,7 +66,7 @@ export mutation confirm(
   // Each that it adds is marked with this import, and its alert had room.
   claim every id: Text {
     if succeeds and (old db).alarms.row(id) is none and db.alarms.row(id) is some(alarm) {
-      alarm.import_id == result and db.places_taken(alarm.alert_id) <= 10_000
+      alarm.import_id == result and db.room_taken(alarm.alert_id) <= 10_000
     }
   }
 
@@ -98,7 +98,7 @@ export mutation confirm(
 }
 
 pub fn remember_all(edit db: State, times: [MatchedTime]) {
-  for it in times { db.matched_times.put(it.place, it.alarm_id) }
+  for it in times { db.matched_times.put(it.firing, it.alarm_id) }
 }
 
 // Each is just as if the importer had labelled or relabelled that alarm by hand.
@@ -141,7 +141,7 @@ fn revise(edit db: State, importer_id: Text, now: Moment, revision: Revision) {
 
   prove every alert_id: Text {
     db.alarm_count(alert_id) == before.alarm_count(alert_id)
-      and db.places_taken(alert_id) <= before.places_taken(alert_id)
+      and db.room_taken(alert_id) <= before.room_taken(alert_id)
   } by {
     state.editing_takes_no_room(before, db, saved.alert_id, id, alert_id)
   }
@@ -189,7 +189,7 @@ spec fn leaves_the_rest(before: State, after: State, revisions: [Revision]) -> B
 spec fn takes_no_room(before: State, after: State) -> Bool {
   every alert_id: Text {
     after.alarm_count(alert_id) == before.alarm_count(alert_id)
-      and after.places_taken(alert_id) <= before.places_taken(alert_id)
+      and after.room_taken(alert_id) <= before.room_taken(alert_id)
   }
 }
 

@@ -150,8 +150,8 @@ pub fn imported_times_are_kept(before: State, after: State) -> Bool {
 }
 
 pub fn matched_times_are_true(before: State, after: State) -> Bool {
-  after.matched_times.all_changes(before.matched_times, (place, _, new_id) => {
-    before.is_imported_alarm_at(new_id else return false, place)
+  after.matched_times.all_changes(before.matched_times, (firing, _, new_id) => {
+    before.is_imported_alarm_at(new_id else return false, firing)
   })
 }
 

@@ -10,7 +10,7 @@ import ../share/replay { Replay, replay }
 import ./roles { Role }
 import ./rules
 
-part state/nearby, state/played_down, state/replays, state/room, state/rule_list
+part state/matching, state/nearby, state/played_down, state/replays, state/room, state/rule_list
 
 // A form shows the message that follows each `where`.
 pub type UserName = Text
@@ -58,7 +58,7 @@ pub AlertIndexes is store.Indexes<Text, Alert> {
 // ## Alarms
 
 // `import_id` is none if it was logged by hand. Until it has a label, `logger_id` is its
-// importer's. `moved_from` is an imported alarm's time from before that was first corrected.
+// importer's. state/matching.stet explains `moved_from`.
 pub data Alarm {
   alert_id: Text,
   logger_id: Text,
@@ -68,33 +68,30 @@ pub data Alarm {
   moved_from: Moment? = none,
 }
 
-// The time that it was imported with. If it was moved before that was kept, it's the time that it
-// was left at.
-pub fn Alarm.imported_time(self) -> Moment? {
-  if @import_id is none { none } else { @moved_from else @report.fired_at }
-}
+// An alert's id and a time. No two alarms have the same one.
+pub type Firing = (Text, Moment)
+
+pub fn Alarm.firing(self) -> Firing { (@alert_id, @report.fired_at) }
 
 pub data AlarmIndexes {
   alert: store.Index<Text>,
   fired: store.Index<Moment>,
-  firing: store.Index<(Text, Moment)>,
-  by_hand: store.Index<(Text, Moment)>,
-  real_by_hand: store.Index<(Text, Moment)>,
+  firing: store.Index<Firing>,
+  by_hand: store.Index<Firing>,
+  real_by_hand: store.Index<Firing>,
   imported: store.Index<(Text, Text)>,  // by the import's id and the logger's
-  imported_firing: store.Index<(Text, Moment)>,
+  imported_firing: store.Index<Firing>,
 }
 
 pub AlarmIndexes is store.Indexes<Text, Alarm> {
   fn add_keys(edit self, _id: Text, alarm: Alarm) {
     @alert.add(alarm.alert_id)
     @fired.add(alarm.report.fired_at)
-    @firing.add_unique((alarm.alert_id, alarm.report.fired_at))
+    @firing.add_unique(alarm.firing())
     match alarm.import_id {
       none => {
-        @by_hand.add((alarm.alert_id, alarm.report.fired_at))
-        if alarm.report.label is :real {
-          @real_by_hand.add((alarm.alert_id, alarm.report.fired_at))
-        }
+        @by_hand.add(alarm.firing())
+        if alarm.report.label is :real { @real_by_hand.add(alarm.firing()) }
       }
       some(import_id) => @imported.add((import_id, alarm.logger_id))
     }
@@ -207,9 +204,8 @@ pub type State {
   pub alarms: store.Table<Text, Alarm, store.InMemory, AlarmIndexes> = store.Table(),
   pub traces: store.Table<(Text, Text), Trace, store.InMemory, TraceIndexes> = store.Table(),
   pub imports: store.Table<Text, Import, store.InMemory, ImportIndexes> = store.Table(),
-  // By an alert's id and a time, the id of the imported alarm that had been moved there when a file
-  // with that time was imported. An entry means nothing once its alarm is deleted.
-  pub matched_times: store.Table<(Text, Moment), Text> = store.Table(),
+  // Each is an alarm's id, as state/matching.stet explains.
+  pub matched_times: store.Table<Firing, Text> = store.Table(),
   pub proposals: store.Table<Text, Proposal, store.InMemory, ProposalIndexes> = store.Table(),
 }
 

@@ -69,17 +69,4 @@ pub fn State.nearest_hand_logged(self, alert_id: Text, at: Moment) -> Alarm? {
   neighbours.min_by(it => (distance(it.report.fired_at, at), it.report.fired_at))
 }
 
-// No alarm of the alert was imported with that time, wherever it has been moved since.
-pub spec fn State.is_new_to_imports(self, alert_id: Text, at: Moment) -> Bool {
-  every id: Text {
-    if @alarms.row(id) is some(alarm) and alarm.alert_id == alert_id { alarm.imported_time() != at }
-  }
-}
-
-pub fn State.is_imported_alarm_at(self, id: Text, place: (Text, Moment)) -> Bool {
-  @alarms.get(id) is some(alarm)
-    and alarm.import_id is not none
-    and (alarm.alert_id, alarm.report.fired_at) == place
-}
-
 fn distance(a: Moment, b: Moment) -> Duration { max(a, b) - min(a, b) }

@@ -4,7 +4,7 @@ part of state
 // How many alarms count toward an alert's limit. A proposal can hold any of them.
 pub fn State.alarms_held(self, alert_id: Str) -> Int {
   // The store's counts stop far past the limit.
-  claim result == @places_taken(alert_id) or min(result, @places_taken(alert_id)) >= 1 << 50
+  claim result == @room_taken(alert_id) or min(result, @room_taken(alert_id)) >= 1 << 50
 
   present = @alarms.count_by(it => it.alert, alert_id)
   prove present == min(@alarm_count(alert_id), 1 << 50)
@@ -13,7 +13,7 @@ pub fn State.alarms_held(self, alert_id: Str) -> Int {
   present + deleted
 }
 
-pub spec fn State.places_taken(self, alert_id: Str) -> Int {
+pub spec fn State.room_taken(self, alert_id: Str) -> Int {
   @alarm_count(alert_id) + @deleted_count(alert_id)
 }
 
@@ -47,7 +47,7 @@ pub proof fn editing_takes_no_room(
       or after.traces.row(key)?.is_deleted == false)
 
   claim after.alarm_count(alert_id) == before.alarm_count(alert_id)
-  claim after.places_taken(alert_id) <= before.places_taken(alert_id)
+  claim after.room_taken(alert_id) <= before.room_taken(alert_id)
 
   if alert_id == edited_alert and after.alarms.row(id) is some(alarm) {
     prove after.alarms_of(alert_id) == before.alarms_of(alert_id).with_entry(id, alarm)

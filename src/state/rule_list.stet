@@ -70,9 +70,9 @@ pub State is saved_state.Stored {
     )
     proved require kept_loggers
 
-    kept_places =
+    kept_homes =
       tx.keeps_rule("an alarm stays with its alert", rules.alarms_stay_put(before, after))
-    proved require kept_places
+    proved require kept_homes
 
     kept_sources = tx.keeps_rule("an imported alarm says so", rules.sources_are_kept(before, after))
     proved require kept_sources
