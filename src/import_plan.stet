@@ -245,13 +245,10 @@ fn fate_of(
     return fate_of_match(db, importer_id, id, alarm, line, cells, now)
   }
 
-  if db.has_hand_logged_near(alert_id, fired_at) {
-    if cells.is_real() and not db.has_real_hand_logged_near(alert_id, fired_at) {
-      nearest = db.nearest_hand_logged(alert_id, fired_at) else panic("one is near")
-      return kept_out_by(db, nearest, line)
-    }
-
-    return :skipped("An alarm was logged by hand within ten minutes of it.")
+  match db.hand_logged_near(firing, cells.is_real()) {
+    :nothing => {}
+    :likely_the_same => return :skipped("An alarm was logged by hand within ten minutes of it.")
+    :contradiction(nearest) => return kept_out_by(db, nearest, line)
   }
 
   report = cells.report()
