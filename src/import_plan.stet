@@ -1,5 +1,5 @@
 // What importing a file would do to the notebook as it is. A preview shows it, and an import
-// carries it out.
+// carries it out. row_fate.stet decides each row, and this adds them up.
 import fields
 import unicode
 import ../share/cases { Answer, Label, Report }
@@ -7,7 +7,9 @@ import ./access
 import ./alarms
 import ./names { as_read }
 import ./pager_file { Cells, Row }
-import ./state { Alarm, MatchedTime, State }
+import ./state { Alarm, Firing, Match, MatchedTime, State }
+
+part row_fate
 
 // `alarms` are the new ones, and `unlabelled` counts some of those. It doesn't fit if they would
 // take the alert past its limit. The labels are for alarms that are there already.
@@ -80,17 +82,6 @@ pub data Plan {
   matched_times: List<MatchedTime>,
 }
 
-type Fate =
-  | added(Addition)
-  | revised(Revision)
-  | kept_out(KeptOut)
-  | skipped(reason: Text)
-  | mistaken(reason: Text)
-
-// The first line that's added or matches an alarm, for each alert and time, and for each alarm's
-// id. An alarm that has been moved can be matched at several times.
-type FirstLines { by_time: Map<state.Firing, Int> = Map(), by_alarm: Map<Text, Int> = Map() }
-
 pub fn plan(db: State, importer_id: Text, rows: [Row], now: Moment) -> Plan {
   claim every addition in result.additions { may_add(db, addition, now) }
   claim every revision in result.revisions { may_revise(db, importer_id, revision) }
@@ -108,32 +99,22 @@ pub fn plan(db: State, importer_id: Text, rows: [Row], now: Moment) -> Plan {
     }
   }
 
-  alert_ids = alerts_in_use(db)
+  context = Context { db, importer_id, now, alert_ids: alerts_in_use(db) }
   var additions = List<Addition>(), revisions = List<Revision>(), kept_out = List<KeptOut>()
-  var skipped = List<Remark>(), mistakes = List<Remark>(), lines = FirstLines {}
+  var skipped = List<Remark>(), mistakes = List<Remark>(), first_lines = FirstLines {}
   var matched_times = List<MatchedTime>()
   for row in rows {
     invariant every addition in additions { may_add(db, addition, now) }
     invariant every revision in revisions {
-      may_revise(db, importer_id, revision) and lines.by_alarm.has(revision.labelling.alarm_id)
+      may_revise(db, importer_id, revision)
+        and first_lines.by_alarm.has(revision.labelling.alarm_id)
     }
 
     invariant revisions.all_distinct(it => it.labelling.alarm_id)
+    invariant every it in matched_times { db.is_imported_alarm_at(it.alarm_id, it.firing) }
 
-    fate: Fate = match row.content {
-      :garbled(reason) => :mistaken(reason)
-      :cells(cells) => fate_of(
-        db,
-        importer_id,
-        alert_ids,
-        edit lines,
-        edit matched_times,
-        row.line,
-        cells,
-        now,
-      ) catch e {
-        :mistaken(e.message)
-      }
+    fate = fate_of(context, row, edit first_lines, edit matched_times) catch e {
+      :mistaken(e.message)
     }
 
     match fate {
@@ -188,130 +169,6 @@ pub spec fn may_revise(db: State, importer_id: Text, revision: Revision) -> Bool
     } else {
       alarm.logger_id == importer_id and report == Report { ..alarm.report, label: report.label }
     }
-}
-
-// Their ids, by their names. Two from an early release can have names that read alike, so each is
-// also there under its own spelling.
-fn alerts_in_use(db: State) -> Map<Text, Text> {
-  claim every _, id in result { db.alerts.row(id)?.is_retired == false }
-
-  in_use = db.alerts.all().to_list().filter(((_, alert)) => not alert.is_retired)
-  var ids = Map.of(in_use, ((id, alert)) => (as_read(alert.details.name), id))
-  for (id, alert) in in_use { ids[unicode.name_key(alert.details.name)] = id }
-  ids
-}
-
-// It fails for a mistake. A row that's skipped for its alert or its time is read no further.
-fn fate_of(
-  db: State,
-  importer_id: Text,
-  alert_ids: Map<Text, Text>,
-  edit lines: FirstLines,
-  edit matched_times: List<MatchedTime>,
-  line: Int,
-  cells: Cells,
-  now: Moment,
-) -> Fate {
-  proved require every _, id in alert_ids { db.alerts.row(id)?.is_retired == false }
-  claim if succeeds and result is :added(addition) { may_add(db, addition, now) }
-  claim if succeeds and result is :revised(revision) {
-    may_revise(db, importer_id, revision)
-      and lines.by_alarm.has(revision.labelling.alarm_id)
-      and not (old lines).by_alarm.has(revision.labelling.alarm_id)
-  }
-
-  claim every id, _ in (old lines).by_alarm { lines.by_alarm.has(id) }
-
-  alert_id = alert_ids.get(unicode.name_key(cells.alert))
-    else alert_ids.get(as_read(cells.alert))
-    else return :skipped("No alert in use is named “{shortened(cells.alert)}”.")
-  fired_at = cells.time()
-  firing = (alert_id, fired_at)
-  if lines.by_time.get(firing) is some(first) {
-    return :skipped("Line {first} has the same alert and time.")
-  }
-
-  if db.match_for(firing) is some(found) {
-    (id, alarm) = (found.alarm_id, found.alarm)
-    if found.time_to_keep() is some(time) { matched_times.push(time) }
-
-    // It counts even if it changes nothing, or else importing twice would reach the next such row.
-    lines.by_time[firing] = line
-    if lines.by_alarm.get(id) is some(first) {
-      return :skipped("Line {first} matches the same alarm.")
-    }
-
-    lines.by_alarm[id] = line
-    return fate_of_match(db, importer_id, id, alarm, line, cells, now)
-  }
-
-  match db.hand_logged_near(firing, cells.is_real()) {
-    :nothing => {}
-    :likely_the_same => return :skipped("An alarm was logged by hand within ten minutes of it.")
-    :contradiction(nearest) => return kept_out_by(db, nearest, line)
-  }
-
-  report = cells.report()
-  alarms.check_report(db.alert_of(alert_id), report, now)
-  lines.by_time[firing] = line
-  :added(Addition { alert_id, report })
-}
-
-const was_moved = "It has been imported already, and its time has since been corrected."
-
-// The row matches `alarm`.
-fn fate_of_match(
-  db: State,
-  importer_id: Text,
-  alarm_id: Text,
-  alarm: Alarm,
-  line: Int,
-  cells: Cells,
-  now: Moment,
-) -> Fate {
-  is_moved = cells.time() != alarm.report.fired_at
-  if not cells.has_label() {
-    return :skipped(
-      if is_moved { was_moved } else { "Its alert already has an alarm at that time." }
-    )
-  }
-
-  said = cells.report()
-  alarms.check_report(db.alert_of(alarm.alert_id), said, now)
-
-  (was, label) = (alarm.report.label, said.label)
-  if label == was {
-    return :skipped(
-      if is_moved { was_moved } else { "The alarm at that time already has that label." }
-    )
-  }
-
-  labelling = Labelling { line, alarm_id, alert_id: alarm.alert_id, was, label }
-  var report = Report { ..alarm.report, label }
-  if labelling.is_first() {
-    if cells.has_woke() { report.woke_someone = said.woke_someone }
-    if cells.has_note() { report.note = said.note }
-  } else if not access.is_logger(importer_id, alarm) {
-    if label is :real { return kept_out_by(db, alarm, line) }
-    logger = db.name_of(alarm.logger_id)
-    return :skipped("Only {logger} can relabel that alarm, which they logged as a real problem.")
-  }
-
-  :revised(Revision { labelling, report })
-}
-
-fn kept_out_by(db: State, false_alarm: Alarm, line: Int) -> Fate {
-  :kept_out(KeptOut {
-    line,
-    alert: db.alert_of(false_alarm.alert_id).details.name,
-    fired_at: false_alarm.report.fired_at,
-    logged_by: db.name_of(false_alarm.logger_id),
-  })
-}
-
-// A preview is sent back along with its file, so it mustn't be nearly as large.
-fn shortened(name: Str) -> Text {
-  if name.size <= 80 { name } else { "{name.first_bytes(80)}…" }
 }
 
 data Tally { alarms: Int = 0, unlabelled: Int = 0, first_labels: Int = 0, changed_labels: Int = 0 }
