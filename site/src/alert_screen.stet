@@ -2,8 +2,8 @@
 import ../../share/readings { Reading, written }
 import ../../src/alerts
 import ../../src/proposals
+import ./closed_table { ClosedTable }
 import ./layout { Shell }
-import ./proposals_screen { ClosedTable }
 import ./workbench { Workbench }
 
 // `trying` is the threshold to try first.

@@ -3,6 +3,7 @@ import fields
 import extra/data_table
 import ../../share/readings { Reading, written }
 import ../../src/overview { Standing }
+import ./tables { PagedTable }
 
 data Row {
   id: Text,
@@ -70,8 +71,7 @@ pub view AlertsTable(standings: List<Standing>) {
         <data_table.Search table={@table}/>
       </div>
     </header>
-    <data_table.Table table={@table} label="Alerts" empty="There are none." cell={AlertCell}/>
-    if @table.page_count > 1 { <data_table.Footer table={@table}/> }
+    <PagedTable table={@table} label="Alerts" empty="There are none." cell={AlertCell}/>
   </section>
 }
 

@@ -1,12 +1,13 @@
 // The table of every alarm. Its search, filters and order are kept in the address.
 import locale
-import extra/data_table { FilterOption, Query }
+import extra/data_table { FilterOption }
 import ../../share/cases { Label }
 import ../../share/readings { written }
 import ../../src/alerts
 import ../../src/logbook { Entry }
 import ./case_views { LabelBadge, LoggerName, WokeMark }
 import ./layout { Shell }
+import ./tables { alert_options, query_of }
 
 view LogbookScreen(
   edit search: Text = "",
@@ -16,22 +17,8 @@ view LogbookScreen(
   edit page_size: Int = 25,
 ) at "/alarms" in Shell {
   live all_alerts = await Server.alerts.list()
-  live found = await Server.logbook.page(Query {
-    search: @search,
-    filter: @filter,
-    sort: @sort,
-    page: @page,
-    page_size: @page_size,
-  })
-
-  live query = Query {
-    search: @search,
-    filter: @filter,
-    sort: @sort,
-    page: @page,
-    page_size: @page_size,
-  }
-
+  live found = await Server.logbook.page(query_of(@search, @filter, @sort, @page, @page_size))
+  live query = query_of(@search, @filter, @sort, @page, @page_size)
   live columns = columns_for(@all_alerts)
   live table = data_table.table(
     @found.rows,
@@ -75,13 +62,6 @@ view LogbookScreen(
       </label>
     }
   </data_table.DataTable>
-}
-
-pub fn alert_options(all_alerts: [alerts.Alert]) -> List<FilterOption> {
-  all_alerts.map(it => FilterOption {
-    value: it.id,
-    label: if it.is_retired { "{it.details.name} (retired)" } else { it.details.name },
-  })
 }
 
 fn columns_for(all_alerts: [alerts.Alert]) -> List<data_table.Column> {

@@ -4,6 +4,7 @@ import extra/data_table
 import widgets/dialog
 import widgets/toasts
 import ../../src/imports { Import }
+import ./tables { PagedTable }
 
 pub view OwnImports(listed: List<Import>) {
   live columns = [
@@ -18,7 +19,7 @@ pub view OwnImports(listed: List<Import>) {
 
   <section class="own-imports">
     <h2>"Your imports"</h2>
-    <data_table.Table table={@table} label="Your imports">
+    <PagedTable table={@table} label="Your imports">
       view cell(row, field) {
         match field {
           "at" => "{locale.date_time(row.at)}"
@@ -33,8 +34,7 @@ pub view OwnImports(listed: List<Import>) {
           else => "{@table.cell_text(row, field)}"
         }
       }
-    </data_table.Table>
-    if @table.page_count > 1 { <data_table.Footer table={@table}/> }
+    </PagedTable>
   </section>
 }
 

@@ -1,12 +1,12 @@
 // The alarms that are waiting for a label, each with a form to give it one.
 import locale
-import extra/data_table { Query }
+import extra/data_table
 import ../../share/readings { written }
 import ../../src/alerts
 import ../../src/logbook { Entry }
 import ./label_form { LabelForm }
 import ./layout { Shell }
-import ./logbook_screen { alert_options }
+import ./tables { alert_options, query_of }
 
 view UnlabelledScreen(
   edit search: Text = "",
@@ -15,14 +15,8 @@ view UnlabelledScreen(
   edit page_size: Int = 25,
 ) at "/unlabelled" in Shell {
   live all_alerts = await Server.alerts.list()
-  live found = await Server.logbook.unlabelled(Query {
-    search: @search,
-    filter: @filter,
-    page: @page,
-    page_size: @page_size,
-  })
-
-  live query = Query { search: @search, filter: @filter, page: @page, page_size: @page_size }
+  live found = await Server.logbook.unlabelled(query_of(@search, @filter, "", @page, @page_size))
+  live query = query_of(@search, @filter, "", @page, @page_size)
   live columns = [
     data_table.column("alert", "Alert", sortable: false, options: alert_options(@all_alerts)),
     data_table.column("peak", "Highest reading", sortable: false, numeric: true),
