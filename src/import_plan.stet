@@ -2,7 +2,8 @@
 // carries it out. row_fate.stet decides each row, and this adds them up.
 import fields
 import unicode
-import ../share/cases { Answer, Label, Report }
+import ../share/cases { Report }
+import ../share/labellings { Labelling }
 import ./access
 import ./alarms
 import ./names { as_read }
@@ -24,11 +25,6 @@ pub data Gain {
 }
 
 pub Gain is fields.Fields
-
-// A label that a row gives to the alarm that it matches. If that `was` unlabelled, it's the first.
-pub data Labelling { line: Int, alarm_id: Text, alert_id: Text, was: Label, label: Answer }
-
-pub fn Labelling.is_first(self) -> Bool { @was is :unlabelled }
 
 // Why a row is skipped, or is a mistake.
 pub data Remark { line: Int, reason: Text }

@@ -1,4 +1,4 @@
-import ../share/cases { Label }
+import ../share/cases { Answer, Label }
 import ../share/readings { Reading }
 import ./alarms { rewrite }
 import ./helpers/pager_files { march }

@@ -4,13 +4,14 @@ import fields
 import locale
 import page { Files }
 import uploads
-import extra/data_table
+import extra/data_table { Column }
 import widgets/toasts
 import ../../share/import_limits { most_bytes, most_rows, too_large }
 import ../../src/import_plan { Gain, KeptOut, Preview, Remark }
 import ../../src/imports
 import ./layout { Shell }
 import ./own_imports { OwnImports }
+import ./tables { PagedTable }
 
 const example = """
   alert,fired_at,peak,label,woke,note
@@ -147,56 +148,27 @@ view FileGuide() {
   </div>
 }
 
+// ## The preview
+
 view PreviewTables(preview: Preview) {
-  other = if preview.kept_out.is_empty() { "" } else { "other " }
+  live changes = changed_labels(preview)
 
-  if not preview.gains.is_empty() { <GainsTable gains={preview.gains}/> }
-  if not preview.kept_out.is_empty() { <KeptOutProblems problems={preview.kept_out}/> }
-  if preview.labellings.any(it => it.was is not :unlabelled) { <ChangedLabels preview={preview}/> }
-  if not preview.mistakes.is_empty() {
-    <div class="stack mistakes">
-      <RemarksTable
-        title={preview.mistakes.size.with_noun("mistake", "mistakes")}
-        remarks={preview.mistakes}
-      />
-    </div>
+  Preview { gains, kept_out, mistakes, skipped, .. } = preview
+  other = if kept_out.is_empty() { "" } else { "other " }
+
+  if not gains.is_empty() { <GainsTable gains={gains}/> }
+  if not kept_out.is_empty() { <KeptOutProblems problems={kept_out}/> }
+  if not @changes.is_empty() { <ChangedLabels changes={@changes}/> }
+  if not mistakes.is_empty() {
+    <Remarks class="mistakes" title={mistakes.size.with_noun("mistake", "mistakes")} remarks={mistakes}/>
   }
-  if not preview.skipped.is_empty() {
-    <div class="stack skipped">
-      <RemarksTable
-        title={preview.skipped.size.with_noun("{other}row is skipped", "{other}rows are skipped")}
-        remarks={preview.skipped}
-      />
-    </div>
+  if not skipped.is_empty() {
+    <Remarks
+      class="skipped"
+      title={skipped.size.with_noun("{other}row is skipped", "{other}rows are skipped")}
+      remarks={skipped}
+    />
   }
-}
-
-view KeptOutProblems(problems: List<KeptOut>) {
-  live title = problems.size.with_noun("real problem is kept out", "real problems are kept out")
-  live columns = [
-    data_table.column("line", "Line", width: 90),
-    data_table.column("alert", "Alert"),
-    data_table.column("fired_at", "False alarm at"),
-    data_table.column("logged_by", "Logged by"),
-  ]
-  live table = data_table.table(problems, problem => "{problem.line}", @columns)
-
-  <div class="stack kept-out">
-    <h3>{@title}</h3>
-    <p class="alert warning">
-      "The file has a real problem where the notebook has a false alarm. Such a row is skipped, so no proposal will count it as missed. If the file is right, whoever logged the false alarm can relabel it."
-    </p>
-    <data_table.Table table={@table} label={@title}>
-      view cell(problem, field) {
-        if field == "fired_at" {
-          "{locale.date_time(problem.fired_at)}"
-        } else {
-          "{@table.cell_text(problem, field)}"
-        }
-      }
-    </data_table.Table>
-    if @table.page_count > 1 { <data_table.Footer table={@table}/> }
-  </div>
 }
 
 view GainsTable(gains: List<Gain>) {
@@ -209,15 +181,58 @@ view GainsTable(gains: List<Gain>) {
   ]
   live table = data_table.table(gains, gain => gain.alert_id, @columns)
 
-  <data_table.Table table={@table} label="What each alert would gain" class="gains">
+  <PagedTable table={@table} label="What each alert would gain" class="gains">
     view cell(gain, field) {
       "{@table.cell_text(gain, field)}"
       if field == "alert" and not gain.fits {
         " " <span class="badge danger">"Past its limit"</span>
       }
     }
-  </data_table.Table>
-  if @table.page_count > 1 { <data_table.Footer table={@table}/> }
+  </PagedTable>
+}
+
+// Some of the file's rows, under a heading and any children. Each has a field `line`, which comes
+// before `columns`. `cell` is given a row, a field, and the text that it would otherwise show.
+view RowsByLine<T: fields.Fields + Owned + Copy>(
+  title: Str,
+  rows: List<T>,
+  line_of: fn(T) -> Int,
+  columns: List<Column>,
+  cell: view(T, Text, Text) = view(_, _, text) { "{text}" },
+  children: view(),
+  ...div,
+) {
+  live all_columns = [data_table.column("line", "Line", width: 90)] + columns
+  live table = data_table.table(rows, row => "{line_of(row)}", @all_columns)
+
+  <div class="stack" ...>
+    <h3>{title}</h3>
+    children()
+    <PagedTable table={@table} label={title}>
+      view cell(row, field) { cell(row, field, @table.cell_text(row, field)) }
+    </PagedTable>
+  </div>
+}
+
+view KeptOutProblems(problems: List<KeptOut>) {
+  <RowsByLine
+    class="kept-out"
+    title={problems.size.with_noun("real problem is kept out", "real problems are kept out")}
+    rows={problems}
+    line_of={it => it.line}
+    columns={[
+      data_table.column("alert", "Alert"),
+      data_table.column("fired_at", "False alarm at"),
+      data_table.column("logged_by", "Logged by"),
+    ]}
+  >
+    <p class="alert warning">
+      "The file has a real problem where the notebook has a false alarm. Such a row is skipped, so no proposal will count it as missed. If the file is right, whoever logged the false alarm can relabel it."
+    </p>
+    view cell(problem, field, text) {
+      if field == "fired_at" { "{locale.date_time(problem.fired_at)}" } else { "{text}" }
+    }
+  </RowsByLine>
 }
 
 data ChangedLabel { line: Int, alert: Text, from: Text, to: Text }
@@ -226,7 +241,7 @@ ChangedLabel is fields.Fields
 
 fn changed_labels(preview: Preview) -> List<ChangedLabel> {
   names = Map.of(preview.gains, gain => (gain.alert_id, gain.alert))
-  preview.labellings.filter(it => it.was is not :unlabelled).map(it => ChangedLabel {
+  preview.labellings.filter(it => not it.is_first()).map(it => ChangedLabel {
     line: it.line,
     alert: names.get(it.alert_id) else panic("each label is counted for its alert"),
     from: it.was.title,
@@ -234,32 +249,26 @@ fn changed_labels(preview: Preview) -> List<ChangedLabel> {
   })
 }
 
-view ChangedLabels(preview: Preview) {
-  live changes = changed_labels(preview)
-  live title = @changes.size.with_noun("label would change", "labels would change")
-  live columns = [
-    data_table.column("line", "Line", width: 90),
-    data_table.column("alert", "Alert"),
-    data_table.column("from", "From"),
-    data_table.column("to", "To"),
-  ]
-  live table = data_table.table(@changes, change => "{change.line}", @columns)
-
-  <div class="stack changed">
-    <h3>{@title}</h3>
-    <data_table.Table table={@table} label={@title}/>
-    if @table.page_count > 1 { <data_table.Footer table={@table}/> }
-  </div>
+view ChangedLabels(changes: List<ChangedLabel>) {
+  <RowsByLine
+    class="changed"
+    title={changes.size.with_noun("label would change", "labels would change")}
+    rows={changes}
+    line_of={it => it.line}
+    columns={[
+      data_table.column("alert", "Alert"),
+      data_table.column("from", "From"),
+      data_table.column("to", "To"),
+    ]}
+  />
 }
 
-view RemarksTable(title: Str, remarks: List<Remark>) {
-  live columns = [
-    data_table.column("line", "Line", width: 90),
-    data_table.column("reason", "Why", cell_class: "wrap"),
-  ]
-  live table = data_table.table(remarks, remark => "{remark.line}", @columns)
-
-  <h3>{title}</h3>
-  <data_table.Table table={@table} label={title}/>
-  if @table.page_count > 1 { <data_table.Footer table={@table}/> }
+view Remarks(title: Str, remarks: List<Remark>, ...RowsByLine) {
+  <RowsByLine
+    title={title}
+    rows={remarks}
+    line_of={it => it.line}
+    columns={[data_table.column("reason", "Why", cell_class: "wrap")]}
+    ...
+  />
 }
