@@ -1,18 +1,14 @@
 // Logging an alarm, and correcting one.
-import calls
 import editing { Draft }
-import locale
 import router
 import widgets/toasts
 import ../../share/cases { Case, Label, Report, answers }
 import ../../share/readings { written }
 import ../../src/alarms
 import ../../src/alerts { Alert }
-import ../../src/logbook { Entry }
-import ./kept_time
-import ./label_offer { LabelOffer }
+import ./kept_time { opening_time }
 import ./layout { Field, LongField, Shell }
-import ./question { Question }
+import ./nearby_questions { NearbyOffer, NearbyQuestion, alarm_sender }
 
 // `alert` is the id of the alert to start with.
 view LogAlarmScreen(alert: Text = "") at "/log" in Shell {
@@ -38,111 +34,45 @@ view LogAlarmScreen(alert: Text = "") at "/log" in Shell {
 }
 
 view LogAlarmForm(choices: List<Alert>, first_choice: Text) {
-  // This is in the form's key, so the page puts entries back only beside the time that they had.
-  var opened_at = kept_time.get(first_choice) else this_minute()
-  var has_entries = false
-  var draft = Draft<Report>.blank().preset((edit new) => new.fired_at.set(@opened_at))
+  live opened = opening_time(first_choice)
+  live sender = alarm_sender(on.logged: finish("The alarm is logged."))
+  var draft = Draft<Report>.blank().preset((edit new) => new.fired_at.set(@opened.at))
   var alert_id = first_choice
-  live chosen = choices.first_where(it => it.id == @alert_id)
-
-  // The alarm that they're being asked about with what they sent, and then the one that they've
-  // said theirs isn't.
-  var nearby: (Entry, Report)? = none
-  var answered: Text? = none
-
-  // The page enters whatever it has kept just after the first draw. If there's none, the form is
-  // fresh.
-  task start_at_present {
-    await sleep(0ms)
-    if not @has_entries { @opened_at = this_minute() }
-  }
 
   fn finish(news: Str) {
-    kept_time.forget(first_choice)
+    @opened.forget()
     toasts.show(news, kind: :success)
     router.push("/alarms")
-  }
-
-  // The server says when to ask, since a nearer alarm can arrive while a question is up.
-  fn log(to_alert: Text, different_from: Text?, report: Report) {
-    _ = await Server.alarms.log(to_alert, report, different_from) catch e {
-      if e.code != "nearby" and e.code != "unlabelled" { fail e }
-      other = await Server.logbook.nearby(to_alert, report.fired_at) else fail has_just_changed()
-      if e.code == "unlabelled" and other.case.report.label is not :unlabelled {
-        fail has_just_changed()
-      }
-
-      @nearby = (other, report)
-      return
-    }
-
-    finish("The alarm is logged.")
   }
 
   <form
     class="card form-card"
     edits={edit @draft}
-    key="{first_choice} {@opened_at}"
-    on.input={
-      @has_entries = true
-      kept_time.set(first_choice, @opened_at)
-    }
-    on.submit={await log(@alert_id, @answered.take(), form)}
+    key={@opened.form_key}
+    on.input={@opened.keep()}
+    on.submit={await @sender.send(@alert_id, @sender.take_answer(), form)}
   >
-    <div>
-      <label>
-        "Which alert fired?"
-        <select value={edit @alert_id} required>
-          <option value="">"Choose an alert"</option>
-          for choice in choices { <option value={choice.id}>{choice.details.name}</option> }
-        </select>
-      </label>
-      if @chosen is some(alert) {
-        <small class="muted">"It fires at {written(alert.threshold, alert.details.unit)}."</small>
-      }
-    </div>
+    <AlertField choices={choices} alert_id={edit @alert_id}/>
     <ReportFields report={edit @draft}/>
     <footer><button class="primary">"Log alarm"</button></footer>
-    if @nearby is some((other, _)) and other.case.report.label is not :unlabelled {
-      <Question
-        title="Is this a different alarm?"
-        detail={already_logged(other)}
-        accept="Yes, log it"
-        decline="No, it's the same"
-        on.decline={@nearby = none}
-        on.click={
-          (@nearby, @answered) = (none, other.case.id)
-          form.submit()
-        }
-      />
-    }
+    <NearbyQuestion sender={@sender} on.click={form.submit()}/>
   </form>
-  if @nearby is some((other, typed)) and other.case.report.label is :unlabelled {
-    <LabelOffer
-      other={other}
-      typed={typed}
-      on.labelled={finish("The alarm is labelled.")}
-      on.different={await log(other.alert_id, other.case.id, typed)}
-      on.close={@nearby = none}
-    />
-  }
+  <NearbyOffer sender={@sender} on.labelled={finish("The alarm is labelled.")}/>
 }
 
-// Trying again unasked would be a second save in one press, which question.stet warns of.
-fn has_just_changed() -> calls.CallError {
-  calls.invalid("An alarm near that time has just changed, so yours wasn't logged. Try again.")
-}
-
-fn already_logged(other: Entry) -> Text {
-  Case { report, logged_by, .. } = other.case
-  (time, reading) = (locale.date_time(report.fired_at), written(report.peak, other.unit))
-  "{logged_by} has already logged one for {time}, at {reading}."
-}
-
-// The field for a time has no seconds.
-fn this_minute() -> Moment {
-  now = Clock.now()
-  Moment.checked_from_ms(now.ms() - now.ms().floor_mod(60_000)) else now
+view AlertField(choices: List<Alert>, edit alert_id: Text) {
+  <div>
+    <label>
+      "Which alert fired?"
+      <select value={edit @alert_id} required>
+        <option value="">"Choose an alert"</option>
+        for choice in choices { <option value={choice.id}>{choice.details.name}</option> }
+      </select>
+    </label>
+    if choices.first_where(it => it.id == @alert_id) is some(alert) {
+      <small class="muted">"It fires at {written(alert.threshold, alert.details.unit)}."</small>
+    }
+  </div>
 }
 
 pub view CorrectionForm(case: Case, on.close) {

@@ -160,7 +160,11 @@ view PreviewTables(preview: Preview) {
   if not kept_out.is_empty() { <KeptOutProblems problems={kept_out}/> }
   if not @changes.is_empty() { <ChangedLabels changes={@changes}/> }
   if not mistakes.is_empty() {
-    <Remarks class="mistakes" title={mistakes.size.with_noun("mistake", "mistakes")} remarks={mistakes}/>
+    <Remarks
+      class="mistakes"
+      title={mistakes.size.with_noun("mistake", "mistakes")}
+      remarks={mistakes}
+    />
   }
   if not skipped.is_empty() {
     <Remarks
