@@ -98,10 +98,11 @@ fn shortened(name: Str) -> Text {
 // ## Its alarm
 
 fn fate_without_match(context: Context, firing: Firing, line: Int, cells: Cells) -> Fate {
-  match context.db.hand_logged_near(firing, cells.is_real()) {
+  (alert_id, fired_at) = firing
+  match context.db.hand_logged_near(alert_id, fired_at, cells.is_real()) {
     :likely_the_same => :skipped("An alarm was logged by hand within ten minutes of it.")
     :contradiction(nearest) => kept_out_by(context.db, nearest, line)
-    :nothing => :added(Addition { alert_id: firing.0, report: context.report_in(cells, firing.0) })
+    :nothing => :added(Addition { alert_id, report: context.report_in(cells, alert_id) })
   }
 }
 

@@ -1,14 +1,10 @@
 // Finding the alarms that are near a time, any of which may be the same alarm recorded twice.
 part of state
 
-// How near is near, either way, with exactly this much included. The claims write it out again.
-const reach = 10m
+// The first and the last time that are near `at`. The claims write the ten minutes out again.
+fn near(at: Moment) -> (Moment, Moment) { (at - reach, at + reach) }
 
-// The first and the last firing that are near this one.
-fn reach_of(firing: Firing) -> (Firing, Firing) {
-  (alert_id, at) = firing
-  ((alert_id, at - reach), (alert_id, at + reach))
-}
+const reach = 10m
 
 // The least is the nearest alarm's, or the earlier of two that are as near.
 fn distance(alarm: Alarm, at: Moment) -> (Duration, Moment) {
@@ -25,17 +21,17 @@ pub fn State.nearby_alarm(self, alert_id: Str, at: Moment) -> Text? {
     every id: Text { not @is_between(id, alert_id, at - 10m, at + 10m) }
   }
 
-  @alarms_near(alert_id, at).min_by(((_, alarm)) => distance(alarm, at))?.0
+  (first, last) = near(at)
+  @alarms_between(alert_id, first, last).min_by(((_, alarm)) => distance(alarm, at))?.0
 }
 
-fn State.alarms_near(self, alert_id: Text, at: Moment) -> List<(Text, Alarm)> {
-  claim every row in result { @is_between(row.0, alert_id, at - 10m, at + 10m) }
+fn State.alarms_between(self, alert_id: Text, first: Moment, last: Moment) -> List<(Text, Alarm)> {
+  claim every row in result { @is_between(row.0, alert_id, first, last) }
   claim every id: Text {
-    if @is_between(id, alert_id, at - 10m, at + 10m) { result.any(row => row.0 == id) }
+    if @is_between(id, alert_id, first, last) { result.any(row => row.0 == id) }
   }
 
-  (first, last) = reach_of((alert_id, at))
-  @alarms.all_by(it => it.firing).from(first).through(last).to_list()
+  @alarms.all_by(it => it.firing).from((alert_id, first)).through((alert_id, last)).to_list()
 }
 
 spec fn State.is_between(self, id: Text, alert_id: Str, first: Moment, last: Moment) -> Bool {
@@ -51,32 +47,47 @@ spec fn State.is_between(self, id: Text, alert_id: Str, first: Moment, last: Mom
 pub type HandLogged = nothing | likely_the_same | contradiction(nearest: Alarm)
 
 // A file asks this for each row, so it reads as few alarms as it can, however many are near.
-pub fn State.hand_logged_near(self, firing: Firing, is_real: Bool) -> HandLogged {
-  spec alert_id = firing.0
-  spec at = firing.1
-
+pub fn State.hand_logged_near(self, alert_id: Text, at: Moment, is_real: Bool) -> HandLogged {
   claim (result is :nothing) == @is_clear_of_hand_logged(alert_id, at)
   claim (result is :contradiction(_))
     == (is_real
       and not @is_clear_of_hand_logged(alert_id, at)
-      and not any id: Text { @is_real_hand_logged_near(id, alert_id, at) })
+      and not any id: Text { @is_real_hand_logged(id, alert_id, at - 10m, at + 10m) })
 
-  (first, last) = reach_of(firing)
-  earliest = @alarms.all_by(it => it.by_hand).from(first).through(last).limit(1).values()
-  var nearest = earliest.first() else return :nothing
-  if not is_real { return :likely_the_same }
+  (first, last) = near(at)
+  var nearest = @first_hand_logged(alert_id, first, last) else return :nothing
+  if not is_real or @has_real_hand_logged(alert_id, first, last) { return :likely_the_same }
 
-  real = @alarms.all_by(it => it.real_by_hand).from(first).through(last).limit(1).keys()
-  prove every id in real { @is_real_hand_logged_near(id, alert_id, at) }
-  if not real.is_empty() { return :likely_the_same }
-
-  earlier = @alarms.all_by(it => it.by_hand).from(first).through(firing).reversed()
-  later = @alarms.all_by(it => it.by_hand).from(firing).through(last)
-  for alarm in earlier.limit(1).values() + later.limit(1).values() {
-    if distance(alarm, firing.1) < distance(nearest, firing.1) { nearest = alarm }
+  earlier = @alarms.all_by(it => it.by_hand).from((alert_id, first)).through((alert_id, at))
+  later = @alarms.all_by(it => it.by_hand).from((alert_id, at)).through((alert_id, last))
+  for alarm in earlier.reversed().limit(1).values() + later.limit(1).values() {
+    if distance(alarm, at) < distance(nearest, at) { nearest = alarm }
   }
 
   :contradiction(nearest)
+}
+
+fn State.first_hand_logged(self, alert_id: Text, first: Moment, last: Moment) -> Alarm? {
+  claim (result is none) == every id: Text {
+    if @is_between(id, alert_id, first, last) { @alarms.row(id)?.import_id is not none }
+  }
+
+  walk = @alarms.all_by(it => it.by_hand).from((alert_id, first)).through((alert_id, last))
+  found = walk.limit(1).to_list()
+  prove every row in found {
+    @is_between(row.0, alert_id, first, last) and @alarms.row(row.0)?.import_id is none
+  }
+
+  found.first()?.1
+}
+
+fn State.has_real_hand_logged(self, alert_id: Text, first: Moment, last: Moment) -> Bool {
+  claim result == any id: Text { @is_real_hand_logged(id, alert_id, first, last) }
+
+  walk = @alarms.all_by(it => it.real_by_hand).from((alert_id, first)).through((alert_id, last))
+  found = walk.limit(1).keys()
+  prove every id in found { @is_real_hand_logged(id, alert_id, first, last) }
+  not found.is_empty()
 }
 
 pub spec fn State.is_clear_of_hand_logged(self, alert_id: Text, at: Moment) -> Bool {
@@ -85,8 +96,14 @@ pub spec fn State.is_clear_of_hand_logged(self, alert_id: Text, at: Moment) -> B
   }
 }
 
-spec fn State.is_real_hand_logged_near(self, id: Text, alert_id: Text, at: Moment) -> Bool {
-  @is_between(id, alert_id, at - 10m, at + 10m)
+spec fn State.is_real_hand_logged(
+  self,
+  id: Text,
+  alert_id: Text,
+  first: Moment,
+  last: Moment,
+) -> Bool {
+  @is_between(id, alert_id, first, last)
     and @alarms.row(id) is some(alarm)
     and alarm.import_id is none
     and alarm.report.label is :real
