@@ -1,7 +1,7 @@
 import ../share/cases { Answer, Label }
 import ../share/readings { Reading }
 import ./alarms { rewrite }
-import ./helpers/pager_files { march }
+import ./helpers/pager_files { cpu_file, march }
 import ./helpers/samples { february, report_of }
 import ./imports { remember_all, revise_all }
 import ./pager_file { rows_of }
@@ -116,6 +116,12 @@ test "a real problem that's kept out isn't a mistake either, and may be in capit
   add_alarm(edit db, "CPU", 0s)
   found = preview_of(db, "alert,fired_at,peak,label\nCPU,2027-02-09T02:50Z,none, REAL ")
   expect found.mistakes.is_empty() and found.kept_out.map(it => it.fired_at) == [february(9)]
+}
+
+test "a repeated row is skipped with no warning, even if it's real and the first was false" {
+  found = preview_of(notebook(), cpu_file(["01T03:00Z,85,false", "01T03:00Z,85,real"]))
+  expect found.kept_out.is_empty()
+    and told(found.skipped) == ["3: Line 2 has the same alert and time."]
 }
 
 test "a matching row that has a label is checked for mistakes, even if it would change nothing" {
@@ -364,7 +370,7 @@ test "once a file is in, every row of it is skipped" (logged: List<Logged>, line
   expect again.kept_out.size + again.skipped.size == lines.size
 }
 
-test "a row's real problem ends up on record, or else the preview warns of it" (
+test "a lone row's real problem ends up on record, or else the preview warns of it" (
   logged: List<Logged>,
   line: Line,
 ) {
