@@ -42,22 +42,21 @@ spec fn State.is_between(self, id: Text, alert_id: Str, first: Moment, last: Mom
 
 // ## For importing
 
-// What has been logged by hand near a row. Only false alarms, and no real problem, contradict a row
-// that's `real`.
+// What has been logged by hand near a row. Any such alarm is likely the same one, unless the row is
+// `real` and they're all false alarms, which is a contradiction.
 pub type HandLogged = nothing | likely_the_same | contradiction(nearest: Alarm)
 
 // A file asks this for each row, so it reads as few alarms as it can, however many are near.
 pub fn State.hand_logged_near(self, alert_id: Text, at: Moment, is_real: Bool) -> HandLogged {
   claim (result is :nothing) == @is_clear_of_hand_logged(alert_id, at)
-  claim (result is :contradiction(_))
-    == (is_real
-      and not @is_clear_of_hand_logged(alert_id, at)
-      and not any id: Text { @is_real_hand_logged(id, alert_id, at - 10m, at + 10m) })
+  claim (result is :likely_the_same)
+    == any id: Text { @is_hand_logged(id, alert_id, at - 10m, at + 10m, is_real) }
 
   (first, last) = near(at)
-  var nearest = @first_hand_logged(alert_id, first, last) else return :nothing
-  if not is_real or @has_real_hand_logged(alert_id, first, last) { return :likely_the_same }
+  if @has_hand_logged(alert_id, first, last, is_real) { return :likely_the_same }
+  if not is_real { return :nothing }
 
+  var nearest = @first_hand_logged(alert_id, first, last) else return :nothing
   earlier = @alarms.all_by(it => it.by_hand).from((alert_id, first)).through((alert_id, at))
   later = @alarms.all_by(it => it.by_hand).from((alert_id, at)).through((alert_id, last))
   for alarm in earlier.reversed().limit(1).values() + later.limit(1).values() {
@@ -65,6 +64,26 @@ pub fn State.hand_logged_near(self, alert_id: Text, at: Moment, is_real: Bool) -
   }
 
   :contradiction(nearest)
+}
+
+fn State.has_hand_logged(
+  self,
+  alert_id: Text,
+  first: Moment,
+  last: Moment,
+  only_real: Bool,
+) -> Bool {
+  claim result == any id: Text { @is_hand_logged(id, alert_id, first, last, only_real) }
+
+  walk = if only_real {
+    @alarms.all_by(it => it.real_by_hand)
+  } else {
+    @alarms.all_by(it => it.by_hand)
+  }
+
+  found = walk.from((alert_id, first)).through((alert_id, last)).limit(1).keys()
+  prove every id in found { @is_hand_logged(id, alert_id, first, last, only_real) }
+  not found.is_empty()
 }
 
 fn State.first_hand_logged(self, alert_id: Text, first: Moment, last: Moment) -> Alarm? {
@@ -81,30 +100,22 @@ fn State.first_hand_logged(self, alert_id: Text, first: Moment, last: Moment) ->
   found.first()?.1
 }
 
-fn State.has_real_hand_logged(self, alert_id: Text, first: Moment, last: Moment) -> Bool {
-  claim result == any id: Text { @is_real_hand_logged(id, alert_id, first, last) }
-
-  walk = @alarms.all_by(it => it.real_by_hand).from((alert_id, first)).through((alert_id, last))
-  found = walk.limit(1).keys()
-  prove every id in found { @is_real_hand_logged(id, alert_id, first, last) }
-  not found.is_empty()
-}
-
 pub spec fn State.is_clear_of_hand_logged(self, alert_id: Text, at: Moment) -> Bool {
   every id: Text {
     if @is_between(id, alert_id, at - 10m, at + 10m) { @alarms.row(id)?.import_id is not none }
   }
 }
 
-spec fn State.is_real_hand_logged(
+spec fn State.is_hand_logged(
   self,
   id: Text,
   alert_id: Text,
   first: Moment,
   last: Moment,
+  only_real: Bool,
 ) -> Bool {
   @is_between(id, alert_id, first, last)
     and @alarms.row(id) is some(alarm)
     and alarm.import_id is none
-    and alarm.report.label is :real
+    and (not only_real or alarm.report.label is :real)
 }
