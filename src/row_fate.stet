@@ -67,8 +67,7 @@ fn fate_of(
 // Returns the earlier line that matched the same alarm, if there is one.
 fn FirstLines.count_match(edit self, found: Match, line: Int) -> Int? {
   @by_firing[found.firing] = line
-  earlier = @by_alarm.get(found.alarm_id)
-  if earlier is some(first) { return first }
+  if @by_alarm.get(found.alarm_id) is some(first) { return first }
   @by_alarm[found.alarm_id] = line
   none
 }

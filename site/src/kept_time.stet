@@ -14,7 +14,7 @@ pub helper opening_time(form: Text) {
   // had. If that couldn't be stored, it quotes them instead.
   pub live form_key = "{form} {@at}"
 
-  // A time can be stored though the page has no entries to go with it. The page makes any that it
+  // A time can be stored though the page has no entries to go with it. The page enters any that it
   // has just after the first draw, so if none has come by then, the form is fresh.
   task start_at_present {
     await sleep(0ms)

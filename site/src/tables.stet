@@ -3,8 +3,8 @@ import fields
 import extra/data_table { FilterOption, Query }
 import ../../src/alerts
 
-// A table with no toolbar, which only has a footer once it has a second page. Its other parameters
-// and attributes are `data_table.Table`'s.
+// A table with no toolbar, which only has a footer once it has a second page. It passes everything
+// on to `data_table.Table`, but has no default for `cell`.
 pub view PagedTable<T: fields.Fields + Owned + Copy>(
   table: data_table.table<T>,
   label: Str,
